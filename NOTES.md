@@ -1,0 +1,21 @@
+# Notes
+
+## Open questions about the spec
+- **Does a record with a blank "already meet" a rule?** We say no. A store whose code is blank might
+  be store S9, but nothing says so, and so a sale at S9 gets a placeholder.
+- **Does a sale whose store is blank need a store record?** We say yes: it gets a placeholder whose
+  code is the same unknown. A rule can opt out with `where sale.store is known`.
+- **How far does "neither is chosen" go?** No blank that is linked to both values gets either, even
+  if a thousand cells say one and a single cell says the other. But a value in the input still
+  counts for its own record, so other rules can match it, and a placeholder can be made for it.
+- **What if the rules would create records for ever?** They are refused before anything is done.
+  The test looks at the rules alone, so it also refuses some that would stop on the data at hand.
+
+## Rules that must always hold
+1. A value that was in my files is never overwritten.
+2. When my rules equate two different values, I'm told where both came from, and neither fills a
+   blank that is linked to them, or fills anything else by way of that blank.
+3. A placeholder is created only when no existing record already meets the rule.
+4. Every filled cell has a reason, which leads back to a value in my files or my rules.
+5. The repair ends, and when it does, every rule holds except where a contradiction is reported.
+6. My input files are never touched, and I get all of the output or none of it.
