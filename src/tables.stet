@@ -1,0 +1,92 @@
+// Reads a CSV file as a table, and writes it back with its repairs.
+import csv
+import ./values { Value, Values }
+
+// `number` is the one that a spreadsheet shows beside the row. A cell is none if it's blank.
+pub data Row { number: Size, cells: List<Value?> }
+
+pub data Table {
+  name: Text,
+  file_name: Text,
+  columns: List<Text>,
+  rows: List<Row>,
+  next_row_number: Size,
+  text: Text,
+  separator: csv.Separator,
+}
+
+// Rules call a table by its file's name, without the extension.
+pub fn name_of(file_name: Str) -> Str {
+  (stem, extension) = file_name.cut_last('.')
+  if extension is none or stem.is_empty() { file_name } else { stem }
+}
+
+pub fn parse(file_name: Str, text: Str, edit values: Values) -> Table {
+  separator = separator_of(text)
+  var reader = csv.named_reader(text, separator), rows = List<Row>()
+  var last_row_number = reader.row_number
+  while reader.next() {
+    var cells = List<Value?>()
+    for cell in reader.row { cells.push(values.read(cell)) }
+    rows.push(Row { number: reader.row_number, cells })
+    last_row_number = reader.row_number
+  }
+
+  Table {
+    name: name_of(file_name),
+    file_name,
+    columns: reader.names,
+    rows,
+    next_row_number: last_row_number + trailing_empty_lines(text) + 1,
+    text,
+    separator,
+  }
+}
+
+// New rows go after these, and a spreadsheet counts them.
+fn trailing_empty_lines(text: Str) -> Size {
+  last = text.bytes.find_last_where(byte => byte != '\r' and byte != '\n') else return 0
+  line_breaks = text.bytes[last..].count(byte => byte == '\n')
+  if line_breaks == 0 { 0 } else { line_breaks - 1 }
+}
+
+// A guess that doesn't split the header came from the values of a file with one column.
+fn separator_of(text: Str) -> csv.Separator {
+  guess = csv.guess_separator(text)
+  var header = csv.reader(text, guess)
+  has_header = header.next() catch _ { return guess }  // `parse` reports the mistake.
+  if has_header and header.row.size > 1 { guess } else { ',' }
+}
+
+// Returns the edits that put text in the table's blanks. `texts` has an entry for each cell of
+// the row, which is none to leave the cell as it is.
+fn edits(row: Row, texts: [Text?]) -> List<csv.Change> {
+  require texts.size == row.cells.size
+
+  // Whatever text is offered, only a blank of this row is written to.
+  claim every change in result {
+    change is :set(number, column, _)
+      and number == row.number
+      and column < row.cells.size
+      and row.cells[column] is none
+  }
+
+  var changes = List<csv.Change>()
+  for column, cell in row.cells {
+    if cell is none and texts[column] is some(text) { changes.push(:set(row.number, column, text)) }
+  }
+
+  changes
+}
+
+// Returns the file with its blanks filled and `new_rows` at its end, and otherwise byte for byte
+// as it was. `texts_of` is given a row's position in `rows`.
+pub fn Table.repaired(self, new_rows: [List<Text>], texts_of: fn(Size) -> List<Text?>) -> Text {
+  var changes = List<csv.Change>()
+  for position, row in @rows { changes.append(edits(row, texts_of(position))) }
+  for cells in new_rows { changes.push(:append(cells)) }
+
+  csv.with_changes(@text, csv.Writer.for_programs(@separator), changes) catch _ {
+    panic("the rows were read from this text")
+  }
+}

@@ -1,0 +1,33 @@
+// Numbers each distinct text, so that the rest of the program compares and hashes numbers.
+
+pub type Value = distinct Int
+
+pub type Values { texts: Set<Text>, blank_markers: List<Text> }
+
+// `blank_markers` are texts such as "NA" that stand for a missing value.
+pub fn Values.new(blank_markers: [Text] = []) -> Values {
+  Values { texts: Set(), blank_markers: copy blank_markers }
+}
+
+// Returns the value that a cell's text stands for, or none if the cell is a blank.
+pub fn Values.read(edit self, text: Str) -> Value? {
+  if text.is_blank() or @blank_markers.any(marker => marker == text) { return none }
+  if @texts.position(text) is some(position) { return Value(position) }
+  @texts.add(text)
+  Value(@texts.size - 1)
+}
+
+pub fn Values.text(self, value: Value) -> Str { @texts.key_at(Int(value)) }
+
+test "values are equal only if they're spelled the same" {
+  var values = Values()
+  north = values.read("North") else panic("it isn't blank")
+  expect values.read(each("north", "North ")) != north
+  expect values.read("North") == north and values.text(north) == "North"
+}
+
+test "a blank is empty, all spaces or a marker" {
+  var values = Values(["NA"])
+  expect values.read(each("", " \t", "NA")) is none
+  expect values.read(each("na", "0", "?1")) is not none
+}
