@@ -1,0 +1,87 @@
+import ./samples { Sample, sample }
+
+const every_form = `
+  # A comment.
+  rule "the ""same"" region"
+    for sale in sales, store in "all stores"  # Another.
+    where sale.store = store."Store Code" and sale.région != "North" and sale.store is known
+    then sale.région = store.region and store.region = "North"
+  rule "a store" for s in sales then some t in "all stores" with t."Store Code" = s.store and t.region = "North"
+  `
+
+fn parsed(text: Str) -> Sample {
+  sample(["sales: store,région", "all stores: Store Code,region"], text)
+}
+
+fn mistake(text: Str) -> Text {
+  _ = parsed(text) catch e { return "{e.line}:{e.column}: {e.message}" }
+  "none"
+}
+
+// Puts the text on the second line of a rule about a sale `s`.
+fn mistake_in_body(text: Str) -> Text { mistake("rule \"r\" for s in sales\n{text}") }
+
+fn at(variable: Size, column: Size) -> Field { Field { variable, column } }
+
+test "every form is read" {
+  var result = parsed(each("", "\u{feff}") + every_form.replace("\n", each("\n", "\r\n")))
+  north: Term = :value(result.values.read("North") else panic("it isn't blank"))
+  expect result.rules.size == 2
+  expect result.rules[0] == Rule {
+    name: `the "same" region`,
+    line: 2,
+    tables: [0, 1],
+    conditions: [:equal(at(0, 0), :field(at(1, 0))), :different(at(0, 1), north), :known(at(0, 0))],
+    conclusion: :equate([
+      Equation { field: at(0, 1), term: :field(at(1, 1)) },
+      Equation { field: at(1, 1), term: north },
+    ]),
+  }
+
+  expect result.rules[1] == Rule {
+    name: "a store",
+    line: 6,
+    tables: [0],
+    conditions: [],
+    conclusion: :exists(Need {
+      table: 1,
+      pins: [Pin { column: 0, term: :field(at(0, 0)) }, Pin { column: 1, term: north }],
+    }),
+  }
+}
+
+test "a mistake is reported with its place" {
+  expect mistake("rules") == "1:1: expected 'rule'"
+  expect mistake("rule r") == "1:6: expected the rule's name, in double quotes"
+  expect mistake("rule \"r\n\"") == "1:6: this quote isn't closed on its line"
+  expect mistake(every_form + "\nrule \"a store\"") == "7:6: another rule has this name"
+  expect mistake(`rule "r" for in sales`)
+    == "1:14: expected a name for a record, as in: sale in sales"
+  expect mistake(`rule "r" for s in sale`)
+    == "1:19: no table is named sale. The tables are: sales, all stores"
+  expect mistake_in_body(", s in sales") == "2:3: this rule already has a record named s"
+  expect mistake_in_body("") == "2:1: expected 'then'"
+  expect mistake_in_body("where s.store is blank") == "2:18: expected 'known'"
+  expect mistake_in_body("where s.store < s.store") == "2:15: expected '=', '!=' or 'is known'"
+  expect mistake_in_body("then s.shop")
+    == "2:8: sales has no column named shop. Its columns are: store, région"
+  expect mistake_in_body("then s.store = S1")
+    == "2:16: this rule has no record named S1. A value goes in double quotes"
+  expect mistake_in_body(`then s.store = ""`) == "2:16: this text is a blank, not a value"
+  expect mistake_in_body(`then s.store != "S1"`) == "2:14: expected '='"
+}
+
+test "a needed record's columns are each given once, from outside it" {
+  need = "then some t in sales with"
+  expect mistake_in_body("{need} {each("s.store = t.store", "t.store = t.région")}")
+    == "2:27: t has to be on the left of '=', and only there"
+  expect mistake_in_body("{need} t.store = s.store and t.store = s.région")
+    == "2:49: this column was already given"
+}
+
+test "damaged rules are read or refused" (position: u16, new_byte: u8?) {
+  var bytes = copy every_form.bytes
+  index = Int(position) % bytes.size
+  if new_byte is some(byte) { bytes[index] = byte } else { bytes.truncate(index) }
+  _ = mistake(bytes.utf8_lossy())
+}

@@ -1,0 +1,36 @@
+// The rules as the engine sees them, with each name replaced by a position.
+import ./values { Value }
+
+// A column of the record that one of the rule's variables stands for, as in `sale.store`.
+pub data Field { variable: Size, column: Size }
+
+pub type Term = field(Field) | value(Value)
+
+// Each of these stays true once it's true, however many more blanks are filled. That's why there
+// is no `is blank`: with it, the result would depend on the order of the rules.
+pub type Condition = equal(Field, Term) | different(Field, Term) | known(Field)
+
+pub data Equation { field: Field, term: Term }
+
+// What one column of a needed record has to hold.
+pub data Pin { column: Size, term: Term }
+
+// A record that has to exist.
+pub data Need { table: Size, pins: List<Pin> }
+
+pub type Conclusion = equate(List<Equation>) | exists(Need)
+
+pub data Rule {
+  name: Text,
+  line: Int,
+  tables: List<Size>,  // The table that each variable ranges over.
+  conditions: List<Condition>,
+  conclusion: Conclusion,
+}
+
+pub fn Condition.fields(self) -> List<Field> {
+  match self {
+    :equal(left, :field(right)) | :different(left, :field(right)) => [left, right]
+    :equal(field, :value(_)) | :different(field, :value(_)) | :known(field) => [field]
+  }
+}
