@@ -1,0 +1,82 @@
+// Numbers all the records and cells. It only grows, and gives the same placeholder the same number
+// each time, so what one pass of the repair learns about a cell still makes sense in the next.
+import ./classes { Cell, Reading }
+import ./rules { Field }
+import ./tables { Table }
+import ./values { Value }
+
+pub type RecordId = Size
+
+// A record for each of a rule's variables, which together meet its conditions.
+pub data Match { rule: Size, records: List<RecordId> }
+
+pub type Origin = input(row_number: Size) | placeholder(Match)
+pub data Record { table: Size, first_cell: Cell, width: Size, origin: Origin }
+
+// Most cells are in a record. The others carry a value to one cell: a value that a rule states, or
+// one that's copied to a placeholder. They aren't shared, since two cells that are both said to be
+// "North" have nothing to do with each other, and a dispute over one mustn't spread to the other.
+pub type Place = slot(record: RecordId, column: Size) | stated(rule: Size) | copied(Cell)
+
+// The input's records come first, table by table.
+pub type Dataset {
+  pub readonly records: List<Record> = [],
+  pub readonly input_count: Size = 0,
+  pub readonly places: List<Place> = [],
+  pub readonly given: List<Value?> = [],
+  widths: List<Size>,
+  placeholders: Map<Match, RecordId> = Map(),
+  carriers: Map<(Place, Value, Cell), Cell> = Map(),
+}
+
+pub fn Dataset.new(tables: [Table]) -> Dataset {
+  var dataset = Dataset { widths: tables.map(each => each.columns.size) }
+  for position, input in tables {
+    for row in input.rows {
+      _ = dataset.add_record(position, :input(row.number), row.cells)
+    }
+  }
+
+  dataset.input_count = dataset.records.size
+  dataset
+}
+
+fn Dataset.add_record(edit self, table: Size, take origin: Origin, cells: [Value?]) -> RecordId {
+  record = @records.size
+  @records.push(Record { table, first_cell: @places.size, width: cells.size, origin })
+  for column, given in cells { _ = @add_cell(:slot(record, column), given) }
+  record
+}
+
+fn Dataset.add_cell(edit self, place: Place, given: Value?) -> Cell {
+  @places.push(place)
+  @given.push(given)
+  @places.size - 1
+}
+
+// Returns the all-blank record that stands in for the one that a match needs.
+pub fn Dataset.placeholder(edit self, table: Size, cause: Match) -> RecordId {
+  if @placeholders.get(cause) is some(existing) { return existing }
+  record = @add_record(table, :placeholder(cause), List<Value?>.filled(@widths[table], none))
+  @placeholders[cause] = record
+  record
+}
+
+// Returns the cell that carries a value to `target`.
+pub fn Dataset.carrier(edit self, place: Place, value: Value, target: Cell) -> Cell {
+  if @carriers.get((place, value, target)) is some(existing) { return existing }
+  cell = @add_cell(place, value)
+  @carriers[(place, value, target)] = cell
+  cell
+}
+
+pub fn Dataset.cell(self, found: Match, field: Field) -> Cell {
+  @records[found.records[field.variable]].first_cell + field.column
+}
+
+// Returns the part of `readings`, which has an entry for every cell, that's this record's.
+pub fn Record.row(self, readings: [Reading]) -> [Reading] {
+  from readings
+
+  readings[@first_cell..@first_cell + @width]
+}
