@@ -1,0 +1,201 @@
+// Finds the records that meet a rule's conditions, as records arrive or change.
+//
+// Records that read the same in every column that the rule compares form a group, and only groups
+// are joined. So a thousand sales at one store make about two thousand matches with each other and
+// not a million: one for each combination of groups, and one for each further member of a group.
+// Equality is transitive, so those link the same cells as all the matches would.
+//
+// A record that changes is just added again. What it read before can stay, because a condition
+// that was true stays true.
+import ./classes { Reading }
+import ./dataset { RecordId }
+import ./rules { Condition, Field, Rule, Term }
+
+// `witness` is a match that `first` is in. Until there is one, the other members are `waiting`.
+type Group { first: RecordId, waiting: List<RecordId> = [], witness: List<RecordId>? = none }
+
+// Finds the positions of groups by what they read in some columns.
+type Index { columns: List<Size>, groups: Map<List<Reading>, List<Size>> = Map() }
+
+// The records that one variable can stand for, grouped by what they read in `columns`.
+type Candidates {
+  table: Size,
+  filters: List<Condition> = [],
+  columns: List<Size> = [],
+  groups: Map<List<Reading>, Group> = Map(),
+  indexes: List<Index> = [],
+}
+
+// Chooses a group for `variable`, by looking up earlier variables' `keys` in one of its indexes.
+type Step { variable: Size, index: Size, keys: List<Field> }
+
+// `plans` has the steps that complete a match, for each variable that it may start from.
+pub type Matcher {
+  variables: List<Candidates>,
+  joins: List<Condition> = [],
+  plans: List<List<Step>> = [],
+}
+
+// Records are also kept in separate groups if they differ in one of the fields in `told_apart`.
+pub fn Matcher.new(rule: Rule, told_apart: [Field] = []) -> Matcher {
+  var matcher = Matcher { variables: rule.tables.map(table => Candidates { table }) }
+  for condition in rule.conditions {
+    fields = condition.fields()
+    if fields.all(field => field.variable == fields[0].variable) {
+      matcher.variables[fields[0].variable].filters.push(condition)
+    } else {
+      matcher.joins.push(condition)
+    }
+  }
+
+  watched = matcher.joins.flat_map(join => join.fields()) + told_apart
+  for field in watched {
+    _ = matcher.variables[field.variable].columns.push_unique(field.column)
+  }
+
+  for start in 0..rule.tables.size {
+    steps = matcher.plan(start)
+    matcher.plans.push(steps)
+  }
+
+  matcher
+}
+
+// Always goes next to the variable that the most equalities narrow down.
+fn Matcher.plan(edit self, start: Size) -> List<Step> {
+  var chosen: List<Size> = [start], steps = List<Step>()
+  loop {
+    left = List<Size>.filled_by(@variables.size, at => at).filter(at => not chosen.has(at))
+    variable = left.max_by(at => equalities(@joins, at, chosen).size) else return steps
+    pairs = equalities(@joins, variable, chosen)
+    index = @variables[variable].index_on(pairs.map(pair => pair.0))
+    steps.push(Step { variable, index, keys: pairs.map(pair => pair.1) })
+    chosen.push(variable)
+  }
+}
+
+// Returns each column of `variable` that has to equal a field of a chosen one, with that field.
+fn equalities(joins: [Condition], variable: Size, chosen: [Size]) -> List<(Size, Field)> {
+  var pairs = List<(Size, Field)>()
+  for join in joins {
+    :equal(left, :field(right)) = join else continue
+    for (own, other) in [(left, right), (right, left)] {
+      if own.variable == variable and chosen.has(other.variable) { pairs.push((own.column, other)) }
+    }
+  }
+
+  pairs
+}
+
+fn Candidates.index_on(edit self, columns: [Size]) -> Size {
+  if @indexes.find_where(index => index.columns == columns) is some(existing) { return existing }
+  @indexes.push(Index { columns })
+  @indexes.size - 1
+}
+
+fn Candidates.reading(self, group: Size, column: Size) -> Reading {
+  @groups.key_at(group)[@columns.find(column) else panic("joined columns are watched")]
+}
+
+// Adds a record that's new or has changed, and returns the matches that this reveals.
+pub fn Matcher.add(
+  edit self,
+  record: RecordId,
+  table: Size,
+  row: [Reading],
+) -> List<List<RecordId>> {
+  var found = List<List<RecordId>>()
+  for variable in 0..@variables.size {
+    edit candidates = @variables[variable]
+    if candidates.table != table { continue }
+    if not candidates.filters.all(filter => holds(filter, field => row[field.column])) { continue }
+
+    key = candidates.columns.map(column => row[column])
+    if edit candidates.groups.get(key) is some(group) {
+      if group.witness is some(witness) {
+        found.push(with_record(witness, variable, record))
+      } else {
+        group.waiting.push(record)
+      }
+    } else {
+      var chosen = List<Size>.filled(@plans.size, 0), combinations = List<List<Size>>()
+      chosen[variable] = candidates.add_group(key, record, row)
+      @join(@plans[variable], edit chosen, edit combinations)
+      for groups in combinations { @report(groups, edit found) }
+    }
+  }
+
+  found
+}
+
+fn Candidates.add_group(
+  edit self,
+  take key: List<Reading>,
+  first: RecordId,
+  row: [Reading],
+) -> Size {
+  position = @groups.size
+  @groups.put(key, Group { first })
+  for edit index in @indexes {
+    index.groups.get_or_insert(index.columns.map(column => row[column]), []).push(position)
+  }
+
+  position
+}
+
+fn Matcher.join(self, steps: [Step], edit chosen: List<Size>, edit combinations: List<List<Size>>) {
+  step = steps.first() else {
+    if @joins.all(join => holds(join, field => @reading(chosen, field))) {
+      combinations.push(chosen)
+    }
+
+    return
+  }
+
+  key = step.keys.map(field => @reading(chosen, field))
+  groups = @variables[step.variable].indexes[step.index].groups.get(key) else return
+  for group in groups {
+    chosen[step.variable] = group
+    @join(steps[1..], edit chosen, edit combinations)
+  }
+}
+
+fn Matcher.reading(self, chosen: [Size], field: Field) -> Reading {
+  @variables[field.variable].reading(chosen[field.variable], field.column)
+}
+
+// Reports the match of these groups, and one for each of their members that was waiting for it.
+fn Matcher.report(edit self, groups: [Size], edit found: List<List<RecordId>>) {
+  records =
+    List<RecordId>.filled_by(groups.size, at => @variables[at].groups.value_at(groups[at]).first)
+  found.push(records)
+  for variable, position in groups {
+    edit group = @variables[variable].groups.value_at(position)
+    if group.witness is not none { continue }
+    group.witness = records
+    for member in replace(edit group.waiting, []) {
+      found.push(with_record(records, variable, member))
+    }
+  }
+}
+
+fn with_record(take records: List<RecordId>, variable: Size, record: RecordId) -> List<RecordId> {
+  records[variable] = record
+  records
+}
+
+fn holds(condition: Condition, reading: fn(Field) -> Reading) -> Bool {
+  match condition {
+    :equal(field, term) => reading(field) == term_reading(term, reading)
+    :different(field, term) =>
+      reading(field) is :known(a) and term_reading(term, reading) is :known(b) and a != b
+    :known(field) => reading(field) is :known(_)
+  }
+}
+
+pub fn term_reading(term: Term, reading: fn(Field) -> Reading) -> Reading {
+  match term {
+    :field(field) => reading(field)
+    :value(value) => :known(value)
+  }
+}

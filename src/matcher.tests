@@ -1,0 +1,42 @@
+import ./samples { sample }
+import ./values { Value }
+
+// Each row has the columns x and y. A negative number is an unknown, and 0 is the value "zero".
+fn matches(clauses: Str, rows: [(Int, Int)]) -> List<List<RecordId>> {
+  given = sample(["t: x,y / zero,"], "rule \"r\" for {clauses} then a.x = a.y")
+  var matcher = Matcher(given.rules[0]), found = List<List<RecordId>>()
+  for record, (x, y) in rows {
+    found.append(matcher.add(record, 0, [reading_of(x), reading_of(y)]))
+  }
+
+  found.sorted()
+}
+
+fn reading_of(number: Int) -> Reading {
+  if number < 0 { :unknown(-number) } else { :known(Value(number)) }
+}
+
+test "an unknown equals only itself, and differs from nothing" {
+  rows = [(0, 0), (0, 1), (-1, -1), (-1, -2), (1, -1)]
+  expect matches("a in t where a.x = a.y", rows) == [[0], [2]]
+  expect matches("a in t where a.x != a.y", rows) == [[1]]
+  expect matches(`a in t where a.x = "zero"`, rows) == [[0], [1]]
+  expect matches(`a in t where a.x != "zero"`, rows) == [[4]]
+  expect matches("a in t where a.y is known", rows) == [[0], [1]]
+}
+
+test "a join is found whichever of its records comes last" {
+  path = "a in t, b in t, c in t where a.y = b.x and c.x = b.y"
+  expect matches(path, [(1, 2), (2, 3), (3, 4)]) == [[0, 1, 2]]
+  expect matches(path, [(3, 4), (1, 2), (2, 3)]) == [[1, 2, 0]]
+  expect matches(path, [(2, 3), (3, 4), (1, 2)]) == [[2, 0, 1]]
+}
+
+test "every member of a group is matched, whether it came before its partner or after" {
+  expect matches("a in t, b in t where a.y = b.x", [(1, 5), (2, 5), (5, 9), (3, 5)])
+    == [[0, 2], [1, 2], [3, 2]]
+}
+
+test "a group that matches itself doesn't make every pair" {
+  expect matches("a in t, b in t where a.x = b.x", List.filled_by(1000, y => (0, y))).size == 1999
+}
