@@ -1,4 +1,6 @@
-// Builds the inputs of the other modules' tests from text.
+// Builds the inputs of the other modules' tests from text, and turns their results back into text.
+import ./classes { Reading }
+import ./dataset { Dataset, RecordId }
 import ./parser
 import ./rules { Rule }
 import ./tables { Table }
@@ -18,3 +20,38 @@ pub fn sample(files: [Str], rules_text: Str) -> Sample {
   parsed = parser.parse(rules_text, inputs, edit values)
   Sample { values, tables: inputs, rules: parsed }
 }
+
+// Writes the input's records and then the placeholders, as in "S1,North / S2,?1 + S9,?2". Blanks
+// are numbered as they appear, after a ! if they're disputed.
+pub fn Sample.show(
+  self,
+  dataset: Dataset,
+  readings: [Reading],
+  placeholders: [RecordId] = [],
+) -> Text {
+  var names = Set<Reading>(), text = ""
+  for id in List<RecordId>.filled_by(dataset.input_count, id => id) + placeholders {
+    if id > 0 {
+      text.add(if id < dataset.input_count { " / " } else { " + " })
+    }
+
+    cells = dataset.records[id].row(readings).map(reading => {
+      if reading is :known(value) { return "{@values.text(value)}" }
+      names.add(reading)
+      number = (names.position(reading) else panic("it was just added")) + 1
+      if reading is :disputed(_) { "!{number}" } else { "?{number}" }
+    })
+
+    text.add(cells.join(","))
+  }
+
+  text
+}
+
+pub const same_region = `
+  rule "same store, same region"
+    for sale in sales, store in stores
+    where sale.store = store.code
+    then sale.region = store.region
+
+  `

@@ -1,0 +1,112 @@
+// One pass of the repair: applies the rules until nothing changes. Database theory calls this the
+// chase.
+import ./classes { Cell, Classes, Reading }
+import ./dataset { Dataset, Match, Place, RecordId }
+import ./matcher { Matcher }
+import ./rules { Equation, Rule }
+import ./values { Value }
+
+// A match that joined the classes of two cells.
+pub data Link { a: Cell, b: Cell, cause: Match }
+
+pub type Chase {
+  pub readonly classes: Classes = Classes(),
+  // What each cell read when the last round ended. The rules match on these, and not on what the
+  // round has done so far, so that the order of the rules and the rows within a round is moot.
+  pub readonly readings: List<Reading> = [],
+  pub readonly links: List<Link> = [],
+  // Blanks that were filled and then disputed. The pass stops at the first round that has any,
+  // since their values may have had consequences.
+  pub readonly retracted: List<Cell> = [],
+  held: Set<Cell>,
+  // The cells that this round may have changed.
+  touched: List<Cell> = [],
+  // Each record, once when it arrives and again after each round that changes it.
+  news: List<RecordId> = [],
+  settled_count: Size = 0,
+}
+
+type EquatingRule { rule: Size, matcher: Matcher, equations: List<Equation> }
+
+// The blanks in `held`, and those that get linked to them, are left unfilled.
+pub fn run(rules: [Rule], edit dataset: Dataset, held: Set<Cell>) -> Chase {
+  var equating = List<EquatingRule>()
+  for position, rule in rules {
+    if rule.conclusion is :equate(equations) {
+      equating.push(EquatingRule { rule: position, matcher: Matcher(rule), equations })
+    }
+  }
+
+  var chase = Chase { held, news: List.filled_by(dataset.input_count, record => record) }
+  chase.admit_new_cells(dataset)
+  chase.settle(edit equating, edit dataset)
+  chase
+}
+
+fn Chase.admit_new_cells(edit self, dataset: Dataset) {
+  for cell in @readings.size..dataset.given.size {
+    @classes.add(dataset.given[cell], @held.has(cell))
+    @readings.push(@classes.reading(cell))
+  }
+}
+
+// Applies the rules that equate cells, in rounds, until a round changes nothing.
+fn Chase.settle(edit self, edit rules: List<EquatingRule>, edit dataset: Dataset) {
+  while @settled_count < @news.size and @retracted.is_empty() {
+    round = copy @news[@settled_count..]
+    @settled_count = @news.size
+    for edit rule in rules {
+      for id in round {
+        record = dataset.records[id]
+        found = rule.matcher.add(id, record.table, record.row(@readings))
+        for records in take found {
+          cause = Match { rule: rule.rule, records }
+          for equation in rule.equations { @equate(equation, cause, edit dataset) }
+        }
+      }
+    }
+
+    @end_round(dataset)
+  }
+}
+
+fn Chase.equate(edit self, equation: Equation, cause: Match, edit dataset: Dataset) {
+  cell = dataset.cell(cause, equation.field)
+  match equation.term {
+    :field(other) => @link(cell, dataset.cell(cause, other), cause)
+    :value(value) => @carry(value, :stated(cause.rule), cell, cause, edit dataset)
+  }
+}
+
+fn Chase.carry(
+  edit self,
+  value: Value,
+  source: Place,
+  target: Cell,
+  cause: Match,
+  edit dataset: Dataset,
+) {
+  carrier = dataset.carrier(source, value, target)
+  @admit_new_cells(dataset)
+  @link(target, carrier, cause)
+}
+
+fn Chase.link(edit self, a: Cell, b: Cell, cause: Match) {
+  if @classes.link(a, b, edit @touched) { @links.push(Link { a, b, cause }) }
+}
+
+fn Chase.end_round(edit self, dataset: Dataset) {
+  var changed = List<RecordId>()
+  for cell in replace(edit @touched, []) {
+    reading = @classes.reading(cell)
+    if reading == @readings[cell] { continue }
+    if @readings[cell] is :known(_) { @retracted.push(cell) }
+    @readings[cell] = reading
+    :slot(record, _) = dataset.places[cell] else panic("only a blank's reading can change")
+    changed.push(record)
+  }
+
+  changed.sort()
+  changed.dedup()
+  @news.append(changed)
+}
