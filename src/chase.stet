@@ -100,10 +100,9 @@ fn Chase.end_round(edit self, dataset: Dataset) {
   for cell in replace(edit @touched, []) {
     reading = @classes.reading(cell)
     if reading == @readings[cell] { continue }
-    if @readings[cell] is :known(_) { @retracted.push(cell) }
+    if @readings[cell] is :known(_) and dataset.given[cell] is none { @retracted.push(cell) }
     @readings[cell] = reading
-    :slot(record, _) = dataset.places[cell] else panic("only a blank's reading can change")
-    changed.push(record)
+    if dataset.places[cell] is :slot(record, _) { changed.push(record) }
   }
 
   changed.sort()

@@ -6,7 +6,16 @@ pub type Cell = Size
 
 // What a cell holds. A blank without a value is named after its class's leader, so two such blanks
 // read the same just when they're linked.
-pub type Reading = known(Value) | unknown(Cell) | disputed(Cell)
+pub type Reading =
+  | known(Value)
+  | unknown(Cell)
+  | disputed(Cell)    // A blank in a disputed class.
+  | contested(Value)  // A given value in a disputed class.
+
+// A contested value still counts for its own record, so conditions see it as known.
+pub fn Reading.at_face_value(self) -> Reading {
+  if self is :contested(value) { :known(value) } else { self }
+}
 
 // What the values in a class add up to. `agreed` names one of the cells that have the value.
 type Verdict = open | agreed(Cell) | clashing
@@ -23,7 +32,7 @@ pub type Classes {
 
 pub fn Classes.new() -> Classes { Classes {} }
 
-// Adds a cell in a class of its own. A class with a held cell in it never fills its blanks.
+// Adds a cell in a class of its own. A class with a held cell is disputed once it has any value.
 pub fn Classes.add(edit self, given: Value?, is_held: Bool) {
   cell = @given.size
   @given.push(given)
@@ -34,7 +43,9 @@ pub fn Classes.add(edit self, given: Value?, is_held: Bool) {
 }
 
 pub fn Classes.reading(self, cell: Cell) -> Reading {
-  if @given[cell] is some(value) { :known(value) } else { @blank_reading(@leaders[cell]) }
+  shared_reading = @blank_reading(@leaders[cell])
+  value = @given[cell] else return shared_reading
+  if shared_reading is :disputed(_) { :contested(value) } else { :known(value) }
 }
 
 fn Classes.blank_reading(self, leader: Cell) -> Reading {

@@ -29,11 +29,12 @@ test "agrees with relabeling a plain list" (
         List.filled_by(cell_count, other => other).filter(other => labels[other] == labels[cell])
       found = Set.of(linked.filter_map(other => value_of(kinds[other]))).keys()
       leader = classes.leaders[linked[0]]
+      is_disputed = found.size > 1 or linked.any(other => kinds[other] is :held)
       expected: Reading = if value_of(kind) is some(own) {
-        :known(own)
+        if is_disputed { :contested(own) } else { :known(own) }
       } else if found.is_empty() {
         :unknown(leader)
-      } else if found.size > 1 or linked.any(other => kinds[other] is :held) {
+      } else if is_disputed {
         :disputed(leader)
       } else {
         :known(found[0])

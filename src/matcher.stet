@@ -95,6 +95,7 @@ fn Candidates.index_on(edit self, columns: [Size]) -> Size {
 
 fn Candidates.reading(self, group: Size, column: Size) -> Reading {
   @groups.key_at(group)[@columns.find(column) else panic("joined columns are watched")]
+    .at_face_value()
 }
 
 // Adds a record that's new or has changed, and returns the matches that this reveals.
@@ -108,7 +109,11 @@ pub fn Matcher.add(
   for variable in 0..@variables.size {
     edit candidates = @variables[variable]
     if candidates.table != table { continue }
-    if not candidates.filters.all(filter => holds(filter, field => row[field.column])) { continue }
+    if not candidates.filters.all(
+      filter => holds(filter, field => row[field.column].at_face_value())
+    ) {
+      continue
+    }
 
     key = candidates.columns.map(column => row[column])
     if edit candidates.groups.get(key) is some(group) {
@@ -137,7 +142,8 @@ fn Candidates.add_group(
   position = @groups.size
   @groups.put(key, Group { first })
   for edit index in @indexes {
-    index.groups.get_or_insert(index.columns.map(column => row[column]), []).push(position)
+    index_key = index.columns.map(column => row[column].at_face_value())
+    index.groups.get_or_insert(index_key, []).push(position)
   }
 
   position

@@ -36,7 +36,7 @@ pub fn Sample.show(
     }
 
     cells = dataset.records[id].row(readings).map(reading => {
-      if reading is :known(value) { return "{@values.text(value)}" }
+      if reading.at_face_value() is :known(value) { return "{@values.text(value)}" }
       names.add(reading)
       number = (names.position(reading) else panic("it was just added")) + 1
       if reading is :disputed(_) { "!{number}" } else { "?{number}" }
