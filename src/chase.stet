@@ -3,7 +3,8 @@
 import ./classes { Cell, Classes, Reading }
 import ./dataset { Dataset, Match, Place, RecordId }
 import ./matcher { Matcher }
-import ./rules { Equation, Rule }
+import ./needs { Tracker }
+import ./rules { Equation, Need, Rule }
 import ./values { Value }
 
 // A match that joined the classes of two cells.
@@ -15,10 +16,12 @@ pub type Chase {
   // round has done so far, so that the order of the rules and the rows within a round is moot.
   pub readonly readings: List<Reading> = [],
   pub readonly links: List<Link> = [],
-  // Blanks that were filled and then disputed. The pass stops at the first round that has any,
-  // since their values may have had consequences.
+  pub readonly placeholders: List<RecordId> = [],
+  // Cells that were disputed after they'd been filled, or copied to a placeholder. The pass stops
+  // at the first round that has any, since their values may have had consequences.
   pub readonly retracted: List<Cell> = [],
   held: Set<Cell>,
+  copied: Set<Cell> = Set(),
   // The cells that this round may have changed.
   touched: List<Cell> = [],
   // Each record, once when it arrives and again after each round that changes it.
@@ -28,7 +31,8 @@ pub type Chase {
 
 type EquatingRule { rule: Size, matcher: Matcher, equations: List<Equation> }
 
-// The blanks in `held`, and those that get linked to them, are left unfilled.
+// The cells in `held`, and those that get linked to them, count as disputed from the start. This
+// only ends if `termination.find_runaway` finds nothing in the rules.
 pub fn run(rules: [Rule], edit dataset: Dataset, held: Set<Cell>) -> Chase {
   var equating = List<EquatingRule>()
   for position, rule in rules {
@@ -40,7 +44,20 @@ pub fn run(rules: [Rule], edit dataset: Dataset, held: Set<Cell>) -> Chase {
   var chase = Chase { held, news: List.filled_by(dataset.input_count, record => record) }
   chase.admit_new_cells(dataset)
   chase.settle(edit equating, edit dataset)
-  chase
+
+  // Everything is settled before each rule makes its placeholders, since an existing record may
+  // meet that rule once its blanks are filled.
+  var trackers = needs.trackers(rules)
+  loop {
+    count_before = chase.placeholders.size
+    for edit tracker in trackers {
+      if not chase.retracted.is_empty() { return chase }
+      chase.meet_needs(edit tracker, edit dataset)
+      chase.settle(edit equating, edit dataset)
+    }
+
+    if chase.placeholders.size == count_before { return chase }
+  }
 }
 
 fn Chase.admit_new_cells(edit self, dataset: Dataset) {
@@ -95,12 +112,53 @@ fn Chase.link(edit self, a: Cell, b: Cell, cause: Match) {
   if @classes.link(a, b, edit @touched) { @links.push(Link { a, b, cause }) }
 }
 
+fn Chase.meet_needs(edit self, edit tracker: Tracker, edit dataset: Dataset) {
+  wants = tracker.catch_up(@news, dataset, @readings)
+  for want in wants {
+    if tracker.provider(want.demand) is none {
+      placeholder = @create(tracker.need, want.cause, edit dataset)
+      tracker.mark_met(want.demand, placeholder)
+    }
+  }
+
+  @end_round(dataset)
+}
+
+fn Chase.create(edit self, need: Need, cause: Match, edit dataset: Dataset) -> RecordId {
+  id = dataset.placeholder(need.table, cause)
+  @admit_new_cells(dataset)
+  @placeholders.push(id)
+  @news.push(id)
+  for pin in need.pins {
+    cell = dataset.records[id].first_cell + pin.column
+    match pin.term {
+      :value(value) => @carry(value, :stated(cause.rule), cell, cause, edit dataset)
+      :field(field) => {
+        // A value is copied and not linked, because many records may have asked for it, and the
+        // first of them is nothing special.
+        source = dataset.cell(cause, field)
+        if @readings[source] is :known(value) {
+          @copied.add(source)
+          @carry(value, :copied(source), cell, cause, edit dataset)
+        } else {
+          @link(source, cell, cause)
+        }
+      }
+    }
+  }
+
+  id
+}
+
 fn Chase.end_round(edit self, dataset: Dataset) {
   var changed = List<RecordId>()
   for cell in replace(edit @touched, []) {
     reading = @classes.reading(cell)
     if reading == @readings[cell] { continue }
-    if @readings[cell] is :known(_) and dataset.given[cell] is none { @retracted.push(cell) }
+    if @readings[cell] is :known(_) and (dataset.given[cell] is none or @copied.has(cell)) {
+      @retracted.push(cell)
+    }
+
     @readings[cell] = reading
     if dataset.places[cell] is :slot(record, _) { changed.push(record) }
   }

@@ -55,3 +55,17 @@ pub const same_region = `
     then sale.region = store.region
 
   `
+
+pub const has_store = `
+  rule "every sale has a store"
+    for sale in sales
+    then some store in stores with store.code = sale.store
+
+  `
+
+pub const has_store_in_region = `
+  rule "every sale has a store in its region"
+    for sale in sales
+    then some store in stores with store.code = sale.store and store.region = sale.region
+
+  `
