@@ -1,0 +1,117 @@
+// Works out from a pass's links why each blank was filled, and how clashing values came together.
+import ./chase { Chase, Link }
+import ./classes { Cell }
+import ./dataset { Dataset, Match }
+import ./values { Value }
+
+// `cause` equated `cell` with `neighbor`.
+pub data Step { cell: Cell, neighbor: Cell, cause: Match }
+
+// `step.neighbor` had the value first, and `source` is the input cell or the rule that gave it.
+pub data Reason { step: Step, source: Cell }
+
+// One cell of a contradiction. For a value that was copied to a placeholder, `source` is where it
+// came from. Otherwise it's the cell itself.
+pub data Party { step: Step, value: Value?, source: Cell }
+
+// Every cell of a class that has different values in it. Their steps connect them all.
+pub data Contradiction { parties: List<Party> }
+
+pub type Evidence { pub readonly reasons: Map<Cell, Reason> = Map() }
+
+// The positions of some of the links, by the cells at their ends.
+type Ends { links: Map<Cell, List<Size>> = Map() }
+
+fn Ends.add(edit self, position: Size, link: Link) {
+  for cell in [link.a, link.b] { @links.get_or_insert(cell, []).push(position) }
+}
+
+// Returns a step for each other cell that's connected to `start`, nearest first, and each leading
+// toward `start`. A link always joins two classes, so the links have no cycles.
+fn Ends.steps_toward(self, start: Cell, links: [Link]) -> List<Step> {
+  var steps = List<Step>(), cell = start, previous = start, done = 0
+  loop {
+    if @links.get(cell) is some(positions) {
+      for position in positions {
+        link = links[position]
+        other = if link.a == cell { link.b } else { link.a }
+        if other != previous {
+          steps.push(Step { cell: other, neighbor: cell, cause: link.cause })
+        }
+      }
+    }
+
+    if done == steps.size { return steps }
+    (cell, previous) = (steps[done].cell, steps[done].neighbor)
+    done += 1
+  }
+}
+
+// Replays the links in the order that they were made. The shortest way to a value wouldn't do,
+// since it may use a link that was only made because the blank had been filled.
+pub fn Evidence.new(chase: Chase, dataset: Dataset) -> Evidence {
+  var evidence = Evidence {}, between_blanks = Ends {}
+  for position, link in chase.links {
+    (blank, giver, source) = match (
+      evidence.source(link.a, dataset),
+      evidence.source(link.b, dataset),
+    ) {
+      (none, some(source)) => (link.a, link.b, source)
+      (some(source), none) => (link.b, link.a, source)
+      (some(_), some(_)) => continue
+      (none, none) => {
+        between_blanks.add(position, link)
+        continue
+      }
+    }
+
+    evidence.reasons[blank] = Reason {
+      step: Step { cell: blank, neighbor: giver, cause: link.cause },
+      source,
+    }
+
+    for step in between_blanks.steps_toward(blank, chase.links) {
+      evidence.reasons[step.cell] = Reason { step, source }
+    }
+  }
+
+  evidence
+}
+
+// Returns where the first value to reach a cell came from, if any has.
+fn Evidence.source(self, cell: Cell, dataset: Dataset) -> Cell? {
+  original = if dataset.places[cell] is :copied(from_cell) { from_cell } else { cell }
+  if dataset.given[original] is none { @reasons.get(original)?.source } else { original }
+}
+
+// Describes the classes that these cells lead, which all have to have a clash, in the same order.
+pub fn Evidence.contradictions(
+  self,
+  leaders: Set<Cell>,
+  chase: Chase,
+  dataset: Dataset,
+) -> List<Contradiction> {
+  var ends = Ends {}, first_values = Map<Cell, Cell>()
+  for position, link in chase.links {
+    leader = chase.classes.leaders[link.a]
+    if not leaders.has(leader) { continue }
+    ends.add(position, link)
+    for cell in [link.a, link.b] {
+      if dataset.given[cell] is none { continue }
+      edit first = first_values.get_or_insert(leader, cell)
+      first = min(first, cell)
+    }
+  }
+
+  leaders.map(leader => {
+    start = first_values[leader]
+    var steps = ends.steps_toward(start, chase.links)
+    steps.insert(0, Step { cell: start, neighbor: steps[0].cell, cause: steps[0].cause })
+    Contradiction { parties: steps.map(step => @party(step, dataset)) }
+  })
+}
+
+fn Evidence.party(self, step: Step, dataset: Dataset) -> Party {
+  value = dataset.given[step.cell] else return Party { step, value: none, source: step.cell }
+  Party { step, value, source: @source(step.cell, dataset) else panic("a value has a source") }
+}
