@@ -1,0 +1,59 @@
+import ./samples { has_store_in_region, same_region, sample }
+
+// Returns the records, and then each contradiction's values in brackets.
+fn repaired(files: [Str], rules_text: Str) -> Text {
+  given = sample(files, rules_text)
+  result = run(given.rules, given.tables)
+  var text = given.show(result.dataset, result.pass.readings, result.pass.placeholders)
+  for found in result.contradictions {
+    texts =
+      found.parties.filter_map(party => party.value).map(value => "{given.values.text(value)}")
+    text.add(" [{Set.of(texts).keys().sorted().join(" ")}]")
+  }
+
+  text
+}
+
+// In a table of a, b, gate, x and y, x is equated with a at once, and with b a round later.
+const late_dispute = `
+  rule "early" for r in t then r.x = r.a and r.gate = "open"
+  rule "late" for r in t where r.gate = "open" then r.x = r.b
+  rule "consequence" for r in t where r.x = "North" then r.y = "cold"
+
+  `
+
+test "a value that's disputed later leaves no consequences" {
+  expect repaired(["t: a,b,gate,x,y / North,South,,,"], late_dispute)
+    == "North,South,open,!1,?2 [North South]"
+  expect repaired(["t: a,b,gate,x,y / North,North,,,"], late_dispute)
+    == "North,North,open,North,cold"
+}
+
+test "nor does it leave a contradiction of its making" {
+  rules_text = late_dispute + `rule "warm" for r in t then r.y = "warm"`
+  expect repaired(["t: a,b,gate,x,y / North,South,,,"], rules_text)
+    == "North,South,open,!1,warm [North South]"
+}
+
+test "a blank whose value would contradict itself stays blank, and is reported" {
+  rules_text = `
+    rule "1" for r in t then r.x = r.a
+    rule "2" for r in t where r.x = "North" then r.x = r.b
+    `
+  expect repaired(["t: a,b,x / North,South,"], rules_text) == "North,South,!1 [North South]"
+}
+
+test "values that clash only by way of placeholders leave one placeholder, with neither" {
+  expect repaired(
+    ["stores: code,region", "sales: store,region / S9,North / S9,South"],
+    has_store_in_region + same_region,
+  ) == "S9,North / S9,South + S9,!1 [North South]"
+}
+
+test "a dispute in each new placeholder doesn't make them go on for ever" {
+  rules_text = `
+    rule "1" for r in t then some s in t with s.a = r.b and s.b = "X"
+    rule "2" for r in t then r.b = "Y"
+    `
+  expect repaired(["t: a,b / k,Y"], rules_text) == "k,Y + Y,!1 [X Y]"
+}
