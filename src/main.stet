@@ -4,20 +4,26 @@ import csv
 import io
 import system
 import ./output
+import ./parser
+import ./report { Inputs, Report }
+import ./rules { Rule }
 import ./tables { Table }
+import ./termination
 import ./values { Values }
 
 // Fills the gaps in CSV files, by applying rules until nothing changes.
 data Options {
+  rules: cli.File,
   files: Files,
-  out: cli.File,      // the folder to create for the repaired files and the reports
-  replace: Bool,      // replace that folder if an earlier run wrote it
-  blank: List<Text>,  // treat cells with this text, such as NA, as blanks
+  out: cli.File,        // the folder to create for the repaired files and the reports
+  replace: Bool,        // replace that folder if an earlier run wrote it
+  blank: List<Text>,    // treat cells with this text, such as NA, as blanks
+  show_unknowns: Bool,  // write the blanks that are left as their names, such as ?1
 }
 
 type Files = List<cli.File> where it.size > 0
 
-Options is cli.Cli { files as "CSV", out as "-o --out FOLDER" }
+Options is cli.Cli { rules as "RULES", files as "CSV", out as "-o --out FOLDER" }
 
 // The ways that a run can fail. Each one holds the message for the user.
 type Failure = refused(Text) | write_failed(Text)
@@ -44,11 +50,34 @@ fn read_tables(files: [cli.File], edit values: Values) -> List<Table> {
   all
 }
 
+fn read_rules(file: cli.File, inputs: [Table], edit values: Values) -> List<Rule> {
+  text = read_text(file)
+  all = parser.parse(text, inputs, edit values) catch e {
+    fail Failure.refused("{file.text()}:{e.line}:{e.column}: {e.message}")
+  }
+
+  runaway = termination.find_runaway(all, inputs.map(input => input.columns.size)) else return all
+  source = inputs[runaway.cause.table]
+  column = "{source.name}.{source.columns[runaway.cause.column]}"
+  fail Failure.refused(
+    "{file.text()}:{all[runaway.rule].line}: this rule could create placeholders for ever, since "
+      + "one for a blank in {column} can lead to a new blank there. Use 'is known' to leave "
+      + "those blanks out"
+  )
+}
+
+fn read_inputs(options: Options) -> Inputs {
+  var values = Values(options.blank)
+  inputs = read_tables(options.files, edit values)
+  parsed = read_rules(options.rules, inputs, edit values)
+  Inputs { values, tables: inputs, rules: parsed }
+}
+
 // Fails unless saving to the output folder would lose nothing but an earlier run's output.
 // Returns whether there is such output to replace.
 fn check_destination(options: Options) -> Bool {
   out = options.out.path()
-  for input in options.files {
+  for input in options.files + [options.rules] {
     if io.is_within(input.path(), out) {
       fail Failure.refused("{input.text()} is inside the output folder")
     }
@@ -71,13 +100,8 @@ fn check_destination(options: Options) -> Bool {
 fn run(options: Options) -> u8 {
   replace = check_destination(options) catch io.Error(e) { fail Failure.refused("{e.unquoted()}") }
 
-  var values = Values(options.blank)
-  inputs = read_tables(options.files, edit values)
-  files = inputs.map(input => output.File {
-    name: "{output.repaired_folder}/{input.file_name}",
-    text: input.text,
-  })
-
+  report = Report(read_inputs(options))
+  files = report.files(options.show_unknowns)
   output.save(options.out.path(), files, replace) catch e {
     fail Failure.write_failed("can't save {options.out.text()}: {e}")
   }

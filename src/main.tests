@@ -1,15 +1,16 @@
 // These tests run the real main on a simulated machine.
 import server/scenarios { CommandResult, check_concurrent, read_file, run_command, write_file }
+import ./samples { has_store, same_region }
 
 const stores = "code,region\nS1,North\nS2,\n"
 const sales = "store,region\nS1,\nS2,South\nS9,West\n"
-const command = "stores.csv sales.csv --out out"
+const command = "shop.rules stores.csv sales.csv --out out"
 
 fn with_tool(scene: fn()) {
   scenarios.run(
     main,
     autostart: false,
-    files: [("stores.csv", stores), ("sales.csv", sales)],
+    files: [("shop.rules", same_region + has_store), ("stores.csv", stores), ("sales.csv", sales)],
     scene,
   )
 }
@@ -30,6 +31,36 @@ test "a bad input is refused, and nothing is written" with scenarios {
     expect run_command("{command} stores.tsv")
       == refusal("stores.tsv: another file's table is also named stores")
     expect read_file("out/repaired/stores.csv") is none
+  })
+}
+
+test "bad rules are refused" with scenarios {
+  with_tool(() => {
+    write_file("shop.rules", `rule "r" for s in shops`)
+    expect run_command(command)
+      == refusal("shop.rules:1:19: no table is named shops. The tables are: stores, sales")
+    write_file(
+      "shop.rules",
+      `rule "r" for s in stores then some t in stores with t.code = s.region`,
+    )
+    expect run_command(command) == refusal(
+      "shop.rules:1: this rule could create placeholders for ever, since one for a blank in "
+        + "stores.region can lead to a new blank there. Use 'is known' to leave those blanks out"
+    )
+  })
+}
+
+test "a marker is a blank only on request, and stays unless it's filled or named" with scenarios {
+  with_tool(() => {
+    write_file("sales.csv", "store,region\nS1,NA\nS2,NA\n")
+    for (flags, rows) in [
+      ("", "S1,NA\nS2,NA"),
+      ("--blank NA", "S1,North\nS2,NA"),
+      ("--blank NA --show-unknowns", "S1,North\nS2,?1"),
+    ] {
+      _ = run_command("{command} --replace {flags}")
+      expect read_file("out/repaired/sales.csv") == "store,region\n{rows}\n"
+    }
   })
 }
 

@@ -9,8 +9,16 @@ pub data File { name: Text, text: Text }
 // The repaired files have a folder of their own, so that no input's name can clash with a report's.
 pub const repaired_folder = "repaired"
 
+pub type Listing = placeholders | unknowns
+
+pub fn Listing.file_name(self) -> Text { "{@name}.csv" }
+
 // Returns whether a folder holds just what a run writes, and so is safe to replace.
-pub fn is_earlier_output(folder: Path) -> Bool { io.list_names(folder) == [repaired_folder] }
+pub fn is_earlier_output(folder: Path) -> Bool {
+  var expected = Listing.all.map(listing => listing.file_name())
+  expected.push(repaired_folder)
+  Set.of(io.list_names(folder)) == Set.of(expected)
+}
 
 pub fn save(folder: Path, files: [File], replace: Bool) {
   options = system.TreeOptions {

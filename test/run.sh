@@ -19,10 +19,11 @@ expect_text() {
 }
 
 printf 'a\nb\n' > in.csv
-expect_exit 0 "$PROGRAM" in.csv --out fixed
+: > no.rules
+expect_exit 0 "$PROGRAM" no.rules in.csv --out fixed
 diff in.csv fixed/repaired/in.csv
 
-expect_exit 2 "$PROGRAM" missing --out other
+expect_exit 2 "$PROGRAM" no.rules missing --out other
 expect_text err 'no such file or folder'
 
 expect_exit 0 "$PROGRAM" --help

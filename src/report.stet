@@ -1,0 +1,175 @@
+// Turns a repair into the repaired files and the reports on them.
+import csv
+import ./classes { Cell }
+import ./dataset { Match, RecordId }
+import ./output { File }
+import ./pruning { Kept }
+import ./repair { Repair }
+import ./rules { Rule }
+import ./tables { Table }
+import ./values { Values }
+
+pub data Inputs { values: Values, tables: List<Table>, rules: List<Rule> }
+
+pub type Report {
+  inputs: Inputs,
+  repair: Repair,
+  placeholders: List<Kept>,
+  // The records of each repaired table, in order.
+  written: List<List<RecordId>>,
+  // Each record's row in its repaired file. It's none for a placeholder that isn't written.
+  row_numbers: List<Size?>,
+  // The leaders of the blanks that are left. An unknown is named after its position here.
+  unknowns: Set<Cell> = Set(),
+}
+
+// Repairs the tables.
+pub fn Report.new(take inputs: Inputs) -> Report {
+  result = repair.run(inputs.rules, inputs.tables)
+  placeholders =
+    pruning.needed(inputs.rules, result.dataset, result.pass.readings, result.pass.placeholders)
+
+  var written = inputs.tables.map(_ => List<RecordId>())
+  var row_numbers = List<Size?>.filled(result.dataset.records.size, none)
+  for id, record in result.dataset.records {
+    :input(row_number) = record.origin else continue
+    row_numbers[id] = row_number
+    written[record.table].push(id)
+  }
+
+  var next_rows = inputs.tables.map(input => input.next_row_number)
+  for kept in placeholders {
+    position = result.dataset.records[kept.record].table
+    row_numbers[kept.record] = next_rows[position]
+    next_rows[position] += 1
+    written[position].push(kept.record)
+  }
+
+  var report = Report { inputs, repair: result, placeholders, written, row_numbers }
+  report.unknowns = Set.of(report.blanks().filter_map(cell => report.unknown_in(cell)))
+  report
+}
+
+// Returns the cells of the repaired files that had no value in the input, in order.
+fn Report.blanks(self) -> List<Cell> {
+  var cells = List<Cell>()
+  for ids in @written {
+    for id in ids {
+      record = @repair.dataset.records[id]
+      for cell in record.first_cell..record.first_cell + record.width {
+        if @repair.dataset.given[cell] is none { cells.push(cell) }
+      }
+    }
+  }
+
+  cells
+}
+
+// Returns the leader of a cell that's still blank.
+fn Report.unknown_in(self, cell: Cell) -> Cell? {
+  if @repair.pass.readings[cell] is :unknown(leader) | :disputed(leader) { leader } else { none }
+}
+
+fn Report.unknown_name(self, leader: Cell) -> Text {
+  position = @unknowns.position(leader) else panic("every written blank has a name")
+  "?{position + 1}"
+}
+
+// With `show_unknowns`, the blanks that are left are written as their names.
+pub fn Report.files(self, show_unknowns: Bool) -> List<File> {
+  var files = List.filled_by(@written.size, position => @repaired_file(position, show_unknowns))
+  for listing in output.Listing.all {
+    var writer = csv.Writer.for_programs(',', line_ending: :lf)
+    match listing {
+      :placeholders => @list_placeholders(edit writer)
+      :unknowns => @list_unknowns(edit writer)
+    }
+
+    files.push(File { name: listing.file_name(), text: writer.take_text() })
+  }
+
+  files
+}
+
+fn Report.repaired_file(self, position: Size, show_unknowns: Bool) -> File {
+  input = @inputs.tables[position]
+  ids = @written[position]
+  new_rows =
+    ids[input.rows.size..].map(id => @new_texts(id, show_unknowns).map(text => "{text else ""}"))
+  File {
+    name: "{output.repaired_folder}/{input.file_name}",
+    text: input.repaired(new_rows, row => @new_texts(ids[row], show_unknowns)),
+  }
+}
+
+fn Report.new_texts(self, id: RecordId, show_unknowns: Bool) -> List<Text?> {
+  record = @repair.dataset.records[id]
+  List<Text?>.filled_by(
+    record.width,
+    column => @new_text(record.first_cell + column, show_unknowns),
+  )
+}
+
+// Returns what to write in a cell, or none to leave it as it is.
+fn Report.new_text(self, cell: Cell, show_unknowns: Bool) -> Text? {
+  if @repair.dataset.given[cell] is not none { return none }
+  match @repair.pass.readings[cell] {
+    :known(value) => @inputs.values.text(value)
+    :unknown(leader) | :disputed(leader) => if show_unknowns { @unknown_name(leader) } else { none }
+    :contested(_) => panic("only a given value is contested")
+  }
+}
+
+fn Report.list_placeholders(self, edit writer: csv.Writer) {
+  writer.write_row(["table", "row", "rule", "needed_by"])
+  for kept in @placeholders {
+    rule = @inputs.rules[kept.cause.rule]
+    writer.write_row([
+      @table_of(kept.record).name,
+      @row_text(kept.record),
+      rule.name,
+      @record_names(kept.cause),
+    ])
+  }
+}
+
+fn Report.list_unknowns(self, edit writer: csv.Writer) {
+  writer.write_row(["table", "row", "column", "unknown", "contradiction"])
+  for cell in @blanks() {
+    leader = @unknown_in(cell) else continue
+    contradiction = if @repair.disputes.get(leader) is some(position) {
+      "{position + 1}"
+    } else {
+      ""
+    }
+
+    writer.write_row(@address(cell) + [@unknown_name(leader), contradiction])
+  }
+}
+
+// Returns a cell's table, row and column, which are empty for a value that a rule states.
+fn Report.address(self, cell: Cell) -> List<Text> {
+  :slot(id, column) = @repair.dataset.places[cell] else return ["", "", ""]
+  [@table_of(id).name, @row_text(id), @table_of(id).columns[column]]
+}
+
+fn Report.table_of(self, id: RecordId) -> read Table {
+  @inputs.tables[@repair.dataset.records[id].table]
+}
+
+fn Report.row_text(self, id: RecordId) -> Text {
+  if @row_numbers[id] is some(number) { "{number}" } else { "" }
+}
+
+fn Report.record_name(self, id: RecordId) -> Text {
+  name = @table_of(id).name
+  if @row_numbers[id] is some(number) {
+    "{name} row {number}"
+  } else {
+    "a provisional {name} record"
+  }
+}
+
+fn Report.record_names(self, found: Match) -> Text {
+  Set.of(found.records).map(id => @record_name(id)).join(" and ")
+}
