@@ -2,6 +2,7 @@
 import cli
 import csv
 import io
+import printf
 import system
 import ./output
 import ./parser
@@ -106,7 +107,8 @@ fn run(options: Options) -> u8 {
     fail Failure.write_failed("can't save {options.out.text()}: {e}")
   }
 
-  0
+  for line in report.summary() { Console.print(printf.replace_control_chars(line)) }
+  if report.has_contradictions() { 1 } else { 0 }
 }
 
 // Prints the message on standard error, with any control characters escaped, and returns the code.

@@ -19,6 +19,30 @@ fn refusal(message: Str) -> CommandResult {
   CommandResult { exit_code: 2, stderr: "gapfill: {message}\n" }
 }
 
+test "a run saves the repaired files, and sums up" with scenarios {
+  with_tool(() => {
+    expect run_command(command) == CommandResult {
+      stdout: "4 cells filled\n1 placeholder created\n0 blanks left, standing for 0 unknowns\n"
+        + "0 contradictions\n",
+    }
+
+    expect read_file("out/repaired/stores.csv") == "code,region\nS1,North\nS2,South\nS9,West\n"
+    expect read_file("out/repaired/sales.csv") == "store,region\nS1,North\nS2,South\nS9,West\n"
+  })
+}
+
+test "a contradiction makes the exit code 1, and the rest is still repaired" with scenarios {
+  with_tool(() => {
+    write_file("sales.csv", sales + "S1,East\n")
+    result = run_command(command)
+    expect result.exit_code == 1
+    expect result.stdout.lines().last()
+      == `  1. "North" (region of stores row 2) against "East" (region of sales row 5)`
+    expect read_file("out/repaired/stores.csv") == "code,region\nS1,North\nS2,South\nS9,West\n"
+    expect read_file("out/repaired/sales.csv") == sales + "S1,East\n"
+  })
+}
+
 test "a bad input is refused, and nothing is written" with scenarios {
   with_tool(() => {
     write_file("ragged.csv", "a,b\n1\n")

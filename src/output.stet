@@ -9,7 +9,7 @@ pub data File { name: Text, text: Text }
 // The repaired files have a folder of their own, so that no input's name can clash with a report's.
 pub const repaired_folder = "repaired"
 
-pub type Listing = placeholders | unknowns
+pub type Listing = reasons | contradictions | placeholders | unknowns
 
 pub fn Listing.file_name(self) -> Text { "{@name}.csv" }
 

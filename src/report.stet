@@ -1,13 +1,16 @@
 // Turns a repair into the repaired files and the reports on them.
+part explanations
+
 import csv
 import ./classes { Cell }
 import ./dataset { Match, RecordId }
+import ./evidence { Contradiction, Party, Step }
 import ./output { File }
 import ./pruning { Kept }
 import ./repair { Repair }
 import ./rules { Rule }
 import ./tables { Table }
-import ./values { Values }
+import ./values { Value, Values }
 
 pub data Inputs { values: Values, tables: List<Table>, rules: List<Rule> }
 
@@ -81,6 +84,8 @@ pub fn Report.files(self, show_unknowns: Bool) -> List<File> {
   for listing in output.Listing.all {
     var writer = csv.Writer.for_programs(',', line_ending: :lf)
     match listing {
+      :reasons => @list_reasons(edit writer)
+      :contradictions => @list_contradictions(edit writer)
       :placeholders => @list_placeholders(edit writer)
       :unknowns => @list_unknowns(edit writer)
     }

@@ -1,4 +1,4 @@
-import ./samples { has_store, same_region, sample }
+import ./samples { has_store, has_store_in_region, same_region, sample }
 
 fn report_on(files: [Str], rules_text: Str) -> Report {
   given = sample(files, rules_text)
@@ -29,4 +29,53 @@ test "linked blanks share a name" {
   expect shops().lines("unknowns.csv")[1..]
     == ["stores,4,region,?1,", "sales,4,region,?2,1", "sales,5,region,?1,"]
   expect shops().lines("repaired/sales.csv", show_unknowns: true)[3..] == ["S2,?2", "S9,?1"]
+}
+
+test "each filled cell has a reason" {
+  expect shops().lines("reasons.csv")[1..] == [
+    "stores,4,code,S9,store of sales row 5,same as store of sales row 5 by [every sale has a store] on sales row 5",
+    "sales,2,region,North,region of stores row 2,same as region of stores row 2 by [same store means same region] on sales row 2 and stores row 2",
+  ]
+}
+
+test "a reason goes on through a placeholder that wasn't kept" {
+  rules_text = has_store_in_region
+    + `rule "key" for a in stores, b in stores where a.region = b.region then a.code = b.code`
+  report = report_on(["stores: code,region / S1,West", "sales: store,region / ,West"], rules_text)
+  expect report.lines("reasons.csv")[1..] == [
+    "sales,2,store,S1,code of stores row 2,same as code of a provisional stores record by "
+      + "[every sale has a store in its region] on sales row 2; that is the same as code of "
+      + "stores row 2 by [key] on a provisional stores record and stores row 2",
+  ]
+}
+
+test "a contradiction lists both sources, and the blanks that it leaves" {
+  grounds = "by [same store means same region] on sales row"
+  expect shops().lines("contradictions.csv")[1..] == [
+    "1,East,stores,3,region,same as region of sales row 3 {grounds} 3 and stores row 3",
+    "1,West,sales,3,region,same as region of stores row 3 {grounds} 3 and stores row 3",
+    "1,,sales,4,region,same as region of stores row 3 {grounds} 4 and stores row 3",
+  ]
+}
+
+test "a rule can be the source of a value" {
+  report = report_on(["t: x,y / 1,South / 2,"], `rule "r" for a in t then a.y = "North"`)
+  expect report.lines("reasons.csv")[1..]
+    == ["t,3,y,North,rule [r],same as the value stated by [r] on t row 3"]
+  expect report.lines("contradictions.csv")[1..] == [
+    "1,South,t,2,y,same as the value stated by [r] on t row 2",
+    "1,North,,,,same as y of t row 2 by [r] on t row 2",
+  ]
+}
+
+test "the summary sets the rarest value against the commonest" {
+  report = report_on(["t: x / p / p / p / q / q / r"], `rule "r" for a in t, b in t then a.x = b.x`)
+  expect report.summary()[4..]
+    == [`  1. "r" (x of t row 7) against "p" (x of t row 2 and 2 more) and 1 other value`]
+}
+
+test "the summary stops at ten contradictions" {
+  report = report_on(["t: x{" / p".repeat(11)}"], `rule "r" for a in t then a.x = "q"`)
+  expect report.summary()[14..] == ["  The rest are in contradictions.csv."]
+  expect report.lines("contradictions.csv").size == 23
 }

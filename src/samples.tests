@@ -49,7 +49,7 @@ pub fn Sample.show(
 }
 
 pub const same_region = `
-  rule "same store, same region"
+  rule "same store means same region"
     for sale in sales, store in stores
     where sale.store = store.code
     then sale.region = store.region
