@@ -1,0 +1,118 @@
+// Generates small sets of files and rules, and reads back what the repair writes for them. There
+// are two tables of three columns, and only a few values, so that rules often match and clash.
+import csv
+import random
+import ./report { Inputs, Report }
+import ./samples { sample }
+import ./termination
+
+pub type Grid = List<List<Text>>
+pub type Operand = cell(variable: Int, column: Int) | text(Text)
+pub type Operator = equal | different | known
+pub data Clause { left: Operand, operator: Operator = :equal, right: Operand }
+
+// If `needed` is a table, the left of each conclusion is in a further variable, over that table.
+pub data WorldRule {
+  tables: List<Int>,
+  conditions: List<Clause>,
+  needed: Int?,
+  conclusions: List<Clause>,
+}
+
+pub data World { grids: List<Grid>, rules: List<WorldRule> }
+
+// The output files, without their headers. Blanks are written as their names.
+pub data Outcome { grids: List<Grid>, reasons: Grid, contradictions: Grid, placeholders: Grid }
+
+pub fn draw_world(edit rng: random.Rng) -> World {
+  choices = ["p", "", "q", "", "", "r", "", ""].first_items(3 + rng.below(6))
+  grids = List.filled_by(2, _ => {
+    List.filled_by(rng.below(5), _ => List.filled_by(3, _ => "{choices[rng.below(choices.size)]}"))
+  })
+
+  World { grids, rules: List.filled_by(1 + rng.below(4), _ => draw_rule(edit rng)) }
+}
+
+fn draw_rule(edit rng: random.Rng) -> WorldRule {
+  count = [1, 1, 2, 2, 2, 3][rng.below(6)]
+  tables = List<Int>.filled_by(count, _ => rng.below(2))
+  conditions = List.filled_by(count - 1 + rng.below(2), at => {
+    operator: Operator = match rng.below(6) {
+      0 => :different
+      1 => :known
+      else => :equal
+    }
+
+    Clause { left: :cell(at, rng.below(3)), operator, right: draw_operand(count, edit rng) }
+  })
+
+  needed: Int? = if rng.below(3) == 0 { rng.below(2) } else { none }
+  first_column = rng.below(3)
+  conclusions = List.filled_by(1 + rng.below(if needed is none { 2 } else { 3 }), at => {
+    variable = if needed is none { rng.below(count) } else { count }
+    Clause { left: :cell(variable, (first_column + at) % 3), right: draw_operand(count, edit rng) }
+  })
+
+  WorldRule { tables, conditions, needed, conclusions }
+}
+
+fn draw_operand(variable_count: Int, edit rng: random.Rng) -> Operand {
+  match rng.below(10) {
+    0 => :text("p")
+    1 => :text("q")
+    else => :cell(rng.below(variable_count), rng.below(3))
+  }
+}
+
+fn Operand.written(self) -> Text {
+  match self {
+    :cell(variable, column) => "v{variable}.c{column}"
+    :text(text) => "\"{text}\""
+  }
+}
+
+fn written(clauses: [Clause]) -> Text {
+  texts = clauses.map(clause => match clause.operator {
+    :equal => "{clause.left.written()} = {clause.right.written()}"
+    :different => "{clause.left.written()} != {clause.right.written()}"
+    :known => "{clause.left.written()} is known"
+  })
+
+  texts.join(" and ")
+}
+
+pub fn World.rules_text(self) -> Text {
+  var text = ""
+  for position, rule in @rules {
+    variables = List.filled_by(rule.tables.size, at => "v{at} in t{rule.tables[at]}")
+    text.add("rule \"{position}\" for {variables.join(", ")}")
+    if not rule.conditions.is_empty() { text.add(" where {written(rule.conditions)}") }
+    text.add(" then")
+    if rule.needed is some(needed) { text.add(" some v{rule.tables.size} in t{needed} with") }
+    text.add(" {written(rule.conclusions)}\n")
+  }
+
+  text
+}
+
+// Returns none if the command would refuse the rules as a runaway.
+pub fn World.repaired(self) -> Outcome? {
+  files = List.filled_by(
+    2,
+    at => "t{at}: c0,c1,c2" + @grids[at].map(row => " / {row.join(",")}").join(""),
+  )
+  given = sample([files[0], files[1]], @rules_text())
+  if termination.find_runaway(given.rules, [3, 3]) is not none { return none }
+
+  report = Report(Inputs { values: given.values, tables: given.tables, rules: given.rules })
+  saved = Map.of(
+    report.files(show_unknowns: true),
+    file => (file.name, copy csv.rows(file.text, ',')[1..]),
+  )
+  Outcome {
+    grids: [saved["repaired/t0.csv"], saved["repaired/t1.csv"]],
+    reasons: saved["reasons.csv"],
+    contradictions: saved["contradictions.csv"],
+    placeholders: saved["placeholders.csv"],
+  }
+}
