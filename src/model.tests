@@ -107,11 +107,16 @@ fn input_rows(grids: [Grid], world: World) -> List<Grid> {
   })
 }
 
+// A rare world needs a placeholder for every combination of three records. It's still repaired, but
+// trying every match among hundreds of records would take minutes.
+const max_checked_placeholders = 30
+
 fn for_each_world<E>(seed: u64, check: fn(World, Outcome) fails E) {
   var rng = random.new(seed)
   for _ in 0..10 {
     world = draw_world(edit rng)
-    if world.repaired() is some(outcome) { check(world, outcome) }
+    outcome = world.repaired() else continue
+    if outcome.placeholders.size <= max_checked_placeholders { check(world, outcome) }
   }
 }
 
@@ -126,5 +131,142 @@ test "there's a contradiction just when the model has one, and otherwise the sam
       expect unequal_pair(world.rules, outcome.grids) is none
       expect missing_record(world.rules, outcome.grids) is none
     }
+  })
+}
+
+// The model stops at a contradiction. The tests below hold with contradictions too.
+
+data Spot { table: Int, row: Int, column: Int }
+
+fn spots(grids: [Grid]) -> List<Spot> {
+  var all = List<Spot>()
+  for table, grid in grids {
+    for row in 0..grid.size {
+      for column in 0..3 { all.push(Spot { table, row, column }) }
+    }
+  }
+
+  all
+}
+
+// A placeholder's cells are empty in the input.
+fn Spot.text_in(self, grids: [Grid]) -> Text {
+  if @row < grids[@table].size { grids[@table][@row][@column] } else { "" }
+}
+
+fn Spot.address(self) -> List<Text> { ["t{@table}", "{@row + 2}", "c{@column}"] }
+
+test "input values stay, and just the filled cells have reasons, with true sources" (seed: u64) {
+  for_each_world(seed, (world, outcome) => {
+    given = spots(world.grids).filter(spot => is_value(spot.text_in(world.grids)))
+    expect given.all(spot => spot.text_in(outcome.grids) == spot.text_in(world.grids))
+
+    filled = spots(outcome.grids)
+      .filter(spot => is_value(spot.text_in(outcome.grids)) and not given.has(spot))
+    expect outcome.reasons.map(row => copy row[..4])
+      == filled.map(spot => spot.address() + [spot.text_in(outcome.grids)])
+    for reason in outcome.reasons {
+      (value, source) = (reason[3], reason[4])
+      if source.strip_prefix("rule [") is some(rest) {
+        position = rest.trim_suffix("]").to_int() else panic("rules are named by number")
+        expect world.rules[position].conclusions.any(clause => clause.right == :text(value))
+      } else {
+        expect given.any(
+          spot => spot.text_in(world.grids) == value
+            and source == "c{spot.column} of t{spot.table} row {spot.row + 2}"
+        )
+      }
+    }
+  })
+}
+
+fn names_of(positions: [Int], rule: WorldRule) -> Text {
+  names = List.filled_by(positions.size, at => "t{rule.tables[at]} row {positions[at] + 2}")
+  Set.of(names).keys().join(" and ")
+}
+
+// This would fail if a fill rested on a value that was later taken back.
+test "the records that a reason names meet its rule in the repaired files" (seed: u64) {
+  for_each_world(seed, (world, outcome) => {
+    for reason in outcome.reasons.filter(row => not row[5].contains("provisional")) {
+      (_, some(grounds)) = reason[5].cut('[') else panic("a reason names a rule")
+      (name, some(names)) = grounds.cut_text("] on ") else panic("a reason names records")
+      rule = world.rules[name.to_int() else panic("rules are named by number")]
+      expect matches(rule, outcome.grids).any(positions => names_of(positions, rule) == names)
+    }
+  })
+}
+
+test "where equated cells differ, neither was filled, and two values are both reported" (
+  seed: u64,
+) {
+  for_each_world(seed, (world, outcome) => {
+    for rule in world.rules.filter(rule => rule.needed is none) {
+      for positions in matches(rule, outcome.grids) {
+        rows = rows_at(positions, rule, outcome.grids)
+        for clause in rule.conclusions.filter(clause => not all_hold([clause], rows)) {
+          with_values = [clause.left, clause.right].filter(side => is_value(evaluate(side, rows)))
+          numbers = with_values.map(side => {
+            var entry: List<Text> = [evaluate(side, rows), "", "", ""]
+            if side is :cell(variable, column) {
+              spot = Spot { table: rule.tables[variable], row: positions[variable], column }
+              expect is_value(spot.text_in(world.grids))
+              entry = [entry[0]] + spot.address()
+            }
+
+            Set.of(outcome.contradictions.filter(row => row[1..5] == entry).map(row => row[0]))
+          })
+
+          expect numbers.size == 1 or (numbers.size == 2 and numbers[0].has_any(numbers[1]))
+        }
+      }
+    }
+  })
+}
+
+test "no record above a placeholder meets the match that it was made for" (seed: u64) {
+  for_each_world(seed, (world, outcome) => {
+    expect outcome.grids.sum(grid => grid.size)
+      == world.grids.sum(grid => grid.size) + outcome.placeholders.size
+    for listed in outcome.placeholders {
+      (some(row_number), some(position)) =
+        (listed[1].to_int(), listed[2].to_int()) else panic("both are numbers")
+      rule = world.rules[position]
+      above = outcome.grids[rule.needed else panic("this rule needs no record")][..row_number - 2]
+      expect matches(rule, outcome.grids).any(positions => {
+        rows = rows_at(positions, rule, outcome.grids)
+        names_of(positions, rule) == listed[3]
+          and not above.any(row => all_hold(rule.conclusions, rows + [row]))
+      })
+    }
+  })
+}
+
+test "a needed record exists, apart from what's in dispute" (seed: u64) {
+  for_each_world(seed, (world, outcome) => {
+    in_dispute = outcome.contradictions.map(row => row[1])
+      + outcome.unknowns.filter(row => row[4] != "").map(row => row[3])
+    for rule in world.rules {
+      needed = rule.needed else continue
+      for positions in matches(rule, outcome.grids) {
+        rows = rows_at(positions, rule, outcome.grids)
+        firm = rule.conclusions.filter(clause => not in_dispute.has(evaluate(clause.right, rows)))
+        expect outcome.grids[needed].any(row => all_hold(firm, rows + [row]))
+      }
+    }
+  })
+}
+
+test "the order of the rows and of the rules that equate cells doesn't matter" (seed: u64) {
+  for_each_world(seed, (world, outcome) => {
+    if world.rules.any(rule => rule.needed is not none) { return }
+    backward = World {
+      grids: world.grids.map(grid => grid.reversed()),
+      rules: world.rules.reversed(),
+    }
+
+    other = backward.repaired() else panic("these rules make no placeholders")
+    expect input_rows(other.grids.map(grid => grid.reversed()), world)
+      == input_rows(outcome.grids, world)
   })
 }

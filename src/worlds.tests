@@ -22,7 +22,13 @@ pub data WorldRule {
 pub data World { grids: List<Grid>, rules: List<WorldRule> }
 
 // The output files, without their headers. Blanks are written as their names.
-pub data Outcome { grids: List<Grid>, reasons: Grid, contradictions: Grid, placeholders: Grid }
+pub data Outcome {
+  grids: List<Grid>,
+  reasons: Grid,
+  contradictions: Grid,
+  placeholders: Grid,
+  unknowns: Grid,
+}
 
 pub fn draw_world(edit rng: random.Rng) -> World {
   choices = ["p", "", "q", "", "", "r", "", ""].first_items(3 + rng.below(6))
@@ -114,5 +120,6 @@ pub fn World.repaired(self) -> Outcome? {
     reasons: saved["reasons.csv"],
     contradictions: saved["contradictions.csv"],
     placeholders: saved["placeholders.csv"],
+    unknowns: saved["unknowns.csv"],
   }
 }
