@@ -11,6 +11,12 @@ import ./classes { Reading }
 import ./dataset { RecordId }
 import ./rules { Condition, Field, Rule, Term }
 
+// A rule about two records with one `!=` between them, as in `a.store = b.store and a.id != b.id`,
+// may put each record in its own group. But three different ids on each side already connect to
+// each other, and any other id differs from one of them. So a pair is skipped unless one of its
+// groups is among the first few at that store. An id has at most two groups, known and contested.
+const hub_count = 6
+
 // `witness` is a match that `first` is in. Until there is one, the other members are `waiting`.
 type Group { first: RecordId, waiting: List<RecordId> = [], witness: List<RecordId>? = none }
 
@@ -34,6 +40,7 @@ pub type Matcher {
   variables: List<Candidates>,
   joins: List<Condition> = [],
   plans: List<List<Step>> = [],
+  uses_hubs: Bool = false,
 }
 
 // Records are also kept in separate groups if they differ in one of the fields in `told_apart`.
@@ -47,6 +54,14 @@ pub fn Matcher.new(rule: Rule, told_apart: [Field] = []) -> Matcher {
       matcher.joins.push(condition)
     }
   }
+
+  // A blank differs from nothing, so it mustn't become a hub.
+  differences = matcher.joins.filter(join => join is :different(_, _))
+  for field in differences.flat_map(join => join.fields()) {
+    matcher.variables[field.variable].filters.push(:known(field))
+  }
+
+  matcher.uses_hubs = rule.tables.size == 2 and differences.size == 1 and told_apart.is_empty()
 
   watched = matcher.joins.flat_map(join => join.fields()) + told_apart
   for field in watched {
@@ -160,7 +175,8 @@ fn Matcher.join(self, steps: [Step], edit chosen: List<Size>, edit combinations:
 
   key = step.keys.map(field => @reading(chosen, field))
   groups = @variables[step.variable].indexes[step.index].groups.get(key) else return
-  for group in groups {
+  is_spoke = @uses_hubs and @variables[1 - step.variable].indexes[0].groups[key].size > hub_count
+  for group in groups.first_items(if is_spoke { hub_count } else { groups.size }) {
     chosen[step.variable] = group
     @join(steps[1..], edit chosen, edit combinations)
   }

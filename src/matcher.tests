@@ -1,3 +1,5 @@
+import graph
+import random
 import ./samples { sample }
 import ./values { Value }
 
@@ -39,4 +41,29 @@ test "every member of a group is matched, whether it came before its partner or 
 
 test "a group that matches itself doesn't make every pair" {
   expect matches("a in t, b in t where a.x = b.x", List.filled_by(1000, y => (0, y))).size == 1999
+}
+
+const others = "a in t, b in t where a.x = b.x and a.y != b.y"
+
+test "nor do records that only have to differ" {
+  expect matches(others, List.filled_by(1000, y => (0, y))).size < 12_000
+}
+
+// Labels each record as a and as b, so that two have the same label if the pairs connect them.
+fn components(pairs: [List<RecordId>], count: Size) -> List<Size> {
+  var sets = graph.UnionFind.new()
+  for pair in pairs { _ = sets.union(pair[0], count + pair[1]) }
+  sets.labels(2 * count)
+}
+
+test "the pairs with a hub connect all that every pair would" (seed: u64) {
+  var rng = random.new(seed), every_pair = List<List<RecordId>>()
+  rows = List.filled_by(rng.below(60), _ => (rng.below(2), rng.below(40) - 20))
+  for a, (x, y) in rows {
+    for b, other in rows {
+      if x == other.0 and min(y, other.1) >= 0 and y != other.1 { every_pair.push([a, b]) }
+    }
+  }
+
+  expect components(matches(others, rows), rows.size) == components(every_pair, rows.size)
 }
