@@ -29,11 +29,54 @@ pub type Classes {
   verdicts: List<Verdict> = [],
   is_held: List<Bool> = [],
 }
+  claim @leaders.size == @given.size and @followers.size == @given.size
+  claim @verdicts.size == @given.size and @is_held.size == @given.size
+  claim every leader in @leaders { leader < @leaders.size and @leaders[leader] == leader }
+
+  // A leader's followers are just the other cells of its class.
+  claim every cell, leader in @leaders { cell == leader or @followers[leader].has(cell) }
+  claim every leader, cells in @followers {
+    every cell in cells { cell < @leaders.size and @leaders[cell] == leader }
+  }
+
+  // A verdict takes in every value in its class, and no other.
+  claim every cell, leader in @leaders { admits(@verdicts[leader], @given[cell], @given) }
+  claim every cell, verdict in @verdicts {
+    if verdict is :agreed(source) {
+      source < @given.size and @given[source] is not none and @leaders[source] == @leaders[cell]
+    }
+  }
+  claim every cell, verdict in @verdicts {
+    if verdict is :clashing { values_differ(@given, @leaders, cell) }
+  }
+
+spec fn values_differ(given: [Value?], leaders: [Cell], cell: Cell) -> Bool {
+  any a in 0..given.size {
+    any b in 0..given.size {
+      leaders.get(a) == leaders.get(cell)
+        and leaders.get(b) == leaders.get(cell)
+        and given[a] is not none
+        and given[b] is not none
+        and given[a] != given[b]
+    }
+  }
+}
+
+spec fn admits(verdict: Verdict, value: Value?, given: [Value?]) -> Bool {
+  match verdict {
+    :open => value is none
+    :agreed(source) => source < given.size and (value is none or value == given[source])
+    :clashing => true
+  }
+}
 
 pub fn Classes.new() -> Classes { Classes {} }
 
 // Adds a cell in a class of its own. A class with a held cell is disputed once it has any value.
 pub fn Classes.add(edit self, given: Value?, is_held: Bool) {
+  claim @given == old @given + [given]
+  claim @leaders == old @leaders + [old @given.size]
+
   cell = @given.size
   @given.push(given)
   @leaders.push(cell)
@@ -43,6 +86,32 @@ pub fn Classes.add(edit self, given: Value?, is_held: Bool) {
 }
 
 pub fn Classes.reading(self, cell: Cell) -> Reading {
+  require cell < @given.size
+
+  // A given value is never overwritten.
+  claim if @given[cell] is some(own) { result == :known(own) or result == :contested(own) }
+
+  // No value is chosen over another that it's linked to.
+  claim if result is :known(chosen) {
+    every other, other_value in @given {
+      if @leaders[other] == @leaders[cell] { other_value is none or other_value == chosen }
+    }
+  }
+
+  // No value is made up, or taken from a cell that isn't linked.
+  claim if result is :known(chosen) {
+    any other in 0..@given.size {
+      @leaders[other] == @leaders[cell] and @given[other] == chosen
+    }
+  }
+
+  claim if @given[cell] is none { result is not :contested(_) }
+
+  // A linked value fills the blank, unless there's a clash or a hold.
+  claim if result is not :known(_) and not @has_clash(cell) and not @is_held[@leaders[cell]] {
+    every other, other_value in @given { @leaders[other] != @leaders[cell] or other_value is none }
+  }
+
   shared_reading = @blank_reading(@leaders[cell])
   value = @given[cell] else return shared_reading
   if shared_reading is :disputed(_) { :contested(value) } else { :known(value) }
@@ -57,11 +126,26 @@ fn Classes.blank_reading(self, leader: Cell) -> Reading {
 }
 
 // Returns whether the cell's class has two different values in it.
-pub fn Classes.has_clash(self, cell: Cell) -> Bool { @verdicts[@leaders[cell]] is :clashing }
+pub fn Classes.has_clash(self, cell: Cell) -> Bool {
+  require cell < @given.size
+  claim result == values_differ(@given, @leaders, cell)
+
+  @verdicts[@leaders[cell]] is :clashing
+}
 
 // Merges two cells' classes, and returns false if they were one already. Adds to `touched` every
 // cell whose reading changes, and perhaps others.
 pub fn Classes.link(edit self, a: Cell, b: Cell, edit touched: List<Cell>) -> Bool {
+  require a < @given.size, b < @given.size
+  claim @given == old @given
+
+  // The two classes become one, and no other class changes.
+  claim @leaders[a] == old @leaders[a] or @leaders[a] == old @leaders[b]
+  claim every cell, was in old @leaders {
+    @leaders[cell]
+      == if was == old @leaders[a] or was == old @leaders[b] { @leaders[a] } else { was }
+  }
+
   var kept = @leaders[a], moved = @leaders[b]
   if kept == moved { return false }
   if @followers[kept].size < @followers[moved].size { swap(edit kept, edit moved) }
@@ -79,12 +163,27 @@ pub fn Classes.link(edit self, a: Cell, b: Cell, edit touched: List<Cell>) -> Bo
 }
 
 fn Classes.merge(edit self, kept: Cell, moved: Cell) {
+  proved require kept < @given.size and moved < @given.size and kept != moved
+  proved require @leaders[kept] == kept and @leaders[moved] == moved
+  claim @given == old @given
+  claim every cell, was in old @leaders {
+    @leaders[cell] == if was == moved { kept } else { was }
+  }
+
   @verdicts[kept] = combine(@verdicts[kept], @verdicts[moved], @given)
   @is_held[kept] = @is_held[kept] or @is_held[moved]
 
   var newcomers = replace(edit @followers[moved], [])
   newcomers.push(moved)
-  for cell in newcomers { @leaders[cell] = kept }
+  for at, cell in newcomers {
+    invariant @leaders.size == old @leaders.size
+    invariant every other, was in old @leaders {
+      @leaders[other] == if newcomers[..at].has(other) { kept } else { was }
+    }
+
+    @leaders[cell] = kept
+  }
+
   @followers[kept].append(newcomers)
 }
 
