@@ -7,7 +7,7 @@
   code is the same unknown. A rule can opt out with `where sale.store is known`.
 - **How far does "neither is chosen" go?** No blank that is linked to both values gets either, even
   if a thousand cells say one and a single cell says the other. But a value in the input still
-  counts for its own record, so other rules can match it, and a placeholder can be made for it.
+  counts for its own record, so other rules' conditions can match it.
 - **What if the rules would create records for ever?** They are refused before anything is done.
   The test looks at the rules alone, so it also refuses some that would stop on the data at hand.
 
@@ -19,3 +19,20 @@
 4. Every filled cell has a reason, which leads back to a value in my files or my rules.
 5. The repair ends, and when it does, every rule holds except where a contradiction is reported.
 6. My input files are never touched, and I get all of the output or none of it.
+
+## Other rules that a user would notice
+- A value that's in a contradiction isn't copied to a placeholder. That column is left out of what
+  the rule asks for, so a sale that disagrees with its store's region doesn't get a second store.
+- A placeholder that later fills show to be needless isn't written, and nor is one that differs
+  from another record only in cells that a contradiction left blank. A reason may still mention it,
+  as "a provisional record", and in contradictions.csv its row is empty.
+- If filling a blank would lead to a contradiction about that same blank, it stays blank, and the
+  contradiction is reported, though the repaired files don't show it. Other blanks that such a fill
+  would put in dispute may stay blank too, and are reported in the same way.
+- The order of the rows and the rules doesn't change what rules that equate cells fill. It can
+  change which reason is given, and which placeholders are made when several would do. Rules that
+  give more columns of a record make their placeholders first.
+- Records in the input are never merged or removed, even if they end up the same.
+- `?1` in an input is an ordinary value. To repair the output again, leave out `--show-unknowns`.
+- The output folder may be missing or empty, but its parent has to exist. It's refused if it holds
+  an input, or if the names at its top aren't just those that a run writes.

@@ -18,13 +18,39 @@ expect_text() {
   grep -qF -- "$2" "$1" || { echo "expected '$2' in $1, but got: $(cat "$1")"; exit 1; }
 }
 
-printf 'a\nb\n' > in.csv
-: > no.rules
-expect_exit 0 "$PROGRAM" no.rules in.csv --out fixed
-diff in.csv fixed/repaired/in.csv
+# The example in README.md.
+original=$(dirname "$0")/../example
+mkdir example
+cp "$original"/* example
+set -- example/stores.rules example/stores.csv example/sales.csv --out fixed
+expect_exit 1 "$PROGRAM" "$@" --show-unknowns
+diff - out <<'END'
+3 cells filled
+1 placeholder created
+5 blanks left, standing for 3 unknowns
+1 contradiction
+  1. "East" (region of stores row 4) against "West" (region of sales row 4)
+END
+diff - fixed/repaired/stores.csv <<'END'
+code,name,region
+S1,Harbour,North
+S2,Market,South
+S3,Station,East
+S9,?1,?2
+END
+expect_exit 2 "$PROGRAM" "$@"
+expect_exit 1 "$PROGRAM" "$@" --replace
+diff "$original" example
 
-expect_exit 2 "$PROGRAM" no.rules missing --out other
+# Repairing the repaired files changes nothing.
+expect_exit 1 "$PROGRAM" example/stores.rules fixed/repaired/*.csv --out again
+diff fixed/repaired again/repaired
+
+expect_exit 2 "$PROGRAM" example/stores.rules missing --out other
 expect_text err 'no such file or folder'
+
+expect_exit 3 "$PROGRAM" example/stores.rules example/*.csv --out missing/fixed
+expect_text err "can't save missing/fixed"
 
 expect_exit 0 "$PROGRAM" --help
 expect_text out usage
