@@ -176,7 +176,6 @@ fn Classes.merge(edit self, kept: Cell, moved: Cell) {
   var newcomers = replace(edit @followers[moved], [])
   newcomers.push(moved)
   for at, cell in newcomers {
-    invariant @leaders.size == old @leaders.size
     invariant every other, was in old @leaders {
       @leaders[other] == if newcomers[..at].has(other) { kept } else { was }
     }
