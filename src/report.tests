@@ -1,4 +1,6 @@
-import ./samples { has_store, has_store_in_region, same_region, sample }
+import ./samples {
+  has_store, has_store_in_region, one_region_per_code, refund_in_region, same_region, sample,
+}
 
 fn report_on(files: [Str], rules_text: Str) -> Report {
   given = sample(files, rules_text)
@@ -78,4 +80,96 @@ test "the summary stops at ten contradictions" {
   report = report_on(["t: x{" / p".repeat(11)}"], `rule "r" for a in t then a.x = "q"`)
   expect report.summary()[14..] == ["  The rest are in contradictions.csv."]
   expect report.lines("contradictions.csv").size == 23
+}
+
+// The tests below are about contradictions through a needed record.
+
+// Each table is given as its rows, as in " / S1,East / S2,West".
+fn refunded(stores: Str, sales: Str, refunds: Str = "", more_rules: Str = "") -> Report {
+  report_on(
+    [
+      "stores: code,region{stores}",
+      "sales: id,store,region{sales}",
+      "refunds: sale,region{refunds}",
+    ],
+    one_region_per_code + has_store_in_region + refund_in_region + more_rules,
+  )
+}
+
+// Returns the lines of contradictions.csv that have a row, without their reasons.
+fn Report.parties(self) -> List<Text> {
+  rows = csv.rows(@lines("contradictions.csv")[1..].join("\n"), ',')
+  rows.filter(row => row[3] != "").map(row => row[..5].join(",")).sorted()
+}
+
+test "every sale that disagrees with its store is in the contradiction" {
+  report = refunded(" / S1,East", " / 1,S1,West / 2,S1,West / 3,S1,West")
+  expect report.summary() == [
+    "0 cells filled",
+    "0 placeholders created",
+    "0 blanks left, standing for 0 unknowns",
+    "1 contradiction",
+    `  1. "East" (region of stores row 2) against "West" (region of sales row 2 and 2 more)`,
+  ]
+
+  tie = "same as region of a provisional stores record by [every sale has a store in its region]"
+  expect report.lines("contradictions.csv").filter(line => line.contains(",sales,"))
+    == [2, 3, 4].map(row => "1,West,sales,{row},region,{tie} on sales row {row}")
+}
+
+test "the rarest value is judged by all the sales, when their store is a placeholder" {
+  expect refunded("", " / 1,S1,West / 2,S1,West / 3,S1,West / 4,S1,East").summary() == [
+    "1 cell filled",
+    "1 placeholder created",
+    "1 blank left, standing for 1 unknown",
+    "1 contradiction",
+    `  1. "East" (region of sales row 5) against "West" (region of sales row 2 and 2 more)`,
+  ]
+}
+
+test "a sale isn't filled with a value that its store contradicts" {
+  report = refunded(" / S1,East", " / 1,S1,", " / 1,West")
+  expect report.summary() == [
+    "0 cells filled",
+    "0 placeholders created",
+    "1 blank left, standing for 1 unknown",
+    "1 contradiction",
+    `  1. "East" (region of stores row 2) against "West" (region of refunds row 2)`,
+  ]
+
+  expect report.lines("unknowns.csv")[1..] == ["sales,2,region,?1,1"]
+  expect report.lines("reasons.csv")[1..].is_empty()
+}
+
+test "a refund isn't filled from a sale that its store contradicts, but is at another store" {
+  report = refunded(" / S1,East", " / 1,S1,West / 2,S1,West / 3,S2,West", " / 2, / 3,")
+  expect report.summary() == [
+    "3 cells filled",
+    "1 placeholder created",
+    "1 blank left, standing for 1 unknown",
+    "1 contradiction",
+    `  1. "East" (region of stores row 2) against "West" (region of sales row 2 and 1 more)`,
+  ]
+
+  expect report.lines("repaired/refunds.csv")[1..] == ["2,", "3,West"]
+  expect report.lines("repaired/stores.csv")[1..] == ["S1,East", "S2,West"]
+}
+
+test "a sale that a store on file meets stays out of the contradiction" {
+  expect refunded(" / S1,East", " / 1,S1,West / 2,S1,East", " / 2,").summary() == [
+    "1 cell filled",
+    "0 placeholders created",
+    "0 blanks left, standing for 0 unknowns",
+    "1 contradiction",
+    `  1. "East" (region of stores row 2) against "West" (region of sales row 2)`,
+  ]
+}
+
+test "sales that agree share a placeholder, which fills the one that's blank" {
+  expect refunded("", " / 1,S1,West / 2,S1,West / 3,S1,").summary() == [
+    "3 cells filled",
+    "1 placeholder created",
+    "0 blanks left, standing for 0 unknowns",
+    "0 contradictions",
+  ]
 }

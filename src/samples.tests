@@ -69,3 +69,17 @@ pub const has_store_in_region = `
     then some store in stores with store.code = sale.store and store.region = sale.region
 
   `
+
+pub const one_region_per_code = `
+  rule "one region per code"
+    for a in stores, b in stores where a.code = b.code then a.region = b.region
+
+  `
+
+pub const refund_in_region = `
+  rule "a refund is in its sale's region"
+    for refund in refunds, sale in sales
+    where refund.sale = sale.id
+    then refund.region = sale.region
+
+  `
