@@ -1,7 +1,7 @@
 // Checks the output against the spec's words, on generated worlds. It shares no logic with the
 // program: cells are texts, a blank is a name that starts with ?, and every match is tried.
 import random
-import ./worlds { Clause, Grid, Operand, Outcome, World, WorldRule, draw_world }
+import ./worlds { Clause, Grid, Operand, Outcome, World, WorldRule, draw_keyed_world, draw_world }
 
 fn is_value(text: Str) -> Bool { not text.is_empty() and not text.starts_with("?") }
 
@@ -113,8 +113,8 @@ const max_checked_placeholders = 30
 
 fn for_each_world<E>(seed: u64, check: fn(World, Outcome) fails E) {
   var rng = random.new(seed)
-  for _ in 0..10 {
-    world = draw_world(edit rng)
+  for count in 0..20 {
+    world = if count < 10 { draw_world(edit rng) } else { draw_keyed_world(edit rng) }
     outcome = world.repaired() else continue
     if outcome.placeholders.size <= max_checked_placeholders { check(world, outcome) }
   }
@@ -252,6 +252,49 @@ test "a needed record exists, apart from what's in dispute" (seed: u64) {
         rows = rows_at(positions, rule, outcome.grids)
         firm = rule.conclusions.filter(clause => not in_dispute.has(evaluate(clause.right, rows)))
         expect outcome.grids[needed].any(row => all_hold(firm, rows + [row]))
+      }
+    }
+  })
+}
+
+fn rule_in(reason: Str, world: World) -> WorldRule {
+  name = (reason.cut('[').1 else panic("a reason names a rule")).cut(']').0
+  world.rules[name.to_int() else panic("rules are named by number")]
+}
+
+test "where a needed record is lacking, a contradiction names each cell at fault" (seed: u64) {
+  for_each_world(seed, (world, outcome) => {
+    for rule in world.rules {
+      needed = rule.needed else continue
+      for positions in matches(rule, outcome.grids) {
+        firm = rule.conclusions.filter(clause => {
+          not outcome.contradictions.any(row => match clause.right {
+            :text(text) => row[1] == text and row[2] == "" and rule_in(row[5], world) == rule
+            :cell(variable, column) => row[2..5]
+              == Spot { table: rule.tables[variable], row: positions[variable], column }.address()
+          })
+        })
+
+        rows = rows_at(positions, rule, outcome.grids)
+        expect outcome.grids[needed].any(row => all_hold(firm, rows + [row]))
+      }
+    }
+  })
+}
+
+test "a cell in a contradiction through a needed record is listed once, and fills nothing" (
+  seed: u64,
+) {
+  for_each_world(seed, (world, outcome) => {
+    by_needs = outcome.contradictions.filter(row => rule_in(row[5], world).needed is not none)
+    for listed in outcome.contradictions {
+      if listed[3] == "" or not by_needs.any(row => row[0] == listed[0]) { continue }
+      expect outcome.contradictions.count(row => row[2..5] == listed[2..5]) == 1
+
+      name = "{listed[4]} of {listed[2]} row {listed[3]}"
+      expect not outcome.reasons.any(row => row[4] == name or row[5].contains("same as {name} "))
+      if listed[1] == "" {
+        expect outcome.unknowns.any(row => row[..3] == listed[2..5] and row[4] == listed[0])
       }
     }
   })

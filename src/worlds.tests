@@ -39,6 +39,32 @@ pub fn draw_world(edit rng: random.Rng) -> World {
   World { grids, rules: List.filled_by(1 + rng.below(4), _ => draw_rule(edit rng)) }
 }
 
+// A contradiction through a needed record is rare in those worlds. So this adds a rule that needs a
+// record of t1 with a key and a value, and a rule that gives each key there one value.
+pub fn draw_keyed_world(edit rng: random.Rng) -> World {
+  var world = draw_world(edit rng)
+  world.rules.truncate(rng.below(4))
+
+  var need = draw_rule(edit rng)
+  count = need.tables.size
+  need.needed = 1
+  need.conclusions = List.filled_by(2 + rng.below(2), column => Clause {
+    left: :cell(count, column),
+    right: draw_operand(count, edit rng),
+  })
+
+  key = WorldRule {
+    tables: [1, 1],
+    conditions: [Clause { left: :cell(0, 0), right: :cell(1, 0) }],
+    needed: none,
+    conclusions: [Clause { left: :cell(0, 1), right: :cell(1, 1) }],
+  }
+
+  world.rules.append([need, key])
+  rng.shuffle(edit world.rules)
+  world
+}
+
 fn draw_rule(edit rng: random.Rng) -> WorldRule {
   count = [1, 1, 2, 2, 2, 3][rng.below(6)]
   tables = List<Int>.filled_by(count, _ => rng.below(2))

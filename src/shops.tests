@@ -1,0 +1,88 @@
+// Says exactly which cells are in a contradiction, and which blanks are filled, for any stores and
+// sales under the three rules of a shop. It works store by store, and links nothing.
+import csv
+import ./report { Inputs, Report }
+import ./samples { has_store_in_region, one_region_per_code, refund_in_region, sample }
+
+table Region | text: Str {
+  blank      | ""
+  east       | "East"
+  west       | "West"
+  north      | "North"
+}
+
+type Code = s1 | s2
+
+// Each sale has one refund.
+data Sale { store: Code, region: Region, refund: Region }
+
+type Sales = List<Sale> where it.size <= 8
+
+// The region that a sale or its refund gives.
+fn Sale.said(self) -> Region {
+  if @region is :blank { @refund } else { @region }
+}
+
+// Such a sale is in a contradiction of its own, and asks for no region.
+fn Sale.is_torn(self) -> Bool { @refund is not :blank and @refund != @said() }
+
+// Returns every region that's said of a store.
+fn regions_of(code: Code, s1_region: Region?, sales: [Sale]) -> List<Region> {
+  var said =
+    sales.filter(sale => sale.store == code and not sale.is_torn()).map(sale => sale.said())
+  if code is :s1 and s1_region is some(region) { said.push(region) }
+  Set.of(said).keys().filter(region => region is not :blank)
+}
+
+fn repaired(s1_region: Region?, sales: [Sale]) -> Map<Text, List<List<Text>>> {
+  var stores_file = "stores: code,region", sales_file = "sales: id,store,region"
+  var refunds_file = "refunds: sale,region"
+  if s1_region is some(region) { stores_file.add(" / s1,{region.text}") }
+  for id, sale in sales {
+    sales_file.add(" / {id},{sale.store.name},{sale.region.text}")
+    refunds_file.add(" / {id},{sale.refund.text}")
+  }
+
+  given = sample(
+    [stores_file, sales_file, refunds_file],
+    one_region_per_code + has_store_in_region + refund_in_region,
+  )
+  report = Report(Inputs { values: given.values, tables: given.tables, rules: given.rules })
+  Map.of(report.files(false), file => (file.name, copy csv.rows(file.text, ',')[1..]))
+}
+
+// The input has the store s1 unless its region is none, and never has s2.
+test "just the sales that ask for a disputed region are reported, and left unfilled" (
+  s1_region: Region?,
+  sales: Sales,
+) {
+  saved = repaired(s1_region, sales)
+  var numbers = Map<Code, Text>()
+  for id, sale in sales {
+    regions = regions_of(sale.store, s1_region, sales)
+    is_met = sale.store is :s1 and sale.said() is not :blank and s1_region == sale.said()
+    is_asking = regions.size > 1 and not is_met and not sale.is_torn()
+    is_reported = is_asking or sale.is_torn()
+    fill: Region = if is_reported {
+      :blank
+    } else if is_met {
+      sale.said()
+    } else {
+      regions.first() else :blank
+    }
+
+    for (name, given) in [("sales", sale.region), ("refunds", sale.refund)] {
+      expected = if given is :blank { fill } else { given }
+      expect saved["repaired/{name}.csv"][id].last() == expected.text
+
+      listed = saved["contradictions.csv"].filter(row => row[2] == name and row[3] == "{id + 2}")
+      expect listed.map(row => row[1][..]) == if is_reported { [given.text] } else { [] }
+      if is_asking {
+        expect numbers.get_or_insert(sale.store, listed[0][0]) == listed[0][0]
+      }
+    }
+  }
+
+  expect Set.of(saved["contradictions.csv"].map(row => row[0])).size
+    == numbers.size + sales.count(sale => sale.is_torn())
+}
