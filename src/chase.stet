@@ -1,14 +1,11 @@
 // One pass of the repair: applies the rules until nothing changes. Database theory calls this the
 // chase.
 import ./classes { Cell, Classes, Reading }
-import ./dataset { Dataset, Match, Place, RecordId }
+import ./dataset { Dataset, Link, Match, Place, RecordId }
 import ./matcher { Matcher }
-import ./needs { Tracker }
+import ./needs { Request, Tracker, Want }
 import ./rules { Equation, Need, Rule }
 import ./values { Value }
-
-// A match that joined the classes of two cells.
-pub data Link { a: Cell, b: Cell, cause: Match }
 
 pub type Chase {
   pub readonly classes: Classes = Classes(),
@@ -17,9 +14,12 @@ pub type Chase {
   pub readonly readings: List<Reading> = [],
   pub readonly links: List<Link> = [],
   pub readonly placeholders: List<RecordId> = [],
-  // Cells that were disputed after they'd been filled, or copied to a placeholder. The pass stops
-  // at the first round that has any, since their values may have had consequences.
+  // Cells that were disputed after they'd been filled, or had asked a placeholder for their value.
+  // The pass stops at the first round that has any, since their values may have had consequences.
   pub readonly retracted: List<Cell> = [],
+  // The requests that ended in a clash, and those that were in dispute without one.
+  pub readonly contradicted: Set<Request> = Set(),
+  pub readonly cleared: Set<Request> = Set(),
   held: Set<Cell>,
   copied: Set<Cell> = Set(),
   // The cells that this round may have changed.
@@ -31,9 +31,15 @@ pub type Chase {
 
 type EquatingRule { rule: Size, matcher: Matcher, equations: List<Equation> }
 
-// The cells in `held`, and those that get linked to them, count as disputed from the start. This
-// only ends if `termination.find_runaway` finds nothing in the rules.
-pub fn run(rules: [Rule], edit dataset: Dataset, held: Set<Cell>) -> Chase {
+// The cells in `held`, and those that get linked to them, count as disputed from the start, but
+// still make the requests in `contradicted`. This only ends if `termination.find_runaway` finds
+// nothing in the rules.
+pub fn run(
+  rules: [Rule],
+  edit dataset: Dataset,
+  held: Set<Cell>,
+  contradicted: Set<Request> = Set(),
+) -> Chase {
   var equating = List<EquatingRule>()
   for position, rule in rules {
     if rule.conclusion is :equate(equations) {
@@ -47,7 +53,7 @@ pub fn run(rules: [Rule], edit dataset: Dataset, held: Set<Cell>) -> Chase {
 
   // Everything is settled before each rule makes its placeholders, since an existing record may
   // meet that rule once its blanks are filled.
-  var trackers = needs.trackers(rules)
+  var trackers = needs.trackers(rules, contradicted)
   loop {
     count_before = chase.placeholders.size
     for edit tracker in trackers {
@@ -56,7 +62,12 @@ pub fn run(rules: [Rule], edit dataset: Dataset, held: Set<Cell>) -> Chase {
       chase.settle(edit equating, edit dataset)
     }
 
-    if chase.placeholders.size == count_before { return chase }
+    if not chase.retracted.is_empty() { return chase }
+    if chase.placeholders.size > count_before { continue }
+
+    // This comes last, so that a cell has asked all the rules' records before it's drawn in.
+    if not chase.tie_in_askers(trackers, dataset) { return chase }
+    chase.settle(edit equating, edit dataset)
   }
 }
 
@@ -113,31 +124,56 @@ fn Chase.link(edit self, a: Cell, b: Cell, cause: Match) {
 }
 
 fn Chase.meet_needs(edit self, edit tracker: Tracker, edit dataset: Dataset) {
-  wants = tracker.catch_up(@news, dataset, @readings)
+  wants = tracker.catch_up(@news, dataset, @readings, @classes)
   for want in wants {
-    if tracker.provider(want.demand) is none {
-      placeholder = @create(tracker.need, want.cause, edit dataset)
-      tracker.mark_met(want.demand, placeholder)
+    placeholder = if tracker.provider(want.demand) is some(existing) {
+      existing
+    } else {
+      created = @create(tracker.need, want, edit dataset)
+      tracker.mark_met(want.demand, created)
+      created
     }
+
+    tracker.note_asks(want, placeholder, dataset, @readings, @classes)
   }
 
   @end_round(dataset)
 }
 
-fn Chase.create(edit self, need: Need, cause: Match, edit dataset: Dataset) -> RecordId {
+// Links each placeholder's cell that has a clash to every cell that asked for its value. Returns
+// whether that joined any classes.
+fn Chase.tie_in_askers(edit self, trackers: [Tracker], dataset: Dataset) -> Bool {
+  @cleared.clear()
+  for (request, has_clash) in trackers.flat_map(tracker => tracker.outcomes(@classes)) {
+    if has_clash { @contradicted.add(request) } else { @cleared.add(request) }
+  }
+
+  count_before = @links.size
+  ties = trackers.flat_map(tracker => tracker.ties(dataset, @classes))
+  for tie in ties {
+    @copied.add(tie.a)
+    @link(tie.a, tie.b, tie.cause)
+  }
+
+  @end_round(dataset)
+  @links.size > count_before
+}
+
+fn Chase.create(edit self, need: Need, want: Want, edit dataset: Dataset) -> RecordId {
+  cause = want.cause
   id = dataset.placeholder(need.table, cause)
   @admit_new_cells(dataset)
   @placeholders.push(id)
   @news.push(id)
-  for pin in need.pins {
+  for at, pin in need.pins {
     cell = dataset.records[id].first_cell + pin.column
     match pin.term {
       :value(value) => @carry(value, :stated(cause.rule), cell, cause, edit dataset)
       :field(field) => {
-        // A value is copied and not linked, because many records may have asked for it, and the
-        // first of them is nothing special.
+        // A value is copied and not linked, because many records may have asked for it, and a
+        // dispute over the first of them is no concern of the others.
         source = dataset.cell(cause, field)
-        if @readings[source] is :known(value) {
+        if want.demand[at] is some(:known(value)) {
           @copied.add(source)
           @carry(value, :copied(source), cell, cause, edit dataset)
         } else {

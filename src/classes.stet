@@ -125,6 +125,13 @@ fn Classes.blank_reading(self, leader: Cell) -> Reading {
   }
 }
 
+// Returns the one value in the cell's class, even if a hold keeps it from filling the blanks.
+pub fn Classes.sole_value(self, cell: Cell) -> Value? {
+  require cell < @given.size
+
+  if @verdicts[@leaders[cell]] is :agreed(source) { @given[source] } else { none }
+}
+
 // Returns whether the cell's class has two different values in it.
 pub fn Classes.has_clash(self, cell: Cell) -> Bool {
   require cell < @given.size

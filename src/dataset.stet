@@ -10,6 +10,9 @@ pub type RecordId = Size
 // A record for each of a rule's variables, which together meet its conditions.
 pub data Match { rule: Size, records: List<RecordId> }
 
+// A match that joined the classes of two cells.
+pub data Link { a: Cell, b: Cell, cause: Match }
+
 pub type Origin = input(row_number: Size) | placeholder(Match)
 pub data Record { table: Size, first_cell: Cell, width: Size, origin: Origin }
 

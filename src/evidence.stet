@@ -1,7 +1,7 @@
 // Works out from a pass's links why each blank was filled, and how clashing values came together.
-import ./chase { Chase, Link }
+import ./chase { Chase }
 import ./classes { Cell }
-import ./dataset { Dataset, Match }
+import ./dataset { Dataset, Link, Match }
 import ./values { Value }
 
 // `cause` equated `cell` with `neighbor`.
@@ -107,6 +107,13 @@ pub fn Evidence.contradictions(
     start = first_values[leader]
     var steps = ends.steps_toward(start, chase.links)
     steps.insert(0, Step { cell: start, neighbor: steps[0].cell, cause: steps[0].cause })
+
+    // A copy adds nothing once the cell that it was made from is in the class.
+    steps.retain(step => {
+      :copied(original) = dataset.places[step.cell] else return true
+      chase.classes.leaders[original] != leader
+    })
+
     Contradiction { parties: steps.map(step => @party(step, dataset)) }
   })
 }

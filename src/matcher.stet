@@ -17,8 +17,8 @@ import ./rules { Condition, Field, Rule, Term }
 // groups is among the first few at that store. An id has at most two groups, known and contested.
 const hub_count = 6
 
-// `witness` is a match that `first` is in. Until there is one, the other members are `waiting`.
-type Group { first: RecordId, waiting: List<RecordId> = [], witness: List<RecordId>? = none }
+// `witness` is a match that `first` is in. Until there is one, the `others` wait for it.
+type Group { first: RecordId, others: List<RecordId> = [], witness: List<RecordId>? = none }
 
 // Finds the positions of groups by what they read in some columns.
 type Index { columns: List<Size>, groups: Map<List<Reading>, List<Size>> = Map() }
@@ -132,11 +132,8 @@ pub fn Matcher.add(
 
     key = candidates.columns.map(column => row[column])
     if edit candidates.groups.get(key) is some(group) {
-      if group.witness is some(witness) {
-        found.push(with_record(witness, variable, record))
-      } else {
-        group.waiting.push(record)
-      }
+      group.others.push(record)
+      if group.witness is some(witness) { found.push(with_record(witness, variable, record)) }
     } else {
       var chosen = List<Size>.filled(@plans.size, 0), combinations = List<List<Size>>()
       chosen[variable] = candidates.add_group(key, record, row)
@@ -146,6 +143,24 @@ pub fn Matcher.add(
   }
 
   found
+}
+
+// Returns the position of the group that a record was added to with this row.
+pub fn Matcher.group_of(self, variable: Size, row: [Reading]) -> Size {
+  candidates = @variables[variable]
+  key = candidates.columns.map(column => row[column])
+  candidates.groups.position(key) else panic("the record was added")
+}
+
+// Returns the match with each member of a group in turn, which `add` may not have reported.
+pub fn Matcher.with_each_member(
+  self,
+  records: [RecordId],
+  variable: Size,
+  position: Size,
+) -> List<List<RecordId>> {
+  group = @variables[variable].groups.value_at(position)
+  ([group.first] + group.others).map(member => with_record(records, variable, member))
 }
 
 fn Candidates.add_group(
@@ -195,9 +210,7 @@ fn Matcher.report(edit self, groups: [Size], edit found: List<List<RecordId>>) {
     edit group = @variables[variable].groups.value_at(position)
     if group.witness is not none { continue }
     group.witness = records
-    for member in replace(edit group.waiting, []) {
-      found.push(with_record(records, variable, member))
-    }
+    for member in group.others { found.push(with_record(records, variable, member)) }
   }
 }
 

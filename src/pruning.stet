@@ -3,6 +3,7 @@
 //
 // So this starts again from the input, now with every cell's final reading, and takes a placeholder
 // only when none of the records so far meets a rule.
+import ./chase { Chase }
 import ./classes { Reading }
 import ./dataset { Dataset, Match, RecordId }
 import ./needs { Tracker }
@@ -11,31 +12,26 @@ import ./rules { Rule }
 // `cause` is the match that no earlier record met.
 pub data Kept { record: RecordId, cause: Match }
 
-pub fn needed(
-  rules: [Rule],
-  dataset: Dataset,
-  readings: [Reading],
-  placeholders: [RecordId],
-) -> List<Kept> {
-  if placeholders.is_empty() { return [] }
+pub fn needed(rules: [Rule], dataset: Dataset, pass: Chase) -> List<Kept> {
+  if pass.placeholders.is_empty() { return [] }
 
   var trackers = needs.trackers(rules), spares = needs.trackers(rules)
   for edit spare in spares {
-    for id in placeholders { spare.offer(id, dataset, readings) }
+    for id in pass.placeholders { spare.offer(id, dataset, pass.readings, pass.classes) }
   }
 
   var news = List<RecordId>.filled_by(dataset.input_count, id => id), kept = List<Kept>()
   loop {
     count_before = kept.size
     for position, edit tracker in trackers {
-      wants = tracker.catch_up(news, dataset, readings)
+      wants = tracker.catch_up(news, dataset, pass.readings, pass.classes)
       for want in wants {
         if tracker.provider(want.demand) is not none { continue }
         id = spares[position].provider(want.demand) else panic("the chase met every need")
-        if adds_nothing(edit tracker, dataset.records[id].row(readings)) { continue }
+        if adds_nothing(edit tracker, dataset.records[id].row(pass.readings)) { continue }
         kept.push(Kept { record: id, cause: want.cause })
         news.push(id)
-        tracker.offer(id, dataset, readings)
+        tracker.offer(id, dataset, pass.readings, pass.classes)
       }
     }
 

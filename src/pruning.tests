@@ -4,7 +4,7 @@ import ./samples { has_store, has_store_in_region, sample }
 fn pruned(files: [Str], rules_text: Str) -> Text {
   given = sample(files, rules_text)
   result = repair.run(given.rules, given.tables)
-  kept = needed(given.rules, result.dataset, result.pass.readings, result.pass.placeholders)
+  kept = needed(given.rules, result.dataset, result.pass)
   given.show(result.dataset, result.pass.readings, kept.map(each => each.record))
 }
 

@@ -8,6 +8,7 @@ import ./chase { Chase }
 import ./classes { Cell }
 import ./dataset { Dataset }
 import ./evidence { Contradiction, Evidence }
+import ./needs { Request }
 import ./rules { Rule }
 import ./tables { Table }
 
@@ -28,12 +29,20 @@ pub fn run(rules: [Rule], tables: [Table]) -> Repair {
   claim result.pass.retracted.is_empty()
 
   var dataset = Dataset(tables), holds = Holds {}, ever_held = Set<Cell>(), count_at_release = 0
+  var contradicted = Set<Request>()
   loop {
-    pass = chase.run(rules, edit dataset, Set.of(holds.held.keys()))
+    pass = chase.run(rules, edit dataset, Set.of(holds.held.keys()), contradicted)
     if not pass.retracted.is_empty() {
       grounds = holds.find_grounds(pass.retracted, pass, Evidence(pass, dataset), dataset)
       for cell in pass.retracted { holds.held[cell] = grounds[pass.classes.leaders[cell]] }
       ever_held.extend(pass.retracted)
+      contradicted.add_all(pass.contradicted)
+      continue
+    }
+
+    // A held cell may have given its value to a placeholder that's no longer in dispute.
+    if contradicted.has_any(pass.cleared) {
+      contradicted = contradicted.difference(pass.cleared)
       continue
     }
 

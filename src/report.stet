@@ -29,8 +29,7 @@ pub type Report {
 // Repairs the tables.
 pub fn Report.new(take inputs: Inputs) -> Report {
   result = repair.run(inputs.rules, inputs.tables)
-  placeholders =
-    pruning.needed(inputs.rules, result.dataset, result.pass.readings, result.pass.placeholders)
+  placeholders = pruning.needed(inputs.rules, result.dataset, result.pass)
 
   var written = inputs.tables.map(_ => List<RecordId>())
   var row_numbers = List<Size?>.filled(result.dataset.records.size, none)
