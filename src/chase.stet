@@ -7,13 +7,23 @@ import ./needs { Request, Tracker, Want }
 import ./rules { Equation, Need, Rule }
 import ./values { Value }
 
+// What earlier passes have found out.
+pub data Hindsight {
+  // These cells, and those that get linked to them, count as disputed from the start.
+  held: Set<Cell> = Set(),
+  // The requests that a held cell still makes.
+  contradicted: Set<Request> = Set(),
+  // Links to make whether or not a rule still does.
+  reinstated: List<Link> = [],
+}
+
 pub type Chase {
   pub readonly classes: Classes = Classes(),
   // What each cell read when the last round ended. The rules match on these, and not on what the
   // round has done so far, so that the order of the rules and the rows within a round is moot.
   pub readonly readings: List<Reading> = [],
   pub readonly links: List<Link> = [],
-  pub readonly placeholders: List<RecordId> = [],
+  pub readonly placeholders: Set<RecordId> = Set(),
   // Cells that were disputed after they'd been filled, or had asked a placeholder for their value.
   // The pass stops at the first round that has any, since their values may have had consequences.
   pub readonly retracted: List<Cell> = [],
@@ -31,15 +41,8 @@ pub type Chase {
 
 type EquatingRule { rule: Size, matcher: Matcher, equations: List<Equation> }
 
-// The cells in `held`, and those that get linked to them, count as disputed from the start, but
-// still make the requests in `contradicted`. This only ends if `termination.find_runaway` finds
-// nothing in the rules.
-pub fn run(
-  rules: [Rule],
-  edit dataset: Dataset,
-  held: Set<Cell>,
-  contradicted: Set<Request> = Set(),
-) -> Chase {
+// This only ends if `termination.find_runaway` finds nothing in the rules.
+pub fn run(rules: [Rule], edit dataset: Dataset, hindsight: Hindsight = Hindsight {}) -> Chase {
   var equating = List<EquatingRule>()
   for position, rule in rules {
     if rule.conclusion is :equate(equations) {
@@ -47,26 +50,37 @@ pub fn run(
     }
   }
 
-  var chase = Chase { held, news: List.filled_by(dataset.input_count, record => record) }
+  var chase = Chase {
+    held: hindsight.held,
+    news: List.filled_by(dataset.input_count, record => record),
+  }
+
   chase.admit_new_cells(dataset)
   chase.settle(edit equating, edit dataset)
 
   // Everything is settled before each rule makes its placeholders, since an existing record may
   // meet that rule once its blanks are filled.
-  var trackers = needs.trackers(rules, contradicted)
+  var trackers = needs.trackers(rules, hindsight.contradicted)
   loop {
     count_before = chase.placeholders.size
     for edit tracker in trackers {
-      if not chase.retracted.is_empty() { return chase }
+      if not chase.retracted.is_empty() { break }
       chase.meet_needs(edit tracker, edit dataset)
       chase.settle(edit equating, edit dataset)
     }
 
-    if not chase.retracted.is_empty() { return chase }
+    if not chase.retracted.is_empty() {
+      chase.trace_copies(dataset)
+      return chase
+    }
+
     if chase.placeholders.size > count_before { continue }
 
-    // This comes last, so that a cell has asked all the rules' records before it's drawn in.
-    if not chase.tie_in_askers(trackers, dataset) { return chase }
+    // These links come last, so that a cell has made all its requests before it's in a clash.
+    link_count = chase.links.size
+    for link in hindsight.reinstated { chase.link(link.a, link.b, link.cause) }
+    chase.tie_in_askers(trackers, dataset)
+    if chase.links.size == link_count { return chase }
     chase.settle(edit equating, edit dataset)
   }
 }
@@ -140,15 +154,13 @@ fn Chase.meet_needs(edit self, edit tracker: Tracker, edit dataset: Dataset) {
   @end_round(dataset)
 }
 
-// Links each placeholder's cell that has a clash to every cell that asked for its value. Returns
-// whether that joined any classes.
-fn Chase.tie_in_askers(edit self, trackers: [Tracker], dataset: Dataset) -> Bool {
+// Links each placeholder's cell that has a clash to every cell that asked for its value.
+fn Chase.tie_in_askers(edit self, trackers: [Tracker], dataset: Dataset) {
   @cleared.clear()
   for (request, has_clash) in trackers.flat_map(tracker => tracker.outcomes(@classes)) {
     if has_clash { @contradicted.add(request) } else { @cleared.add(request) }
   }
 
-  count_before = @links.size
   ties = trackers.flat_map(tracker => tracker.ties(dataset, @classes))
   for tie in ties {
     @copied.add(tie.a)
@@ -156,14 +168,24 @@ fn Chase.tie_in_askers(edit self, trackers: [Tracker], dataset: Dataset) -> Bool
   }
 
   @end_round(dataset)
-  @links.size > count_before
+}
+
+// Completes the disputes of a pass that stops early, by linking each disputed copy to its original.
+// That may have got its value from an earlier copy, so the latest comes first.
+fn Chase.trace_copies(edit self, dataset: Dataset) {
+  for position in reverse 0..@links.size {
+    link = @links[position]
+    if dataset.places[link.b] is :copied(original) and @classes.reading(link.a) is :disputed(_) {
+      @link(original, link.a, link.cause)
+    }
+  }
 }
 
 fn Chase.create(edit self, need: Need, want: Want, edit dataset: Dataset) -> RecordId {
   cause = want.cause
   id = dataset.placeholder(need.table, cause)
   @admit_new_cells(dataset)
-  @placeholders.push(id)
+  @placeholders.add(id)
   @news.push(id)
   for at, pin in need.pins {
     cell = dataset.records[id].first_cell + pin.column
@@ -196,7 +218,10 @@ fn Chase.end_round(edit self, dataset: Dataset) {
     }
 
     @readings[cell] = reading
-    if dataset.places[cell] is :slot(record, _) { changed.push(record) }
+
+    // A reinstated link may reach a placeholder that only an earlier pass made.
+    :slot(record, _) = dataset.places[cell] else continue
+    if record < dataset.input_count or @placeholders.has(record) { changed.push(record) }
   }
 
   changed.sort()

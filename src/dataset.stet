@@ -1,7 +1,7 @@
 // Numbers all the records and cells. It only grows, and gives the same placeholder the same number
 // each time, so what one pass of the repair learns about a cell still makes sense in the next.
 import ./classes { Cell, Reading }
-import ./rules { Field }
+import ./rules { Column, Field }
 import ./tables { Table }
 import ./values { Value }
 
@@ -75,6 +75,10 @@ pub fn Dataset.carrier(edit self, place: Place, value: Value, target: Cell) -> C
 
 pub fn Dataset.cell(self, found: Match, field: Field) -> Cell {
   @records[found.records[field.variable]].first_cell + field.column
+}
+
+pub fn Dataset.is_in(self, cell: Cell, columns: Set<Column>) -> Bool {
+  @places[cell] is :slot(id, column) and columns.has(Column { table: @records[id].table, column })
 }
 
 // Returns the part of `readings`, which has an entry for every cell, that's this record's.

@@ -10,9 +10,8 @@ pub data Step { cell: Cell, neighbor: Cell, cause: Match }
 // `step.neighbor` had the value first, and `source` is the input cell or the rule that gave it.
 pub data Reason { step: Step, source: Cell }
 
-// One cell of a contradiction. For a value that was copied to a placeholder, `source` is where it
-// came from. Otherwise it's the cell itself.
-pub data Party { step: Step, value: Value?, source: Cell }
+// One cell of a contradiction, which is `step.cell`.
+pub data Party { step: Step, value: Value? }
 
 // Every cell of a class that has different values in it. Their steps connect them all.
 pub data Contradiction { parties: List<Party> }
@@ -85,12 +84,7 @@ fn Evidence.source(self, cell: Cell, dataset: Dataset) -> Cell? {
 }
 
 // Describes the classes that these cells lead, which all have to have a clash, in the same order.
-pub fn Evidence.contradictions(
-  self,
-  leaders: Set<Cell>,
-  chase: Chase,
-  dataset: Dataset,
-) -> List<Contradiction> {
+pub fn contradictions(leaders: Set<Cell>, chase: Chase, dataset: Dataset) -> List<Contradiction> {
   var ends = Ends {}, first_values = Map<Cell, Cell>()
   for position, link in chase.links {
     leader = chase.classes.leaders[link.a]
@@ -108,17 +102,8 @@ pub fn Evidence.contradictions(
     var steps = ends.steps_toward(start, chase.links)
     steps.insert(0, Step { cell: start, neighbor: steps[0].cell, cause: steps[0].cause })
 
-    // A copy adds nothing once the cell that it was made from is in the class.
-    steps.retain(step => {
-      :copied(original) = dataset.places[step.cell] else return true
-      chase.classes.leaders[original] != leader
-    })
-
-    Contradiction { parties: steps.map(step => @party(step, dataset)) }
+    // The cell that a copy was made from is in the class too, and speaks for itself.
+    steps.retain(step => dataset.places[step.cell] is not :copied(_))
+    Contradiction { parties: steps.map(step => Party { step, value: dataset.given[step.cell] }) }
   })
-}
-
-fn Evidence.party(self, step: Step, dataset: Dataset) -> Party {
-  value = dataset.given[step.cell] else return Party { step, value: none, source: step.cell }
-  Party { step, value, source: @source(step.cell, dataset) else panic("a value has a source") }
 }

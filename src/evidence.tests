@@ -1,18 +1,19 @@
 import ./samples { has_store, same_region, sample }
 
-data Findings { reasons: List<(Cell, Cell, Cell)>, parties: List<(Cell, Cell, Cell)> }
+data Findings { reasons: List<(Cell, Cell, Cell)>, parties: List<(Cell, Cell)> }
 
-// Lists each reason and each party to a contradiction as its cell, its neighbor and its source.
+// Lists each reason as its cell, its neighbor and its source, and each party to a contradiction as
+// its cell and its neighbor.
 fn findings(files: [Str], rules_text: Str) -> Findings {
   given = sample(files, rules_text)
   var records = Dataset(given.tables)
-  pass = chase.run(given.rules, edit records, Set())
+  pass = chase.run(given.rules, edit records)
   evidence = Evidence(pass, records)
   clashing = Set.of(pass.classes.leaders.filter(leader => pass.classes.has_clash(leader)))
-  parties = evidence.contradictions(clashing, pass, records).flat_map(found => found.parties)
+  parties = contradictions(clashing, pass, records).flat_map(found => found.parties)
   Findings {
     reasons: evidence.reasons.map((cell, reason) => (cell, reason.step.neighbor, reason.source)),
-    parties: parties.map(party => (party.step.cell, party.step.neighbor, party.source)),
+    parties: parties.map(party => (party.step.cell, party.step.neighbor)),
   }
 }
 
@@ -39,5 +40,5 @@ test "a contradiction has both values and the blank between them" {
   expect findings(
     ["stores: code,region / S1,", "sales: store,region / S1,North / S1,South"],
     same_region,
-  ).parties == [(3, 1, 3), (1, 3, 1), (5, 1, 5)]
+  ).parties == [(3, 1), (1, 3), (5, 1)]
 }

@@ -55,7 +55,7 @@ fn Report.list_contradictions(self, edit writer: csv.Writer) {
     for party in sides(contradiction).flat_map(side => side.1) + blanks {
       value = if party.value is some(given) { @inputs.values.text(given) } else { "" }
       var row: List<Text> = ["{position + 1}", value]
-      row.append(@address(party.source))
+      row.append(@address(party.step.cell))
       row.push(@describe(party.step))
       writer.write_row(row)
     }
@@ -100,9 +100,9 @@ fn Report.summarize(self, contradiction: Contradiction) -> Text {
   all = sides(contradiction)
   ends = [0, all.size - 1].map(at => {
     (value, parties) = all[at]
-    others = Set.of(parties.map(party => party.source)).size - 1
+    others = parties.size - 1
     more = if others > 0 { " and {others} more" } else { "" }
-    "\"{@inputs.values.text(value)}\" ({@cell_name(parties[0].source)}{more})"
+    "\"{@inputs.values.text(value)}\" ({@cell_name(parties[0].step.cell)}{more})"
   })
 
   between = if all.size > 2 {

@@ -4,7 +4,7 @@ import ./samples { has_store_in_region, same_region, sample }
 fn repaired(files: [Str], rules_text: Str) -> Text {
   given = sample(files, rules_text)
   result = run(given.rules, given.tables)
-  var text = given.show(result.dataset, result.pass.readings, result.pass.placeholders)
+  var text = given.show(result.dataset, result.pass.readings, result.pass.placeholders.keys())
   for found in result.contradictions {
     texts =
       found.parties.filter_map(party => party.value).map(value => "{given.values.text(value)}")

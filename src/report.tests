@@ -173,3 +173,29 @@ test "sales that agree share a placeholder, which fills the one that's blank" {
     "0 contradictions",
   ]
 }
+
+test "a placeholder whose value would contradict itself takes in all the sales that ask for it" {
+  merger = `rule "merger" for t in stores where t.region = "West" then t.region = "East"`
+  report = refunded("", " / 1,S1,West / 2,S1,West / 3,S1,", " / 2, / 3,West", merger)
+  expect report.parties() == [
+    "1,,refunds,2,region",
+    "1,,sales,4,region",
+    "1,,stores,2,region",
+    "1,West,refunds,3,region",
+    "1,West,sales,2,region",
+    "1,West,sales,3,region",
+  ]
+}
+
+test "a sale that's only at its store by way of the disputed value is in the same contradiction" {
+  by_region = `rule "r" for s in sales where s.region = "West" and s.id = "1" then s.store = "S1"`
+  report = refunded(" / S1,East", " / 1,, / 2,S1,West", " / 1,West", by_region)
+  expect report.lines("repaired/sales.csv")[1..] == ["1,,", "2,S1,West"]
+  expect report.parties() == [
+    "1,,sales,2,region",
+    "1,,stores,3,region",
+    "1,East,stores,2,region",
+    "1,West,refunds,2,region",
+    "1,West,sales,3,region",
+  ]
+}

@@ -4,6 +4,8 @@ import ./values { Value }
 // A column of the record that one of the rule's variables stands for, as in `sale.store`.
 pub data Field { variable: Size, column: Size }
 
+pub data Column { table: Size, column: Size }
+
 pub type Term = field(Field) | value(Value)
 
 // Each of these stays true once it's true, however many more blanks are filled. That's why there
@@ -33,4 +35,18 @@ pub fn Condition.fields(self) -> List<Field> {
     :equal(left, :field(right)) | :different(left, :field(right)) => [left, right]
     :equal(field, :value(_)) | :different(field, :value(_)) | :known(field) => [field]
   }
+}
+
+// Returns the columns whose values the rules ask of needed records.
+pub fn asking_columns(all: [Rule]) -> Set<Column> {
+  var columns = Set<Column>()
+  for rule in all {
+    :exists(need) = rule.conclusion else continue
+    for pin in need.pins {
+      :field(source) = pin.term else continue
+      columns.add(Column { table: rule.tables[source.variable], column: source.column })
+    }
+  }
+
+  columns
 }

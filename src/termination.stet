@@ -5,9 +5,7 @@
 // cycle on which an unknown causes a new one. Known values can't keep such a cycle going, since
 // rules never make up a value.
 import graph
-import ./rules { Field, Rule }
-
-pub data Column { table: Size, column: Size }
+import ./rules { Column, Field, Rule }
 
 // `rule` creates a placeholder for an unknown in `cause`, which can lead to a new unknown there.
 pub data Runaway { rule: Size, cause: Column }
