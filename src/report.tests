@@ -199,3 +199,102 @@ test "a sale that's only at its store by way of the disputed value is in the sam
     "1,West,sales,3,region",
   ]
 }
+
+test "a sale that two rules' records contradict is listed once, against both" {
+  depot_rules = `
+    rule "depot" for s in sales then some d in depots with d.store = s.store and d.region = s.region
+    rule "one" for a in depots, b in depots where a.store = b.store then a.region = b.region
+
+    `
+  store_rules = has_store_in_region + one_region_per_code
+  report = report_on(
+    [
+      "stores: code,region / S1,East",
+      "depots: store,region / S1,North",
+      "sales: store,region / S1,West",
+    ],
+    each(depot_rules + store_rules, store_rules + depot_rules),
+  )
+  expect report.parties()
+    == ["1,East,stores,2,region", "1,North,depots,2,region", "1,West,sales,2,region"]
+}
+
+test "a contradiction reaches the sales through a placeholder that asked in its turn" {
+  report = report_on(
+    [
+      "plans: code,region / S1,East",
+      "stores: code,region",
+      "sales: store,region / S1,West / S1,West",
+    ],
+    has_store_in_region + `
+      rule "plan" for t in stores then some p in plans with p.code = t.code and p.region = t.region
+      rule "one" for a in plans, b in plans where a.code = b.code then a.region = b.region
+      `,
+  )
+  expect report.lines("repaired/stores.csv")[1..] == ["S1,"]
+  expect report.parties() == [
+    "1,,stores,2,region",
+    "1,East,plans,2,region",
+    "1,West,sales,2,region",
+    "1,West,sales,3,region",
+  ]
+}
+
+// Ann's two rows are one group to the matcher, which first meets them at S2.
+test "in a rule about two records, all who ask the disputed store are drawn in, and no others" {
+  report = report_on(
+    [
+      "stores: code,region / S1,East",
+      "staff: name,region / Ann,West / Ann,West / Bob,West",
+      "sales: store,by / S2,Ann / S1,Ann / S2,Bob",
+    ],
+    one_region_per_code + `
+      rule "r" for p in staff, s in sales where s.by = p.name
+      then some t in stores with t.code = s.store and t.region = p.region
+      `,
+  )
+  expect report.parties()
+    == ["1,East,stores,2,region", "1,West,staff,2,region", "1,West,staff,3,region"]
+  expect report.lines("reasons.csv")
+      .last()
+      ?.starts_with("stores,3,region,West,region of staff row 4")
+    == true
+}
+
+test "a value that a store contradicts leaves no fill, and no contradiction, of its making" {
+  report = report_on(
+    [
+      "stores: code,region / S1,East",
+      "zones: store,zone / S1,B",
+      "sales: store,region,said,zone / S1,,West,",
+    ],
+    has_store_in_region + one_region_per_code + `
+      rule "said" for s in sales then s.region = s.said
+      rule "west" for s in sales where s.region = "West" then s.zone = "A"
+      rule "zone" for s in sales then some z in zones with z.store = s.store and z.zone = s.zone
+      rule "one" for a in zones, b in zones where a.store = b.store then a.zone = b.zone
+      `,
+  )
+  expect report.lines("repaired/sales.csv")[1..] == ["S1,,West,B"]
+  expect report.parties() == ["1,,sales,2,region", "1,East,stores,2,region", "1,West,sales,2,said"]
+}
+
+// Ann's region is contradicted at S1. At S2 it's only contradicted while it fills her row's `at`.
+test "a held cell gives no value to a placeholder whose dispute has cleared up" {
+  report = report_on(
+    [
+      "stores: code,region / S1,East",
+      "staff: name,region,at / Ann,West,",
+      "sales: store,by / S1,Ann / S2,Ann",
+    ],
+    one_region_per_code + `
+      rule "r" for p in staff, s in sales where s.by = p.name
+      then some t in stores with t.code = s.store and t.region = p.region
+      rule "at" for p in staff then p.at = p.region
+      rule "north" for p in staff, t in stores where p.at = "West" and t.code = "S2" then t.region = "North"
+      `,
+  )
+  expect report.lines("repaired/stores.csv")[1..] == ["S1,East", "S2,"]
+  expect report.parties()
+    == ["1,,staff,2,at", "1,,stores,3,region", "1,East,stores,2,region", "1,West,staff,2,region"]
+}
