@@ -298,3 +298,17 @@ test "a held cell gives no value to a placeholder whose dispute has cleared up" 
   expect report.parties()
     == ["1,,staff,2,at", "1,,stores,3,region", "1,East,stores,2,region", "1,West,staff,2,region"]
 }
+
+test "a sale gets its store, though one that read the same is disputed before the need arises" {
+  rules_text = `
+    rule "need" for s in sales, v in visits
+      then some t in stores with t.code = v.store and t.region = s.region
+    rule "visit" for s in sales then some v in visits with v.store = "S9"
+    rule "late" for s in sales, v in visits where v.store = "S9" and s.id = "1" then s.region = "East"
+    `
+  report = report_on(
+    ["stores: code,region / S1,West", "visits: store / S1", "sales: id,region / 1,West / 2,West"],
+    rules_text,
+  )
+  expect report.lines("repaired/stores.csv")[1..] == ["S1,West", "S9,West"]
+}
