@@ -1,7 +1,9 @@
 // Checks the output against the spec's words, on generated worlds. It shares no logic with the
 // program: cells are texts, a blank is a name that starts with ?, and every match is tried.
 import random
-import ./worlds { Clause, Grid, Operand, Outcome, World, WorldRule, draw_keyed_world, draw_world }
+import ./worlds {
+  Clause, Grid, Operand, Outcome, World, WorldRule, draw_keyed_world, draw_late_world, draw_world,
+}
 
 fn is_value(text: Str) -> Bool { not text.is_empty() and not text.starts_with("?") }
 
@@ -113,8 +115,13 @@ const max_checked_placeholders = 30
 
 fn for_each_world<E>(seed: u64, check: fn(World, Outcome) fails E) {
   var rng = random.new(seed)
-  for count in 0..20 {
-    world = if count < 10 { draw_world(edit rng) } else { draw_keyed_world(edit rng) }
+  for count in 0..25 {
+    world = match count {
+      0..=9 => draw_world(edit rng)
+      10..=19 => draw_keyed_world(edit rng)
+      else => draw_late_world(edit rng)
+    }
+
     outcome = world.repaired() else continue
     if outcome.placeholders.size <= max_checked_placeholders { check(world, outcome) }
   }

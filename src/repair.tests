@@ -1,4 +1,4 @@
-import ./samples { has_store_in_region, same_region, sample }
+import ./samples { has_store_in_region, one_region_per_code, same_region, sample }
 
 // Returns the records, and then each contradiction's values in brackets.
 fn repaired(files: [Str], rules_text: Str) -> Text {
@@ -56,4 +56,18 @@ test "a dispute in each new placeholder doesn't make them go on for ever" {
     rule "2" for r in t then r.b = "Y"
     `
   expect repaired(["t: a,b / k,Y"], rules_text) == "k,Y + Y,!1 [X Y]"
+}
+
+// The dataset keeps the placeholders of every pass, so this fails if each row costs a new start.
+test "repeating the sales doesn't make the repair try more placeholders" (says_west: [Bool; 3]) {
+  rows = says_west.map(is_west => if is_west { " / S1,West" } else { " / S1,East" }).join("")
+  stores = each("stores: code,region", "stores: code,region / S1,", "stores: code,region / S1,East")
+  rules_text = has_store_in_region + each("", one_region_per_code) + each("", same_region)
+  tried = [2, 6].map(count => {
+    given = sample([stores, "sales: store,region{rows.repeat(count)}"], rules_text)
+    result = run(given.rules, given.tables)
+    result.dataset.records.size - result.dataset.input_count
+  })
+
+  expect tried[0] == tried[1]
 }

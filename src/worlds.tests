@@ -65,6 +65,34 @@ pub fn draw_keyed_world(edit rng: random.Rng) -> World {
   world
 }
 
+// In these worlds, some rows of t0 are disputed only once a placeholder has been made. By then they
+// have asked for their value, and stand for the rows that read the same.
+pub fn draw_late_world(edit rng: random.Rng) -> World {
+  var world = draw_world(edit rng)
+  world.rules.truncate(rng.below(2))
+  is_late = Clause { left: :cell(1, 0), right: :text("late") }
+  world.rules.append([
+    WorldRule { tables: [0], conditions: [], needed: 1, conclusions: [is_late] },
+    WorldRule {
+      tables: [0, 1],
+      conditions: [Clause { left: :cell(1, 0), operator: :known, right: :text("") }],
+      needed: 1,
+      conclusions: [
+        Clause { left: :cell(2, 0), right: :cell(1, 0) },
+        Clause { left: :cell(2, 1), right: :cell(0, 1) },
+      ],
+    },
+    WorldRule {
+      tables: [0, 1],
+      conditions: [is_late, Clause { left: :cell(0, 2), right: :text("p") }],
+      needed: none,
+      conclusions: [Clause { left: :cell(0, 1), right: draw_operand(2, edit rng) }],
+    },
+  ])
+
+  world
+}
+
 fn draw_rule(edit rng: random.Rng) -> WorldRule {
   count = [1, 1, 2, 2, 2, 3][rng.below(6)]
   tables = List<Int>.filled_by(count, _ => rng.below(2))
