@@ -4,7 +4,7 @@ import ./classes { Cell, Classes, Reading }
 import ./dataset { Dataset, Link, Match, Place, RecordId }
 import ./matcher { Matcher }
 import ./needs { Request, Tracker, Want }
-import ./rules { Equation, Need, Rule }
+import ./rules { Column, Equation, Need, Rule, asking_columns }
 import ./values { Value }
 
 // What earlier passes have found out.
@@ -24,14 +24,15 @@ pub type Chase {
   pub readonly readings: List<Reading> = [],
   pub readonly links: List<Link> = [],
   pub readonly placeholders: Set<RecordId> = Set(),
-  // Cells that were disputed after they'd been filled, or had asked a placeholder for their value.
+  // Cells that were disputed after they'd been filled, or may have asked a record for their value.
   // The pass stops at the first round that has any, since their values may have had consequences.
   pub readonly retracted: List<Cell> = [],
   // The requests that ended in a clash, and those that were in dispute without one.
   pub readonly contradicted: Set<Request> = Set(),
   pub readonly cleared: Set<Request> = Set(),
   held: Set<Cell>,
-  copied: Set<Cell> = Set(),
+  // The columns whose values may have been asked of a needed record by now.
+  asking: Set<Column> = Set(),
   // The cells that this round may have changed.
   touched: List<Cell> = [],
   // Each record, once when it arrives and again after each round that changes it.
@@ -60,6 +61,7 @@ pub fn run(rules: [Rule], edit dataset: Dataset, hindsight: Hindsight = Hindsigh
 
   // Everything is settled before each rule makes its placeholders, since an existing record may
   // meet that rule once its blanks are filled.
+  chase.asking = asking_columns(rules)
   var trackers = needs.trackers(rules, hindsight.contradicted)
   loop {
     count_before = chase.placeholders.size
@@ -162,11 +164,7 @@ fn Chase.tie_in_askers(edit self, trackers: [Tracker], dataset: Dataset) {
   }
 
   ties = trackers.flat_map(tracker => tracker.ties(dataset, @classes))
-  for tie in ties {
-    @copied.add(tie.a)
-    @link(tie.a, tie.b, tie.cause)
-  }
-
+  for tie in ties { @link(tie.a, tie.b, tie.cause) }
   @end_round(dataset)
 }
 
@@ -196,7 +194,6 @@ fn Chase.create(edit self, need: Need, want: Want, edit dataset: Dataset) -> Rec
         // dispute over the first of them is no concern of the others.
         source = dataset.cell(cause, field)
         if want.demand[at] is some(:known(value)) {
-          @copied.add(source)
           @carry(value, :copied(source), cell, cause, edit dataset)
         } else {
           @link(source, cell, cause)
@@ -213,7 +210,8 @@ fn Chase.end_round(edit self, dataset: Dataset) {
   for cell in replace(edit @touched, []) {
     reading = @classes.reading(cell)
     if reading == @readings[cell] { continue }
-    if @readings[cell] is :known(_) and (dataset.given[cell] is none or @copied.has(cell)) {
+    if @readings[cell] is :known(_)
+        and (dataset.given[cell] is none or dataset.is_in(cell, @asking)) {
       @retracted.push(cell)
     }
 
