@@ -77,6 +77,8 @@ pub fn Dataset.cell(self, found: Match, field: Field) -> Cell {
   @records[found.records[field.variable]].first_cell + field.column
 }
 
+pub fn Dataset.is_copy(self, cell: Cell) -> Bool { @places[cell] is :copied(_) }
+
 pub fn Dataset.is_in(self, cell: Cell, columns: Set<Column>) -> Bool {
   @places[cell] is :slot(id, column) and columns.has(Column { table: @records[id].table, column })
 }

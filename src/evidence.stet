@@ -102,8 +102,13 @@ pub fn contradictions(leaders: Set<Cell>, chase: Chase, dataset: Dataset) -> Lis
     var steps = ends.steps_toward(start, chase.links)
     steps.insert(0, Step { cell: start, neighbor: steps[0].cell, cause: steps[0].cause })
 
-    // The cell that a copy was made from is in the class too, and speaks for itself.
-    steps.retain(step => dataset.places[step.cell] is not :copied(_))
+    // A copy isn't listed, since its original is. But it marks a placeholder that was asked for a
+    // value, and stepping toward that shows each cell that asked with the rule that it asked by.
+    if steps.first_where(step => dataset.is_copy(step.cell)) is some(first_copy) {
+      toward = Map.of(ends.steps_toward(first_copy.cell, chase.links), step => (step.cell, step))
+      steps = steps.filter(step => not dataset.is_copy(step.cell)).map(step => toward[step.cell])
+    }
+
     Contradiction { parties: steps.map(step => Party { step, value: dataset.given[step.cell] }) }
   })
 }

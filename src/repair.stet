@@ -87,7 +87,7 @@ fn Holds.hold_retracted(edit self, pass: Chase, dataset: Dataset) {
   // A later pass may not make the same copies, but their originals are linked as well.
   for link in pass.links {
     position = positions.get(pass.classes.leaders[link.a]) else continue
-    if dataset.places[link.b] is not :copied(_) { @links.get_or_insert(position, []).push(link) }
+    if not dataset.is_copy(link.b) { @links.get_or_insert(position, []).push(link) }
   }
 }
 

@@ -312,3 +312,9 @@ test "a sale gets its store, though one that read the same is disputed before th
   )
   expect report.lines("repaired/stores.csv")[1..] == ["S1,West", "S9,West"]
 }
+
+test "a sale is listed with the rule that it asked by, whichever value comes first" {
+  report = refunded("", each(" / 1,S1,West / 2,S1,East", " / 1,S1, / 2,S1,East"), " / 1,West")
+  sales = report.lines("contradictions.csv").filter(line => line.contains(",sales,"))
+  expect sales.size == 2 and sales.all(line => line.contains("by [every sale has a store in its"))
+}
