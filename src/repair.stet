@@ -84,10 +84,12 @@ fn Holds.hold_retracted(edit self, pass: Chase, dataset: Dataset) {
   for cell in pass.retracted { @held[cell] = positions[pass.classes.leaders[cell]] }
   @contradicted.add_all(pass.contradicted)
 
-  // A later pass may not make the same copies, but their originals are linked as well.
   for link in pass.links {
     position = positions.get(pass.classes.leaders[link.a]) else continue
-    if not dataset.is_copy(link.b) { @links.get_or_insert(position, []).push(link) }
+
+    // A later pass may not make the same copy, so the link goes to the original.
+    b = if dataset.places[link.b] is :copied(original) { original } else { link.b }
+    @links.get_or_insert(position, []).push(Link { ..link, b })
   }
 }
 

@@ -318,3 +318,14 @@ test "a sale is listed with the rule that it asked by, whichever value comes fir
   sales = report.lines("contradictions.csv").filter(line => line.contains(",sales,"))
   expect sales.size == 2 and sales.all(line => line.contains("by [every sale has a store in its"))
 }
+
+// The cell that asked is also equated with the placeholder's, so only the copy shows that it asked.
+test "a dispute that a needed record brings on itself lists no cell twice" {
+  rules_text = `
+    rule "0" for r in t, n in needed then r.b = n.c
+    rule "1" for r in t then r.b = r.a
+    rule "2" for r in t, s in t where s.c = r.b then some n in needed with n.c = r.a
+    `
+  report = report_on(["t: a,b,c / p,, / p,q, / ,q,p", "needed: c"], rules_text)
+  expect report.parties().filter(party => party.contains(",t,3,")) == ["1,p,t,3,a", "1,q,t,3,b"]
+}
