@@ -8,6 +8,9 @@
 - **How far does "neither is chosen" go?** No blank that is linked to both values gets either, even
   if a thousand cells say one and a single cell says the other. But a value in the input still
   counts for its own record, so other rules' conditions can match it.
+- **Does a cell that's already in a contradiction ask a needed record for its value?** We say no. A
+  sale that disagrees with its own refund is reported for that, and isn't drawn into its store's
+  contradiction as well.
 - **What if the rules would create records for ever?** They are refused before anything is done.
   The test looks at the rules alone, so it also refuses some that would stop on the data at hand.
 
@@ -19,6 +22,9 @@
 4. Every filled cell has a reason, which leads back to a value in my files or my rules.
 5. The repair ends, and when it does, every rule holds except where a contradiction is reported.
 6. My input files are never touched, and I get all of the output or none of it.
+7. No blank is filled from a cell that's reported in a contradiction through a needed record.
+8. If a rule that needs a record fails for one of my records in the repaired files, a contradiction
+   names the cell at fault, in that record or in the rule.
 
 ## Other rules that a user would notice
 - A value that's in a contradiction isn't copied to a placeholder. That column is left out of what
@@ -28,7 +34,9 @@
   as "a provisional record", and in contradictions.csv its row is empty.
 - If filling a blank would lead to a contradiction about that same blank, it stays blank, and the
   contradiction is reported, though the repaired files don't show it. Other blanks that such a fill
-  would put in dispute may stay blank too, and are reported in the same way.
+  would put in dispute may stay blank too, and are reported in the same way. If a needed record is
+  involved, those cells are all linked, so they share one unknown and one contradiction.
+- A cell whose value is contradicted at two needed records makes those one contradiction.
 - The order of the rows and the rules doesn't change what rules that equate cells fill. It can
   change which reason is given, and which placeholders are made when several would do. Rules that
   give more columns of a record make their placeholders first.

@@ -99,6 +99,10 @@ Double a quote to include one. Values are compared as exact text, so `7` isn't `
 | `a.x = b.y and a.z = "v"` | These are equal. Blanks are linked or filled, and two different values are a contradiction. |
 | `some n in TABLE with n.x = a.x and n.y = "v"` | Such a record exists. If none does, a placeholder is created, with new unknowns in its other columns. |
 
+If a value that a rule asks of a needed record ends in a contradiction, every cell that asked that
+record for it is in the contradiction, whether or not the record is written. The blanks that are
+linked to those cells stay blank. A record whose need is met by one in the input isn't drawn in.
+
 Rules that could create placeholders for ever are refused. "Everyone's boss is on the staff" is one,
 since the placeholder for a boss has an unknown boss. `where person.boss is known` mends it.
 
@@ -115,12 +119,15 @@ It's also proved that the edits made to an input row only touch its blanks.
 
 Everything else is only tested: reading and writing the files, finding the cells that a rule links,
 taking back the consequences of a disputed value, creating a placeholder only when no record meets
-the rule, the reasons and the reports, and that the repair ends. The tests compare the output with a
-plain model on generated files and rules, and cut the power while it's being saved.
+the rule, finding the cells that asked it for a disputed value, the reasons and the reports, and
+that the repair ends. The tests compare the output with plain models on generated files and rules,
+and cut the power while it's being saved.
 
 ## Size
 
 Everything is held in memory. A million sales, 20,000 stores and four rules took about 14 seconds
-and 1 GB. Two things can take time that grows with the square of the rows: a rule that has several
-`!=` between its records, or one among three records, and a long chain of fills in which every step
-leads to a new contradiction, since each of those starts the repair again.
+and 1 GB. A million sales that all disagree with one store took about 7 seconds.
+
+Two things can take time that grows with the square of the rows: a rule that has several `!=`
+between its records, or one among three records, and a long chain of fills in which every step leads
+to a new contradiction, since each of those starts the repair again.
