@@ -29,6 +29,7 @@ type Holds {
   links: Map<Size, List<Link>> = Map(),
   // The positions whose links every pass makes again.
   reinstated: Set<Size> = Set(),
+  // The requests that the held cells go on making.
   contradicted: Set<Request> = Set(),
 }
 
@@ -93,9 +94,9 @@ fn Holds.hold_retracted(edit self, pass: Chase, dataset: Dataset) {
   }
 }
 
-// Returns those grounds of the idle holds that a rule's need for a record had a part in, or that
-// now reach a cell which such a rule has linked, or which it can't ask for and the grounds don't
-// name.
+// Returns the grounds of the idle holds that involve a needed record. That's so if a rule that
+// needs one has linked any of their cells, then or now. It's also so if they keep a cell from
+// asking for its value, and don't name that cell.
 fn Holds.grounds_involving_needs(
   edit self,
   idle: [Cell],

@@ -291,7 +291,8 @@ test "a held cell gives no value to a placeholder whose dispute has cleared up" 
       rule "r" for p in staff, s in sales where s.by = p.name
       then some t in stores with t.code = s.store and t.region = p.region
       rule "at" for p in staff then p.at = p.region
-      rule "north" for p in staff, t in stores where p.at = "West" and t.code = "S2" then t.region = "North"
+      rule "north" for p in staff, t in stores where p.at = "West" and t.code = "S2"
+      then t.region = "North"
       `,
   )
   expect report.lines("repaired/stores.csv")[1..] == ["S1,East", "S2,"]
@@ -304,7 +305,8 @@ test "a sale gets its store, though one that read the same is disputed before th
     rule "need" for s in sales, v in visits
       then some t in stores with t.code = v.store and t.region = s.region
     rule "visit" for s in sales then some v in visits with v.store = "S9"
-    rule "late" for s in sales, v in visits where v.store = "S9" and s.id = "1" then s.region = "East"
+    rule "late" for s in sales, v in visits where v.store = "S9" and s.id = "1"
+      then s.region = "East"
     `
   report = report_on(
     ["stores: code,region / S1,West", "visits: store / S1", "sales: id,region / 1,West / 2,West"],
