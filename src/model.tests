@@ -2,7 +2,8 @@
 // program: cells are texts, a blank is a name that starts with ?, and every match is tried.
 import random
 import ./worlds {
-  Clause, Grid, Operand, Outcome, World, WorldRule, draw_keyed_world, draw_late_world, draw_world,
+  Clause, Grid, Operand, Outcome, World, WorldRule, draw_keyed_world, draw_late_world,
+  draw_miscoded_world, draw_world,
 }
 
 fn is_value(text: Str) -> Bool { not text.is_empty() and not text.starts_with("?") }
@@ -115,11 +116,12 @@ const max_checked_placeholders = 30
 
 fn for_each_world<E>(seed: u64, check: fn(World, Outcome) fails E) {
   var rng = random.new(seed)
-  for count in 0..25 {
+  for count in 0..35 {
     world = match count {
       0..=9 => draw_world(edit rng)
       10..=19 => draw_keyed_world(edit rng)
-      else => draw_late_world(edit rng)
+      20..=24 => draw_late_world(edit rng)
+      else => draw_miscoded_world(edit rng)
     }
 
     outcome = world.repaired() else continue
@@ -289,20 +291,58 @@ test "where a needed record is lacking, a contradiction names each cell at fault
   })
 }
 
-test "a cell in a contradiction through a needed record is listed once, and fills nothing" (
-  seed: u64,
-) {
-  for_each_world(seed, (world, outcome) => {
-    by_needs = outcome.contradictions.filter(row => rule_in(row[5], world).needed is not none)
-    for listed in outcome.contradictions {
-      if listed[3] == "" or not by_needs.any(row => row[0] == listed[0]) { continue }
-      expect outcome.contradictions.count(row => row[2..5] == listed[2..5]) == 1
+// Returns the number of each contradiction that lists the cell, as often as it does.
+fn Spot.listings(self, outcome: Outcome) -> List<Text> {
+  address = @address()
+  outcome.contradictions.filter(row => row[2..5] == address).map(row => row[0])
+}
 
-      name = "{listed[4]} of {listed[2]} row {listed[3]}"
+test "a cell in a contradiction is listed once, isn't filled, and fills nothing" (seed: u64) {
+  for_each_world(seed, (world, outcome) => {
+    for spot in spots(outcome.grids).filter(spot => not spot.listings(outcome).is_empty()) {
+      expect spot.listings(outcome).size == 1
+      expect is_value(spot.text_in(outcome.grids)) == is_value(spot.text_in(world.grids))
+
+      name = "c{spot.column} of t{spot.table} row {spot.row + 2}"
       expect not outcome.reasons.any(row => row[4] == name or row[5].contains("same as {name} "))
-      if listed[1] == "" {
-        expect outcome.unknowns.any(row => row[..3] == listed[2..5] and row[4] == listed[0])
+    }
+  })
+}
+
+test "just the blanks that a contradiction lists have its number, and its one unknown" (seed: u64) {
+  for_each_world(seed, (_, outcome) => {
+    blanks = spots(outcome.grids).filter(spot => not is_value(spot.text_in(outcome.grids)))
+    expect outcome.unknowns == blanks.map(
+      spot => spot.address() + [spot.text_in(outcome.grids), spot.listings(outcome).join(" ")]
+    )
+
+    for listed in outcome.unknowns.filter(row => row[4] != "") {
+      expect outcome.unknowns.all(row => (row[3] == listed[3]) == (row[4] == listed[4]))
+    }
+  })
+}
+
+test "cells that a rule equates are in the same contradiction, or in none" (seed: u64) {
+  for_each_world(seed, (world, outcome) => {
+    for rule in world.rules.filter(rule => rule.needed is none) {
+      for positions in matches(rule, outcome.grids) {
+        for clause in rule.conclusions {
+          sides = [clause.left, clause.right].filter_map(side => {
+            :cell(variable, column) = side else return none
+            Spot { table: rule.tables[variable], row: positions[variable], column }
+          })
+
+          expect sides.all(side => side.listings(outcome) == sides[0].listings(outcome))
+        }
       }
+    }
+  })
+}
+
+test "every contradiction has two different values" (seed: u64) {
+  for_each_world(seed, (_, outcome) => {
+    for _, rows in outcome.contradictions.group_by(row => row[0]) {
+      expect Set.of(rows.map(row => row[1])).count(text => is_value(text)) >= 2
     }
   })
 }

@@ -53,14 +53,7 @@ pub fn draw_keyed_world(edit rng: random.Rng) -> World {
     right: draw_operand(count, edit rng),
   })
 
-  key = WorldRule {
-    tables: [1, 1],
-    conditions: [Clause { left: :cell(0, 0), right: :cell(1, 0) }],
-    needed: none,
-    conclusions: [Clause { left: :cell(0, 1), right: :cell(1, 1) }],
-  }
-
-  world.rules.append([need, key])
+  world.rules.append([need, key_rule(1, 0, [1])])
   rng.shuffle(edit world.rules)
   world
 }
@@ -91,6 +84,41 @@ pub fn draw_late_world(edit rng: random.Rng) -> World {
   ])
 
   world
+}
+
+// Here t0 lists a few things several times over, with some cells blank and some wrong, and each of
+// its columns decides others. So a fill often brings on its own dispute, and those overlap.
+pub fn draw_miscoded_world(edit rng: random.Rng) -> World {
+  var world = draw_world(edit rng)
+  world.rules.truncate(rng.below(2))
+
+  things = ["p", "q", "r", "s"].first_items(2 + rng.below(3))
+  world.grids[0] = List.filled_by(4 + rng.below(6), _ => {
+    thing = rng.below(things.size)
+    List.filled_by(3, _ => match rng.below(10) {
+      0..=3 => ""
+      4..=5 => "{things[rng.below(things.size)]}"
+      else => "{things[thing]}"
+    })
+  })
+
+  for key in 0..3 {
+    var others: List<Int> = [(key + 1) % 3, (key + 2) % 3]
+    rng.shuffle(edit others)
+    world.rules.push(key_rule(0, key, others[..1 + rng.below(2)]))
+  }
+
+  world
+}
+
+// Says that a table's records with the same key are the same in the `decided` columns.
+fn key_rule(table: Int, key: Int, decided: [Int]) -> WorldRule {
+  WorldRule {
+    tables: [table, table],
+    conditions: [Clause { left: :cell(0, key), right: :cell(1, key) }],
+    needed: none,
+    conclusions: decided.map(column => Clause { left: :cell(0, column), right: :cell(1, column) }),
+  }
 }
 
 fn draw_rule(edit rng: random.Rng) -> WorldRule {
