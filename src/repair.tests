@@ -43,6 +43,18 @@ test "a blank whose value would contradict itself stays blank, and is reported" 
   expect repaired(["t: a,b,x / North,South,"], rules_text) == "North,South,!1 [North South]"
 }
 
+test "a blank whose value would link it to two such blanks makes their contradictions one" {
+  rules_text = `
+    rule "1" for r in t then r.x = r.a and r.y = r.b and r.z = "North" and r.gate = "open"
+    rule "2" for r in t where r.x = "North" then r.x = "South"
+    rule "3" for r in t where r.y = "North" then r.y = "West"
+    rule "4" for r in t where r.gate = "open" then r.door = "open"
+    rule "5" for r in t where r.door = "open" and r.z is known then r.z = r.x and r.z = r.y
+    `
+  expect repaired(["t: a,b,gate,door,x,y,z / North,North,,,,,"], rules_text)
+    == "North,North,open,open,!1,!1,!1 [North South West]"
+}
+
 test "values that clash only by way of placeholders leave one placeholder, with neither" {
   expect repaired(
     ["stores: code,region", "sales: store,region / S9,North / S9,South"],

@@ -141,7 +141,7 @@ fn Report.list_unknowns(self, edit writer: csv.Writer) {
   writer.write_row(["table", "row", "column", "unknown", "contradiction"])
   for cell in @blanks() {
     leader = @unknown_in(cell) else continue
-    contradiction = if @repair.disputes.get(leader) is some(position) {
+    contradiction = if @repair.disputes.position(leader) is some(position) {
       "{position + 1}"
     } else {
       ""
