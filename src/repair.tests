@@ -55,6 +55,17 @@ test "a blank whose value would link it to two such blanks makes their contradic
     == "North,North,open,open,!1,!1,!1 [North South West]"
 }
 
+// y's dispute is of x's making. That only shows once z's contradiction has taken x in.
+test "a blank that such a contradiction takes in leaves no contradiction of its making" {
+  rules_text = `
+    rule "1" for r in t then r.x = "North" and r.y = r.a
+    rule "2" for r in t where r.x is known then r.y = "West"
+    rule "3" for r in t where r.x = r.a then r.z = "South"
+    rule "4" for r in t where r.z is known then r.x = r.z
+    `
+  expect repaired(["t: a,x,y,z / North,,,"], rules_text) == "North,!1,North,!1 [North South]"
+}
+
 test "values that clash only by way of placeholders leave one placeholder, with neither" {
   expect repaired(
     ["stores: code,region", "sales: store,region / S9,North / S9,South"],
