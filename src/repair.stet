@@ -57,12 +57,14 @@ pub fn run(rules: [Rule], tables: [Table]) -> Repair {
     }
 
     // A blank whose value leads to its own dispute has no clash while it's held, and is held again
-    // as soon as it's released. So releasing stops once it turns up no new cell to hold.
+    // as soon as it's released. So holds are only released if a new cell has been held, or a new
+    // ground reinstated, since the last time.
     idle = holds.held.keys()
       .filter(cell => is_in_dispute(pass, cell) and not pass.classes.has_clash(cell))
     if idle.is_empty() { return finish(dataset, pass) }
-    if ever_held.size > count_at_release {
-      count_at_release = ever_held.size
+    finding_count = ever_held.size + holds.reinstated.size
+    if finding_count > count_at_release {
+      count_at_release = finding_count
       for cell in idle { holds.held.swap_remove(cell) }
       continue
     }
