@@ -1,15 +1,18 @@
 # Notes
 
 ## Open questions about the spec
-- **Does a record with a blank "already meet" a rule?** We say no. A store whose code is blank might
-  be store S9, but nothing says so, and so a sale at S9 gets a placeholder.
-- **Does a sale whose store is blank need a store record?** We say yes: it gets a placeholder whose
-  code is the same unknown. A rule can opt out with `where sale.store is known`.
+None.
+
+## Questions that the owner has settled
+- **Does a record with a blank "already meet" a rule?** No. A store whose code is blank might be
+  store S9, but nothing says so, and so a sale at S9 gets a placeholder.
+- **Does a sale whose store is blank need a store record?** Yes: it gets a placeholder whose code is
+  the same unknown. A rule can opt out with `where sale.store is known`.
 - **How far does "neither is chosen" go?** No blank that is linked to both values gets either, even
   if a thousand cells say one and a single cell says the other. But a value in the input still
   counts for its own record, so other rules' conditions can match it.
-- **Does a cell that's already in a contradiction ask a needed record for its value?** We say no. A
-  sale that disagrees with its own refund is reported for that, and isn't drawn into its store's
+- **Does a cell that's already in a contradiction ask a needed record for its value?** No. A sale
+  that disagrees with its own refund is reported for that, and isn't drawn into its store's
   contradiction as well.
 - **What if the rules would create records for ever?** They are refused before anything is done.
   The test looks at the rules alone, so it also refuses some that would stop on the data at hand.
@@ -22,9 +25,11 @@
 4. Every filled cell has a reason, which leads back to a value in my files or my rules.
 5. The repair ends, and when it does, every rule holds except where a contradiction is reported.
 6. My input files are never touched, and I get all of the output or none of it.
-7. No blank is filled from a cell that's reported in a contradiction through a needed record.
+7. A cell that a contradiction lists is never filled, and no blank gets its value from one.
 8. If a rule that needs a record fails for one of my records in the repaired files, a contradiction
    names the cell at fault, in that record or in the rule.
+9. A cell of my files is listed at most once among the contradictions, and a blank has a
+   contradiction's number among the unknowns exactly when that contradiction lists it.
 
 ## Other rules that a user would notice
 - A value that's in a contradiction isn't copied to a placeholder. That column is left out of what
@@ -34,9 +39,10 @@
   as "a provisional record", and in contradictions.csv its row is empty.
 - If filling a blank would lead to a contradiction about that same blank, it stays blank, and the
   contradiction is reported, though the repaired files don't show it. Other blanks that such a fill
-  would put in dispute may stay blank too, and are reported in the same way. If a needed record is
-  involved, those cells are all linked, so they share one unknown and one contradiction.
-- A cell whose value is contradicted at two needed records makes those one contradiction.
+  would put in dispute may stay blank too, and are reported in the same way.
+- A contradiction that only a disputed fill led to is normally dropped with that fill. Rarely it's
+  still reported, when its blank's value depends on another blank that the same fill put in dispute.
+- Contradictions are numbered in the order of their first cells in the input.
 - The order of the rows and the rules doesn't change what rules that equate cells fill. It can
   change which reason is given, and which placeholders are made when several would do. Rules that
   give more columns of a record make their placeholders first.

@@ -99,9 +99,13 @@ Double a quote to include one. Values are compared as exact text, so `7` isn't `
 | `a.x = b.y and a.z = "v"` | These are equal. Blanks are linked or filled, and two different values are a contradiction. |
 | `some n in TABLE with n.x = a.x and n.y = "v"` | Such a record exists. If none does, a placeholder is created, with new unknowns in its other columns. |
 
+A contradiction takes in every cell that a rule links to one of its cells, so contradictions that
+share a cell are one. Its blanks stay blank and share one unknown. Its values fill no blank, though
+each still counts for its own record's conditions.
+
 If a value that a rule asks of a needed record ends in a contradiction, every cell that asked that
-record for it is in the contradiction, whether or not the record is written. The blanks that are
-linked to those cells stay blank. A record whose need is met by one in the input isn't drawn in.
+record for it is in the contradiction, whether or not the record is written. A record whose need is
+met by one in the input isn't drawn in.
 
 Rules that could create placeholders for ever are refused. "Everyone's boss is on the staff" is one,
 since the placeholder for a boss has an unknown boss. `where person.boss is known` mends it.
@@ -126,7 +130,9 @@ and cut the power while it's being saved.
 ## Size
 
 Everything is held in memory. A million sales, 20,000 stores and four rules took about 14 seconds
-and 1 GB. A million sales that all disagree with one store took about 7 seconds.
+and 1 GB. A million sales that all disagree with one store took about 7 seconds. A list of stores
+whose code, name and phone decide each other, with 1% of its cells wrong, took about 2 seconds for
+20,000 rows, and 90 seconds for 400,000.
 
 Two things can take time that grows with the square of the rows: a rule that has several `!=`
 between its records, or one among three records, and a long chain of fills in which every step leads

@@ -3,7 +3,8 @@
 // A blank may be filled, lead to other fills, and only then turn out to be disputed. Keeping those
 // consequences would be choosing the value that came first. So the blank is held, which keeps it
 // unfilled, and the chase starts again. That may also clear up disputes that were themselves among
-// the consequences, so holds that a whole pass finds no clash for are released.
+// the consequences, so holds that a whole pass finds no clash for are released. If one keeps coming
+// back, the links that disputed it are reinstated, so every dispute is a clash in the last pass.
 import graph
 import ./chase { Chase, Hindsight }
 import ./classes { Cell }
