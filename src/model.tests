@@ -1,10 +1,6 @@
 // Checks the output against the spec's words, on generated worlds. It shares no logic with the
 // program: cells are texts, a blank is a name that starts with ?, and every match is tried.
-import random
-import ./worlds {
-  Clause, Grid, Operand, Outcome, World, WorldRule, draw_keyed_world, draw_late_world,
-  draw_miscoded_world, draw_world,
-}
+import ./worlds { Clause, Grid, Operand, Outcome, World, WorldRule, draw_worlds }
 
 fn is_value(text: Str) -> Bool { not text.is_empty() and not text.starts_with("?") }
 
@@ -110,29 +106,84 @@ fn input_rows(grids: [Grid], world: World) -> List<Grid> {
   })
 }
 
-// A rare world needs a placeholder for every combination of three records. It's still repaired, but
-// trying every match among hundreds of records would take minutes.
-const max_checked_placeholders = 30
-
-fn for_each_world<E>(seed: u64, check: fn(World, Outcome) fails E) {
-  var rng = random.new(seed)
-  for count in 0..35 {
-    world = match count {
-      0..=9 => draw_world(edit rng)
-      10..=19 => draw_keyed_world(edit rng)
-      20..=24 => draw_late_world(edit rng)
-      else => draw_miscoded_world(edit rng)
+// Says whether the rules are to be refused. An unknown is one generation younger than the unknowns
+// that its placeholder was made for. With six columns, a seventh generation means that some column
+// breeds its own.
+fn breeds_for_ever(rules: [WorldRule]) -> Bool {
+  var youngest = [[0; 3]; 2]
+  loop {
+    before = youngest
+    for rule in rules {
+      needed = rule.needed else continue
+      for clause in rule.conclusions {
+        :cell(variable, asking) = clause.right else continue
+        if rule.conditions.any(condition => takes_a_value(condition, clause.right)) { continue }
+        generation = before[rule.tables[variable]][asking]
+        for column, edit latest in youngest[needed] {
+          own: Operand = :cell(rule.tables.size, column)
+          if clause.left == own { latest = max(latest, generation) }
+          if rule.conclusions.all(each => each.left != own) { latest = max(latest, generation + 1) }
+        }
+      }
     }
 
-    outcome = world.repaired() else continue
-    if outcome.placeholders.size <= max_checked_placeholders { check(world, outcome) }
+    if youngest == before { return false }
+    if youngest.any(columns => columns.any(generation => generation > 6)) { return true }
   }
+}
+
+// Returns whether a condition can only hold if the operand is a value.
+fn takes_a_value(condition: Clause, operand: Operand) -> Bool {
+  match condition.operator {
+    :equal => condition.left == operand and condition.right is :text(_)
+    :different => condition.left == operand or condition.right == operand
+    :known => condition.left == operand
+  }
+}
+
+// Checks every world of a seed, apart from those that have to be refused.
+pub fn for_each_world<E>(seed: u64, check: fn(World, Outcome) fails E) {
+  for world in draw_worlds(seed) {
+    outcome = world.repaired()
+    expect (outcome is none) == breeds_for_ever(world.rules)
+    if outcome is some(written) { check(world, written) }
+  }
+}
+
+// A rare world needs a placeholder for every combination of three records, and trying every match
+// among hundreds of records would take minutes.
+fn is_small(outcome: Outcome) -> Bool { outcome.placeholders.size <= 30 }
+
+// This is for the checks that try every match.
+pub fn for_each_small_world<E>(seed: u64, check: fn(World, Outcome) fails E) {
+  for_each_world(seed, (world, outcome) => if is_small(outcome) { check(world, outcome) })
+}
+
+// Each floor is a little under what these 700 worlds give today.
+test "the generated worlds give the checks plenty to look at" {
+  var outcomes = List<Outcome>()
+  for seed in 0..20 {
+    for_each_world(u64(seed), (_, outcome) => outcomes.push(outcome))
+  }
+
+  expect outcomes.size >= 600 and outcomes.all(is_small)
+  expect outcomes.count(each => not each.reasons.is_empty()) >= 330
+  expect outcomes.count(each => not each.placeholders.is_empty()) >= 140
+  expect outcomes.count(each => each.reasons.any(row => row[5].contains("provisional"))) >= 12
+
+  disputed = outcomes.filter(each => not each.contradictions.is_empty())
+  expect disputed.size >= 220 and outcomes.size - disputed.size >= 350
+  expect disputed.count(each => not each.reasons.is_empty()) >= 150
+  expect disputed.count(each => not each.placeholders.is_empty()) >= 30
+  expect disputed.count(each => each.unknowns.any(row => row[4] != "")) >= 150
+  expect disputed.count(each => each.contradictions.any(row => row[5].contains("provisional")))
+    >= 30
 }
 
 test "there's a contradiction just when the model has one, and otherwise the same fills" (
   seed: u64,
 ) {
-  for_each_world(seed, (world, outcome) => {
+  for_each_small_world(seed, (world, outcome) => {
     expected = model(world)
     expect outcome.contradictions.is_empty() == (expected is not none)
     if expected is some(grids) {
@@ -194,6 +245,21 @@ fn names_of(positions: [Int], rule: WorldRule) -> Text {
   Set.of(names).keys().join(" and ")
 }
 
+// Returns the matches that are of just these records, as in "t0 row 2 and t1 row 5".
+fn matches_named(names: Str, rule: WorldRule, grids: [Grid]) -> List<List<Int>> {
+  rows = names.words().filter_map(word => word.to_int()).map(number => number - 2)
+  var all: List<List<Int>> = [[]]
+  for source in rule.tables {
+    choices = rows.filter(row => row < grids[source].size)
+    all = all.flat_map(start => choices.map(row => start + [row]))
+  }
+
+  all.filter(positions => {
+    names_of(positions, rule) == names
+      and all_hold(rule.conditions, rows_at(positions, rule, grids))
+  })
+}
+
 // This would fail if a fill rested on a value that was later taken back.
 test "the records that a reason names meet its rule in the repaired files" (seed: u64) {
   for_each_world(seed, (world, outcome) => {
@@ -201,7 +267,7 @@ test "the records that a reason names meet its rule in the repaired files" (seed
       (_, some(grounds)) = reason[5].cut('[') else panic("a reason names a rule")
       (name, some(names)) = grounds.cut_text("] on ") else panic("a reason names records")
       rule = world.rules[name.to_int() else panic("rules are named by number")]
-      expect matches(rule, outcome.grids).any(positions => names_of(positions, rule) == names)
+      expect not matches_named(names, rule, outcome.grids).is_empty()
     }
   })
 }
@@ -209,7 +275,7 @@ test "the records that a reason names meet its rule in the repaired files" (seed
 test "where equated cells differ, neither was filled, and two values are both reported" (
   seed: u64,
 ) {
-  for_each_world(seed, (world, outcome) => {
+  for_each_small_world(seed, (world, outcome) => {
     for rule in world.rules.filter(rule => rule.needed is none) {
       for positions in matches(rule, outcome.grids) {
         rows = rows_at(positions, rule, outcome.grids)
@@ -242,17 +308,16 @@ test "no record above a placeholder meets the match that it was made for" (seed:
         (listed[1].to_int(), listed[2].to_int()) else panic("both are numbers")
       rule = world.rules[position]
       above = outcome.grids[rule.needed else panic("this rule needs no record")][..row_number - 2]
-      expect matches(rule, outcome.grids).any(positions => {
+      expect matches_named(listed[3], rule, outcome.grids).any(positions => {
         rows = rows_at(positions, rule, outcome.grids)
-        names_of(positions, rule) == listed[3]
-          and not above.any(row => all_hold(rule.conclusions, rows + [row]))
+        not above.any(row => all_hold(rule.conclusions, rows + [row]))
       })
     }
   })
 }
 
 test "a needed record exists, apart from what's in dispute" (seed: u64) {
-  for_each_world(seed, (world, outcome) => {
+  for_each_small_world(seed, (world, outcome) => {
     in_dispute = outcome.contradictions.map(row => row[1])
       + outcome.unknowns.filter(row => row[4] != "").map(row => row[3])
     for rule in world.rules {
@@ -272,7 +337,7 @@ fn rule_in(reason: Str, world: World) -> WorldRule {
 }
 
 test "where a needed record is lacking, a contradiction names each cell at fault" (seed: u64) {
-  for_each_world(seed, (world, outcome) => {
+  for_each_small_world(seed, (world, outcome) => {
     for rule in world.rules {
       needed = rule.needed else continue
       for positions in matches(rule, outcome.grids) {
@@ -323,7 +388,7 @@ test "just the blanks that a contradiction lists have its number, and its one un
 }
 
 test "cells that a rule equates are in the same contradiction, or in none" (seed: u64) {
-  for_each_world(seed, (world, outcome) => {
+  for_each_small_world(seed, (world, outcome) => {
     for rule in world.rules.filter(rule => rule.needed is none) {
       for positions in matches(rule, outcome.grids) {
         for clause in rule.conclusions {

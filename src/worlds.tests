@@ -30,7 +30,17 @@ pub data Outcome {
   unknowns: Grid,
 }
 
-pub fn draw_world(edit rng: random.Rng) -> World {
+pub fn draw_worlds(seed: u64) -> List<World> {
+  var rng = random.new(seed)
+  List.filled_by(35, count => match count {
+    0..=9 => draw_world(edit rng)
+    10..=19 => draw_keyed_world(edit rng)
+    20..=24 => draw_late_world(edit rng)
+    else => draw_miscoded_world(edit rng)
+  })
+}
+
+fn draw_world(edit rng: random.Rng) -> World {
   choices = ["p", "", "q", "", "", "r", "", ""].first_items(3 + rng.below(6))
   grids = List.filled_by(2, _ => {
     List.filled_by(rng.below(5), _ => List.filled_by(3, _ => "{choices[rng.below(choices.size)]}"))
@@ -41,7 +51,7 @@ pub fn draw_world(edit rng: random.Rng) -> World {
 
 // A contradiction through a needed record is rare in those worlds. So this adds a rule that needs a
 // record of t1 with a key and a value, and a rule that gives each key there one value.
-pub fn draw_keyed_world(edit rng: random.Rng) -> World {
+fn draw_keyed_world(edit rng: random.Rng) -> World {
   var world = draw_world(edit rng)
   world.rules.truncate(rng.below(4))
 
@@ -60,7 +70,7 @@ pub fn draw_keyed_world(edit rng: random.Rng) -> World {
 
 // In these worlds, some rows of t0 are disputed only once a placeholder has been made. By then they
 // have asked for their value, and stand for the rows that read the same.
-pub fn draw_late_world(edit rng: random.Rng) -> World {
+fn draw_late_world(edit rng: random.Rng) -> World {
   var world = draw_world(edit rng)
   world.rules.truncate(rng.below(2))
   is_late = Clause { left: :cell(1, 0), right: :text("late") }
@@ -88,7 +98,7 @@ pub fn draw_late_world(edit rng: random.Rng) -> World {
 
 // Here t0 lists a few things several times over, with some cells blank and some wrong, and each of
 // its columns decides others. So a fill often brings on its own dispute, and those overlap.
-pub fn draw_miscoded_world(edit rng: random.Rng) -> World {
+fn draw_miscoded_world(edit rng: random.Rng) -> World {
   var world = draw_world(edit rng)
   world.rules.truncate(rng.below(2))
 
