@@ -196,9 +196,9 @@ test "there's a contradiction just when the model has one, and otherwise the sam
 
 // The model stops at a contradiction. The tests below hold with contradictions too.
 
-data Spot { table: Int, row: Int, column: Int }
+pub data Spot { table: Int, row: Int, column: Int }
 
-fn spots(grids: [Grid]) -> List<Spot> {
+pub fn spots(grids: [Grid]) -> List<Spot> {
   var all = List<Spot>()
   for table, grid in grids {
     for row in 0..grid.size {
@@ -210,9 +210,11 @@ fn spots(grids: [Grid]) -> List<Spot> {
 }
 
 // A placeholder's cells are empty in the input.
-fn Spot.text_in(self, grids: [Grid]) -> Text {
+pub fn Spot.text_in(self, grids: [Grid]) -> Text {
   if @row < grids[@table].size { grids[@table][@row][@column] } else { "" }
 }
+
+pub fn Spot.name(self) -> Text { "c{@column} of t{@table} row {@row + 2}" }
 
 fn Spot.address(self) -> List<Text> { ["t{@table}", "{@row + 2}", "c{@column}"] }
 
@@ -231,10 +233,7 @@ test "input values stay, and just the filled cells have reasons, with true sourc
         position = rest.trim_suffix("]").to_int() else panic("rules are named by number")
         expect world.rules[position].conclusions.any(clause => clause.right == :text(value))
       } else {
-        expect given.any(
-          spot => spot.text_in(world.grids) == value
-            and source == "c{spot.column} of t{spot.table} row {spot.row + 2}"
-        )
+        expect given.any(spot => spot.text_in(world.grids) == value and source == spot.name())
       }
     }
   })
@@ -246,7 +245,7 @@ fn names_of(positions: [Int], rule: WorldRule) -> Text {
 }
 
 // Returns the matches that are of just these records, as in "t0 row 2 and t1 row 5".
-fn matches_named(names: Str, rule: WorldRule, grids: [Grid]) -> List<List<Int>> {
+pub fn matches_named(names: Str, rule: WorldRule, grids: [Grid]) -> List<List<Int>> {
   rows = names.words().filter_map(word => word.to_int()).map(number => number - 2)
   var all: List<List<Int>> = [[]]
   for source in rule.tables {
@@ -331,7 +330,7 @@ test "a needed record exists, apart from what's in dispute" (seed: u64) {
   })
 }
 
-fn rule_in(reason: Str, world: World) -> WorldRule {
+pub fn rule_in(reason: Str, world: World) -> WorldRule {
   name = (reason.cut('[').1 else panic("a reason names a rule")).cut(']').0
   world.rules[name.to_int() else panic("rules are named by number")]
 }
@@ -368,7 +367,7 @@ test "a cell in a contradiction is listed once, isn't filled, and fills nothing"
       expect spot.listings(outcome).size == 1
       expect is_value(spot.text_in(outcome.grids)) == is_value(spot.text_in(world.grids))
 
-      name = "c{spot.column} of t{spot.table} row {spot.row + 2}"
+      name = spot.name()
       expect not outcome.reasons.any(row => row[4] == name or row[5].contains("same as {name} "))
     }
   })
