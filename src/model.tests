@@ -2,7 +2,7 @@
 // program: cells are texts, a blank is a name that starts with ?, and every match is tried.
 import ./worlds { Clause, Grid, Operand, Outcome, World, WorldRule, draw_worlds }
 
-fn is_value(text: Str) -> Bool { not text.is_empty() and not text.starts_with("?") }
+pub fn is_value(text: Str) -> Bool { not text.is_empty() and not text.starts_with("?") }
 
 fn evaluate(operand: Operand, rows: Grid) -> Text {
   match operand {
@@ -356,7 +356,7 @@ test "where a needed record is lacking, a contradiction names each cell at fault
 }
 
 // Returns the number of each contradiction that lists the cell, as often as it does.
-fn Spot.listings(self, outcome: Outcome) -> List<Text> {
+pub fn Spot.listings(self, outcome: Outcome) -> List<Text> {
   address = @address()
   outcome.contradictions.filter(row => row[2..5] == address).map(row => row[0])
 }
