@@ -39,11 +39,43 @@ pub type Chase {
   news: List<RecordId> = [],
   settled_count: Size = 0,
 }
+  // A reading is only out of date until the round ends.
+  claim @readings.size == @classes.given.size
+  claim every cell, reading in @readings { reading == @classes.reads(cell) or @touched.has(cell) }
+
+  // A held cell never reads as a value, so it has none to take back.
+  claim every cell, reading in @readings {
+    if @held.has(cell) { @classes.is_held_back(cell) and reading is not :known(_) }
+  }
+  claim every cell in @retracted { cell < @readings.size and not @held.has(cell) }
+
+  // The classes are just what the links connect.
+  claim every link in @links { @classes.are_linked(link.a, link.b) }
+  claim every cells: Set<Cell> {
+    if no_link_leaves(cells, @links) {
+      every cell, leader in @classes.leaders { cells.has(cell) == cells.has(leader) }
+    }
+  }
+
+pub spec fn no_link_leaves(cells: Set<Cell>, links: [Link]) -> Bool {
+  every link in links { cells.has(link.a) == cells.has(link.b) }
+}
+
+// The pass has every cell of the dataset, and its readings are up to date.
+pub spec fn Chase.is_current(self, dataset: Dataset) -> Bool {
+  @classes.given == dataset.given
+    and every cell, reading in @readings { reading == @classes.reads(cell) }
+}
 
 type EquatingRule { rule: Size, matcher: Matcher, equations: List<Equation> }
 
 // This only ends if `termination.find_runaway` finds nothing in the rules.
 pub fn run(rules: [Rule], edit dataset: Dataset, hindsight: Hindsight = Hindsight {}) -> Chase {
+  claim if result.retracted.is_empty() { result.is_current(dataset) }
+  claim every cell in result.retracted {
+    cell < dataset.given.size and not hindsight.held.has(cell)
+  }
+
   var equating = List<EquatingRule>()
   for position, rule in rules {
     if rule.conclusion is :equate(equations) {
@@ -64,6 +96,8 @@ pub fn run(rules: [Rule], edit dataset: Dataset, hindsight: Hindsight = Hindsigh
   chase.asking = asking_columns(rules)
   var trackers = needs.trackers(rules, hindsight.contradicted)
   loop {
+    invariant chase.classes.given == dataset.given and identical(chase.held, hindsight.held)
+
     count_before = chase.placeholders.size
     for edit tracker in trackers {
       if not chase.retracted.is_empty() { break }
@@ -88,7 +122,12 @@ pub fn run(rules: [Rule], edit dataset: Dataset, hindsight: Hindsight = Hindsigh
 }
 
 fn Chase.admit_new_cells(edit self, dataset: Dataset) {
+  proved require @classes.given.is_prefix_of(dataset.given)
+  claim @classes.given == dataset.given
+
   for cell in @readings.size..dataset.given.size {
+    invariant @classes.given == dataset.given[..cell]
+
     @classes.add(dataset.given[cell], @held.has(cell))
     @readings.push(@classes.reading(cell))
   }
@@ -96,6 +135,9 @@ fn Chase.admit_new_cells(edit self, dataset: Dataset) {
 
 // Applies the rules that equate cells, in rounds, until a round changes nothing.
 fn Chase.settle(edit self, edit rules: List<EquatingRule>, edit dataset: Dataset) {
+  proved require @classes.given == dataset.given
+  claim @classes.given == dataset.given
+
   while @settled_count < @news.size and @retracted.is_empty() {
     round = copy @news[@settled_count..]
     @settled_count = @news.size
@@ -115,6 +157,9 @@ fn Chase.settle(edit self, edit rules: List<EquatingRule>, edit dataset: Dataset
 }
 
 fn Chase.equate(edit self, equation: Equation, cause: Match, edit dataset: Dataset) {
+  proved require @classes.given == dataset.given
+  claim @classes.given == dataset.given
+
   cell = dataset.cell(cause, equation.field)
   match equation.term {
     :field(other) => @link(cell, dataset.cell(cause, other), cause)
@@ -130,16 +175,24 @@ fn Chase.carry(
   cause: Match,
   edit dataset: Dataset,
 ) {
+  proved require @classes.given == dataset.given
+  claim @classes.given == dataset.given
+
   carrier = dataset.carrier(source, value, target)
   @admit_new_cells(dataset)
   @link(target, carrier, cause)
 }
 
 fn Chase.link(edit self, a: Cell, b: Cell, cause: Match) {
+  claim @classes.given == old @classes.given
+
   if @classes.link(a, b, edit @touched) { @links.push(Link { a, b, cause }) }
 }
 
 fn Chase.meet_needs(edit self, edit tracker: Tracker, edit dataset: Dataset) {
+  proved require @classes.given == dataset.given
+  claim @classes.given == dataset.given
+
   wants = tracker.catch_up(@news, dataset, @readings, @classes)
   for want in wants {
     placeholder = if tracker.provider(want.demand) is some(existing) {
@@ -158,6 +211,8 @@ fn Chase.meet_needs(edit self, edit tracker: Tracker, edit dataset: Dataset) {
 
 // Links each placeholder's cell that has a clash to every cell that asked for its value.
 fn Chase.tie_in_askers(edit self, trackers: [Tracker], dataset: Dataset) {
+  claim @classes.given == old @classes.given and @touched.is_empty()
+
   @cleared.clear()
   for (request, has_clash) in trackers.flat_map(tracker => tracker.outcomes(@classes)) {
     if has_clash { @contradicted.add(request) } else { @cleared.add(request) }
@@ -171,6 +226,8 @@ fn Chase.tie_in_askers(edit self, trackers: [Tracker], dataset: Dataset) {
 // Completes the disputes of a pass that stops early, by linking each disputed copy to its original.
 // That may have got its value from an earlier copy, so the latest comes first.
 fn Chase.trace_copies(edit self, dataset: Dataset) {
+  claim @classes.given == old @classes.given
+
   for position in reverse 0..@links.size {
     link = @links[position]
     if dataset.places[link.b] is :copied(original) and @classes.reading(link.a) is :disputed(_) {
@@ -180,6 +237,9 @@ fn Chase.trace_copies(edit self, dataset: Dataset) {
 }
 
 fn Chase.create(edit self, need: Need, want: Want, edit dataset: Dataset) -> RecordId {
+  proved require @classes.given == dataset.given
+  claim @classes.given == dataset.given
+
   cause = want.cause
   id = dataset.placeholder(need.table, cause)
   @admit_new_cells(dataset)
@@ -206,8 +266,15 @@ fn Chase.create(edit self, need: Need, want: Want, edit dataset: Dataset) -> Rec
 }
 
 fn Chase.end_round(edit self, dataset: Dataset) {
+  claim @touched.is_empty()
+
   var changed = List<RecordId>()
-  for cell in replace(edit @touched, []) {
+  touched = replace(edit @touched, [])
+  for at, cell in touched {
+    invariant every other, reading in @readings {
+      reading == @classes.reads(other) or touched[at..].has(other)
+    }
+
     reading = @classes.reading(cell)
     if reading == @readings[cell] { continue }
     if @readings[cell] is :known(_)

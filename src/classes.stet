@@ -70,12 +70,40 @@ spec fn admits(verdict: Verdict, value: Value?, given: [Value?]) -> Bool {
   }
 }
 
+// Says what `reading` returns.
+pub spec fn Classes.reads(self, cell: Int) -> Reading {
+  require 0 <= cell < @given.size
+
+  leader = @leaders[cell]
+  own = @given[cell]
+  if @verdicts[leader] is :open { return :unknown(leader) }
+  if @verdicts[leader] is :agreed(source)
+      and not @is_held[leader]
+      and @given[source] is some(value) {
+    return :known(value)
+  }
+
+  if own is some(value) { :contested(value) } else { :disputed(leader) }
+}
+
+pub spec fn Classes.is_held_back(self, cell: Int) -> Bool {
+  0 <= cell < @given.size and @is_held[@leaders[cell]]
+}
+
+pub spec fn Classes.are_linked(self, a: Int, b: Int) -> Bool {
+  0 <= a < @given.size and 0 <= b < @given.size and @leaders[a] == @leaders[b]
+}
+
 pub fn Classes.new() -> Classes { Classes {} }
 
 // Adds a cell in a class of its own. A class with a held cell is disputed once it has any value.
 pub fn Classes.add(edit self, given: Value?, is_held: Bool) {
   claim @given == old @given + [given]
   claim @leaders == old @leaders + [old @given.size]
+  claim @is_held_back(old @given.size) == is_held
+  claim every cell in 0..old @given.size {
+    @reads(cell) == (old self).reads(cell) and @is_held_back(cell) == (old self).is_held_back(cell)
+  }
 
   cell = @given.size
   @given.push(given)
@@ -87,6 +115,8 @@ pub fn Classes.add(edit self, given: Value?, is_held: Bool) {
 
 pub fn Classes.reading(self, cell: Cell) -> Reading {
   require cell < @given.size
+  claim result == @reads(cell)
+  claim if @is_held_back(cell) or @has_clash(cell) { result is not :known(_) }
 
   // A given value is never overwritten.
   claim if @given[cell] is some(own) { result == :known(own) or result == :contested(own) }
@@ -153,6 +183,12 @@ pub fn Classes.link(edit self, a: Cell, b: Cell, edit touched: List<Cell>) -> Bo
       == if was == old @leaders[a] or was == old @leaders[b] { @leaders[a] } else { was }
   }
 
+  claim result == (old @leaders[a] != old @leaders[b])
+  claim every cell in 0..@given.size { @is_held_back(cell) or not (old self).is_held_back(cell) }
+  claim every cell in old touched { touched.has(cell) }
+  claim every cell in 0..@given.size { @reads(cell) == (old self).reads(cell) or touched.has(cell) }
+  claim result or touched == old touched
+
   var kept = @leaders[a], moved = @leaders[b]
   if kept == moved { return false }
   if @followers[kept].size < @followers[moved].size { swap(edit kept, edit moved) }
@@ -176,6 +212,9 @@ fn Classes.merge(edit self, kept: Cell, moved: Cell) {
   claim every cell, was in old @leaders {
     @leaders[cell] == if was == moved { kept } else { was }
   }
+
+  claim @is_held == (old @is_held).with_item_at(kept, old @is_held[kept] or old @is_held[moved])
+  claim every cell, was in old @verdicts { cell == kept or @verdicts[cell] == was }
 
   @verdicts[kept] = combine(@verdicts[kept], @verdicts[moved], @given)
   @is_held[kept] = @is_held[kept] or @is_held[moved]

@@ -45,6 +45,8 @@ pub fn Dataset.new(tables: [Table]) -> Dataset {
 }
 
 fn Dataset.add_record(edit self, table: Size, take origin: Origin, cells: [Value?]) -> RecordId {
+  claim @given == old @given + cells
+
   record = @records.size
   @records.push(Record { table, first_cell: @places.size, width: cells.size, origin })
   for column, given in cells { _ = @add_cell(:slot(record, column), given) }
@@ -59,6 +61,8 @@ fn Dataset.add_cell(edit self, place: Place, given: Value?) -> Cell {
 
 // Returns the all-blank record that stands in for the one that a match needs.
 pub fn Dataset.placeholder(edit self, table: Size, cause: Match) -> RecordId {
+  claim (old @given).is_prefix_of(@given)
+
   if @placeholders.get(cause) is some(existing) { return existing }
   record = @add_record(table, :placeholder(cause), List<Value?>.filled(@widths[table], none))
   @placeholders[cause] = record
@@ -67,6 +71,8 @@ pub fn Dataset.placeholder(edit self, table: Size, cause: Match) -> RecordId {
 
 // Returns the cell that carries a value to `target`.
 pub fn Dataset.carrier(edit self, place: Place, value: Value, target: Cell) -> Cell {
+  claim (old @given).is_prefix_of(@given)
+
   if @carriers.get((place, value, target)) is some(existing) { return existing }
   cell = @add_cell(place, value)
   @carriers[(place, value, target)] = cell
