@@ -71,6 +71,7 @@ type EquatingRule { rule: Size, matcher: Matcher, equations: List<Equation> }
 
 // This only ends if `termination.find_runaway` finds nothing in the rules.
 pub fn run(rules: [Rule], edit dataset: Dataset, hindsight: Hindsight = Hindsight {}) -> Chase {
+  claim dataset.tables == old dataset.tables
   claim if result.retracted.is_empty() { result.is_current(dataset) }
   claim every cell in result.retracted {
     cell < dataset.given.size and not hindsight.held.has(cell)
@@ -175,6 +176,7 @@ fn Chase.carry(
   cause: Match,
   edit dataset: Dataset,
 ) {
+  proved require source is not :slot(_, _)
   proved require @classes.given == dataset.given
   claim @classes.given == dataset.given
 

@@ -73,6 +73,7 @@ spec fn admits(verdict: Verdict, value: Value?, given: [Value?]) -> Bool {
 // Says what `reading` returns.
 pub spec fn Classes.reads(self, cell: Int) -> Reading {
   require 0 <= cell < @given.size
+  claim if result is :known(value) { @agrees_on(cell, value) }
 
   leader = @leaders[cell]
   own = @given[cell]
@@ -92,6 +93,12 @@ pub spec fn Classes.is_held_back(self, cell: Int) -> Bool {
 
 pub spec fn Classes.are_linked(self, a: Int, b: Int) -> Bool {
   0 <= a < @given.size and 0 <= b < @given.size and @leaders[a] == @leaders[b]
+}
+
+// A cell that's linked to this one was given the value, and none was given another.
+pub spec fn Classes.agrees_on(self, cell: Int, value: Value) -> Bool {
+  (any other, own in @given { @are_linked(cell, other) and own == value })
+    and every other, own in @given { not @are_linked(cell, other) or own is none or own == value }
 }
 
 pub fn Classes.new() -> Classes { Classes {} }

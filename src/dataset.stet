@@ -2,7 +2,7 @@
 // each time, so what one pass of the repair learns about a cell still makes sense in the next.
 import ./classes { Cell, Reading }
 import ./rules { Column, Field }
-import ./tables { Table }
+import ./tables { Row, Table }
 import ./values { Value }
 
 pub type RecordId = Size
@@ -25,38 +25,84 @@ pub type Place = slot(record: RecordId, column: Size) | stated(rule: Size) | cop
 pub type Dataset {
   pub readonly records: List<Record> = [],
   pub readonly input_count: Size = 0,
+  // Each table's first record.
+  pub readonly starts: List<RecordId> = [],
   pub readonly places: List<Place> = [],
   pub readonly given: List<Value?> = [],
   widths: List<Size>,
   placeholders: Map<Match, RecordId> = Map(),
   carriers: Map<(Place, Value, Cell), Cell> = Map(),
+  pub readonly tables: ProofOnly<List<Table>> = proof_only([]),
 }
-
-pub fn Dataset.new(tables: [Table]) -> Dataset {
-  var dataset = Dataset { widths: tables.map(each => each.columns.size) }
-  for position, input in tables {
-    for row in input.rows {
-      _ = dataset.add_record(position, :input(row.number), row.cells)
+  // A record's cells and their places point at each other.
+  claim @places.size == @given.size
+  claim every id, record in @records {
+    record.first_cell + record.width <= @places.size and every column in 0..record.width {
+      @places[record.first_cell + column] == :slot(id, column)
     }
   }
 
-  dataset.input_count = dataset.records.size
+  // Only a record of the input has values of its own.
+  claim every cell, place in @places {
+    if place is :slot(id, column) {
+      id < @records.size
+        and cell == @records[id].first_cell + column
+        and (@given[cell] is none or @records[id].origin is :input(_))
+    }
+  }
+
+  // Each row of the input is a record, with just that row's values.
+  claim @starts.size >= @tables.size and @input_count <= @records.size
+  claim every position, input in @tables {
+    @starts[position] + input.rows.size <= @input_count and every at, row in input.rows {
+      is_row(@records[@starts[position] + at], @given, position, row)
+    }
+  }
+
+spec fn is_row(record: Record, given: [Value?], table: Int, row: Row) -> Bool {
+  record.table == table
+    and record.origin == :input(row.number)
+    and record.width == row.cells.size
+    and record.first_cell + record.width <= given.size
+    and every column, value in row.cells { given[record.first_cell + column] == value }
+}
+
+pub fn Dataset.new(tables: [Table]) -> Dataset {
+  claim result.tables == tables
+
+  var dataset = Dataset { widths: tables.map(each => each.columns.size) }
+  for position, input in tables {
+    invariant dataset.tables == tables[..position] and dataset.starts.size == position
+
+    spec start = dataset.records.size
+    dataset.starts.push(dataset.records.size)
+    for at, row in input.rows {
+      invariant dataset.records.size == start + at
+      invariant every done in 0..at {
+        is_row(dataset.records[start + done], dataset.given, position, input.rows[done])
+      }
+
+      _ = dataset.add_record(position, :input(row.number), row.cells)
+    }
+
+    dataset.input_count = dataset.records.size
+    dataset.tables = proof_only(tables[..position + 1])
+  }
+
   dataset
 }
 
 fn Dataset.add_record(edit self, table: Size, take origin: Origin, cells: [Value?]) -> RecordId {
+  proved require origin is :input(_) or every given in cells { given is none }
   claim @given == old @given + cells
+  claim @records
+    == old @records + [Record { table, first_cell: old @given.size, width: cells.size, origin }]
 
   record = @records.size
   @records.push(Record { table, first_cell: @places.size, width: cells.size, origin })
-  for column, given in cells { _ = @add_cell(:slot(record, column), given) }
+  @given.extend(cells)
+  for column in 0..cells.size { @places.push(:slot(record, column)) }
   record
-}
-
-fn Dataset.add_cell(edit self, place: Place, given: Value?) -> Cell {
-  @places.push(place)
-  @given.push(given)
-  @places.size - 1
 }
 
 // Returns the all-blank record that stands in for the one that a match needs.
@@ -71,10 +117,13 @@ pub fn Dataset.placeholder(edit self, table: Size, cause: Match) -> RecordId {
 
 // Returns the cell that carries a value to `target`.
 pub fn Dataset.carrier(edit self, place: Place, value: Value, target: Cell) -> Cell {
+  proved require place is not :slot(_, _)
   claim (old @given).is_prefix_of(@given)
 
   if @carriers.get((place, value, target)) is some(existing) { return existing }
-  cell = @add_cell(place, value)
+  cell = @places.size
+  @places.push(place)
+  @given.push(value)
   @carriers[(place, value, target)] = cell
   cell
 }

@@ -14,14 +14,15 @@ import ./needs { Request }
 import ./rules { Rule }
 import ./tables { Table }
 
-pub data Repair {
-  dataset: Dataset,
-  pass: Chase,
-  evidence: Evidence,
-  contradictions: List<Contradiction>,
+pub type Repair {
+  pub readonly dataset: Dataset,
+  pub readonly pass: Chase,
+  pub readonly evidence: Evidence,
+  pub readonly contradictions: List<Contradiction>,
   // The leader of each contradiction's class, in the same order.
-  disputes: Set<Cell>,
+  pub readonly disputes: Set<Cell>,
 }
+  claim @pass.is_current(@dataset)
 
 // What put a class in dispute in one pass. If it had no clash of its own, it was disputed because
 // of its held cells, and `earlier` has the positions of all their grounds. Taking just one would
@@ -41,6 +42,7 @@ type Holds {
 pub fn run(rules: [Rule], tables: [Table]) -> Repair {
   // The result comes from a pass in which no value had to be taken back.
   claim result.pass.retracted.is_empty()
+  claim result.dataset.tables == tables
 
   var dataset = Dataset(tables), holds = Holds {}, ever_held = Set<Cell>(), count_at_release = 0
   loop {
@@ -116,6 +118,8 @@ fn is_in_dispute(pass: Chase, cell: Cell) -> Bool {
 // The contradictions are the clashing classes of the same pass that fills the blanks. That's why no
 // two of them share a cell, and none has a cell that was filled or that filled another.
 fn finish(take dataset: Dataset, take pass: Chase) -> Repair {
+  proved require pass.is_current(dataset)
+
   disputes = Set.of(pass.classes.leaders.filter(leader => pass.classes.has_clash(leader)))
   contradictions = evidence.contradictions(disputes, pass, dataset)
   Repair { evidence: Evidence(pass, dataset), dataset, pass, contradictions, disputes }

@@ -1,9 +1,9 @@
 // Turns a repair into the repaired files and the reports on them.
-part explanations
+part explanations, repaired
 
 import csv
 import ./classes { Cell }
-import ./dataset { Match, RecordId }
+import ./dataset { Dataset, Match, RecordId }
 import ./evidence { Contradiction, Party, Step }
 import ./output { File }
 import ./pruning { Kept }
@@ -25,29 +25,40 @@ pub type Report {
   // The leaders of the blanks that are left. An unknown is named after its position here.
   unknowns: Set<Cell> = Set(),
 }
+  claim @repair.dataset.tables == @inputs.tables and @written.size == @inputs.tables.size
+
+  // A table has its rows of the input, and then its placeholders.
+  claim every position, input in @inputs.tables {
+    @written[position]
+      == range_list(0, input.rows.size).map(at => @repair.dataset.starts[position] + at)
+        + added_to(position, @placeholders, @repair.dataset)
+  }
+
+spec fn added_to(table: Int, placeholders: [Kept], dataset: Dataset) -> [RecordId] {
+  placeholders.map(kept => kept.record).filter(id => dataset.records.get(id)?.table == table)
+}
 
 // Repairs the tables.
 pub fn Report.new(take inputs: Inputs) -> Report {
-  result = repair.run(inputs.rules, inputs.tables)
-  placeholders = pruning.needed(inputs.rules, result.dataset, result.pass)
+  claim identical(result.inputs, inputs)
 
-  var written = inputs.tables.map(_ => List<RecordId>())
-  var row_numbers = List<Size?>.filled(result.dataset.records.size, none)
-  for id, record in result.dataset.records {
-    :input(row_number) = record.origin else continue
-    row_numbers[id] = row_number
-    written[record.table].push(id)
+  repaired = repair.run(inputs.rules, inputs.tables)
+  dataset = repaired.dataset
+  placeholders = pruning.needed(inputs.rules, dataset, repaired.pass)
+  written = List.filled_by(inputs.tables.size, position => {
+    List<RecordId>.filled_by(inputs.tables[position].rows.size, at => dataset.starts[position] + at)
+      + placeholders.map(kept => kept.record).filter(id => dataset.records[id].table == position)
+  })
+
+  var row_numbers = List<Size?>.filled(dataset.records.size, none)
+  for position, input in inputs.tables {
+    for at, id in written[position] {
+      row_numbers[id] =
+        input.rows.get(at)?.number else (input.next_row_number + at - input.rows.size)
+    }
   }
 
-  var next_rows = inputs.tables.map(input => input.next_row_number)
-  for kept in placeholders {
-    position = result.dataset.records[kept.record].table
-    row_numbers[kept.record] = next_rows[position]
-    next_rows[position] += 1
-    written[position].push(kept.record)
-  }
-
-  var report = Report { inputs, repair: result, placeholders, written, row_numbers }
+  var report = Report { inputs, repair: repaired, placeholders, written, row_numbers }
   report.unknowns = Set.of(report.blanks().filter_map(cell => report.unknown_in(cell)))
   report
 }
@@ -79,6 +90,11 @@ fn Report.unknown_name(self, leader: Cell) -> Text {
 
 // With `show_unknowns`, the blanks that are left are written as their names.
 pub fn Report.files(self, show_unknowns: Bool) -> List<File> {
+  claim result.size == @inputs.tables.size + output.Listing.all.size
+  claim every position, input in @inputs.tables {
+    result[position].text == input.with_changes(@changes(position, show_unknowns))
+  }
+
   var files = List.filled_by(@written.size, position => @repaired_file(position, show_unknowns))
   for listing in output.Listing.all {
     var writer = csv.Writer.for_programs(',', line_ending: :lf)
@@ -93,35 +109,6 @@ pub fn Report.files(self, show_unknowns: Bool) -> List<File> {
   }
 
   files
-}
-
-fn Report.repaired_file(self, position: Size, show_unknowns: Bool) -> File {
-  input = @inputs.tables[position]
-  ids = @written[position]
-  new_rows =
-    ids[input.rows.size..].map(id => @new_texts(id, show_unknowns).map(text => "{text else ""}"))
-  File {
-    name: "{output.repaired_folder}/{input.file_name}",
-    text: input.repaired(new_rows, row => @new_texts(ids[row], show_unknowns)),
-  }
-}
-
-fn Report.new_texts(self, id: RecordId, show_unknowns: Bool) -> List<Text?> {
-  record = @repair.dataset.records[id]
-  List<Text?>.filled_by(
-    record.width,
-    column => @new_text(record.first_cell + column, show_unknowns),
-  )
-}
-
-// Returns what to write in a cell, or none to leave it as it is.
-fn Report.new_text(self, cell: Cell, show_unknowns: Bool) -> Text? {
-  if @repair.dataset.given[cell] is not none { return none }
-  match @repair.pass.readings[cell] {
-    :known(value) => @inputs.values.text(value)
-    :unknown(leader) | :disputed(leader) => if show_unknowns { @unknown_name(leader) } else { none }
-    :contested(_) => panic("only a given value is contested")
-  }
 }
 
 fn Report.list_placeholders(self, edit writer: csv.Writer) {

@@ -60,7 +60,7 @@ fn separator_of(text: Str) -> csv.Separator {
 
 // Returns the edits that put text in the table's blanks. `texts` has an entry for each cell of
 // the row, which is none to leave the cell as it is.
-fn edits(row: Row, texts: [Text?]) -> List<csv.Change> {
+pub fn edits(row: Row, texts: [Text?]) -> List<csv.Change> {
   require texts.size == row.cells.size
 
   // Whatever text is offered, only a blank of this row is written to.
@@ -71,6 +71,15 @@ fn edits(row: Row, texts: [Text?]) -> List<csv.Change> {
       and row.cells[column] is none
   }
 
+  // A blank gets the text that's offered for it, and no other.
+  claim every change in result {
+    change is :set(_, column, text) and texts.get(column) == some(some(text))
+  }
+
+  claim every column, cell in row.cells {
+    if cell is none and texts[column] is some(text) { result.has(:set(row.number, column, text)) }
+  }
+
   var changes = List<csv.Change>()
   for column, cell in row.cells {
     if cell is none and texts[column] is some(text) { changes.push(:set(row.number, column, text)) }
@@ -79,12 +88,9 @@ fn edits(row: Row, texts: [Text?]) -> List<csv.Change> {
   changes
 }
 
-// Returns the file with its blanks filled and `new_rows` at its end, and otherwise byte for byte
-// as it was. `texts_of` is given a row's position in `rows`.
-pub fn Table.repaired(self, new_rows: [List<Text>], texts_of: fn(Size) -> List<Text?>) -> Text {
-  var changes = List<csv.Change>()
-  for position, row in @rows { changes.append(edits(row, texts_of(position))) }
-  for cells in new_rows { changes.push(:append(cells)) }
+// Returns the file with these changes, and otherwise byte for byte as it was.
+pub fn Table.with_changes(self, changes: [csv.Change]) -> Text {
+  claim csv.with_changes(@text, csv.Writer.for_programs(@separator), changes) == result
 
   csv.with_changes(@text, csv.Writer.for_programs(@separator), changes) catch _ {
     panic("the rows were read from this text")

@@ -6,7 +6,8 @@ fn table_of(text: Str) -> Table {
 // Offers an x for every cell, blank or not.
 fn filled_with_x(text: Str, new_rows: [List<Text>] = []) -> Text {
   stores = table_of(text)
-  stores.repaired(new_rows, _ => List<Text?>.filled(stores.columns.size, "x"))
+  fills = stores.rows.flat_map(row => edits(row, List<Text?>.filled(stores.columns.size, "x")))
+  stores.with_changes(fills + new_rows.map(cells => csv.Change.append(cells)))
 }
 
 expect name_of("stores.csv") == "stores" and name_of("a.b.tsv") == "a.b"

@@ -11,13 +11,27 @@ pub fn Values.new(blank_markers: [Text] = []) -> Values {
 
 // Returns the value that a cell's text stands for, or none if the cell is a blank.
 pub fn Values.read(edit self, text: Str) -> Value? {
+  claim (result is none) == (text.is_blank() or @blank_markers.any(marker => marker == text))
+
+  // A value is written as it was read, whatever is read later.
+  claim if result is some(value) { @spells(value, text) }
+  claim every at in 0..old @texts.size { @spells(Value(at), (old @texts).key_at(at)) }
+
   if text.is_blank() or @blank_markers.any(marker => marker == text) { return none }
   if @texts.position(text) is some(position) { return Value(position) }
   @texts.add(text)
   Value(@texts.size - 1)
 }
 
-pub fn Values.text(self, value: Value) -> Str { @texts.key_at(Int(value)) }
+pub fn Values.text(self, value: Value) -> Str {
+  claim @spells(value, result)
+
+  @texts.key_at(Int(value))
+}
+
+pub spec fn Values.spells(self, value: Value, text: Str) -> Bool {
+  0 <= Int(value) < @texts.size and @texts.key_at(Int(value)) == text
+}
 
 test "values are equal only if they're spelled the same" {
   var values = Values()

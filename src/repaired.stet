@@ -1,0 +1,138 @@
+// Works out the changes that turn each input file into its repaired file.
+part of report
+
+fn Report.repaired_file(self, position: Size, show_unknowns: Bool) -> File {
+  input = @inputs.tables[position]
+  File {
+    name: "{output.repaired_folder}/{input.file_name}",
+    text: input.with_changes(@changes(position, show_unknowns)),
+  }
+}
+
+// Returns all that's changed in a table's file.
+fn Report.changes(self, position: Size, show_unknowns: Bool) -> List<csv.Change> {
+  require position < @inputs.tables.size
+
+  // The fills are followed by a new row for each placeholder, and nothing else.
+  spec fills = @fills(position, show_unknowns)
+  spec added = added_to(position, @placeholders, @repair.dataset)
+  claim result.size == fills.size + added.size and fills.is_prefix_of(result)
+  claim every at, id in added {
+    result[fills.size + at] is :append(texts) and @is_new_row(texts, id, show_unknowns)
+  }
+
+  new_ids = @written[position][@inputs.tables[position].rows.size..]
+  @fills(position, show_unknowns)
+    + new_ids.map(id => csv.Change.append(@new_row(id, show_unknowns)))
+}
+
+fn Report.fills(self, position: Size, show_unknowns: Bool) -> List<csv.Change> {
+  require position < @inputs.tables.size
+
+  // Only blanks are written to, and no fill is left out.
+  claim every change in result { @is_fill(change, position, show_unknowns) }
+  claim every at in 0..@inputs.tables[position].rows.size { @has_fills(result, position, at) }
+
+  var changes = List<csv.Change>()
+  for at, row in @inputs.tables[position].rows {
+    invariant every change in changes { @is_fill(change, position, show_unknowns) }
+    invariant every done in 0..at { @has_fills(changes, position, done) }
+
+    prove @written[position][at] == @repair.dataset.starts[position] + at
+    edits = tables.edits(row, @new_texts(@written[position][at], show_unknowns))
+    prove every change in edits { @is_fill(change, position, show_unknowns) }
+    prove @has_fills(edits, position, at)
+    changes.append(edits)
+  }
+
+  changes
+}
+
+fn Report.new_row(self, id: RecordId, show_unknowns: Bool) -> List<Text> {
+  claim @is_new_row(result, id, show_unknowns)
+
+  @new_texts(id, show_unknowns).map(text => "{text else ""}")
+}
+
+fn Report.new_texts(self, id: RecordId, show_unknowns: Bool) -> List<Text?> {
+  require id < @repair.dataset.records.size
+  claim result.size == @repair.dataset.records[id].width
+  claim every column, text in result {
+    cell = @repair.dataset.records[id].first_cell + column
+    if text is some(new) { @may_say(cell, new, show_unknowns) } else { not @is_filled(cell) }
+  }
+
+  record = @repair.dataset.records[id]
+  List<Text?>.filled_by(
+    record.width,
+    column => @new_text(record.first_cell + column, show_unknowns),
+  )
+}
+
+// Returns what to write in a cell, or none to leave it as it is.
+fn Report.new_text(self, cell: Cell, show_unknowns: Bool) -> Text? {
+  claim if result is some(text) {
+    @may_say(cell, text, show_unknowns)
+  } else {
+    not @is_filled(cell)
+  }
+
+  if @repair.dataset.given[cell] is not none { return none }
+  match @repair.pass.readings[cell] {
+    :known(value) => @inputs.values.text(value)
+    :unknown(leader) | :disputed(leader) => if show_unknowns { @unknown_name(leader) } else { none }
+    :contested(_) => panic("only a given value is contested")
+  }
+}
+
+spec fn Report.has_fills(self, changes: [csv.Change], position: Int, at: Int) -> Bool {
+  require 0 <= position < @inputs.tables.size, 0 <= at < @inputs.tables[position].rows.size
+
+  row = @inputs.tables[position].rows[at]
+  every column, given in row.cells {
+    if given is none and @repair.pass.readings[@input_cell(position, at, column)] is :known(_) {
+      any change in changes {
+        change is :set(number, set, _) and number == row.number and set == column
+      }
+    }
+  }
+}
+
+spec fn Report.is_filled(self, cell: Int) -> Bool {
+  @repair.dataset.given.get(cell) is some(none) and @repair.pass.readings[cell] is :known(_)
+}
+
+spec fn Report.input_cell(self, position: Int, at: Int, column: Int) -> Int {
+  require 0 <= position < @inputs.tables.size, 0 <= at < @inputs.tables[position].rows.size
+
+  @repair.dataset.records[@repair.dataset.starts[position] + at].first_cell + column
+}
+
+spec fn Report.is_fill(self, change: csv.Change, position: Int, show_unknowns: Bool) -> Bool {
+  require 0 <= position < @inputs.tables.size
+
+  :set(number, column, text) = change else return false
+  any at, row in @inputs.tables[position].rows {
+    row.number == number
+      and column < row.cells.size
+      and row.cells[column] is none
+      and @may_say(@input_cell(position, at, column), text, show_unknowns)
+  }
+}
+
+spec fn Report.is_new_row(self, texts: [Text], id: Int, show_unknowns: Bool) -> Bool {
+  record = @repair.dataset.records.get(id) else return false
+  texts.size == record.width and every column, text in texts {
+    cell = record.first_cell + column
+    @may_say(cell, text, show_unknowns) or (text == "" and not @is_filled(cell))
+  }
+}
+
+// A blank gets the one value that's linked to it, or on request the name of an unknown.
+spec fn Report.may_say(self, cell: Int, text: Str, show_unknowns: Bool) -> Bool {
+  if @repair.pass.readings.get(cell) is some(:known(value)) {
+    @repair.pass.classes.agrees_on(cell, value) and @inputs.values.spells(value, text)
+  } else {
+    show_unknowns and text.starts_with("?")
+  }
+}
