@@ -12,6 +12,24 @@ import ./tables { Table }
 import ./termination
 import ./values { Values }
 
+// All that's ever written is one report's files, to the folder that was checked.
+claim never uses files except [files.read, output.save]
+
+claim before output.save(folder, saved, replace) {
+  last Report.files returned files
+    and files == saved
+    and last check_destination(options) returned may_replace
+    and replace == may_replace
+    and identical(folder, options.out.path())
+}
+
+// Rules are only run once they've been found not to be a runaway.
+claim before Report.new(inputs) {
+  any termination.find_runaway(all, column_counts) returned none {
+    all == inputs.rules and column_counts == inputs.tables.map(input => input.columns.size)
+  }
+}
+
 // Fills the gaps in CSV files, by applying rules until nothing changes.
 data Options {
   rules: cli.File,
@@ -77,6 +95,16 @@ fn read_inputs(options: Options) -> Inputs {
 // Fails unless saving to the output folder would lose nothing but an earlier run's output.
 // Returns whether there is such output to replace.
 fn check_destination(options: Options) -> Bool {
+  claim if succeeds {
+    every input in options.files + [options.rules] {
+      io.is_within(input.path(), options.out.path()) returned false
+    }
+  }
+
+  claim if succeeds and result {
+    options.replace and output.is_earlier_output(options.out.path()) returned true
+  }
+
   out = options.out.path()
   for input in options.files + [options.rules] {
     if io.is_within(input.path(), out) {
@@ -99,6 +127,12 @@ fn check_destination(options: Options) -> Bool {
 }
 
 fn run(options: Options) -> u8 {
+  // The exit code is only 0 or 1 once the output is saved, and says whether it has contradictions.
+  claim if succeeds { output.save returned _ }
+  claim if succeeds {
+    last Report.has_contradictions returned found and result == if found { 1 } else { 0 }
+  }
+
   replace = check_destination(options) catch io.Error(e) { fail Failure.refused("{e.unquoted()}") }
 
   report = Report(read_inputs(options))
