@@ -30,7 +30,7 @@ pub type Chase {
   // The requests that ended in a clash, and those that were in dispute without one.
   pub readonly contradicted: Set<Request> = Set(),
   pub readonly cleared: Set<Request> = Set(),
-  held: Set<Cell>,
+  pub readonly held: Set<Cell>,
   // The columns whose values may have been asked of a needed record by now.
   asking: Set<Column> = Set(),
   // The cells that this round may have changed.
@@ -46,6 +46,11 @@ pub type Chase {
   // A held cell never reads as a value, so it has none to take back.
   claim every cell, reading in @readings {
     if @held.has(cell) { @classes.is_held_back(cell) and reading is not :known(_) }
+  }
+  claim every cell in 0..@readings.size {
+    if @classes.is_held_back(cell) {
+      any other in @held { @classes.are_linked(cell, other) }
+    }
   }
   claim every cell in @retracted { cell < @readings.size and not @held.has(cell) }
 
@@ -71,7 +76,7 @@ type EquatingRule { rule: Size, matcher: Matcher, equations: List<Equation> }
 
 // This only ends if `termination.find_runaway` finds nothing in the rules.
 pub fn run(rules: [Rule], edit dataset: Dataset, hindsight: Hindsight = Hindsight {}) -> Chase {
-  claim dataset.tables == old dataset.tables
+  claim dataset.tables == old dataset.tables and identical(result.held, hindsight.held)
   claim if result.retracted.is_empty() { result.is_current(dataset) }
   claim every cell in result.retracted {
     cell < dataset.given.size and not hindsight.held.has(cell)

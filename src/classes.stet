@@ -71,9 +71,14 @@ spec fn admits(verdict: Verdict, value: Value?, given: [Value?]) -> Bool {
 }
 
 // Says what `reading` returns.
-pub spec fn Classes.reads(self, cell: Int) -> Reading {
-  require 0 <= cell < @given.size
+pub spec fn Classes.reads(self, cell: Cell) -> Reading {
+  require cell < @given.size
   claim if result is :known(value) { @agrees_on(cell, value) }
+  claim (result is :disputed(_) | :contested(_))
+    == (@clashes(cell) or (@is_held_back(cell) and result is not :unknown(_)))
+  claim if result is :unknown(leader) | :disputed(leader) {
+    leader == @leaders[cell] and @given[cell] is none
+  }
 
   leader = @leaders[cell]
   own = @given[cell]
@@ -86,6 +91,9 @@ pub spec fn Classes.reads(self, cell: Int) -> Reading {
 
   if own is some(value) { :contested(value) } else { :disputed(leader) }
 }
+
+// Two of the cells that are linked to this one were given different values.
+pub spec fn Classes.clashes(self, cell: Cell) -> Bool { values_differ(@given, @leaders, cell) }
 
 pub spec fn Classes.is_held_back(self, cell: Int) -> Bool {
   0 <= cell < @given.size and @is_held[@leaders[cell]]
@@ -172,7 +180,7 @@ pub fn Classes.sole_value(self, cell: Cell) -> Value? {
 // Returns whether the cell's class has two different values in it.
 pub fn Classes.has_clash(self, cell: Cell) -> Bool {
   require cell < @given.size
-  claim result == values_differ(@given, @leaders, cell)
+  claim result == @clashes(cell)
 
   @verdicts[@leaders[cell]] is :clashing
 }
@@ -191,7 +199,15 @@ pub fn Classes.link(edit self, a: Cell, b: Cell, edit touched: List<Cell>) -> Bo
   }
 
   claim result == (old @leaders[a] != old @leaders[b])
-  claim every cell in 0..@given.size { @is_held_back(cell) or not (old self).is_held_back(cell) }
+  claim every cell in 0..@given.size {
+    @is_held_back(cell)
+      == if @are_linked(cell, a) {
+        (old self).is_held_back(a) or (old self).is_held_back(b)
+      } else {
+        (old self).is_held_back(cell)
+      }
+  }
+
   claim every cell in old touched { touched.has(cell) }
   claim every cell in 0..@given.size { @reads(cell) == (old self).reads(cell) or touched.has(cell) }
   claim result or touched == old touched

@@ -24,6 +24,33 @@ pub type Repair {
 }
   claim @pass.is_current(@dataset)
 
+  // A cell is only in dispute if it's linked to two different values.
+  claim every cell in 0..@pass.readings.size {
+    is_in_dispute(@pass, cell) == @pass.classes.clashes(cell)
+  }
+
+  // There's one contradiction for each such class, and no other.
+  claim every cell, leader in @pass.classes.leaders {
+    @disputes.has(leader) == @pass.classes.clashes(cell)
+  }
+  claim every leader in @disputes { @pass.classes.leaders.get(leader) == leader }
+  claim @contradictions.size == @disputes.size
+  claim every at, found in @contradictions {
+    found.is_class_of(@disputes.key_at(at), @pass, @dataset)
+  }
+
+// Returns the position of the contradiction that lists a cell.
+pub fn Repair.contradiction_of(self, cell: Cell) -> Size? {
+  require cell < @dataset.places.size
+  claim (result is not none) == @pass.classes.clashes(cell)
+  claim if result is some(position) { position < @contradictions.size }
+  claim every at, found in @contradictions {
+    @dataset.is_copy(cell) or found.lists(cell) == (result == at)
+  }
+
+  try @disputes.position(@pass.classes.leaders[cell])
+}
+
 // What put a class in dispute in one pass. If it had no clash of its own, it was disputed because
 // of its held cells, and `earlier` has the positions of all their grounds. Taking just one would
 // let the order of the rows choose. With those grounds' links, its own always make a clash.
@@ -78,6 +105,8 @@ pub fn run(rules: [Rule], tables: [Table]) -> Repair {
 }
 
 fn Holds.hindsight(self) -> Hindsight {
+  claim every cell: Cell { result.held.has(cell) == @held.has(cell) }
+
   positions = graph.reachable(@reinstated.keys(), position => @grounds[position].earlier.keys())
   Hindsight {
     held: Set.of(@held.keys()),
@@ -119,6 +148,9 @@ fn is_in_dispute(pass: Chase, cell: Cell) -> Bool {
 // two of them share a cell, and none has a cell that was filled or that filled another.
 fn finish(take dataset: Dataset, take pass: Chase) -> Repair {
   proved require pass.is_current(dataset)
+  proved require every cell in 0..pass.readings.size {
+    is_in_dispute(pass, cell) == pass.classes.clashes(cell)
+  }
 
   disputes = Set.of(pass.classes.leaders.filter(leader => pass.classes.has_clash(leader)))
   contradictions = evidence.contradictions(disputes, pass, dataset)
