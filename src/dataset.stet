@@ -132,6 +132,11 @@ pub fn Dataset.cell(self, found: Match, field: Field) -> Cell {
   @records[found.records[field.variable]].first_cell + field.column
 }
 
+// Returns the cell that this one is a copy of, or else this one.
+pub fn Dataset.original(self, cell: Cell) -> Cell {
+  if @places.get(cell) is some(:copied(original)) { original } else { cell }
+}
+
 pub fn Dataset.is_copy(self, cell: Cell) -> Bool { @places[cell] is :copied(_) }
 
 pub fn Dataset.is_in(self, cell: Cell, columns: Set<Column>) -> Bool {

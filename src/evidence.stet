@@ -42,6 +42,21 @@ pub spec fn Contradiction.is_class_of(self, member: Cell, chase: Chase, dataset:
 
 pub type Evidence { pub readonly reasons: Map<Cell, Reason> = Map() }
 
+// Each reason is a link, to its source or to a cell with an earlier reason that names the same
+// source. So following reasons ends at that source, and never goes in a circle.
+pub spec fn Evidence.leads_to_sources(self, chase: Chase, dataset: Dataset) -> Bool {
+  every at in 0..@reasons.size {
+    reason = @reasons.value_at(at)
+    next = dataset.original(reason.step.neighbor)
+    reason.step.cell == @reasons.key_at(at)
+      and reason.step.is_among(chase.links)
+      and dataset.given.get(reason.source) is some(some(_))
+      and (next == reason.source or any earlier in 0..at {
+        @reasons.key_at(earlier) == next and @reasons.value_at(earlier).source == reason.source
+      })
+  }
+}
+
 // The positions of some of the links, by the cells at their ends.
 type Ends { links: Map<Cell, List<Size>> = Map() }
 
@@ -146,16 +161,15 @@ fn Ends.steps_toward(self, start: Cell, chase: Chase) -> List<Step> {
 // Replays the links in the order that they were made. The shortest way to a value wouldn't do,
 // since it may use a link that was only made because the blank had been filled.
 pub fn Evidence.new(chase: Chase, dataset: Dataset) -> Evidence {
+  claim result.leads_to_sources(chase, dataset)
+
   var evidence = Evidence {}, between_blanks = Ends {}
   for position, link in chase.links {
-    invariant between_blanks.are_of(chase.links)
+    invariant between_blanks.are_of(chase.links) and evidence.leads_to_sources(chase, dataset)
 
-    (blank, giver, source) = match (
-      evidence.source(link.a, dataset),
-      evidence.source(link.b, dataset),
-    ) {
-      (none, some(source)) => (link.a, link.b, source)
-      (some(source), none) => (link.b, link.a, source)
+    (blank, giver) = match (evidence.source(link.a, dataset), evidence.source(link.b, dataset)) {
+      (none, some(_)) => (link.a, link.b)
+      (some(_), none) => (link.b, link.a)
       (some(_), some(_)) => continue
       (none, none) => {
         between_blanks.add(position, chase.links)
@@ -163,22 +177,24 @@ pub fn Evidence.new(chase: Chase, dataset: Dataset) -> Evidence {
       }
     }
 
-    evidence.reasons[blank] = Reason {
-      step: Step { cell: blank, neighbor: giver, cause: link.cause },
-      source,
-    }
-
-    for step in between_blanks.steps_toward(blank, chase) {
-      evidence.reasons[step.cell] = Reason { step, source }
-    }
+    evidence.add(Step { cell: blank, neighbor: giver, cause: link.cause }, chase, dataset)
+    for step in between_blanks.steps_toward(blank, chase) { evidence.add(step, chase, dataset) }
   }
 
   evidence
 }
 
+fn Evidence.add(edit self, step: Step, chase: Chase, dataset: Dataset) {
+  proved require @leads_to_sources(chase, dataset) and step.is_among(chase.links)
+  claim @leads_to_sources(chase, dataset)
+
+  source = @source(step.neighbor, dataset) else panic("the neighbor had the value first")
+  _ = @reasons.get_or_insert(step.cell, Reason { step, source })
+}
+
 // Returns where the first value to reach a cell came from, if any has.
 fn Evidence.source(self, cell: Cell, dataset: Dataset) -> Cell? {
-  original = if dataset.places[cell] is :copied(from_cell) { from_cell } else { cell }
+  original = dataset.original(cell)
   if dataset.given[original] is none { @reasons.get(original)?.source } else { original }
 }
 

@@ -8,7 +8,7 @@ fn Report.list_reasons(self, edit writer: csv.Writer) {
   writer.write_row(["table", "row", "column", "value", "source", "reason"])
   for cell in @blanks() {
     :known(value) = @repair.pass.readings[cell] else continue
-    reason = @repair.evidence.reasons[cell]
+    reason = @repair.reason_for(cell)
     var row = @address(cell)
     row.push(@inputs.values.text(value))
     row.push(@cell_name(reason.source))
@@ -21,11 +21,11 @@ fn Report.list_reasons(self, edit writer: csv.Writer) {
 fn Report.explain(self, step: Step) -> Text {
   var text = @describe(step), cell = step.neighbor
   loop {
-    if @repair.dataset.places[cell] is :copied(original) { cell = original }
+    cell = @repair.dataset.original(cell)
     :slot(id, _) = @repair.dataset.places[cell] else return text
     if @row_numbers[id] is not none { return text }
 
-    earlier = @repair.evidence.reasons[cell].step
+    earlier = @repair.reason_for(cell).step
     text.add("; that is the {@describe(earlier)}")
     cell = earlier.neighbor
   }

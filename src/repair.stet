@@ -9,7 +9,7 @@ import graph
 import ./chase { Chase, Hindsight }
 import ./classes { Cell }
 import ./dataset { Dataset, Link }
-import ./evidence { Contradiction, Evidence }
+import ./evidence { Contradiction, Evidence, Reason }
 import ./needs { Request }
 import ./rules { Rule }
 import ./tables { Table }
@@ -23,6 +23,7 @@ pub type Repair {
   pub readonly disputes: Set<Cell>,
 }
   claim @pass.is_current(@dataset)
+  claim @evidence.leads_to_sources(@pass, @dataset)
 
   // A cell is only in dispute if it's linked to two different values.
   claim every cell in 0..@pass.readings.size {
@@ -38,6 +39,34 @@ pub type Repair {
   claim every at, found in @contradictions {
     found.is_class_of(@disputes.key_at(at), @pass, @dataset)
   }
+
+// Returns why a blank was filled. The value may have come by way of a copy, and it isn't proved
+// that a copy is taken back whenever its original is disputed. So that's checked here.
+pub fn Repair.reason_for(self, cell: Cell) -> read Reason {
+  require @pass.readings[cell] is :known(_)
+  claim @evidence.reasons.get(cell) == result
+
+  // The source is in the input or in a rule, and was given this very value.
+  claim @pass.readings[cell] is :known(value) and @dataset.given[result.source] == value
+  claim match @dataset.places[result.source] {
+    :slot(id, _) => @dataset.records[id].origin is :input(_)
+    :stated(_) => true
+    :copied(_) => false
+  }
+
+  // Neither it nor the cell that passed the value on is in a contradiction.
+  claim @contradiction_of(result.source) is none
+  claim @contradiction_of(@dataset.original(result.step.neighbor)) is none
+
+  reason = @evidence.reasons[cell]
+  for giver in [reason.source, @dataset.original(reason.step.neighbor)] {
+    if @pass.readings[giver] != @pass.readings[cell] or @dataset.is_copy(giver) {
+      panic("a fill comes from cells that hold its value, and aren't in dispute")
+    }
+  }
+
+  reason
+}
 
 // Returns the position of the contradiction that lists a cell.
 pub fn Repair.contradiction_of(self, cell: Cell) -> Size? {
@@ -127,8 +156,7 @@ fn Holds.hold_retracted(edit self, pass: Chase, dataset: Dataset) {
     position = positions.get(leaders[link.a]) else continue
 
     // A later pass may not make the same copy, so the link goes to the original.
-    b = if dataset.places[link.b] is :copied(original) { original } else { link.b }
-    @grounds[position].links.push(Link { ..link, b })
+    @grounds[position].links.push(Link { ..link, b: dataset.original(link.b) })
   }
 
   for cell, earlier in @held {
