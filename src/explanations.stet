@@ -4,19 +4,6 @@ part of report
 // The summary is for a glance. contradictions.csv has them all.
 const max_summarized = 10
 
-fn Report.list_reasons(self, edit writer: csv.Writer) {
-  writer.write_row(["table", "row", "column", "value", "source", "reason"])
-  for cell in @blanks() {
-    :known(value) = @repair.pass.readings[cell] else continue
-    reason = @repair.reason_for(cell)
-    var row = @address(cell)
-    row.push(@inputs.values.text(value))
-    row.push(@cell_name(reason.source))
-    row.push(@explain(reason.step))
-    writer.write_row(row)
-  }
-}
-
 // Describes a step, and those before it as far as a cell that the reader can look up.
 fn Report.explain(self, step: Step) -> Text {
   var text = @describe(step), cell = step.neighbor
@@ -48,20 +35,6 @@ fn Report.cell_name(self, cell: Cell) -> Text {
   }
 }
 
-fn Report.list_contradictions(self, edit writer: csv.Writer) {
-  writer.write_row(["contradiction", "value", "table", "row", "column", "reason"])
-  for position, contradiction in @repair.contradictions {
-    blanks = contradiction.parties.filter(party => party.value is none)
-    for party in sides(contradiction).flat_map(side => side.1) + blanks {
-      value = if party.value is some(given) { @inputs.values.text(given) } else { "" }
-      var row: List<Text> = ["{position + 1}", value]
-      row.append(@address(party.step.cell))
-      row.push(@describe(party.step))
-      writer.write_row(row)
-    }
-  }
-}
-
 // Groups the parties that have values. The rarest value comes first, as the likeliest mistake.
 fn sides(contradiction: Contradiction) -> List<(Value, List<Party>)> {
   var by_value = Map<Value, List<Party>>()
@@ -74,7 +47,11 @@ fn sides(contradiction: Contradiction) -> List<(Value, List<Party>)> {
   all
 }
 
-pub fn Report.has_contradictions(self) -> Bool { not @repair.contradictions.is_empty() }
+pub fn Report.has_contradictions(self) -> Bool {
+  claim result == any cell in 0..@repair.pass.readings.size { @repair.pass.classes.clashes(cell) }
+
+  not @repair.contradictions.is_empty()
+}
 
 // Returns the lines to show on the terminal.
 pub fn Report.summary(self) -> List<Text> {

@@ -1,11 +1,11 @@
 // Turns a repair into the repaired files and the reports on them.
-part explanations, repaired
+part explanations, listings, repaired
 
 import csv
 import ./classes { Cell }
 import ./dataset { Dataset, Match, RecordId }
 import ./evidence { Contradiction, Party, Step }
-import ./output { File }
+import ./output { File, Listing }
 import ./pruning { Kept }
 import ./repair { Repair }
 import ./rules { Rule }
@@ -65,6 +65,11 @@ pub fn Report.new(take inputs: Inputs) -> Report {
 
 // Returns the cells of the repaired files that had no value in the input, in order.
 fn Report.blanks(self) -> List<Cell> {
+  claim every cell in result { @repair.dataset.given.get(cell) is some(none) }
+  claim every ids in @written {
+    every id in ids { @has_blanks_of(id, result) }
+  }
+
   var cells = List<Cell>()
   for ids in @written {
     for id in ids {
@@ -76,6 +81,13 @@ fn Report.blanks(self) -> List<Cell> {
   }
 
   cells
+}
+
+spec fn Report.has_blanks_of(self, id: RecordId, cells: [Cell]) -> Bool {
+  record = @repair.dataset.records.get(id) else return false
+  every cell in record.first_cell..record.first_cell + record.width {
+    @repair.dataset.given[cell] is not none or cells.has(cell)
+  }
 }
 
 // Returns the leader of a cell that's still blank.
@@ -90,56 +102,24 @@ fn Report.unknown_name(self, leader: Cell) -> Text {
 
 // With `show_unknowns`, the blanks that are left are written as their names.
 pub fn Report.files(self, show_unknowns: Bool) -> List<File> {
-  claim result.size == @inputs.tables.size + output.Listing.all.size
+  claim result.size == @inputs.tables.size + Listing.all.size
   claim every position, input in @inputs.tables {
     result[position].text == input.with_changes(@changes(position, show_unknowns))
   }
 
-  var files = List.filled_by(@written.size, position => @repaired_file(position, show_unknowns))
-  for listing in output.Listing.all {
-    var writer = csv.Writer.for_programs(',', line_ending: :lf)
-    match listing {
-      :reasons => @list_reasons(edit writer)
-      :contradictions => @list_contradictions(edit writer)
-      :placeholders => @list_placeholders(edit writer)
-      :unknowns => @list_unknowns(edit writer)
-    }
-
-    files.push(File { name: listing.file_name(), text: writer.take_text() })
+  claim every at, listing in Listing.all {
+    result[@inputs.tables.size + at].text == @listing_text(listing)
   }
 
+  files = List.filled_by(@written.size, position => @repaired_file(position, show_unknowns))
   files
-}
-
-fn Report.list_placeholders(self, edit writer: csv.Writer) {
-  writer.write_row(["table", "row", "rule", "needed_by"])
-  for kept in @placeholders {
-    rule = @inputs.rules[kept.cause.rule]
-    writer.write_row([
-      @table_of(kept.record).name,
-      @row_text(kept.record),
-      rule.name,
-      @record_names(kept.cause),
-    ])
-  }
-}
-
-fn Report.list_unknowns(self, edit writer: csv.Writer) {
-  writer.write_row(["table", "row", "column", "unknown", "contradiction"])
-  for cell in @blanks() {
-    leader = @unknown_in(cell) else continue
-    contradiction = if @repair.disputes.position(leader) is some(position) {
-      "{position + 1}"
-    } else {
-      ""
-    }
-
-    writer.write_row(@address(cell) + [@unknown_name(leader), contradiction])
-  }
+    + Listing.all.map(listing => File { name: listing.file_name(), text: @listing_text(listing) })
 }
 
 // Returns a cell's table, row and column, which are empty for a value that a rule states.
 fn Report.address(self, cell: Cell) -> List<Text> {
+  claim result.size == 3
+
   :slot(id, column) = @repair.dataset.places[cell] else return ["", "", ""]
   [@table_of(id).name, @row_text(id), @table_of(id).columns[column]]
 }
