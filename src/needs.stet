@@ -1,13 +1,10 @@
 // Keeps track of the records that a rule says must exist, and of which of them do.
 import ./classes { Classes, Reading }
-import ./dataset { Dataset, Link, Match, RecordId }
+import ./dataset { Dataset, Link, Match, Record, RecordId }
 import ./matcher { Matcher, term_reading }
-import ./rules { Field, Need, Rule }
+import ./rules { Field, Need, Rule, Term }
+import ./supply { Demand, Supply, meets }
 import ./values { Value }
-
-// What a record has to read in each of the rule's pinned columns. A column is none, and anything
-// will do there, if its source is in dispute: asking for either value would be choosing it.
-pub type Demand = List<Reading?>
 
 pub data Want { cause: Match, demand: Demand }
 
@@ -20,21 +17,85 @@ pub data Request { rule: Size, pin: Size, values: List<Value?> }
 // `group`.
 type Ask { request: Request, link: Link, field: Field, group: Size }
 
-// Which columns a demand asks about.
-type Mask = List<Bool>
-
-// The demands that are met, each with the first record that met it. It's complete for every mask
-// that has been asked about.
-type Supply { providers: Map<Demand, RecordId> = Map(), masks: Set<Mask> = Set() }
-
 pub type Tracker {
   pub readonly need: Need,
-  rule: Size,
+  pub readonly rule: Size,
   matcher: Matcher,
-  contradicted: Set<Request>,
-  supply: Supply = Supply {},
+  pub readonly contradicted: Set<Request>,
+  supply: Supply = Supply(),
   asks: List<Ask> = [],
-  seen_count: Size = 0,
+  pub readonly seen_count: Size = 0,
+}
+
+pub spec fn Tracker.is_for(self, rules: [Rule]) -> Bool {
+  @rule < rules.size and rules[@rule].conclusion == :exists(@need)
+}
+
+// The record has been offered as it now reads, unless it's in another table.
+pub spec fn Tracker.knows(self, id: RecordId, dataset: Dataset, readings: [Reading]) -> Bool {
+  record = dataset.records.get(id) else return false
+  record.table != @need.table
+    or any offer, _ in @supply.providers { is_offer(offer, @need, record, readings) }
+}
+
+spec fn is_offer(offer: Demand, need: Need, record: Record, readings: [Reading]) -> Bool {
+  offer.size == need.pins.size and every at, pin in need.pins {
+    readings.get(record.first_cell + pin.column) is some(reading)
+      and offer[at] == reading.at_face_value()
+  }
+}
+
+// The demand is for just what the match's records read, wherever that isn't in dispute.
+pub spec fn Want.is_plain(self, need: Need, dataset: Dataset, readings: [Reading]) -> Bool {
+  @demand.size == need.pins.size
+    and every at, pin in need.pins { @demand[at] == asked(pin.term, @cause, dataset, readings) }
+}
+
+pub spec fn asked(term: Term, cause: Match, dataset: Dataset, readings: [Reading]) -> Reading? {
+  match term {
+    :value(value) => Reading.known(value)
+    :field(field) => {
+      record = try dataset.records.get(try cause.records.get(field.variable))
+      reading = try readings.get(record.first_cell + field.column)
+      if reading is :disputed(_) | :contested(_) { none } else { reading }
+    }
+  }
+}
+
+// The record has what a match needs, in each pinned column whose source isn't in dispute.
+pub spec fn has_all_asked(
+  id: RecordId,
+  need: Need,
+  cause: Match,
+  dataset: Dataset,
+  readings: [Reading],
+) -> Bool {
+  record = dataset.records.get(id) else return false
+  record.table == need.table and every pin in need.pins {
+    wanted = asked(pin.term, cause, dataset, readings)
+    wanted is none
+      or (readings.get(record.first_cell + pin.column) is some(reading)
+        and wanted == reading.at_face_value())
+  }
+}
+
+pub proof fn Tracker.finds_every_record(
+  self,
+  id: RecordId,
+  want: Want,
+  dataset: Dataset,
+  readings: [Reading],
+) {
+  require @knows(id, dataset, readings) and want.is_plain(@need, dataset, readings)
+  require @has_nothing_for(want.demand)
+  claim not has_all_asked(id, @need, want.cause, dataset, readings)
+
+  prove every offer, _ in @supply.providers {
+    if is_offer(offer, @need, dataset.records[id], readings)
+        and has_all_asked(id, @need, want.cause, dataset, readings) {
+      meets(offer, want.demand)
+    }
+  }
 }
 
 // Returns a tracker for each rule that needs records. Those that say more about a record come
@@ -43,6 +104,12 @@ pub type Tracker {
 // A cell that's held still makes the requests in `contradicted`. Otherwise holding it would hide
 // the very contradiction that it's held for.
 pub fn trackers(rules: [Rule], contradicted: Set<Request> = Set()) -> List<Tracker> {
+  claim every tracker in result {
+    tracker.is_for(rules)
+      and tracker.seen_count == 0
+      and tracker.contradicted.size == contradicted.size
+  }
+
   var all = List<Tracker>()
   for position, rule in rules {
     :exists(need) = rule.conclusion else continue
@@ -65,12 +132,26 @@ pub fn Tracker.catch_up(
   readings: [Reading],
   classes: Classes,
 ) -> List<Want> {
+  claim @keeps_offers_of(old self) and @seen_count == news.size
+  claim every at in old @seen_count..news.size { @knows(news[at], dataset, readings) }
+  claim every want in result {
+    want.cause.rule == @rule and (@contradicted.size > 0 or want.is_plain(@need, dataset, readings))
+  }
+
   fresh = news[@seen_count..]
   @seen_count = news.size
-  for id in fresh { @offer(id, dataset, readings, classes) }
+  for at, id in fresh {
+    invariant @keeps_offers_of(old self)
+    invariant every done in 0..at { @knows(fresh[done], dataset, readings) }
 
+    @offer(id, dataset, readings, classes)
+  }
+
+  spec offered = self
   var wants = List<Want>()
   for id in fresh {
+    invariant @keeps_offers_of(offered)
+
     record = dataset.records[id]
     found = @matcher.add(id, record.table, record.row(readings))
     for records in take found {
@@ -92,6 +173,10 @@ fn Tracker.demand(
   readings: [Reading],
   classes: Classes,
 ) -> Demand {
+  claim result.size == @need.pins.size
+  claim @contradicted.size > 0
+    or every at, pin in @need.pins { result[at] == asked(pin.term, cause, dataset, readings) }
+
   var demand = @need.pins.map(
     pin => undisputed(term_reading(pin.term, field => readings[dataset.cell(cause, field)]))
   )
@@ -126,10 +211,14 @@ pub fn Tracker.offer(
   readings: [Reading],
   classes: Classes,
 ) {
+  claim @keeps_offers_of(old self) and @knows(id, dataset, readings)
+
   record = dataset.records[id]
   if record.table != @need.table { return }
   row = record.row(readings)
-  @mark_met(@need.pins.map(pin => some(row[pin.column].at_face_value())), id)
+  offer = @need.pins.map(pin => some(row[pin.column].at_face_value()))
+  prove is_offer(offer, @need, record, readings)
+  @mark_met(offer, id)
 
   // A placeholder answers for its own match even if a dispute leaves its cells blank. Another
   // would only end the same way.
@@ -139,26 +228,25 @@ pub fn Tracker.offer(
 }
 
 pub fn Tracker.mark_met(edit self, demand: Demand, provider: RecordId) {
-  _ = @supply.providers.get_or_insert(demand, provider)
-  for mask in @supply.masks {
-    _ = @supply.providers.get_or_insert(masked(demand, mask), provider)
-  }
+  claim @supply.has(demand) and @keeps_offers_of(old self)
+
+  @supply.add(demand, provider)
 }
 
 // Returns a record that meets the demand.
 pub fn Tracker.provider(edit self, demand: Demand) -> RecordId? {
-  mask = demand.map(column => column is not none)
-  if mask.has(false) and @supply.masks.add(mask) {
-    for entry in @supply.providers.entry_list() {
-      _ = @supply.providers.get_or_insert(masked(entry.key, mask), entry.value)
-    }
-  }
+  claim @keeps_offers_of(old self)
+  claim if result is none { (old self).has_nothing_for(demand) }
 
-  @supply.providers.get(demand)
+  @supply.provider(demand)
 }
 
-fn masked(demand: Demand, mask: Mask) -> Demand {
-  List<Reading?>.filled_by(mask.size, at => if mask[at] { demand[at] } else { none })
+pub spec fn Tracker.keeps_offers_of(self, earlier: Tracker) -> Bool {
+  every demand, _ in earlier.supply.providers { @supply.has(demand) }
+}
+
+pub spec fn Tracker.has_nothing_for(self, demand: Demand) -> Bool {
+  @supply.has_nothing_for(demand)
 }
 
 // Notes what a match asked of the placeholder that answers for it. Call it in the same round as the

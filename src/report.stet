@@ -26,6 +26,7 @@ pub type Report {
   unknowns: Set<Cell> = Set(),
 }
   claim @repair.dataset.tables == @inputs.tables and @written.size == @inputs.tables.size
+  claim pruning.are_needed(@placeholders, @inputs.rules, @repair.dataset, @repair.pass.readings)
 
   // A table has its rows of the input, and then its placeholders.
   claim every position, input in @inputs.tables {
