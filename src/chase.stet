@@ -55,6 +55,7 @@ pub type Chase {
   claim every cell in @retracted { cell < @readings.size and not @held.has(cell) }
 
   // The classes are just what the links connect.
+  claim @links.size + @classes.class_count() == @readings.size
   claim every link in @links { @classes.are_linked(link.a, link.b) }
   claim every cells: Set<Cell> {
     if no_link_leaves(cells, @links) {
@@ -66,6 +67,12 @@ pub spec fn no_link_leaves(cells: Set<Cell>, links: [Link]) -> Bool {
   every link in links { cells.has(link.a) == cells.has(link.b) }
 }
 
+// No link is lost, and only a new link touches a cell.
+spec fn Chase.goes_on_from(self, earlier: Chase) -> Bool {
+  @links.size > earlier.links.size
+    or (@links.size == earlier.links.size and @touched.size <= earlier.touched.size)
+}
+
 // The pass has every cell of the dataset, and its readings are up to date.
 pub spec fn Chase.is_current(self, dataset: Dataset) -> Bool {
   @classes.given == dataset.given
@@ -74,8 +81,30 @@ pub spec fn Chase.is_current(self, dataset: Dataset) -> Bool {
 
 type EquatingRule { rule: Size, matcher: Matcher, equations: List<Equation> }
 
-// This only ends if `termination.find_runaway` finds nothing in the rules.
+pub fn Chase.is_in_dispute(self, cell: Cell) -> Bool {
+  @readings.get(cell) is some(:disputed(_) | :contested(_))
+}
+
+pub proof fn Chase.disputes_are_clashes(self, dataset: Dataset) {
+  require @is_current(dataset)
+  require every cell in @held { not @is_in_dispute(cell) or @classes.clashes(cell) }
+  claim every cell in 0..@readings.size { @is_in_dispute(cell) == @classes.clashes(cell) }
+
+  prove every cell in 0..@readings.size {
+    every other in @held {
+      if @classes.are_linked(cell, other) and @is_in_dispute(cell) { @classes.clashes(cell) }
+    }
+  } by {
+    @classes.linked_cells_are_alike(cell, other)
+  }
+}
+
+// Each round makes a new cell, admits a placeholder or joins two classes, so a pass can't go in a
+// circle. But it may make placeholders until memory runs out, unless `termination.find_runaway`
+// finds nothing in the rules.
 pub fn run(rules: [Rule], edit dataset: Dataset, hindsight: Hindsight = Hindsight {}) -> Chase {
+  claim terminates
+  claim dataset.given.size >= old dataset.given.size
   claim dataset.tables == old dataset.tables and identical(result.held, hindsight.held)
   claim if result.retracted.is_empty() { result.is_current(dataset) }
   claim every cell in result.retracted {
@@ -103,9 +132,14 @@ pub fn run(rules: [Rule], edit dataset: Dataset, hindsight: Hindsight = Hindsigh
   var trackers = needs.trackers(rules, hindsight.contradicted)
   loop {
     invariant chase.classes.given == dataset.given and identical(chase.held, hindsight.held)
+    invariant dataset.given.size >= old dataset.given.size
+    decreases (Size.largest() - chase.placeholders.size, Size.largest() - chase.links.size)
 
     count_before = chase.placeholders.size
+    spec links_before = chase.links.size
     for edit tracker in trackers {
+      invariant chase.placeholders.size >= count_before and chase.links.size >= links_before
+
       if not chase.retracted.is_empty() { break }
       chase.meet_needs(edit tracker, edit dataset)
       chase.settle(edit equating, edit dataset)
@@ -142,12 +176,17 @@ fn Chase.admit_new_cells(edit self, dataset: Dataset) {
 // Applies the rules that equate cells, in rounds, until a round changes nothing.
 fn Chase.settle(edit self, edit rules: List<EquatingRule>, edit dataset: Dataset) {
   proved require @classes.given == dataset.given
-  claim @classes.given == dataset.given
+  claim @classes.given == dataset.given and @goes_on_from(old self)
 
   while @settled_count < @news.size and @retracted.is_empty() {
+    decreases (Size.largest() - @links.size, @touched.size, @news.size - @settled_count)
+
     round = copy @news[@settled_count..]
     @settled_count = @news.size
+    spec before = self
     for edit rule in rules {
+      invariant @goes_on_from(before)
+
       for id in round {
         record = dataset.records[id]
         found = rule.matcher.add(id, record.table, record.row(@readings))
@@ -164,7 +203,7 @@ fn Chase.settle(edit self, edit rules: List<EquatingRule>, edit dataset: Dataset
 
 fn Chase.equate(edit self, equation: Equation, cause: Match, edit dataset: Dataset) {
   proved require @classes.given == dataset.given
-  claim @classes.given == dataset.given
+  claim @classes.given == dataset.given and @goes_on_from(old self)
 
   cell = dataset.cell(cause, equation.field)
   match equation.term {
@@ -183,7 +222,7 @@ fn Chase.carry(
 ) {
   proved require source is not :slot(_, _)
   proved require @classes.given == dataset.given
-  claim @classes.given == dataset.given
+  claim @classes.given == dataset.given and @goes_on_from(old self)
 
   carrier = dataset.carrier(source, value, target)
   @admit_new_cells(dataset)
@@ -191,7 +230,7 @@ fn Chase.carry(
 }
 
 fn Chase.link(edit self, a: Cell, b: Cell, cause: Match) {
-  claim @classes.given == old @classes.given
+  claim @classes.given == old @classes.given and @goes_on_from(old self)
 
   if @classes.link(a, b, edit @touched) { @links.push(Link { a, b, cause }) }
 }
@@ -199,6 +238,7 @@ fn Chase.link(edit self, a: Cell, b: Cell, cause: Match) {
 fn Chase.meet_needs(edit self, edit tracker: Tracker, edit dataset: Dataset) {
   proved require @classes.given == dataset.given
   claim @classes.given == dataset.given
+  claim @links.size >= old @links.size and @placeholders.size >= old @placeholders.size
 
   wants = tracker.catch_up(@news, dataset, @readings, @classes)
   for want in wants {
@@ -219,6 +259,7 @@ fn Chase.meet_needs(edit self, edit tracker: Tracker, edit dataset: Dataset) {
 // Links each placeholder's cell that has a clash to every cell that asked for its value.
 fn Chase.tie_in_askers(edit self, trackers: [Tracker], dataset: Dataset) {
   claim @classes.given == old @classes.given and @touched.is_empty()
+  claim @links.size >= old @links.size
 
   @cleared.clear()
   for (request, has_clash) in trackers.flat_map(tracker => tracker.outcomes(@classes)) {
@@ -246,6 +287,7 @@ fn Chase.trace_copies(edit self, dataset: Dataset) {
 fn Chase.create(edit self, need: Need, want: Want, edit dataset: Dataset) -> RecordId {
   proved require @classes.given == dataset.given
   claim @classes.given == dataset.given
+  claim @links.size >= old @links.size and @placeholders.size >= old @placeholders.size
 
   cause = want.cause
   id = dataset.placeholder(need.table, cause)
@@ -274,6 +316,7 @@ fn Chase.create(edit self, need: Need, want: Want, edit dataset: Dataset) -> Rec
 
 fn Chase.end_round(edit self, dataset: Dataset) {
   claim @touched.is_empty()
+  claim if (old @touched).is_empty() { @news.size == old @news.size }
 
   var changed = List<RecordId>()
   touched = replace(edit @touched, [])

@@ -109,6 +109,18 @@ pub spec fn Classes.agrees_on(self, cell: Int, value: Value) -> Bool {
     and every other, own in @given { not @are_linked(cell, other) or own is none or own == value }
 }
 
+pub spec fn Classes.class_count(self) -> Int {
+  claim result >= 0
+
+  range_list(0, @leaders.size).count(cell => @leaders[cell] == cell)
+}
+
+pub proof fn Classes.linked_cells_are_alike(self, a: Cell, b: Cell) {
+  require @are_linked(a, b)
+  claim @clashes(a) == @clashes(b)
+  claim (@reads(a) is :disputed(_) | :contested(_)) == (@reads(b) is :disputed(_) | :contested(_))
+}
+
 pub fn Classes.new() -> Classes { Classes {} }
 
 // Adds a cell in a class of its own. A class with a held cell is disputed once it has any value.
@@ -116,6 +128,7 @@ pub fn Classes.add(edit self, given: Value?, is_held: Bool) {
   claim @given == old @given + [given]
   claim @leaders == old @leaders + [old @given.size]
   claim @is_held_back(old @given.size) == is_held
+  claim @class_count() == (old self).class_count() + 1
   claim every cell in 0..old @given.size {
     @reads(cell) == (old self).reads(cell) and @is_held_back(cell) == (old self).is_held_back(cell)
   }
@@ -199,6 +212,7 @@ pub fn Classes.link(edit self, a: Cell, b: Cell, edit touched: List<Cell>) -> Bo
   }
 
   claim result == (old @leaders[a] != old @leaders[b])
+  claim @class_count() == (old self).class_count() - Int(result)
   claim every cell in 0..@given.size {
     @is_held_back(cell)
       == if @are_linked(cell, a) {
@@ -237,6 +251,7 @@ fn Classes.merge(edit self, kept: Cell, moved: Cell) {
   }
 
   claim @is_held == (old @is_held).with_item_at(kept, old @is_held[kept] or old @is_held[moved])
+  claim @class_count() == (old self).class_count() - 1
   claim every cell, was in old @verdicts { cell == kept or @verdicts[cell] == was }
 
   @verdicts[kept] = combine(@verdicts[kept], @verdicts[moved], @given)
@@ -253,6 +268,12 @@ fn Classes.merge(edit self, kept: Cell, moved: Cell) {
   }
 
   @followers[kept].append(newcomers)
+  proof count_differs_at(
+    range_list(0, @leaders.size),
+    moved,
+    cell => @leaders[cell] == cell,
+    cell => (old @leaders)[cell] == cell,
+  )
 }
 
 fn combine(first: Verdict, second: Verdict, given: [Value?]) -> Verdict {

@@ -123,6 +123,9 @@ fn Ends.steps_toward(self, start: Cell, chase: Chase) -> List<Step> {
       }
     }
 
+    decreases chase.readings.size - done
+
+    proof pigeonhole_in_range(reached.keys(), cell => cell, 0, chase.readings.size)
     cell = reached.key_at(done)
     spec earlier = reached
     for at, position in @links[cell] {

@@ -6,8 +6,18 @@ const max_summarized = 10
 
 // Describes a step, and those before it as far as a cell that the reader can look up.
 fn Report.explain(self, step: Step) -> Text {
+  claim terminates
+
   var text = @describe(step), cell = step.neighbor
   loop {
+    spec original = @repair.dataset.original(cell)
+
+    decreases if @repair.dataset.given.get(original) is some(none) {
+      (@repair.evidence.reasons.position(original) else 0) + 1
+    } else {
+      0
+    }
+
     cell = @repair.dataset.original(cell)
     :slot(id, _) = @repair.dataset.places[cell] else return text
     if @row_numbers[id] is not none { return text }
@@ -28,10 +38,10 @@ fn Report.describe(self, step: Step) -> Text {
 }
 
 fn Report.cell_name(self, cell: Cell) -> Text {
-  match @repair.dataset.places[cell] {
+  match @repair.dataset.places[@repair.dataset.original(cell)] {
     :slot(id, column) => "{@table_of(id).columns[column]} of {@record_name(id)}"
     :stated(rule) => "rule [{@inputs.rules[rule].name}]"
-    :copied(original) => @cell_name(original)
+    :copied(_) => panic("a copy is of a record's cell")
   }
 }
 

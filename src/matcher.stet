@@ -79,14 +79,16 @@ pub fn Matcher.new(rule: Rule, told_apart: [Field] = []) -> Matcher {
 // Always goes next to the variable that the most equalities narrow down.
 fn Matcher.plan(edit self, start: Size) -> List<Step> {
   var chosen: List<Size> = [start], steps = List<Step>()
-  loop {
+  for _ in 1..@variables.size {
     left = List<Size>.filled_by(@variables.size, at => at).filter(at => not chosen.has(at))
-    variable = left.max_by(at => equalities(@joins, at, chosen).size) else return steps
+    variable = left.max_by(at => equalities(@joins, at, chosen).size) else panic("one is left")
     pairs = equalities(@joins, variable, chosen)
     index = @variables[variable].index_on(pairs.map(pair => pair.0))
     steps.push(Step { variable, index, keys: pairs.map(pair => pair.1) })
     chosen.push(variable)
   }
+
+  steps
 }
 
 // Returns each column of `variable` that has to equal a field of a chosen one, with that field.

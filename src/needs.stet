@@ -22,13 +22,17 @@ pub type Tracker {
   pub readonly rule: Size,
   matcher: Matcher,
   pub readonly contradicted: Set<Request>,
-  supply: Supply = Supply(),
+  pub readonly supply: Supply = Supply(),
   asks: List<Ask> = [],
   pub readonly seen_count: Size = 0,
 }
 
 pub spec fn Tracker.is_for(self, rules: [Rule]) -> Bool {
   @rule < rules.size and rules[@rule].conclusion == :exists(@need)
+}
+
+pub spec fn Tracker.keeps_to_its_table(self, dataset: Dataset) -> Bool {
+  every _, id in @supply.providers { dataset.records.get(id)?.table == @need.table }
 }
 
 // The record has been offered as it now reads, unless it's in another table.
@@ -104,6 +108,7 @@ pub proof fn Tracker.finds_every_record(
 // A cell that's held still makes the requests in `contradicted`. Otherwise holding it would hide
 // the very contradiction that it's held for.
 pub fn trackers(rules: [Rule], contradicted: Set<Request> = Set()) -> List<Tracker> {
+  claim every tracker in result { tracker.supply.providers.is_empty() }
   claim every tracker in result {
     tracker.is_for(rules)
       and tracker.seen_count == 0
@@ -199,7 +204,7 @@ fn Tracker.request(self, pin: Size, cause: Match, dataset: Dataset, classes: Cla
   Request { rule: @rule, pin, values }
 }
 
-pub fn undisputed(reading: Reading) -> Reading? {
+fn undisputed(reading: Reading) -> Reading? {
   if reading is :known(_) | :unknown(_) { reading } else { none }
 }
 
@@ -212,6 +217,7 @@ pub fn Tracker.offer(
   classes: Classes,
 ) {
   claim @keeps_offers_of(old self) and @knows(id, dataset, readings)
+  claim if (old self).keeps_to_its_table(dataset) { @keeps_to_its_table(dataset) }
 
   record = dataset.records[id]
   if record.table != @need.table { return }
@@ -229,6 +235,7 @@ pub fn Tracker.offer(
 
 pub fn Tracker.mark_met(edit self, demand: Demand, provider: RecordId) {
   claim @supply.has(demand) and @keeps_offers_of(old self)
+  claim every _, id in @supply.providers { id == provider or (old @supply).names(id) }
 
   @supply.add(demand, provider)
 }
@@ -236,9 +243,34 @@ pub fn Tracker.mark_met(edit self, demand: Demand, provider: RecordId) {
 // Returns a record that meets the demand.
 pub fn Tracker.provider(edit self, demand: Demand) -> RecordId? {
   claim @keeps_offers_of(old self)
+  claim every _, id in @supply.providers { (old @supply).names(id) }
+  claim if result is some(id) { (old @supply).names(id) }
   claim if result is none { (old self).has_nothing_for(demand) }
 
   @supply.provider(demand)
+}
+
+// Returns whether a record adds nothing to those that were offered. A dispute may have left blank
+// the very columns that set a placeholder apart from another record.
+pub fn Tracker.has_the_like_of(
+  edit self,
+  id: RecordId,
+  dataset: Dataset,
+  readings: [Reading],
+) -> Bool {
+  require id < dataset.records.size
+  claim @keeps_offers_of(old self)
+  claim if dataset.records[id].table == @need.table and (old self).knows(id, dataset, readings) {
+    result
+  }
+
+  row = dataset.records[id].row(readings)
+  remaining = @need.pins.map(pin => undisputed(row[pin.column]))
+  prove every offer, _ in @supply.providers {
+    if is_offer(offer, @need, dataset.records[id], readings) { meets(offer, remaining) }
+  }
+
+  @provider(remaining) is not none
 }
 
 pub spec fn Tracker.keeps_offers_of(self, earlier: Tracker) -> Bool {

@@ -31,6 +31,8 @@ type Choice { records: List<RecordId>, kept: List<Kept> = [] }
 
 spec fn Choice.is_sound(self, rules: [Rule], dataset: Dataset, readings: [Reading]) -> Bool {
   are_needed(@kept, rules, dataset, readings)
+    and @records.all_distinct(id => id)
+    and (every id in @records { id < dataset.records.size })
     and @records.size == dataset.input_count + @kept.size
     and (every id in 0..dataset.input_count { @records[id] == id })
     and every at, each in @kept { @records[dataset.input_count + at] == each.record }
@@ -49,26 +51,48 @@ spec fn Choice.is_followed_by(
     and every at in 0..tracker.seen_count { tracker.knows(@records[at], dataset, readings) }
 }
 
+spec fn are_spares(spares: [Tracker], trackers: [Tracker], dataset: Dataset) -> Bool {
+  spares.size == trackers.size and every at, spare in spares {
+    spare.need.table == trackers[at].need.table and spare.keeps_to_its_table(dataset)
+  }
+}
+
 pub fn needed(rules: [Rule], dataset: Dataset, pass: Chase) -> List<Kept> {
+  claim terminates
   claim are_needed(result, rules, dataset, pass.readings)
+
+  // No record is written twice.
+  claim result.all_distinct(each => each.record)
+  claim every each in result { each.record >= dataset.input_count }
 
   if pass.placeholders.is_empty() { return [] }
 
-  var trackers = needs.trackers(rules), spares = needs.trackers(rules)
-  for edit spare in spares {
-    for id in pass.placeholders { spare.offer(id, dataset, pass.readings, pass.classes) }
+  var trackers = needs.trackers(rules), spares = copy trackers
+  for position in 0..spares.size {
+    invariant are_spares(spares, trackers, dataset)
+
+    for id in pass.placeholders {
+      invariant are_spares(spares, trackers, dataset)
+
+      spares[position].offer(id, dataset, pass.readings, pass.classes)
+    }
   }
 
   var choice = Choice { records: List.filled_by(dataset.input_count, id => id) }
   loop {
     invariant choice.is_sound(rules, dataset, pass.readings)
+      and are_spares(spares, trackers, dataset)
     invariant every tracker in trackers {
       choice.is_followed_by(tracker, rules, dataset, pass.readings)
     }
 
+    decreases dataset.records.size - choice.records.size
+
+    proof pigeonhole_in_range(choice.records, id => id, 0, dataset.records.size)
     count_before = choice.kept.size
     for position in 0..trackers.size {
-      invariant choice.is_sound(rules, dataset, pass.readings)
+      invariant choice.is_sound(rules, dataset, pass.readings) and choice.kept.size >= count_before
+      invariant are_spares(spares, trackers, dataset)
       invariant every tracker in trackers {
         choice.is_followed_by(tracker, rules, dataset, pass.readings)
       }
@@ -80,6 +104,11 @@ pub fn needed(rules: [Rule], dataset: Dataset, pass: Chase) -> List<Kept> {
         dataset,
         pass,
       )
+    }
+
+    prove every at, each in choice.kept {
+      each.record >= dataset.input_count
+        or choice.records[each.record] == choice.records[dataset.input_count + at]
     }
 
     if choice.kept.size == count_before { return choice.kept }
@@ -97,12 +126,15 @@ fn Choice.meet_needs(
 ) {
   proved require @is_sound(rules, dataset, pass.readings)
   proved require @is_followed_by(tracker, rules, dataset, pass.readings)
+  proved require spare.need.table == tracker.need.table and spare.keeps_to_its_table(dataset)
+  claim spare.keeps_to_its_table(dataset)
   claim @is_sound(rules, dataset, pass.readings) and (old @records).is_prefix_of(@records)
   claim @is_followed_by(tracker, rules, dataset, pass.readings)
 
   wants = tracker.catch_up(@records, dataset, pass.readings, pass.classes)
   for want in wants {
     invariant @is_sound(rules, dataset, pass.readings) and (old @records).is_prefix_of(@records)
+    invariant spare.keeps_to_its_table(dataset)
     invariant every id in @records { tracker.knows(id, dataset, pass.readings) }
 
     spec before = tracker
@@ -114,17 +146,12 @@ fn Choice.meet_needs(
     }
 
     id = spare.provider(want.demand) else panic("the chase met every need")
-    if adds_nothing(edit tracker, dataset.records[id].row(pass.readings)) { continue }
+    if tracker.has_the_like_of(id, dataset, pass.readings) { continue }
+    prove not @records.has(id)
+    prove every known in @records { tracker.knows(known, dataset, pass.readings) }
+    tracker.offer(id, dataset, pass.readings, pass.classes)
+    prove every known in @records { tracker.knows(known, dataset, pass.readings) }
     @kept.push(Kept { record: id, cause: want.cause })
     @records.push(id)
-    tracker.offer(id, dataset, pass.readings, pass.classes)
   }
-}
-
-// A dispute may have left blank the very columns that set a placeholder apart from another record.
-fn adds_nothing(edit tracker: Tracker, row: [Reading]) -> Bool {
-  claim tracker.keeps_offers_of(old tracker)
-
-  remaining = tracker.need.pins.map(pin => needs.undisputed(row[pin.column]))
-  tracker.provider(remaining) is not none
 }

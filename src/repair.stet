@@ -5,7 +5,6 @@
 // unfilled, and the chase starts again. That may also clear up disputes that were themselves among
 // the consequences, so holds that a whole pass finds no clash for are released. If one keeps coming
 // back, the links that disputed it are reinstated, so every dispute is a clash in the last pass.
-import graph
 import ./chase { Chase, Hindsight }
 import ./classes { Cell }
 import ./dataset { Dataset, Link }
@@ -27,7 +26,7 @@ pub type Repair {
 
   // A cell is only in dispute if it's linked to two different values.
   claim every cell in 0..@pass.readings.size {
-    is_in_dispute(@pass, cell) == @pass.classes.clashes(cell)
+    @pass.is_in_dispute(cell) == @pass.classes.clashes(cell)
   }
 
   // There's one contradiction for each such class, and no other.
@@ -43,7 +42,7 @@ pub type Repair {
 // Returns why a blank was filled. The value may have come by way of a copy, and it isn't proved
 // that a copy is taken back whenever its original is disputed. So that's checked here.
 pub fn Repair.reason_for(self, cell: Cell) -> read Reason {
-  require @pass.readings[cell] is :known(_)
+  require @dataset.given[cell] is none, @pass.readings[cell] is :known(_)
   claim @evidence.reasons.get(cell) == result
 
   // The source is in the input or in a rule, and was given this very value.
@@ -93,19 +92,37 @@ type Holds {
   reinstated: Set<Size> = Set(),
   // The requests that the held cells go on making.
   contradicted: Set<Request> = Set(),
+  // The cells that have been held, and those whose grounds have been reinstated.
+  ever_held: Set<Cell> = Set(),
+  ever_reinstated: Set<Cell> = Set(),
 }
+  claim every cell, _ in @held { @ever_held.has(cell) }
+  claim every cell in @ever_reinstated { @ever_held.has(cell) }
 
 pub fn run(rules: [Rule], tables: [Table]) -> Repair {
   // The result comes from a pass in which no value had to be taken back.
   claim result.pass.retracted.is_empty()
   claim result.dataset.tables == tables
 
-  var dataset = Dataset(tables), holds = Holds {}, ever_held = Set<Cell>(), count_at_release = 0
+  // It can't go in a circle. Between any two new cells, there's a limit to the passes.
+  claim terminates
+
+  var dataset = Dataset(tables), holds = Holds {}, count_at_release = 0
   loop {
+    spec cell_count = dataset.given.size
+
+    invariant holds.are_among(cell_count) and count_at_release <= holds.finding_count()
+    decreases (
+      Size.largest() - cell_count,
+      2 * cell_count - count_at_release,
+      cell_count - holds.ever_reinstated.size,
+      cell_count - holds.held.size,
+      holds.contradicted.size,
+    )
+
     pass = chase.run(rules, edit dataset, holds.hindsight())
     if not pass.retracted.is_empty() {
       holds.hold_retracted(pass, dataset)
-      ever_held.extend(pass.retracted)
       continue
     }
 
@@ -119,24 +136,68 @@ pub fn run(rules: [Rule], tables: [Table]) -> Repair {
     // as soon as it's released. So holds are only released if a new cell has been held, or a new
     // ground reinstated, since the last time.
     idle = holds.held.keys()
-      .filter(cell => is_in_dispute(pass, cell) and not pass.classes.has_clash(cell))
-    if idle.is_empty() { return finish(dataset, pass) }
-    finding_count = ever_held.size + holds.reinstated.size
-    if finding_count > count_at_release {
-      count_at_release = finding_count
-      for cell in idle { holds.held.swap_remove(cell) }
+      .filter(cell => pass.is_in_dispute(cell) and not pass.classes.has_clash(cell))
+    if idle.is_empty() {
+      prove every cell in pass.held { holds.held.keys().has(cell) }
+      prove every cell in pass.held { not pass.is_in_dispute(cell) or pass.classes.clashes(cell) }
+      proof pass.disputes_are_clashes(dataset)
+      return finish(dataset, pass)
+    }
+
+    if holds.finding_count() > count_at_release {
+      count_at_release = holds.finding_count()
+      holds.release(idle)
       continue
     }
 
-    // The links that showed such a dispute are made again, and it becomes a clash like any other.
-    holds.reinstated.extend(idle.map(cell => holds.held[cell]))
+    holds.reinstate(idle)
+  }
+}
+
+fn Holds.finding_count(self) -> Int { @ever_held.size + @ever_reinstated.size }
+
+spec fn Holds.are_among(self, cell_count: Int) -> Bool {
+  every cell in @ever_held { cell < cell_count }
+}
+
+proof fn Holds.are_no_more_than(self, cell_count: Size) {
+  require @are_among(cell_count)
+
+  about Holds.are_among
+  claim @held.size <= cell_count
+    and @ever_held.size <= cell_count
+    and @ever_reinstated.size <= cell_count
+
+  pigeonhole_in_range(@held.keys(), cell => cell, 0, cell_count)
+  pigeonhole_in_range(@ever_held.keys(), cell => cell, 0, cell_count)
+  pigeonhole_in_range(@ever_reinstated.keys(), cell => cell, 0, cell_count)
+}
+
+fn Holds.release(edit self, cells: [Cell]) {
+  for cell in cells { @held.swap_remove(cell) }
+}
+
+// The links that disputed these cells are made again, and each becomes a clash like any other. It
+// isn't proved that they always do, so that's checked here.
+fn Holds.reinstate(edit self, cells: [Cell]) {
+  claim @ever_reinstated.size == old @ever_reinstated.size + cells.size
+
+  for cell in cells {
+    @reinstated.add(@held[cell])
+    if not @ever_reinstated.add(cell) { panic("a cell has a clash once its ground is reinstated") }
   }
 }
 
 fn Holds.hindsight(self) -> Hindsight {
   claim every cell: Cell { result.held.has(cell) == @held.has(cell) }
 
-  positions = graph.reachable(@reinstated.keys(), position => @grounds[position].earlier.keys())
+  // This visits each ground at most once. `graph.reachable` would too, but isn't proved to end.
+  var positions = copy @reinstated
+  for done in 0..@grounds.size {
+    if done == positions.size { break }
+    positions.add_all(@grounds[positions.key_at(done)].earlier)
+  }
+
   Hindsight {
     held: Set.of(@held.keys()),
     contradicted: @contradicted,
@@ -145,6 +206,10 @@ fn Holds.hindsight(self) -> Hindsight {
 }
 
 fn Holds.hold_retracted(edit self, pass: Chase, dataset: Dataset) {
+  proved require not pass.retracted.is_empty() and not @held.has(pass.retracted[0])
+  claim @held.size > old @held.size and @ever_held.size >= old @ever_held.size
+  claim every cell in @ever_held { (old @ever_held).has(cell) or pass.retracted.has(cell) }
+
   leaders = pass.classes.leaders
   var positions = Map<Cell, Size>()
   for leader in Set.of(pass.retracted.map(cell => leaders[cell])) {
@@ -164,12 +229,9 @@ fn Holds.hold_retracted(edit self, pass: Chase, dataset: Dataset) {
     if not pass.classes.has_clash(cell) { @grounds[position].earlier.add(earlier) }
   }
 
+  @ever_held.extend(pass.retracted)
   for cell in pass.retracted { @held[cell] = positions[leaders[cell]] }
   @contradicted.add_all(pass.contradicted)
-}
-
-fn is_in_dispute(pass: Chase, cell: Cell) -> Bool {
-  pass.readings[cell] is :disputed(_) | :contested(_)
 }
 
 // The contradictions are the clashing classes of the same pass that fills the blanks. That's why no
@@ -177,7 +239,7 @@ fn is_in_dispute(pass: Chase, cell: Cell) -> Bool {
 fn finish(take dataset: Dataset, take pass: Chase) -> Repair {
   proved require pass.is_current(dataset)
   proved require every cell in 0..pass.readings.size {
-    is_in_dispute(pass, cell) == pass.classes.clashes(cell)
+    pass.is_in_dispute(cell) == pass.classes.clashes(cell)
   }
 
   disputes = Set.of(pass.classes.leaders.filter(leader => pass.classes.has_clash(leader)))

@@ -41,6 +41,7 @@ spec fn added_to(table: Int, placeholders: [Kept], dataset: Dataset) -> [RecordI
 
 // Repairs the tables.
 pub fn Report.new(take inputs: Inputs) -> Report {
+  claim terminates
   claim identical(result.inputs, inputs)
 
   repaired = repair.run(inputs.rules, inputs.tables)

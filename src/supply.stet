@@ -35,6 +35,10 @@ spec fn has_masked(providers: Map<Demand, RecordId>, offer: Demand, mask: Mask) 
 
 pub spec fn Supply.has(self, demand: Demand) -> Bool { @providers.has(demand) }
 
+pub spec fn Supply.names(self, id: RecordId) -> Bool {
+  any _, provider in @providers { provider == id }
+}
+
 pub spec fn Supply.has_nothing_for(self, demand: Demand) -> Bool {
   every offer, _ in @providers { not meets(offer, demand) }
 }
@@ -43,6 +47,7 @@ pub fn Supply.new() -> Supply { Supply {} }
 
 pub fn Supply.add(edit self, offer: Demand, provider: RecordId) {
   claim @has(offer) and every demand, _ in old @providers { @has(demand) }
+  claim every _, id in @providers { id == provider or (old self).names(id) }
 
   _ = @providers.get_or_insert(offer, provider)
   for at, mask in @masks {
@@ -51,6 +56,7 @@ pub fn Supply.add(edit self, offer: Demand, provider: RecordId) {
       (old @providers).has(demand) or demand == offer or demand.has(none)
     }
 
+    invariant every _, id in @providers { id == provider or (old self).names(id) }
     invariant every done in 0..at { has_masked(@providers, offer, @masks.key_at(done)) }
 
     _ = @providers.get_or_insert(masked(offer, mask), provider)
@@ -60,6 +66,8 @@ pub fn Supply.add(edit self, offer: Demand, provider: RecordId) {
 // Returns a record that meets the demand.
 pub fn Supply.provider(edit self, demand: Demand) -> RecordId? {
   claim every offer, _ in old @providers { @has(offer) }
+  claim every _, id in @providers { (old self).names(id) }
+  claim if result is some(id) { (old self).names(id) }
   claim if result is none { (old self).has_nothing_for(demand) }
 
   mask = demand.map(column => column is not none)
@@ -73,6 +81,7 @@ pub fn Supply.provider(edit self, demand: Demand) -> RecordId? {
     for at, entry in entries {
       invariant every offer, _ in old @providers { @providers.has(offer) }
       invariant every offer, _ in @providers { (old @providers).has(offer) or offer.has(none) }
+      invariant every _, id in @providers { (old self).names(id) }
       invariant every done in 0..at { has_masked(@providers, entries[done].key, mask) }
 
       _ = @providers.get_or_insert(masked(entry.key, mask), entry.value)
