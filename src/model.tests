@@ -109,7 +109,7 @@ fn input_rows(grids: [Grid], world: World) -> List<Grid> {
 // Says whether the rules are to be refused. An unknown is one generation younger than the unknowns
 // that its placeholder was made for. With six columns, a seventh generation means that some column
 // breeds its own.
-fn breeds_for_ever(rules: [WorldRule]) -> Bool {
+pub fn breeds_for_ever(rules: [WorldRule]) -> Bool {
   var youngest = [[0; 3]; 2]
   loop {
     before = youngest

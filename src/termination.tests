@@ -1,4 +1,6 @@
+import ./model { breeds_for_ever }
 import ./samples { sample }
+import ./worlds { Clause, Operand, World, WorldRule }
 
 fn runaway_in(text: Str) -> Runaway? {
   given = sample(["staff: id,boss", "teams: lead,name"], text)
@@ -24,4 +26,72 @@ test "two rules may need each other's records, unless a new unknown goes round" 
   back = `rule "b" for e in staff then some t in teams with t.lead =`
   expect runaway_in("{leads} {back} e.id") is none
   expect runaway_in("{leads} {back} e.boss") is not none
+}
+
+// Returns every rule that needs a record of its own table, and only looks at two of its columns.
+fn self_needing_rules() -> List<WorldRule> {
+  sources: List<Operand?> = [none, :cell(0, 0), :cell(0, 1), :text("p")]
+  guards: List<List<Clause>> = [
+    [],
+    [Clause { left: :cell(0, 0), operator: :known, right: :text("") }],
+    [Clause { left: :cell(0, 1), operator: :known, right: :text("") }],
+  ]
+
+  var all = List<WorldRule>()
+  for first in sources {
+    for second in sources {
+      conclusions = [(0, first), (1, second)].filter_map(((column, source)) => Clause {
+        left: :cell(1, column),
+        right: try source,
+      })
+
+      if conclusions.is_empty() { continue }
+      all.append(guards.map(conditions => WorldRule {
+        tables: [0],
+        conditions,
+        needed: 0,
+        conclusions,
+      }))
+    }
+  }
+
+  all
+}
+
+// The equations fill, link and dispute the unknowns of each new placeholder, to keep it going.
+test "every two such rules that are let through end, with few placeholders" {
+  set_time_limit(120s)
+  equations: List<Clause> = each(
+    [],
+    [Clause { left: :cell(0, 0), right: :cell(0, 1) }],
+    [Clause { left: :cell(0, 1), right: :text("q") }],
+    [
+      Clause { left: :cell(0, 1), right: :text("p") },
+      Clause { left: :cell(0, 1), right: :text("q") },
+    ],
+  )
+  equating = equations.map(clause => WorldRule {
+    tables: [0],
+    conditions: [],
+    needed: none,
+    conclusions: [clause],
+  })
+
+  all = self_needing_rules()
+  var most = 0, accepted_count = 0
+  for at, first in all {
+    for second in all[at..] {
+      world = World {
+        grids: [[["", "", ""], ["p", "q", ""], ["r", "", ""]], []],
+        rules: [first, second] + equating,
+      }
+
+      outcome = world.repaired()
+      expect (outcome is none) == breeds_for_ever(world.rules)
+      most = max(most, outcome?.placeholders.size else 0)
+      accepted_count += Int(outcome is not none)
+    }
+  }
+
+  expect accepted_count > 800 and most <= 12
 }
