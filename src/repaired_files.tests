@@ -1,0 +1,98 @@
+// The proofs stop at the changes that are handed to the csv library. This reads back the files that
+// it makes of them, for awkward texts in each layout.
+import csv
+import ./parser
+import ./report { Inputs, Report }
+import ./tables
+import ./values { Values }
+
+table Sample   | text: Str {
+  empty        | ""
+  spaces       | "  "
+  plain        | "a"
+  padded       | " a "
+  separators   | "a,b;c|d\te"
+  quoted       | "\"a\""
+  two_lines    | "a\nb"
+  ends_in_line | "a\r\n"
+  formula      | "=1+1"
+  accented     | "é"
+}
+
+table Separator | text: Str {
+  comma         | ","
+  semicolon     | ";"
+  tab           | "\t"
+  bar           | "|"
+}
+
+data Line { key: Sample, x: Sample, y: Sample, has_quotes: Bool, has_gap: Bool }
+data Layout { separator: Separator, is_crlf: Bool, has_mark: Bool, has_last_break: Bool }
+
+type Lines = List<Line> where it.size <= 6
+
+fn written(layout: Layout, lines: [Line]) -> Text {
+  line_break = if layout.is_crlf { "\r\n" } else { "\n" }
+  var text = if layout.has_mark { "\u{feff}" } else { "" }
+  text.add(["key", "x", "y"].join(layout.separator.text))
+  for line in lines {
+    cells = [line.key, line.x, line.y].map(sample => {
+      is_bare = sample is :empty | :spaces | :plain | :padded | :formula | :accented
+      if is_bare and not line.has_quotes { return "{sample.text}" }
+      "\"{sample.text.replace("\"", "\"\"")}\""
+    })
+
+    text.add(line_break + cells.join(layout.separator.text))
+    if line.has_gap { text.add(line_break) }
+  }
+
+  if layout.has_last_break { text.add(line_break) }
+  text
+}
+
+const rules_text = `
+  rule "copy" for a in t where a.x is known then a.y = a.x
+  rule "need" for a in t where a.y is known then some b in t with b.key = a.y
+  `
+
+test "a repaired file reads back with its values, fills and placeholders, on the rows reported" (
+  layout: Layout,
+  lines: Lines,
+) {
+  var values = Values()
+  input = tables.parse("t.csv", written(layout, lines), edit values)
+  all = parser.parse(rules_text, [input], edit values)
+  saved = Map.of(
+    Report(Inputs { values, tables: [input], rules: all }).files(false),
+    file => (file.name, file.text),
+  )
+
+  var rows = Map<Text, List<Text>>()
+  var reader = csv.named_reader(saved["repaired/t.csv"], input.separator)
+  while reader.next() { rows["{reader.row_number}"] = reader.row }
+
+  var expected = List<List<Text>>(), fill_count = 0
+  for line in lines {
+    is_filled = line.y.text.is_blank() and not line.x.text.is_blank()
+    fill_count += Int(is_filled)
+    expected.push([line.key.text, line.x.text, if is_filled { line.x.text } else { line.y.text }])
+  }
+
+  for at, line in lines {
+    y = copy expected[at][2]
+    is_disputed = not line.x.text.is_blank() and y != line.x.text
+    if y.is_blank() or is_disputed or expected.any(row => row[0] == y) { continue }
+    expected.push([y, "", ""])
+    fill_count += 1
+  }
+
+  // A disputed y asks for no key, and any row of the input will do for it.
+  expect rows.values().first_items(lines.size) == expected[..lines.size]
+  expect rows.values()[lines.size..].sorted() == expected[lines.size..].sorted()
+
+  reasons = csv.rows(saved["reasons.csv"], ',')[1..]
+  expect reasons.size == fill_count
+  for reason in reasons {
+    expect reader.names.find(reason[2]).map(at => rows[reason[1]][at][..]) == reason[3]
+  }
+}
