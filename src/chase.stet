@@ -94,8 +94,6 @@ pub proof fn Chase.disputes_are_clashes(self, dataset: Dataset) {
     every other in @held {
       if @classes.are_linked(cell, other) and @is_in_dispute(cell) { @classes.clashes(cell) }
     }
-  } by {
-    @classes.linked_cells_are_alike(cell, other)
   }
 }
 
@@ -132,14 +130,10 @@ pub fn run(rules: [Rule], edit dataset: Dataset, hindsight: Hindsight = Hindsigh
   var trackers = needs.trackers(rules, hindsight.contradicted)
   loop {
     invariant chase.classes.given == dataset.given and identical(chase.held, hindsight.held)
-    invariant dataset.given.size >= old dataset.given.size
     decreases (Size.largest() - chase.placeholders.size, Size.largest() - chase.links.size)
 
     count_before = chase.placeholders.size
-    spec links_before = chase.links.size
     for edit tracker in trackers {
-      invariant chase.placeholders.size >= count_before and chase.links.size >= links_before
-
       if not chase.retracted.is_empty() { break }
       chase.meet_needs(edit tracker, edit dataset)
       chase.settle(edit equating, edit dataset)

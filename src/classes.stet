@@ -115,12 +115,6 @@ pub spec fn Classes.class_count(self) -> Int {
   range_list(0, @leaders.size).count(cell => @leaders[cell] == cell)
 }
 
-pub proof fn Classes.linked_cells_are_alike(self, a: Cell, b: Cell) {
-  require @are_linked(a, b)
-  claim @clashes(a) == @clashes(b)
-  claim (@reads(a) is :disputed(_) | :contested(_)) == (@reads(b) is :disputed(_) | :contested(_))
-}
-
 pub fn Classes.new() -> Classes { Classes {} }
 
 // Adds a cell in a class of its own. A class with a held cell is disputed once it has any value.

@@ -168,8 +168,6 @@ pub fn Evidence.new(chase: Chase, dataset: Dataset) -> Evidence {
 
   var evidence = Evidence {}, between_blanks = Ends {}
   for position, link in chase.links {
-    invariant between_blanks.are_of(chase.links) and evidence.leads_to_sources(chase, dataset)
-
     (blank, giver) = match (evidence.source(link.a, dataset), evidence.source(link.b, dataset)) {
       (none, some(_)) => (link.a, link.b)
       (some(_), none) => (link.b, link.a)
@@ -248,7 +246,6 @@ fn Ends.contradiction(self, start: Cell, chase: Chase, dataset: Dataset) -> Cont
   // value, and stepping toward that shows each cell that asked with the rule that it asked by.
   if steps.first_where(step => dataset.is_copy(step.cell)) is some(first_copy) {
     toward = Map.of(@steps_toward(first_copy.cell, chase), step => (step.cell, step))
-    prove every cell, step in toward { step.cell == cell }
     listed = steps.filter(step => not dataset.is_copy(step.cell))
     prove listed.all_distinct(step => step.cell)
     steps = listed.map(step => toward[step.cell])

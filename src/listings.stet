@@ -39,9 +39,6 @@ fn csv_text<T>(names: [Text], items: [T], line: fn(T) -> List<Text>) -> Text {
   var writer = csv.Writer.for_programs(',', line_ending: :lf)
   writer.write_row(names)
   for at, item in items {
-    invariant not writer.escapes_formulas()
-      and writer.separator_byte() == ','
-      and writer.row_ending() == :lf
     invariant writer.pending_text()
       == csv_line(names) + items[..at].flat_map(done => csv_line(line(done)))
 

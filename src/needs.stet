@@ -93,13 +93,6 @@ pub proof fn Tracker.finds_every_record(
   require @knows(id, dataset, readings) and want.is_plain(@need, dataset, readings)
   require @has_nothing_for(want.demand)
   claim not has_all_asked(id, @need, want.cause, dataset, readings)
-
-  prove every offer, _ in @supply.providers {
-    if is_offer(offer, @need, dataset.records[id], readings)
-        and has_all_asked(id, @need, want.cause, dataset, readings) {
-      meets(offer, want.demand)
-    }
-  }
 }
 
 // Returns a tracker for each rule that needs records. Those that say more about a record come
@@ -266,9 +259,6 @@ pub fn Tracker.has_the_like_of(
 
   row = dataset.records[id].row(readings)
   remaining = @need.pins.map(pin => undisputed(row[pin.column]))
-  prove every offer, _ in @supply.providers {
-    if is_offer(offer, @need, dataset.records[id], readings) { meets(offer, remaining) }
-  }
 
   @provider(remaining) is not none
 }

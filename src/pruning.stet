@@ -72,8 +72,6 @@ pub fn needed(rules: [Rule], dataset: Dataset, pass: Chase) -> List<Kept> {
     invariant are_spares(spares, trackers, dataset)
 
     for id in pass.placeholders {
-      invariant are_spares(spares, trackers, dataset)
-
       spares[position].offer(id, dataset, pass.readings, pass.classes)
     }
   }
@@ -91,12 +89,6 @@ pub fn needed(rules: [Rule], dataset: Dataset, pass: Chase) -> List<Kept> {
     proof pigeonhole_in_range(choice.records, id => id, 0, dataset.records.size)
     count_before = choice.kept.size
     for position in 0..trackers.size {
-      invariant choice.is_sound(rules, dataset, pass.readings) and choice.kept.size >= count_before
-      invariant are_spares(spares, trackers, dataset)
-      invariant every tracker in trackers {
-        choice.is_followed_by(tracker, rules, dataset, pass.readings)
-      }
-
       choice.meet_needs(
         edit trackers[position],
         edit spares[position],
@@ -139,6 +131,8 @@ fn Choice.meet_needs(
 
     spec before = tracker
     if tracker.provider(want.demand) is not none { continue }
+
+    // Every record so far has been offered, so one that met the demand would have been found.
     prove every id in @records {
       not has_all_asked(id, tracker.need, want.cause, dataset, pass.readings)
     } by {

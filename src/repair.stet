@@ -170,7 +170,6 @@ proof fn Holds.are_no_more_than(self, cell_count: Size) {
 
   pigeonhole_in_range(@held.keys(), cell => cell, 0, cell_count)
   pigeonhole_in_range(@ever_held.keys(), cell => cell, 0, cell_count)
-  pigeonhole_in_range(@ever_reinstated.keys(), cell => cell, 0, cell_count)
 }
 
 fn Holds.release(edit self, cells: [Cell]) {

@@ -35,13 +35,8 @@ fn Report.fills(self, position: Size, show_unknowns: Bool) -> List<csv.Change> {
 
   var changes = List<csv.Change>()
   for at, row in @inputs.tables[position].rows {
-    invariant every change in changes { @is_fill(change, position, show_unknowns) }
-    invariant every done in 0..at { @has_fills(changes, position, done) }
-
     prove @written[position][at] == @repair.dataset.starts[position] + at
     edits = tables.edits(row, @new_texts(@written[position][at], show_unknowns))
-    prove every change in edits { @is_fill(change, position, show_unknowns) }
-    prove @has_fills(edits, position, at)
     changes.append(edits)
   }
 

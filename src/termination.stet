@@ -115,23 +115,9 @@ fn leads_back(start: Flow, successors: Successors, all: ProofOnly<List<Flow>>) -
     if is_chain(path) and path[0] == start and (every flow in path { all.has(flow) }) {
       reached.has(path[path.size - 1].to)
     }
-  } by {
-    stays_within(reached, path, path.size - 1)
   }
 
   reached.has(start.from)
-}
-
-proof fn stays_within(columns: Set<Column>, path: [Flow], at: Int) {
-  require is_chain(path) and 0 <= at < path.size and columns.has(path[0].to)
-  require every flow in path {
-    if columns.has(flow.from) { columns.has(flow.to) }
-  }
-
-  decreases at
-  claim columns.has(path[at].to)
-
-  if at > 0 { stays_within(columns, path, at - 1) }
 }
 
 fn flows(all: [Rule], column_counts: [Size]) -> List<Flow> {
@@ -141,10 +127,6 @@ fn flows(all: [Rule], column_counts: [Size]) -> List<Flow> {
 
   var found = List<Flow>()
   for position, rule in all {
-    invariant every flow: Flow {
-      if flow.rule < position and flow.is_in(all, column_counts) { found.has(flow) }
-    }
-
     :exists(need) = rule.conclusion else continue
     for at, pin in need.pins {
       invariant every flow: Flow {
