@@ -104,7 +104,7 @@ pub fn run(rules: [Rule], tables: [Table]) -> Repair {
   claim result.pass.retracted.is_empty()
   claim result.dataset.tables == tables
 
-  // It can't go in a circle. Between any two new cells, there's a limit to the passes.
+  // It can't go in a circle. Running out of memory for new cells counts as an end here.
   claim terminates
 
   var dataset = Dataset(tables), holds = Holds {}, count_at_release = 0

@@ -106,11 +106,13 @@ fn Report.unknown_name(self, leader: Cell) -> Text {
 pub fn Report.files(self, show_unknowns: Bool) -> List<File> {
   claim result.size == @inputs.tables.size + Listing.all.size
   claim every position, input in @inputs.tables {
-    result[position].text == input.with_changes(@changes(position, show_unknowns))
+    result[position].name == "{output.repaired_folder}/{input.file_name}"
+      and result[position].text == input.with_changes(@changes(position, show_unknowns))
   }
 
   claim every at, listing in Listing.all {
-    result[@inputs.tables.size + at].text == @listing_text(listing)
+    result[@inputs.tables.size + at].name == listing.file_name()
+      and result[@inputs.tables.size + at].text == @listing_text(listing)
   }
 
   files = List.filled_by(@written.size, position => @repaired_file(position, show_unknowns))
