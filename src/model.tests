@@ -161,10 +161,16 @@ pub fn for_each_small_world<E>(seed: u64, check: fn(World, Outcome) fails E) {
 
 // Each floor is a little under what these 700 worlds give today.
 test "the generated worlds give the checks plenty to look at" {
-  var outcomes = List<Outcome>()
+  var outcomes = List<Outcome>(), lacking_count = 0
   for seed in 0..20 {
-    for_each_world(u64(seed), (_, outcome) => outcomes.push(outcome))
+    for_each_world(u64(seed), (world, outcome) => {
+      outcomes.push(outcome)
+      lacking_count += Int(missing_record(world.rules, outcome.grids) is not none)
+    })
   }
+
+  // In these, a dispute leaves a rule without the record that it needs.
+  expect lacking_count >= 40
 
   expect outcomes.size >= 600 and outcomes.all(is_small)
   expect outcomes.count(each => not each.reasons.is_empty()) >= 330
