@@ -112,20 +112,64 @@ since the placeholder for a boss has an unknown boss. `where person.boss is know
 
 ## What's proved, and what's tested
 
-These are proved about the part that links cells and decides what each holds (src/classes.stet):
+### Proved
 
-- A cell that was given a value always reads as that value.
-- A blank only gets a value that a cell linked to it has, and never when another has a different one.
-- Linked cells are found to clash exactly when two of them have different values.
-- Linking two cells joins their two groups and no others.
+These hold for any tables and rules, once they've been read. Two cells are "linked" if the repair
+linked them. That it links the right ones is only tested.
 
-It's also proved that the edits made to an input row only touch its blanks.
+- **Your values stay.** The only changes asked for in a file are to set blanks of its rows, and to
+  add one row for each placeholder.
+- **No value is chosen over another.** A blank only gets a value that a cell linked to it was given,
+  and never when another has a different one. Otherwise, if it's linked to a value, it gets it.
+- **Contradictions are complete.** contradictions.csv has a line for just the cells that are linked
+  to two different values. Each has one line, with its own value, and linked cells have the same
+  number. None of them is filled. The exit code of a run that saves is 1 just when there are any.
+- **The unknowns agree with them.** Each blank that's left has a line in unknowns.csv, with a
+  contradiction's number just when that contradiction lists it.
+- **Reasons don't go in circles.** Each filled cell has a line in reasons.csv, with the value that it
+  got. A reason leads by a link to its source, or to a cell with an earlier reason and the same
+  source.
+- **A placeholder is only written when it's needed:** no record of the input, and no placeholder
+  before it, has the undisputed values that its rule asks for the records that it's listed with.
+- **The repair doesn't go in circles.** It can only fail to end by making new placeholders until
+  memory runs out. Rules are only run if no unknown can lead, from column to column, to a new
+  unknown in its own column. That such rules make only so many placeholders is only tested.
+- **Nothing else is written.** The command only saves those files, to a folder that no input was
+  found to be in. It only asks to replace one with `--replace`, and if it looks like earlier output.
 
-Everything else is only tested: reading and writing the files, finding the cells that a rule links,
-taking back the consequences of a disputed value, creating a placeholder only when no record meets
-the rule, finding the cells that asked it for a disputed value, the reasons and the reports, and
-that the repair ends. The tests compare the output with plain models on generated files and rules,
-and cut the power while it's being saved.
+The proofs start from the parsed rows and rules. They stop at the changes that are handed to the csv
+library, at the lines of the four reports, and at the call that saves the folder. They don't say that
+a run never panics.
+
+### Checked on every run
+
+If one of these failed, the command would panic before it saved anything.
+
+- Every filled cell has a reason. Its source is a cell of the input or a rule, and has that value.
+- No blank gets its value from a cell that's in a contradiction.
+- When the links that showed a dispute are made again, they do make it a contradiction. The proof
+  that the repair doesn't go in circles rests on this check.
+
+### Only tested
+
+- Reading the files and the rules, and applying the changes to a file's text.
+- Finding the records that meet a rule, and so that every rule holds at the end, except where a
+  contradiction is reported. That includes naming the cell at fault when a needed record is lacking.
+- Taking back the consequences of a disputed value, finding the cells that asked a placeholder for
+  one, and that each contradiction has a cause in the files and the rules.
+- That rules aren't refused needlessly, and that those let through stop making placeholders.
+- The table, row and column that name a cell in a report, the words of a reason, and the summary.
+- That the output is saved whole or not at all. The tests cut the power while it's being saved.
+
+Most of that is tested on generated files and rules, against plain models:
+
+| In src/ | It checks |
+|-|-|
+| model.tests | Which rules are refused, the exact fills when there's no contradiction, and the rules in NOTES.md. It also counts the worlds, so that the checks can't be left with little to look at. |
+| causes.tests | The contradictions and fills lie between those that have to be and those that could be. For about three in four worlds with a contradiction, that says exactly which cells of the input are in one. In the rest, it could miss a needless one. |
+| trails.tests | Each reason, followed from cell to cell, reaches its source by what the rules conclude, and no fill rests on itself. |
+| termination.tests | Every pair of small rules that need records of their own table is refused or ends. |
+| repaired_files.tests | Files with awkward texts and layouts read back as they should. |
 
 ## Size
 
