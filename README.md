@@ -131,9 +131,9 @@ linked them. That it links the right ones is only tested.
   source.
 - **A placeholder is only written when it's needed:** no record of the input, and no placeholder
   before it, has the undisputed values that its rule asks for the records that it's listed with.
-- **The repair doesn't go in circles.** It can only fail to end by making new placeholders until
-  memory runs out. Rules are only run if no unknown can lead, from column to column, to a new
-  unknown in its own column. That such rules make only so many placeholders is only tested.
+- **The repair doesn't go in circles.** It could only go on by adding cells, as a placeholder does,
+  until memory ran out. Rules are only run if no unknown can lead, from column to column, to a new
+  unknown in its own column. That such rules add only so many cells is only tested.
 - **Nothing else is written.** The command only saves those files, to a folder that no input was
   found to be in. It only asks to replace one with `--replace`, and if it looks like earlier output.
 

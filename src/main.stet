@@ -151,6 +151,8 @@ fn report_error(exit_code: u8, message: Str) -> u8 {
 }
 
 fn main() -> u8 {
+  claim every run(_) returned exit_code { result == exit_code }
+
   options = cli.read<Options>("gapfill") catch e { return cli.report(e) }
   run(options) catch failure {
     match failure {
