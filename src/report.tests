@@ -332,6 +332,36 @@ test "a dispute that a needed record brings on itself lists no cell twice" {
   expect report.parties().filter(party => party.contains(",t,3,")) == ["1,p,t,3,a", "1,q,t,3,b"]
 }
 
+// The sales only ask for their store once their zone is filled, and the dispute takes that back.
+test "every sale that asked is listed, though the contradiction leaves its condition unmet" {
+  report = report_on(
+    [
+      "stores: code,region / S1,East",
+      "sales: id,store,region,zone / 1,S1,West, / 2,S1,West, / 3,S1,West,",
+      "refunds: sale,region / 1, / 2, / 3,",
+    ],
+    one_region_per_code + refund_in_region + `
+      rule "zone" for s in sales, t in stores where s.store = t.code then s.zone = t.region
+      rule "need" for s in sales where s.zone is known
+      then some t in stores with t.code = s.store and t.region = s.region
+      `,
+  )
+  expect report.lines("repaired/refunds.csv")[1..] == ["1,", "2,", "3,"]
+  expect report.summary()[4..]
+    == [`  1. "East" (region of stores row 2) against "West" (region of sales row 2 and 2 more)`]
+}
+
+// Each row gets a clash of its own in the round that disputes the placeholder that they both asked.
+test "two rows that are the same are filled alike, when their dispute comes with the record's" {
+  report = report_on(["t: a,b,c,d / q,,,p / q,,,p"], `
+    rule "0" for r in t, s in t where s.b = "p" then r.a = r.d
+    rule "1" for r in t, s in t where s.c is known then some n in t with n.d = s.c and n.a = r.d
+    rule "2" for r in t then r.c = r.a
+    rule "3" for r in t, s in t where s.a = "p" then s.c = r.b
+    `)
+  expect report.lines("repaired/t.csv")[1..3] == ["q,,,p", "q,,,p"]
+}
+
 // The tests below are about contradictions that only show while a blank is filled.
 
 const one_store_per_key = `
