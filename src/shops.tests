@@ -1,8 +1,8 @@
 // Says exactly which cells are in a contradiction, and which blanks are filled, for any stores and
-// sales under the three rules of a shop. It works store by store, and links nothing.
+// sales under the rules of a shop. It works store by store, and links nothing.
 import csv
 import ./report { Inputs, Report }
-import ./samples { has_store_in_region, one_region_per_code, refund_in_region, sample }
+import ./samples { one_region_per_code, refund_in_region, sample }
 
 table Region | text: Str {
   blank      | ""
@@ -17,6 +17,25 @@ type Code = s1 | s2
 data Sale { store: Code, region: Region, refund: Region }
 
 type Sales = List<Sale> where it.size <= 8
+
+// Which sales have to have a store. Each of these comes to all the sales, but the last two depend
+// on a fill from the store's region, which a contradiction takes back.
+table Scope  | condition: Str {
+  all        | ""
+  zone_known | `and s.zone is known`
+  zone_other | `and s.zone != "Nowhere"`
+}
+
+fn need_rule(name: Str, condition: Str) -> Text {
+  "rule \"{name}\" for s in sales where {condition}\n"
+    + "then some t in stores with t.code = s.store and t.region = s.region\n"
+}
+
+const zone_rule = `
+  rule "zone" for s in sales, t in stores where s.store = t.code and t.code = "s1"
+    then s.zone = t.region
+
+  `
 
 // The region that a sale or its refund gives.
 fn Sale.said(self) -> Region {
@@ -34,19 +53,26 @@ fn regions_of(code: Code, s1_region: Region?, sales: [Sale]) -> List<Region> {
   Set.of(said).keys().filter(region => region is not :blank)
 }
 
-fn repaired(s1_region: Region?, sales: [Sale]) -> Map<Text, List<List<Text>>> {
-  var stores_file = "stores: code,region", sales_file = "sales: id,store,region"
+fn repaired(s1_region: Region?, sales: [Sale], scope: Scope) -> Map<Text, List<List<Text>>> {
+  var stores_file = "stores: code,region", sales_file = "sales: id,store,region,zone"
   var refunds_file = "refunds: sale,region"
   if s1_region is some(region) { stores_file.add(" / s1,{region.text}") }
   for id, sale in sales {
-    sales_file.add(" / {id},{sale.store.name},{sale.region.text}")
+    sales_file.add(" / {id},{sale.store.name},{sale.region.text},")
     refunds_file.add(" / {id},{sale.refund.text}")
   }
 
-  given = sample(
-    [stores_file, sales_file, refunds_file],
-    one_region_per_code + has_store_in_region + refund_in_region,
-  )
+  // Only a store with a region can fill the zones.
+  s1_condition = if s1_region is none | some(:blank) { "" } else { scope.condition }
+  rule_texts: List<Text> = [
+    one_region_per_code,
+    refund_in_region,
+    zone_rule,
+    need_rule("s1", `s.store = "s1" ` + s1_condition),
+    need_rule("s2", `s.store = "s2"`),
+  ]
+
+  given = sample([stores_file, sales_file, refunds_file], rule_texts.join(""))
   report = Report(Inputs { values: given.values, tables: given.tables, rules: given.rules })
   Map.of(report.files(false), file => (file.name, copy csv.rows(file.text, ',')[1..]))
 }
@@ -55,8 +81,9 @@ fn repaired(s1_region: Region?, sales: [Sale]) -> Map<Text, List<List<Text>>> {
 test "just the sales that ask for a disputed region are reported, and left unfilled" (
   s1_region: Region?,
   sales: Sales,
+  scope: Scope,
 ) {
-  saved = repaired(s1_region, sales)
+  saved = repaired(s1_region, sales, scope)
   var numbers = Map<Code, Text>()
   for id, sale in sales {
     regions = regions_of(sale.store, s1_region, sales)
@@ -71,11 +98,11 @@ test "just the sales that ask for a disputed region are reported, and left unfil
       regions.first() else :blank
     }
 
-    for (name, given) in [("sales", sale.region), ("refunds", sale.refund)] {
+    for (name, column, given) in [("sales", 2, sale.region), ("refunds", 1, sale.refund)] {
       expected = if given is :blank { fill } else { given }
-      expect saved["repaired/{name}.csv"][id].last() == expected.text
+      expect saved["repaired/{name}.csv"][id][column] == expected.text
 
-      listed = saved["contradictions.csv"].filter(row => row[2] == name and row[3] == "{id + 2}")
+      listed = saved["contradictions.csv"].filter(row => row[2..5] == [name, "{id + 2}", "region"])
       expect listed.map(row => row[1][..]) == if is_reported { [given.text] } else { [] }
       if is_asking {
         expect numbers.get_or_insert(sale.store, listed[0][0]) == listed[0][0]
