@@ -140,7 +140,7 @@ pub fn run(rules: [Rule], edit dataset: Dataset, hindsight: Hindsight = Hindsigh
     }
 
     if not chase.retracted.is_empty() {
-      chase.trace_copies(dataset)
+      chase.complete_disputes(trackers, dataset)
       return chase
     }
 
@@ -260,21 +260,27 @@ fn Chase.tie_in_askers(edit self, trackers: [Tracker], dataset: Dataset) {
     if has_clash { @contradicted.add(request) } else { @cleared.add(request) }
   }
 
-  ties = trackers.flat_map(tracker => tracker.ties(dataset, @classes))
+  ties =
+    trackers.flat_map(tracker => tracker.ties(dataset, @classes, cell => @classes.has_clash(cell)))
   for tie in ties { @link(tie.a, tie.b, tie.cause) }
   @end_round(dataset)
 }
 
-// Completes the disputes of a pass that stops early, by linking each disputed copy to its original.
-// That may have got its value from an earlier copy, so the latest comes first.
-fn Chase.trace_copies(edit self, dataset: Dataset) {
+// Completes the disputes of a pass that stops early, by linking each placeholder's cell that's in
+// one to every cell that asked for its value. Those may be placeholders' cells in their turn.
+fn Chase.complete_disputes(edit self, trackers: [Tracker], dataset: Dataset) {
   claim @classes.given == old @classes.given
 
-  for position in reverse 0..@links.size {
-    link = @links[position]
-    if dataset.places[link.b] is :copied(original) and @classes.reading(link.a) is :disputed(_) {
-      @link(original, link.a, link.cause)
-    }
+  loop {
+    decreases Size.largest() - @links.size
+
+    link_count = @links.size
+    ties = trackers.flat_map(tracker => {
+      tracker.ties(dataset, @classes, cell => @classes.reading(cell) is :disputed(_))
+    })
+
+    for tie in ties { @link(tie.a, tie.b, tie.cause) }
+    if @links.size == link_count { return }
   }
 }
 

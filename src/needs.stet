@@ -1,5 +1,5 @@
 // Keeps track of the records that a rule says must exist, and of which of them do.
-import ./classes { Classes, Reading }
+import ./classes { Cell, Classes, Reading }
 import ./dataset { Dataset, Link, Match, Record, RecordId }
 import ./matcher { Matcher, term_reading }
 import ./rules { Field, Need, Rule, Term }
@@ -12,10 +12,9 @@ pub data Want { cause: Match, demand: Demand }
 // it, held or not, so a request means the same in every pass.
 pub data Request { rule: Size, pin: Size, values: List<Value?> }
 
-// A cell that asked a placeholder for a value, where one or the other is in dispute. `link` leads
-// from that cell to the placeholder's. The cell is in `field`, and its record in the matcher's
-// `group`.
-type Ask { request: Request, link: Link, field: Field, group: Size }
+// A cell that asked a placeholder for a value. `link` leads from that cell to the placeholder's.
+// The cell is in `field`, and its record in the matcher's `group`.
+type Ask { request: Request, link: Link, field: Field, group: Size, was_known: Bool }
 
 pub type Tracker {
   pub readonly need: Need,
@@ -24,6 +23,8 @@ pub type Tracker {
   pub readonly contradicted: Set<Request>,
   pub readonly supply: Supply = Supply(),
   asks: List<Ask> = [],
+  // The placeholders' cells that each group has asked. Outside a dispute, one ask stands for all.
+  groups_noted: Set<(Cell, Field, Size)> = Set(),
   pub readonly seen_count: Size = 0,
 }
 
@@ -287,33 +288,44 @@ pub fn Tracker.note_asks(
     if want.demand[at] is not some(:known(_)) { continue }
     source = dataset.cell(want.cause, field)
     target = dataset.records[placeholder].first_cell + pin.column
-    if readings[source] is :known(_) and classes.reading(target) is :known(_) { continue }
-
     row = dataset.records[want.cause.records[field.variable]].row(readings)
+    group = @matcher.group_of(field.variable, row)
+    was_known = readings[source] is :known(_)
+    is_first = @groups_noted.add((target, field, group))
+    if not is_first and was_known and classes.reading(target) is :known(_) { continue }
+
     @asks.push(Ask {
       request: @request(at, want.cause, dataset, classes),
       link: Link { a: source, b: target, cause: want.cause },
       field,
-      group: @matcher.group_of(field.variable, row),
+      group,
+      was_known,
     })
   }
 }
 
-// Returns a link to each placeholder's cell that has a clash, from every cell that asked for its
+// Returns a link to each placeholder's cell that's at issue, from every cell that asked for its
 // value.
-pub fn Tracker.ties(self, dataset: Dataset, classes: Classes) -> List<Link> {
-  clashing = @asks.filter(ask => classes.has_clash(ask.link.b))
-  var ties = clashing.map(ask => ask.link), seen = Set<(Field, Size)>()
+pub fn Tracker.ties(
+  self,
+  dataset: Dataset,
+  classes: Classes,
+  is_at_issue: fn(Cell) -> Bool,
+) -> List<Link> {
+  asks = @asks.filter(ask => is_at_issue(ask.link.b))
+  var ties = asks.map(ask => ask.link), seen = Set<(Field, Size)>()
 
-  // The rest of a group asked for the same, unless they were in a contradiction of their own.
-  for ask in clashing {
+  // The rest of a group asked for the same, unless they were already in a contradiction.
+  for ask in asks {
     if not seen.add((ask.field, ask.group)) { continue }
     for records in @matcher.with_each_member(
       ask.link.cause.records, ask.field.variable, ask.group,
     ) {
       cause = Match { rule: @rule, records }
       source = dataset.cell(cause, ask.field)
-      if not classes.has_clash(source) { ties.push(Link { a: source, b: ask.link.b, cause }) }
+      if ask.was_known or not classes.has_clash(source) {
+        ties.push(Link { a: source, b: ask.link.b, cause })
+      }
     }
   }
 
