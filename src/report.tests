@@ -362,6 +362,25 @@ test "two rows that are the same are filled alike, when their dispute comes with
   expect report.lines("repaired/t.csv")[1..3] == ["q,,,p", "q,,,p"]
 }
 
+test "a sale that disagrees with its refund has no say in a new store's region" {
+  others_rule = each(
+    `rule "r" for p in staff then some t in stores with t.code = p.store and t.region = p.region`,
+    `rule "r" for p in staff, t in stores where p.store = t.code then t.region = p.region`,
+  )
+  shop_rules = one_region_per_code + has_store_in_region + refund_in_region
+  report = report_on(
+    [
+      "stores: code,region",
+      "sales: id,store,region / 1,S9,West",
+      "refunds: sale,region / 1,East",
+      "staff: store,region / S9,North",
+    ],
+    each(shop_rules + others_rule, "{others_rule} {shop_rules}"),
+  )
+  expect report.lines("repaired/stores.csv")[1..] == ["S9,North"]
+  expect report.parties() == ["1,East,refunds,2,region", "1,West,sales,2,region"]
+}
+
 // The tests below are about contradictions that only show while a blank is filled.
 
 const one_store_per_key = `
