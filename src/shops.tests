@@ -12,9 +12,10 @@ table Region | text: Str {
 }
 
 type Code = s1 | s2
+type Channel = till | online
 
-// Each sale has one refund.
-data Sale { store: Code, region: Region, refund: Region }
+// Each sale has one refund. At s2, its channel says which of two like rules asks for its store.
+data Sale { store: Code, region: Region, refund: Region, channel: Channel }
 
 type Sales = List<Sale> where it.size <= 8
 
@@ -31,6 +32,11 @@ fn need_rule(name: Str, condition: Str) -> Text {
     + "then some t in stores with t.code = s.store and t.region = s.region\n"
 }
 
+const plan_rule = `
+  rule "plan" for p in plans, t in stores where p.store = t.code then t.region = p.region
+
+  `
+
 const zone_rule = `
   rule "zone" for s in sales, t in stores where s.store = t.code and t.code = "s1"
     then s.zone = t.region
@@ -46,19 +52,25 @@ fn Sale.said(self) -> Region {
 fn Sale.is_torn(self) -> Bool { @refund is not :blank and @refund != @said() }
 
 // Returns every region that's said of a store.
-fn regions_of(code: Code, s1_region: Region?, sales: [Sale]) -> List<Region> {
+fn regions_of(code: Code, s1_region: Region?, s2_plan: Region, sales: [Sale]) -> List<Region> {
   var said =
     sales.filter(sale => sale.store == code and not sale.is_torn()).map(sale => sale.said())
   if code is :s1 and s1_region is some(region) { said.push(region) }
+  if code is :s2 { said.push(s2_plan) }
   Set.of(said).keys().filter(region => region is not :blank)
 }
 
-fn repaired(s1_region: Region?, sales: [Sale], scope: Scope) -> Map<Text, List<List<Text>>> {
-  var stores_file = "stores: code,region", sales_file = "sales: id,store,region,zone"
+fn repaired(
+  s1_region: Region?,
+  s2_plan: Region,
+  sales: [Sale],
+  scope: Scope,
+) -> Map<Text, List<List<Text>>> {
+  var stores_file = "stores: code,region", sales_file = "sales: id,store,region,zone,channel"
   var refunds_file = "refunds: sale,region"
   if s1_region is some(region) { stores_file.add(" / s1,{region.text}") }
   for id, sale in sales {
-    sales_file.add(" / {id},{sale.store.name},{sale.region.text},")
+    sales_file.add(" / {id},{sale.store.name},{sale.region.text},,{sale.channel.name}")
     refunds_file.add(" / {id},{sale.refund.text}")
   }
 
@@ -69,24 +81,29 @@ fn repaired(s1_region: Region?, sales: [Sale], scope: Scope) -> Map<Text, List<L
     refund_in_region,
     zone_rule,
     need_rule("s1", `s.store = "s1" ` + s1_condition),
-    need_rule("s2", `s.store = "s2"`),
+    need_rule("s2 till", `s.store = "s2" and s.channel = "till"`),
+    need_rule("s2 online", `s.store = "s2" and s.channel = "online"`),
+    plan_rule,
   ]
 
-  given = sample([stores_file, sales_file, refunds_file], rule_texts.join(""))
+  plans_file = "plans: store,region / s2,{s2_plan.text}"
+  given = sample([stores_file, sales_file, refunds_file, plans_file], rule_texts.join(""))
   report = Report(Inputs { values: given.values, tables: given.tables, rules: given.rules })
   Map.of(report.files(false), file => (file.name, copy csv.rows(file.text, ',')[1..]))
 }
 
-// The input has the store s1 unless its region is none, and never has s2.
+// The input has the store s1 unless its region is none, and never has s2, though a plan may give
+// that a region.
 test "just the sales that ask for a disputed region are reported, and left unfilled" (
   s1_region: Region?,
+  s2_plan: Region,
   sales: Sales,
   scope: Scope,
 ) {
-  saved = repaired(s1_region, sales, scope)
+  saved = repaired(s1_region, s2_plan, sales, scope)
   var numbers = Map<Code, Text>()
   for id, sale in sales {
-    regions = regions_of(sale.store, s1_region, sales)
+    regions = regions_of(sale.store, s1_region, s2_plan, sales)
     is_met = sale.store is :s1 and sale.said() is not :blank and s1_region == sale.said()
     is_asking = regions.size > 1 and not is_met and not sale.is_torn()
     is_reported = is_asking or sale.is_torn()
@@ -110,6 +127,7 @@ test "just the sales that ask for a disputed region are reported, and left unfil
     }
   }
 
+  expect saved["contradictions.csv"].any(row => row[2] == "plans") == numbers.has(:s2)
   expect Set.of(saved["contradictions.csv"].map(row => row[0])).size
     == numbers.size + sales.count(sale => sale.is_torn())
 }
