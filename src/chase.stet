@@ -33,6 +33,8 @@ pub type Chase {
   pub readonly held: Set<Cell>,
   // The columns whose values may have been asked of a needed record by now.
   asking: Set<Column> = Set(),
+  // Each cell that was in dispute, and so asked for nothing, with the placeholder's cell for it.
+  left_out: List<Link> = [],
   // The cells that this round may have changed.
   touched: List<Cell> = [],
   // Each record, once when it arrives and again after each round that changes it.
@@ -150,6 +152,7 @@ pub fn run(rules: [Rule], edit dataset: Dataset, hindsight: Hindsight = Hindsigh
     link_count = chase.links.size
     for link in hindsight.reinstated { chase.link(link.a, link.b, link.cause) }
     chase.tie_in_askers(trackers, dataset)
+    if chase.links.size == link_count { chase.tie_in_left_out(dataset) }
     if chase.links.size == link_count { return chase }
     chase.settle(edit equating, edit dataset)
   }
@@ -266,6 +269,24 @@ fn Chase.tie_in_askers(edit self, trackers: [Tracker], dataset: Dataset) {
   @end_round(dataset)
 }
 
+// The other rules may link a placeholder's cell that was left out to a value, or to a blank of the
+// input. If they've done neither, it joins the dispute that kept it blank.
+fn Chase.tie_in_left_out(edit self, dataset: Dataset) {
+  claim @classes.given == old @classes.given and @touched.is_empty()
+  claim @links.size >= old @links.size
+
+  ties = replace(edit @left_out, [])
+  var unclaimed = Set.of(ties.map(tie => @classes.leaders[tie.b]))
+  for leader in @classes.leaders[..dataset.input_cell_count()] { unclaimed.swap_remove(leader) }
+  for tie in ties {
+    if @classes.reading(tie.b) is :unknown(leader) and unclaimed.has(leader) {
+      @link(tie.a, tie.b, tie.cause)
+    }
+  }
+
+  @end_round(dataset)
+}
+
 // Completes the disputes of a pass that stops early, by linking each placeholder's cell that's in
 // one to every cell that asked for its value. Those may be placeholders' cells in their turn.
 fn Chase.complete_disputes(edit self, trackers: [Tracker], dataset: Dataset) {
@@ -304,6 +325,8 @@ fn Chase.create(edit self, need: Need, want: Want, edit dataset: Dataset) -> Rec
         source = dataset.cell(cause, field)
         if want.demand[at] is some(:known(value)) {
           @carry(value, :copied(source), cell, cause, edit dataset)
+        } else if want.demand[at] is none and not may_breed(want, dataset) {
+          @left_out.push(Link { a: source, b: cell, cause })
         } else {
           @link(source, cell, cause)
         }
@@ -312,6 +335,13 @@ fn Chase.create(edit self, need: Need, want: Want, edit dataset: Dataset) -> Rec
   }
 
   id
+}
+
+// A cell that's left out is a new unknown, which `termination` doesn't count on. That's safe where
+// there can only be so many such wants, but not where one placeholder's unknown leads to the next.
+fn may_breed(want: Want, dataset: Dataset) -> Bool {
+  want.cause.records.any(id => id >= dataset.input_count)
+    and want.demand.any(column => column is some(:unknown(_)))
 }
 
 fn Chase.end_round(edit self, dataset: Dataset) {

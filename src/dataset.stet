@@ -128,6 +128,11 @@ pub fn Dataset.carrier(edit self, place: Place, value: Value, target: Cell) -> C
   cell
 }
 
+// The input's cells come before all the others.
+pub fn Dataset.input_cell_count(self) -> Int {
+  @records[..@input_count].sum(record => record.width)
+}
+
 pub fn Dataset.cell(self, found: Match, field: Field) -> Cell {
   @records[found.records[field.variable]].first_cell + field.column
 }

@@ -81,6 +81,16 @@ test "a dispute in each new placeholder doesn't make them go on for ever" {
   expect repaired(["t: a,b / k,Y"], rules_text) == "k,Y + Y,!1 [X Y]"
 }
 
+// If each placeholder's a were a new unknown, the next would be made for it.
+test "nor does a cell that a dispute leaves out of each new placeholder" {
+  rules_text = `
+    rule "1" for r in t then some s in t with s.a = r.b and s.b = r.a
+    rule "2" for r in t then r.b = "X" and r.b = "Y"
+    `
+  given = sample(["t: a,b / ,"], rules_text)
+  expect run(given.rules, given.tables).pass.placeholders.size <= 2
+}
+
 // The dataset keeps the placeholders of every pass, so this fails if each row costs a new start.
 test "repeating the sales doesn't make the repair try more placeholders" (says_west: [Bool; 3]) {
   rows = says_west.map(is_west => if is_west { " / S1,West" } else { " / S1,East" }).join("")
