@@ -381,6 +381,19 @@ test "a sale that disagrees with its refund has no say in a new store's region" 
   expect report.parties() == ["1,East,refunds,2,region", "1,West,sales,2,region"]
 }
 
+// Seven rows from the same source each have other cells in dispute by the time that they're
+// matched.
+test "a rule with one != reaches every record, whichever of its cells are in dispute" {
+  rows = ["x,,", ",x,", ",,x", "x,x,", "x,,x", ",x,x", "x,x,x"].map(wrong => " / A,j,k,{wrong},,")
+  report = report_on(["t: from,j,k,from2,j2,k2,gate,v{rows.join("")} / B,j,k,,,,,found"], `
+    rule "check" for r in t then r.from = r.from2 and r.j = r.j2 and r.k = r.k2 and r.gate = "open"
+    rule "pair" for a in t, b in t
+      where a.j = b.j and a.k = b.k and a.from != b.from and a.gate is known and b.gate is known
+      then a.v = b.v
+    `)
+  expect report.lines("repaired/t.csv")[1..].all(line => line.ends_with(",found"))
+}
+
 // The tests below are about contradictions that only show while a blank is filled.
 
 const one_store_per_key = `
