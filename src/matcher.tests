@@ -67,3 +67,30 @@ test "the pairs with a hub connect all that every pair would" (seed: u64) {
 
   expect components(matches(others, rows), rows.size) == components(every_pair, rows.size)
 }
+
+// A cell that's in a contradiction meets the same conditions, but puts its record in another group.
+test "they do so whichever cells are contested, and however few values differ" (seed: u64) {
+  given = sample(
+    ["t: w,x,y,z"],
+    `rule "r" for a in t, b in t where a.w = b.w and a.x = b.x and a.y = b.y and a.z != b.z `
+      + "then a.x = a.y",
+  )
+  var rng = random.new(seed), matcher = Matcher(given.rules[0])
+  var found = List<List<RecordId>>(), every_pair = List<List<RecordId>>()
+  rarity = 1 + rng.below(10)
+  ids = List.filled_by(rng.below(40), _ => if rng.below(rarity) == 0 { rng.below(4) } else { 0 })
+  for a, id in ids {
+    row = [0, 0, 0, id].map(number => if rng.below(2) == 0 {
+      Reading.known(Value(number))
+    } else {
+      Reading.contested(Value(number))
+    })
+
+    found.append(matcher.add(a, 0, row))
+    for b, other in ids {
+      if id != other { every_pair.push([a, b]) }
+    }
+  }
+
+  expect components(found, ids.size) == components(every_pair, ids.size)
+}
