@@ -12,10 +12,10 @@ import ./dataset { RecordId }
 import ./rules { Condition, Field, Rule, Term }
 
 // A rule about two records with one `!=` between them, as in `a.store = b.store and a.id != b.id`,
-// may put each record in its own group. But three different ids on each side already connect to
-// each other, and any other id differs from one of them. So a pair is skipped unless one of its
-// groups is among the first few at that store. An id has at most two groups, known and contested.
-const hub_count = 6
+// may put each record in its own group. But any id differs from one of two different ids, and the
+// pairs with those connect all that every pair would. So a store's hubs, on each side, are the
+// first groups of its first two ids, and a pair is skipped unless one of its groups is a hub.
+const hub_count = 2
 
 // `witness` is a match that `first` is in. Until there is one, the `others` wait for it.
 type Group { first: RecordId, others: List<RecordId> = [], witness: List<RecordId>? = none }
@@ -30,6 +30,9 @@ type Candidates {
   columns: List<Size> = [],
   groups: Map<List<Reading>, Group> = Map(),
   indexes: List<Index> = [],
+  // If the rule uses hubs, this is the column in its `!=`. The hubs are keyed as in the one index.
+  differing_column: Size? = none,
+  hubs: Map<List<Reading>, List<Size>> = Map(),
 }
 
 // Chooses a group for `variable`, by looking up earlier variables' `keys` in one of its indexes.
@@ -40,7 +43,6 @@ pub type Matcher {
   variables: List<Candidates>,
   joins: List<Condition> = [],
   plans: List<List<Step>> = [],
-  uses_hubs: Bool = false,
 }
 
 // Records are also kept in separate groups if they differ in one of the fields in `told_apart`.
@@ -61,7 +63,11 @@ pub fn Matcher.new(rule: Rule, told_apart: [Field] = []) -> Matcher {
     matcher.variables[field.variable].filters.push(:known(field))
   }
 
-  matcher.uses_hubs = rule.tables.size == 2 and differences.size == 1 and told_apart.is_empty()
+  if rule.tables.size == 2 and differences is [difference] and told_apart.is_empty() {
+    for field in difference.fields() {
+      matcher.variables[field.variable].differing_column = field.column
+    }
+  }
 
   watched = matcher.joins.flat_map(join => join.fields()) + told_apart
   for field in watched {
@@ -178,7 +184,16 @@ fn Candidates.add_group(
     index.groups.get_or_insert(index_key, []).push(position)
   }
 
+  if @differing_column is some(column) { @offer_as_hub(position, column, row) }
   position
+}
+
+fn Candidates.offer_as_hub(edit self, group: Size, column: Size, row: [Reading]) {
+  key = @indexes[0].columns.map(each => row[each].at_face_value())
+  hubs = @hubs.get(key) else []
+  if hubs.size < hub_count and hubs.all(hub => @reading(hub, column) != @reading(group, column)) {
+    @hubs.get_or_insert(key, []).push(group)
+  }
 }
 
 fn Matcher.join(self, steps: [Step], edit chosen: List<Size>, edit combinations: List<List<Size>>) {
@@ -191,9 +206,12 @@ fn Matcher.join(self, steps: [Step], edit chosen: List<Size>, edit combinations:
   }
 
   key = step.keys.map(field => @reading(chosen, field))
-  groups = @variables[step.variable].indexes[step.index].groups.get(key) else return
-  is_spoke = @uses_hubs and @variables[1 - step.variable].indexes[0].groups[key].size > hub_count
-  for group in groups.first_items(if is_spoke { hub_count } else { groups.size }) {
+  candidates = @variables[step.variable]
+  is_spoke = candidates.differing_column is not none
+    and not @variables[1 - step.variable].hubs[key].has(chosen[1 - step.variable])
+  partners = if is_spoke { candidates.hubs } else { candidates.indexes[step.index].groups }
+  groups = partners.get(key) else return
+  for group in groups {
     chosen[step.variable] = group
     @join(steps[1..], edit chosen, edit combinations)
   }
