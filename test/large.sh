@@ -23,6 +23,15 @@ grep -qx '20 placeholders created' summary
 grep -qx '7,S7,R7' wide/repaired/sales.csv
 grep -qx 'S7,R7' wide/repaired/stores.csv
 
+# The same sales, where a store only needs a record once it has two of them.
+cat > busy.rules <<'END'
+rule "busy stores exist"
+  for a in sales, b in sales where a.store = b.store and a.id != b.id
+  then some t in stores with t.code = a.store
+END
+timeout 20 "$PROGRAM" busy.rules sales.csv stores.csv --out busy > summary
+grep -qx '20 placeholders created' summary
+
 # Each fill makes the next one possible, for 100,000 rounds.
 awk 'BEGIN {
   print "day,next,price"
