@@ -49,6 +49,26 @@ test "nor do records that only have to differ" {
   expect matches(others, List.filled_by(1000, y => (0, y))).size < 12_000
 }
 
+// A rule that needs a record tells its records apart by the fields that it asks for.
+test "nor do they when one of them asks for a record, and yet each that could ask does" (
+  seed: u64,
+) {
+  var rng = random.new(seed), found = List<List<RecordId>>()
+  given = sample(["t: x,y,z"], "rule \"r\" for {others} then a.x = a.y")
+  variable = rng.below(2)
+  asked = List.filled_by(1 + rng.below(3), _ => Field { variable, column: rng.below(3) })
+  var matcher = Matcher(given.rules[0], told_apart: asked)
+  id_count = 1 + rng.below(1 << rng.below(9))
+  rows = List.filled_by(rng.below(200), _ => [rng.below(2), rng.below(id_count), rng.below(9)])
+  for record, row in rows { found.append(matcher.add(record, 0, row.map(reading_of))) }
+
+  expect found.size <= 10 * rows.size
+  askers = Set.of(found.map(pair => pair[variable]))
+  for record, row in rows {
+    expect askers.has(record) == rows.any(other => other[0] == row[0] and other[1] != row[1])
+  }
+}
+
 // Labels each record as a and as b, so that two have the same label if the pairs connect them.
 fn components(pairs: [List<RecordId>], count: Size) -> List<Size> {
   var sets = graph.UnionFind.new()
