@@ -63,7 +63,9 @@ pub fn Matcher.new(rule: Rule, told_apart: [Field] = []) -> Matcher {
     matcher.variables[field.variable].filters.push(:known(field))
   }
 
-  if rule.tables.size == 2 and differences is [difference] and told_apart.is_empty() {
+  // Hubs give each group a match, which is enough unless pairs of groups have to be told apart.
+  is_one_sided = told_apart.all(field => field.variable == told_apart[0].variable)
+  if rule.tables.size == 2 and differences is [difference] and is_one_sided {
     for field in difference.fields() {
       matcher.variables[field.variable].differing_column = field.column
     }
