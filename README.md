@@ -133,7 +133,8 @@ linked them. That it links the right ones is only tested.
   before it, has the undisputed values that its rule asks for the records that it's listed with.
 - **The repair doesn't go in circles.** It could only go on by adding cells, as a placeholder does,
   until memory ran out. Rules are only run if no unknown can lead, from column to column, to a new
-  unknown in its own column. That such rules add only so many cells is only tested.
+  unknown in its own column. That doesn't count a placeholder's cell that a contradiction leaves
+  out. That such rules add only so many cells is only tested.
 - **Nothing else is written.** The command only saves those files, to a folder that no input was
   found to be in. It only asks to replace one with `--replace`, and if it looks like earlier output.
 
@@ -167,6 +168,7 @@ Most of that is tested on generated files and rules, against plain models:
 |-|-|
 | model.tests | Which rules are refused, the exact fills when there's no contradiction, and the rules in NOTES.md. It also counts the worlds, so that the checks can't be left with little to look at. |
 | causes.tests | The contradictions and fills lie between those that have to be and those that could be. For about three in four worlds with a contradiction, that says exactly which cells of the input are in one. In the rest, it could miss a needless one. |
+| shops.tests | Exactly which sales are reported and filled, for any shop whose rules need its stores. |
 | trails.tests | Each reason, followed from cell to cell, reaches its source by what the rules conclude, and no fill rests on itself. |
 | termination.tests | Every pair of small rules that need records of their own table is refused or ends. |
 | repaired_files.tests | Files with awkward texts and layouts read back as they should. |
@@ -178,6 +180,11 @@ and 1 GB. A million sales that all disagree with one store took about 7 seconds.
 whose code, name and phone decide each other, with 1% of its cells wrong, took about 2 seconds for
 20,000 rows, and 90 seconds for 400,000.
 
-Two things can take time that grows with the square of the rows: a rule that has several `!=`
-between its records, or one among three records, and a long chain of fills in which every step leads
-to a new contradiction, since each of those starts the repair again.
+These can take time that grows with the square of the rows, and the first can take memory to match:
+
+- A `!=` between records, if the rule has several, has three or more records, or needs a record with
+  values from both of its own. 8,000 sales at two stores took 3 to 23 seconds, and up to 4 GB.
+- A rule with three records, two of which have a column in common that has few values. 100,000 sales
+  whose 20,000 stores and products had to be in the same one of two tiers took 6 seconds.
+- Long chains of fills that lead to contradictions, since each new length starts the repair again.
+  Carrying a price forward through 100,000 days, with 2% of them given, took 13 seconds.
