@@ -129,6 +129,7 @@ fn flows(all: [Rule], column_counts: [Size]) -> List<Flow> {
   for position, rule in all {
     :exists(need) = rule.conclusion else continue
     for at, pin in need.pins {
+      // The flows of the earlier rules have been found, and those of this rule's earlier pins.
       invariant every flow: Flow {
         if flow.rule < position and flow.is_in(all, column_counts) { found.has(flow) }
       }
