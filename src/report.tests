@@ -394,6 +394,96 @@ test "a rule with one != reaches every record, whichever of its cells are in dis
   expect report.lines("repaired/t.csv")[1..].all(line => line.ends_with(",found"))
 }
 
+// The tests below are about several rules that need the same store.
+
+const zone_of_store =
+  `rule "zone" for s in sales, t in stores where s.store = t.code then s.zone = t.region `
+
+const its_store = "some t in stores with t.code = s.store and t.region = s.region"
+
+fn by_channel(channel: Str, condition: Str = "and s.zone is known", need: Str = its_store) -> Text {
+  "rule \"{channel}\" for s in sales where s.channel = \"{channel}\" {condition} then {need} "
+}
+
+// Each sale is given as in "S1,West,,till", and has a refund with a blank region.
+fn channeled(sales: [Str], need_rules: Str, stores: Str = " / S1,East") -> Report {
+  var sales_file = "sales: id,store,region,zone,channel", refunds_file = "refunds: sale,region"
+  for at, sale in sales {
+    sales_file.add(" / {at + 1},{sale}")
+    refunds_file.add(" / {at + 1},")
+  }
+
+  report_on(
+    ["stores: code,region{stores}", sales_file, refunds_file],
+    one_region_per_code + refund_in_region + zone_of_store + need_rules,
+  )
+}
+
+fn till_and_web() -> Text {
+  each(by_channel("till") + by_channel("web"), by_channel("web") + by_channel("till"))
+}
+
+const both_sales: List<Text> = [
+  "1,,refunds,2,region",
+  "1,,refunds,3,region",
+  "1,,sales,2,zone",
+  "1,,sales,3,zone",
+  "1,East,stores,2,region",
+  "1,West,sales,2,region",
+  "1,West,sales,3,region",
+]
+
+test "both wrong sales are reported, whichever of their rules is written first" {
+  report = channeled(["S1,West,,till", "S1,West,,web"], till_and_web())
+  expect report.parties() == both_sales
+  expect report.summary() == [
+    "0 cells filled",
+    "0 placeholders created",
+    "4 blanks left, standing for 1 unknown",
+    "1 contradiction",
+    `  1. "East" (region of stores row 2) against "West" (region of sales row 2 and 1 more)`,
+  ]
+}
+
+test "a sale that a store on file meets stays out, though its rule is written first" {
+  report = channeled(
+    ["S1,West,,till", "S1,West,,web", "S1,East,,phone", "S2,South,,web"],
+    by_channel("phone") + till_and_web(),
+    stores: " / S1,East / S2,South",
+  )
+  expect report.lines("repaired/refunds.csv")[1..] == ["1,", "2,", "3,East", "4,South"]
+  expect report.summary() == [
+    "3 cells filled",
+    "0 placeholders created",
+    "5 blanks left, standing for 1 unknown",
+    "1 contradiction",
+    `  1. "East" (region of stores row 2) against "West" (region of sales row 2 and 1 more)`,
+  ]
+}
+
+test "a blank that asks by another rule is listed too" {
+  report = channeled(["S1,West,,till", "S1,,,web"], till_and_web())
+  expect report.parties().has("1,,sales,3,region")
+  expect report.summary() == [
+    "0 cells filled",
+    "0 placeholders created",
+    "5 blanks left, standing for 1 unknown",
+    "1 contradiction",
+    `  1. "East" (region of stores row 2) against "West" (region of sales row 2)`,
+  ]
+}
+
+test "that blank is filled when nothing is in contradiction" {
+  report = channeled(["S1,East,,till", "S1,,,web"], till_and_web())
+  expect report.lines("repaired/sales.csv")[1..] == ["1,S1,East,East,till", "2,S1,East,East,web"]
+  expect report.summary() == [
+    "5 cells filled",
+    "0 placeholders created",
+    "0 blanks left, standing for 0 unknowns",
+    "0 contradictions",
+  ]
+}
+
 // The tests below are about contradictions that only show while a blank is filled.
 
 const one_store_per_key = `
