@@ -1,6 +1,7 @@
 // Says exactly which cells are in a contradiction, and which blanks are filled, for any stores and
 // sales under the rules of a shop. It works store by store, and links nothing.
 import csv
+import random
 import ./report { Inputs, Report }
 import ./samples { one_region_per_code, refund_in_region, sample }
 
@@ -14,7 +15,7 @@ table Region | text: Str {
 type Code = s1 | s2
 type Channel = till | online
 
-// Each sale has one refund. At s2, its channel says which of two like rules asks for its store.
+// Each sale has one refund. Its channel says which of two like rules asks for its store.
 data Sale { store: Code, region: Region, refund: Region, channel: Channel }
 
 type Sales = List<Sale> where it.size <= 8
@@ -65,6 +66,7 @@ fn repaired(
   s2_plan: Region,
   sales: [Sale],
   scope: Scope,
+  order: u64,
 ) -> Map<Text, List<List<Text>>> {
   var stores_file = "stores: code,region", sales_file = "sales: id,store,region,zone,channel"
   var refunds_file = "refunds: sale,region"
@@ -76,15 +78,19 @@ fn repaired(
 
   // Only a store with a region can fill the zones.
   s1_condition = if s1_region is none | some(:blank) { "" } else { scope.condition }
-  rule_texts: List<Text> = [
+  var rule_texts: List<Text> = [
     one_region_per_code,
     refund_in_region,
     zone_rule,
-    need_rule("s1", `s.store = "s1" ` + s1_condition),
+    need_rule("s1 till", `s.store = "s1" and s.channel = "till" ` + s1_condition),
+    need_rule("s1 online", `s.store = "s1" and s.channel = "online" ` + s1_condition),
     need_rule("s2 till", `s.store = "s2" and s.channel = "till"`),
     need_rule("s2 online", `s.store = "s2" and s.channel = "online"`),
     plan_rule,
   ]
+
+  var rng = random.new(order)
+  rng.shuffle(edit rule_texts)
 
   plans_file = "plans: store,region / s2,{s2_plan.text}"
   given = sample([stores_file, sales_file, refunds_file, plans_file], rule_texts.join(""))
@@ -99,8 +105,9 @@ test "just the sales that ask for a disputed region are reported, and left unfil
   s2_plan: Region,
   sales: Sales,
   scope: Scope,
+  order: u64,
 ) {
-  saved = repaired(s1_region, s2_plan, sales, scope)
+  saved = repaired(s1_region, s2_plan, sales, scope, order)
   var numbers = Map<Code, Text>()
   for id, sale in sales {
     regions = regions_of(sale.store, s1_region, s2_plan, sales)

@@ -32,11 +32,12 @@ pub data Outcome {
 
 pub fn draw_worlds(seed: u64) -> List<World> {
   var rng = random.new(seed)
-  List.filled_by(35, count => match count {
+  List.filled_by(40, count => match count {
     0..=9 => draw_world(edit rng)
     10..=19 => draw_keyed_world(edit rng)
     20..=24 => draw_late_world(edit rng)
-    else => draw_miscoded_world(edit rng)
+    25..=34 => draw_miscoded_world(edit rng)
+    else => draw_asking_world(edit rng)
   })
 }
 
@@ -118,6 +119,43 @@ fn draw_miscoded_world(edit rng: random.Rng) -> World {
     world.rules.push(key_rule(0, key, others[..1 + rng.below(2)]))
   }
 
+  world
+}
+
+// Here several rules need a record of t1 with a row's key and value. Their conditions often rest on
+// c2, which is filled from that record, and so is taken back if the rows disagree with it.
+fn draw_asking_world(edit rng: random.Rng) -> World {
+  var world = draw_world(edit rng)
+  world.rules.truncate(rng.below(2))
+  world.grids[0] = List.filled_by(2 + rng.below(4), _ => {
+    [["p", "p", "q"], ["p", "q", "r"], ["", "", "p"]].map(texts => "{texts[rng.below(3)]}")
+  })
+
+  world.grids[1] = [["p", "p", ""]]
+  world.rules.push(key_rule(1, 0, [1]))
+  world.rules.push(WorldRule {
+    tables: [0, 1],
+    conditions: [Clause { left: :cell(0, 0), right: :cell(1, 0) }],
+    needed: none,
+    conclusions: [Clause { left: :cell(0, 2), right: :cell(1, 1) }],
+  })
+
+  filters = [
+    Clause { left: :cell(0, 2), operator: :known, right: :text("") },
+    Clause { left: :cell(0, 1), operator: :different, right: :text("q") },
+    Clause { left: :cell(0, 1), operator: :different, right: :text("r") },
+  ]
+
+  for _ in 0..2 + rng.below(2) {
+    world.rules.push(WorldRule {
+      tables: [0],
+      conditions: filters.filter(_ => rng.below(2) == 0),
+      needed: 1,
+      conclusions: List.filled_by(2, at => Clause { left: :cell(1, at), right: :cell(0, at) }),
+    })
+  }
+
+  rng.shuffle(edit world.rules)
   world
 }
 
