@@ -1,12 +1,6 @@
 # Notes
 
 ## Open questions about the spec
-- **May the order matter when a contradiction involves a needed record?** It's meant not to, but now
-  and then the order of the rows or the rules changes which cells are listed, and so which blanks
-  are filled. Say that two rules need a sale's store, one for the till and one for the web, and both
-  have a condition that the contradiction leaves unmet. Then only the first rule's sales are listed.
-  It can also happen when several placeholders would do for a record that has a disputed cell. The
-  alternative is to try every need against the same state, which would report more contradictions.
 - **Should a contradiction be dropped when it rests on a blank that stays blank?** Take the rules
   that x is North, that y is a, that a known x is South, and that y is West if both are known. x
   stays blank, so the last rule never applies. Yet a's value is reported against "West", and y isn't
@@ -45,13 +39,16 @@
    names the cell at fault, in that record or in the rule.
 9. A cell of my files is listed at most once among the contradictions, and a blank has a
    contradiction's number among the unknowns exactly when that contradiction lists it.
+10. Reordering my rules, or splitting one by the values of a column that has no blanks, doesn't
+    change which cells of my files are filled, with what, or which are listed. The one limit is the
+    guess among placeholders that README.md gives.
 
 ## Other rules that a user would notice
 - A value that's in a contradiction isn't copied to a placeholder. That column is left out of what
   the rule asks for, so a sale that disagrees with its store's region doesn't get a second store.
   Other rules may still fill the placeholder's cell. If they link it to no value, and to no blank of
-  the input, the contradiction lists it. It's also listed if a placeholder is among the records that
-  need it, and they ask for an unknown as well.
+  the input, the contradiction lists it. It's also listed if the placeholder is asked for another
+  placeholder's unknown as well.
 - A placeholder that later fills show to be needless isn't written, and nor is one that differs
   from another record only in cells that a contradiction left blank. A reason may still mention it,
   as "a provisional record", and in contradictions.csv its row is empty.
@@ -61,9 +58,9 @@
 - A contradiction that only a disputed fill led to is normally dropped with that fill. Rarely it's
   still reported, when its blank's value depends on another blank that the same fill put in dispute.
 - Contradictions are numbered in the order of their first cells in the input.
-- The order of the rows and the rules doesn't change what rules that equate cells fill, apart from
-  the first open question. It can change which reason is given, and which placeholders are made when
-  several would do. Rules that give more columns of a record make their placeholders first.
+- The order of the rows doesn't change what rules that equate cells fill. The order of the rows or
+  the rules can change which reason is given, and which placeholders are written when several would
+  do. Rules that give more columns of a record make their placeholders first.
 - Records in the input are never merged or removed, even if they end up the same.
 - `?1` in an input is an ordinary value. To repair the output again, leave out `--show-unknowns`.
 - The output folder may be missing or empty, but its parent has to exist. It's refused if it holds

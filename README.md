@@ -104,8 +104,14 @@ share a cell are one. Its blanks stay blank and share one unknown. Its values fi
 each still counts for its own record's conditions.
 
 If a value that a rule asks of a needed record ends in a contradiction, every cell that asked that
-record for it is in the contradiction, whether or not the record is written. A record whose need is
-met by one in the input isn't drawn in.
+record for it is in the contradiction, whichever rule it asked by, and whether or not the record is
+written. A record whose need is met by one in the input isn't drawn in.
+
+The order of the rules doesn't change which cells of your files are filled, with what, or which are
+listed. Nor does splitting a rule by the values of a column that has no blanks. There's one limit. A
+record with a disputed cell asks for nothing in that column, so several placeholders may do for it.
+It then asks the first that was made, which is a guess. Placeholders are made in the order of the
+rows that need them, but on rare occasions the way that the rules are written can change the guess.
 
 Rules that could create placeholders for ever are refused. "Everyone's boss is on the staff" is one,
 since the placeholder for a boss has an unknown boss. `where person.boss is known` mends it.
@@ -169,6 +175,7 @@ Most of that is tested on generated files and rules, against plain models:
 | model.tests | Which rules are refused, the exact fills when there's no contradiction, and the rules in NOTES.md. It also counts the worlds, so that the checks can't be left with little to look at. |
 | causes.tests | The contradictions and fills lie between those that have to be and those that could be. For about three in four worlds with a contradiction, that says exactly which cells of the input are in one. In the rest, it could miss a needless one. |
 | shops.tests | Exactly which sales are reported and filled, for any shop whose rules need its stores. |
+| rewrites.tests | Reordering or splitting the rules fills and lists the same cells of the input. |
 | trails.tests | Each reason, followed from cell to cell, reaches its source by what the rules conclude, and no fill rests on itself. |
 | termination.tests | Every pair of small rules that need records of their own table is refused or ends. |
 | repaired_files.tests | Files with awkward texts and layouts read back as they should. |

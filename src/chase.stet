@@ -1,7 +1,7 @@
 // One pass of the repair: applies the rules until nothing changes. Database theory calls this the
 // chase.
 import ./classes { Cell, Classes, Reading }
-import ./dataset { Dataset, Link, Match, Place, RecordId }
+import ./dataset { Dataset, Link, Match, Place, Purpose, RecordId }
 import ./matcher { Matcher }
 import ./needs { Request, Tracker, Want }
 import ./rules { Column, Equation, Need, Rule, asking_columns }
@@ -31,6 +31,9 @@ pub type Chase {
   pub readonly contradicted: Set<Request> = Set(),
   pub readonly cleared: Set<Request> = Set(),
   pub readonly held: Set<Cell>,
+  // The rules that need records go one at a time, and not all against the same readings. That makes
+  // fewer placeholders, but in a dispute the rule that's first would have the only say.
+  pub readonly takes_turns: Bool = false,
   // The columns whose values may have been asked of a needed record by now.
   asking: Set<Column> = Set(),
   // Each cell that was in dispute, and so asked for nothing, with the placeholder's cell for it.
@@ -87,6 +90,10 @@ pub fn Chase.is_in_dispute(self, cell: Cell) -> Bool {
   @readings.get(cell) is some(:disputed(_) | :contested(_))
 }
 
+pub fn Chase.has_dispute(self) -> Bool {
+  @readings.any(reading => reading is :disputed(_) | :contested(_))
+}
+
 pub proof fn Chase.disputes_are_clashes(self, dataset: Dataset) {
   require @is_current(dataset)
   require every cell in @held { not @is_in_dispute(cell) or @classes.clashes(cell) }
@@ -102,7 +109,13 @@ pub proof fn Chase.disputes_are_clashes(self, dataset: Dataset) {
 // Each round makes a new cell, admits a placeholder or joins two classes, so a pass can't go in a
 // circle. But it may make placeholders until memory runs out, unless `termination.find_runaway`
 // finds nothing in the rules.
-pub fn run(rules: [Rule], edit dataset: Dataset, hindsight: Hindsight = Hindsight {}) -> Chase {
+pub fn run(
+  rules: [Rule],
+  edit dataset: Dataset,
+  hindsight: Hindsight = Hindsight {},
+  is_first: Bool = true,
+) -> Chase {
+  claim is_first or not result.takes_turns
   claim terminates
   claim dataset.given.size >= old dataset.given.size
   claim dataset.tables == old dataset.tables and identical(result.held, hindsight.held)
@@ -126,18 +139,20 @@ pub fn run(rules: [Rule], edit dataset: Dataset, hindsight: Hindsight = Hindsigh
   chase.admit_new_cells(dataset)
   chase.settle(edit equating, edit dataset)
 
-  // Everything is settled before each rule makes its placeholders, since an existing record may
-  // meet that rule once its blanks are filled.
+  // Everything is settled before each turn makes its placeholders, since an existing record may
+  // meet a rule once its blanks are filled.
   chase.asking = asking_columns(rules)
   var trackers = needs.trackers(rules, hindsight.contradicted)
+  chase.takes_turns = is_first and trackers.size > 1 and not chase.has_dispute()
+  turn_size = if chase.takes_turns { 1 } else { max(trackers.size, 1) }
   loop {
     invariant chase.classes.given == dataset.given and identical(chase.held, hindsight.held)
     decreases (Size.largest() - chase.placeholders.size, Size.largest() - chase.links.size)
 
     count_before = chase.placeholders.size
-    for edit tracker in trackers {
+    for first in 0..trackers.size by turn_size {
       if not chase.retracted.is_empty() { break }
-      chase.meet_needs(edit tracker, edit dataset)
+      chase.meet_needs(edit trackers[first..first + turn_size], edit dataset)
       chase.settle(edit equating, edit dataset)
     }
 
@@ -232,25 +247,57 @@ fn Chase.link(edit self, a: Cell, b: Cell, cause: Match) {
   if @classes.link(a, b, edit @touched) { @links.push(Link { a, b, cause }) }
 }
 
-fn Chase.meet_needs(edit self, edit tracker: Tracker, edit dataset: Dataset) {
+fn Chase.meet_needs(edit self, edit trackers: [Tracker], edit dataset: Dataset) {
   proved require @classes.given == dataset.given
   claim @classes.given == dataset.given
   claim @links.size >= old @links.size and @placeholders.size >= old @placeholders.size
 
-  wants = tracker.catch_up(@news, dataset, @readings, @classes)
-  for want in wants {
-    placeholder = if tracker.provider(want.demand) is some(existing) {
-      existing
-    } else {
-      created = @create(tracker.need, want, edit dataset)
-      tracker.mark_met(want.demand, created)
+  var wants = List<(Size, Want)>()
+  for position, edit tracker in trackers {
+    found = tracker.catch_up(@news, dataset, @readings, @classes)
+    for want in take found { wants.push((position, want)) }
+  }
+
+  if not @takes_turns {
+    wants.sort_by(((position, want)) => trackers[position].rank(want, dataset))
+  }
+
+  for (position, want) in wants {
+    placeholder = trackers[position].provider(want.demand) else {
+      purpose = trackers[position].purpose(want, dataset)
+      created = @create(trackers[position].need, want, purpose, edit dataset)
+      for edit tracker in trackers {
+        if tracker.shape == purpose.shape { tracker.mark_met(want.demand, created) }
+      }
+
       created
     }
 
-    tracker.note_asks(want, placeholder, dataset, @readings, @classes)
+    @ask(placeholder, edit trackers[position], want, edit dataset)
   }
 
   @end_round(dataset)
+}
+
+// Whichever rule made the placeholder, a dispute over it has to name the cells that this want asks
+// by, and the values that its own rule states.
+fn Chase.ask(
+  edit self,
+  placeholder: RecordId,
+  edit tracker: Tracker,
+  want: Want,
+  edit dataset: Dataset,
+) {
+  proved require @classes.given == dataset.given
+  claim @classes.given == dataset.given and @links.size >= old @links.size
+
+  for pin in tracker.need.pins {
+    :value(value) = pin.term else continue
+    cell = dataset.records[placeholder].first_cell + pin.column
+    @carry(value, :stated(tracker.rule), cell, want.cause, edit dataset)
+  }
+
+  tracker.note_asks(want, placeholder, dataset, @readings, @classes)
 }
 
 // Links each placeholder's cell that has a clash to every cell that asked for its value.
@@ -263,8 +310,7 @@ fn Chase.tie_in_askers(edit self, trackers: [Tracker], dataset: Dataset) {
     if has_clash { @contradicted.add(request) } else { @cleared.add(request) }
   }
 
-  ties =
-    trackers.flat_map(tracker => tracker.ties(dataset, @classes, cell => @classes.has_clash(cell)))
+  ties = needs.ties(trackers, dataset, @classes, cell => @classes.has_clash(cell))
   for tie in ties { @link(tie.a, tie.b, tie.cause) }
   @end_round(dataset)
 }
@@ -296,41 +342,41 @@ fn Chase.complete_disputes(edit self, trackers: [Tracker], dataset: Dataset) {
     decreases Size.largest() - @links.size
 
     link_count = @links.size
-    ties = trackers.flat_map(tracker => {
-      tracker.ties(dataset, @classes, cell => @classes.reading(cell) is :disputed(_))
-    })
-
+    ties = needs.ties(trackers, dataset, @classes, cell => @classes.reading(cell) is :disputed(_))
     for tie in ties { @link(tie.a, tie.b, tie.cause) }
     if @links.size == link_count { return }
   }
 }
 
-fn Chase.create(edit self, need: Need, want: Want, edit dataset: Dataset) -> RecordId {
+fn Chase.create(
+  edit self,
+  need: Need,
+  want: Want,
+  purpose: Purpose,
+  edit dataset: Dataset,
+) -> RecordId {
   proved require @classes.given == dataset.given
   claim @classes.given == dataset.given
   claim @links.size >= old @links.size and @placeholders.size >= old @placeholders.size
 
   cause = want.cause
-  id = dataset.placeholder(need.table, cause)
+  id = dataset.placeholder(need.table, purpose)
   @admit_new_cells(dataset)
   @placeholders.add(id)
   @news.push(id)
   for at, pin in need.pins {
+    :field(field) = pin.term else continue
+    source = dataset.cell(cause, field)
     cell = dataset.records[id].first_cell + pin.column
-    match pin.term {
-      :value(value) => @carry(value, :stated(cause.rule), cell, cause, edit dataset)
-      :field(field) => {
-        // A value is copied and not linked, because many records may have asked for it, and a
-        // dispute over the first of them is no concern of the others.
-        source = dataset.cell(cause, field)
-        if want.demand[at] is some(:known(value)) {
-          @carry(value, :copied(source), cell, cause, edit dataset)
-        } else if want.demand[at] is none and not may_breed(want, dataset) {
-          @left_out.push(Link { a: source, b: cell, cause })
-        } else {
-          @link(source, cell, cause)
-        }
-      }
+
+    // A value is copied and not linked, because many records may have asked for it, and a dispute
+    // over the first of them is no concern of the others.
+    if want.demand[at] is some(:known(value)) {
+      @carry(value, :copied(source), cell, cause, edit dataset)
+    } else if want.demand[at] is none and not may_breed(purpose, dataset) {
+      @left_out.push(Link { a: source, b: cell, cause })
+    } else {
+      @link(source, cell, cause)
     }
   }
 
@@ -338,10 +384,12 @@ fn Chase.create(edit self, need: Need, want: Want, edit dataset: Dataset) -> Rec
 }
 
 // A cell that's left out is a new unknown, which `termination` doesn't count on. That's safe where
-// there can only be so many such wants, but not where one placeholder's unknown leads to the next.
-fn may_breed(want: Want, dataset: Dataset) -> Bool {
-  want.cause.records.any(id => id >= dataset.input_count)
-    and want.demand.any(column => column is some(:unknown(_)))
+// there can only be so many such purposes, but not where a placeholder's unknown leads to the next.
+fn may_breed(purpose: Purpose, dataset: Dataset) -> Bool {
+  purpose.asked.any(column => {
+    some(:unknown(cell)) = column else return false
+    dataset.places[cell] is :slot(id, _) and id >= dataset.input_count
+  })
 }
 
 fn Chase.end_round(edit self, dataset: Dataset) {

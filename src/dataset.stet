@@ -13,7 +13,11 @@ pub data Match { rule: Size, records: List<RecordId> }
 // A match that joined the classes of two cells.
 pub data Link { a: Cell, b: Cell, cause: Match }
 
-pub type Origin = input(row_number: Size) | placeholder(Match)
+// What a placeholder is made for, whichever rule or record asks first. `shape` stands for its table
+// and pinned columns. An unknown goes by the cell that asks for it, since leaders don't last.
+pub data Purpose { shape: Size, asked: List<Reading?> }
+
+pub type Origin = input(row_number: Size) | placeholder(Purpose)
 pub data Record { table: Size, first_cell: Cell, width: Size, origin: Origin }
 
 // Most cells are in a record. The others carry a value to one cell: a value that a rule states, or
@@ -30,7 +34,7 @@ pub type Dataset {
   pub readonly places: List<Place> = [],
   pub readonly given: List<Value?> = [],
   widths: List<Size>,
-  placeholders: Map<Match, RecordId> = Map(),
+  placeholders: Map<Purpose, RecordId> = Map(),
   carriers: Map<(Place, Value, Cell), Cell> = Map(),
   pub readonly tables: ProofOnly<List<Table>> = proof_only([]),
 }
@@ -105,13 +109,13 @@ fn Dataset.add_record(edit self, table: Size, take origin: Origin, cells: [Value
   record
 }
 
-// Returns the all-blank record that stands in for the one that a match needs.
-pub fn Dataset.placeholder(edit self, table: Size, cause: Match) -> RecordId {
+// Returns the all-blank record that stands in for a needed one.
+pub fn Dataset.placeholder(edit self, table: Size, purpose: Purpose) -> RecordId {
   claim (old @given).is_prefix_of(@given)
 
-  if @placeholders.get(cause) is some(existing) { return existing }
-  record = @add_record(table, :placeholder(cause), List<Value?>.filled(@widths[table], none))
-  @placeholders[cause] = record
+  if @placeholders.get(purpose) is some(existing) { return existing }
+  record = @add_record(table, :placeholder(purpose), List<Value?>.filled(@widths[table], none))
+  @placeholders[purpose] = record
   record
 }
 

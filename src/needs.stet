@@ -1,6 +1,6 @@
 // Keeps track of the records that a rule says must exist, and of which of them do.
 import ./classes { Cell, Classes, Reading }
-import ./dataset { Dataset, Link, Match, Record, RecordId }
+import ./dataset { Dataset, Link, Match, Purpose, Record, RecordId }
 import ./matcher { Matcher, term_reading }
 import ./rules { Field, Need, Rule, Term }
 import ./supply { Demand, Supply, meets }
@@ -9,8 +9,8 @@ import ./values { Value }
 pub data Want { cause: Match, demand: Demand }
 
 // One pinned column of a record that a rule needs. The record goes by the values that are asked of
-// it, held or not, so a request means the same in every pass.
-pub data Request { rule: Size, pin: Size, values: List<Value?> }
+// it, held or not, so a request means the same in every pass and by every rule.
+pub data Request { shape: Size, pin: Size, values: List<Value?> }
 
 // A cell that asked a placeholder for a value. `link` leads from that cell to the placeholder's.
 // The cell is in `field`, and its record in the matcher's `group`.
@@ -19,6 +19,8 @@ type Ask { request: Request, link: Link, field: Field, group: Size, was_known: B
 pub type Tracker {
   pub readonly need: Need,
   pub readonly rule: Size,
+  // Rules that pin the same columns have the same number here, and share their placeholders.
+  pub readonly shape: Size,
   matcher: Matcher,
   pub readonly contradicted: Set<Request>,
   pub readonly supply: Supply = Supply(),
@@ -114,7 +116,8 @@ pub fn trackers(rules: [Rule], contradicted: Set<Request> = Set()) -> List<Track
     :exists(need) = rule.conclusion else continue
     sources = need.pins.filter_map(pin => if pin.term is :field(field) { field } else { none })
     matcher = Matcher(rule, told_apart: sources)
-    all.push(Tracker { need, rule: position, matcher, contradicted })
+    shape = all.find_where(earlier => earlier.need.has_shape_of(need)) else all.size
+    all.push(Tracker { need, rule: position, shape, matcher, contradicted })
   }
 
   all.sort_by(tracker => -tracker.need.pins.size)
@@ -143,7 +146,7 @@ pub fn Tracker.catch_up(
     invariant @keeps_offers_of(old self)
     invariant every done in 0..at { @knows(fresh[done], dataset, readings) }
 
-    @offer(id, dataset, readings, classes)
+    @offer(id, dataset, readings)
   }
 
   spec offered = self
@@ -163,6 +166,29 @@ pub fn Tracker.catch_up(
 
   wants.sort_by_int(want => want.demand.count(column => column is none))
   wants
+}
+
+// Orders wants without regard to their rules: those that say more first, and then as in the files.
+pub fn Tracker.rank(self, want: Want, dataset: Dataset) -> List<Int> {
+  var rank: List<Int> = [-want.demand.size, want.demand.count(column => column is none)]
+  for pin in @need.pins {
+    rank.push(if pin.term is :field(field) { dataset.cell(want.cause, field) } else { -1 })
+  }
+
+  rank.push(@need.table)
+  for pin in @need.pins { rank.push(pin.column) }
+  rank
+}
+
+pub fn Tracker.purpose(self, want: Want, dataset: Dataset) -> Purpose {
+  var purpose = Purpose { shape: @shape, asked: want.demand }
+  for at, edit column in purpose.asked {
+    if column is some(:unknown(_)) and @need.pins[at].term is :field(field) {
+      column = :unknown(dataset.cell(want.cause, field))
+    }
+  }
+
+  purpose
 }
 
 fn Tracker.demand(
@@ -195,7 +221,7 @@ fn Tracker.request(self, pin: Size, cause: Match, dataset: Dataset, classes: Cla
     :value(value) => some(value)
   })
 
-  Request { rule: @rule, pin, values }
+  Request { shape: @shape, pin, values }
 }
 
 fn undisputed(reading: Reading) -> Reading? {
@@ -203,13 +229,7 @@ fn undisputed(reading: Reading) -> Reading? {
 }
 
 // Notes the demands that a record meets.
-pub fn Tracker.offer(
-  edit self,
-  id: RecordId,
-  dataset: Dataset,
-  readings: [Reading],
-  classes: Classes,
-) {
+pub fn Tracker.offer(edit self, id: RecordId, dataset: Dataset, readings: [Reading]) {
   claim @keeps_offers_of(old self) and @knows(id, dataset, readings)
   claim if (old self).keeps_to_its_table(dataset) { @keeps_to_its_table(dataset) }
 
@@ -220,11 +240,16 @@ pub fn Tracker.offer(
   prove is_offer(offer, @need, record, readings)
   @mark_met(offer, id)
 
-  // A placeholder answers for its own match even if a dispute leaves its cells blank. Another
+  // A placeholder answers for its own purpose even if a dispute leaves its cells blank. Another
   // would only end the same way.
-  if record.origin is :placeholder(cause) and cause.rule == @rule {
-    @mark_met(@demand(cause, dataset, readings, classes), id)
+  :placeholder(purpose) = record.origin else return
+  if purpose.shape != @shape { return }
+  var own = copy purpose.asked
+  for at, edit column in own {
+    if column is some(:unknown(_)) { column = undisputed(row[@need.pins[at].column]) }
   }
+
+  if @provider(own) is none { @mark_met(own, id) }
 }
 
 pub fn Tracker.mark_met(edit self, demand: Demand, provider: RecordId) {
@@ -305,15 +330,26 @@ pub fn Tracker.note_asks(
 }
 
 // Returns a link to each placeholder's cell that's at issue, from every cell that asked for its
-// value.
-pub fn Tracker.ties(
+// value, in the order of the cells that asked.
+pub fn ties(
+  all: [Tracker],
+  dataset: Dataset,
+  classes: Classes,
+  is_at_issue: fn(Cell) -> Bool,
+) -> List<Link> {
+  var links = all.flat_map(tracker => tracker.ties(dataset, classes, is_at_issue))
+  links.sort_by_int(link => link.a)
+  links
+}
+
+fn Tracker.ties(
   self,
   dataset: Dataset,
   classes: Classes,
   is_at_issue: fn(Cell) -> Bool,
 ) -> List<Link> {
   asks = @asks.filter(ask => is_at_issue(ask.link.b))
-  var ties = asks.map(ask => ask.link), seen = Set<(Field, Size)>()
+  var links = asks.map(ask => ask.link), seen = Set<(Field, Size)>()
 
   // The rest of a group asked for the same, unless they were already in a contradiction.
   for ask in asks {
@@ -324,12 +360,12 @@ pub fn Tracker.ties(
       cause = Match { rule: @rule, records }
       source = dataset.cell(cause, ask.field)
       if ask.was_known or not classes.has_clash(source) {
-        ties.push(Link { a: source, b: ask.link.b, cause })
+        links.push(Link { a: source, b: ask.link.b, cause })
       }
     }
   }
 
-  ties
+  links
 }
 
 // Returns the requests that were noted, each with whether it has ended in a clash.

@@ -107,12 +107,14 @@ pub fn run(rules: [Rule], tables: [Table]) -> Repair {
   // It can't go in a circle. Running out of memory for new cells counts as an end here.
   claim terminates
 
-  var dataset = Dataset(tables), holds = Holds {}, count_at_release = 0
+  var dataset = Dataset(tables), holds = Holds {}, count_at_release = 0, is_first = true
   loop {
     spec cell_count = dataset.given.size
 
     invariant holds.are_among(cell_count) and count_at_release <= holds.finding_count()
+    invariant not is_first or holds.ever_held.is_empty()
     decreases (
+      Int(is_first),
       Size.largest() - cell_count,
       2 * cell_count - count_at_release,
       cell_count - holds.ever_reinstated.size,
@@ -120,7 +122,15 @@ pub fn run(rules: [Rule], tables: [Table]) -> Repair {
       holds.contradicted.size,
     )
 
-    pass = chase.run(rules, edit dataset, holds.hindsight())
+    pass = chase.run(rules, edit dataset, holds.hindsight(), is_first)
+    is_first = false
+
+    // What such a pass found out, and how it numbered the cells, may depend on the rules' order.
+    if pass.takes_turns and pass.has_dispute() {
+      dataset = Dataset(tables)
+      continue
+    }
+
     if not pass.retracted.is_empty() {
       holds.hold_retracted(pass, dataset)
       continue

@@ -20,6 +20,11 @@ pub data Pin { column: Size, term: Term }
 // A record that has to exist.
 pub data Need { table: Size, pins: List<Pin> }
 
+// Returns whether two needs pin the same columns, whatever they ask of them.
+pub fn Need.has_shape_of(self, other: Need) -> Bool {
+  @table == other.table and @pins.map(pin => pin.column) == other.pins.map(pin => pin.column)
+}
+
 pub type Conclusion = equate(List<Equation>) | exists(Need)
 
 pub data Rule {
