@@ -484,6 +484,12 @@ test "that blank is filled when nothing is in contradiction" {
   ]
 }
 
+// The till's sale goes on asking once the zones are taken back, and so keeps the contradiction up.
+test "a sale whose condition is left unmet is listed, though the contradiction stands without it" {
+  report = channeled(["S1,West,,till", "S1,West,,web"], by_channel("till", "") + by_channel("web"))
+  expect report.parties() == both_sales
+}
+
 // The tests below are about contradictions that only show while a blank is filled.
 
 const one_store_per_key = `
