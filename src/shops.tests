@@ -28,6 +28,8 @@ table Scope  | condition: Str {
   zone_other | `and s.zone != "Nowhere"`
 }
 
+data Scopes { till: Scope, online: Scope }
+
 fn need_rule(name: Str, condition: Str) -> Text {
   "rule \"{name}\" for s in sales where {condition}\n"
     + "then some t in stores with t.code = s.store and t.region = s.region\n"
@@ -65,7 +67,7 @@ fn repaired(
   s1_region: Region?,
   s2_plan: Region,
   sales: [Sale],
-  scope: Scope,
+  scopes: Scopes,
   order: u64,
 ) -> Map<Text, List<List<Text>>> {
   var stores_file = "stores: code,region", sales_file = "sales: id,store,region,zone,channel"
@@ -77,13 +79,18 @@ fn repaired(
   }
 
   // Only a store with a region can fill the zones.
-  s1_condition = if s1_region is none | some(:blank) { "" } else { scope.condition }
+  at_s1 = if s1_region is none | some(:blank) {
+    Scopes { till: :all, online: :all }
+  } else {
+    scopes
+  }
+
   var rule_texts: List<Text> = [
     one_region_per_code,
     refund_in_region,
     zone_rule,
-    need_rule("s1 till", `s.store = "s1" and s.channel = "till" ` + s1_condition),
-    need_rule("s1 online", `s.store = "s1" and s.channel = "online" ` + s1_condition),
+    need_rule("s1 till", `s.store = "s1" and s.channel = "till" ` + at_s1.till.condition),
+    need_rule("s1 online", `s.store = "s1" and s.channel = "online" ` + at_s1.online.condition),
     need_rule("s2 till", `s.store = "s2" and s.channel = "till"`),
     need_rule("s2 online", `s.store = "s2" and s.channel = "online"`),
     plan_rule,
@@ -104,10 +111,10 @@ test "just the sales that ask for a disputed region are reported, and left unfil
   s1_region: Region?,
   s2_plan: Region,
   sales: Sales,
-  scope: Scope,
+  scopes: Scopes,
   order: u64,
 ) {
-  saved = repaired(s1_region, s2_plan, sales, scope, order)
+  saved = repaired(s1_region, s2_plan, sales, scopes, order)
   var numbers = Map<Code, Text>()
   for id, sale in sales {
     regions = regions_of(sale.store, s1_region, s2_plan, sales)
