@@ -105,7 +105,8 @@ each still counts for its own record's conditions.
 
 If a value that a rule asks of a needed record ends in a contradiction, every cell that asked that
 record for it is in the contradiction, whichever rule it asked by, and whether or not the record is
-written. A record whose need is met by one in the input isn't drawn in.
+written. That includes a blank, and holds though the contradiction leaves the rule's condition unmet.
+A record whose need is met by one in the input isn't drawn in.
 
 The order of the rules doesn't change which cells of your files are filled, with what, or which are
 listed. Nor does splitting a rule by the values of a column that has no blanks. There's one limit. A

@@ -17,6 +17,9 @@ pub data Hindsight {
   reinstated: List<Link> = [],
 }
 
+// `cell` asked for what's in `target`, which is in a placeholder.
+pub data Asker { cell: Cell, target: Cell }
+
 pub type Chase {
   pub readonly classes: Classes = Classes(),
   // What each cell read when the last round ended. The rules match on these, and not on what the
@@ -27,6 +30,8 @@ pub type Chase {
   // Cells that were disputed after they'd been filled, or may have asked a record for their value.
   // The pass stops at the first round that has any, since their values may have had consequences.
   pub readonly retracted: List<Cell> = [],
+  // If the pass stopped early, these asked for a value that was in dispute by then.
+  pub readonly askers: List<Asker> = [],
   // The requests that ended in a clash, and those that were in dispute without one.
   pub readonly contradicted: Set<Request> = Set(),
   pub readonly cleared: Set<Request> = Set(),
@@ -92,6 +97,13 @@ pub fn Chase.is_in_dispute(self, cell: Cell) -> Bool {
 
 pub fn Chase.has_dispute(self) -> Bool {
   @readings.any(reading => reading is :disputed(_) | :contested(_))
+}
+
+// Returns whether this pass leaves an earlier pass's asker out of its disputes. That doesn't count
+// if it makes the same placeholder, and finds nothing wrong there.
+pub fn Chase.overlooks(self, asker: Asker, dataset: Dataset) -> Bool {
+  is_made = dataset.places[asker.target] is :slot(id, _) and @placeholders.has(id)
+  not @is_in_dispute(asker.cell) and (@is_in_dispute(asker.target) or not is_made)
 }
 
 pub proof fn Chase.disputes_are_clashes(self, dataset: Dataset) {
@@ -344,7 +356,10 @@ fn Chase.complete_disputes(edit self, trackers: [Tracker], dataset: Dataset) {
     link_count = @links.size
     ties = needs.ties(trackers, dataset, @classes, cell => @classes.reading(cell) is :disputed(_))
     for tie in ties { @link(tie.a, tie.b, tie.cause) }
-    if @links.size == link_count { return }
+    if @links.size == link_count {
+      @askers = ties.map(tie => Asker { cell: tie.a, target: tie.b })
+      return
+    }
   }
 }
 

@@ -12,9 +12,10 @@ pub data Want { cause: Match, demand: Demand }
 // it, held or not, so a request means the same in every pass and by every rule.
 pub data Request { shape: Size, pin: Size, values: List<Value?> }
 
-// A cell that asked a placeholder for a value. `link` leads from that cell to the placeholder's.
-// The cell is in `field`, and its record in the matcher's `group`.
-type Ask { request: Request, link: Link, field: Field, group: Size, was_known: Bool }
+// A cell that asked a placeholder for a value, or with no request, for its unknown. `link` leads
+// from that cell to the placeholder's. The cell is in `field`, and its record in the matcher's
+// `group`.
+type Ask { request: Request?, link: Link, field: Field, group: Size, was_held: Bool }
 
 pub type Tracker {
   pub readonly need: Need,
@@ -310,21 +311,21 @@ pub fn Tracker.note_asks(
 ) {
   for at, pin in @need.pins {
     :field(field) = pin.term else continue
-    if want.demand[at] is not some(:known(_)) { continue }
+    wanted = want.demand[at] else continue
     source = dataset.cell(want.cause, field)
     target = dataset.records[placeholder].first_cell + pin.column
     row = dataset.records[want.cause.records[field.variable]].row(readings)
     group = @matcher.group_of(field.variable, row)
-    was_known = readings[source] is :known(_)
+    was_held = readings[source] != wanted
     is_first = @groups_noted.add((target, field, group))
-    if not is_first and was_known and classes.reading(target) is :known(_) { continue }
+    if not is_first and not was_held and classes.reading(target) == wanted { continue }
 
     @asks.push(Ask {
-      request: @request(at, want.cause, dataset, classes),
+      request: if wanted is :known(_) { @request(at, want.cause, dataset, classes) } else { none },
       link: Link { a: source, b: target, cause: want.cause },
       field,
       group,
-      was_known,
+      was_held,
     })
   }
 }
@@ -359,7 +360,7 @@ fn Tracker.ties(
     ) {
       cause = Match { rule: @rule, records }
       source = dataset.cell(cause, ask.field)
-      if ask.was_known or not classes.has_clash(source) {
+      if not ask.was_held or not classes.has_clash(source) {
         links.push(Link { a: source, b: ask.link.b, cause })
       }
     }
@@ -370,5 +371,5 @@ fn Tracker.ties(
 
 // Returns the requests that were noted, each with whether it has ended in a clash.
 pub fn Tracker.outcomes(self, classes: Classes) -> List<(Request, Bool)> {
-  @asks.map(ask => (ask.request, classes.has_clash(ask.link.b)))
+  @asks.filter_map(ask => (try ask.request, classes.has_clash(ask.link.b)))
 }

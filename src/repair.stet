@@ -5,7 +5,8 @@
 // unfilled, and the chase starts again. That may also clear up disputes that were themselves among
 // the consequences, so holds that a whole pass finds no clash for are released. If one keeps coming
 // back, the links that disputed it are reinstated, so every dispute is a clash in the last pass.
-import ./chase { Chase, Hindsight }
+// They're also reinstated if a dispute stands, but its holds keep some cell from asking again.
+import ./chase { Asker, Chase, Hindsight }
 import ./classes { Cell }
 import ./dataset { Dataset, Link }
 import ./evidence { Contradiction, Evidence, Reason }
@@ -90,6 +91,8 @@ type Holds {
   grounds: List<Ground> = [],
   // The positions whose links every pass makes again.
   reinstated: Set<Size> = Set(),
+  // The cells that asked a placeholder in each ground, until it's reinstated for their sake.
+  askers: Map<Size, List<Asker>> = Map(),
   // The requests that the held cells go on making.
   contradicted: Set<Request> = Set(),
   // The cells that have been held, and those whose grounds have been reinstated.
@@ -120,6 +123,7 @@ pub fn run(rules: [Rule], tables: [Table]) -> Repair {
       cell_count - holds.ever_reinstated.size,
       cell_count - holds.held.size,
       holds.contradicted.size,
+      holds.askers.size,
     )
 
     pass = chase.run(rules, edit dataset, holds.hindsight(), is_first)
@@ -148,6 +152,12 @@ pub fn run(rules: [Rule], tables: [Table]) -> Repair {
     idle = holds.held.keys()
       .filter(cell => pass.is_in_dispute(cell) and not pass.classes.has_clash(cell))
     if idle.is_empty() {
+      overlooked = holds.overlooked_by(pass, dataset)
+      if not overlooked.is_empty() {
+        holds.reinstate_askers(overlooked)
+        continue
+      }
+
       prove every cell in pass.held { holds.held.keys().has(cell) }
       prove every cell in pass.held { not pass.is_in_dispute(cell) or pass.classes.clashes(cell) }
       proof pass.disputes_are_clashes(dataset)
@@ -197,6 +207,21 @@ fn Holds.reinstate(edit self, cells: [Cell]) {
   }
 }
 
+// Returns the grounds that are still in dispute, in some part, but without one of their askers.
+fn Holds.overlooked_by(self, pass: Chase, dataset: Dataset) -> List<Size> {
+  @askers.keys().filter(position => {
+    @askers[position].any(asker => pass.overlooks(asker, dataset))
+      and @grounds[position].links.any(
+        link => pass.is_in_dispute(link.a) or pass.is_in_dispute(link.b)
+      )
+  })
+}
+
+fn Holds.reinstate_askers(edit self, positions: [Size]) {
+  @reinstated.extend(positions)
+  for position in positions { @askers.swap_remove(position) }
+}
+
 fn Holds.hindsight(self) -> Hindsight {
   claim every cell: Cell { result.held.has(cell) == @held.has(cell) }
 
@@ -231,6 +256,11 @@ fn Holds.hold_retracted(edit self, pass: Chase, dataset: Dataset) {
 
     // A later pass may not make the same copy, so the link goes to the original.
     @grounds[position].links.push(Link { ..link, b: dataset.original(link.b) })
+  }
+
+  for asker in pass.askers {
+    position = positions.get(leaders[asker.cell]) else continue
+    @askers.get_or_insert(position, []).push(asker)
   }
 
   for cell, earlier in @held {
