@@ -414,7 +414,7 @@ fn channeled(sales: [Str], need_rules: Str, stores: Str = " / S1,East") -> Repor
   }
 
   report_on(
-    ["stores: code,region{stores}", sales_file, refunds_file],
+    ["stores: code,region{stores}", sales_file, refunds_file, "depots: store,region"],
     one_region_per_code + refund_in_region + zone_of_store + need_rules,
   )
 }
@@ -487,6 +487,25 @@ test "that blank is filled when nothing is in contradiction" {
 // The till's sale goes on asking once the zones are taken back, and so keeps the contradiction up.
 test "a sale whose condition is left unmet is listed, though the contradiction stands without it" {
   report = channeled(["S1,West,,till", "S1,West,,web"], by_channel("till", "") + by_channel("web"))
+  expect report.parties() == both_sales
+}
+
+// The web's sale only gets to its store once a depot has been made, and the till's is there first.
+test "a sale is listed though it asks later than the one that's contradicted first" {
+  by_way_of_depot = `
+    rule "web" for s in sales where s.channel = "web" and s.zone is known
+      then some d in depots with d.store = s.store and d.region = s.region
+    rule "depot" for d in depots then some t in stores with t.code = d.store and t.region = d.region
+    `
+  once_there_is_a_depot = `
+    rule "depot" for s in sales then some d in depots with d.store = s.store
+    rule "web" for s in sales, d in depots
+      where s.channel = "web" and s.zone is known and d.store = s.store
+      then some t in stores with t.code = s.store and t.region = s.region
+    `
+  web = each(by_way_of_depot, once_there_is_a_depot)
+  till = by_channel("till", each("", "and s.zone is known"))
+  report = channeled(["S1,West,,till", "S1,West,,web"], each(till + web, "{web} {till}"))
   expect report.parties() == both_sales
 }
 
