@@ -20,12 +20,14 @@ data Sale { store: Code, region: Region, refund: Region, channel: Channel }
 
 type Sales = List<Sale> where it.size <= 8
 
-// Which sales have to have a store. Each of these comes to all the sales, but the last two depend
-// on a fill from the store's region, which a contradiction takes back.
+// Which sales have to have a store. Each of these comes to all the sales, but the last three depend
+// on a fill from the store's region, which a contradiction takes back. The very last also waits for
+// a placeholder, so those sales ask later than the others.
 table Scope  | condition: Str {
   all        | ""
   zone_known | `and s.zone is known`
   zone_other | `and s.zone != "Nowhere"`
+  supplied   | `and s.zone is known and s.supplied is known`
 }
 
 data Scopes { till: Scope, online: Scope }
@@ -34,6 +36,12 @@ fn need_rule(name: Str, condition: Str) -> Text {
   "rule \"{name}\" for s in sales where {condition}\n"
     + "then some t in stores with t.code = s.store and t.region = s.region\n"
 }
+
+const depot_rules = `
+  rule "depot" for s in sales then some d in depots with d.store = s.store
+  rule "supplied" for s in sales, d in depots where s.store = d.store then s.supplied = "yes"
+
+  `
 
 const plan_rule = `
   rule "plan" for p in plans, t in stores where p.store = t.code then t.region = p.region
@@ -70,11 +78,12 @@ fn repaired(
   scopes: Scopes,
   order: u64,
 ) -> Map<Text, List<List<Text>>> {
-  var stores_file = "stores: code,region", sales_file = "sales: id,store,region,zone,channel"
+  var stores_file = "stores: code,region"
+  var sales_file = "sales: id,store,region,zone,supplied,channel"
   var refunds_file = "refunds: sale,region"
   if s1_region is some(region) { stores_file.add(" / s1,{region.text}") }
   for id, sale in sales {
-    sales_file.add(" / {id},{sale.store.name},{sale.region.text},,{sale.channel.name}")
+    sales_file.add(" / {id},{sale.store.name},{sale.region.text},,,{sale.channel.name}")
     refunds_file.add(" / {id},{sale.refund.text}")
   }
 
@@ -94,13 +103,17 @@ fn repaired(
     need_rule("s2 till", `s.store = "s2" and s.channel = "till"`),
     need_rule("s2 online", `s.store = "s2" and s.channel = "online"`),
     plan_rule,
+    depot_rules,
   ]
 
   var rng = random.new(order)
   rng.shuffle(edit rule_texts)
 
   plans_file = "plans: store,region / s2,{s2_plan.text}"
-  given = sample([stores_file, sales_file, refunds_file, plans_file], rule_texts.join(""))
+  given = sample(
+    [stores_file, sales_file, refunds_file, plans_file, "depots: store"],
+    rule_texts.join(""),
+  )
   report = Report(Inputs { values: given.values, tables: given.tables, rules: given.rules })
   Map.of(report.files(false), file => (file.name, copy csv.rows(file.text, ',')[1..]))
 }
