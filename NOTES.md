@@ -57,6 +57,8 @@
   would put in dispute may stay blank too, and are reported in the same way.
 - A contradiction that only a disputed fill led to is normally dropped with that fill. Rarely it's
   still reported, when its blank's value depends on another blank that the same fill put in dispute.
+- A cell counts as having asked a needed record if it would have, had the placeholders that are
+  contradicted been made last. So it's listed however many steps it takes to get there.
 - Contradictions are numbered in the order of their first cells in the input.
 - The order of the rows doesn't change what rules that equate cells fill. The order of the rows or
   the rules can change which reason is given, and which placeholders are written when several would

@@ -13,6 +13,8 @@ pub data Hindsight {
   held: Set<Cell> = Set(),
   // The requests that a held cell still makes.
   contradicted: Set<Request> = Set(),
+  // These placeholders aren't made until the rules have nothing else to do.
+  deferred: Set<Purpose> = Set(),
   // Links to make whether or not a rule still does.
   reinstated: List<Link> = [],
 }
@@ -39,6 +41,9 @@ pub type Chase {
   // The rules that need records go one at a time, and not all against the same readings. That makes
   // fewer placeholders, but in a dispute the rule that's first would have the only say.
   pub readonly takes_turns: Bool = false,
+  deferred: Set<Purpose>,
+  // The wants that wait for a deferred placeholder, each with its tracker's position.
+  waiting: List<(Size, Want)> = [],
   // The columns whose values may have been asked of a needed record by now.
   asking: Set<Column> = Set(),
   // Each cell that was in dispute, and so asked for nothing, with the placeholder's cell for it.
@@ -99,6 +104,16 @@ pub fn Chase.has_dispute(self) -> Bool {
   @readings.any(reading => reading is :disputed(_) | :contested(_))
 }
 
+// Returns the placeholders that had a value taken back. It leaves out any that's asked for an
+// unknown, since a want that goes by an unknown's leader can't be kept waiting.
+pub fn Chase.culprits(self, dataset: Dataset) -> Set<Purpose> {
+  Set.of(@retracted.filter_map(cell => {
+    :slot(id, _) = dataset.places[cell] else return none
+    :placeholder(purpose) = dataset.records[id].origin else return none
+    if purpose.asked.any(column => column is some(:unknown(_))) { none } else { purpose }
+  }))
+}
+
 // Returns whether this pass leaves an earlier pass's asker out of its disputes. That doesn't count
 // if it makes the same placeholder, and finds nothing wrong there.
 pub fn Chase.overlooks(self, asker: Asker, dataset: Dataset) -> Bool {
@@ -145,6 +160,7 @@ pub fn run(
 
   var chase = Chase {
     held: hindsight.held,
+    deferred: hindsight.deferred,
     news: List.filled_by(dataset.input_count, record => record),
   }
 
@@ -159,7 +175,11 @@ pub fn run(
   turn_size = if chase.takes_turns { 1 } else { max(trackers.size, 1) }
   loop {
     invariant chase.classes.given == dataset.given and identical(chase.held, hindsight.held)
-    decreases (Size.largest() - chase.placeholders.size, Size.largest() - chase.links.size)
+    decreases (
+      Size.largest() - chase.placeholders.size,
+      chase.deferred.size,
+      Size.largest() - chase.links.size,
+    )
 
     count_before = chase.placeholders.size
     for first in 0..trackers.size by turn_size {
@@ -174,6 +194,10 @@ pub fn run(
     }
 
     if chase.placeholders.size > count_before { continue }
+    if not chase.deferred.is_empty() {
+      chase.deferred.clear()
+      continue
+    }
 
     // These links come last, so that a cell has made all its requests before it's in a clash.
     link_count = chase.links.size
@@ -265,6 +289,7 @@ fn Chase.meet_needs(edit self, edit trackers: [Tracker], edit dataset: Dataset) 
   claim @links.size >= old @links.size and @placeholders.size >= old @placeholders.size
 
   var wants = List<(Size, Want)>()
+  if @deferred.is_empty() { swap(edit wants, edit @waiting) }
   for position, edit tracker in trackers {
     found = tracker.catch_up(@news, dataset, @readings, @classes)
     for want in take found { wants.push((position, want)) }
@@ -277,6 +302,11 @@ fn Chase.meet_needs(edit self, edit trackers: [Tracker], edit dataset: Dataset) 
   for (position, want) in wants {
     placeholder = trackers[position].provider(want.demand) else {
       purpose = trackers[position].purpose(want, dataset)
+      if @deferred.has(purpose) {
+        @waiting.push((position, want))
+        continue
+      }
+
       created = @create(trackers[position].need, want, purpose, edit dataset)
       for edit tracker in trackers {
         if tracker.shape == purpose.shape { tracker.mark_met(want.demand, created) }
@@ -285,6 +315,8 @@ fn Chase.meet_needs(edit self, edit trackers: [Tracker], edit dataset: Dataset) 
       created
     }
 
+    // A record of the input may have come to meet a want while it waited.
+    if placeholder < dataset.input_count { continue }
     @ask(placeholder, edit trackers[position], want, edit dataset)
   }
 

@@ -8,7 +8,7 @@
 // They're also reinstated if a dispute stands, but its holds keep some cell from asking again.
 import ./chase { Asker, Chase, Hindsight }
 import ./classes { Cell }
-import ./dataset { Dataset, Link }
+import ./dataset { Dataset, Link, Purpose }
 import ./evidence { Contradiction, Evidence, Reason }
 import ./needs { Request }
 import ./rules { Rule }
@@ -98,6 +98,8 @@ type Holds {
   // The cells that have been held, and those whose grounds have been reinstated.
   ever_held: Set<Cell> = Set(),
   ever_reinstated: Set<Cell> = Set(),
+  // The placeholders that `hear_out` has made wait.
+  ever_deferred: Set<Purpose> = Set(),
 }
   claim every cell, _ in @held { @ever_held.has(cell) }
   claim every cell in @ever_reinstated { @ever_held.has(cell) }
@@ -136,6 +138,7 @@ pub fn run(rules: [Rule], tables: [Table]) -> Repair {
     }
 
     if not pass.retracted.is_empty() {
+      holds.hear_out(pass, rules, edit dataset)
       holds.hold_retracted(pass, dataset)
       continue
     }
@@ -239,11 +242,37 @@ fn Holds.hindsight(self) -> Hindsight {
   }
 }
 
+// A pass that stops at a placeholder's dispute hasn't heard from the cells that would ask later,
+// and its holds may keep them from ever asking. So this tries the pass again with that placeholder
+// made last, and so on for the next that stops it. Only the grounds and their askers are kept.
+fn Holds.hear_out(edit self, pass: Chase, rules: [Rule], edit dataset: Dataset) {
+  var culprits = pass.culprits(dataset)
+  if culprits.size == pass.placeholders.size or @ever_deferred.has_all(culprits) { return }
+
+  var hindsight = @hindsight()
+  while not hindsight.deferred.has_all(culprits) {
+    hindsight.deferred.add_all(culprits)
+    trial = chase.run(rules, edit dataset, hindsight, is_first: false)
+    _ = @add_grounds(trial, dataset)
+    culprits = trial.culprits(dataset)
+  }
+
+  @ever_deferred.add_all(hindsight.deferred)
+}
+
 fn Holds.hold_retracted(edit self, pass: Chase, dataset: Dataset) {
   proved require not pass.retracted.is_empty() and not @held.has(pass.retracted[0])
   claim @held.size > old @held.size and @ever_held.size >= old @ever_held.size
   claim every cell in @ever_held { (old @ever_held).has(cell) or pass.retracted.has(cell) }
 
+  positions = @add_grounds(pass, dataset)
+  @ever_held.extend(pass.retracted)
+  for cell in pass.retracted { @held[cell] = positions[pass.classes.leaders[cell]] }
+  @contradicted.add_all(pass.contradicted)
+}
+
+// Adds a ground for each class that has a retracted cell, and returns their positions by leader.
+fn Holds.add_grounds(edit self, pass: Chase, dataset: Dataset) -> Map<Cell, Size> {
   leaders = pass.classes.leaders
   var positions = Map<Cell, Size>()
   for leader in Set.of(pass.retracted.map(cell => leaders[cell])) {
@@ -268,9 +297,7 @@ fn Holds.hold_retracted(edit self, pass: Chase, dataset: Dataset) {
     if not pass.classes.has_clash(cell) { @grounds[position].earlier.add(earlier) }
   }
 
-  @ever_held.extend(pass.retracted)
-  for cell in pass.retracted { @held[cell] = positions[leaders[cell]] }
-  @contradicted.add_all(pass.contradicted)
+  positions
 }
 
 // The contradictions are the clashing classes of the same pass that fills the blanks. That's why no
