@@ -509,6 +509,26 @@ test "a sale is listed though it asks later than the one that's contradicted fir
   expect report.parties() == both_sales
 }
 
+// Ann's region is in a contradiction of its own. Once Bob's is held, both read as a disputed West.
+test "a row asks every store, though one that reads the same asks none" {
+  report = report_on(
+    [
+      "stores: code,region / S1,East",
+      "plans: store,region / S2,North",
+      "staff: name,region,home / Ann,West,East / Bob,West,West",
+      "visits: store / S1 / S2",
+    ],
+    one_region_per_code + `
+      rule "plan" for p in plans, t in stores where p.store = t.code then p.region = t.region
+      rule "home" for p in staff then p.region = p.home
+      rule "visit" for p in staff, v in visits
+      then some t in stores with t.code = v.store and t.region = p.region
+      `,
+  )
+  expect report.lines("repaired/stores.csv")[1..] == ["S1,East", "S2,"]
+  expect report.parties().has("1,North,plans,2,region")
+}
+
 // The tests below are about contradictions that only show while a blank is filled.
 
 const one_store_per_key = `
