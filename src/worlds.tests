@@ -32,12 +32,13 @@ pub data Outcome {
 
 pub fn draw_worlds(seed: u64) -> List<World> {
   var rng = random.new(seed)
-  List.filled_by(40, count => match count {
+  List.filled_by(43, count => match count {
     0..=9 => draw_world(edit rng)
     10..=19 => draw_keyed_world(edit rng)
     20..=24 => draw_late_world(edit rng)
     25..=34 => draw_miscoded_world(edit rng)
-    else => draw_asking_world(edit rng)
+    35..=39 => draw_asking_world(edit rng)
+    else => draw_paired_world(edit rng)
   })
 }
 
@@ -157,6 +158,33 @@ fn draw_asking_world(edit rng: random.Rng) -> World {
 
   rng.shuffle(edit world.rules)
   world
+}
+
+// Here each row's key needs a record of t1 with every row's value. Some of those values are in a
+// contradiction of their own, with c2, and others only because they ask.
+fn draw_paired_world(edit rng: random.Rng) -> World {
+  rows = List.filled_by(2 + rng.below(3), _ => {
+    [["p", "q", "r"], ["p", "p", "q"], ["", "", "r"]].map(texts => "{texts[rng.below(3)]}")
+  })
+
+  need = WorldRule {
+    tables: [0, 0],
+    conditions: [],
+    needed: 1,
+    conclusions: List.filled_by(2, at => Clause { left: :cell(2, at), right: :cell(at, at) }),
+  }
+
+  own_dispute = WorldRule {
+    tables: [0],
+    conditions: [],
+    needed: none,
+    conclusions: [Clause { left: :cell(0, 1), right: :cell(0, 2) }],
+  }
+
+  World {
+    grids: [rows, [["p", "q", ""], ["q", "r", ""]]],
+    rules: [need, own_dispute, key_rule(1, 0, [1])],
+  }
 }
 
 // Says that a table's records with the same key are the same in the `decided` columns.
