@@ -354,7 +354,7 @@ fn Chase.tie_in_askers(edit self, trackers: [Tracker], dataset: Dataset) {
     if has_clash { @contradicted.add(request) } else { @cleared.add(request) }
   }
 
-  ties = needs.ties(trackers, dataset, @classes, cell => @classes.has_clash(cell))
+  ties = needs.ties(trackers, dataset, cell => @classes.has_clash(cell))
   for tie in ties { @link(tie.a, tie.b, tie.cause) }
   @end_round(dataset)
 }
@@ -386,7 +386,7 @@ fn Chase.complete_disputes(edit self, trackers: [Tracker], dataset: Dataset) {
     decreases Size.largest() - @links.size
 
     link_count = @links.size
-    ties = needs.ties(trackers, dataset, @classes, cell => @classes.reading(cell) is :disputed(_))
+    ties = needs.ties(trackers, dataset, cell => @classes.reading(cell) is :disputed(_))
     for tie in ties { @link(tie.a, tie.b, tie.cause) }
     if @links.size == link_count {
       @askers = ties.map(tie => Asker { cell: tie.a, target: tie.b })

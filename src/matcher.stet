@@ -123,12 +123,14 @@ fn Candidates.reading(self, group: Size, column: Size) -> Reading {
     .at_face_value()
 }
 
-// Adds a record that's new or has changed, and returns the matches that this reveals.
+// Adds a record that's new or has changed, and returns the matches that this reveals. Records with
+// different `marks` are kept in separate groups.
 pub fn Matcher.add(
   edit self,
   record: RecordId,
   table: Size,
   row: [Reading],
+  marks: [Reading] = [],
 ) -> List<List<RecordId>> {
   var found = List<List<RecordId>>()
   for variable in 0..@variables.size {
@@ -140,7 +142,7 @@ pub fn Matcher.add(
       continue
     }
 
-    key = candidates.columns.map(column => row[column])
+    key = candidates.columns.map(column => row[column]) + marks
     if edit candidates.groups.get(key) is some(group) {
       group.others.push(record)
       if group.witness is some(witness) { found.push(with_record(witness, variable, record)) }
@@ -155,10 +157,10 @@ pub fn Matcher.add(
   found
 }
 
-// Returns the position of the group that a record was added to with this row.
-pub fn Matcher.group_of(self, variable: Size, row: [Reading]) -> Size {
+// Returns the position of the group that a record was added to with this row and these marks.
+pub fn Matcher.group_of(self, variable: Size, row: [Reading], marks: [Reading]) -> Size {
   candidates = @variables[variable]
-  key = candidates.columns.map(column => row[column])
+  key = candidates.columns.map(column => row[column]) + marks
   candidates.groups.position(key) else panic("the record was added")
 }
 

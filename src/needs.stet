@@ -2,7 +2,7 @@
 import ./classes { Cell, Classes, Reading }
 import ./dataset { Dataset, Link, Match, Purpose, Record, RecordId }
 import ./matcher { Matcher, term_reading }
-import ./rules { Field, Need, Rule, Term }
+import ./rules { Column, Field, Need, Rule, Term, asking_columns }
 import ./supply { Demand, Supply, meets }
 import ./values { Value }
 
@@ -12,10 +12,9 @@ pub data Want { cause: Match, demand: Demand }
 // it, held or not, so a request means the same in every pass and by every rule.
 pub data Request { shape: Size, pin: Size, values: List<Value?> }
 
-// A cell that asked a placeholder for a value, or with no request, for its unknown. `link` leads
-// from that cell to the placeholder's. The cell is in `field`, and its record in the matcher's
-// `group`.
-type Ask { request: Request?, link: Link, field: Field, group: Size, was_held: Bool }
+// The records in one of the matcher's groups asked a placeholder's cell for what's in their
+// `field`. There's no request if that's an unknown.
+type Ask { field: Field, group: Size, target: Cell, request: Request? }
 
 pub type Tracker {
   pub readonly need: Need,
@@ -25,9 +24,11 @@ pub type Tracker {
   matcher: Matcher,
   pub readonly contradicted: Set<Request>,
   pub readonly supply: Supply = Supply(),
-  asks: List<Ask> = [],
-  // The placeholders' cells that each group has asked. Outside a dispute, one ask stands for all.
-  groups_noted: Set<(Cell, Field, Size)> = Set(),
+  asking: Set<Column>,
+  // The value that each asking cell had while it was held, but had no clash yet.
+  held_values: Map<Cell, Value> = Map(),
+  // Each has the first match that made it.
+  asks: Map<Ask, Match> = Map(),
   pub readonly seen_count: Size = 0,
 }
 
@@ -118,7 +119,14 @@ pub fn trackers(rules: [Rule], contradicted: Set<Request> = Set()) -> List<Track
     sources = need.pins.filter_map(pin => if pin.term is :field(field) { field } else { none })
     matcher = Matcher(rule, told_apart: sources)
     shape = all.find_where(earlier => earlier.need.has_shape_of(need)) else all.size
-    all.push(Tracker { need, rule: position, shape, matcher, contradicted })
+    all.push(Tracker {
+      need,
+      rule: position,
+      shape,
+      matcher,
+      contradicted,
+      asking: asking_columns([rule]),
+    })
   }
 
   all.sort_by(tracker => -tracker.need.pins.size)
@@ -156,7 +164,8 @@ pub fn Tracker.catch_up(
     invariant @keeps_offers_of(offered)
 
     record = dataset.records[id]
-    found = @matcher.add(id, record.table, record.row(readings))
+    @note_held_values(record, readings, classes)
+    found = @matcher.add(id, record.table, record.row(readings), @marks(record, readings))
     for records in take found {
       cause = Match { rule: @rule, records }
       demand = @demand(cause, dataset, readings, classes)
@@ -167,6 +176,30 @@ pub fn Tracker.catch_up(
 
   wants.sort_by_int(want => want.demand.count(column => column is none))
   wants
+}
+
+fn Tracker.note_held_values(edit self, record: Record, readings: [Reading], classes: Classes) {
+  for source in @asking {
+    cell = record.first_cell + source.column
+    if source.table != record.table or undisputed(readings[cell]) is not none { continue }
+    if classes.sole_value(cell) is some(value) { @held_values[cell] = value }
+  }
+}
+
+// A held cell may still ask, and one that was in a clash from the first doesn't. They can read the
+// same, so if a record has a held cell, this returns what its asking cells would read without
+// holds.
+fn Tracker.marks(self, record: Record, readings: [Reading]) -> List<Reading> {
+  if @held_values.is_empty() { return [] }
+  cells = @asking
+    .filter(source => source.table == record.table)
+    .map(source => record.first_cell + source.column)
+  if not cells.any(cell => @held_values.has(cell)) { return [] }
+  cells.map(cell => if @held_values.get(cell) is some(value) {
+    :known(value)
+  } else {
+    readings[cell]
+  })
 }
 
 // Orders wants without regard to their rules: those that say more first, and then as in the files.
@@ -218,7 +251,10 @@ fn Tracker.demand(
 
 fn Tracker.request(self, pin: Size, cause: Match, dataset: Dataset, classes: Classes) -> Request {
   values = @need.pins.map(each => match each.term {
-    :field(field) => classes.sole_value(dataset.cell(cause, field))
+    :field(field) => {
+      cell = dataset.cell(cause, field)
+      classes.sole_value(cell) else @held_values.get(cell)
+    }
     :value(value) => some(value)
   })
 
@@ -312,57 +348,41 @@ pub fn Tracker.note_asks(
   for at, pin in @need.pins {
     :field(field) = pin.term else continue
     wanted = want.demand[at] else continue
-    source = dataset.cell(want.cause, field)
-    target = dataset.records[placeholder].first_cell + pin.column
-    row = dataset.records[want.cause.records[field.variable]].row(readings)
-    group = @matcher.group_of(field.variable, row)
-    was_held = readings[source] != wanted
-    is_first = @groups_noted.add((target, field, group))
-    if not is_first and not was_held and classes.reading(target) == wanted { continue }
-
-    @asks.push(Ask {
-      request: if wanted is :known(_) { @request(at, want.cause, dataset, classes) } else { none },
-      link: Link { a: source, b: target, cause: want.cause },
+    record = dataset.records[want.cause.records[field.variable]]
+    ask = Ask {
       field,
-      group,
-      was_held,
-    })
+      group: @matcher.group_of(field.variable, record.row(readings), @marks(record, readings)),
+      target: dataset.records[placeholder].first_cell + pin.column,
+      request: if wanted is :known(_) { @request(at, want.cause, dataset, classes) } else { none },
+    }
+
+    if not @asks.has(ask) { @asks[ask] = want.cause }
   }
 }
 
 // Returns a link to each placeholder's cell that's at issue, from every cell that asked for its
 // value, in the order of the cells that asked.
-pub fn ties(
-  all: [Tracker],
-  dataset: Dataset,
-  classes: Classes,
-  is_at_issue: fn(Cell) -> Bool,
-) -> List<Link> {
-  var links = all.flat_map(tracker => tracker.ties(dataset, classes, is_at_issue))
+pub fn ties(all: [Tracker], dataset: Dataset, is_at_issue: fn(Cell) -> Bool) -> List<Link> {
+  var links = all.flat_map(tracker => tracker.ties(dataset, is_at_issue))
   links.sort_by_int(link => link.a)
   links
 }
 
-fn Tracker.ties(
-  self,
-  dataset: Dataset,
-  classes: Classes,
-  is_at_issue: fn(Cell) -> Bool,
-) -> List<Link> {
-  asks = @asks.filter(ask => is_at_issue(ask.link.b))
-  var links = asks.map(ask => ask.link), seen = Set<(Field, Size)>()
+fn Tracker.ties(self, dataset: Dataset, is_at_issue: fn(Cell) -> Bool) -> List<Link> {
+  var links = List<Link>(), seen = Set<(Field, Size)>()
+  for ask, first in @asks {
+    if not is_at_issue(ask.target) { continue }
 
-  // The rest of a group asked for the same, unless they were already in a contradiction.
-  for ask in asks {
-    if not seen.add((ask.field, ask.group)) { continue }
-    for records in @matcher.with_each_member(
-      ask.link.cause.records, ask.field.variable, ask.group,
-    ) {
+    // Once a whole group is linked to one cell, any of its members brings the rest to the next.
+    matches = if seen.add((ask.field, ask.group)) {
+      @matcher.with_each_member(first.records, ask.field.variable, ask.group)
+    } else {
+      [first.records]
+    }
+
+    for records in take matches {
       cause = Match { rule: @rule, records }
-      source = dataset.cell(cause, ask.field)
-      if not ask.was_held or not classes.has_clash(source) {
-        links.push(Link { a: source, b: ask.link.b, cause })
-      }
+      links.push(Link { a: dataset.cell(cause, ask.field), b: ask.target, cause })
     }
   }
 
@@ -371,5 +391,5 @@ fn Tracker.ties(
 
 // Returns the requests that were noted, each with whether it has ended in a clash.
 pub fn Tracker.outcomes(self, classes: Classes) -> List<(Request, Bool)> {
-  @asks.filter_map(ask => (try ask.request, classes.has_clash(ask.link.b)))
+  @asks.filter_map((ask, _) => (try ask.request, classes.has_clash(ask.target)))
 }
