@@ -105,6 +105,13 @@ test "only an earlier run's output is replaced, and only on request" with scenar
   })
 }
 
+test "an output folder whose parent is missing is refused" with scenarios {
+  with_tool(() => {
+    expect run_command("shop.rules stores.csv sales.csv --out results/fixed")
+      == refusal("results/fixed can't be created, since the folder results doesn't exist")
+  })
+}
+
 test "two runs at once act as if one ran after the other" with scenarios {
   with_tool(() => {
     expect run_command(command).exit_code == 0

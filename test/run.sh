@@ -49,8 +49,8 @@ diff fixed/repaired again/repaired
 expect_exit 2 "$PROGRAM" example/stores.rules missing --out other
 expect_text err 'no such file or folder'
 
-expect_exit 3 "$PROGRAM" example/stores.rules example/*.csv --out missing/fixed
-expect_text err "can't save missing/fixed"
+expect_exit 2 "$PROGRAM" example/stores.rules example/*.csv --out missing/fixed
+expect_text err "missing/fixed can't be created"
 
 expect_exit 0 "$PROGRAM" --help
 expect_text out usage
