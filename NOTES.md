@@ -42,6 +42,8 @@
 10. Reordering my rules, or splitting one by the values of a column that has no blanks, doesn't
     change which cells of my files are filled, with what, or which are listed. The one limit is the
     guess among placeholders that README.md gives.
+11. An output folder that's given as `.` or as a link, or whose parent is missing, is refused before
+    the repair starts, and nothing is written.
 
 ## Other rules that a user would notice
 - A value that's in a contradiction isn't copied to a placeholder. That column is left out of what
@@ -65,6 +67,5 @@
   do. Rules that give more columns of a record make their placeholders first.
 - Records in the input are never merged or removed, even if they end up the same.
 - `?1` in an input is an ordinary value. To repair the output again, leave out `--show-unknowns`.
-- The output folder may be missing or empty, but its parent has to exist. It's refused if it holds
-  an input, or if the names at its top aren't just those that a run writes. It's put in place
-  whole, so saving fails if it's given as `.` or as a link.
+- The output folder may be missing or empty. It's refused if it holds an input, or if the names at
+  its top aren't just those that a run writes. A path that ends in `.` or `..` is refused as `.` is.

@@ -58,6 +58,8 @@ files disagree about S3, so both values stay, and sale 4 gets neither.
 
     gapfill RULES CSV... --out FOLDER [--replace] [--blank TEXT]... [--show-unknowns]
 
+- `--out` names a new or empty folder, whose parent has to exist. It can't be `.` or a link, though
+  it can be inside a linked folder. That's checked before the repair starts.
 - `--replace` replaces an earlier run's output folder, with all that's in it.
 - `--blank NA` treats cells that say NA as blanks. Cells that are empty or all spaces always are.
 - `--show-unknowns` writes the blanks that are left as their names. Otherwise they stay as they were.
@@ -74,7 +76,7 @@ numbered as in a spreadsheet, so the header is row 1.
 | unknowns.csv | Each blank that's left, with its name, and its contradiction if one kept it blank. |
 
 The exit code is 0 if all is well, 1 if the output was written and has contradictions, 2 if the
-arguments, files or rules were refused, and 3 if the output couldn't be saved.
+arguments, files, rules or output folder were refused, and 3 if the output couldn't be saved.
 
 ## The rules
 

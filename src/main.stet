@@ -23,6 +23,9 @@ claim before output.save(folder, saved, replace) {
     and identical(folder, options.out.path())
 }
 
+// The repair doesn't start until the output folder has been checked.
+claim before Report.new(_) { check_destination returned _ }
+
 // Rules are only run once they've been found not to be a runaway.
 claim before Report.new(inputs) {
   any termination.find_runaway(all, column_counts) returned none {
@@ -92,8 +95,18 @@ fn read_inputs(options: Options) -> Inputs {
   Inputs { values, tables: inputs, rules: parsed }
 }
 
-// Fails unless saving to the output folder would lose nothing but an earlier run's output.
-// Returns whether there is such output to replace.
+fn explain(obstacle: output.Obstacle, out: cli.File) -> Text {
+  match obstacle {
+    :no_name => "can't be the output folder, since it doesn't end in a name. Give the folder's own "
+      + "name, or a new folder inside it"
+    :link => "is a link, so it can't be the output folder. Give the folder that it leads to, or a "
+      + "new folder inside it"
+    :no_parent => "can't be created, since the folder {out.setting().parent_folder()} doesn't exist"
+  }
+}
+
+// Fails unless the output folder can be put in place, and that would lose nothing but an earlier
+// run's output. Returns whether there is such output to replace.
 fn check_destination(options: Options) -> Bool {
   claim if succeeds {
     every input in options.files + [options.rules] {
@@ -101,6 +114,7 @@ fn check_destination(options: Options) -> Bool {
     }
   }
 
+  claim if succeeds { output.find_obstacle(options.out.path()) returned none }
   claim if succeeds and result {
     options.replace and output.is_earlier_output(options.out.path()) returned true
   }
@@ -110,6 +124,10 @@ fn check_destination(options: Options) -> Bool {
     if io.is_within(input.path(), out) {
       fail Failure.refused("{input.text()} is inside the output folder")
     }
+  }
+
+  if output.find_obstacle(out) is some(obstacle) {
+    fail Failure.refused("{options.out.text()} {explain(obstacle, options.out)}")
   }
 
   if not io.exists(out) or io.list_names(out).is_empty() { return false }

@@ -112,6 +112,13 @@ test "an output folder whose parent is missing is refused" with scenarios {
   })
 }
 
+test "a failure that only shows while saving makes the exit code 3" with scenarios {
+  with_tool(() => {
+    scenarios.main_host().edit_disk(disk => { disk.free_bytes = 0 })
+    expect run_command(command).exit_code == 3
+  })
+}
+
 test "two runs at once act as if one ran after the other" with scenarios {
   with_tool(() => {
     expect run_command(command).exit_code == 0

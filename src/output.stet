@@ -1,7 +1,9 @@
 // Saves the output folder, whole or not at all.
+import file_details
 import file_trees
 import io
 import system
+import unix { FileInfo }
 
 // `name` is a path inside the output folder.
 pub data File { name: Text, text: Text }
@@ -18,6 +20,19 @@ pub fn is_earlier_output(folder: Path) -> Bool {
   var expected = Listing.all.map(listing => listing.file_name())
   expected.push(repaired_folder)
   Set.of(io.list_names(folder)) == Set.of(expected)
+}
+
+// The output is put in place whole, under a name of its own in a folder that exists.
+pub type Obstacle = no_name | link | no_parent
+
+// Returns what would keep `save` from putting a folder at this path, whatever is in it now.
+pub fn find_obstacle(folder: Path) -> Obstacle? {
+  if folder.name() is none { return :no_name }
+  if file_details.metadata(folder, follow: false)?.kind == :link { return :link }
+
+  // The limits don't let the program read the parent, but they do let it be opened for this name.
+  if FileInfo.open_parent(folder, :read) is :failed(:missing) { return :no_parent }
+  none
 }
 
 pub fn save(folder: Path, files: [File], replace: Bool) {
