@@ -155,12 +155,7 @@ pub fn run(rules: [Rule], tables: [Table]) -> Repair {
     idle = holds.held.keys()
       .filter(cell => pass.is_in_dispute(cell) and not pass.classes.has_clash(cell))
     if idle.is_empty() {
-      overlooked = holds.overlooked_by(pass, dataset)
-      if not overlooked.is_empty() {
-        holds.reinstate_askers(overlooked)
-        continue
-      }
-
+      if holds.reinstate_overlooked(pass, dataset) { continue }
       prove every cell in pass.held { holds.held.keys().has(cell) }
       prove every cell in pass.held { not pass.is_in_dispute(cell) or pass.classes.clashes(cell) }
       proof pass.disputes_are_clashes(dataset)
@@ -210,19 +205,22 @@ fn Holds.reinstate(edit self, cells: [Cell]) {
   }
 }
 
-// Returns the grounds that are still in dispute, in some part, but without one of their askers.
-fn Holds.overlooked_by(self, pass: Chase, dataset: Dataset) -> List<Size> {
-  @askers.keys().filter(position => {
-    @askers[position].any(asker => pass.overlooks(asker, dataset))
-      and @grounds[position].links.any(
-        link => pass.is_in_dispute(link.a) or pass.is_in_dispute(link.b)
-      )
-  })
-}
+// Reinstates the grounds that are still in dispute, in some part, but without one of their askers.
+// Returns whether there were any.
+fn Holds.reinstate_overlooked(edit self, pass: Chase, dataset: Dataset) -> Bool {
+  claim if result { @askers.size < old @askers.size }
 
-fn Holds.reinstate_askers(edit self, positions: [Size]) {
-  @reinstated.extend(positions)
-  for position in positions { @askers.swap_remove(position) }
+  count_before = @askers.size
+  for position in @askers.keys() {
+    stands =
+      @grounds[position].links.any(link => pass.is_in_dispute(link.a) or pass.is_in_dispute(link.b))
+    if stands and @askers[position].any(asker => pass.overlooks(asker, dataset)) {
+      @reinstated.add(position)
+      @askers.swap_remove(position)
+    }
+  }
+
+  @askers.size < count_before
 }
 
 fn Holds.hindsight(self) -> Hindsight {
@@ -246,12 +244,18 @@ fn Holds.hindsight(self) -> Hindsight {
 // and its holds may keep them from ever asking. So this tries the pass again with that placeholder
 // made last, and so on for the next that stops it. Only the grounds and their askers are kept.
 fn Holds.hear_out(edit self, pass: Chase, rules: [Rule], edit dataset: Dataset) {
+  claim dataset.tables == old dataset.tables and dataset.given.size >= old dataset.given.size
+
   var culprits = pass.culprits(dataset)
   if culprits.size == pass.placeholders.size or @ever_deferred.has_all(culprits) { return }
 
   var hindsight = @hindsight()
-  while not hindsight.deferred.has_all(culprits) {
+  loop {
+    decreases Size.largest() - hindsight.deferred.size
+
+    count_before = hindsight.deferred.size
     hindsight.deferred.add_all(culprits)
+    if hindsight.deferred.size == count_before { break }
     trial = chase.run(rules, edit dataset, hindsight, is_first: false)
     _ = @add_grounds(trial, dataset)
     culprits = trial.culprits(dataset)
