@@ -509,6 +509,26 @@ test "a sale is listed though it asks later than the one that's contradicted fir
   expect report.parties() == both_sales
 }
 
+// The head office lets the web's sale ask, but first it puts the staff's region in dispute.
+test "so is one whose later step comes after an unrelated contradiction" {
+  report = report_on(
+    [
+      "stores: code,region / S1,East",
+      "sales: store,region,zone,channel / S1,West,,till / S1,West,,web",
+      "offices: name",
+      "staff: home,region / North,",
+    ],
+    one_region_per_code + zone_of_store + by_channel("till", "") + `
+      rule "office" for p in staff then some o in offices with o.name = "head"
+      rule "home" for p in staff then p.region = p.home
+      rule "moved" for p in staff, o in offices then p.region = "South"
+      rule "web" for s in sales, o in offices where s.channel = "web" and s.zone is known
+        then some t in stores with t.code = s.store and t.region = s.region
+      `,
+  )
+  expect report.parties().has("1,West,sales,3,region")
+}
+
 // Ann's region is in a contradiction of its own. Once Bob's is held, both read as a disputed West.
 test "a row asks every store, though one that reads the same asks none" {
   report = report_on(
