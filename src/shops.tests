@@ -43,6 +43,15 @@ const depot_rules = `
 
   `
 
+// If the staff disagree, that contradiction comes as early as the sales', but has none of their
+// cells.
+const staff_rules = `
+  rule "home" for p in staff then p.region = p.home
+  rule "office" for p in staff then some o in offices with o.code = p.office
+  rule "staff" for p in staff, o in offices where p.office = o.code then p.region = o.region
+
+  `
+
 const plan_rule = `
   rule "plan" for p in plans, t in stores where p.store = t.code then t.region = p.region
 
@@ -77,6 +86,7 @@ fn repaired(
   sales: [Sale],
   scopes: Scopes,
   order: u64,
+  staff_disagree: Bool,
 ) -> Map<Text, List<List<Text>>> {
   var stores_file = "stores: code,region"
   var sales_file = "sales: id,store,region,zone,supplied,channel"
@@ -104,14 +114,25 @@ fn repaired(
     need_rule("s2 online", `s.store = "s2" and s.channel = "online"`),
     plan_rule,
     depot_rules,
+    staff_rules,
   ]
 
   var rng = random.new(order)
   rng.shuffle(edit rule_texts)
 
   plans_file = "plans: store,region / s2,{s2_plan.text}"
+  second_home = if staff_disagree { "West" } else { "East" }
+  staff_file = "staff: office,home,region / o1,East, / o1,{second_home},"
   given = sample(
-    [stores_file, sales_file, refunds_file, plans_file, "depots: store"],
+    [
+      stores_file,
+      sales_file,
+      refunds_file,
+      plans_file,
+      staff_file,
+      "depots: store",
+      "offices: code,region",
+    ],
     rule_texts.join(""),
   )
   report = Report(Inputs { values: given.values, tables: given.tables, rules: given.rules })
@@ -126,8 +147,9 @@ test "just the sales that ask for a disputed region are reported, and left unfil
   sales: Sales,
   scopes: Scopes,
   order: u64,
+  staff_disagree: Bool,
 ) {
-  saved = repaired(s1_region, s2_plan, sales, scopes, order)
+  saved = repaired(s1_region, s2_plan, sales, scopes, order, staff_disagree)
   var numbers = Map<Code, Text>()
   for id, sale in sales {
     regions = regions_of(sale.store, s1_region, s2_plan, sales)
@@ -156,5 +178,5 @@ test "just the sales that ask for a disputed region are reported, and left unfil
 
   expect saved["contradictions.csv"].any(row => row[2] == "plans") == numbers.has(:s2)
   expect Set.of(saved["contradictions.csv"].map(row => row[0])).size
-    == numbers.size + sales.count(sale => sale.is_torn())
+    == numbers.size + sales.count(sale => sale.is_torn()) + Int(staff_disagree)
 }
