@@ -41,7 +41,8 @@ pub type Chase {
   // The rules that need records go one at a time, and not all against the same readings. That makes
   // fewer placeholders, but in a dispute the rule that's first would have the only say.
   pub readonly takes_turns: Bool = false,
-  deferred: Set<Purpose>,
+  // This is emptied once the rules have nothing else to do.
+  pub readonly deferred: Set<Purpose>,
   // The wants that wait for a deferred placeholder, each with its tracker's position.
   waiting: List<(Size, Want)> = [],
   // The columns whose values may have been asked of a needed record by now.

@@ -246,19 +246,26 @@ fn Holds.hindsight(self) -> Hindsight {
 fn Holds.hear_out(edit self, pass: Chase, rules: [Rule], edit dataset: Dataset) {
   claim dataset.tables == old dataset.tables and dataset.given.size >= old dataset.given.size
 
-  var culprits = pass.culprits(dataset)
+  culprits = pass.culprits(dataset)
   if culprits.size == pass.placeholders.size or @ever_deferred.has_all(culprits) { return }
 
-  var hindsight = @hindsight()
+  var hindsight = @hindsight(), held = copy @held
+  hindsight.deferred = culprits
   loop {
-    decreases Size.largest() - hindsight.deferred.size
+    decreases (Size.largest() - hindsight.deferred.size, Size.largest() - hindsight.held.size)
 
-    count_before = hindsight.deferred.size
-    hindsight.deferred.add_all(culprits)
-    if hindsight.deferred.size == count_before { break }
     trial = chase.run(rules, edit dataset, hindsight, is_first: false)
-    _ = @add_grounds(trial, dataset)
-    culprits = trial.culprits(dataset)
+    positions = @add_grounds(trial, held, dataset)
+    count_before = hindsight.deferred.size
+    hindsight.deferred.add_all(trial.culprits(dataset))
+    if hindsight.deferred.size > count_before { continue }
+    if trial.deferred.is_empty() { break }
+
+    // Some other dispute stopped it first, so that one is held for the remaining trials.
+    held_count = hindsight.held.size
+    hindsight.held.extend(trial.retracted)
+    if hindsight.held.size == held_count { break }
+    for cell in trial.retracted { held[cell] = positions[trial.classes.leaders[cell]] }
   }
 
   @ever_deferred.add_all(hindsight.deferred)
@@ -269,14 +276,19 @@ fn Holds.hold_retracted(edit self, pass: Chase, dataset: Dataset) {
   claim @held.size > old @held.size and @ever_held.size >= old @ever_held.size
   claim every cell in @ever_held { (old @ever_held).has(cell) or pass.retracted.has(cell) }
 
-  positions = @add_grounds(pass, dataset)
+  positions = @add_grounds(pass, @held, dataset)
   @ever_held.extend(pass.retracted)
   for cell in pass.retracted { @held[cell] = positions[pass.classes.leaders[cell]] }
   @contradicted.add_all(pass.contradicted)
 }
 
 // Adds a ground for each class that has a retracted cell, and returns their positions by leader.
-fn Holds.add_grounds(edit self, pass: Chase, dataset: Dataset) -> Map<Cell, Size> {
+fn Holds.add_grounds(
+  edit self,
+  pass: Chase,
+  held: Map<Cell, Size>,
+  dataset: Dataset,
+) -> Map<Cell, Size> {
   leaders = pass.classes.leaders
   var positions = Map<Cell, Size>()
   for leader in Set.of(pass.retracted.map(cell => leaders[cell])) {
@@ -296,7 +308,7 @@ fn Holds.add_grounds(edit self, pass: Chase, dataset: Dataset) -> Map<Cell, Size
     @askers.get_or_insert(position, []).push(asker)
   }
 
-  for cell, earlier in @held {
+  for cell, earlier in held {
     position = positions.get(leaders[cell]) else continue
     if not pass.classes.has_clash(cell) { @grounds[position].earlier.add(earlier) }
   }
