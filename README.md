@@ -176,7 +176,7 @@ Most of that is tested on generated files and rules, against plain models:
 | In src/ | It checks |
 |-|-|
 | model.tests | Which rules are refused, the exact fills when there's no contradiction, and the rules in NOTES.md. It also counts the worlds, so that the checks can't be left with little to look at. |
-| causes.tests | The contradictions and fills lie between those that have to be and those that could be. For about three in four worlds with a contradiction, that says exactly which cells of the input are in one. In the rest, it could miss a needless one. |
+| causes.tests | The contradictions and fills lie between those that have to be and those that could be. For about half of the worlds with a contradiction, that says exactly which cells of the input are in one. In the rest, it could miss a needless one. |
 | shops.tests | Exactly which sales are reported and filled, for any shop whose rules need its stores. |
 | rewrites.tests | Reordering or splitting the rules fills and lists the same cells of the input. |
 | trails.tests | Each reason, followed from cell to cell, reaches its source by what the rules conclude, and no fill rests on itself. |

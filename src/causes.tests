@@ -221,8 +221,8 @@ test "every contradiction has a cause, and a blank that none could reach is fill
   })
 }
 
-// Today 244 of these worlds have a contradiction. One is too large, and 189 are exact.
-test "for most worlds with a contradiction, the model says exactly which cells are in one" {
+// Today 379 of these worlds have a contradiction. One is too large, and 190 are exact.
+test "for half of the worlds with a contradiction, the model says exactly which cells are in one" {
   var skipped_count = 0, exact_count = 0
   for seed in 0..20 {
     for_each_world(u64(seed), (world, outcome) => {

@@ -159,7 +159,7 @@ pub fn for_each_small_world<E>(seed: u64, check: fn(World, Outcome) fails E) {
   for_each_world(seed, (world, outcome) => if is_small(outcome) { check(world, outcome) })
 }
 
-// Each floor is a little under what these 700 worlds give today.
+// Each floor is a little under what these 860 worlds give today.
 test "the generated worlds give the checks plenty to look at" {
   var outcomes = List<Outcome>(), lacking_count = 0
   for seed in 0..20 {
@@ -170,20 +170,20 @@ test "the generated worlds give the checks plenty to look at" {
   }
 
   // In these, a dispute leaves a rule without the record that it needs.
-  expect lacking_count >= 40
+  expect lacking_count >= 150
 
-  expect outcomes.size >= 600 and outcomes.all(is_small)
-  expect outcomes.count(each => not each.reasons.is_empty()) >= 330
-  expect outcomes.count(each => not each.placeholders.is_empty()) >= 140
+  expect outcomes.size >= 750 and outcomes.all(is_small)
+  expect outcomes.count(each => not each.reasons.is_empty()) >= 440
+  expect outcomes.count(each => not each.placeholders.is_empty()) >= 230
   expect outcomes.count(each => each.reasons.any(row => row[5].contains("provisional"))) >= 12
 
   disputed = outcomes.filter(each => not each.contradictions.is_empty())
-  expect disputed.size >= 220 and outcomes.size - disputed.size >= 350
-  expect disputed.count(each => not each.reasons.is_empty()) >= 150
-  expect disputed.count(each => not each.placeholders.is_empty()) >= 30
-  expect disputed.count(each => each.unknowns.any(row => row[4] != "")) >= 150
+  expect disputed.size >= 360 and outcomes.size - disputed.size >= 350
+  expect disputed.count(each => not each.reasons.is_empty()) >= 240
+  expect disputed.count(each => not each.placeholders.is_empty()) >= 100
+  expect disputed.count(each => each.unknowns.any(row => row[4] != "")) >= 270
   expect disputed.count(each => each.contradictions.any(row => row[5].contains("provisional")))
-    >= 30
+    >= 150
 }
 
 test "there's a contradiction just when the model has one, and otherwise the same fills" (
