@@ -1,16 +1,7 @@
 # Notes
 
 ## Open questions about the spec
-- **Should a contradiction be dropped when it rests on a blank that stays blank?** Take the rules
-  that x is North, that y is a, that a known x is South, and that y is West if both are known. x
-  stays blank, so the last rule never applies. Yet a's value is reported against "West", and y isn't
-  filled. The alternative is to settle one such blank at a time, which needs a rule for which is
-  first.
-- **Is an empty line in a file of one column a blank?** Today it's skipped, as in any other file,
-  and only `""` is a blank. But that's how a spreadsheet may save an empty cell.
-- **Should repairing the output again add nothing?** A placeholder for a sale's blank store is
-  written with a blank code, so the next run can't see that they're the same, and adds another.
-  The alternative is to read `?1` back as an unknown, on request.
+None.
 
 ## Questions that the owner has settled
 - **Does a record with a blank "already meet" a rule?** No. A store whose code is blank might be
@@ -25,6 +16,14 @@
   contradiction as well.
 - **What if the rules would create records for ever?** They are refused before anything is done.
   The test looks at the rules alone, so it also refuses some that would stop on the data at hand.
+- **Which does a record with a disputed cell ask, if several placeholders would do?** Any choice is
+  a guess, so one simple rule is enough. README.md gives it.
+- **Is a contradiction dropped when it rests on a blank that stays blank?** Not always: it may still
+  be reported.
+- **Is an empty line in a file of one column a blank?** No. It's skipped, as in any other file, and
+  only `""` is a blank.
+- **Does repairing the output again add nothing?** It may add a placeholder for each blank key. A
+  rule can avoid that with `is known`.
 
 ## Rules that must always hold
 1. A value that was in my files is never overwritten.
@@ -60,7 +59,8 @@
 - A contradiction that only a disputed fill led to is normally dropped with that fill. Rarely it's
   still reported, when its blank's value depends on another blank that the same fill put in dispute.
 - A cell counts as having asked a needed record if it would have, had the placeholders that are
-  contradicted been made last. So it's listed however many steps it takes to get there.
+  contradicted been made last. So a sale that only reaches its store by way of a depot is listed
+  too.
 - Contradictions are numbered in the order of their first cells in the input.
 - The order of the rows doesn't change what rules that equate cells fill. The order of the rows or
   the rules can change which reason is given, and which placeholders are written when several would

@@ -107,8 +107,8 @@ each still counts for its own record's conditions.
 
 If a value that a rule asks of a needed record ends in a contradiction, every cell that asked that
 record for it is in the contradiction, whichever rule it asked by, and whether or not the record is
-written. That includes a blank, and holds though the contradiction leaves the rule's condition unmet.
-A record whose need is met by one in the input isn't drawn in.
+written. That includes a blank, and holds though the contradiction leaves the rule's condition
+unmet. A record whose need is met by one in the input isn't drawn in.
 
 The order of the rules doesn't change which cells of your files are filled, with what, or which are
 listed. Nor does splitting a rule by the values of a column that has no blanks. There's one limit. A
@@ -118,6 +118,10 @@ rows that need them, but on rare occasions the way that the rules are written ca
 
 Rules that could create placeholders for ever are refused. "Everyone's boss is on the staff" is one,
 since the placeholder for a boss has an unknown boss. `where person.boss is known` mends it.
+
+Repairing the output again may add a placeholder for each blank key. A sale whose store is blank
+gets a store whose code is blank, and the next run can't see that they're the same unknown.
+`where sale.store is known` avoids that.
 
 ## What's proved, and what's tested
 
@@ -140,12 +144,14 @@ linked them. That it links the right ones is only tested.
   source.
 - **A placeholder is only written when it's needed:** no record of the input, and no placeholder
   before it, has the undisputed values that its rule asks for the records that it's listed with.
-- **The repair doesn't go in circles.** It could only go on by adding cells, as a placeholder does,
+- **The repair doesn't go in circles.** It could only go on by adding placeholders or other cells
   until memory ran out. Rules are only run if no unknown can lead, from column to column, to a new
   unknown in its own column. That doesn't count a placeholder's cell that a contradiction leaves
   out. That such rules add only so many cells is only tested.
 - **Nothing else is written.** The command only saves those files, to a folder that no input was
   found to be in. It only asks to replace one with `--replace`, and if it looks like earlier output.
+- **The output folder is checked first.** The repair only starts once that check has found nothing
+  in the way. That it finds a link, a `.` or a missing parent is only tested.
 
 The proofs start from the parsed rows and rules. They stop at the changes that are handed to the csv
 library, at the lines of the four reports, and at the call that saves the folder. They don't say that
@@ -167,6 +173,7 @@ If one of these failed, the command would panic before it saved anything.
   contradiction is reported. That includes naming the cell at fault when a needed record is lacking.
 - Taking back the consequences of a disputed value, finding the cells that asked a placeholder for
   one, and that each contradiction has a cause in the files and the rules.
+- That the order of the rules, or splitting one, doesn't change what's filled or listed.
 - That rules aren't refused needlessly, and that those let through stop making placeholders.
 - The table, row and column that name a cell in a report, the words of a reason, and the summary.
 - That the output is saved whole or not at all. The tests cut the power while it's being saved.
@@ -189,6 +196,10 @@ Everything is held in memory. A million sales, 20,000 stores and four rules took
 and 1 GB. A million sales that all disagree with one store took about 7 seconds. A list of stores
 whose code, name and phone decide each other, with 1% of its cells wrong, took about 2 seconds for
 20,000 rows, and 90 seconds for 400,000.
+
+A contradiction through a needed record makes the repair start again several times. A million sales,
+of which a thousand disagree with their stores, took about 30 seconds and 2 GB. With a rule for each
+channel, whose condition the contradictions leave unmet, they took about 50 seconds.
 
 These can take time that grows with the square of the rows, and the first can take memory to match:
 
