@@ -34,3 +34,12 @@ test "one that differs from a record on file only where it's disputed goes" {
     has_store_in_region + one_store_per_region,
   ) == "S1,West / S9,West"
 }
+
+// The first sale's placeholder was made for East too, but its region ends in a dispute.
+test "a sale whose region isn't disputed gets a placeholder that has it" {
+  zone = `rule "z" for s in sales, t in stores where s.store = t.code then s.zone = t.region`
+  expect pruned(
+    ["stores: code,region", "sales: store,region,zone / S1,East, / S1,North, / S2,East,"],
+    has_store_in_region + one_store_per_region + zone,
+  ) == "S1,East,!1 / S1,North,!1 / S2,East,?2 + !3,East"
+}
