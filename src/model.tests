@@ -183,7 +183,7 @@ test "the generated worlds give the checks plenty to look at" {
   expect disputed.count(each => not each.placeholders.is_empty()) >= 100
   expect disputed.count(each => each.unknowns.any(row => row[4] != "")) >= 270
   expect disputed.count(each => each.contradictions.any(row => row[5].contains("provisional")))
-    >= 150
+    >= 135
 }
 
 test "there's a contradiction just when the model has one, and otherwise the same fills" (

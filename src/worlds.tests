@@ -132,8 +132,8 @@ fn draw_asking_world(edit rng: random.Rng) -> World {
     [["p", "p", "q"], ["p", "q", "r"], ["", "", "p"]].map(texts => "{texts[rng.below(3)]}")
   })
 
-  world.grids[1] = [["p", "p", ""]]
-  world.rules.push(key_rule(1, 0, [1]))
+  world.grids[1] = if rng.below(3) == 0 { [] } else { [["p", "p", ""]] }
+  world.rules.push(if rng.below(3) == 0 { key_rule(1, 1, [0]) } else { key_rule(1, 0, [1]) })
   world.rules.push(WorldRule {
     tables: [0, 1],
     conditions: [Clause { left: :cell(0, 0), right: :cell(1, 0) }],
