@@ -132,6 +132,11 @@ pub fn Dataset.carrier(edit self, place: Place, value: Value, target: Cell) -> C
   cell
 }
 
+// Returns the cell that has carried a value to `target`, if a pass has made one.
+pub fn Dataset.find_carrier(self, place: Place, value: Value, target: Cell) -> Cell? {
+  @carriers.get((place, value, target))
+}
+
 // The input's cells come before all the others.
 pub fn Dataset.input_cell_count(self) -> Int {
   @records[..@input_count].sum(record => record.width)

@@ -24,6 +24,8 @@ pub type Tracker {
   matcher: Matcher,
   pub readonly contradicted: Set<Request>,
   pub readonly supply: Supply = Supply(),
+  // What each placeholder of this shape was made for, if this tracker saw it made.
+  made: Map<RecordId, Demand> = Map(),
   asking: Set<Column>,
   // The value that each asking cell had while it was held, but had no clash yet.
   held_values: Map<Cell, Value> = Map(),
@@ -155,7 +157,7 @@ pub fn Tracker.catch_up(
     invariant @keeps_offers_of(old self)
     invariant every done in 0..at { @knows(fresh[done], dataset, readings) }
 
-    @offer(id, dataset, readings)
+    @offer(id, dataset, readings, classes)
   }
 
   spec offered = self
@@ -266,7 +268,13 @@ fn undisputed(reading: Reading) -> Reading? {
 }
 
 // Notes the demands that a record meets.
-pub fn Tracker.offer(edit self, id: RecordId, dataset: Dataset, readings: [Reading]) {
+pub fn Tracker.offer(
+  edit self,
+  id: RecordId,
+  dataset: Dataset,
+  readings: [Reading],
+  classes: Classes,
+) {
   claim @keeps_offers_of(old self) and @knows(id, dataset, readings)
   claim if (old self).keeps_to_its_table(dataset) { @keeps_to_its_table(dataset) }
 
@@ -277,19 +285,32 @@ pub fn Tracker.offer(edit self, id: RecordId, dataset: Dataset, readings: [Readi
   prove is_offer(offer, @need, record, readings)
   @mark_met(offer, id)
 
-  // A placeholder answers for its own purpose even if a dispute leaves its cells blank. Another
-  // would only end the same way.
-  :placeholder(purpose) = record.origin else return
-  if purpose.shape != @shape { return }
-  var own = copy purpose.asked
-  for at, edit column in own {
-    if column is some(:unknown(_)) { column = undisputed(row[@need.pins[at].column]) }
-  }
+  if id < dataset.input_count { return }
+  own = List<Reading?>.filled_by(@need.pins.size, at => {
+    @promised(id, at, dataset, classes) else undisputed(row[@need.pins[at].column])
+  })
 
   if @provider(own) is none { @mark_met(own, id) }
 }
 
-pub fn Tracker.mark_met(edit self, demand: Demand, provider: RecordId) {
+// Returns the value that a placeholder answers for in a pinned column, even if a dispute leaves it
+// blank, since another would only end the same way. That's only for those whom the dispute names:
+// the cells that ask during a pass, and a rule that has stated the value there.
+fn Tracker.promised(self, id: RecordId, at: Size, dataset: Dataset, classes: Classes) -> Reading? {
+  if @made.get(id) is some(demand) and demand[at] is some(:known(value)) { return :known(value) }
+
+  :value(value) = @need.pins[at].term else return none
+  cell = dataset.records[id].first_cell + @need.pins[at].column
+  carrier = try dataset.find_carrier(:stated(@rule), value, cell)
+  if classes.leaders[carrier] == classes.leaders[cell] { :known(value) } else { none }
+}
+
+pub fn Tracker.mark_made(edit self, demand: Demand, placeholder: RecordId) {
+  @made[placeholder] = demand
+  @mark_met(demand, placeholder)
+}
+
+fn Tracker.mark_met(edit self, demand: Demand, provider: RecordId) {
   claim @supply.has(demand) and @keeps_offers_of(old self)
   claim every _, id in @supply.providers { id == provider or (old @supply).names(id) }
 

@@ -71,7 +71,9 @@ pub fn needed(rules: [Rule], dataset: Dataset, pass: Chase) -> List<Kept> {
   for position in 0..spares.size {
     invariant are_spares(spares, trackers, dataset)
 
-    for id in pass.placeholders { spares[position].offer(id, dataset, pass.readings) }
+    for id in pass.placeholders {
+      spares[position].offer(id, dataset, pass.readings, pass.classes)
+    }
   }
 
   var choice = Choice { records: List.filled_by(dataset.input_count, id => id) }
@@ -141,7 +143,7 @@ fn Choice.meet_needs(
     if tracker.has_the_like_of(id, dataset, pass.readings) { continue }
     prove not @records.has(id)
     prove every known in @records { tracker.knows(known, dataset, pass.readings) }
-    tracker.offer(id, dataset, pass.readings)
+    tracker.offer(id, dataset, pass.readings, pass.classes)
     prove every known in @records { tracker.knows(known, dataset, pass.readings) }
     @kept.push(Kept { record: id, cause: want.cause })
     @records.push(id)
