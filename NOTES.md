@@ -1,7 +1,11 @@
 # Notes
 
 ## Open questions about the spec
-None.
+- **Does a value that's quoted in a condition count for how a fill is spelled?** For now it does. If
+  no list and no cell spells a value, a fill gets the first in code point order of all its quotes
+  for that group, in conditions and conclusions alike, however often each is used.
+- **Is a zero-width character white space, for `ignoring spaces`?** For now it isn't, though a cell
+  that has nothing else is a blank. White space is Unicode's, so it includes a no-break space.
 
 ## Questions that the owner has settled
 - **Does a record with a blank "already meet" a rule?** No. A store whose code is blank might be
@@ -43,6 +47,10 @@ None.
     guess among placeholders that README.md gives.
 11. An output folder that's given as `.` or as a link, or whose parent is missing, is refused before
     the repair starts, and nothing is written.
+12. Apart from spelling, I get the same fills, placeholders, unknowns and contradictions as if I'd
+    retyped each group's values in one spelling.
+13. My own cells keep their spelling, and the order of my rows or rules doesn't change how a fill is
+    spelled.
 
 ## Other rules that a user would notice
 - A value that's in a contradiction isn't copied to a placeholder. That column is left out of what
@@ -68,4 +76,13 @@ None.
 - Records in the input are never merged or removed, even if they end up the same.
 - `?1` in an input is an ordinary value. To repair the output again, leave out `--show-unknowns`.
 - The output folder may be missing or empty. It's refused if it holds an input, or if the names at
-  its top aren't just those that a run writes. A path that ends in `.` or `..` is refused as `.` is.
+  its top aren't just those that a run writes, with or without spellings.csv. A path that ends in
+  `.` or `..` is refused as `.` is.
+- With `ignoring zeros`, `-0` is `0`. `+7`, `7.` and `.5` are only text, and so is `7` with a space
+  beside it, unless spaces are ignored too.
+- A `same` list may repeat one of its own values, so `same "East", "EAST"` is a way to choose how
+  fills are spelled. A list of one text is refused.
+- If a rule states one value for one cell in two spellings, a contradiction lists it once, as the
+  first.
+- The order of the input, for spellings.csv, is file by file as they're given, and then row by row.
+  The same text in two groups is two values there.
