@@ -74,10 +74,11 @@ fn read_tables(files: [cli.File], edit values: Values) -> List<Table> {
 
 fn read_rules(file: cli.File, inputs: [Table], edit values: Values) -> List<Rule> {
   text = read_text(file)
-  all = parser.parse(text, inputs, edit values) catch e {
+  parsed = parser.parse(text, inputs, edit values) catch e {
     fail Failure.refused("{file.text()}:{e.line}:{e.column}: {e.message}")
   }
 
+  all = parsed.rules
   runaway = termination.find_runaway(all, inputs.map(input => input.columns.size)) else return all
   source = inputs[runaway.cause.table]
   column = "{source.name}.{source.columns[runaway.cause.column]}"

@@ -1,27 +1,113 @@
 // Parses a file of rules, and checks its names against the tables. README.md has the grammar.
 import scan
 import unicode
-import ./rules { Conclusion, Condition, Equation, Field, Need, Pin, Rule, Term }
+import ./groups { Difference, Group }
+import ./rules { Column, Conclusion, Condition, Equation, Field, Need, Pin, Rule, Term }
 import ./tables { Table }
-import ./values { Values }
+import ./values { Value, Values }
 
 const word_bytes = ascii_set_where(c => c is 'a'..='z' | 'A'..='Z' | '0'..='9' | '_' | '-')
 const keywords: List<Text> = ["rule", "for", "in", "where", "and", "is", "then", "some", "with"]
 
 data Variable { name: Text, table: Size }
 
-// `variables` are those of the rule that's being read.
-type Parser { input: scan.Scanner, tables: [Table], variables: List<Variable> = [] }
+pub data RuleFile { rules: List<Rule>, groups: List<Group> }
 
-pub fn parse(text: Str, tables: [Table], edit values: Values) -> List<Rule> {
+// A rule compares or equates two columns, at this offset in the text.
+data Pairing { start: Size, left: Column, right: Column }
+
+type Parser {
+  input: scan.Scanner,
+  tables: [Table],
+  // Those of the rule that's being read.
+  variables: List<Variable> = [],
+  groups: List<Group> = [],
+  // These are checked last, since a group may come after the rules that use its columns.
+  pairings: List<Pairing> = [],
+}
+
+pub fn parse(text: Str, tables: [Table], edit values: Values) -> RuleFile {
   input = scan.new(text.trim_prefix("\u{feff}"), scan.Comments { line: "#" })
   var parser = Parser { input, tables }, all = List<Rule>()
   while parser.input.skip_to_token() is not none {
-    rule = parser.rule(all, edit values)
-    all.push(rule)
+    if parser.eat_keyword("compare") {
+      group = parser.group(edit values)
+      parser.groups.push(group)
+    } else {
+      rule = parser.rule(all, edit values)
+      all.push(rule)
+    }
   }
 
-  all
+  parser.check_pairings()
+  RuleFile { rules: all, groups: parser.groups }
+}
+
+// Reads `stores.region, sales.region ignoring case and spaces same "East", "E"`.
+fn Parser.group(edit self, edit values: Values) -> Group {
+  var group = Group { columns: [] }
+  loop {
+    start = @token_start()
+    table = @table()
+    column = Column { table, column: @column_of(table) }
+    if group.columns.has(column) or @group_of(column) is not none {
+      fail @input.error_at(start, "{@column_name(column)} is already in a group")
+    }
+
+    group.columns.push(column)
+    if not @input.eat_token(",") { break }
+  }
+
+  if @eat_keyword("ignoring") {
+    group.ignored.push(@difference())
+    while @eat_keyword("and") { group.ignored.push(@difference()) }
+  }
+
+  while @eat_keyword("same") { @same_list(edit group, edit values) }
+  group
+}
+
+fn Parser.difference(edit self) -> Difference {
+  start = @token_start()
+  Difference.from_name(@word())
+    else fail @input.error_at(start, "expected 'case', 'spaces' or 'zeros'")
+}
+
+// Reads `"East", "E", "Est"`, and adds it to the group's lists.
+fn Parser.same_list(edit self, edit group: Group, edit values: Values) {
+  var listed = List<Value>()
+  loop {
+    start = @token_start()
+    value = @value(edit values) else fail @input.error("expected a value, in double quotes")
+    if group.meaning(values.text(value)) is :listed(first) {
+      fail @input.error_at(start, "this value is already in the list of \"{values.text(first)}\"")
+    }
+
+    listed.push(value)
+    if not @input.eat_token(",") { break }
+  }
+
+  if listed.size < 2 { fail @input.error("expected ',' and another value") }
+  for value in listed { group.lists[group.reduce(values.text(value))] = listed[0] }
+}
+
+fn Parser.check_pairings(self) {
+  for pairing in @pairings {
+    if @group_of(pairing.left) == @group_of(pairing.right) { continue }
+    fail @input.error_at(
+      pairing.start,
+      "{@column_name(pairing.left)} and {@column_name(pairing.right)} can only be compared or "
+        + "equated if one 'compare' names them both",
+    )
+  }
+}
+
+fn Parser.group_of(self, column: Column) -> Size? {
+  @groups.find_where(group => group.columns.has(column))
+}
+
+fn Parser.column_name(self, column: Column) -> Text {
+  "{@tables[column.table].name}.{@tables[column.table].columns[column.column]}"
 }
 
 fn Parser.rule(edit self, earlier: [Rule], edit values: Values) -> Rule {
@@ -61,21 +147,24 @@ fn Parser.declare_variable(edit self) -> Size {
   }
 
   @expect_keyword("in")
-  table_start = @token_start()
-  table_name = @name("a table")
-  table = @tables.find_where(each => each.name == table_name) else {
-    choices = @tables.map(each => each.name).join(", ")
-    fail @input.error_at(table_start, "no table is named {table_name}. The tables are: {choices}")
-  }
-
+  table = @table()
   @variables.push(Variable { name, table })
   table
 }
 
+fn Parser.table(edit self) -> Size {
+  start = @token_start()
+  name = @name("a table")
+  @tables.find_where(each => each.name == name) else {
+    choices = @tables.map(each => each.name).join(", ")
+    fail @input.error_at(start, "no table is named {name}. The tables are: {choices}")
+  }
+}
+
 fn Parser.condition(edit self, edit values: Values) -> Condition {
   field = @field()
-  if @input.eat_token("=") { return :equal(field, @term(edit values)) }
-  if @input.eat_token("!=") { return :different(field, @term(edit values)) }
+  if @input.eat_token("=") { return :equal(field, @term(field, edit values)) }
+  if @input.eat_token("!=") { return :different(field, @term(field, edit values)) }
   if not @eat_keyword("is") { fail @input.error("expected '=', '!=' or 'is known'") }
   @expect_keyword("known")
   :known(field)
@@ -116,14 +205,28 @@ fn Parser.need(edit self, edit values: Values) -> Need {
 fn Parser.equation(edit self, edit values: Values) -> Equation {
   field = @field()
   if not @input.eat_token("=") { fail @input.error("expected '='") }
-  Equation { field, term: @term(edit values) }
+  Equation { field, term: @term(field, edit values) }
 }
 
-fn Parser.term(edit self, edit values: Values) -> Term {
+// Reads what's set against `left`.
+fn Parser.term(edit self, left: Field, edit values: Values) -> Term {
   start = @token_start()
-  text = @quoted() else return :field(@field(hint: ". A value goes in double quotes"))
+  if @value(edit values) is some(value) { return :value(value) }
+  right = @field(hint: ". A value goes in double quotes")
+  @pairings.push(Pairing { start, left: @column_in(left), right: @column_in(right) })
+  :field(right)
+}
+
+fn Parser.column_in(self, field: Field) -> Column {
+  Column { table: @variables[field.variable].table, column: field.column }
+}
+
+// Reads a value in double quotes, if that's what comes next.
+fn Parser.value(edit self, edit values: Values) -> Value? {
+  start = @token_start()
+  text = try @quoted()
   value = values.read(text) else fail @input.error_at(start, "this text is a blank, not a value")
-  :value(value)
+  value
 }
 
 // Reads `sale.store`. `hint` ends the message if there's no such record.
@@ -137,19 +240,22 @@ fn Parser.field(edit self, hint: Str = "") -> Field {
   variable = @variables.find_where(each => each.name == name)
     else fail @input.error_at(start, "this rule has no record named {name}{hint}")
 
+  Field { variable, column: @column_of(@variables[variable].table) }
+}
+
+// Reads `.store`.
+fn Parser.column_of(edit self, table: Size) -> Size {
   if not @input.eat_token(".") { fail @input.error("expected '.' and a column") }
-  column_start = @token_start()
-  column_name = @name("a column")
-  source = @tables[@variables[variable].table]
-  column = source.columns.find(column_name) else {
+  start = @token_start()
+  name = @name("a column")
+  source = @tables[table]
+  source.columns.find(name) else {
     choices = source.columns.join(", ")
     fail @input.error_at(
-      column_start,
-      "{source.name} has no column named {column_name}. Its columns are: {choices}",
+      start,
+      "{source.name} has no column named {name}. Its columns are: {choices}",
     )
   }
-
-  Field { variable, column }
 }
 
 // Reads the name of a table or a column, which needs quotes unless it's one word.

@@ -79,8 +79,86 @@ test "a needed record's columns are each given once, from outside it" {
     == "2:49: this column was already given"
 }
 
+const two_groups = `
+  compare sales.région, "all stores".region
+    ignoring case and spaces  # A comment.
+    same "East", "E", " e" same "West", "W"
+  rule "r" for s in sales, t in "all stores" where s.store = t."Store Code" then s.région = t.region
+  compare "all stores"."Store Code", sales.store
+  `
+
+test "groups are read, before or after the rules that use them" {
+  var given = parsed("")
+  file = parse(two_groups, given.tables, edit given.values)
+  listed = ["East", "West"].map(text => given.values.read(text) else panic("it isn't blank"))
+  expect file.rules.size == 1
+  expect file.groups == [
+    Group {
+      columns: [Column { table: 0, column: 1 }, Column { table: 1, column: 1 }],
+      ignored: [:case, :spaces],
+      lists: Map.of_pairs([
+        ("east", listed[0]),
+        ("e", listed[0]),
+        ("west", listed[1]),
+        ("w", listed[1]),
+      ]),
+    },
+    Group { columns: [Column { table: 1, column: 0 }, Column { table: 0, column: 0 }] },
+  ]
+}
+
+test "a group's words can still be names" {
+  word = each("compare", "ignoring", "same", "case", "spaces", "zeros")
+  rule = "rule \"{word}\" for {word} in {word} then {word}.{word} = {word}.{word}\n"
+  group = each("", "compare {word}.{word} ignoring case")
+  expect sample(["{word}: {word}"], rule + group).rules.size == 1
+}
+
+test "a mistake in a group is reported with its place" {
+  expect mistake("compare") == "1:8: expected the name of a table"
+  expect mistake("compare sales") == "1:14: expected '.' and a column"
+  expect mistake("compare shops.code")
+    == "1:9: no table is named shops. The tables are: sales, all stores"
+  expect mistake("compare sales.shop")
+    == "1:15: sales has no column named shop. Its columns are: store, région"
+  expect mistake("compare sales.store{each(",\n        ", "\ncompare ")}sales.store")
+    == "2:9: sales.store is already in a group"
+
+  group = "compare sales.store\n"
+  expect mistake("{group}ignoring {each("", "accents", "cases")}")
+    == "2:10: expected 'case', 'spaces' or 'zeros'"
+  expect mistake(group + `same "a"`) == "2:9: expected ',' and another value"
+  expect mistake(group + `same "a", b`) == "2:11: expected a value, in double quotes"
+  expect mistake(group + `same "a", " "`) == "2:11: this text is a blank, not a value"
+}
+
+test "two lists of one group can't share a value, in any spelling" {
+  lists = `same "North", "N"` + "\n" + `same "None", "n"`
+  expect mistake("compare sales.store ignoring case {lists}")
+    == `2:14: this value is already in the list of "North"`
+  expect mistake("compare sales.store {lists}") == "none"
+  expect mistake(`compare sales.store same "a", "b" compare sales.région same "a", "b"`) == "none"
+}
+
+test "a group's column can't be set against one outside that group" {
+  groups =
+    each("compare sales.store", "compare sales.région", "compare sales.store compare sales.région")
+  for body in [
+    `where s.store = s.région then s.store = "a"`,
+    `where s.store != s.région then s.store = "a"`,
+    `then s.store = s.région`,
+    `then some t in sales with t.store = s.région`,
+  ] {
+    place = "2:{(body.find_bytes("s.région") else panic("each has it")) + 1}"
+    expect mistake_in_body("{body} {groups}")
+      == "{place}: sales.store and sales.région can only be compared or equated if one 'compare' "
+        + "names them both"
+    expect mistake_in_body("{body} compare sales.région, sales.store") == "none"
+  }
+}
+
 test "damaged rules are read or refused" (position: u16, new_byte: u8?) {
-  var bytes = copy every_form.bytes
+  var bytes = copy each(every_form, two_groups).bytes
   index = Int(position) % bytes.size
   if new_byte is some(byte) { bytes[index] = byte } else { bytes.truncate(index) }
   _ = mistake(bytes.utf8_lossy())

@@ -61,7 +61,7 @@ test "a repaired file reads back with its values, fills and placeholders, on the
 ) {
   var values = Values()
   input = tables.parse("t.csv", written(layout, lines), edit values)
-  all = parser.parse(rules_text, [input], edit values)
+  all = parser.parse(rules_text, [input], edit values).rules
   saved = Map.of(
     Report(Inputs { values, tables: [input], rules: all }).files(false),
     file => (file.name, file.text),

@@ -18,7 +18,7 @@ pub fn sample(files: [Str], rules_text: Str) -> Sample {
   }
 
   parsed = parser.parse(rules_text, inputs, edit values)
-  Sample { values, tables: inputs, rules: parsed }
+  Sample { values, tables: inputs, rules: parsed.rules }
 }
 
 // Writes the input's records and then the placeholders, as in "S1,North / S2,?1 + S9,?2". Blanks
