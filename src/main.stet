@@ -5,9 +5,10 @@ import io
 import printf
 import system
 import ./output
-import ./parser
+import ./parser { RuleFile }
 import ./report { Inputs, Report }
 import ./rules { Rule }
+import ./spellings
 import ./tables { Table }
 import ./termination
 import ./values { Values }
@@ -72,14 +73,15 @@ fn read_tables(files: [cli.File], edit values: Values) -> List<Table> {
   all
 }
 
-fn read_rules(file: cli.File, inputs: [Table], edit values: Values) -> List<Rule> {
+fn read_rules(file: cli.File, inputs: [Table], edit values: Values) -> RuleFile {
   text = read_text(file)
-  parsed = parser.parse(text, inputs, edit values) catch e {
+  parser.parse(text, inputs, edit values) catch e {
     fail Failure.refused("{file.text()}:{e.line}:{e.column}: {e.message}")
   }
+}
 
-  all = parsed.rules
-  runaway = termination.find_runaway(all, inputs.map(input => input.columns.size)) else return all
+fn check_termination(file: cli.File, all: [Rule], inputs: [Table]) {
+  runaway = termination.find_runaway(all, inputs.map(input => input.columns.size)) else return
   source = inputs[runaway.cause.table]
   column = "{source.name}.{source.columns[runaway.cause.column]}"
   fail Failure.refused(
@@ -91,9 +93,11 @@ fn read_rules(file: cli.File, inputs: [Table], edit values: Values) -> List<Rule
 
 fn read_inputs(options: Options) -> Inputs {
   var values = Values(options.blank)
-  inputs = read_tables(options.files, edit values)
-  parsed = read_rules(options.rules, inputs, edit values)
-  Inputs { values, tables: inputs, rules: parsed }
+  var inputs = read_tables(options.files, edit values)
+  var parsed = read_rules(options.rules, inputs, edit values)
+  spelled = spellings.unify(parsed.groups, edit inputs, edit parsed.rules, values)
+  check_termination(options.rules, parsed.rules, inputs)
+  Inputs { values, tables: inputs, rules: parsed.rules, spellings: spelled }
 }
 
 fn explain(obstacle: output.Obstacle, out: cli.File) -> Text {

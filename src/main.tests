@@ -131,3 +131,93 @@ test "two runs at once act as if one ran after the other" with scenarios {
 test "whatever fails, the output is whole or missing" with scenarios {
   with_tool(() => scenarios.check_all_or_nothing("{command} --replace"))
 }
+
+// The tests below are about groups of columns.
+
+const region_and_store = `
+  rule "region" for s in sales, t in stores where s.store = t.code then s.region = t.region
+  rule "has store" for s in sales where s.store is known then some t in stores with t.code = s.store
+
+  `
+
+fn summary(filled: Str, created: Str, left: Str, contradictions: Str = "0 contradictions") -> Text {
+  "{filled} filled\n{created} created\n{left}\n{contradictions}\n"
+}
+
+test "a record meets a need in any spelling of a number" with scenarios {
+  with_tool(() => {
+    write_file("shop.rules", "compare stores.code, sales.store ignoring zeros\n" + region_and_store)
+    write_file("exact.rules", region_and_store)
+    write_file(
+      "stores.csv",
+      "code,region\n7,North\n8,South\n1000,East\n123456789012345678901234567890,East\n",
+    )
+    write_file(
+      "sales.csv",
+      "id,store,region\n1,7.0,\n2,008,\n3,9.0,\n4,9,West\n5,123456789012345678901234567891,\n6,1e3,\n",
+    )
+    expect run_command(command) == CommandResult {
+      stdout: summary("7 cells", "3 placeholders", "4 blanks left, standing for 2 unknowns"),
+    }
+
+    expect read_file("out/repaired/sales.csv")
+      == "id,store,region\n1,7.0,North\n2,008,South\n"
+        + "3,9.0,West\n4,9,West\n5,123456789012345678901234567891,\n6,1e3,\n"
+    expect run_command("exact.rules stores.csv sales.csv --out out --replace") == CommandResult {
+      stdout: summary("7 cells", "6 placeholders", "10 blanks left, standing for 5 unknowns"),
+    }
+  })
+}
+
+test "conditions go by a group's values, and what's blank is decided first" with scenarios {
+  with_tool(() => {
+    write_file(
+      "shop.rules",
+      `
+        compare sales.channel ignoring spaces and case same "web", "online"
+        rule "free" for same in sales where same.channel = "Web" then same.fee = "0"
+        rule "paid" for compare in sales where compare.channel != "ONLINE" then compare.fee = "5"
+        rule "gift" for s in sales where s.tier = "gold" then s.gift = "yes"
+        `,
+    )
+    header = "id,channel,fee,tier,gift\n"
+    write_file(
+      "sales.csv",
+      "{header}1, WEB,,gold,\n2,Online,,Gold,\n3,till,,none,no\n4,na,,none,no\n5,NA,,none,no\n",
+    )
+    expect run_command("shop.rules sales.csv --out out --blank NA") == CommandResult {
+      stdout: summary("5 cells", "0 placeholders", "3 blanks left, standing for 3 unknowns"),
+    }
+
+    expect read_file("out/repaired/sales.csv")
+      == "{header}1, WEB,0,gold,yes\n2,Online,0,Gold,\n"
+        + "3,till,5,none,no\n4,na,5,none,no\n5,NA,,none,no\n"
+  })
+}
+
+test "a mistake about a group is refused, and nothing is written" with scenarios {
+  with_tool(() => {
+    group = "compare stores.region, sales.region ignoring case\n"
+    write_file("refunds.csv", "store,region\nS1,\n")
+    write_file(
+      "shop.rules",
+      group
+        + `rule "refund" for r in refunds`
+        + "\n"
+        + "then some s in sales with s.store = r.store and s.region = r.region",
+    )
+    expect run_command("{command} refunds.csv") == refusal(
+      "shop.rules:3:60: sales.region and refunds.region can only be compared or equated if one "
+        + "'compare' names them both"
+    )
+
+    write_file("shop.rules", "{group}  same \"North\", \"N\"\n  same \"None\", \"n\"\n")
+    expect run_command(command)
+      == refusal(`shop.rules:3:16: this value is already in the list of "North"`)
+
+    write_file("shop.rules", group + `same "None", "NA"`)
+    expect run_command("{command} --blank NA")
+      == refusal("shop.rules:2:14: this text is a blank, not a value")
+    expect read_file("out/repaired/stores.csv") is none
+  })
+}

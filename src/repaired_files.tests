@@ -3,7 +3,8 @@
 import csv
 import ./parser
 import ./report { Inputs, Report }
-import ./tables
+import ./spellings
+import ./tables { Table }
 import ./values { Values }
 
 table Sample   | text: Str {
@@ -61,9 +62,10 @@ test "a repaired file reads back with its values, fills and placeholders, on the
 ) {
   var values = Values()
   input = tables.parse("t.csv", written(layout, lines), edit values)
-  all = parser.parse(rules_text, [input], edit values).rules
+  var inputs: List<Table> = [input], all = parser.parse(rules_text, [input], edit values).rules
+  spelled = spellings.unify([], edit inputs, edit all, values)
   saved = Map.of(
-    Report(Inputs { values, tables: [input], rules: all }).files(false),
+    Report(Inputs { values, tables: inputs, rules: all, spellings: spelled }).files(false),
     file => (file.name, file.text),
   )
 

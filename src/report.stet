@@ -9,10 +9,12 @@ import ./output { File, Listing }
 import ./pruning { Kept }
 import ./repair { Repair }
 import ./rules { Rule }
+import ./spellings { Spellings }
 import ./tables { Table }
 import ./values { Value, Values }
 
-pub data Inputs { values: Values, tables: List<Table>, rules: List<Rule> }
+// The tables and the rules have each group's values in one spelling.
+pub data Inputs { values: Values, tables: List<Table>, rules: List<Rule>, spellings: Spellings }
 
 pub type Report {
   inputs: Inputs,

@@ -2,10 +2,7 @@ import ./samples {
   has_store, has_store_in_region, one_region_per_code, refund_in_region, same_region, sample,
 }
 
-fn report_on(files: [Str], rules_text: Str) -> Report {
-  given = sample(files, rules_text)
-  Report(Inputs { values: given.values, tables: given.tables, rules: given.rules })
-}
+fn report_on(files: [Str], rules_text: Str) -> Report { sample(files, rules_text).report() }
 
 fn Report.lines(self, name: Str, show_unknowns: Bool = false) -> List<Text> {
   all = @files(show_unknowns)

@@ -42,6 +42,31 @@ pub fn Condition.fields(self) -> List<Field> {
   }
 }
 
+pub fn Rule.column_of(self, field: Field) -> Column {
+  Column { table: @tables[field.variable], column: field.column }
+}
+
+// Visits each value that the rule quotes, with the column that it's set against.
+pub fn Rule.edit_quotes(edit self, visit: fn(Column, edit Value)) {
+  for at in 0..@conditions.size {
+    column = @column_of(@conditions[at].fields()[0])
+    if edit @conditions[at] is :equal(_, :value(quote)) | :different(_, :value(quote)) {
+      visit(column, edit quote)
+    }
+  }
+
+  match edit @conclusion {
+    :equate(equations) => for edit equation in equations {
+      column = Column { table: @tables[equation.field.variable], column: equation.field.column }
+      if edit equation.term is :value(quote) { visit(column, edit quote) }
+    }
+    :exists(need) => for edit pin in need.pins {
+      column = Column { table: need.table, column: pin.column }
+      if edit pin.term is :value(quote) { visit(column, edit quote) }
+    }
+  }
+}
+
 // Returns the columns whose values the rules ask of needed records.
 pub fn asking_columns(all: [Rule]) -> Set<Column> {
   var columns = Set<Column>()

@@ -2,11 +2,13 @@
 import ./classes { Reading }
 import ./dataset { Dataset, RecordId }
 import ./parser
+import ./report { Inputs, Report }
 import ./rules { Rule }
+import ./spellings { Spellings }
 import ./tables { Table }
 import ./values { Values }
 
-pub data Sample { values: Values, tables: List<Table>, rules: List<Rule> }
+pub data Sample { values: Values, tables: List<Table>, rules: List<Rule>, spellings: Spellings }
 
 // Each file is written on one line, as in "stores: code,region / S1,North".
 pub fn sample(files: [Str], rules_text: Str) -> Sample {
@@ -17,8 +19,13 @@ pub fn sample(files: [Str], rules_text: Str) -> Sample {
     inputs.push(tables.parse("{name}.csv", text, edit values) catch e { panic("{e}") })
   }
 
-  parsed = parser.parse(rules_text, inputs, edit values)
-  Sample { values, tables: inputs, rules: parsed.rules }
+  var parsed = parser.parse(rules_text, inputs, edit values)
+  spelled = spellings.unify(parsed.groups, edit inputs, edit parsed.rules, values)
+  Sample { values, tables: inputs, rules: parsed.rules, spellings: spelled }
+}
+
+pub fn Sample.report(self) -> Report {
+  Report(Inputs { values: @values, tables: @tables, rules: @rules, spellings: @spellings })
 }
 
 // Writes the input's records and then the placeholders, as in "S1,North / S2,?1 + S9,?2". Blanks

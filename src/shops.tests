@@ -2,7 +2,6 @@
 // sales under the rules of a shop. It works store by store, and links nothing.
 import csv
 import random
-import ./report { Inputs, Report }
 import ./samples { one_region_per_code, refund_in_region, sample }
 
 table Region | text: Str {
@@ -135,7 +134,7 @@ fn repaired(
     ],
     rule_texts.join(""),
   )
-  report = Report(Inputs { values: given.values, tables: given.tables, rules: given.rules })
+  report = given.report()
   Map.of(report.files(false), file => (file.name, copy csv.rows(file.text, ',')[1..]))
 }
 

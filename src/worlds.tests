@@ -2,7 +2,6 @@
 // are two tables of three columns, and only a few values, so that rules often match and clash.
 import csv
 import random
-import ./report { Inputs, Report }
 import ./samples { sample }
 import ./termination
 
@@ -268,7 +267,7 @@ pub fn World.repaired(self) -> Outcome? {
   given = sample([files[0], files[1]], @rules_text())
   if termination.find_runaway(given.rules, [3, 3]) is not none { return none }
 
-  report = Report(Inputs { values: given.values, tables: given.tables, rules: given.rules })
+  report = given.report()
   saved = Map.of(
     report.files(show_unknowns: true),
     file => (file.name, copy csv.rows(file.text, ',')[1..]),

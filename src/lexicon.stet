@@ -1,0 +1,58 @@
+// Sorts one group's spellings into values, and chooses how each value is written.
+import ./groups { Group }
+import ./rules { Column }
+import ./values { Value, Values }
+
+// A text as it's found in a column, or as a rule sets it against one.
+pub data Use { column: Column, spelling: Value }
+
+// Each value goes by one of its spellings, which is its standard: the first text of its list, or
+// else the one that the group's cells have most often, or else one that a rule quotes.
+pub type Lexicon { pub readonly standards: Map<Value, Value> }
+
+// One way to spell the value that `key` stands for.
+data Candidate<K> { key: K, spelling: Value, cells: Int, heads_list: Bool = false }
+
+// `counts` has the input's cells for each use. It and `quotes` may cover other groups too.
+pub fn Lexicon.new(group: Group, counts: Map<Use, Int>, quotes: [Use], values: Values) -> Lexicon {
+  var totals = Map<Value, Int>()
+  for _, first in group.lists { totals[first] = 0 }
+  for quote in quotes {
+    if group.columns.has(quote.column) { totals[quote.spelling] = 0 }
+  }
+
+  for use, cells in counts {
+    if group.columns.has(use.column) { totals.get_or_insert(use.spelling, 0) += cells }
+  }
+
+  Lexicon { standards: standards_of(totals, group, values) }
+}
+
+fn standards_of(totals: Map<Value, Int>, group: Group, values: Values) -> Map<Value, Value> {
+  candidates = totals.map((spelling, cells) => {
+    meaning = group.meaning(values.text(spelling))
+    heads_list = meaning == :listed(spelling)
+    Candidate { key: meaning, spelling, cells, heads_list }
+  })
+
+  best = best_of(candidates, values)
+  Map.of(candidates, each => (each.spelling, candidates[best[each.key]].spelling))
+}
+
+// Returns the position of the best candidate for each key.
+fn best_of<K: Key + Copy>(candidates: [Candidate<K>], values: Values) -> Map<K, Size> {
+  var best = Map<K, Size>()
+  for at, candidate in candidates {
+    edit position = best.get_or_insert(candidate.key, at)
+    if candidate.beats(candidates[position], values) { position = at }
+  }
+
+  best
+}
+
+// Texts compare by their UTF-8 bytes, which is code point order.
+fn Candidate.beats<K>(self, other: Candidate<K>, values: Values) -> Bool {
+  if @heads_list != other.heads_list { return @heads_list }
+  if @cells != other.cells { return @cells > other.cells }
+  values.text(@spelling) < values.text(other.spelling)
+}

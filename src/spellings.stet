@@ -1,0 +1,80 @@
+// Retypes each group's values in one spelling, so that the repair needn't know about groups.
+import ./groups { Group }
+import ./lexicon { Lexicon, Use }
+import ./rules { Column, Rule }
+import ./tables { Table }
+import ./values { Value, Values }
+
+pub type Spellings {
+  lexicons: List<Lexicon>,
+  // The position of each grouped column's lexicon.
+  positions: Map<Column, Size>,
+}
+
+// Changes each cell and quoted value of the groups' columns to its standard spelling.
+pub fn unify(
+  groups: [Group],
+  edit tables: List<Table>,
+  edit rules: List<Rule>,
+  values: Values,
+) -> Spellings {
+  var positions = Map<Column, Size>()
+  for position, group in groups {
+    for column in group.columns { positions[column] = position }
+  }
+
+  counts = count_uses(tables, positions)
+  quotes = quotes_in(rules)
+  spellings = Spellings {
+    lexicons: groups.map(group => Lexicon(group, counts, quotes, values)),
+    positions,
+  }
+
+  for column, position in spellings.positions {
+    retype(edit tables[column.table], column.column, spellings.lexicons[position])
+  }
+
+  for edit rule in rules {
+    rule.edit_quotes((column, edit quote) => { quote = spellings.value_of(column, quote) })
+  }
+
+  spellings
+}
+
+// Counts the cells of the grouped columns. The uses are in the order of their first cells.
+fn count_uses(tables: [Table], positions: Map<Column, Size>) -> Map<Use, Int> {
+  var counts = Map<Use, Int>()
+  for position, input in tables {
+    columns =
+      positions.keys().filter(column => column.table == position).sorted_by(column => column.column)
+    for row in input.rows {
+      for column in columns {
+        spelling = row.cells[column.column] else continue
+        counts.increment(Use { column, spelling })
+      }
+    }
+  }
+
+  counts
+}
+
+fn quotes_in(take rules: List<Rule>) -> List<Use> {
+  var quotes = List<Use>()
+  for edit rule in rules {
+    rule.edit_quotes((column, edit spelling) => quotes.push(Use { column, spelling }))
+  }
+
+  quotes
+}
+
+fn retype(edit input: Table, column: Size, lexicon: Lexicon) {
+  for edit row in input.rows {
+    if edit row.cells[column] is some(cell) { cell = lexicon.standards[cell] }
+  }
+}
+
+// Returns the value that the repair knows a column's text by.
+pub fn Spellings.value_of(self, column: Column, spelling: Value) -> Value {
+  position = @positions.get(column) else return spelling
+  @lexicons[position].standards[spelling]
+}
