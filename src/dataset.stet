@@ -153,6 +153,11 @@ pub fn Dataset.original(self, cell: Cell) -> Cell {
 
 pub fn Dataset.is_copy(self, cell: Cell) -> Bool { @places[cell] is :copied(_) }
 
+pub fn Dataset.column_of(self, cell: Cell) -> Column {
+  :slot(id, column) = @places[cell] else panic("the cell is in a record")
+  Column { table: @records[id].table, column }
+}
+
 pub fn Dataset.is_in(self, cell: Cell, columns: Set<Column>) -> Bool {
   @places[cell] is :slot(id, column) and columns.has(Column { table: @records[id].table, column })
 }

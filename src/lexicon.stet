@@ -8,7 +8,11 @@ pub data Use { column: Column, spelling: Value }
 
 // Each value goes by one of its spellings, which is its standard: the first text of its list, or
 // else the one that the group's cells have most often, or else one that a rule quotes.
-pub type Lexicon { pub readonly standards: Map<Value, Value> }
+pub type Lexicon {
+  pub readonly standards: Map<Value, Value>,
+  // The spelling that a column has most often, for each value that has no list.
+  commonest: Map<(Column, Value), Value>,
+}
 
 // One way to spell the value that `key` stands for.
 data Candidate<K> { key: K, spelling: Value, cells: Int, heads_list: Bool = false }
@@ -21,11 +25,30 @@ pub fn Lexicon.new(group: Group, counts: Map<Use, Int>, quotes: [Use], values: V
     if group.columns.has(quote.column) { totals[quote.spelling] = 0 }
   }
 
-  for use, cells in counts {
-    if group.columns.has(use.column) { totals.get_or_insert(use.spelling, 0) += cells }
-  }
+  own = counts.filter_map((use, cells) => {
+    if group.columns.has(use.column) { (use, cells) } else { none }
+  })
 
-  Lexicon { standards: standards_of(totals, group, values) }
+  for (use, cells) in own { totals.get_or_insert(use.spelling, 0) += cells }
+
+  standards = standards_of(totals, group, values)
+  listed = Set.of(group.lists.values())
+  candidates = own.filter_map(((use, cells)) => {
+    value = standards[use.spelling]
+    if listed.has(value) { return none }
+    Candidate { key: (use.column, value), spelling: use.spelling, cells }
+  })
+
+  best = best_of(candidates, values)
+  Lexicon {
+    standards,
+    commonest: Map.of_pairs(best.map((key, at) => (key, candidates[at].spelling))),
+  }
+}
+
+// Returns the spelling that a blank of this column is filled with.
+pub fn Lexicon.for_fill(self, column: Column, value: Value) -> Value {
+  @commonest.get((column, value)) else value
 }
 
 fn standards_of(totals: Map<Value, Int>, group: Group, values: Values) -> Map<Value, Value> {

@@ -169,6 +169,35 @@ test "a record meets a need in any spelling of a number" with scenarios {
   })
 }
 
+test "a fill is spelled by its list, its column, its group or a rule" with scenarios {
+  with_tool(() => {
+    write_file(
+      "shop.rules",
+      region_and_store + `
+        rule "web" for s in sales where s.store = "WEB" then s.region = "online"
+        rule "app" for s in sales where s.store = "APP" then s.region = "Online"
+        compare stores.region, sales.region
+          ignoring case and spaces
+          same "East", "E", "Est"
+        `,
+    )
+    write_file("stores.csv", "code,region\nS1,Est\nS2,North East\nS3,\n")
+    rows = "id,store,region\n1,S1,EAST \n2,S1,e\n3,S1,<East>\n4,S2,north  east\n5,S2,north east\n"
+      + "6,S2,north east\n7,S2,<north east>\n8,S3,Côte\n9,S3,côte\n10,S3,<CÔTE>\n11,S3,CÔTE\n"
+      + "12,WEB,<Online>\n13,APP,<Online>\n"
+
+    // The fills are in angle brackets.
+    write_file("sales.csv", rows.lines().map(line => "{line.cut('<').0}\n").join(""))
+    expect run_command(command) == CommandResult {
+      stdout: summary("10 cells", "2 placeholders", "0 blanks left, standing for 0 unknowns"),
+    }
+
+    expect read_file("out/repaired/sales.csv") == rows.replace("<", "").replace(">", "")
+    expect read_file("out/repaired/stores.csv")
+      == "code,region\nS1,Est\nS2,North East\nS3,CÔTE\nWEB,Online\nAPP,Online\n"
+  })
+}
+
 test "conditions go by a group's values, and what's blank is decided first" with scenarios {
   with_tool(() => {
     write_file(

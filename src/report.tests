@@ -635,3 +635,41 @@ test "once the code is mended, every blank is filled" {
     "0 contradictions",
   ]
 }
+
+// The tests below are about how a group's values are spelled.
+
+const any_region = "compare stores.region, sales.region, refunds.region ignoring case and spaces\n"
+
+test "a fill is spelled as its own column mostly is, or else as the group's columns are" {
+  report = refunded(
+    " / S1,EAST / S2,EAST / S3,EAST / S4,",
+    " / 1,S1,east / 2,S1,east / 3,S4,East / 4,S1,",
+    " / 3,",
+    same_region + any_region,
+  )
+  expect report.lines("repaired/stores.csv")[1..] == ["S1,EAST", "S2,EAST", "S3,EAST", "S4,EAST"]
+  expect report.lines("repaired/sales.csv")[1..]
+    == ["1,S1,east", "2,S1,east", "3,S4,East", "4,S1,east"]
+  expect report.lines("repaired/refunds.csv")[1..] == ["3,EAST"]
+}
+
+test "a placeholder is spelled like any fill, and its reason gives the text that was written" {
+  report = report_on(
+    ["stores: code,region / S1,EAST", "sales: store,region / S9,east / S9,east"],
+    has_store_in_region + "compare stores.region, sales.region ignoring case",
+  )
+  expect report.lines("repaired/stores.csv")[1..] == ["S1,EAST", "S9,EAST"]
+  expect report.lines("reasons.csv")[2].starts_with("stores,3,region,EAST,region of sales row 2,")
+}
+
+test "a quoted spelling is the last resort, and the first in code point order is taken" {
+  var rule_texts = [
+    `rule "a" for r in t where r.k = "1" then r.x = "online" and r.y = "online"`,
+    `rule "b" for r in t where r.k != "ONLINE" and r.y != "Online" then r.x = "online"`,
+  ]
+  if each(false, true) { rule_texts.reverse() }
+  rules_text = rule_texts.join("\n") + " compare t.x, t.y ignoring case"
+  expect report_on(["t: k,x,y / 1,,"], rules_text).lines("repaired/t.csv")[1] == "1,Online,Online"
+  expect report_on(["t: k,x,y / 1,, / 2,,onLine"], rules_text).lines("repaired/t.csv")[1]
+    == "1,onLine,onLine"
+}

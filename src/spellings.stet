@@ -78,3 +78,9 @@ pub fn Spellings.value_of(self, column: Column, spelling: Value) -> Value {
   position = @positions.get(column) else return spelling
   @lexicons[position].standards[spelling]
 }
+
+// Returns the spelling that a blank of this column is filled with.
+pub fn Spellings.for_fill(self, column: Column, value: Value) -> Value {
+  position = @positions.get(column) else return value
+  @lexicons[position].for_fill(column, value)
+}
