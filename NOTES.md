@@ -82,7 +82,7 @@
   beside it, unless spaces are ignored too.
 - A `same` list may repeat one of its own values, so `same "East", "EAST"` is a way to choose how
   fills are spelled. A list of one text is refused.
-- If a rule states one value for one cell in two spellings, a contradiction lists it once, as the
-  first.
+- If a rule states one value for one cell in two spellings, a contradiction lists it once, in the
+  spelling that was applied first.
 - The order of the input, for spellings.csv, is file by file as they're given, and then row by row.
   The same text in two groups is two values there.

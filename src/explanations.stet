@@ -45,6 +45,39 @@ fn Report.cell_name(self, cell: Cell) -> Text {
   }
 }
 
+// Returns a party's value as its own cell or rule spells it.
+fn Report.own_spelling(self, step: Step, value: Value) -> Value {
+  dataset = @repair.dataset
+
+  // A value that a rule states is only linked to the cell that it's stated for.
+  is_stated = dataset.places[step.cell] is :stated(_)
+  column = dataset.column_of(if is_stated { step.neighbor } else { step.cell })
+  if not @inputs.spellings.is_grouped(column) { return value }
+
+  typed: List<Value> = if dataset.places[step.cell] is :slot(id, _) {
+    row = id - dataset.starts[column.table]
+    [@inputs.spellings.typed_columns[column][row] else panic("the cell has a value")]
+  } else {
+    @quotes_for(step.neighbor, step.cause)
+  }
+
+  typed.first_where(spelling => @inputs.spellings.value_of(column, spelling) == value)
+    else panic("a party's value was typed in its cell or its rule")
+}
+
+// Returns the values that a match's rule states for a cell, as they were typed.
+fn Report.quotes_for(self, cell: Cell, cause: Match) -> List<Value> {
+  dataset = @repair.dataset
+  terms = match @inputs.spellings.typed_rules[cause.rule].conclusion {
+    :equate(equations) =>
+      equations.filter(each => dataset.cell(cause, each.field) == cell).map(each => each.term)
+    :exists(need) =>
+      need.pins.filter(pin => pin.column == dataset.column_of(cell).column).map(pin => pin.term)
+  }
+
+  terms.filter_map(term => if term is :value(quote) { quote } else { none })
+}
+
 // Groups the parties that have values. The rarest value comes first, as the likeliest mistake.
 fn sides(contradiction: Contradiction) -> List<(Value, List<Party>)> {
   var by_value = Map<Value, List<Party>>()
@@ -89,7 +122,8 @@ fn Report.summarize(self, contradiction: Contradiction) -> Text {
     (value, parties) = all[at]
     others = parties.size - 1
     more = if others > 0 { " and {others} more" } else { "" }
-    "\"{@inputs.values.text(value)}\" ({@cell_name(parties[0].step.cell)}{more})"
+    step = parties[0].step
+    "\"{@inputs.values.text(@own_spelling(step, value))}\" ({@cell_name(step.cell)}{more})"
   })
 
   between = if all.size > 2 {

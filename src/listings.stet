@@ -137,14 +137,15 @@ fn in_order(contradiction: Contradiction) -> List<Party> {
 fn Report.contradiction_line(self, entry: Entry) -> List<Text> {
   claim result.size == 6 and result[0] == "{entry.position + 1}"
   claim if entry.party.value is some(value) {
-    @inputs.values.spells(value, result[1])
+    @inputs.values.spells(@own_spelling(entry.party.step, value), result[1])
   } else {
     result[1] == ""
   }
 
   claim result[2..5] == @address(entry.party.step.cell)
 
-  value = if entry.party.value is some(given) { @inputs.values.text(given) } else { "" }
+  spelling = entry.party.value.map(given => @own_spelling(entry.party.step, given))
+  value = if spelling is some(typed) { @inputs.values.text(typed) } else { "" }
   var line: List<Text> = ["{entry.position + 1}", value]
   line.append(@address(entry.party.step.cell))
   line.push(@describe(entry.party.step))

@@ -673,3 +673,51 @@ test "a quoted spelling is the last resort, and the first in code point order is
   expect report_on(["t: k,x,y / 1,, / 2,,onLine"], rules_text).lines("repaired/t.csv")[1]
     == "1,onLine,onLine"
 }
+
+test "a contradiction counts a value's spellings together, and shows each cell in its own" {
+  report = report_on(
+    [
+      "stores: code,region / S1,East / S2,North",
+      "sales: id,store,region / 1,S1,west / 2,S1,EAST / 3,S1,EAST / 4,S1,WEST / 5,S1, / 6,S2,NORTH / 7,S2,",
+    ],
+    "compare stores.region, sales.region ignoring case\n" + same_region,
+  )
+  expect report.summary() == [
+    "1 cell filled",
+    "0 placeholders created",
+    "1 blank left, standing for 1 unknown",
+    "1 contradiction",
+    `  1. "west" (region of sales row 2 and 1 more) against "East" (region of stores row 2 and 2 more)`,
+  ]
+  expect report.lines("contradictions.csv")[1..].map(line => "{line.cut_text(",region").0}") == [
+    "1,west,sales,2", "1,WEST,sales,5", "1,East,stores,2", "1,EAST,sales,3", "1,EAST,sales,4",
+    "1,,sales,6",
+  ]
+}
+
+// Returns the value in each line of contradictions.csv.
+fn Report.disputed_texts(self) -> List<Text> {
+  @lines("contradictions.csv")[1..].map(line => "{line.split(',').get(1) else ""}")
+}
+
+test "a stated value is shown as it's quoted for that very cell" {
+  report = report_on(["t: k,x,y / 1,p,q / 2,r,East"], `
+    compare t.x, t.y ignoring case
+    rule "r" for a in t, b in t where a.k = "1" and b.k = "2" and a.x != "eaST"
+      then a.x = "east" and a.y = "West" and a.y = "EAST" and b.x = "eAst" and b.x = "easT"
+    `)
+  expect report.disputed_texts() == ["p", "east", "q", "West", "EAST", "r", "eAst"]
+  expect report.summary()[4] == `  1. "p" (x of t row 2) against "east" (rule [r])`
+}
+
+test "so is one that's asked of a needed record" {
+  report = report_on(
+    ["stores: code,name,region / S1,East,west", "sales: store / S1"],
+    one_region_per_code + `
+      compare stores.name, stores.region ignoring case
+      rule "r" for s in sales
+        then some t in stores with t.code = s.store and t.name = "EAST" and t.region = "east"
+      `,
+  )
+  expect report.disputed_texts() == ["west", "east", ""]
+}

@@ -1,4 +1,5 @@
-// Retypes each group's values in one spelling, so that the repair needn't know about groups.
+// Retypes each group's values in one spelling, so that the repair needn't know about groups, and
+// keeps what it takes to spell them again in the output.
 import ./groups { Group }
 import ./lexicon { Lexicon, Use }
 import ./rules { Column, Rule }
@@ -9,6 +10,9 @@ pub type Spellings {
   lexicons: List<Lexicon>,
   // The position of each grouped column's lexicon.
   positions: Map<Column, Size>,
+  // The grouped columns and the rules, as they were typed.
+  pub readonly typed_columns: Map<Column, List<Value?>>,
+  pub readonly typed_rules: List<Rule>,
 }
 
 // Changes each cell and quoted value of the groups' columns to its standard spelling.
@@ -27,6 +31,10 @@ pub fn unify(
   quotes = quotes_in(rules)
   spellings = Spellings {
     lexicons: groups.map(group => Lexicon(group, counts, quotes, values)),
+    typed_columns: Map.of(positions.keys(), column => {
+      (column, tables[column.table].rows.map(row => row.cells[column.column]))
+    }),
+    typed_rules: rules,
     positions,
   }
 
@@ -72,6 +80,8 @@ fn retype(edit input: Table, column: Size, lexicon: Lexicon) {
     if edit row.cells[column] is some(cell) { cell = lexicon.standards[cell] }
   }
 }
+
+pub fn Spellings.is_grouped(self, column: Column) -> Bool { @positions.has(column) }
 
 // Returns the value that the repair knows a column's text by.
 pub fn Spellings.value_of(self, column: Column, spelling: Value) -> Value {
