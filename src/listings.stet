@@ -1,4 +1,4 @@
-// Chooses the lines of the four reports that go with the repaired files.
+// Chooses the lines of the reports that go with the repaired files.
 part of report
 
 // A line of contradictions.csv. `position` is its contradiction's.
@@ -10,19 +10,21 @@ fn header(listing: Listing) -> List<Text> {
     :contradictions => ["contradiction", "value", "table", "row", "column", "reason"]
     :placeholders => ["table", "row", "rule", "needed_by"]
     :unknowns => ["table", "row", "column", "unknown", "contradiction"]
+    :spellings => ["value", "spelling", "table", "column", "cells"]
   }
 }
 
 spec fn csv_line(cells: [Text]) -> [u8] { csv.format_row(cells, cells.size, ',') + "\n".bytes }
 
 fn Report.listing_text(self, listing: Listing) -> Text {
-  // After its header, a report has a line for each of its cells or records, and nothing else.
+  // After its header, a report has a line for each of its items, and nothing else.
   claim result.bytes
     == csv_line(header(listing)) + match listing {
       :reasons => @filled_cells().flat_map(cell => csv_line(@reason_line(cell)))
       :contradictions => @entries().flat_map(entry => csv_line(@contradiction_line(entry)))
       :placeholders => @placeholders.flat_map(kept => csv_line(@placeholder_line(kept)))
       :unknowns => @cells_left().flat_map(cell => csv_line(@unknown_line(cell)))
+      :spellings => @inputs.spellings.tallies().flat_map(tally => csv_line(@spelling_line(tally)))
     }
 
   match listing {
@@ -30,6 +32,8 @@ fn Report.listing_text(self, listing: Listing) -> Text {
     :contradictions => csv_text(header(listing), @entries(), entry => @contradiction_line(entry))
     :placeholders => csv_text(header(listing), @placeholders, kept => @placeholder_line(kept))
     :unknowns => csv_text(header(listing), @cells_left(), cell => @unknown_line(cell))
+    :spellings =>
+      csv_text(header(listing), @inputs.spellings.tallies(), tally => @spelling_line(tally))
   }
 }
 
@@ -176,4 +180,15 @@ fn Report.unknown_line(self, cell: Cell) -> List<Text> {
   leader = @unknown_in(cell) else panic("the cell was left blank")
   number = if @repair.contradiction_of(cell) is some(position) { "{position + 1}" } else { "" }
   @address(cell) + [@unknown_name(leader), number]
+}
+
+fn Report.spelling_line(self, tally: Tally) -> List<Text> {
+  input = @inputs.tables[tally.use.column.table]
+  [
+    "{tally.position + 1}",
+    @inputs.values.text(tally.use.spelling),
+    input.name,
+    input.columns[tally.use.column.column],
+    "{tally.cells}",
+  ]
 }

@@ -250,3 +250,17 @@ test "a mistake about a group is refused, and nothing is written" with scenarios
     expect read_file("out/repaired/stores.csv") is none
   })
 }
+
+test "earlier output is replaced whether or not it has spellings.csv" with scenarios {
+  with_tool(() => {
+    for group in ["", "compare sales.store, stores.code", "compare sales.store, stores.code", ""] {
+      write_file("shop.rules", same_region + group)
+      expect run_command("{command} --replace").exit_code == 0
+      expect (read_file("out/spellings.csv") is none) == group.is_empty()
+    }
+
+    write_file("mine/spellings.csv", "mine")
+    expect run_command("shop.rules stores.csv sales.csv --out mine --replace")
+      == refusal("mine holds something other than an earlier run's output")
+  })
+}

@@ -11,15 +11,22 @@ pub data File { name: Text, text: Text }
 // The repaired files have a folder of their own, so that no input's name can clash with a report's.
 pub const repaired_folder = "repaired"
 
-pub type Listing = reasons | contradictions | placeholders | unknowns
+pub type Listing = reasons | contradictions | placeholders | unknowns | spellings
 
 pub fn Listing.file_name(self) -> Text { "{@name}.csv" }
 
+// Returns the reports that a run writes.
+pub fn listings(has_groups: Bool) -> List<Listing> {
+  Listing.all.filter(listing => has_groups or listing != :spellings)
+}
+
 // Returns whether a folder holds just what a run writes, and so is safe to replace.
 pub fn is_earlier_output(folder: Path) -> Bool {
-  var expected = Listing.all.map(listing => listing.file_name())
+  names = Set.of(io.list_names(folder))
+  has_groups = names.has(Listing.spellings.file_name())
+  var expected = listings(has_groups).map(listing => listing.file_name())
   expected.push(repaired_folder)
-  Set.of(io.list_names(folder)) == Set.of(expected)
+  names == Set.of(expected)
 }
 
 // The output is put in place whole, under a name of its own in a folder that exists.

@@ -9,7 +9,7 @@ import ./output { File, Listing }
 import ./pruning { Kept }
 import ./repair { Repair }
 import ./rules { Rule }
-import ./spellings { Spellings }
+import ./spellings { Spellings, Tally }
 import ./tables { Table }
 import ./values { Value, Values }
 
@@ -106,21 +106,23 @@ fn Report.unknown_name(self, leader: Cell) -> Text {
 
 // With `show_unknowns`, the blanks that are left are written as their names.
 pub fn Report.files(self, show_unknowns: Bool) -> List<File> {
-  claim result.size == @inputs.tables.size + Listing.all.size
+  claim result.size == @inputs.tables.size + @listings().size
   claim every position, input in @inputs.tables {
     result[position].name == "{output.repaired_folder}/{input.file_name}"
       and result[position].text == input.with_changes(@changes(position, show_unknowns))
   }
 
-  claim every at, listing in Listing.all {
+  claim every at, listing in @listings() {
     result[@inputs.tables.size + at].name == listing.file_name()
       and result[@inputs.tables.size + at].text == @listing_text(listing)
   }
 
   files = List.filled_by(@written.size, position => @repaired_file(position, show_unknowns))
   files
-    + Listing.all.map(listing => File { name: listing.file_name(), text: @listing_text(listing) })
+    + @listings().map(listing => File { name: listing.file_name(), text: @listing_text(listing) })
 }
+
+fn Report.listings(self) -> List<Listing> { output.listings(@inputs.spellings.has_groups()) }
 
 // Returns a cell's table, row and column, which are empty for a value that a rule states.
 fn Report.address(self, cell: Cell) -> List<Text> {

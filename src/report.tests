@@ -721,3 +721,33 @@ test "so is one that's asked of a needed record" {
   )
   expect report.disputed_texts() == ["west", "east", ""]
 }
+
+test "the values with several spellings are listed, in the order of their first cells" {
+  report = report_on(
+    [
+      "stores: code,region / 8,North / 7,East / 9,7 / 9,07",
+      "sales: store,region / 07,e / 8,north  / 7,e / 07, / 9,N / 9,W",
+    ],
+    `compare sales.region, stores.region ignoring case and spaces and zeros same "West", "W" `
+      + `same "East", "E" compare sales.store, stores.code ignoring zeros`
+      + "\n"
+      + same_region,
+  )
+  expect report.lines("spellings.csv") == [
+    "value,spelling,table,column,cells",
+    "1,North,stores,region,1",
+    "1,north ,sales,region,1",
+    "2,7,stores,code,1",
+    "2,07,sales,store,2",
+    "2,7,sales,store,1",
+    "3,East,stores,region,1",
+    "3,e,sales,region,2",
+    "4,7,stores,region,1",
+    "4,07,stores,region,1",
+  ]
+}
+
+test "spellings.csv is written just when there's a group" {
+  expect report_on(["t: x / a / A"], "compare t.x").lines("spellings.csv").size == 1
+  expect not report_on(["t: x / a / A"], "").files(false).any(file => file.name == "spellings.csv")
+}

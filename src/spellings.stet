@@ -6,10 +6,14 @@ import ./rules { Column, Rule }
 import ./tables { Table }
 import ./values { Value, Values }
 
+// A line of spellings.csv. `position` is its value's, among those that are listed.
+pub data Tally { position: Size, use: Use, cells: Int }
+
 pub type Spellings {
   lexicons: List<Lexicon>,
   // The position of each grouped column's lexicon.
   positions: Map<Column, Size>,
+  counts: Map<Use, Int>,
   // The grouped columns and the rules, as they were typed.
   pub readonly typed_columns: Map<Column, List<Value?>>,
   pub readonly typed_rules: List<Rule>,
@@ -36,6 +40,7 @@ pub fn unify(
     }),
     typed_rules: rules,
     positions,
+    counts,
   }
 
   for column, position in spellings.positions {
@@ -81,6 +86,8 @@ fn retype(edit input: Table, column: Size, lexicon: Lexicon) {
   }
 }
 
+pub fn Spellings.has_groups(self) -> Bool { not @lexicons.is_empty() }
+
 pub fn Spellings.is_grouped(self, column: Column) -> Bool { @positions.has(column) }
 
 // Returns the value that the repair knows a column's text by.
@@ -93,4 +100,19 @@ pub fn Spellings.value_of(self, column: Column, spelling: Value) -> Value {
 pub fn Spellings.for_fill(self, column: Column, value: Value) -> Value {
   position = @positions.get(column) else return value
   @lexicons[position].for_fill(column, value)
+}
+
+// Returns the uses of each value that a group's cells spell in several ways. The values, and each
+// one's uses, are in the order of their first cells.
+pub fn Spellings.tallies(self) -> List<Tally> {
+  by_value =
+    @counts.keys().group_by(use => (@positions[use.column], @value_of(use.column, use.spelling)))
+  var tallies = List<Tally>(), position = 0
+  for _, uses in by_value {
+    if uses.all(use => use.spelling == uses[0].spelling) { continue }
+    for use in uses { tallies.push(Tally { position, use, cells: @counts[use] }) }
+    position += 1
+  }
+
+  tallies
 }
