@@ -222,7 +222,7 @@ pub fn Spot.text_in(self, grids: [Grid]) -> Text {
 
 pub fn Spot.name(self) -> Text { "c{@column} of t{@table} row {@row + 2}" }
 
-fn Spot.address(self) -> List<Text> { ["t{@table}", "{@row + 2}", "c{@column}"] }
+pub fn Spot.address(self) -> List<Text> { ["t{@table}", "{@row + 2}", "c{@column}"] }
 
 test "input values stay, and just the filled cells have reasons, with true sources" (seed: u64) {
   for_each_world(seed, (world, outcome) => {

@@ -18,7 +18,8 @@ pub data WorldRule {
   conclusions: List<Clause>,
 }
 
-pub data World { grids: List<Grid>, rules: List<WorldRule> }
+// `groups` is written after the rules.
+pub data World { grids: List<Grid>, rules: List<WorldRule>, groups: Text = "" }
 
 // The output files, without their headers. Blanks are written as their names.
 pub data Outcome {
@@ -27,6 +28,7 @@ pub data Outcome {
   contradictions: Grid,
   placeholders: Grid,
   unknowns: Grid,
+  spellings: Grid,
 }
 
 pub fn draw_worlds(seed: u64) -> List<World> {
@@ -255,7 +257,7 @@ pub fn World.rules_text(self) -> Text {
     text.add(" {written(rule.conclusions)}\n")
   }
 
-  text
+  text + @groups
 }
 
 // Returns none if the command would refuse the rules as a runaway.
@@ -278,5 +280,6 @@ pub fn World.repaired(self) -> Outcome? {
     contradictions: saved["contradictions.csv"],
     placeholders: saved["placeholders.csv"],
     unknowns: saved["unknowns.csv"],
+    spellings: saved.get("spellings.csv") else [],
   }
 }
