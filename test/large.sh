@@ -144,3 +144,33 @@ FILENAME ~ /unknowns/ {
   if ($5 != "") blanks--
 }
 END { exit failed || blanks != 0 }' keys/contradictions.csv keys/reasons.csv keys/unknowns.csv
+
+# 200,000 sales write their stores as 7.0, and one in 500 has its region in the wrong case or with a
+# stray space. Each id is a number of its own, and each note is another spelling of one text.
+awk 'BEGIN {
+  print "id,store,region,note"
+  for (i = 0; i < 200000; i++) {
+    region = i % 1000 == 3 ? "EAST" : i % 1000 == 504 ? "East " : i % 7 < 2 ? "" : "East"
+    note = ""
+    for (bit = 1; i % 2 && bit < 200000; bit *= 2) note = note (int(i / bit) % 2 ? "x" : "X")
+    print "0" i "," i % 500 ".0," region "," note
+  }
+}' > sales.csv
+awk 'BEGIN {
+  print "code,region"
+  for (i = 0; i < 500; i++) print i ",east"
+}' > stores.csv
+cat > groups.rules <<'END'
+rule "region" for s in sales, t in stores where s.store = t.code then s.region = t.region
+rule "has store" for s in sales then some t in stores with t.code = s.store
+rule "note" for s in sales then s.note = "XXXXXXXXXXXXXXXXXX"
+compare stores.region, sales.region ignoring case and spaces
+compare stores.code, sales.store, sales.id ignoring zeros
+compare sales.note ignoring case
+END
+timeout 30 "$PROGRAM" groups.rules stores.csv sales.csv --out groups > summary
+grep -qx '0 placeholders created' summary
+grep -qx '0 blanks left, standing for 0 unknowns' summary
+grep -qx '014,14.0,East,xXXXXXXXXXXXXXXXXX' groups/repaired/sales.csv
+grep -qx '2,EAST,sales,region,200' groups/spellings.csv
+[ "$(grep -c ',sales,note,1$' groups/spellings.csv)" = 100000 ]
