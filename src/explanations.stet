@@ -47,11 +47,10 @@ fn Report.cell_name(self, cell: Cell) -> Text {
 
 // Returns a party's value as its own cell or rule spells it.
 fn Report.own_spelling(self, step: Step, value: Value) -> Value {
-  dataset = @repair.dataset
+  claim @inputs.spellings.is_spelling_of(value, result, @repair.dataset.column_of(@home_of(step)))
 
-  // A value that a rule states is only linked to the cell that it's stated for.
-  is_stated = dataset.places[step.cell] is :stated(_)
-  column = dataset.column_of(if is_stated { step.neighbor } else { step.cell })
+  dataset = @repair.dataset
+  column = dataset.column_of(@home_of(step))
   if not @inputs.spellings.is_grouped(column) { return value }
 
   typed: List<Value> = if dataset.places[step.cell] is :slot(id, _) {
@@ -63,6 +62,12 @@ fn Report.own_spelling(self, step: Step, value: Value) -> Value {
 
   typed.first_where(spelling => @inputs.spellings.value_of(column, spelling) == value)
     else panic("a party's value was typed in its cell or its rule")
+}
+
+// Returns a party's own cell or, for a value that a rule states, the cell that it's stated for.
+// That's the only one that it's linked to.
+fn Report.home_of(self, step: Step) -> Cell {
+  if @repair.dataset.places[step.cell] is :stated(_) { step.neighbor } else { step.cell }
 }
 
 // Returns the values that a match's rule states for a cell, as they were typed.

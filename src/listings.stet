@@ -141,7 +141,7 @@ fn in_order(contradiction: Contradiction) -> List<Party> {
 fn Report.contradiction_line(self, entry: Entry) -> List<Text> {
   claim result.size == 6 and result[0] == "{entry.position + 1}"
   claim if entry.party.value is some(value) {
-    @inputs.values.spells(@own_spelling(entry.party.step, value), result[1])
+    @is_written_as(value, result[1], @home_of(entry.party.step))
   } else {
     result[1] == ""
   }

@@ -74,14 +74,11 @@ fn Report.new_text(self, cell: Cell, show_unknowns: Bool) -> Text? {
 
   if @repair.dataset.given[cell] is not none { return none }
   match @repair.pass.readings[cell] {
-    :known(value) => @inputs.values.text(@fill_spelling(cell, value))
+    :known(value) =>
+      @inputs.values.text(@inputs.spellings.for_fill(@repair.dataset.column_of(cell), value))
     :unknown(leader) | :disputed(leader) => if show_unknowns { @unknown_name(leader) } else { none }
     :contested(_) => panic("only a given value is contested")
   }
-}
-
-fn Report.fill_spelling(self, cell: Cell, value: Value) -> Value {
-  @inputs.spellings.for_fill(@repair.dataset.column_of(cell), value)
 }
 
 spec fn Report.has_fills(self, changes: [csv.Change], position: Int, at: Int) -> Bool {
@@ -130,9 +127,22 @@ spec fn Report.is_new_row(self, texts: [Text], id: Int, show_unknowns: Bool) -> 
 // A blank gets the one value that's linked to it, or on request the name of an unknown.
 spec fn Report.may_say(self, cell: Int, text: Str, show_unknowns: Bool) -> Bool {
   if @repair.pass.readings.get(cell) is some(:known(value)) {
-    @repair.pass.classes.agrees_on(cell, value)
-      and @inputs.values.spells(@fill_spelling(cell, value), text)
+    @repair.pass.classes.agrees_on(cell, value) and @is_written_as(value, text, cell)
   } else {
     show_unknowns and text.starts_with("?")
   }
+}
+
+// The text is the value's own or, in a group's column, another spelling of that value.
+spec fn Report.is_written_as(self, value: Value, text: Str, cell: Int) -> Bool {
+  @inputs.values.spells(value, text)
+    or (@repair.dataset.places.get(cell) is some(:slot(id, column))
+      and @repair.dataset.records.get(id) is some(record)
+      and any spelling: Value {
+        @inputs.values.spells(spelling, text)
+          and @inputs.spellings.is_spelling_of(value, spelling, Column {
+            table: record.table,
+            column,
+          })
+      })
 }

@@ -8,7 +8,7 @@ import ./evidence { Contradiction, Party, Step }
 import ./output { File, Listing }
 import ./pruning { Kept }
 import ./repair { Repair }
-import ./rules { Rule }
+import ./rules { Column, Rule }
 import ./spellings { Spellings, Tally }
 import ./tables { Table }
 import ./values { Value, Values }

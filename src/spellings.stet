@@ -3,7 +3,7 @@
 import ./groups { Group }
 import ./lexicon { Lexicon, Use }
 import ./rules { Column, Rule }
-import ./tables { Table }
+import ./tables { Row, Table }
 import ./values { Value, Values }
 
 // A line of spellings.csv. `position` is its value's, among those that are listed.
@@ -12,7 +12,7 @@ pub data Tally { position: Size, use: Use, cells: Int }
 pub type Spellings {
   lexicons: List<Lexicon>,
   // The position of each grouped column's lexicon.
-  positions: Map<Column, Size>,
+  pub readonly positions: Map<Column, Size>,
   counts: Map<Use, Int>,
   // The grouped columns and the rules, as they were typed.
   pub readonly typed_columns: Map<Column, List<Value?>>,
@@ -26,6 +26,13 @@ pub fn unify(
   edit rules: List<Rule>,
   values: Values,
 ) -> Spellings {
+  claim tables.size == old tables.size
+  claim every position, input in tables { result.retypes((old tables)[position], input, position) }
+
+  claim every column, position in result.positions {
+    groups.get(position) is some(group) and group.columns.has(column)
+  }
+
   var positions = Map<Column, Size>()
   for position, group in groups {
     for column in group.columns { positions[column] = position }
@@ -43,15 +50,32 @@ pub fn unify(
     counts,
   }
 
-  for column, position in spellings.positions {
-    retype(edit tables[column.table], column.column, spellings.lexicons[position])
-  }
-
+  for position, edit input in tables { spellings.retype(edit input, position) }
   for edit rule in rules {
     rule.edit_quotes((column, edit quote) => { quote = spellings.value_of(column, quote) })
   }
 
   spellings
+}
+
+// Each blank is still a blank, and each value is the one that its cell spelled.
+pub spec fn Spellings.retypes(self, typed: Table, new: Table, table: Size) -> Bool {
+  new.text == typed.text
+    and new.rows.size == typed.rows.size
+    and every at, row in new.rows { @retypes_row(typed.rows[at], row, table) }
+}
+
+spec fn Spellings.retypes_row(self, typed: Row, new: Row, table: Size) -> Bool {
+  new.number == typed.number
+    and new.cells.size == typed.cells.size
+    and every column, cell in new.cells {
+      @retypes_cell(typed.cells[column], cell, Column { table, column })
+    }
+}
+
+spec fn Spellings.retypes_cell(self, typed: Value?, new: Value?, column: Column) -> Bool {
+  spelling = typed else return new is none
+  new is some(value) and @is_spelling_of(value, spelling, column)
 }
 
 // Counts the cells of the grouped columns. The uses are in the order of their first cells.
@@ -80,9 +104,35 @@ fn quotes_in(take rules: List<Rule>) -> List<Use> {
   quotes
 }
 
-fn retype(edit input: Table, column: Size, lexicon: Lexicon) {
-  for edit row in input.rows {
-    if edit row.cells[column] is some(cell) { cell = lexicon.standards[cell] }
+fn Spellings.retype(self, edit input: Table, table: Size) {
+  claim @retypes(old input, input, table)
+
+  grouped = List.filled_by(input.columns.size, column => @is_grouped(Column { table, column }))
+  for at, edit row in input.rows {
+    invariant input.rows.size == old input.rows.size
+    invariant every other, was in old input.rows {
+      if other < at {
+        @retypes_row(was, input.rows[other], table)
+      } else {
+        input.rows[other] == was
+      }
+    }
+
+    spec typed = row.cells
+    for column, edit cell in row.cells {
+      invariant row.cells.size == typed.size
+      invariant every other, was in typed {
+        if other < column {
+          @retypes_cell(was, row.cells[other], Column { table, column: other })
+        } else {
+          row.cells[other] == was
+        }
+      }
+
+      if grouped[column] and cell is some(spelling) {
+        cell = @value_of(Column { table, column }, spelling)
+      }
+    }
   }
 }
 
@@ -90,14 +140,26 @@ pub fn Spellings.has_groups(self) -> Bool { not @lexicons.is_empty() }
 
 pub fn Spellings.is_grouped(self, column: Column) -> Bool { @positions.has(column) }
 
+// Outside the groups, a value has just one spelling.
+pub spec fn Spellings.is_spelling_of(self, value: Value, spelling: Value, column: Column) -> Bool {
+  spelling == value
+    or (@positions.get(column) is some(position)
+      and @lexicons.get(position) is some(lexicon)
+      and lexicon.standards.get(spelling) == value)
+}
+
 // Returns the value that the repair knows a column's text by.
 pub fn Spellings.value_of(self, column: Column, spelling: Value) -> Value {
+  claim @is_spelling_of(result, spelling, column)
+
   position = @positions.get(column) else return spelling
   @lexicons[position].standards[spelling]
 }
 
 // Returns the spelling that a blank of this column is filled with.
 pub fn Spellings.for_fill(self, column: Column, value: Value) -> Value {
+  claim @is_spelling_of(value, result, column)
+
   position = @positions.get(column) else return value
   @lexicons[position].for_fill(column, value)
 }
