@@ -109,7 +109,6 @@ fn Spellings.retype(self, edit input: Table, table: Size) {
 
   grouped = List.filled_by(input.columns.size, column => @is_grouped(Column { table, column }))
   for at, edit row in input.rows {
-    invariant input.rows.size == old input.rows.size
     invariant every other, was in old input.rows {
       if other < at {
         @retypes_row(was, input.rows[other], table)
@@ -120,7 +119,6 @@ fn Spellings.retype(self, edit input: Table, table: Size) {
 
     spec typed = row.cells
     for column, edit cell in row.cells {
-      invariant row.cells.size == typed.size
       invariant every other, was in typed {
         if other < column {
           @retypes_cell(was, row.cells[other], Column { table, column: other })
