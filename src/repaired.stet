@@ -124,10 +124,14 @@ spec fn Report.is_new_row(self, texts: [Text], id: Int, show_unknowns: Bool) -> 
   }
 }
 
-// A blank gets the one value that's linked to it, or on request the name of an unknown.
+// A blank gets the one value that's linked to it, in the one spelling that its column's fills have.
+// Or on request it gets the name of an unknown.
 spec fn Report.may_say(self, cell: Int, text: Str, show_unknowns: Bool) -> Bool {
   if @repair.pass.readings.get(cell) is some(:known(value)) {
-    @repair.pass.classes.agrees_on(cell, value) and @is_written_as(value, text, cell)
+    @repair.pass.classes.agrees_on(cell, value)
+      and @is_written_as(value, text, cell)
+      and @column_at(cell) is some(column)
+      and @inputs.values.spells(@inputs.spellings.for_fill(column, value), text)
   } else {
     show_unknowns and text.starts_with("?")
   }
@@ -135,14 +139,14 @@ spec fn Report.may_say(self, cell: Int, text: Str, show_unknowns: Bool) -> Bool 
 
 // The text is the value's own or, in a group's column, another spelling of that value.
 spec fn Report.is_written_as(self, value: Value, text: Str, cell: Int) -> Bool {
-  @inputs.values.spells(value, text)
-    or (@repair.dataset.places.get(cell) is some(:slot(id, column))
-      and @repair.dataset.records.get(id) is some(record)
-      and any spelling: Value {
-        @inputs.values.spells(spelling, text)
-          and @inputs.spellings.is_spelling_of(value, spelling, Column {
-            table: record.table,
-            column,
-          })
-      })
+  column = @column_at(cell) else return false
+  any spelling: Value {
+    @inputs.values.spells(spelling, text)
+      and @inputs.spellings.is_spelling_of(value, spelling, column)
+  }
+}
+
+spec fn Report.column_at(self, cell: Int) -> Column? {
+  some(:slot(id, column)) = @repair.dataset.places.get(cell) else return none
+  Column { table: (try @repair.dataset.records.get(id)).table, column }
 }

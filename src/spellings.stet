@@ -18,6 +18,7 @@ pub type Spellings {
   pub readonly typed_columns: Map<Column, List<Value?>>,
   pub readonly typed_rules: List<Rule>,
 }
+  claim every _, position in @positions { position < @lexicons.size }
 
 // Changes each cell and quoted value of the groups' columns to its standard spelling.
 pub fn unify(
