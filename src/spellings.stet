@@ -10,7 +10,7 @@ import ./values { Value, Values }
 pub data Tally { position: Size, use: Use, cells: Int }
 
 pub type Spellings {
-  lexicons: List<Lexicon>,
+  pub readonly lexicons: List<Lexicon>,
   // The position of each grouped column's lexicon.
   pub readonly positions: Map<Column, Size>,
   counts: Map<Use, Int>,
@@ -30,15 +30,22 @@ pub fn unify(
   claim tables.size == old tables.size
   claim every position, input in tables { result.retypes((old tables)[position], input, position) }
 
+  // Just the groups' columns are grouped, and each goes by its own group's meanings.
+  claim every group in groups {
+    every column in group.columns { result.is_grouped(column) }
+  }
+
   claim every column, position in result.positions {
-    groups.get(position) is some(group) and group.columns.has(column)
+    groups.get(position) is some(group)
+      and group.columns.has(column)
+      and every a, standard in result.lexicons[position].standards {
+        every b, other in result.lexicons[position].standards {
+          (standard == other) == (group.meaning(values.text(a)) == group.meaning(values.text(b)))
+        }
+      }
   }
 
-  var positions = Map<Column, Size>()
-  for position, group in groups {
-    for column in group.columns { positions[column] = position }
-  }
-
+  positions = positions_in(groups)
   counts = count_uses(tables, positions)
   quotes = quotes_in(rules)
   spellings = Spellings {
@@ -76,7 +83,25 @@ spec fn Spellings.retypes_row(self, typed: Row, new: Row, table: Size) -> Bool {
 
 spec fn Spellings.retypes_cell(self, typed: Value?, new: Value?, column: Column) -> Bool {
   spelling = typed else return new is none
-  new is some(value) and @is_spelling_of(value, spelling, column)
+  new is some(value) and @stands_for(spelling, value, column)
+}
+
+// Returns the position of each column's group.
+fn positions_in(groups: [Group]) -> Map<Column, Size> {
+  claim every column, position in result {
+    position < groups.size and groups[position].columns.has(column)
+  }
+
+  claim every group in groups { group.columns.all(column => result.has(column)) }
+
+  var positions = Map<Column, Size>()
+  for position, group in groups {
+    invariant every done in groups[..position] { done.columns.all(column => positions.has(column)) }
+
+    for column in group.columns { positions[column] = position }
+  }
+
+  positions
 }
 
 // Counts the cells of the grouped columns. The uses are in the order of their first cells.
@@ -139,17 +164,19 @@ pub fn Spellings.has_groups(self) -> Bool { not @lexicons.is_empty() }
 
 pub fn Spellings.is_grouped(self, column: Column) -> Bool { @positions.has(column) }
 
-// Outside the groups, a value has just one spelling.
+// Outside the groups, a text only stands for itself.
+pub spec fn Spellings.stands_for(self, spelling: Value, value: Value, column: Column) -> Bool {
+  position = @positions.get(column) else return spelling == value
+  @lexicons[position].standards.get(spelling) == value
+}
+
 pub spec fn Spellings.is_spelling_of(self, value: Value, spelling: Value, column: Column) -> Bool {
-  spelling == value
-    or (@positions.get(column) is some(position)
-      and @lexicons.get(position) is some(lexicon)
-      and lexicon.standards.get(spelling) == value)
+  spelling == value or @stands_for(spelling, value, column)
 }
 
 // Returns the value that the repair knows a column's text by.
 pub fn Spellings.value_of(self, column: Column, spelling: Value) -> Value {
-  claim @is_spelling_of(result, spelling, column)
+  claim @stands_for(spelling, result, column)
 
   position = @positions.get(column) else return spelling
   @lexicons[position].standards[spelling]
