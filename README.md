@@ -74,6 +74,7 @@ numbered as in a spreadsheet, so the header is row 1.
 | contradictions.csv | Every cell of each contradiction, with the rule that ties it to the others. The rarest value comes first, and the blanks last. A value that a rule states has no table. |
 | placeholders.csv | Each new record, with the rule and the records that needed it. |
 | unknowns.csv | Each blank that's left, with its name, and its contradiction if one kept it blank. |
+| spellings.csv | Only if the rules have a group. For each value that its cells spell in several ways, each spelling in each column, with its count of cells. |
 
 The exit code is 0 if all is well, 1 if the output was written and has contradictions, 2 if the
 arguments, files, rules or output folder were refused, and 3 if the output couldn't be saved.
@@ -88,7 +89,8 @@ arguments, files, rules or output folder were refused, and 3 if the output could
 A table is named after its file, without the extension. `for` tries every combination of records,
 and two of them may be the same one. `where` is optional. Line breaks don't matter, and `#` starts a
 comment. Values go in double quotes, as do names that aren't one word: `sale."Store Code" = "S1"`.
-Double a quote to include one. Values are compared as exact text, so `7` isn't `7.0`.
+Double a quote to include one. Values are compared as exact text, so `7` isn't `7.0`, unless their
+columns are in a group (see "Spellings" below).
 
 | A condition | Holds when |
 |-|-|
@@ -123,15 +125,55 @@ Repairing the output again may add a placeholder for each blank key. A sale whos
 gets a store whose code is blank, and the next run can't see that they're the same unknown.
 `where sale.store is known` avoids that.
 
+## Spellings
+
+Anywhere among the rules, a group of columns can say which spellings are one value:
+
+    compare stores.region, sales.region
+      ignoring case and spaces
+      same "East", "E", "Est"
+
+    compare stores.code, sales.store ignoring zeros
+
+A group has one or more columns, an optional `ignoring`, and then any number of `same` lists.
+
+| The word | Means |
+|-|-|
+| `spaces` | White space is ignored at the ends, and a run of it inside is one space. This is applied first. |
+| `case` | Texts are compared by Unicode's simple case folding. Accents still count. |
+| `zeros` | Numbers are compared by their exact value, so `7`, `007` and `7.0` are one. A number is an optional minus, digits, and optionally a point and more digits. `1e3` and `S07` are only text. |
+| `same` | These two or more texts are one value. The group's `ignoring` applies to them too. |
+
+The repair goes as if you'd retyped each of the group's values in one spelling, but your own cells
+stay as they are. A quoted value is read as the column that it's set against is. What's blank is
+decided first, so with `--blank NA`, `na` is still a value. A contradiction counts a value's
+spellings together, and shows each cell or quoted value in its own.
+
+A filled cell, in a placeholder too, gets the first of these that exists. Ties go to the first in
+code point order.
+
+1. The first text of its value's `same` list.
+2. The spelling that its own column has most often in the input.
+3. The one that the group's columns have most often.
+4. The value as a rule quotes it for that group.
+
+The rules are refused if one compares or equates a group's column with a column outside that group,
+if a column is named twice among the groups, if two lists of a group share a value, or if a list has
+a blank.
+
 ## What's proved, and what's tested
 
 ### Proved
 
 These hold for any tables and rules, once they've been read. Two cells are "linked" if the repair
-linked them. That it links the right ones is only tested.
+linked them. That it links the right ones is only tested. In a group's column, a value may be written
+in another of its spellings. Anywhere else it's written exactly.
 
 - **Your values stay.** The only changes asked for in a file are to set blanks of its rows, and to
   add one row for each placeholder.
+- **Groups only join what means the same.** Two spellings in a group are taken as one value just
+  when they're in the same list, or reduce to the same text. Each cell goes to the repair as the
+  value that it spells, and each blank as a blank. Reducing a text is only tested.
 - **No value is chosen over another.** A blank only gets a value that a cell linked to it was given,
   and never when another has a different one. Otherwise, if it's linked to a value, it gets it.
 - **Contradictions are complete.** contradictions.csv has a line for just the cells that are linked
@@ -139,7 +181,7 @@ linked them. That it links the right ones is only tested.
   number. None of them is filled. The exit code of a run that saves is 1 just when there are any.
 - **The unknowns agree with them.** Each blank that's left has a line in unknowns.csv, with a
   contradiction's number just when that contradiction lists it.
-- **Reasons don't go in circles.** Each filled cell has a line in reasons.csv, with the value that it
+- **Reasons don't go in circles.** Each filled cell has a line in reasons.csv, with the text that it
   got. A reason leads by a link to its source, or to a cell with an earlier reason and the same
   source.
 - **A placeholder is only written when it's needed:** no record of the input, and no placeholder
@@ -154,7 +196,7 @@ linked them. That it links the right ones is only tested.
   in the way. That it finds a link, a `.` or a missing parent is only tested.
 
 The proofs start from the parsed rows and rules. They stop at the changes that are handed to the csv
-library, at the lines of the four reports, and at the call that saves the folder. They don't say that
+library, at the lines of the reports, and at the call that saves the folder. They don't say that
 a run never panics.
 
 ### Checked on every run
@@ -163,12 +205,15 @@ If one of these failed, the command would panic before it saved anything.
 
 - Every filled cell has a reason. Its source is a cell of the input or a rule, and has that value.
 - No blank gets its value from a cell that's in a contradiction.
+- The spelling that a contradiction shows is one of the value that's in dispute.
 - When the links that showed a dispute are made again, they do make it a contradiction. The proof
   that the repair doesn't go in circles rests on this check.
 
 ### Only tested
 
 - Reading the files and the rules, and applying the changes to a file's text.
+- What `spaces`, `case` and `zeros` ignore, how a quoted value is read, and which spelling a fill
+  gets. That a contradiction shows a cell's own spelling, and what spellings.csv lists.
 - Finding the records that meet a rule, and so that every rule holds at the end, except where a
   contradiction is reported. That includes naming the cell at fault when a needed record is lacking.
 - Taking back the consequences of a disputed value, finding the cells that asked a placeholder for
@@ -186,6 +231,7 @@ Most of that is tested on generated files and rules, against plain models:
 | causes.tests | The contradictions and fills lie between those that have to be and those that could be. For about half of the worlds with a contradiction, that says exactly which cells of the input are in one. In the rest, it could miss a needless one. |
 | shops.tests | Exactly which sales are reported and filled, for any shop whose rules need its stores. |
 | rewrites.tests | Reordering or splitting the rules fills and lists the same cells of the input. |
+| respellings.tests | With groups and random spellings, the output is the same apart from spelling. Exactly how each fill is spelled, and what spellings.csv has. |
 | trails.tests | Each reason, followed from cell to cell, reaches its source by what the rules conclude, and no fill rests on itself. |
 | termination.tests | Every pair of small rules that need records of their own table is refused or ends. |
 | repaired_files.tests | Files with awkward texts and layouts read back as they should. |
@@ -196,6 +242,10 @@ Everything is held in memory. A million sales, 20,000 stores and four rules took
 and 1 GB. A million sales that all disagree with one store took about 7 seconds. A list of stores
 whose code, name and phone decide each other, with 1% of its cells wrong, took about 2 seconds for
 20,000 rows, and 90 seconds for 400,000.
+
+Groups add little. A million sales that took about 3.5 seconds and 0.7 GB took up to a second more
+with their stores and regions in groups. With their million ids in one too, they took about 5
+seconds and 1 GB.
 
 A contradiction through a needed record makes the repair start again several times. A million sales,
 of which a thousand disagree with their stores, took about 30 seconds and 2 GB. With a rule for each
