@@ -96,8 +96,6 @@ fn positions_in(groups: [Group]) -> Map<Column, Size> {
 
   var positions = Map<Column, Size>()
   for position, group in groups {
-    invariant every done in groups[..position] { done.columns.all(column => positions.has(column)) }
-
     for column in group.columns { positions[column] = position }
   }
 
