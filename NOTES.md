@@ -1,11 +1,9 @@
 # Notes
 
 ## Open questions about the spec
-- **Does a value that's quoted in a condition count for how a fill is spelled?** For now it does. If
-  no list and no cell spells a value, a fill gets the first in code point order of all its quotes
-  for that group, in conditions and conclusions alike, however often each is used.
-- **Is a zero-width character white space, for `ignoring spaces`?** For now it isn't, though a cell
-  that has nothing else is a blank. White space is Unicode's, so it includes a no-break space.
+- **Should a run replace what a row already has in the `--mark` column?** For now it doesn't, since
+  rule 1 says that a value in my files is never overwritten. So last week's `placeholder` stays
+  `placeholder` when this week fills one of its cells, and a note of my own stays too.
 
 ## Questions that the owner has settled
 - **Does a record with a blank "already meet" a rule?** No. A store whose code is blank might be
@@ -28,6 +26,11 @@
   only `""` is a blank.
 - **Does repairing the output again add nothing?** It may add a placeholder for each blank key. A
   rule can avoid that with `is known`.
+- **Does a value that's quoted in a condition count for how a fill is spelled?** Yes. If no list and
+  no cell spells a value, a fill gets the first in code point order of all its quotes for that
+  group, in conditions and conclusions alike, however often each is used.
+- **Is a zero-width character white space, for `ignoring spaces`?** No, though a cell that has
+  nothing else is a blank. White space is Unicode's, so it includes a no-break space.
 
 ## Rules that must always hold
 1. A value that was in my files is never overwritten.
@@ -51,6 +54,8 @@
     retyped each group's values in one spelling.
 13. My own cells keep their spelling, and the order of my rows or rules doesn't change how a fill is
     spelled.
+14. With `--mark`, no row that a run creates or fills has that column empty.
+15. Marking changes no fill, placeholder, unknown or contradiction in my other columns.
 
 ## Other rules that a user would notice
 - A value that's in a contradiction isn't copied to a placeholder. That column is left out of what
@@ -86,3 +91,7 @@
   spelling that was applied first.
 - The order of the input, for spellings.csv, is file by file as they're given, and then row by row.
   The same text in two groups is two values there.
+- A cell of the `--mark` column that's all spaces, or has a `--blank` text, can be given a mark, and
+  otherwise stays as it was. An earlier mark is kept even with `--blank placeholder`.
+- The `--mark` column's name is also quoted if gapfill would otherwise take a character in it for
+  the file's separator. A file with no header gets one, with just that name.
