@@ -1,5 +1,36 @@
 // The column that says which rows a repair made or filled. It's the user's, and not the rules'.
 import csv
+import ./values { Values }
+
+pub type Mark = placeholder | filled
+
+// `position` is among the file's columns. A column that's new comes after them all.
+pub data MarkColumn {
+  name: Text,
+  position: Size,
+  is_new: Bool,
+  // The numbers of the rows that already have something there.
+  occupied: Set<Size> = Set(),
+}
+
+pub fn MarkColumn.new(name: Str, header: [Text]) -> MarkColumn {
+  found = header.find(name)
+  MarkColumn { name, position: found else header.size, is_new: found is none }
+}
+
+// An earlier run's mark is never a blank, even if `--blank` has the same text.
+pub fn is_vacant(text: Str, values: Values) -> Bool {
+  values.is_blank(text) and Mark.from_name(text) is none
+}
+
+// Turns a change to the other columns, numbered without this one, into a change to the file.
+pub fn MarkColumn.step_over(self, take change: csv.Change) -> csv.Change {
+  match take change {
+    :set(row, column, text) => :set(row, if column < @position { column } else { column + 1 }, text)
+    :append(cells) => :append(cells[..@position] + [""] + cells[@position..])
+    :insert(_, _) | :remove(_) => panic("a repair only sets cells and appends rows")
+  }
+}
 
 // Returns CSV text with a further column at the end, which is empty below its header. `header` goes
 // in as it is. Empty lines aren't rows, so they get no cell.

@@ -249,6 +249,10 @@ fn Parser.column_of(edit self, table: Size) -> Size {
   start = @token_start()
   name = @name("a column")
   source = @tables[table]
+  if source.mark_column?.name == name {
+    fail @input.error_at(start, "{name} is the column for --mark, so no rule or group can name it")
+  }
+
   source.columns.find(name) else {
     choices = source.columns.join(", ")
     fail @input.error_at(

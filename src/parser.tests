@@ -163,3 +163,22 @@ test "damaged rules are read or refused" (position: u16, new_byte: u8?) {
   if new_byte is some(byte) { bytes[index] = byte } else { bytes.truncate(index) }
   _ = mistake(bytes.utf8_lossy())
 }
+
+test "no rule or group can name the column for marks, whether or not the file has it yet" {
+  file = each("t: x,Mark,mark", "t: x,Mark")
+  for (before, after) in [
+    ("compare t.x, t.", ""),
+    (`rule "r" for a in t where a.`, ` is known then a.x = "v"`),
+    (`rule "r" for a in t then a.x = a.`, ""),
+    (`rule "r" for a in t then some b in t with b.`, ` = "v"`),
+  ] {
+    _ = sample([file], "{before}Mark{after}", mark_name: "mark")
+    _ = sample([file], "{before}mark{after}", mark_name: "mark") catch e {
+      expect e.line == 1 and e.column == before.size + 1
+      expect e.message == "mark is the column for --mark, so no rule or group can name it"
+      continue
+    }
+
+    panic("it wasn't refused")
+  }
+}

@@ -11,12 +11,12 @@ import ./values { Values }
 pub data Sample { values: Values, tables: List<Table>, rules: List<Rule>, spellings: Spellings }
 
 // Each file is written on one line, as in "stores: code,region / S1,North".
-pub fn sample(files: [Str], rules_text: Str) -> Sample {
+pub fn sample(files: [Str], rules_text: Str, mark_name: Str? = none) -> Sample {
   var values = Values(), inputs = List<Table>()
   for file in files {
     (name, some(rows)) = file.cut_text(": ") else panic("a file starts with its name")
     text = rows.replace(" / ", "\n") + "\n"
-    inputs.push(tables.parse("{name}.csv", text, edit values) catch e { panic("{e}") })
+    inputs.push(tables.parse("{name}.csv", text, edit values, mark_name) catch e { panic("{e}") })
   }
 
   var parsed = parser.parse(rules_text, inputs, edit values)

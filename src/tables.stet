@@ -1,10 +1,12 @@
 // Reads a CSV file as a table, and writes it back with its repairs.
 import csv
+import ./marks { MarkColumn }
 import ./values { Value, Values }
 
 // `number` is the one that a spreadsheet shows beside the row. A cell is none if it's blank.
 pub data Row { number: Size, cells: List<Value?> }
 
+// The columns and the rows' cells leave out the column for marks, so the repair never sees it.
 pub data Table {
   name: Text,
   file_name: Text,
@@ -13,6 +15,7 @@ pub data Table {
   next_row_number: Size,
   text: Text,
   separator: csv.Separator,
+  mark_column: MarkColumn?,
 }
 
 // Rules call a table by its file's name, without the extension.
@@ -21,13 +24,21 @@ pub fn name_of(file_name: Str) -> Str {
   if extension is none or stem.is_empty() { file_name } else { stem }
 }
 
-pub fn parse(file_name: Str, text: Str, edit values: Values) -> Table {
+pub fn parse(file_name: Str, text: Str, edit values: Values, mark_name: Str? = none) -> Table {
   separator = separator_of(text)
   var reader = csv.named_reader(text, separator), rows = List<Row>()
   var last_row_number = reader.row_number
+  var mark_column = mark_name.map(name => MarkColumn(name, reader.names))
   while reader.next() {
     var cells = List<Value?>()
-    for cell in reader.row { cells.push(values.read(cell)) }
+    for position, cell in reader.row {
+      if edit mark_column is some(column) and column.position == position {
+        if not marks.is_vacant(cell, values) { column.occupied.add(reader.row_number) }
+      } else {
+        cells.push(values.read(cell))
+      }
+    }
+
     rows.push(Row { number: reader.row_number, cells })
     last_row_number = reader.row_number
   }
@@ -35,11 +46,12 @@ pub fn parse(file_name: Str, text: Str, edit values: Values) -> Table {
   Table {
     name: name_of(file_name),
     file_name,
-    columns: reader.names,
+    columns: reader.names.filter(name => name != mark_name),
     rows,
     next_row_number: last_row_number + trailing_empty_lines(text) + 1,
     text,
     separator,
+    mark_column,
   }
 }
 
@@ -90,9 +102,23 @@ pub fn edits(row: Row, texts: [Text?]) -> List<csv.Change> {
 
 // Returns the file with these changes, and otherwise byte for byte as it was.
 pub fn Table.with_changes(self, changes: [csv.Change]) -> Text {
-  claim csv.with_changes(@text, csv.Writer.for_programs(@separator), changes) == result
+  claim if @mark_column is some(column) and not column.is_new {
+    result == @apply(@text, changes.map(change => column.step_over(change)))
+  } else {
+    result == @apply(@text, changes)
+  }
 
-  csv.with_changes(@text, csv.Writer.for_programs(@separator), changes) catch _ {
+  if @mark_column is some(column) and not column.is_new {
+    @apply(@text, changes.map(change => column.step_over(change)))
+  } else {
+    @apply(@text, changes)
+  }
+}
+
+fn Table.apply(self, text: Str, changes: [csv.Change]) -> Text {
+  claim csv.with_changes(text, csv.Writer.for_programs(@separator), changes) == result
+
+  csv.with_changes(text, csv.Writer.for_programs(@separator), changes) catch _ {
     panic("the rows were read from this text")
   }
 }

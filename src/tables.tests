@@ -1,6 +1,7 @@
+// A column named `mark` is the one for marks.
 fn table_of(text: Str) -> Table {
   var values = Values(["NA"])
-  parse("stores.csv", text, edit values)
+  parse("stores.csv", text, edit values, if text.contains("mark") { "mark" } else { none })
 }
 
 // Offers an x for every cell, blank or not.
@@ -46,4 +47,22 @@ test "a new row that's one blank is still a row" {
 test "a ragged row or a repeated column is refused" {
   expect table_of("a,b\n1\n") fails csv.ParseError { line: 2, kind: :wrong_cell_count }
   expect table_of("a,a\n") fails csv.ParseError { line: 1, kind: :duplicate_column }
+}
+
+test "the column for marks isn't among a table's columns, wherever it stands" {
+  stores = table_of(each("mark,a,b\nm,1,\n", "a,mark,b\n1,m,\n", "a,b,mark\n1,,m\n"))
+  plain = table_of("a,b\n1,\n")
+  expect stores.columns == plain.columns and stores.rows == plain.rows
+}
+
+test "fills and new rows step over the column for marks" {
+  expect filled_with_x("mark,a,b\n,,\n", [["p", "q"]]) == "mark,a,b\n,x,x\n,p,q\n"
+  expect filled_with_x("a,mark,b\n,NA,\n", [["p", "q"]]) == "a,mark,b\nx,NA,x\np,,q\n"
+  expect filled_with_x("a,b,mark\n,,m\n", [["p", "q"]]) == "a,b,mark\nx,x,m\np,q,\n"
+}
+
+test "a row is occupied by a value or an earlier mark, whatever counts as a blank" {
+  var values = Values(["NA", "placeholder"])
+  stores = parse("t.csv", "a,m\n1,\n2, \n3,NA\n4,mine\n\n5,placeholder\n", edit values, "m")
+  expect stores.mark_column?.occupied == Set.of([5, 7])
 }

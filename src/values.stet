@@ -9,6 +9,10 @@ pub fn Values.new(blank_markers: [Text] = []) -> Values {
   Values { texts: Set(), blank_markers: copy blank_markers }
 }
 
+pub fn Values.is_blank(self, text: Str) -> Bool {
+  text.is_blank() or @blank_markers.any(marker => marker == text)
+}
+
 // Returns the value that a cell's text stands for, or none if the cell is a blank.
 pub fn Values.read(edit self, text: Str) -> Value? {
   claim (result is none) == (text.is_blank() or @blank_markers.any(marker => marker == text))
@@ -17,7 +21,7 @@ pub fn Values.read(edit self, text: Str) -> Value? {
   claim if result is some(value) { @spells(value, text) }
   claim every at in 0..old @texts.size { @spells(Value(at), (old @texts).key_at(at)) }
 
-  if text.is_blank() or @blank_markers.any(marker => marker == text) { return none }
+  if @is_blank(text) { return none }
   if @texts.position(text) is some(position) { return Value(position) }
   @texts.add(text)
   Value(@texts.size - 1)
