@@ -42,11 +42,15 @@ data Options {
   replace: Bool,        // replace that folder if an earlier run wrote it
   blank: List<Text>,    // treat cells with this text, such as NA, as blanks
   show_unknowns: Bool,  // write the blanks that are left as their names, such as ?1
+  mark: MarkName?,      // say in this column which rows are placeholders, and which were filled
 }
 
+type MarkName = Text where not it.is_blank(), "can't be empty or all spaces"
 type Files = List<cli.File> where it.size > 0
 
-Options is cli.Cli { rules as "RULES", files as "CSV", out as "-o --out FOLDER" }
+Options is cli.Cli {
+  rules as "RULES", files as "CSV", out as "-o --out FOLDER", mark as "--mark NAME"
+}
 
 // The ways that a run can fail. Each one holds the message for the user.
 type Failure = refused(Text) | write_failed(Text)
@@ -55,11 +59,12 @@ fn read_text(file: cli.File) -> Text {
   io.read_text(file.path()) catch e { fail Failure.refused("{e.unquoted()}") }
 }
 
-fn read_tables(files: [cli.File], edit values: Values) -> List<Table> {
+fn read_tables(files: [cli.File], mark_name: Str?, edit values: Values) -> List<Table> {
   var all = List<Table>()
   for file in files {
     file_name = file.text().cut_last('/').1 else file.text()
-    parsed = tables.parse(file_name, read_text(file), edit values) catch csv.ParseError(e) {
+    text = read_text(file)
+    parsed = tables.parse(file_name, text, edit values, mark_name) catch csv.ParseError(e) {
       fail Failure.refused("{file.text()}:{e.line}: {e.kind.message()}")
     }
 
@@ -93,7 +98,7 @@ fn check_termination(file: cli.File, all: [Rule], inputs: [Table]) {
 
 fn read_inputs(options: Options) -> Inputs {
   var values = Values(options.blank)
-  var inputs = read_tables(options.files, edit values)
+  var inputs = read_tables(options.files, options.mark, edit values)
   var parsed = read_rules(options.rules, inputs, edit values)
   spelled = spellings.unify(parsed.groups, edit inputs, edit parsed.rules, values)
   check_termination(options.rules, parsed.rules, inputs)

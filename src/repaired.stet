@@ -3,13 +3,43 @@ part of report
 
 fn Report.repaired_file(self, position: Size, show_unknowns: Bool) -> File {
   input = @inputs.tables[position]
+  repaired = input.with_changes(@changes(position, show_unknowns))
   File {
     name: "{output.repaired_folder}/{input.file_name}",
-    text: input.with_changes(@changes(position, show_unknowns)),
+    text: input.with_marks(repaired, @marks(position)),
   }
 }
 
-// Returns all that's changed in a table's file.
+// Returns all that's changed in a table's column for marks.
+fn Report.marks(self, position: Size) -> List<csv.Change> {
+  require position < @inputs.tables.size
+
+  input = @inputs.tables[position]
+  column = input.mark_column else return []
+  var changes = List<csv.Change>()
+  for at, row in input.rows {
+    if @has_fill(@written[position][at]) and not column.occupied.has(row.number) {
+      changes.push(:set(row.number, column.position, Mark.filled.name))
+    }
+  }
+
+  for at in 0..@written[position].size - input.rows.size {
+    changes.push(:set(input.next_row_number + at, column.position, Mark.placeholder.name))
+  }
+
+  changes
+}
+
+fn Report.has_fill(self, id: RecordId) -> Bool {
+  record = @repair.dataset.records[id]
+  for cell in record.first_cell..record.first_cell + record.width {
+    if @repair.dataset.given[cell] is none and @unknown_in(cell) is none { return true }
+  }
+
+  false
+}
+
+// Returns all that's changed in the rest of a table's file.
 fn Report.changes(self, position: Size, show_unknowns: Bool) -> List<csv.Change> {
   require position < @inputs.tables.size
 

@@ -5,6 +5,7 @@ import csv
 import ./classes { Cell }
 import ./dataset { Dataset, Match, RecordId }
 import ./evidence { Contradiction, Party, Step }
+import ./marks { Mark }
 import ./output { File, Listing }
 import ./pruning { Kept }
 import ./repair { Repair }
@@ -109,7 +110,8 @@ pub fn Report.files(self, show_unknowns: Bool) -> List<File> {
   claim result.size == @inputs.tables.size + @listings().size
   claim every position, input in @inputs.tables {
     result[position].name == "{output.repaired_folder}/{input.file_name}"
-      and result[position].text == input.with_changes(@changes(position, show_unknowns))
+      and result[position].text
+        == input.with_marks(input.with_changes(@changes(position, show_unknowns)), @marks(position))
   }
 
   claim every at, listing in @listings() {

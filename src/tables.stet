@@ -115,6 +115,27 @@ pub fn Table.with_changes(self, changes: [csv.Change]) -> Text {
   }
 }
 
+// Adds the column for marks to the repaired file if it's new, and makes these changes to it.
+pub fn Table.with_marks(self, take repaired: Text, changes: [csv.Change]) -> Text {
+  claim if @mark_column is some(column) {
+    result == @apply(@with_column(repaired, column), changes)
+  } else {
+    result == repaired
+  }
+
+  column = @mark_column else return repaired
+  @apply(@with_column(repaired, column), changes)
+}
+
+fn Table.with_column(self, take text: Text, column: MarkColumn) -> Text {
+  if not column.is_new { return text }
+
+  if @columns.is_empty() { return @apply(text, [:append([column.name])]) }
+  var writer = csv.Writer.for_programs(@separator)
+  writer.write_cell(column.name)
+  marks.with_last_column(text, @separator, writer.take_text().trim_suffix("\r\n"))
+}
+
 fn Table.apply(self, text: Str, changes: [csv.Change]) -> Text {
   claim csv.with_changes(text, csv.Writer.for_programs(@separator), changes) == result
 
