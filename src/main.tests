@@ -380,7 +380,7 @@ test "next week's repair keeps what the column has, and marks only its blanks" w
 test "a file with no other column has the one for marks" with scenarios {
   with_tool(() => {
     write_file("shop.rules", `rule "r" for t in stores, s in sales then s.store = "S1"`)
-    for (before, after) in [("", "how\r\n"), ("\n", "\nhow\n"), ("how\n\"\"\nx", "how\n\"\"\nx")] {
+    for (before, after) in [("", "how\n"), ("\n", "\nhow\n"), ("how\n\"\"\nx", "how\n\"\"\nx")] {
       write_file("stores.csv", before)
       _ = run_command("{command} --mark how --replace --show-unknowns")
       expect read_file("out/repaired/stores.csv") == after

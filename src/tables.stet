@@ -3,6 +3,8 @@ import csv
 import ./marks { MarkColumn }
 import ./values { Value, Values }
 
+const separators: List<csv.Separator> = [',', ';', '\t', '|']
+
 // `number` is the one that a spreadsheet shows beside the row. A cell is none if it's blank.
 pub data Row { number: Size, cells: List<Value?> }
 
@@ -25,7 +27,7 @@ pub fn name_of(file_name: Str) -> Str {
 }
 
 pub fn parse(file_name: Str, text: Str, edit values: Values, mark_name: Str? = none) -> Table {
-  separator = separator_of(text)
+  separator = separator_of(text, mark_name)
   var reader = csv.named_reader(text, separator), rows = List<Row>()
   var last_row_number = reader.row_number
   var mark_column = mark_name.map(name => MarkColumn(name, reader.names))
@@ -63,11 +65,23 @@ fn trailing_empty_lines(text: Str) -> Size {
 }
 
 // A guess that doesn't split the header came from the values of a file with one column.
-fn separator_of(text: Str) -> csv.Separator {
+fn separator_of(text: Str, mark_name: Str? = none) -> csv.Separator {
   guess = csv.guess_separator(text)
   var header = csv.reader(text, guess)
-  has_header = header.next() catch _ { return guess }  // `parse` reports the mistake.
+  has_header = header.next() catch _ {
+    // The guess may have come from inside the quoted name of the column for marks. Otherwise
+    // `parse` reports the mistake.
+    name = mark_name else return guess
+    return separators.first_where(other => header_of(text, other).has(name)) else guess
+  }
+
   if has_header and header.row.size > 1 { guess } else { ',' }
+}
+
+// Returns no names if the header can't be read with this separator.
+fn header_of(text: Str, separator: csv.Separator) -> List<Text> {
+  reader = csv.named_reader(text, separator) catch _ { return [] }
+  reader.names
 }
 
 // Returns the edits that put text in the table's blanks. `texts` has an entry for each cell of
@@ -127,13 +141,18 @@ pub fn Table.with_marks(self, take repaired: Text, changes: [csv.Change]) -> Tex
   @apply(@with_column(repaired, column), changes)
 }
 
+// The name is quoted if it wouldn't otherwise be read back. That's not just when it has this file's
+// separator, since another one in the header may mislead the next run's guess.
 fn Table.with_column(self, take text: Text, column: MarkColumn) -> Text {
   if not column.is_new { return text }
+  bare = @with_heading(text, column.name)
+  if header_of(bare, separator_of(bare)) == @columns + [column.name] { return bare }
+  @with_heading(text, "\"{column.name.replace("\"", "\"\"")}\"")
+}
 
-  if @columns.is_empty() { return @apply(text, [:append([column.name])]) }
-  var writer = csv.Writer.for_programs(@separator)
-  writer.write_cell(column.name)
-  marks.with_last_column(text, @separator, writer.take_text().trim_suffix("\r\n"))
+fn Table.with_heading(self, text: Str, heading: Str) -> Text {
+  if @columns.is_empty() { return "{text}{heading}\n" }
+  marks.with_last_column(text, @separator, heading)
 }
 
 fn Table.apply(self, text: Str, changes: [csv.Change]) -> Text {

@@ -66,3 +66,50 @@ test "a row is occupied by a value or an earlier mark, whatever counts as a blan
   stores = parse("t.csv", "a,m\n1,\n2, \n3,NA\n4,mine\n\n5,placeholder\n", edit values, "m")
   expect stores.mark_column?.occupied == Set.of([5, 7])
 }
+
+table Piece  | text: Str {
+  letter     | "x"
+  digit      | "1"
+  comma      | ","
+  semicolon  | ";"
+  bar        | "|"
+  quote      | "\""
+  line_break | "\n"
+  bom        | "\u{feff}"
+}
+
+type Name = List<Piece> where 1 <= it.size <= 6
+
+test "next week's run finds the column for marks, whatever its name" (pieces: Name) {
+  name = pieces.map(piece => piece.text).join("")
+  for text in [
+    "", "a", "a1\n", "a\nb;c;d\n", "a,b\n", "a;b\n", "a;b,c\n1;2,3\n", "a\tb\n1|2\t3\n",
+  ] {
+    var values = Values()
+    before = parse("t.csv", text, edit values, name)
+    after = parse("t.csv", before.with_marks(text, []), edit values, name)
+    expect after.columns == before.columns and after.rows == before.rows
+    expect after.mark_column?.is_new == false
+  }
+}
+
+fn with_column_named(name: Str, text: Str) -> Text {
+  var values = Values()
+  parse("t.csv", text, edit values, name).with_marks(text, [])
+}
+
+test "the name of the column for marks is quoted only if it has to be" {
+  expect with_column_named(" x,y", "a;b\n1;2\n") == "a;b; x,y\n1;2;\n"
+  expect with_column_named("x;y", "a;b\n1;2\n") == "a;b;\"x;y\"\n1;2;\n"
+  expect with_column_named("x\"y\n", "a\n1\n") == "a,\"x\"\"y\n\"\n1,\n"
+
+  // With no rows to go by, the next run would take these for the separator.
+  expect with_column_named("x;y;z", "a\n") == "a,\"x;y;z\"\n"
+  expect with_column_named("|", "") == "\"|\"\n"
+}
+
+test "separators in the quoted name of the column for marks aren't taken for the file's" {
+  var values = Values()
+  expect parse("t.csv", "a,\";,\"", edit values, ";,").columns == ["a"]
+  expect parse("t.csv", "a;b;\"x,y,z,w;\"\n", edit values, "x,y,z,w;").columns == ["a", "b"]
+}
