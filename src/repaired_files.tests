@@ -56,21 +56,23 @@ const rules_text = `
   rule "need" for a in t where a.y is known then some b in t with b.key = a.y
   `
 
+// Returns the file's separator, and the text of each file that's saved.
+fn repair_of(text: Str, mark_name: Str? = none) -> (csv.Separator, Map<Text, Text>) {
+  var values = Values()
+  input = tables.parse("t.csv", text, edit values, mark_name)
+  var inputs: List<Table> = [input], all = parser.parse(rules_text, [input], edit values).rules
+  spelled = spellings.unify([], edit inputs, edit all, values)
+  report = Report(Inputs { values, tables: inputs, rules: all, spellings: spelled })
+  (input.separator, Map.of(report.files(false), file => (file.name, file.text)))
+}
+
 test "a repaired file reads back with its values, fills and placeholders, on the rows reported" (
   layout: Layout,
   lines: Lines,
 ) {
-  var values = Values()
-  input = tables.parse("t.csv", written(layout, lines), edit values)
-  var inputs: List<Table> = [input], all = parser.parse(rules_text, [input], edit values).rules
-  spelled = spellings.unify([], edit inputs, edit all, values)
-  saved = Map.of(
-    Report(Inputs { values, tables: inputs, rules: all, spellings: spelled }).files(false),
-    file => (file.name, file.text),
-  )
-
+  (separator, saved) = repair_of(written(layout, lines))
   var rows = Map<Text, List<Text>>()
-  var reader = csv.named_reader(saved["repaired/t.csv"], input.separator)
+  var reader = csv.named_reader(saved["repaired/t.csv"], separator)
   while reader.next() { rows["{reader.row_number}"] = reader.row }
 
   var expected = List<List<Text>>(), fill_count = 0
@@ -97,4 +99,28 @@ test "a repaired file reads back with its values, fills and placeholders, on the
   for reason in reasons {
     expect reader.names.find(reason[2]).map(at => rows[reason[1]][at][..]) == reason[3]
   }
+}
+
+test "marks land on their rows in each layout, and are all that's added" (
+  layout: Layout,
+  lines: Lines,
+) {
+  text = written(layout, lines)
+  (separator, plain) = repair_of(text)
+  before = csv.rows(text, separator)
+  var expected = csv.rows(plain["repaired/t.csv"], separator), added_bytes = 0
+  for at, edit row in expected {
+    mark = match before.get(at) {
+      none => "placeholder"
+      some(_) if at == 0 => "how"
+      some(typed) => if typed == row { "" } else { "filled" }
+    }
+
+    added_bytes += 1 + mark.size
+    row.push(mark)
+  }
+
+  marked = repair_of(text, "how").1["repaired/t.csv"]
+  expect csv.rows(marked, separator) == expected
+  expect marked.size == plain["repaired/t.csv"].size + added_bytes
 }

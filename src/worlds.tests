@@ -261,12 +261,16 @@ pub fn World.rules_text(self) -> Text {
 }
 
 // Returns none if the command would refuse the rules as a runaway.
-pub fn World.repaired(self) -> Outcome? {
+pub fn World.repaired(
+  self,
+  headers: [Text] = ["c0,c1,c2", "c0,c1,c2"],
+  mark_name: Str? = none,
+) -> Outcome? {
   files = List.filled_by(
     2,
-    at => "t{at}: c0,c1,c2" + @grids[at].map(row => " / {row.join(",")}").join(""),
+    at => "t{at}: {headers[at]}" + @grids[at].map(row => " / {row.join(",")}").join(""),
   )
-  given = sample([files[0], files[1]], @rules_text())
+  given = sample([files[0], files[1]], @rules_text(), mark_name)
   if termination.find_runaway(given.rules, [3, 3]) is not none { return none }
 
   report = given.report()
