@@ -174,3 +174,16 @@ grep -qx '0 blanks left, standing for 0 unknowns' summary
 grep -qx '014,14.0,East,xXXXXXXXXXXXXXXXXX' groups/repaired/sales.csv
 grep -qx '2,EAST,sales,region,200' groups/spellings.csv
 [ "$(grep -c ',sales,note,1$' groups/spellings.csv)" = 100000 ]
+
+# The same sales are marked, and a week later repaired again with a new sale at a new store.
+timeout 30 "$PROGRAM" groups.rules stores.csv sales.csv --out marked --mark how > marked_summary
+diff summary marked_summary
+diff groups/reasons.csv marked/reasons.csv
+sed 's/,[a-z]*$//' marked/repaired/sales.csv | cmp - groups/repaired/sales.csv
+filled=$(grep -c -e ',,' -e ',$' sales.csv)
+[ "$(grep -c ',filled$' marked/repaired/sales.csv)" = "$filled" ]
+echo '200000,S500,West,,' >> marked/repaired/sales.csv
+timeout 30 "$PROGRAM" groups.rules marked/repaired/*.csv --out later --mark how > summary
+grep -qx '0 blanks left, standing for 0 unknowns' summary
+grep -qx 'S500,West,placeholder' later/repaired/stores.csv
+[ "$(grep -c ',filled$' later/repaired/sales.csv)" = $((filled + 1)) ]
