@@ -25,6 +25,21 @@ pub fn is_vacant(text: Str, values: Values) -> Bool {
 
 // Turns a change to the other columns, numbered without this one, into a change to the file.
 pub fn MarkColumn.step_over(self, take change: csv.Change) -> csv.Change {
+  // A fill keeps its row and its text, and never lands in this column.
+  claim if old change is :set(row, column, text) {
+    result is :set(new_row, new_column, new_text)
+      and new_row == row
+      and new_text == text
+      and new_column != @position
+      and new_column - Int(new_column > @position) == column
+  }
+
+  claim if old change is :append(cells) {
+    result is :append(wider)
+      and wider.get(@position) == ""
+      and wider[..@position] + wider[@position + 1..] == cells
+  }
+
   match take change {
     :set(row, column, text) => :set(row, if column < @position { column } else { column + 1 }, text)
     :append(cells) => :append(cells[..@position] + [""] + cells[@position..])

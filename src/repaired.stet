@@ -14,10 +14,32 @@ fn Report.repaired_file(self, position: Size, show_unknowns: Bool) -> File {
 fn Report.marks(self, position: Size) -> List<csv.Change> {
   require position < @inputs.tables.size
 
+  spec source = @inputs.tables[position]
+  spec added = added_to(position, @placeholders, @repair.dataset)
+
+  // No row that's made or filled is left with the column empty.
+  claim if source.mark_column is some(column) {
+    every at in 0..added.size {
+      result.has(:set(source.next_row_number + at, column.position, "placeholder"))
+    }
+  }
+
+  claim if source.mark_column is some(column) {
+    every at, row in source.rows {
+      if @is_row_filled(position, at) and not column.occupied.has(row.number) {
+        result.has(:set(row.number, column.position, "filled"))
+      }
+    }
+  }
+
+  // No other row is marked, no other column is written to, and what the column had is kept.
+  claim every change in result { @is_mark(change, position) }
+
   input = @inputs.tables[position]
   column = input.mark_column else return []
   var changes = List<csv.Change>()
   for at, row in input.rows {
+    prove @written[position][at] == @repair.dataset.starts[position] + at
     if @has_fill(@written[position][at]) and not column.occupied.has(row.number) {
       changes.push(:set(row.number, column.position, Mark.filled.name))
     }
@@ -31,9 +53,17 @@ fn Report.marks(self, position: Size) -> List<csv.Change> {
 }
 
 fn Report.has_fill(self, id: RecordId) -> Bool {
+  require id < @repair.dataset.records.size
+  claim result == any column in 0..@repair.dataset.records[id].width {
+    @is_filled(@repair.dataset.records[id].first_cell + column)
+  }
+
   record = @repair.dataset.records[id]
-  for cell in record.first_cell..record.first_cell + record.width {
-    if @repair.dataset.given[cell] is none and @unknown_in(cell) is none { return true }
+  for column in 0..record.width {
+    cell = record.first_cell + column
+    if @repair.dataset.given[cell] is none and @repair.pass.readings[cell] is :known(_) {
+      return true
+    }
   }
 
   false
@@ -122,6 +152,30 @@ spec fn Report.has_fills(self, changes: [csv.Change], position: Int, at: Int) ->
       }
     }
   }
+}
+
+spec fn Report.is_row_filled(self, position: Int, at: Int) -> Bool {
+  require 0 <= position < @inputs.tables.size, 0 <= at < @inputs.tables[position].rows.size
+
+  any column in 0..@inputs.tables[position].rows[at].cells.size {
+    @is_filled(@input_cell(position, at, column))
+  }
+}
+
+spec fn Report.is_mark(self, change: csv.Change, position: Int) -> Bool {
+  require 0 <= position < @inputs.tables.size
+
+  input = @inputs.tables[position]
+  column = input.mark_column else return false
+  :set(number, set, text) = change else return false
+  set == column.position
+    and if text == "placeholder" {
+      0 <= number - input.next_row_number < added_to(position, @placeholders, @repair.dataset).size
+    } else {
+      text == "filled"
+        and not column.occupied.has(number)
+        and any at, row in input.rows { row.number == number and @is_row_filled(position, at) }
+    }
 }
 
 spec fn Report.is_filled(self, cell: Int) -> Bool {
