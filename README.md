@@ -56,20 +56,21 @@ files disagree about S3, so both values stay, and sale 4 gets neither.
 
 ## The command
 
-    gapfill RULES CSV... --out FOLDER [--replace] [--blank TEXT]... [--show-unknowns]
+    gapfill RULES CSV... --out FOLDER [--replace] [--blank TEXT]... [--show-unknowns] [--mark NAME]
 
 - `--out` names a new or empty folder, whose parent has to exist. It can't be `.` or a link, though
   it can be inside a linked folder. That's checked before the repair starts.
 - `--replace` replaces an earlier run's output folder, with all that's in it.
 - `--blank NA` treats cells that say NA as blanks. Cells that are empty or all spaces always are.
 - `--show-unknowns` writes the blanks that are left as their names. Otherwise they stay as they were.
+- `--mark origin` says in a column named origin which rows were made or filled (see "Marks" below).
 
 Files are UTF-8, with a header row, and are separated by commas, semicolons, tabs or bars. Rows are
 numbered as in a spreadsheet, so the header is row 1.
 
 | In the output folder | It has |
 |-|-|
-| repaired/ | Each file with its blanks filled and its placeholders at the end. The rest is byte for byte the same. |
+| repaired/ | Each file with its blanks filled and its placeholders at the end, and its marks if you asked for them. The rest is byte for byte the same. |
 | reasons.csv | Each filled cell: its value, where that first came from, and the rule and records that brought it. If that was by way of another filled cell, look that one up next. |
 | contradictions.csv | Every cell of each contradiction, with the rule that ties it to the others. The rarest value comes first, and the blanks last. A value that a rule states has no table. |
 | placeholders.csv | Each new record, with the rule and the records that needed it. |
@@ -161,6 +162,26 @@ The rules are refused if one compares or equates a group's column with a column 
 if a column is named twice among the groups, if two lists of a group share a value, or if a list has
 a blank.
 
+## Marks
+
+With `--mark NAME`, every repaired file has a column called NAME. It says `placeholder` for each
+placeholder that the run creates, and `filled` for each of your rows in which it fills a cell.
+Showing a blank as `?1` isn't a fill. With `--mark origin`, the example's stores are:
+
+    code,name,region,origin
+    S1,Harbour,North,
+    S2,Market,South,filled
+    S3,Station,East,
+    S9,?1,?2,placeholder
+
+The column goes last, after the file's separator, or a comma in a file of one column. If a file
+already has a column with exactly that name, that one is used, wherever it stands. A value in it is
+never overwritten, so an earlier run's `placeholder` stays, even if this run fills a cell of its row.
+
+The repair goes as if the column weren't there. A rule or a group that names it is refused. Its
+empty cells aren't unknowns, and marks aren't fills, so neither is in the summary or the reports,
+and `--show-unknowns` skips it. NAME can't be empty or all spaces.
+
 ## What's proved, and what's tested
 
 ### Proved
@@ -169,8 +190,11 @@ These hold for any tables and rules, once they've been read. Two cells are "link
 linked them. That it links the right ones is only tested. In a group's column, a value may be written
 in another of its spellings. Anywhere else it's written exactly.
 
-- **Your values stay.** The only changes asked for in a file are to set blanks of its rows, and to
-  add one row for each placeholder.
+- **Your values stay.** The only changes asked for in a file are to set blanks of its rows, to add
+  one row for each placeholder, and to write marks. No fill lands in the column for marks.
+- **Just the right rows are marked.** Each placeholder's row is given `placeholder`. Each of your
+  rows with a fill is given `filled`, unless it was found to have a value in that column. No other
+  mark is asked for. Finding the column and its values, or adding it, is only tested.
 - **Groups only join what means the same.** Two spellings in a group are taken as one value just
   when they're in the same list, or reduce to the same text. Each cell goes to the repair as the
   value that it spells, and each blank as a blank. Reducing a text is only tested.
@@ -219,6 +243,8 @@ If one of these failed, the command would panic before it saved anything.
 - Taking back the consequences of a disputed value, finding the cells that asked a placeholder for
   one, and that each contradiction has a cause in the files and the rules.
 - That the order of the rules, or splitting one, doesn't change what's filled or listed.
+- That marking changes nothing in the other columns or the reports, that a mark's row number is
+  that of its row in the file, and that no rule or group can name the column.
 - That rules aren't refused needlessly, and that those let through stop making placeholders.
 - The table, row and column that name a cell in a report, the words of a reason, and the summary.
 - That the output is saved whole or not at all. The tests cut the power while it's being saved.
@@ -232,9 +258,10 @@ Most of that is tested on generated files and rules, against plain models:
 | shops.tests | Exactly which sales are reported and filled, for any shop whose rules need its stores. |
 | rewrites.tests | Reordering or splitting the rules fills and lists the same cells of the input. |
 | respellings.tests | With groups and random spellings, the output is the same apart from spelling. Exactly how each fill is spelled, and what spellings.csv has. |
+| markings.tests | With `--mark`, and with or without earlier marks in any column, the output is the same apart from that column. Exactly what each row has there. |
 | trails.tests | Each reason, followed from cell to cell, reaches its source by what the rules conclude, and no fill rests on itself. |
 | termination.tests | Every pair of small rules that need records of their own table is refused or ends. |
-| repaired_files.tests | Files with awkward texts and layouts read back as they should. |
+| repaired_files.tests | Files with awkward texts and layouts read back as they should, with marks too. |
 
 ## Size
 
@@ -245,7 +272,7 @@ whose code, name and phone decide each other, with 1% of its cells wrong, took a
 
 Groups add little. A million sales that took about 3.5 seconds and 0.7 GB took up to a second more
 with their stores and regions in groups. With their million ids in one too, they took about 5
-seconds and 1 GB.
+seconds and 1 GB. `--mark` added about 0.3 seconds and 35 MB to a million sales.
 
 A contradiction through a needed record makes the repair start again several times. A million sales,
 of which a thousand disagree with their stores, took about 30 seconds and 2 GB. With a rule for each
