@@ -186,42 +186,43 @@ and `--show-unknowns` skips it. NAME can't be empty or all spaces.
 
 ### Proved
 
-These hold for any tables and rules, once they've been read. Two cells are "linked" if the repair
-linked them. That it links the right ones is only tested. In a group's column, a value may be written
-in another of its spellings. Anywhere else it's written exactly.
+These hold for one run, on any files and rules, once they've been read.
 
-- **Your values stay.** The only changes asked for in a file are to set blanks of its rows, to add
-  one row for each placeholder, and to write marks. No fill lands in the column for marks.
-- **Just the right rows are marked.** Each placeholder's row is given `placeholder`. Each of your
-  rows with a fill is given `filled`, unless it was found to have a value in that column. No other
-  mark is asked for. Finding the column and its values, or adding it, is only tested.
-- **Groups only join what means the same.** Two spellings in a group are taken as one value just
-  when they're in the same list, or reduce to the same text. Each cell goes to the repair as the
-  value that it spells, and each blank as a blank. Reducing a text is only tested.
-- **No value is chosen over another.** A blank only gets a value that a cell linked to it was given,
-  and never when another has a different one. Otherwise, if it's linked to a value, it gets it.
-- **Contradictions are complete.** contradictions.csv has a line for just the cells that are linked
-  to two different values. Each has one line, with its own value, and linked cells have the same
-  number. None of them is filled. The exit code of a run that saves is 1 just when there are any.
-- **The unknowns agree with them.** Each blank that's left has a line in unknowns.csv, with a
-  contradiction's number just when that contradiction lists it.
+Two cells are "linked" if the repair has decided that they must be equal, directly or by way of
+other cells. That it links just the cells that your rules say is only tested. So it isn't proved
+that every fill follows from your rules, or that exit code 0 means that they all hold.
+
+- **Your values stay.** The only changes asked for in a file are to set its blanks, to add one row
+  for each placeholder, and to write marks. No fill lands in the column for marks.
+- **Just the right rows are marked.** Each placeholder is given `placeholder`. Each of your rows
+  with a fill is given `filled`, unless it already has a value in that column. No other row is
+  marked. Finding or adding the column, seeing what it already has, and numbering the rows are only
+  tested.
+- **A group only joins spellings that it gives the same meaning,** and it joins all of those. No
+  blank becomes a value that way, and no value a blank. Working out a spelling's meaning from
+  `ignoring` and `same` is only tested.
+- **No value is chosen over another.** A blank that's linked to just one value is filled with it,
+  and no other blank is filled. The fill is that exact text or, in a group, one of its spellings.
+- **Every clash between linked cells is reported.** contradictions.csv lists just the cells that are
+  linked to two different values. Each is listed once, with its own value, and linked cells have the
+  same number. None of them is filled. A run that saves exits with 1 just when there are any.
+- **unknowns.csv agrees with that.** Each blank that's left has a line there, with a contradiction's
+  number just when that contradiction lists it.
 - **Reasons don't go in circles.** Each filled cell has a line in reasons.csv, with the text that it
-  got. A reason leads by a link to its source, or to a cell with an earlier reason and the same
-  source.
-- **A placeholder is only written when it's needed:** no record of the input, and no placeholder
-  before it, has the undisputed values that its rule asks for the records that it's listed with.
-- **The repair doesn't go in circles.** It could only go on by adding placeholders or other cells
-  until memory ran out. Rules are only run if no unknown can lead, from column to column, to a new
-  unknown in its own column. That doesn't count a placeholder's cell that a contradiction leaves
-  out. That such rules add only so many cells is only tested.
-- **Nothing else is written.** The command only saves those files, to a folder that no input was
-  found to be in. It only asks to replace one with `--replace`, and if it looks like earlier output.
-- **The output folder is checked first.** The repair only starts once that check has found nothing
-  in the way. That it finds a link, a `.` or a missing parent is only tested.
+  got. Following the reasons from cell to cell always ends at the source that the line names.
+- **A placeholder isn't written if an earlier record would do.** No record of the input, and no
+  placeholder before it, has all the undisputed values that its rule asks for. That the rule's
+  `where` holds, and that the placeholder itself has those values, is only tested.
+- **The repair can't loop.** It ends, unless it goes on adding placeholders or other cells until
+  memory runs out. Rules are refused if the records that they need for a blank could lead to a new
+  blank in the same column. That this is enough to stop the adding is only tested.
+- **Only the output folder is written,** with just the repaired files and the reports. The repair
+  doesn't start until that folder has passed its checks: it holds no input, it isn't `.` or a link,
+  and its parent exists. It's only replaced with `--replace`, and if it looks like earlier output.
+  It's proved that these checks are made, and only tested that they judge a folder rightly.
 
-The proofs start from the parsed rows and rules. They stop at the changes that are handed to the csv
-library, at the lines of the reports, and at the call that saves the folder. They don't say that
-a run never panics.
+The proofs stop at the list of changes to each file, at the lines of the reports, and at the call
+that saves the folder. They don't say that a run never panics.
 
 ### Checked on every run
 
@@ -230,8 +231,8 @@ If one of these failed, the command would panic before it saved anything.
 - Every filled cell has a reason. Its source is a cell of the input or a rule, and has that value.
 - No blank gets its value from a cell that's in a contradiction.
 - The spelling that a contradiction shows is one of the value that's in dispute.
-- When the links that showed a dispute are made again, they do make it a contradiction. The proof
-  that the repair doesn't go in circles rests on this check.
+- A blank that stays blank because its fill would be disputed does end up in a contradiction. The
+  proof that the repair can't loop rests on this check.
 
 ### Only tested
 
@@ -243,10 +244,11 @@ If one of these failed, the command would panic before it saved anything.
 - Taking back the consequences of a disputed value, finding the cells that asked a placeholder for
   one, and that each contradiction has a cause in the files and the rules.
 - That the order of the rules, or splitting one, doesn't change what's filled or listed.
-- That marking changes nothing in the other columns or the reports, that a mark's row number is
-  that of its row in the file, and that no rule or group can name the column.
-- That rules aren't refused needlessly, and that those let through stop making placeholders.
+- That marking changes nothing in the other columns or the reports, and that no rule or group can
+  name the column.
+- That rules aren't refused needlessly.
 - The table, row and column that name a cell in a report, the words of a reason, and the summary.
+- That two blanks have the same name, such as `?1`, just when they're linked.
 - That the output is saved whole or not at all. The tests cut the power while it's being saved.
 
 Most of that is tested on generated files and rules, against plain models:
