@@ -3,9 +3,10 @@
 ## 2027-01-07
 
 ### What I tried
-- 135,000 generated sets of files and rules, checking that each rule holds or is reported, and that
-  the order of the rules changes nothing. 20,000 against a plain repair of my own. 30,000 with
-  groups, `--mark`, and awkward names, separators and line ends. All were right, and none panicked.
+- Over 100,000 generated sets of files and rules, checking that each rule holds or is reported, and
+  that the order of the rules changes no fill or listing. 20,000 against a plain repair of my own.
+  30,000 with groups, `--mark`, and awkward names, separators and line ends. All passed those
+  checks, and none panicked.
 - Reordering the rows, repairing the output again, and repairing two unrelated sets of rows together.
 - By hand: broken and odd CSV, the edges of `ignoring`, links and pipes as inputs, output folders
   that hold or lead to an input, and four runs at once on one folder. No input was ever touched.
