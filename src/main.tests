@@ -387,3 +387,60 @@ test "a file with no other column has the one for marks" with scenarios {
     }
   })
 }
+
+// The tests below are about a contradiction's blanks in a condition.
+
+const region_and_manager = `
+  rule "store" for a in sales, b in sales where a.store = b.store then a.region = b.region
+  rule "till" for a in sales, b in sales where a.till = b.till then a.region = b.region
+  rule "manager" for a in sales, b in sales where a.region = b.region then a.manager = b.manager
+
+  `
+
+test "a sale whose region is in a contradiction gets no manager by it" with scenarios {
+  with_tool(() => {
+    rows =
+      "store,till,region,manager\nS1,T1,North,\nS2,T2,South,Bob\nS1,T1,,Ann\nS2,T2,,\nS1,T2,,\n"
+    write_file("shop.rules", region_and_manager)
+    write_file("sales.csv", rows)
+    expect run_command("shop.rules sales.csv --out out") == CommandResult {
+      exit_code: 1,
+      stdout: summary(
+        "0 cells",
+        "0 placeholders",
+        "6 blanks left, standing for 4 unknowns",
+        "1 contradiction",
+      ) + "  1. \"North\" (region of sales row 2) against \"South\" (region of sales row 3)\n",
+    }
+
+    expect read_file("out/repaired/sales.csv") == rows
+  })
+}
+
+test "nor if the contradiction comes later, though other unknowns still match" with scenarios {
+  with_tool(() => {
+    write_file(
+      "shop.rules",
+      region_and_manager + `
+        rule "zone" for s in sales, t in stores where s.store = t.code then s.zone = t.zone
+        rule "region" for s in sales, z in zones where s.zone = z.code then s.region = z.region
+        `,
+    )
+    header = "store,till,zone,region,manager\n"
+    write_file("sales.csv", "{header}S1,T1,,,Ann\nS2,T2,,,Bob\nS1,T2,,,\nS3,T3,,,Cy\nS3,T4,,,\n")
+    write_file("stores.csv", "code,zone\nS1,Z1\nS2,Z2\n")
+    write_file("zones.csv", "code,region\nZ1,North\nZ2,South\n")
+    expect run_command("shop.rules sales.csv stores.csv zones.csv --out out") == CommandResult {
+      exit_code: 1,
+      stdout: summary(
+        "4 cells",
+        "0 placeholders",
+        "8 blanks left, standing for 5 unknowns",
+        "1 contradiction",
+      ) + "  1. \"North\" (region of zones row 2) against \"South\" (region of zones row 3)\n",
+    }
+
+    expect read_file("out/repaired/sales.csv")
+      == "{header}S1,T1,Z1,,Ann\nS2,T2,Z2,,Bob\nS1,T2,Z1,,\nS3,T3,,,Cy\nS3,T4,,,Cy\n"
+  })
+}
