@@ -61,13 +61,21 @@ fn Links.holds(self, clause: Clause, rows: [List<Int>]) -> Bool {
   }
 }
 
+// In a condition, a blank that stays blank equals no other cell.
+fn Links.meets(self, condition: Clause, rows: [List<Int>]) -> Bool {
+  cells = Set.of([condition.left, condition.right].filter_map(side => cell_of(side, rows)))
+  has_lone_blank = cells.any(cell => @stay_blank.has(cell) and not is_value(@given[cell]))
+  @holds(condition, rows)
+    and not (condition.operator is :equal and cells.size == 2 and has_lone_blank)
+}
+
 fn Links.matches(self, rule: WorldRule) -> List<List<List<Int>>> {
   var all: List<List<List<Int>>> = [[]]
   for table in rule.tables {
     all = all.flat_map(rows => @tables[table].map(row => rows + [row]))
   }
 
-  all.filter(rows => rule.conditions.all(clause => @holds(clause, rows)))
+  all.filter(rows => rule.conditions.all(clause => @meets(clause, rows)))
 }
 
 fn cell_of(operand: Operand, rows: [List<Int>]) -> Int? {
@@ -218,6 +226,28 @@ test "every contradiction has a cause, and a blank that none could reach is fill
     model = bounds(world) else return
     check_contradictions(world, outcome, model)
     check_blanks(world, outcome, model)
+  })
+}
+
+// The bounds above are loose where a contradiction is in doubt. This takes the reported ones as
+// given, and so is exact, unless there are several ways to meet a need.
+test "with the listed blanks kept blank and apart, just the same cells are filled and linked" (
+  seed: u64,
+) {
+  for_each_world(seed, (world, outcome) => {
+    if world.rules.any(rule => rule.needed is not none) { return }
+    all = spots(world.grids)
+    texts = all.map(spot => spot.text_in(outcome.grids))
+    cells = List.filled_by(all.size, cell => cell)
+    listed = Set.of(cells.filter(cell => not all[cell].listings(outcome).is_empty()))
+    model = links(world, world.rules, listed) else panic("no rule makes a placeholder")
+    for cell in cells.filter(cell => not listed.has(cell)) {
+      expect model.values_of(cell).keys() == [texts[cell]].filter(is_value)
+      for other in cells {
+        is_linked = model.labels[other] == model.labels[cell]
+        expect is_value(texts[cell]) or (texts[other] == texts[cell]) == is_linked
+      }
+    }
   })
 }
 

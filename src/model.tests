@@ -159,7 +159,7 @@ pub fn for_each_small_world<E>(seed: u64, check: fn(World, Outcome) fails E) {
   for_each_world(seed, (world, outcome) => if is_small(outcome) { check(world, outcome) })
 }
 
-// Each floor is a little under what these 860 worlds give today.
+// Each floor is a little under what these 960 worlds give today.
 test "the generated worlds give the checks plenty to look at" {
   var outcomes = List<Outcome>(), lacking_count = 0
   for seed in 0..20 {
@@ -245,6 +245,19 @@ test "input values stay, and just the filled cells have reasons, with true sourc
   })
 }
 
+// Returns the repaired files as a condition sees them, in which each blank that a contradiction
+// lists has a name of its own.
+pub fn as_compared(outcome: Outcome) -> List<Grid> {
+  var grids = outcome.grids
+  for spot in spots(outcome.grids).filter(spot => not is_value(spot.text_in(outcome.grids))) {
+    if not spot.listings(outcome).is_empty() {
+      grids[spot.table][spot.row][spot.column] = "?{spot.name()}"
+    }
+  }
+
+  grids
+}
+
 fn names_of(positions: [Int], rule: WorldRule) -> Text {
   names = List.filled_by(positions.size, at => "t{rule.tables[at]} row {positions[at] + 2}")
   Set.of(names).keys().join(" and ")
@@ -272,7 +285,7 @@ test "the records that a reason names meet its rule in the repaired files" (seed
       (_, some(grounds)) = reason[5].cut('[') else panic("a reason names a rule")
       (name, some(names)) = grounds.cut_text("] on ") else panic("a reason names records")
       rule = world.rules[name.to_int() else panic("rules are named by number")]
-      expect not matches_named(names, rule, outcome.grids).is_empty()
+      expect not matches_named(names, rule, as_compared(outcome)).is_empty()
     }
   })
 }
@@ -282,7 +295,7 @@ test "where equated cells differ, neither was filled, and two values are both re
 ) {
   for_each_small_world(seed, (world, outcome) => {
     for rule in world.rules.filter(rule => rule.needed is none) {
-      for positions in matches(rule, outcome.grids) {
+      for positions in matches(rule, as_compared(outcome)) {
         rows = rows_at(positions, rule, outcome.grids)
         for clause in rule.conclusions.filter(clause => not all_hold([clause], rows)) {
           with_values = [clause.left, clause.right].filter(side => is_value(evaluate(side, rows)))
@@ -313,7 +326,7 @@ test "no record above a placeholder meets the match that it was made for" (seed:
         (listed[1].to_int(), listed[2].to_int()) else panic("both are numbers")
       rule = world.rules[position]
       above = outcome.grids[rule.needed else panic("this rule needs no record")][..row_number - 2]
-      expect matches_named(listed[3], rule, outcome.grids).any(positions => {
+      expect matches_named(listed[3], rule, as_compared(outcome)).any(positions => {
         rows = rows_at(positions, rule, outcome.grids)
         not above.any(row => all_hold(rule.conclusions, rows + [row]))
       })
@@ -327,7 +340,7 @@ test "a needed record exists, apart from what's in dispute" (seed: u64) {
       + outcome.unknowns.filter(row => row[4] != "").map(row => row[3])
     for rule in world.rules {
       needed = rule.needed else continue
-      for positions in matches(rule, outcome.grids) {
+      for positions in matches(rule, as_compared(outcome)) {
         rows = rows_at(positions, rule, outcome.grids)
         firm = rule.conclusions.filter(clause => not in_dispute.has(evaluate(clause.right, rows)))
         expect outcome.grids[needed].any(row => all_hold(firm, rows + [row]))
@@ -345,7 +358,7 @@ test "where a needed record is lacking, a contradiction names each cell at fault
   for_each_small_world(seed, (world, outcome) => {
     for rule in world.rules {
       needed = rule.needed else continue
-      for positions in matches(rule, outcome.grids) {
+      for positions in matches(rule, as_compared(outcome)) {
         firm = rule.conclusions.filter(clause => {
           not outcome.contradictions.any(row => match clause.right {
             :text(text) => row[1] == text and row[2] == "" and rule_in(row[5], world) == rule
@@ -395,7 +408,7 @@ test "just the blanks that a contradiction lists have its number, and its one un
 test "cells that a rule equates are in the same contradiction, or in none" (seed: u64) {
   for_each_small_world(seed, (world, outcome) => {
     for rule in world.rules.filter(rule => rule.needed is none) {
-      for positions in matches(rule, outcome.grids) {
+      for positions in matches(rule, as_compared(outcome)) {
         for clause in rule.conclusions {
           sides = [clause.left, clause.right].filter_map(side => {
             :cell(variable, column) = side else return none

@@ -1,5 +1,5 @@
 // Follows each reason in the generated worlds from cell to cell, as a reader of reasons.csv would.
-import ./model { for_each_world, matches_named, rule_in, spots }
+import ./model { as_compared, for_each_world, matches_named, rule_in, spots }
 import ./worlds { Grid, Operand, Outcome, World, WorldRule }
 
 const stated = "the value stated"
@@ -70,7 +70,7 @@ test "a reason leads, by what the rules conclude, to the source that it names" (
 // Returns the repaired files as they'd be with the pending cells not yet filled. Those that get the
 // same value may be linked by then, so they read as one unknown.
 fn without(pending: Set<Text>, outcome: Outcome) -> List<Grid> {
-  var grids = outcome.grids
+  var grids = as_compared(outcome)
   for spot in spots(outcome.grids).filter(spot => pending.has(spot.name())) {
     grids[spot.table][spot.row][spot.column] = "?{spot.text_in(outcome.grids)}"
   }

@@ -33,13 +33,14 @@ pub data Outcome {
 
 pub fn draw_worlds(seed: u64) -> List<World> {
   var rng = random.new(seed)
-  List.filled_by(43, count => match count {
+  List.filled_by(48, count => match count {
     0..=9 => draw_world(edit rng)
     10..=19 => draw_keyed_world(edit rng)
     20..=24 => draw_late_world(edit rng)
     25..=34 => draw_miscoded_world(edit rng)
     35..=39 => draw_asking_world(edit rng)
-    else => draw_paired_world(edit rng)
+    40..=42 => draw_paired_world(edit rng)
+    else => draw_linked_world(edit rng)
   })
 }
 
@@ -186,6 +187,41 @@ fn draw_paired_world(edit rng: random.Rng) -> World {
     grids: [rows, [["p", "q", ""], ["q", "r", ""]]],
     rules: [need, own_dispute, key_rule(1, 0, [1])],
   }
+}
+
+// Here c0 links the blanks in c1, and other rules go by those being equal. The values that may put
+// them in dispute come from t1, sooner or later, or by way of that very equality.
+fn draw_linked_world(edit rng: random.Rng) -> World {
+  var world = draw_world(edit rng)
+  world.rules.truncate(rng.below(3))
+  world.grids[0] = List.filled_by(2 + rng.below(4), _ => {
+    [["p", "p", "q"], ["", "", ""], ["", "p", "q"]].map(texts => "{texts[rng.below(3)]}")
+  })
+
+  world.grids[1] = List.filled_by(1 + rng.below(3), _ => {
+    [["p", "q", ""], ["p", "q", "r"], ["p", "p", "q"]].map(texts => "{texts[rng.below(3)]}")
+  })
+
+  var by_equality = key_rule(0, 1, [2])
+  if rng.below(2) == 0 {
+    by_equality.conditions.push(Clause { left: :cell(0, 2), operator: :known, right: :text("") })
+    by_equality.conclusions = [Clause { left: :cell(1, 1 + rng.below(2)), right: :cell(0, 2) }]
+  } else if rng.below(3) == 0 {
+    by_equality.needed = 1
+    by_equality.conclusions =
+      List.filled_by(2, at => Clause { left: :cell(2, at), right: :cell(at, 2) })
+  }
+
+  lookup = WorldRule {
+    tables: [0, 1],
+    conditions: [Clause { left: :cell(0, 2 * rng.below(2)), right: :cell(1, 0) }],
+    needed: none,
+    conclusions: [Clause { left: :cell(0, 1), right: :cell(1, 1) }],
+  }
+
+  world.rules.append([key_rule(0, 0, [1]), key_rule(1, 2, [0]), by_equality, lookup])
+  rng.shuffle(edit world.rules)
+  world
 }
 
 // Says that a table's records with the same key are the same in the `decided` columns.
