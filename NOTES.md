@@ -56,6 +56,7 @@
     spelled.
 14. With `--mark`, no row that a run creates or fills has that column empty.
 15. Marking changes no fill, placeholder, unknown or contradiction in my other columns.
+16. Nothing is filled or created by taking two of a contradiction's blanks as equal.
 
 ## Other rules that a user would notice
 - A value that's in a contradiction isn't copied to a placeholder. That column is left out of what
@@ -68,7 +69,8 @@
   as "a provisional record", and in contradictions.csv its row is empty.
 - If filling a blank would lead to a contradiction about that same blank, it stays blank, and the
   contradiction is reported, though the repaired files don't show it. Other blanks that such a fill
-  would put in dispute may stay blank too, and are reported in the same way.
+  would put in dispute may stay blank too, and are reported in the same way. So it is if taking two
+  blanks as equal would lead to a contradiction about them.
 - A contradiction that only a disputed fill led to is normally dropped with that fill. Rarely it's
   still reported, when its blank's value depends on another blank that the same fill put in dispute.
 - A cell counts as having asked a needed record if it would have, had the placeholders that are

@@ -95,7 +95,7 @@ columns are in a group (see "Spellings" below).
 
 | A condition | Holds when |
 |-|-|
-| `a.x = b.y`, `a.x = "v"` | both are the same value, or the same unknown |
+| `a.x = b.y`, `a.x = "v"` | both are the same value, or the same unknown that no contradiction lists |
 | `a.x != b.y`, `a.x != "v"` | both are values, and they differ |
 | `a.x is known` | it's a value, from the input or filled |
 
@@ -105,8 +105,10 @@ columns are in a group (see "Spellings" below).
 | `some n in TABLE with n.x = a.x and n.y = "v"` | Such a record exists. If none does, a placeholder is created, with new unknowns in its other columns. |
 
 A contradiction takes in every cell that a rule links to one of its cells, so contradictions that
-share a cell are one. Its blanks stay blank and share one unknown. Its values fill no blank, though
-each still counts for its own record's conditions.
+share a cell are one. Its values fill no blank, though each still counts for its own record's
+conditions. Its blanks stay blank and share one unknown in the output. But in a condition each of
+them equals no other cell, however late the contradiction comes to light. A contradiction that rests
+on its own blanks being equal is still reported.
 
 If a value that a rule asks of a needed record ends in a contradiction, every cell that asked that
 record for it is in the contradiction, whichever rule it asked by, and whether or not the record is
@@ -243,6 +245,7 @@ If one of these failed, the command would panic before it saved anything.
   contradiction is reported. That includes naming the cell at fault when a needed record is lacking.
 - Taking back the consequences of a disputed value, finding the cells that asked a placeholder for
   one, and that each contradiction has a cause in the files and the rules.
+- That no condition takes two of a contradiction's blanks as equal.
 - That the order of the rules, or splitting one, doesn't change what's filled or listed.
 - That marking changes nothing in the other columns or the reports, and that no rule or group can
   name the column.
@@ -256,7 +259,7 @@ Most of that is tested on generated files and rules, against plain models:
 | In src/ | It checks |
 |-|-|
 | model.tests | Which rules are refused, the exact fills when there's no contradiction, and the rules in NOTES.md. It also counts the worlds, so that the checks can't be left with little to look at. |
-| causes.tests | The contradictions and fills lie between those that have to be and those that could be. For about half of the worlds with a contradiction, that says exactly which cells of the input are in one. In the rest, it could miss a needless one. |
+| causes.tests | The contradictions and fills lie between those that have to be and those that could be. For about half of the worlds with a contradiction, that says exactly which cells of the input are in one. In the rest, it could miss a needless one. If no rule needs a record, it says exactly what's filled and linked outside the contradictions. |
 | shops.tests | Exactly which sales are reported and filled, for any shop whose rules need its stores. |
 | rewrites.tests | Reordering or splitting the rules fills and lists the same cells of the input. |
 | respellings.tests | With groups and random spellings, the output is the same apart from spelling. Exactly how each fill is spelled, and what spellings.csv has. |

@@ -2,14 +2,15 @@
 // chase.
 import ./classes { Cell, Classes, Reading }
 import ./dataset { Dataset, Link, Match, Place, Purpose, RecordId }
-import ./matcher { Matcher }
+import ./matcher { Matcher, View }
 import ./needs { Request, Tracker, Want }
-import ./rules { Column, Equation, Need, Rule, asking_columns }
+import ./rules { Column, Equation, Need, Rule, asking_columns, compared_columns }
 import ./values { Value }
 
 // What earlier passes have found out.
 pub data Hindsight {
-  // These cells, and those that get linked to them, count as disputed from the start.
+  // These cells, and those that get linked to them, count as disputed once they have a value.
+  // From the start, a blank among these equals no other cell in a condition.
   held: Set<Cell> = Set(),
   // The requests that a held cell still makes.
   contradicted: Set<Request> = Set(),
@@ -29,8 +30,9 @@ pub type Chase {
   pub readonly readings: List<Reading> = [],
   pub readonly links: List<Link> = [],
   pub readonly placeholders: Set<RecordId> = Set(),
-  // Cells that were disputed after they'd been filled, or may have asked a record for their value.
-  // The pass stops at the first round that has any, since their values may have had consequences.
+  // Cells that were disputed after they'd been filled, or may have asked a record for their value,
+  // or may have been taken as equal to another blank. The pass stops at the first round that has
+  // any, since that may have had consequences.
   pub readonly retracted: List<Cell> = [],
   // If the pass stopped early, these asked for a value that was in dispute by then.
   pub readonly askers: List<Asker> = [],
@@ -47,6 +49,7 @@ pub type Chase {
   waiting: List<(Size, Want)> = [],
   // The columns whose values may have been asked of a needed record by now.
   asking: Set<Column> = Set(),
+  compared: Set<Column>,
   // Each cell that was in dispute, and so asked for nothing, with the placeholder's cell for it.
   left_out: List<Link> = [],
   // The cells that this round may have changed.
@@ -103,6 +106,27 @@ pub fn Chase.is_in_dispute(self, cell: Cell) -> Bool {
 
 pub fn Chase.has_dispute(self) -> Bool {
   @readings.any(reading => reading is :disputed(_) | :contested(_))
+}
+
+// Returns a cell's unknown, if a condition may compare it with another cell.
+fn Chase.compared_unknown(self, cell: Cell, dataset: Dataset) -> Cell? {
+  :unknown(leader) = @readings[cell] else return none
+  if dataset.is_in(cell, @compared) { leader } else { none }
+}
+
+// Returns the held blanks that aren't in dispute, and that a condition might otherwise have found
+// equal to another.
+pub fn Chase.kept_apart(self, dataset: Dataset) -> List<Cell> {
+  claim every cell in result { @held.has(cell) }
+
+  blanks = @held.keys().filter(cell => @compared_unknown(cell, dataset) is not none)
+  if blanks.is_empty() { return [] }
+  var counts = Map<Cell, Int>()
+  for cell in 0..@readings.size {
+    if @compared_unknown(cell, dataset) is some(leader) { counts.increment(leader) }
+  }
+
+  blanks.filter(cell => counts[@classes.leaders[cell]] > 1)
 }
 
 // Returns the placeholders that had a value taken back. It leaves out any that's asked for an
@@ -162,6 +186,7 @@ pub fn run(
   var chase = Chase {
     held: hindsight.held,
     deferred: hindsight.deferred,
+    compared: compared_columns(rules),
     news: List.filled_by(dataset.input_count, record => record),
   }
 
@@ -238,7 +263,7 @@ fn Chase.settle(edit self, edit rules: List<EquatingRule>, edit dataset: Dataset
 
       for id in round {
         record = dataset.records[id]
-        found = rule.matcher.add(id, record.table, record.row(@readings))
+        found = rule.matcher.add(id, record.table, View(record, @readings, @held))
         for records in take found {
           cause = Match { rule: rule.rule, records }
           for equation in rule.equations { @equate(equation, cause, edit dataset) }
@@ -292,7 +317,7 @@ fn Chase.meet_needs(edit self, edit trackers: [Tracker], edit dataset: Dataset) 
   var wants = List<(Size, Want)>()
   if @deferred.is_empty() { swap(edit wants, edit @waiting) }
   for position, edit tracker in trackers {
-    found = tracker.catch_up(@news, dataset, @readings, @classes)
+    found = tracker.catch_up(@news, dataset, @readings, @classes, @held)
     for want in take found { wants.push((position, want)) }
   }
 
@@ -342,7 +367,7 @@ fn Chase.ask(
     @carry(value, :stated(tracker.rule), cell, want.cause, edit dataset)
   }
 
-  tracker.note_asks(want, placeholder, dataset, @readings, @classes)
+  tracker.note_asks(want, placeholder, dataset, @readings, @classes, @held)
 }
 
 // Links each placeholder's cell that has a clash to every cell that asked for its value.
@@ -444,7 +469,7 @@ fn Chase.end_round(edit self, dataset: Dataset) {
   claim @touched.is_empty()
   claim if (old @touched).is_empty() { @news.size == old @news.size }
 
-  var changed = List<RecordId>()
+  var changed = List<RecordId>(), by_unknown = Map<Cell, List<Cell>>()
   touched = replace(edit @touched, [])
   for at, cell in touched {
     invariant every other, reading in @readings {
@@ -458,11 +483,19 @@ fn Chase.end_round(edit self, dataset: Dataset) {
       @retracted.push(cell)
     }
 
+    if reading is :disputed(_) and @compared_unknown(cell, dataset) is some(leader) {
+      if not @held.has(cell) { by_unknown.get_or_insert(leader, []).push(cell) }
+    }
+
     @readings[cell] = reading
 
     // A reinstated link may reach a placeholder that only an earlier pass made.
     :slot(record, _) = dataset.places[cell] else continue
     if record < dataset.input_count or @placeholders.has(record) { changed.push(record) }
+  }
+
+  for _, blanks in by_unknown {
+    if blanks.size > 1 { @retracted.extend(blanks) }
   }
 
   changed.sort()

@@ -6,9 +6,9 @@
 // Equality is transitive, so those link the same cells as all the matches would.
 //
 // A record that changes is just added again. What it read before can stay, because a condition
-// that was true stays true.
-import ./classes { Reading }
-import ./dataset { RecordId }
+// that was true stays true, or else the chase starts again.
+import ./classes { Cell, Reading }
+import ./dataset { Record, RecordId }
 import ./rules { Condition, Field, Rule, Term }
 
 // A rule about two records with one `!=` between them, as in `a.store = b.store and a.id != b.id`,
@@ -16,6 +16,22 @@ import ./rules { Condition, Field, Rule, Term }
 // pairs with those connect all that every pair would. So a store's hubs, on each side, are the
 // first groups of its first two ids, and a pair is skipped unless one of its groups is a hub.
 const hub_count = 2
+
+// What a record's cells read. `held` has the cells that an earlier pass found to be in dispute.
+pub data View { first_cell: Cell, row: [Reading], held: read Set<Cell> }
+
+pub fn View.new(record: Record, readings: [Reading], held: Set<Cell>) -> View {
+  View { first_cell: record.first_cell, row: record.row(readings), held }
+}
+
+// Returns a cell as an equality sees it. A blank in dispute is named after itself, and not after
+// its class, so it equals no other cell.
+fn View.compared(self, column: Size) -> Reading {
+  cell = @first_cell + column
+  reading = @row[column]
+  is_apart = reading is :disputed(_) or (reading is :unknown(_) and @held.has(cell))
+  if is_apart { :disputed(cell) } else { reading }
+}
 
 // `witness` is a match that `first` is in. Until there is one, the `others` wait for it.
 type Group { first: RecordId, others: List<RecordId> = [], witness: List<RecordId>? = none }
@@ -28,6 +44,8 @@ type Candidates {
   table: Size,
   filters: List<Condition> = [],
   columns: List<Size> = [],
+  // Those of the columns that are compared with another record's.
+  joined: Set<Size> = Set(),
   groups: Map<List<Reading>, Group> = Map(),
   indexes: List<Index> = [],
   // If the rule uses hubs, this is the column in its `!=`. The hubs are keyed as in the one index.
@@ -71,8 +89,9 @@ pub fn Matcher.new(rule: Rule, told_apart: [Field] = []) -> Matcher {
     }
   }
 
-  watched = matcher.joins.flat_map(join => join.fields()) + told_apart
-  for field in watched {
+  joined = matcher.joins.flat_map(join => join.fields())
+  for field in joined { matcher.variables[field.variable].joined.add(field.column) }
+  for field in joined + told_apart {
     _ = matcher.variables[field.variable].columns.push_unique(field.column)
   }
 
@@ -123,13 +142,18 @@ fn Candidates.reading(self, group: Size, column: Size) -> Reading {
     .at_face_value()
 }
 
+fn Candidates.key(self, view: View, marks: [Reading]) -> List<Reading> {
+  @columns.map(column => if @joined.has(column) { view.compared(column) } else { view.row[column] })
+    + marks
+}
+
 // Adds a record that's new or has changed, and returns the matches that this reveals. Records with
 // different `marks` are kept in separate groups.
 pub fn Matcher.add(
   edit self,
   record: RecordId,
   table: Size,
-  row: [Reading],
+  view: View,
   marks: [Reading] = [],
 ) -> List<List<RecordId>> {
   var found = List<List<RecordId>>()
@@ -137,18 +161,18 @@ pub fn Matcher.add(
     edit candidates = @variables[variable]
     if candidates.table != table { continue }
     if not candidates.filters.all(
-      filter => holds(filter, field => row[field.column].at_face_value())
+      filter => holds(filter, field => view.compared(field.column).at_face_value())
     ) {
       continue
     }
 
-    key = candidates.columns.map(column => row[column]) + marks
+    key = candidates.key(view, marks)
     if edit candidates.groups.get(key) is some(group) {
       group.others.push(record)
       if group.witness is some(witness) { found.push(with_record(witness, variable, record)) }
     } else {
       var chosen = List<Size>.filled(@plans.size, 0), combinations = List<List<Size>>()
-      chosen[variable] = candidates.add_group(key, record, row)
+      chosen[variable] = candidates.add_group(key, record)
       @join(@plans[variable], edit chosen, edit combinations)
       for groups in combinations { @report(groups, edit found) }
     }
@@ -157,11 +181,10 @@ pub fn Matcher.add(
   found
 }
 
-// Returns the position of the group that a record was added to with this row and these marks.
-pub fn Matcher.group_of(self, variable: Size, row: [Reading], marks: [Reading]) -> Size {
+// Returns the position of the group that a record was added to with this view and these marks.
+pub fn Matcher.group_of(self, variable: Size, view: View, marks: [Reading]) -> Size {
   candidates = @variables[variable]
-  key = candidates.columns.map(column => row[column]) + marks
-  candidates.groups.position(key) else panic("the record was added")
+  candidates.groups.position(candidates.key(view, marks)) else panic("the record was added")
 }
 
 // Returns the match with each member of a group in turn, which `add` may not have reported.
@@ -175,25 +198,20 @@ pub fn Matcher.with_each_member(
   ([group.first] + group.others).map(member => with_record(records, variable, member))
 }
 
-fn Candidates.add_group(
-  edit self,
-  take key: List<Reading>,
-  first: RecordId,
-  row: [Reading],
-) -> Size {
+fn Candidates.add_group(edit self, take key: List<Reading>, first: RecordId) -> Size {
   position = @groups.size
   @groups.put(key, Group { first })
-  for edit index in @indexes {
-    index_key = index.columns.map(column => row[column].at_face_value())
-    index.groups.get_or_insert(index_key, []).push(position)
+  for at in 0..@indexes.size {
+    index_key = @indexes[at].columns.map(column => @reading(position, column))
+    @indexes[at].groups.get_or_insert(index_key, []).push(position)
   }
 
-  if @differing_column is some(column) { @offer_as_hub(position, column, row) }
+  if @differing_column is some(column) { @offer_as_hub(position, column) }
   position
 }
 
-fn Candidates.offer_as_hub(edit self, group: Size, column: Size, row: [Reading]) {
-  key = @indexes[0].columns.map(each => row[each].at_face_value())
+fn Candidates.offer_as_hub(edit self, group: Size, column: Size) {
+  key = @indexes[0].columns.map(each => @reading(group, each))
   hubs = @hubs.get(key) else []
   if hubs.size < hub_count and hubs.all(hub => @reading(hub, column) != @reading(group, column)) {
     @hubs.get_or_insert(key, []).push(group)

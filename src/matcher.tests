@@ -3,12 +3,18 @@ import random
 import ./samples { sample }
 import ./values { Value }
 
+// Adds a row of the first table, whose cells follow those of the earlier records.
+fn Matcher.add_row(edit self, record: RecordId, row: [Reading]) -> List<List<RecordId>> {
+  held = Set<Cell>()
+  @add(record, 0, View { first_cell: record * row.size, row, held })
+}
+
 // Each row has the columns x and y. A negative number is an unknown, and 0 is the value "zero".
 fn matches(clauses: Str, rows: [(Int, Int)]) -> List<List<RecordId>> {
   given = sample(["t: x,y / zero,"], "rule \"r\" for {clauses} then a.x = a.y")
   var matcher = Matcher(given.rules[0]), found = List<List<RecordId>>()
   for record, (x, y) in rows {
-    found.append(matcher.add(record, 0, [reading_of(x), reading_of(y)]))
+    found.append(matcher.add_row(record, [reading_of(x), reading_of(y)]))
   }
 
   found.sorted()
@@ -60,7 +66,7 @@ test "nor do they when one of them asks for a record, and yet each that could as
   var matcher = Matcher(given.rules[0], told_apart: asked)
   id_count = 1 + rng.below(1 << rng.below(9))
   rows = List.filled_by(rng.below(200), _ => [rng.below(2), rng.below(id_count), rng.below(9)])
-  for record, row in rows { found.append(matcher.add(record, 0, row.map(reading_of))) }
+  for record, row in rows { found.append(matcher.add_row(record, row.map(reading_of))) }
 
   expect found.size <= 10 * rows.size
   askers = Set.of(found.map(pair => pair[variable]))
@@ -106,7 +112,7 @@ test "they do so whichever cells are contested, and however few values differ" (
       Reading.contested(Value(number))
     })
 
-    found.append(matcher.add(a, 0, row))
+    found.append(matcher.add_row(a, row))
     for b, other in ids {
       if id != other { every_pair.push([a, b]) }
     }

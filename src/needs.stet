@@ -1,7 +1,7 @@
 // Keeps track of the records that a rule says must exist, and of which of them do.
 import ./classes { Cell, Classes, Reading }
 import ./dataset { Dataset, Link, Match, Purpose, Record, RecordId }
-import ./matcher { Matcher, term_reading }
+import ./matcher { Matcher, View, term_reading }
 import ./rules { Column, Field, Need, Rule, Term, asking_columns }
 import ./supply { Demand, Supply, meets }
 import ./values { Value }
@@ -144,6 +144,7 @@ pub fn Tracker.catch_up(
   dataset: Dataset,
   readings: [Reading],
   classes: Classes,
+  held: Set<Cell>,
 ) -> List<Want> {
   claim @keeps_offers_of(old self) and @seen_count == news.size
   claim every at in old @seen_count..news.size { @knows(news[at], dataset, readings) }
@@ -167,7 +168,7 @@ pub fn Tracker.catch_up(
 
     record = dataset.records[id]
     @note_held_values(record, readings, classes)
-    found = @matcher.add(id, record.table, record.row(readings), @marks(record, readings))
+    found = @matcher.add(id, record.table, View(record, readings, held), @marks(record, readings))
     for records in take found {
       cause = Match { rule: @rule, records }
       demand = @demand(cause, dataset, readings, classes)
@@ -365,6 +366,7 @@ pub fn Tracker.note_asks(
   dataset: Dataset,
   readings: [Reading],
   classes: Classes,
+  held: Set<Cell>,
 ) {
   for at, pin in @need.pins {
     :field(field) = pin.term else continue
@@ -372,7 +374,11 @@ pub fn Tracker.note_asks(
     record = dataset.records[want.cause.records[field.variable]]
     ask = Ask {
       field,
-      group: @matcher.group_of(field.variable, record.row(readings), @marks(record, readings)),
+      group: @matcher.group_of(
+        field.variable,
+        View(record, readings, held),
+        @marks(record, readings),
+      ),
       target: dataset.records[placeholder].first_cell + pin.column,
       request: if wanted is :known(_) { @request(at, want.cause, dataset, classes) } else { none },
     }

@@ -123,7 +123,7 @@ fn Choice.meet_needs(
   claim @is_sound(rules, dataset, pass.readings) and (old @records).is_prefix_of(@records)
   claim @is_followed_by(tracker, rules, dataset, pass.readings)
 
-  wants = tracker.catch_up(@records, dataset, pass.readings, pass.classes)
+  wants = tracker.catch_up(@records, dataset, pass.readings, pass.classes, pass.held)
   for want in wants {
     invariant @is_sound(rules, dataset, pass.readings) and (old @records).is_prefix_of(@records)
     invariant spare.keeps_to_its_table(dataset)

@@ -41,5 +41,5 @@ test "a sale whose region isn't disputed gets a placeholder that has it" {
   expect pruned(
     ["stores: code,region", "sales: store,region,zone / S1,East, / S1,North, / S2,East,"],
     has_store_in_region + one_store_per_region + zone,
-  ) == "S1,East,!1 / S1,North,!1 / S2,East,?2 + !3,East"
+  ) == "S1,East,!1 / S1,North,!1 / S2,East,?2 + S1,!1 + !3,East"
 }

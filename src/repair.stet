@@ -6,6 +6,8 @@
 // the consequences, so holds that a whole pass finds no clash for are released. If one keeps coming
 // back, the links that disputed it are reinstated, so every dispute is a clash in the last pass.
 // They're also reinstated if a dispute stands, but its holds keep some cell from asking again.
+//
+// The same goes for linked blanks that a condition may have taken as equal before their dispute.
 import ./chase { Asker, Chase, Hindsight }
 import ./classes { Cell }
 import ./dataset { Dataset, Link, Purpose }
@@ -112,16 +114,19 @@ pub fn run(rules: [Rule], tables: [Table]) -> Repair {
   // It can't go in a circle. Running out of memory for new cells counts as an end here.
   claim terminates
 
-  var dataset = Dataset(tables), holds = Holds {}, count_at_release = 0, is_first = true
+  var dataset = Dataset(tables), holds = Holds {}, is_first = true
+  var count_at_release = 0, count_at_reunion = 0
   loop {
     spec cell_count = dataset.given.size
 
     invariant holds.are_among(cell_count) and count_at_release <= holds.finding_count()
+    invariant count_at_reunion <= holds.finding_count()
     invariant not is_first or holds.ever_held.is_empty()
     decreases (
       Int(is_first),
       Size.largest() - cell_count,
       2 * cell_count - count_at_release,
+      2 * cell_count - count_at_reunion,
       cell_count - holds.ever_reinstated.size,
       cell_count - holds.held.size,
       holds.contradicted.size,
@@ -154,6 +159,23 @@ pub fn run(rules: [Rule], tables: [Table]) -> Repair {
     // ground reinstated, since the last time.
     idle = holds.held.keys()
       .filter(cell => pass.is_in_dispute(cell) and not pass.classes.has_clash(cell))
+
+    // The same goes for blanks whose being equal leads to their own dispute, and which have no
+    // value while they're held. They're only released once nothing is idle, so that neither kind is
+    // reinstated for a dispute of the other's making. The other holds that have no value go with
+    // them, since those may only be waiting for their links.
+    apart = pass.kept_apart(dataset)
+    if not apart.is_empty() and holds.finding_count() == count_at_reunion {
+      holds.reinstate(apart)
+      continue
+    }
+
+    if not apart.is_empty() and idle.is_empty() {
+      count_at_reunion = holds.finding_count()
+      holds.release(holds.held.keys().filter(cell => not pass.is_in_dispute(cell)))
+      continue
+    }
+
     if idle.is_empty() {
       if holds.reinstate_overlooked(pass, dataset) { continue }
       prove every cell in pass.held { holds.held.keys().has(cell) }

@@ -104,3 +104,76 @@ test "repeating the sales doesn't make the repair try more placeholders" (says_w
 
   expect tried[0] == tried[1]
 }
+
+// The tests below are about linked blanks that a condition compares. In a table of k, x, y, a and
+// b, k links the blanks in x.
+
+const linked_by_k = `
+  rule "link" for r in t, s in t where r.k = s.k then r.x = s.x
+  rule "consequence" for r in t, s in t where r.x = s.x then r.y = s.y
+
+  `
+
+test "a disputed blank still equals itself, but not another of its own record" {
+  rules_text = `
+    rule "1" for r in t then r.x = r.a and r.x = r.b and r.x = r.y
+    rule "2" for r in t, s in t where r.x = s.x then r.same = "yes"
+    rule "3" for r in t where r.x = r.y then r.other = "yes"
+    `
+  expect repaired(["t: a,b,x,y,same,other / North,South,,,,"], rules_text)
+    == "North,South,!1,!1,yes,?2 [North South]"
+}
+
+test "no record is created for two disputed blanks" {
+  rules_text = `
+    rule "link" for r in t, s in t then r.x = s.x and r.gate = "open"
+    rule "late" for r in t where r.gate is known then r.x = r.a
+    rule "pair" for r in t, s in t where r.x = s.x and r.a != s.a then some p in pairs with p.a = r.a
+    `
+  expect repaired(["t: a,gate,x / North,, / South,,", "pairs: a"], rules_text)
+    == "North,open,!1 / South,open,!1 [North South]"
+}
+
+test "a contradiction that rests on its own blanks being equal is reported, and fills nothing" {
+  own = `rule "own" for r in t, s in t where r.x = s.x and r.a != s.a then r.x = r.a`
+  expect repaired(["t: k,x,y,a / 1,,Ann,North / 1,,,South"], linked_by_k + own)
+    == "1,!1,Ann,North / 1,!1,?2,South [North South]"
+}
+
+// y is filled from b at once, and disputed a round before x is.
+test "nor does their being equal leave another contradiction" {
+  rules_text = linked_by_k + `
+    rule "y" for r in t then r.y = r.b
+    rule "gate" for r in t, s in t where r.x = s.x and r.a != s.a then r.gate = "open"
+    rule "own" for r in t where r.gate is known then r.x = r.a
+    `
+  expect repaired(["t: k,x,y,a,b,gate / 1,,,North,Ann, / 1,,,South,Bob,"], rules_text)
+    == "1,!1,Ann,North,Ann,?2 / 1,!1,Bob,South,Bob,?3 [North South]"
+}
+
+// x is only disputed while z is filled, and z turns out to be disputed.
+test "blanks match again once their dispute has cleared up" {
+  rules_text = linked_by_k + `
+    rule "z" for r in t then r.z = "on"
+    rule "x" for r in t where r.z is known then r.x = r.a and r.gate = "open"
+    rule "late" for r in t where r.gate is known then r.z = "off"
+    `
+  expect repaired(["t: k,x,y,a,z,gate / 1,,Ann,North,, / 1,,,South,,"], rules_text)
+    == "1,?1,Ann,North,!2,?3 / 1,?1,Ann,South,!4,?5 [off on] [off on]"
+}
+
+// While x is held, y's blanks are neither linked nor filled, so their hold seems to do nothing.
+test "so do those that only their being equal links or fills" {
+  rules_text = linked_by_k + `
+    rule "z" for r in t then r.z = "on"
+    rule "gate" for r in t where r.z is known then r.gate = "open"
+    rule "door" for r in t where r.gate is known then r.door = "open"
+    rule "late" for r in t where r.door is known then r.z = "off" and r.x = r.a and r.y = r.a
+    rule "w" for r in t, s in t where r.y = s.y then r.w = s.w
+    `
+  header = "t: k,x,y,w,a,z,gate,door"
+  expect repaired(["{header} / 1,,,v,North,,, / 1,,,,South,,,"], rules_text)
+    == "1,?1,?2,v,North,!3,?4,?5 / 1,?1,?2,v,South,!6,?7,?8 [off on] [off on]"
+  expect repaired(["{header} / 1,,Ann,v,North,,, / 1,,,,South,,,"], rules_text)
+    == "1,?1,Ann,v,North,!2,?3,?4 / 1,?1,Ann,v,South,!5,?6,?7 [off on] [off on]"
+}

@@ -80,3 +80,16 @@ pub fn asking_columns(all: [Rule]) -> Set<Column> {
 
   columns
 }
+
+// Returns the columns in which a condition may take two blanks as equal.
+pub fn compared_columns(all: [Rule]) -> Set<Column> {
+  var columns = Set<Column>()
+  for rule in all {
+    for condition in rule.conditions {
+      :equal(left, :field(right)) = condition else continue
+      columns.extend([rule.column_of(left), rule.column_of(right)])
+    }
+  }
+
+  columns
+}
