@@ -159,7 +159,7 @@ pub fn for_each_small_world<E>(seed: u64, check: fn(World, Outcome) fails E) {
   for_each_world(seed, (world, outcome) => if is_small(outcome) { check(world, outcome) })
 }
 
-// Each floor is a little under what these 960 worlds give today.
+// Each floor is a little under what these 1,060 worlds give today.
 test "the generated worlds give the checks plenty to look at" {
   var outcomes = List<Outcome>(), lacking_count = 0
   for seed in 0..20 {
@@ -330,6 +330,47 @@ test "no record above a placeholder meets the match that it was made for" (seed:
         rows = rows_at(positions, rule, outcome.grids)
         not above.any(row => all_hold(rule.conclusions, rows + [row]))
       })
+    }
+  })
+}
+
+// Returns whether a match without this record needs it, and no other record would do. Nothing is
+// asked of a column if the cell that asks is in dispute, or this record's own is.
+fn is_indispensable(table: Int, row: Int, world: World, outcome: Outcome) -> Bool {
+  grids = as_compared(outcome)
+  world.rules.filter(rule => rule.needed == table).any(rule => {
+    matches(rule, grids).any(positions => {
+      if any at in 0..positions.size { rule.tables[at] == table and positions[at] == row } {
+        return false
+      }
+
+      firm = rule.conclusions.filter(clause => {
+        :cell(_, column) = clause.left else panic("a conclusion starts with a cell")
+        spot = match clause.right {
+          :cell(variable, asking) => Spot {
+            table: rule.tables[variable],
+            row: positions[variable],
+            column: asking,
+          }
+          :text(_) => Spot { table, row, column }
+        }
+
+        spot.listings(outcome).is_empty()
+      })
+
+      rows = rows_at(positions, rule, grids)
+      all_hold(firm, rows + [grids[table][row]])
+        and grids[table].count(other => all_hold(firm, rows + [other])) == 1
+    })
+  })
+}
+
+test "no placeholder could be left out with its needs still met" (seed: u64) {
+  for_each_small_world(seed, (world, outcome) => {
+    for table, grid in outcome.grids {
+      for row in world.grids[table].size..grid.size {
+        expect is_indispensable(table, row, world, outcome)
+      }
     }
   })
 }

@@ -33,14 +33,15 @@ pub data Outcome {
 
 pub fn draw_worlds(seed: u64) -> List<World> {
   var rng = random.new(seed)
-  List.filled_by(48, count => match count {
+  List.filled_by(53, count => match count {
     0..=9 => draw_world(edit rng)
     10..=19 => draw_keyed_world(edit rng)
     20..=24 => draw_late_world(edit rng)
     25..=34 => draw_miscoded_world(edit rng)
     35..=39 => draw_asking_world(edit rng)
     40..=42 => draw_paired_world(edit rng)
-    else => draw_linked_world(edit rng)
+    43..=47 => draw_linked_world(edit rng)
+    else => draw_needy_world(edit rng)
   })
 }
 
@@ -222,6 +223,40 @@ fn draw_linked_world(edit rng: random.Rng) -> World {
   world.rules.append([key_rule(0, 0, [1]), key_rule(1, 2, [0]), by_equality, lookup])
   rng.shuffle(edit world.rules)
   world
+}
+
+// Here several rules need records of t1, for rows of t0 or for each other, and another may fill
+// them. So a placeholder often turns out to do for an earlier one's need as well.
+fn draw_needy_world(edit rng: random.Rng) -> World {
+  rows = List.filled_by(1 + rng.below(3), _ => {
+    List.filled_by(3, _ => "{["p", "p", "q", ""][rng.below(4)]}")
+  })
+
+  var rules = List.filled_by(2 + rng.below(3), at => {
+    tables: List<Int> = List.filled_by(1 + rng.below(2), _ => if at < 2 { 0 } else { rng.below(2) })
+    first_column = rng.below(3)
+    conclusions = List.filled_by(1 + rng.below(2), pin => Clause {
+      left: :cell(tables.size, (first_column + pin) % 3),
+      right: draw_operand(tables.size, edit rng),
+    })
+
+    conditions = conclusions.filter_map(clause => {
+      :cell(variable, _) = clause.right else return none
+      if tables[variable] == 0 { return none }
+      Clause { left: clause.right, operator: :known, right: :text("") }
+    })
+
+    WorldRule { tables, conditions, needed: 1, conclusions }
+  })
+
+  rules.push(WorldRule {
+    tables: [1],
+    conditions: [Clause { left: :cell(0, 0), operator: :known, right: :text("") }],
+    needed: none,
+    conclusions: [Clause { left: :cell(0, 1), right: draw_operand(1, edit rng) }],
+  })
+
+  World { grids: [rows, []], rules }
 }
 
 // Says that a table's records with the same key are the same in the `decided` columns.
