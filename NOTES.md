@@ -57,6 +57,7 @@
 14. With `--mark`, no row that a run creates or fills has that column empty.
 15. Marking changes no fill, placeholder, unknown or contradiction in my other columns.
 16. Nothing is filled or created by taking two of a contradiction's blanks as equal.
+17. No placeholder is written that could be left out with its needs still met.
 
 ## Other rules that a user would notice
 - A value that's in a contradiction isn't copied to a placeholder. That column is left out of what
@@ -64,9 +65,10 @@
   Other rules may still fill the placeholder's cell. If they link it to no value, and to no blank of
   the input, the contradiction lists it. It's also listed if the placeholder is asked for another
   placeholder's unknown as well.
-- A placeholder that later fills show to be needless isn't written, and nor is one that differs
-  from another record only in cells that a contradiction left blank. A reason may still mention it,
-  as "a provisional record", and in contradictions.csv its row is empty.
+- A placeholder also isn't written if another record lacks only what a contradiction left blank in
+  it, or if it's only needed by itself or by placeholders that go with it. A reason may still
+  mention one that isn't written, as "a provisional record", and in contradictions.csv its row is
+  empty.
 - If filling a blank would lead to a contradiction about that same blank, it stays blank, and the
   contradiction is reported, though the repaired files don't show it. Other blanks that such a fill
   would put in dispute may stay blank too, and are reported in the same way. So it is if taking two

@@ -104,6 +104,9 @@ columns are in a group (see "Spellings" below).
 | `a.x = b.y and a.z = "v"` | These are equal. Blanks are linked or filled, and two different values are a contradiction. |
 | `some n in TABLE with n.x = a.x and n.y = "v"` | Such a record exists. If none does, a placeholder is created, with new unknowns in its other columns. |
 
+A placeholder isn't written if the other records that are written, before or after it, meet every
+need that it does. Where either of two could go, one stays. That changes no fill in your own rows.
+
 A contradiction takes in every cell that a rule links to one of its cells, so contradictions that
 share a cell are one. Its values fill no blank, though each still counts for its own record's
 conditions. Its blanks stay blank and share one unknown in the output. But in a condition each of
@@ -214,7 +217,8 @@ that every fill follows from your rules, or that exit code 0 means that they all
   got. Following the reasons from cell to cell always ends at the source that the line names.
 - **A placeholder isn't written if an earlier record would do.** No record of the input, and no
   placeholder before it, has all the undisputed values that its rule asks for. That the rule's
-  `where` holds, and that the placeholder itself has those values, is only tested.
+  `where` holds, that the placeholder itself has those values, and that the later placeholders
+  wouldn't do in its place, is only tested.
 - **The repair can't loop.** It ends, unless it goes on adding placeholders or other cells until
   memory runs out. Rules are refused if the records that they need for a blank could lead to a new
   blank in the same column. That this is enough to stop the adding is only tested.
@@ -233,8 +237,11 @@ If one of these failed, the command would panic before it saved anything.
 - Every filled cell has a reason. Its source is a cell of the input or a rule, and has that value.
 - No blank gets its value from a cell that's in a contradiction.
 - The spelling that a contradiction shows is one of the value that's in dispute.
-- A blank that stays blank because its fill would be disputed does end up in a contradiction. The
-  proof that the repair can't loop rests on this check.
+- A blank that stays blank because its fill would be disputed does end up in a contradiction. So do
+  blanks that are kept apart because their being equal would put them in one.
+- A placeholder that's been left out as needless only comes back for a need that hadn't been seen.
+
+The proof that the repair can't loop rests on the last two checks.
 
 ### Only tested
 

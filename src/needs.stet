@@ -348,6 +348,38 @@ pub fn Tracker.has_the_like_of(
   @provider(remaining) is not none
 }
 
+// Returns, for each demand, all those of the records that would do for it. If a dispute has left a
+// column blank in the record that was offered for it, anything will do there.
+pub fn Tracker.providers_among(
+  edit self,
+  ids: [RecordId],
+  demands: [Demand],
+  dataset: Dataset,
+  readings: [Reading],
+  classes: Classes,
+) -> List<Set<RecordId>> {
+  claim if (old self).keeps_to_its_table(dataset) { @keeps_to_its_table(dataset) }
+
+  var firm = List<Demand>()
+  for demand in demands {
+    row = dataset.records[@provider(demand) else panic("the chase met every need")].row(readings)
+    firm.push(List<Reading?>.filled_by(demand.size, at => {
+      if row[@need.pins[at].column] is :disputed(_) { none } else { demand[at] }
+    }))
+  }
+
+  offers = ids.filter(id => dataset.records[id].table == @need.table).map(id => {
+    row = dataset.records[id].row(readings)
+    offer = List<Reading?>.filled_by(@need.pins.size, at => {
+      @promised(id, at, dataset, classes) else row[@need.pins[at].column].at_face_value()
+    })
+
+    (id, offer)
+  })
+
+  supply.meeting(firm, offers)
+}
+
 pub spec fn Tracker.keeps_offers_of(self, earlier: Tracker) -> Bool {
   every demand, _ in earlier.supply.providers { @supply.has(demand) }
 }

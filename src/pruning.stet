@@ -2,12 +2,14 @@
 // the placeholder for a sale's unknown store can be just what shows it to be a store on file.
 //
 // So this starts again from the input, now with every cell's final reading, and takes a placeholder
-// only when none of the records so far meets a rule.
+// only when none of the records so far meets a rule. A later one may then make it needless after
+// all. Those are left out, and the rest are gone over again, to be sure that they meet every need.
 import ./chase { Chase }
 import ./classes { Reading }
 import ./dataset { Dataset, Match, RecordId }
 import ./needs { Tracker, has_all_asked }
 import ./rules { Rule }
+import ./surplus { Call, Duty, Providers }
 
 // `cause` is the match that no earlier record met.
 pub data Kept { record: RecordId, cause: Match }
@@ -27,7 +29,14 @@ pub spec fn are_needed(kept: [Kept], rules: [Rule], dataset: Dataset, readings: 
 }
 
 // `records` has the input's records, and then those that are kept.
-type Choice { records: List<RecordId>, kept: List<Kept> = [] }
+type Choice {
+  records: List<RecordId>,
+  kept: List<Kept> = [],
+  // Every need that has been seen and that the input doesn't meet.
+  calls: Set<Call> = Set(),
+  // The records that stayed for each duty, the last time that any were left out.
+  providers: Providers = Map(),
+}
 
 spec fn Choice.is_sound(self, rules: [Rule], dataset: Dataset, readings: [Reading]) -> Bool {
   are_needed(@kept, rules, dataset, readings)
@@ -67,7 +76,8 @@ pub fn needed(rules: [Rule], dataset: Dataset, pass: Chase) -> List<Kept> {
 
   if pass.placeholders.is_empty() { return [] }
 
-  var trackers = needs.trackers(rules), spares = copy trackers
+  trackers = needs.trackers(rules)
+  var spares = copy trackers
   for position in 0..spares.size {
     invariant are_spares(spares, trackers, dataset)
 
@@ -77,33 +87,92 @@ pub fn needed(rules: [Rule], dataset: Dataset, pass: Chase) -> List<Kept> {
   }
 
   var choice = Choice { records: List.filled_by(dataset.input_count, id => id) }
+  choice.complete(trackers, edit spares, proof_only(rules), dataset, pass)
   loop {
     invariant choice.is_sound(rules, dataset, pass.readings)
       and are_spares(spares, trackers, dataset)
-    invariant every tracker in trackers {
-      choice.is_followed_by(tracker, rules, dataset, pass.readings)
+    decreases (Size.largest() - choice.calls.size, choice.kept.size)
+
+    choice.providers = choice.find_providers(edit spares, dataset, pass)
+    needless =
+      surplus.find(choice.records[dataset.input_count..], choice.calls, edit choice.providers)
+    if needless.is_empty() {
+      prove every at, each in choice.kept {
+        each.record >= dataset.input_count
+          or choice.records[each.record] == choice.records[dataset.input_count + at]
+      }
+
+      return choice.kept
     }
 
-    decreases dataset.records.size - choice.records.size
+    // The matcher lets one match stand for many. So a need may have seemed to lapse, and then comes
+    // back as a new call.
+    (call_count, kept_count) = (choice.calls.size, choice.kept.size)
+    choice.leave_out(needless, dataset)
+    choice.complete(trackers, edit spares, proof_only(rules), dataset, pass)
+    if choice.calls.size == call_count and choice.kept.size >= kept_count {
+      panic("a placeholder that's left out only comes back for a new call")
+    }
+  }
+}
 
-    proof pigeonhole_in_range(choice.records, id => id, 0, dataset.records.size)
-    count_before = choice.kept.size
+fn Choice.find_providers(
+  self,
+  edit spares: List<Tracker>,
+  dataset: Dataset,
+  pass: Chase,
+) -> Providers {
+  var providers = Map<Duty, Set<RecordId>>()
+  by_rule = Set.of(@calls.map(call => call.duty)).keys().group_by(duty => duty.rule)
+  for edit spare in spares {
+    duties = by_rule.get(spare.rule) else continue
+    demands = duties.map(duty => duty.demand)
+    found = spare.providers_among(@records, demands, dataset, pass.readings, pass.classes)
+    for at, ids in take found { providers[duties[at]] = ids }
+  }
+
+  providers
+}
+
+// Those that were kept for one of these go too, though they may come back for another match.
+fn Choice.leave_out(edit self, take gone: Set<RecordId>, dataset: Dataset) {
+  for each in @kept {
+    if each.cause.records.any(id => gone.has(id)) { gone.add(each.record) }
+  }
+
+  @kept.retain(each => not gone.has(each.record))
+  @records = @records[..dataset.input_count] + @kept.map(each => each.record)
+}
+
+// Keeps more of the spare placeholders, until every need is met.
+fn Choice.complete(
+  edit self,
+  take trackers: List<Tracker>,
+  edit spares: List<Tracker>,
+  rules: ProofOnly<List<Rule>>,
+  dataset: Dataset,
+  pass: Chase,
+) {
+  proved require @is_sound(rules, dataset, pass.readings) and are_spares(spares, trackers, dataset)
+  proved require every tracker in trackers {
+    @is_followed_by(tracker, rules, dataset, pass.readings)
+  }
+
+  claim @is_sound(rules, dataset, pass.readings) and are_spares(spares, old trackers, dataset)
+  claim @calls.size >= old @calls.size
+
+  loop {
+    invariant @is_sound(rules, dataset, pass.readings) and are_spares(spares, trackers, dataset)
+    invariant every tracker in trackers { @is_followed_by(tracker, rules, dataset, pass.readings) }
+    decreases dataset.records.size - @records.size
+
+    proof pigeonhole_in_range(@records, id => id, 0, dataset.records.size)
+    count_before = @kept.size
     for position in 0..trackers.size {
-      choice.meet_needs(
-        edit trackers[position],
-        edit spares[position],
-        proof_only(rules),
-        dataset,
-        pass,
-      )
+      @meet_needs(edit trackers[position], edit spares[position], rules, dataset, pass)
     }
 
-    prove every at, each in choice.kept {
-      each.record >= dataset.input_count
-        or choice.records[each.record] == choice.records[dataset.input_count + at]
-    }
-
-    if choice.kept.size == count_before { return choice.kept }
+    if @kept.size == count_before { return }
   }
 }
 
@@ -129,6 +198,9 @@ fn Choice.meet_needs(
     invariant spare.keeps_to_its_table(dataset)
     invariant every id in @records { tracker.knows(id, dataset, pass.readings) }
 
+    duty = Duty { rule: tracker.rule, demand: want.demand }
+    @calls.add(Call { duty, by: want.cause.records.filter(id => id >= dataset.input_count) })
+
     spec before = tracker
     if tracker.provider(want.demand) is not none { continue }
 
@@ -139,7 +211,12 @@ fn Choice.meet_needs(
       before.finds_every_record(id, want, dataset, pass.readings)
     }
 
-    id = spare.provider(want.demand) else panic("the chase met every need")
+    id = if @providers.get(duty) is some(ids) and not ids.is_empty() {
+      ids.key_at(0)
+    } else {
+      spare.provider(want.demand) else panic("the chase met every need")
+    }
+
     if tracker.has_the_like_of(id, dataset, pass.readings) { continue }
     prove not @records.has(id)
     prove every known in @records { tracker.knows(known, dataset, pass.readings) }

@@ -43,3 +43,51 @@ test "a sale whose region isn't disputed gets a placeholder that has it" {
     has_store_in_region + one_store_per_region + zone,
   ) == "S1,East,!1 / S1,North,!1 / S2,East,?2 + S1,!1 + !3,East"
 }
+
+// The tests below are about a store for the call, which the sale's store makes needless.
+
+fn called(more_rules: Str) -> Text {
+  pruned(
+    ["stores: code,phone,kind", "sales: store,phone / S9,555", "staff: store,id"],
+    `
+      rule "call" for c in sales then some s in stores with s.phone = c.phone
+      rule "sale" for c in sales then some s in stores with s.code = c.store
+      rule "book" for s in stores, c in sales where s.code = c.store then s.phone = c.phone
+
+      `
+      + more_rules,
+  )
+}
+
+const has_staff = `rule "staff" for s in stores then some p in staff with p.store = s.code `
+
+test "those that were made for it go with it, even if they need it in their turn" {
+  has_a_store = `rule "back" for p in staff then some s in stores with s.code = p.store`
+  expect called(has_staff + each("", has_a_store)) == "S9,555 + S9,555,?1 + S9,?2"
+}
+
+test "it goes though it meets a need of its own" {
+  expect called(`rule "own" for s in stores then some t in stores with t.code = s.code`)
+    == "S9,555 + S9,555,?1"
+}
+
+test "one that was made for it stays if another record needs that too" {
+  expect called(`rule "boss" for s in stores then some p in staff with p.id = s.phone`)
+    == "S9,555 + S9,555,?1 + ?2,555"
+}
+
+test "of two that end up the same, one stays" {
+  by_phone = `rule "code" for s in stores, c in sales where s.phone = c.phone then s.code = c.store`
+  expect called(by_phone) == "S9,555 + S9,555,?1"
+}
+
+test "it goes though a contradiction has left blank what its rule states" {
+  rules_text = `
+    rule "depot" for c in sales then some s in stores with s.code = c.store and s.kind = "depot"
+    rule "shop" for s in stores then s.kind = "shop"
+    rule "staff" for c in sales then some p in staff with p.store = c.store
+    rule "phone" for p in staff then some s in stores with s.code = p.store and s.phone = "555"
+    `
+  expect pruned(["stores: code,phone,kind", "sales: store / S9", "staff: store"], rules_text)
+    == "S9 + S9 + S9,555,shop"
+}

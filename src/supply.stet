@@ -70,7 +70,7 @@ pub fn Supply.provider(edit self, demand: Demand) -> RecordId? {
   claim if result is some(id) { (old self).names(id) }
   claim if result is none { (old self).has_nothing_for(demand) }
 
-  mask = demand.map(column => column is not none)
+  mask = mask_of(demand)
   prove has_mask(demand, mask)
   prove every offer, _ in @providers {
     if meets(offer, demand) and not mask.has(false) { offer == demand }
@@ -90,6 +90,20 @@ pub fn Supply.provider(edit self, demand: Demand) -> RecordId? {
 
   @providers.get(demand)
 }
+
+// Returns, for each demand, the records whose offers meet it.
+pub fn meeting(demands: [Demand], offers: [(RecordId, Demand)]) -> List<Set<RecordId>> {
+  var found = Map.of(demands, demand => (demand, Set<RecordId>()))
+  for mask in Set.of(demands.map(mask_of)) {
+    for (id, offer) in offers {
+      if edit found.get(masked(offer, mask)) is some(ids) { ids.add(id) }
+    }
+  }
+
+  demands.map(demand => found[demand])
+}
+
+fn mask_of(demand: Demand) -> Mask { demand.map(column => column is not none) }
 
 fn masked(offer: Demand, mask: Mask) -> Demand {
   require offer.size == mask.size
