@@ -494,3 +494,39 @@ test "a store that a depot needs isn't written for its sales as well" with scena
         + "stores,3,depot,depots row 2\n"
   })
 }
+
+// The tests below are about a file's separator.
+
+const hours = "code;hours\nS1;\"Mon-Fri, 9-5\nSat, 9-1\nSun, closed\"\n"
+
+test "a file is read by the one separator that fits it, or as before if several do" with scenarios {
+  with_tool(() => {
+    write_file(
+      "shop.rules",
+      `
+        rule "tags" for sale in sales, s in stores where sale.store = s.code
+          then sale.tags = s."tags (a|b|c)"
+        rule "hours" for sale in sales, o in opening where sale.store = o.code
+          then sale.hours = o.hours
+        `,
+    )
+    write_file("stores.csv", "code,\"tags (a|b|c)\"\nS1,x|y\nS2,x|y|z\n")
+    write_file("opening.csv", hours)
+    write_file("sales.csv", "store;tags;hours;price, EUR\nS1;;;1,50\nS2;;;2,75\n")
+    expect run_command("{command} opening.csv") == CommandResult {
+      stdout: summary("3 cells", "0 placeholders", "1 blank left, standing for 1 unknown"),
+    }
+
+    expect read_file("out/repaired/sales.csv")
+      == "store;tags;hours;price, EUR\nS1;x|y;\"Mon-Fri, 9-5\nSat, 9-1\nSun, closed\";1,50\n"
+        + "S2;x|y|z;;2,75\n"
+  })
+}
+
+test "a file that no separator fits is refused" with scenarios {
+  with_tool(() => {
+    write_file("opening.csv", hours + "S2;closed;Sun\n")
+    expect run_command("{command} opening.csv")
+      == refusal("opening.csv:2: an unquoted cell contains a quote")
+  })
+}
