@@ -58,6 +58,7 @@
 15. Marking changes no fill, placeholder, unknown or contradiction in my other columns.
 16. Nothing is filled or created by taking two of a contradiction's blanks as equal.
 17. No placeholder is written that could be left out with its needs still met.
+18. A file that just one separator fits is read by it.
 
 ## Other rules that a user would notice
 - A value that's in a contradiction isn't copied to a placeholder. That column is left out of what

@@ -68,6 +68,13 @@ files disagree about S3, so both values stay, and sale 4 gets neither.
 Files are UTF-8, with a header row, and are separated by commas, semicolons, tabs or bars. Rows are
 numbered as in a spreadsheet, so the header is row 1.
 
+A separator fits a file if the whole file reads with it, without a mistake, as two or more columns.
+If just one fits, it's used. If none does, the file is one column or is refused. If several do, the
+choice is a guess, and may be wrong: `code,hours (open;close)` with the row `S1,9;17` is split at
+its semicolons. The guess goes by the first 20 rows, and if the file can't be read that way, it's
+the first that fits of comma, semicolon, tab and bar. To get round that, put a column's name in
+quotes, as in `"code",hours (open;close)`. Then only the separator beside the quote fits.
+
 | In the output folder | It has |
 |-|-|
 | repaired/ | Each file with its blanks filled and its placeholders at the end, and its marks if you asked for them. The rest is byte for byte the same. |
@@ -245,7 +252,7 @@ The proof that the repair can't loop rests on the last two checks.
 
 ### Only tested
 
-- Reading the files and the rules, and applying the changes to a file's text.
+- Reading the files, by the right separator, and the rules, and applying the changes to a file's text.
 - What `spaces`, `case` and `zeros` ignore, how a quoted value is read, and which spelling a fill
   gets. That a contradiction shows a cell's own spelling, and what spellings.csv lists.
 - Finding the records that meet a rule, and so that every rule holds at the end, except where a
@@ -273,6 +280,7 @@ Most of that is tested on generated files and rules, against plain models:
 | markings.tests | With `--mark`, and with or without earlier marks in any column, the output is the same apart from that column. Exactly what each row has there. |
 | trails.tests | Each reason, followed from cell to cell, reaches its source by what the rules conclude, and no fill rests on itself. |
 | termination.tests | Every pair of small rules that need records of their own table is refused or ends. |
+| tables.tests | Exactly which separator a file is read by, when its cells are full of them. |
 | repaired_files.tests | Files with awkward texts and layouts read back as they should, with marks too. |
 
 ## Size

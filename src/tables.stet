@@ -64,8 +64,27 @@ fn trailing_empty_lines(text: Str) -> Size {
   if line_breaks == 0 { 0 } else { line_breaks - 1 }
 }
 
-// A guess that doesn't split the header came from the values of a file with one column.
+// A separator fits if it reads the whole file as two or more columns. The guess decides if none
+// does, and if several do and the guess reads the file.
 fn separator_of(text: Str, mark_name: Str? = none) -> csv.Separator {
+  guess = guess_at(text, mark_name)
+  others = separators.filter(other => {
+    other != guess and header_of(text, other).size > 1 and is_readable(text, other)
+  })
+
+  first = others.first() else return guess
+  has_several = others.size > 1 or header_of(text, guess).size > 1
+  if has_several and is_readable(text, guess) { guess } else { first }
+}
+
+fn is_readable(text: Str, separator: csv.Separator) -> Bool {
+  var reader = csv.named_reader(text, separator) catch _ { return false }
+  while reader.next() catch _ { return false } {}
+  true
+}
+
+// A guess that doesn't split the header came from the values of a file with one column.
+fn guess_at(text: Str, mark_name: Str?) -> csv.Separator {
   guess = csv.guess_separator(text)
   var header = csv.reader(text, guess)
   has_header = header.next() catch _ {
