@@ -167,6 +167,7 @@ fn Report.placeholder_line(self, kept: Kept) -> List<Text> {
 
 fn Report.unknown_line(self, cell: Cell) -> List<Text> {
   claim result.size == 5 and result[..3] == @address(cell)
+  claim not @inputs.values.has(result[3])
 
   // A blank has a contradiction's number just when that contradiction lists it.
   claim every entry in @entries() {

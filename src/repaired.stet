@@ -209,7 +209,7 @@ spec fn Report.is_new_row(self, texts: [Text], id: Int, show_unknowns: Bool) -> 
 }
 
 // A blank gets the one value that's linked to it, in the one spelling that its column's fills have.
-// Or on request it gets the name of an unknown.
+// Or on request it gets the name of an unknown, which can't be mistaken for a value.
 spec fn Report.may_say(self, cell: Int, text: Str, show_unknowns: Bool) -> Bool {
   if @repair.pass.readings.get(cell) is some(:known(value)) {
     @repair.pass.classes.agrees_on(cell, value)
@@ -217,7 +217,7 @@ spec fn Report.may_say(self, cell: Int, text: Str, show_unknowns: Bool) -> Bool 
       and @column_at(cell) is some(column)
       and @inputs.values.spells(@inputs.spellings.for_fill(column, value), text)
   } else {
-    show_unknowns and text.starts_with("?")
+    show_unknowns and text.starts_with("?") and not @inputs.values.has(text)
   }
 }
 

@@ -751,3 +751,54 @@ test "spellings.csv is written just when there's a group" {
   expect report_on(["t: x / a / A"], "compare t.x").lines("spellings.csv").size == 1
   expect not report_on(["t: x / a / A"], "").files(false).any(file => file.name == "spellings.csv")
 }
+
+// The tests below are about the names of unknowns.
+
+// Where a text such as ?1 can stand. Only the first five make it a value.
+type Whereabouts =
+  | cell
+  | mark
+  | condition
+  | conclusion
+  | list
+  | header
+  | rule_name
+  | padded
+  | nowhere
+
+test "the names go in order, and skip just the values of the files and the rules" (
+  places: [Whereabouts; 6],
+) {
+  var header = "x,y,how", rows = "", group = "compare t.y ignoring spaces\n"
+  var rule_texts = "", free = List<Text>()
+  for at, place in places {
+    name = "?{at + 1}"
+    if place is :header { header.add(",{name}") }
+    if place is :header | :rule_name | :padded | :nowhere { free.push(name) }
+  }
+
+  rest = ",v".repeat(places.count(place => place is :header))
+  for at, place in places {
+    name = "?{at + 1}"
+    start = "rule \"{if place is :rule_name { name } else { "r{at}" }}\" for a in t where a.y ="
+    match place {
+      :cell => rows.add(" / v,{name},{rest}")
+      :mark => rows.add(" / v,v,{name}{rest}")
+      :padded => rows.add(" / v, {name},{rest}")
+      :condition => rule_texts.add("{start} \"{name}\" then a.x = a.x\n")
+      :conclusion => rule_texts.add("{start} \"never\" then a.x = \"{name}\"\n")
+      :rule_name => rule_texts.add("{start} \"never\" then a.x = a.x\n")
+      :list => group.add("same \"other {at}\", \"{name}\"\n")
+      :header | :nowhere => {}
+    }
+  }
+
+  blanks = " / ,v,{rest}".repeat(free.size + 1)
+  report = sample(["t: {header}{blanks}{rows}"], group + rule_texts, "how").report()
+  expected = free + ["?7"]
+  expect report.lines("unknowns.csv")[1..].map(line => "{line.split(',').get(3) else ""}")
+    == expected
+  expect report.lines("repaired/t.csv", show_unknowns: true)[1..1 + expected.size]
+      .map(line => "{line.cut(',').0}")
+    == expected
+}

@@ -19,6 +19,7 @@ pub fn Values.read(edit self, text: Str) -> Value? {
 
   // A value is written as it was read, whatever is read later.
   claim if result is some(value) { @spells(value, text) }
+  claim result is none or @has(text)
   claim every at in 0..old @texts.size { @spells(Value(at), (old @texts).key_at(at)) }
 
   if @is_blank(text) { return none }
@@ -32,6 +33,9 @@ pub fn Values.text(self, value: Value) -> Str {
 
   @texts.key_at(Int(value))
 }
+
+// Returns whether a text has been read as a value.
+pub fn Values.has(self, text: Str) -> Bool { @texts.has(text) }
 
 pub spec fn Values.spells(self, value: Value, text: Str) -> Bool {
   0 <= Int(value) < @texts.size and @texts.key_at(Int(value)) == text
