@@ -1,9 +1,7 @@
 # Notes
 
 ## Open questions about the spec
-- **Should a run replace what a row already has in the `--mark` column?** For now it doesn't, since
-  rule 1 says that a value in my files is never overwritten. So last week's `placeholder` stays
-  `placeholder` when this week fills one of its cells, and a note of my own stays too.
+None.
 
 ## Questions that the owner has settled
 - **Does a record with a blank "already meet" a rule?** No. A store whose code is blank might be
@@ -31,6 +29,8 @@
   group, in conditions and conclusions alike, however often each is used.
 - **Is a zero-width character white space, for `ignoring spaces`?** No, though a cell that has
   nothing else is a blank. White space is Unicode's, so it includes a no-break space.
+- **Should a run replace what a row already has in the `--mark` column?** No. Last week's
+  `placeholder` stays when this week fills one of its cells, and a note of my own stays too.
 
 ## Rules that must always hold
 1. A value that was in my files is never overwritten.
@@ -85,6 +85,8 @@
   do. Rules that give more columns of a record make their placeholders first.
 - Records in the input are never merged or removed, even if they end up the same.
 - `?1` in an input is an ordinary value. To repair the output again, leave out `--show-unknowns`.
+- An unknown's name also skips a value in the `--mark` column or in a `same` list. It doesn't skip
+  the name of a column or a rule, a `--blank` text, or a value that's only another spelling of it.
 - The output folder may be missing or empty. It's refused if it holds an input, or if the names at
   its top aren't just those that a run writes, with or without spellings.csv. A path that ends in
   `.` or `..` is refused as `.` is.

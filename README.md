@@ -63,6 +63,8 @@ files disagree about S3, so both values stay, and sale 4 gets neither.
 - `--replace` replaces an earlier run's output folder, with all that's in it.
 - `--blank NA` treats cells that say NA as blanks. Cells that are empty or all spaces always are.
 - `--show-unknowns` writes the blanks that are left as their names. Otherwise they stay as they were.
+  The names are `?1`, `?2` and so on, but skip any that's the exact text of a value in your files or
+  rules. unknowns.csv has the same names, with or without this option.
 - `--mark origin` says in a column named origin which rows were made or filled (see "Marks" below).
 
 Files are UTF-8, with a header row, and are separated by commas, semicolons, tabs or bars. Rows are
@@ -220,6 +222,8 @@ that every fill follows from your rules, or that exit code 0 means that they all
   same number. None of them is filled. A run that saves exits with 1 just when there are any.
 - **unknowns.csv agrees with that.** Each blank that's left has a line there, with a contradiction's
   number just when that contradiction lists it.
+- **No unknown is named like a value,** in a repaired file or in unknowns.csv. That each value of
+  your files and rules is noted as they're read is only tested.
 - **Reasons don't go in circles.** Each filled cell has a line in reasons.csv, with the text that it
   got. Following the reasons from cell to cell always ends at the source that the line names.
 - **A placeholder isn't written if an earlier record would do.** No record of the input, and no
@@ -265,7 +269,8 @@ The proof that the repair can't loop rests on the last two checks.
   name the column.
 - That rules aren't refused needlessly.
 - The table, row and column that name a cell in a report, the words of a reason, and the summary.
-- That two blanks have the same name, such as `?1`, just when they're linked.
+- That two blanks have the same name, such as `?1`, just when they're linked, and the order of the
+  names.
 - That the output is saved whole or not at all. The tests cut the power while it's being saved.
 
 Most of that is tested on generated files and rules, against plain models:

@@ -25,9 +25,10 @@ pub type Report {
   written: List<List<RecordId>>,
   // Each record's row in its repaired file. It's none for a placeholder that isn't written.
   row_numbers: List<Size?>,
-  // The leaders of the blanks that are left. An unknown is named after its position here.
-  unknowns: Set<Cell> = Set(),
+  // The name of each blank that's left, by its leader.
+  unknowns: Map<Cell, Text> = Map(),
 }
+  claim every _, name in @unknowns { name.starts_with("?") and not @inputs.values.has(name) }
   claim @repair.dataset.tables == @inputs.tables and @written.size == @inputs.tables.size
   claim pruning.are_needed(@placeholders, @inputs.rules, @repair.dataset, @repair.pass.readings)
 
@@ -64,8 +65,27 @@ pub fn Report.new(take inputs: Inputs) -> Report {
   }
 
   var report = Report { inputs, repair: repaired, placeholders, written, row_numbers }
-  report.unknowns = Set.of(report.blanks().filter_map(cell => report.unknown_in(cell)))
+  leaders = report.blanks().filter_map(cell => report.unknown_in(cell))
+  report.unknowns = names_for(leaders, report.inputs.values)
   report
+}
+
+// Names the unknowns ?1, ?2 and so on as they come, and skips any name that's already a value.
+fn names_for(leaders: [Cell], values: Values) -> Map<Cell, Text> {
+  claim every _, name in result { name.starts_with("?") and not values.has(name) }
+
+  var names = Map<Cell, Text>(), number: Size = 0
+  for leader in leaders {
+    while not names.has(leader) {
+      decreases Size.largest() - number
+
+      number += 1
+      name = "?{number}"
+      if not values.has(name) { names[leader] = name }
+    }
+  }
+
+  names
 }
 
 // Returns the cells of the repaired files that had no value in the input, in order.
@@ -101,8 +121,7 @@ fn Report.unknown_in(self, cell: Cell) -> Cell? {
 }
 
 fn Report.unknown_name(self, leader: Cell) -> Text {
-  position = @unknowns.position(leader) else panic("every written blank has a name")
-  "?{position + 1}"
+  @unknowns.get(leader) else panic("every written blank has a name")
 }
 
 // With `show_unknowns`, the blanks that are left are written as their names.

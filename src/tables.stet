@@ -30,12 +30,13 @@ pub fn parse(file_name: Str, text: Str, edit values: Values, mark_name: Str? = n
   separator = separator_of(text, mark_name)
   var reader = csv.named_reader(text, separator), rows = List<Row>()
   var last_row_number = reader.row_number
-  var mark_column = mark_name.map(name => MarkColumn(name, reader.names))
+  var mark_column = mark_name.map(name => MarkColumn(name, reader.names)), mark_texts = Set<Text>()
   while reader.next() {
     var cells = List<Value?>()
     for position, cell in reader.row {
       if edit mark_column is some(column) and column.position == position {
         if not marks.is_vacant(cell, values) { column.occupied.add(reader.row_number) }
+        mark_texts.add(cell)
       } else {
         cells.push(values.read(cell))
       }
@@ -44,6 +45,9 @@ pub fn parse(file_name: Str, text: Str, edit values: Values, mark_name: Str? = n
     rows.push(Row { number: reader.row_number, cells })
     last_row_number = reader.row_number
   }
+
+  // The repair doesn't see these values, but no unknown may be named like one.
+  for mark in mark_texts { _ = values.read(mark) }
 
   Table {
     name: name_of(file_name),
