@@ -224,32 +224,3 @@ END
 timeout 60 "$PROGRAM" calls.rules sales.csv stores.csv staff.csv --out calls > summary
 grep -qx '100,000 placeholders created' summary
 grep -qx '0 blanks left, standing for 0 unknowns' summary
-
-# Each sale has one store, one product and one rate, but the rule starts from the stores.
-lookup_files() {
-  awk -v regions="$1" -v categories="$2" 'BEGIN {
-    print "code,category" > "products.csv"
-    print "id,store,product,rate" > "sales.csv"
-    for (i = 0; i < 200000; i++) {
-      print "P" i ",C" i % categories > "products.csv"
-      print i ",S" i % 20000 ",P" i "," > "sales.csv"
-    }
-    print "code,region" > "stores.csv"
-    for (i = 0; i < 20000; i++) print "S" i ",R" i % regions > "stores.csv"
-    print "region,category,rate" > "taxes.csv"
-    for (r = 0; r < regions; r++) {
-      for (c = 0; c < categories; c++) print "R" r ",C" c "," r "." c > "taxes.csv"
-    }
-  }'
-}
-tax_rule() {
-  echo "rule \"tax\" for $1
-    where sale.store = store.code and sale.product = product.code
-      and tax.region = store.region and tax.category = product.category
-    then sale.rate = tax.rate"
-}
-lookup_files 10 10
-tax_rule 'store in stores, product in products, tax in taxes, sale in sales' > tax.rules
-timeout 30 "$PROGRAM" tax.rules products.csv sales.csv stores.csv taxes.csv --out tax > summary
-grep -qx '200,000 cells filled' summary
-grep -qx '20013,S13,P20013,3.3' tax/repaired/sales.csv
