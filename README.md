@@ -303,11 +303,14 @@ A contradiction through a needed record makes the repair start again several tim
 of which a thousand disagree with their stores, took about 30 seconds and 2 GB. With a rule for each
 channel, whose condition the contradictions leave unmet, they took about 50 seconds.
 
+A lookup, in which each record of one file leads to one record of each other file, is quick in any
+order of the `for` or the files. Finding the tax rates of 200,000 sales, by their stores' regions
+and their products' categories, took about 3 seconds, with 100 rates or with 250,000.
+
 These can take time that grows with the square of the rows, and the first can take memory to match:
 
 - A `!=` between records, if the rule has several, has three or more records, or needs a record with
   values from both of its own. 8,000 sales at two stores took 3 to 23 seconds, and up to 4 GB.
-- A rule with three records, two of which have a column in common that has few values. 100,000 sales
-  whose 20,000 stores and products had to be in the same one of two tiers took 6 seconds.
+- A rule with three or more records that isn't such a lookup, if its columns have few values.
 - Long chains of fills that lead to contradictions, since each new length starts the repair again.
   Carrying a price forward through 100,000 days, with 2% of them given, took 13 seconds.

@@ -263,7 +263,11 @@ fn Chase.settle(edit self, edit rules: List<EquatingRule>, edit dataset: Dataset
 
       for id in round {
         record = dataset.records[id]
-        found = rule.matcher.add(id, record.table, View(record, @readings, @held))
+        rule.matcher.add(id, record.table, View(record, @readings, @held))
+      }
+
+      for _ in 0..rule.matcher.waiting_count() {
+        found = rule.matcher.next_matches()
         for records in take found {
           cause = Match { rule: rule.rule, records }
           for equation in rule.equations { @equate(equation, cause, edit dataset) }

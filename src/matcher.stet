@@ -7,6 +7,8 @@
 //
 // A record that changes is just added again. What it read before can stay, because a condition
 // that was true stays true, or else the chase starts again.
+part joins
+
 import ./classes { Cell, Reading }
 import ./dataset { Record, RecordId }
 import ./rules { Condition, Field, Rule, Term }
@@ -33,8 +35,14 @@ fn View.compared(self, column: Size) -> Reading {
   if is_apart { :disputed(cell) } else { reading }
 }
 
-// `witness` is a match that `first` is in. Until there is one, the `others` wait for it.
-type Group { first: RecordId, others: List<RecordId> = [], witness: List<RecordId>? = none }
+// `serial` counts the groups of all the variables that came before it. `witness` is a match that
+// `first` is in. Until there is one, the `others` wait for it.
+type Group {
+  serial: Size,
+  first: RecordId,
+  others: List<RecordId> = [],
+  witness: List<RecordId>? = none,
+}
 
 // Finds the positions of groups by what they read in some columns.
 type Index { columns: List<Size>, groups: Map<List<Reading>, List<Size>> = Map() }
@@ -45,22 +53,29 @@ type Candidates {
   filters: List<Condition> = [],
   columns: List<Size> = [],
   // Those of the columns that are compared with another record's.
-  joined: Set<Size> = Set(),
+  compared: Set<Size> = Set(),
   groups: Map<List<Reading>, Group> = Map(),
+  // How many of the groups have had their matches reported.
+  joined_count: Size = 0,
   indexes: List<Index> = [],
   // If the rule uses hubs, this is the column in its `!=`. The hubs are keyed as in the one index.
   differing_column: Size? = none,
   hubs: Map<List<Reading>, List<Size>> = Map(),
 }
 
-// Chooses a group for `variable`, by looking up earlier variables' `keys` in one of its indexes.
-type Step { variable: Size, index: Size, keys: List<Field> }
+// A record that has been put in a group, and whose matches haven't been reported yet.
+type Arrival { record: RecordId, variable: Size, group: Size }
 
-// `plans` has the steps that complete a match, for each variable that it may start from.
 pub type Matcher {
   variables: List<Candidates>,
   joins: List<Condition> = [],
-  plans: List<List<Step>> = [],
+  group_count: Size = 0,
+  arrivals: Deque<Arrival> = Deque(),
+  // For each variable, the variables that a new group's matches are sorted by.
+  precedence: List<List<Size>> = [],
+  // The steps that can come next, by which variables have been chosen.
+  forks: Map<List<Bool>, List<Step>> = Map(),
+  race: Race = Race {},
 }
 
 // Records are also kept in separate groups if they differ in one of the fields in `told_apart`.
@@ -86,55 +101,31 @@ pub fn Matcher.new(rule: Rule, told_apart: [Field] = []) -> Matcher {
   if rule.tables.size == 2 and differences is [difference] and is_one_sided {
     for field in difference.fields() {
       matcher.variables[field.variable].differing_column = field.column
+      _ = matcher.add_fork([field.variable == 0, field.variable == 1])
     }
   }
 
-  joined = matcher.joins.flat_map(join => join.fields())
-  for field in joined { matcher.variables[field.variable].joined.add(field.column) }
-  for field in joined + told_apart {
+  compared = matcher.joins.flat_map(join => join.fields())
+  for field in compared { matcher.variables[field.variable].compared.add(field.column) }
+  for field in compared + told_apart {
     _ = matcher.variables[field.variable].columns.push_unique(field.column)
   }
 
-  for start in 0..rule.tables.size {
-    steps = matcher.plan(start)
-    matcher.plans.push(steps)
-  }
-
+  count = rule.tables.size
+  matcher.precedence = List.filled_by(count, start => precedence_from(start, count, matcher.joins))
   matcher
-}
-
-// Always goes next to the variable that the most equalities narrow down.
-fn Matcher.plan(edit self, start: Size) -> List<Step> {
-  var chosen: List<Size> = [start], steps = List<Step>()
-  for _ in 1..@variables.size {
-    left = List<Size>.filled_by(@variables.size, at => at).filter(at => not chosen.has(at))
-    variable = left.max_by(at => equalities(@joins, at, chosen).size) else panic("one is left")
-    pairs = equalities(@joins, variable, chosen)
-    index = @variables[variable].index_on(pairs.map(pair => pair.0))
-    steps.push(Step { variable, index, keys: pairs.map(pair => pair.1) })
-    chosen.push(variable)
-  }
-
-  steps
-}
-
-// Returns each column of `variable` that has to equal a field of a chosen one, with that field.
-fn equalities(joins: [Condition], variable: Size, chosen: [Size]) -> List<(Size, Field)> {
-  var pairs = List<(Size, Field)>()
-  for join in joins {
-    :equal(left, :field(right)) = join else continue
-    for (own, other) in [(left, right), (right, left)] {
-      if own.variable == variable and chosen.has(other.variable) { pairs.push((own.column, other)) }
-    }
-  }
-
-  pairs
 }
 
 fn Candidates.index_on(edit self, columns: [Size]) -> Size {
   if @indexes.find_where(index => index.columns == columns) is some(existing) { return existing }
   @indexes.push(Index { columns })
+  for group in 0..@groups.size { @enter(@indexes.size - 1, group) }
   @indexes.size - 1
+}
+
+fn Candidates.enter(edit self, index: Size, group: Size) {
+  key = @indexes[index].columns.map(column => @reading(group, column))
+  @indexes[index].groups.get_or_insert(key, []).push(group)
 }
 
 fn Candidates.reading(self, group: Size, column: Size) -> Reading {
@@ -143,20 +134,17 @@ fn Candidates.reading(self, group: Size, column: Size) -> Reading {
 }
 
 fn Candidates.key(self, view: View, marks: [Reading]) -> List<Reading> {
-  @columns.map(column => if @joined.has(column) { view.compared(column) } else { view.row[column] })
-    + marks
+  @columns.map(column => if @compared.has(column) {
+    view.compared(column)
+  } else {
+    view.row[column]
+  }) + marks
 }
 
-// Adds a record that's new or has changed, and returns the matches that this reveals. Records with
-// different `marks` are kept in separate groups.
-pub fn Matcher.add(
-  edit self,
-  record: RecordId,
-  table: Size,
-  view: View,
-  marks: [Reading] = [],
-) -> List<List<RecordId>> {
-  var found = List<List<RecordId>>()
+// Adds a record that's new or has changed. Records with different `marks` are kept in separate
+// groups. Add all that have changed before asking for their matches, since that can be much
+// quicker.
+pub fn Matcher.add(edit self, record: RecordId, table: Size, view: View, marks: [Reading] = []) {
   for variable in 0..@variables.size {
     edit candidates = @variables[variable]
     if candidates.table != table { continue }
@@ -167,15 +155,30 @@ pub fn Matcher.add(
     }
 
     key = candidates.key(view, marks)
-    if edit candidates.groups.get(key) is some(group) {
-      group.others.push(record)
-      if group.witness is some(witness) { found.push(with_record(witness, variable, record)) }
-    } else {
-      var chosen = List<Size>.filled(@plans.size, 0), combinations = List<List<Size>>()
-      chosen[variable] = candidates.add_group(key, record)
-      @join(@plans[variable], edit chosen, edit combinations)
-      for groups in combinations { @report(groups, edit found) }
+    group = candidates.groups.position(key) else {
+      added = candidates.add_group(key, Group { serial: @group_count, first: record })
+      @group_count += 1
+      @race = Race {}
+      added
     }
+
+    @arrivals.push_back(Arrival { record, variable, group })
+  }
+}
+
+// Returns how many times to call `next_matches`.
+pub fn Matcher.waiting_count(self) -> Size { @arrivals.size }
+
+// Returns the matches that the next of the added records reveals, with those before it.
+pub fn Matcher.next_matches(edit self) -> List<List<RecordId>> {
+  Arrival { record, variable, group } = @arrivals.pop_front() else panic("a record is waiting")
+  var found = List<List<RecordId>>()
+  if group == @variables[variable].joined_count {
+    for groups in @join_next(variable) { @report(groups, edit found) }
+  } else {
+    edit known = @variables[variable].groups.value_at(group)
+    known.others.push(record)
+    if known.witness is some(witness) { found.push(with_record(witness, variable, record)) }
   }
 
   found
@@ -187,7 +190,7 @@ pub fn Matcher.group_of(self, variable: Size, view: View, marks: [Reading]) -> S
   candidates.groups.position(candidates.key(view, marks)) else panic("the record was added")
 }
 
-// Returns the match with each member of a group in turn, which `add` may not have reported.
+// Returns the match with each member of a group in turn, which may not have been reported.
 pub fn Matcher.with_each_member(
   self,
   records: [RecordId],
@@ -198,14 +201,10 @@ pub fn Matcher.with_each_member(
   ([group.first] + group.others).map(member => with_record(records, variable, member))
 }
 
-fn Candidates.add_group(edit self, take key: List<Reading>, first: RecordId) -> Size {
+fn Candidates.add_group(edit self, take key: List<Reading>, take group: Group) -> Size {
   position = @groups.size
-  @groups.put(key, Group { first })
-  for at in 0..@indexes.size {
-    index_key = @indexes[at].columns.map(column => @reading(position, column))
-    @indexes[at].groups.get_or_insert(index_key, []).push(position)
-  }
-
+  @groups.put(key, group)
+  for index in 0..@indexes.size { @enter(index, position) }
   if @differing_column is some(column) { @offer_as_hub(position, column) }
   position
 }
@@ -215,27 +214,6 @@ fn Candidates.offer_as_hub(edit self, group: Size, column: Size) {
   hubs = @hubs.get(key) else []
   if hubs.size < hub_count and hubs.all(hub => @reading(hub, column) != @reading(group, column)) {
     @hubs.get_or_insert(key, []).push(group)
-  }
-}
-
-fn Matcher.join(self, steps: [Step], edit chosen: List<Size>, edit combinations: List<List<Size>>) {
-  step = steps.first() else {
-    if @joins.all(join => holds(join, field => @reading(chosen, field))) {
-      combinations.push(chosen)
-    }
-
-    return
-  }
-
-  key = step.keys.map(field => @reading(chosen, field))
-  candidates = @variables[step.variable]
-  is_spoke = candidates.differing_column is not none
-    and not @variables[1 - step.variable].hubs[key].has(chosen[1 - step.variable])
-  partners = if is_spoke { candidates.hubs } else { candidates.indexes[step.index].groups }
-  groups = partners.get(key) else return
-  for group in groups {
-    chosen[step.variable] = group
-    @join(steps[1..], edit chosen, edit combinations)
   }
 }
 

@@ -7,6 +7,13 @@ import ./values { Value }
 fn Matcher.add_row(edit self, record: RecordId, row: [Reading]) -> List<List<RecordId>> {
   held = Set<Cell>()
   @add(record, 0, View { first_cell: record * row.size, row, held })
+  @all_matches()
+}
+
+fn Matcher.all_matches(edit self) -> List<List<RecordId>> {
+  var found = List<List<RecordId>>()
+  for _ in 0..@waiting_count() { found.append(@next_matches()) }
+  found
 }
 
 // Each row has the columns x and y. A negative number is an unknown, and 0 is the value "zero".
@@ -119,4 +126,65 @@ test "they do so whichever cells are contested, and however few values differ" (
   }
 
   expect components(found, ids.size) == components(every_pair, ids.size)
+}
+
+const table_size = 160
+
+// Each has a variable and its column, and then another. The last column is the record's id.
+const lookup = [[0, 0, 1, 2], [0, 1, 2, 2], [3, 0, 1, 0], [3, 1, 2, 0]]
+
+// Draws a lookup from the first of four records, or a rule that's partly one. The records are added
+// in batches, and also one at a time. Returns whether a sweep found the last batch's matches.
+fn check_search(seed: u64) -> Bool {
+  var rng = random.new(seed)
+  pairs = lookup.map(pair => if rng.below(8) > 0 {
+    pair
+  } else {
+    [pair[0], rng.below(3), pair[2], rng.below(3)]
+  })
+
+  conditions = pairs.map(pair => "v{pair[0]}.c{pair[1]} = v{pair[2]}.c{pair[3]}").join(" and ")
+  given = sample(
+    ["t0: c0,c1,c2", "t1: c0,c1,c2", "t2: c0,c1,c2", "t3: c0,c1,c2"],
+    "rule \"r\" for v0 in t0, v1 in t1, v2 in t2, v3 in t3 where {conditions} then v0.c0 = v0.c1",
+  )
+  rows = List.filled_by(4 * table_size, record => {
+    span = if record < table_size { table_size } else { 10 }
+    [rng.below(span), rng.below(span), record % table_size]
+  })
+
+  ids = List.filled_by(4, variable => Field { variable, column: 2 })
+  var batched = Matcher(given.rules[0], told_apart: ids), singly = copy batched
+  var found = List<List<RecordId>>(), one_by_one = List<List<RecordId>>()
+  held = Set<Cell>()
+  for record, numbers in rows {
+    row = numbers.map(reading_of)
+    view = View { first_cell: 3 * record, row, held }
+    singly.add(record, record / table_size, view)
+    one_by_one.append(singly.all_matches())
+    batched.add(record, record / table_size, view)
+    if record == rows.size - 1 or rng.below(400) == 0 { found.append(batched.all_matches()) }
+  }
+
+  var every_match: List<List<RecordId>> = [[]]
+  for table in 0..4 {
+    every_match = every_match
+      .flat_map(start => List.filled_by(table_size, at => start + [table_size * table + at]))
+      .filter(records => pairs.all(pair => {
+        max(pair[0], pair[2]) > table
+          or rows[records[pair[0]]][pair[1]] == rows[records[pair[2]]][pair[3]]
+      }))
+  }
+
+  expect found == one_by_one and found.sorted() == every_match
+  batched.race.swept is not none
+}
+
+test "every match is found once, and in the same order however it's searched for" (seed: u64) {
+  _ = check_search(seed)
+}
+
+// Today a sweep finishes for 13 of these.
+test "that holds when a sweep finds them" {
+  expect List.filled_by(20, seed => u64(seed)).count(check_search) >= 10
 }

@@ -162,13 +162,19 @@ pub fn Tracker.catch_up(
   }
 
   spec offered = self
-  var wants = List<Want>()
   for id in fresh {
     invariant @keeps_offers_of(offered)
 
     record = dataset.records[id]
     @note_held_values(record, readings, classes)
-    found = @matcher.add(id, record.table, View(record, readings, held), @marks(record, readings))
+    @matcher.add(id, record.table, View(record, readings, held), @marks(record, readings))
+  }
+
+  var wants = List<Want>()
+  for _ in 0..@matcher.waiting_count() {
+    invariant @keeps_offers_of(offered)
+
+    found = @matcher.next_matches()
     for records in take found {
       cause = Match { rule: @rule, records }
       demand = @demand(cause, dataset, readings, classes)
