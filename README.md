@@ -249,10 +249,8 @@ If one of these failed, the command would panic before it saved anything.
 - No blank gets its value from a cell that's in a contradiction.
 - The spelling that a contradiction shows is one of the value that's in dispute.
 - A blank that stays blank because its fill would be disputed does end up in a contradiction. So do
-  blanks that are kept apart because their being equal would put them in one.
-- A placeholder that's been left out as needless only comes back for a need that hadn't been seen.
-
-The proof that the repair can't loop rests on the last two checks.
+  blanks that are kept apart because their being equal would put them in one. The proof that the
+  repair can't loop rests on this check.
 
 ### Only tested
 

@@ -108,10 +108,17 @@ pub fn Chase.has_dispute(self) -> Bool {
   @readings.any(reading => reading is :disputed(_) | :contested(_))
 }
 
-// Returns a cell's unknown, if a condition may compare it with another cell.
-fn Chase.compared_unknown(self, cell: Cell, dataset: Dataset) -> Cell? {
-  :unknown(leader) = @readings[cell] else return none
-  if dataset.is_in(cell, @compared) { leader } else { none }
+fn Chase.is_compared_unknown(self, cell: Cell, dataset: Dataset) -> Bool {
+  @readings[cell] is :unknown(_) and dataset.is_in(cell, @compared)
+}
+
+// Returns those of the cells that read the same as another of them.
+fn Chase.with_equals(self, cells: [Cell]) -> List<Cell> {
+  claim every cell in result { cell < @readings.size and cells.has(cell) }
+
+  var counts = Map<Reading, Int>()
+  for cell in cells { counts.increment(@readings[cell]) }
+  cells.filter(cell => counts[@readings[cell]] > 1)
 }
 
 // Returns the held blanks that aren't in dispute, and that a condition might otherwise have found
@@ -119,14 +126,10 @@ fn Chase.compared_unknown(self, cell: Cell, dataset: Dataset) -> Cell? {
 pub fn Chase.kept_apart(self, dataset: Dataset) -> List<Cell> {
   claim every cell in result { @held.has(cell) }
 
-  blanks = @held.keys().filter(cell => @compared_unknown(cell, dataset) is not none)
-  if blanks.is_empty() { return [] }
-  var counts = Map<Cell, Int>()
-  for cell in 0..@readings.size {
-    if @compared_unknown(cell, dataset) is some(leader) { counts.increment(leader) }
-  }
-
-  blanks.filter(cell => counts[@classes.leaders[cell]] > 1)
+  if not @held.any(cell => @is_compared_unknown(cell, dataset)) { return [] }
+  cells = List<Cell>.filled_by(@readings.size, cell => cell)
+  @with_equals(cells.filter(cell => @is_compared_unknown(cell, dataset)))
+    .filter(cell => @held.has(cell))
 }
 
 // Returns the placeholders that had a value taken back. It leaves out any that's asked for an
@@ -469,11 +472,24 @@ fn may_breed(purpose: Purpose, dataset: Dataset) -> Bool {
   })
 }
 
+// Returns the blanks that this round has put in dispute, and that a condition may already have
+// found equal to another.
+fn Chase.newly_parted(self, dataset: Dataset) -> List<Cell> {
+  claim every cell in result { cell < @readings.size and not @held.has(cell) }
+
+  blanks = @touched.filter(cell => {
+    @classes.reading(cell) is :disputed(_) and @is_compared_unknown(cell, dataset)
+  })
+
+  @with_equals(Set.of(blanks).keys().filter(cell => not @held.has(cell)))
+}
+
 fn Chase.end_round(edit self, dataset: Dataset) {
   claim @touched.is_empty()
   claim if (old @touched).is_empty() { @news.size == old @news.size }
 
-  var changed = List<RecordId>(), by_unknown = Map<Cell, List<Cell>>()
+  var changed = List<RecordId>()
+  blanks = @newly_parted(dataset)
   touched = replace(edit @touched, [])
   for at, cell in touched {
     invariant every other, reading in @readings {
@@ -487,10 +503,6 @@ fn Chase.end_round(edit self, dataset: Dataset) {
       @retracted.push(cell)
     }
 
-    if reading is :disputed(_) and @compared_unknown(cell, dataset) is some(leader) {
-      if not @held.has(cell) { by_unknown.get_or_insert(leader, []).push(cell) }
-    }
-
     @readings[cell] = reading
 
     // A reinstated link may reach a placeholder that only an earlier pass made.
@@ -498,10 +510,7 @@ fn Chase.end_round(edit self, dataset: Dataset) {
     if record < dataset.input_count or @placeholders.has(record) { changed.push(record) }
   }
 
-  for _, blanks in by_unknown {
-    if blanks.size > 1 { @retracted.extend(blanks) }
-  }
-
+  @retracted.append(blanks)
   changed.sort()
   changed.dedup()
   @news.append(changed)

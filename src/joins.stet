@@ -46,7 +46,7 @@ fn Matcher.join_next(edit self, variable: Size) -> List<Combination> {
   } else {
     var search = Search(@variables.map(candidates => candidates.joined_count))
     if search.limits.has(0) { return [] }
-    @descend(variable, group, edit search)
+    @descend(variable, group, @variables.size - 1, edit search)
     @sweep(search.step_count - search.found.size * @variables.size)
     search.found
   }
@@ -74,7 +74,7 @@ fn Matcher.sweep(edit self, waste: Int) {
     at = sweeps.find_min_by(each => each.search.step_count) else break
     edit sweep = sweeps[at]
     count_before = sweep.search.step_count
-    @descend(sweep.variable, sweep.done, edit sweep.search)
+    @descend(sweep.variable, sweep.done, @variables.size - 1, edit sweep.search)
     @race.waste -= sweep.search.step_count - count_before
     sweep.done += 1
     if sweep.done == sweep.search.limits[sweep.variable] {
@@ -97,18 +97,20 @@ fn Matcher.latest_serial(self, groups: [Size]) -> Size {
   serials.max() else panic("a rule has a record")
 }
 
-// Chooses a group for a variable, and finds each way to choose the rest.
-fn Matcher.descend(edit self, variable: Size, group: Size, edit search: Search) {
+// Chooses a group for a variable, and finds each way to choose for the `left` that remain.
+fn Matcher.descend(edit self, variable: Size, group: Size, left: Size, edit search: Search) {
+  decreases left
+
   search.step_count += 1
   search.chosen[variable] = group
   search.is_chosen[variable] = true
-  if not search.is_chosen.has(false) {
+  if left == 0 {
     if @joins.all(join => holds(join, field => @reading(search.chosen, field))) {
       search.found.push(search.chosen)
     }
   } else {
     (next, partners) = @narrowest(search)
-    for partner in partners { @descend(next, partner, edit search) }
+    for partner in partners { @descend(next, partner, left - 1, edit search) }
   }
 
   search.is_chosen[variable] = false

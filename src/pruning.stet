@@ -93,35 +93,36 @@ pub fn needed(rules: [Rule], dataset: Dataset, pass: Chase) -> List<Kept> {
       and are_spares(spares, trackers, dataset)
     decreases (Size.largest() - choice.calls.size, choice.kept.size)
 
-    choice.providers = choice.find_providers(edit spares, dataset, pass)
+    choice.providers = choice.find_providers(edit spares, proof_only(trackers), dataset, pass)
     needless =
       surplus.find(choice.records[dataset.input_count..], choice.calls, edit choice.providers)
-    if needless.is_empty() {
-      prove every at, each in choice.kept {
-        each.record >= dataset.input_count
-          or choice.records[each.record] == choice.records[dataset.input_count + at]
-      }
-
-      return choice.kept
-    }
+    if needless.is_empty() { break }
 
     // The matcher lets one match stand for many. So a need may have seemed to lapse, and then comes
-    // back as a new call.
+    // back as a new call. With neither a new call nor fewer placeholders, there's no more to gain.
     (call_count, kept_count) = (choice.calls.size, choice.kept.size)
-    choice.leave_out(needless, dataset)
+    choice.leave_out(needless, proof_only(rules), dataset, pass)
     choice.complete(trackers, edit spares, proof_only(rules), dataset, pass)
-    if choice.calls.size == call_count and choice.kept.size >= kept_count {
-      panic("a placeholder that's left out only comes back for a new call")
-    }
+    if choice.calls.size == call_count and choice.kept.size >= kept_count { break }
   }
+
+  prove every at, each in choice.kept {
+    each.record >= dataset.input_count
+      or choice.records[each.record] == choice.records[dataset.input_count + at]
+  }
+
+  choice.kept
 }
 
 fn Choice.find_providers(
   self,
   edit spares: List<Tracker>,
+  trackers: ProofOnly<List<Tracker>>,
   dataset: Dataset,
   pass: Chase,
 ) -> Providers {
+  claim if are_spares(old spares, trackers, dataset) { are_spares(spares, trackers, dataset) }
+
   var providers = Map<Duty, Set<RecordId>>()
   by_rule = Set.of(@calls.map(call => call.duty)).keys().group_by(duty => duty.rule)
   for edit spare in spares {
@@ -134,8 +135,28 @@ fn Choice.find_providers(
   providers
 }
 
+// Returns a record that stayed for the duty, in place of any that were left out.
+fn Choice.stand_in(self, duty: Duty, table: Size, dataset: Dataset) -> RecordId? {
+  claim if result is some(id) { dataset.records.get(id)?.table == table }
+
+  ids = try @providers.get(duty)
+  if ids.is_empty() { return none }
+  id = ids.key_at(0)
+  if dataset.records[id].table != table { panic("a provider is in its duty's table") }
+  id
+}
+
 // Those that were kept for one of these go too, though they may come back for another match.
-fn Choice.leave_out(edit self, take gone: Set<RecordId>, dataset: Dataset) {
+fn Choice.leave_out(
+  edit self,
+  take gone: Set<RecordId>,
+  rules: ProofOnly<List<Rule>>,
+  dataset: Dataset,
+  pass: Chase,
+) {
+  proved require @is_sound(rules, dataset, pass.readings)
+  claim @is_sound(rules, dataset, pass.readings)
+
   for each in @kept {
     if each.cause.records.any(id => gone.has(id)) { gone.add(each.record) }
   }
@@ -191,6 +212,7 @@ fn Choice.meet_needs(
   claim spare.keeps_to_its_table(dataset)
   claim @is_sound(rules, dataset, pass.readings) and (old @records).is_prefix_of(@records)
   claim @is_followed_by(tracker, rules, dataset, pass.readings)
+  claim @calls.size >= old @calls.size
 
   wants = tracker.catch_up(@records, dataset, pass.readings, pass.classes, pass.held)
   for want in wants {
@@ -211,12 +233,9 @@ fn Choice.meet_needs(
       before.finds_every_record(id, want, dataset, pass.readings)
     }
 
-    id = if @providers.get(duty) is some(ids) and not ids.is_empty() {
-      ids.key_at(0)
-    } else {
-      spare.provider(want.demand) else panic("the chase met every need")
-    }
-
+    id = @stand_in(duty, tracker.need.table, dataset)
+      else spare.provider(want.demand)
+      else panic("the chase met every need")
     if tracker.has_the_like_of(id, dataset, pass.readings) { continue }
     prove not @records.has(id)
     prove every known in @records { tracker.knows(known, dataset, pass.readings) }
