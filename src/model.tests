@@ -334,8 +334,23 @@ test "no record above a placeholder meets the match that it was made for" (seed:
   })
 }
 
-// Returns whether a match without this record needs it, and no other record would do. Nothing is
-// asked of a column if the cell that asks is in dispute, or this record's own is.
+// Returns whether a contradiction lists the value that a conclusion asks for.
+fn is_at_fault(
+  clause: Clause,
+  positions: [Int],
+  rule: WorldRule,
+  world: World,
+  outcome: Outcome,
+) -> Bool {
+  outcome.contradictions.any(row => match clause.right {
+    :text(text) => row[1] == text and row[2] == "" and rule_in(row[5], world) == rule
+    :cell(variable, column) =>
+      row[2..5] == Spot { table: rule.tables[variable], row: positions[variable], column }.address()
+  })
+}
+
+// Returns whether a match without this record needs it, and no other record would do. A cell that's
+// in dispute asks for nothing. Nor does a rule's value that's in dispute, if this record lacks it.
 fn is_indispensable(table: Int, row: Int, world: World, outcome: Outcome) -> Bool {
   grids = as_compared(outcome)
   world.rules.filter(rule => rule.needed == table).any(rule => {
@@ -344,21 +359,12 @@ fn is_indispensable(table: Int, row: Int, world: World, outcome: Outcome) -> Boo
         return false
       }
 
+      rows = rows_at(positions, rule, grids)
       firm = rule.conclusions.filter(clause => {
-        :cell(_, column) = clause.left else panic("a conclusion starts with a cell")
-        spot = match clause.right {
-          :cell(variable, asking) => Spot {
-            table: rule.tables[variable],
-            row: positions[variable],
-            column: asking,
-          }
-          :text(_) => Spot { table, row, column }
-        }
-
-        spot.listings(outcome).is_empty()
+        not is_at_fault(clause, positions, rule, world, outcome)
+          or (clause.right is :text(_) and all_hold([clause], rows + [grids[table][row]]))
       })
 
-      rows = rows_at(positions, rule, grids)
       all_hold(firm, rows + [grids[table][row]])
         and grids[table].count(other => all_hold(firm, rows + [other])) == 1
     })
@@ -400,14 +406,9 @@ test "where a needed record is lacking, a contradiction names each cell at fault
     for rule in world.rules {
       needed = rule.needed else continue
       for positions in matches(rule, as_compared(outcome)) {
-        firm = rule.conclusions.filter(clause => {
-          not outcome.contradictions.any(row => match clause.right {
-            :text(text) => row[1] == text and row[2] == "" and rule_in(row[5], world) == rule
-            :cell(variable, column) => row[2..5]
-              == Spot { table: rule.tables[variable], row: positions[variable], column }.address()
-          })
-        })
-
+        firm = rule.conclusions.filter(
+          clause => not is_at_fault(clause, positions, rule, world, outcome)
+        )
         rows = rows_at(positions, rule, outcome.grids)
         expect outcome.grids[needed].any(row => all_hold(firm, rows + [row]))
       }

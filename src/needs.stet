@@ -362,7 +362,6 @@ pub fn Tracker.providers_among(
   demands: [Demand],
   dataset: Dataset,
   readings: [Reading],
-  classes: Classes,
 ) -> List<Set<RecordId>> {
   claim if (old self).keeps_to_its_table(dataset) { @keeps_to_its_table(dataset) }
 
@@ -376,11 +375,7 @@ pub fn Tracker.providers_among(
 
   offers = ids.filter(id => dataset.records[id].table == @need.table).map(id => {
     row = dataset.records[id].row(readings)
-    offer = List<Reading?>.filled_by(@need.pins.size, at => {
-      @promised(id, at, dataset, classes) else row[@need.pins[at].column].at_face_value()
-    })
-
-    (id, offer)
+    (id, @need.pins.map(pin => some(row[pin.column].at_face_value())))
   })
 
   supply.meeting(firm, offers)

@@ -128,7 +128,7 @@ fn Choice.find_providers(
   for edit spare in spares {
     duties = by_rule.get(spare.rule) else continue
     demands = duties.map(duty => duty.demand)
-    found = spare.providers_among(@records, demands, dataset, pass.readings, pass.classes)
+    found = spare.providers_among(@records, demands, dataset, pass.readings)
     for at, ids in take found { providers[duties[at]] = ids }
   }
 
