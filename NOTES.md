@@ -66,14 +66,14 @@ None.
   Other rules may still fill the placeholder's cell. If they link it to no value, and to no blank of
   the input, the contradiction lists it. It's also listed if the placeholder is asked for another
   placeholder's unknown as well.
-- A placeholder also isn't written if another record lacks only what a contradiction left blank in
-  it, or if it's only needed by itself or by placeholders that go with it. A reason may still
-  mention one that isn't written, as "a provisional record", and in contradictions.csv its row is
-  empty.
+- A placeholder meets no need in a cell that a contradiction left blank, so another record needn't
+  match it there to make it needless. One that's only needed by itself, or by placeholders that go
+  with it, isn't written either. A reason may still mention one that isn't written, as "a
+  provisional record", and in contradictions.csv its row is empty.
 - If filling a blank would lead to a contradiction about that same blank, it stays blank, and the
   contradiction is reported, though the repaired files don't show it. Other blanks that such a fill
-  would put in dispute may stay blank too, and are reported in the same way. So it is if taking two
-  blanks as equal would lead to a contradiction about them.
+  would put in dispute may stay blank too, and are reported in the same way. The same goes for linked
+  blanks whose being equal would lead to a contradiction about them.
 - A contradiction that only a disputed fill led to is normally dropped with that fill. Rarely it's
   still reported, when its blank's value depends on another blank that the same fill put in dispute.
 - A cell counts as having asked a needed record if it would have, had the placeholders that are

@@ -104,7 +104,7 @@ columns are in a group (see "Spellings" below).
 
 | A condition | Holds when |
 |-|-|
-| `a.x = b.y`, `a.x = "v"` | both are the same value, or the same unknown that no contradiction lists |
+| `a.x = b.y`, `a.x = "v"` | both are the same value, or the same unknown, unless they're two of a contradiction's blanks |
 | `a.x != b.y`, `a.x != "v"` | both are values, and they differ |
 | `a.x is known` | it's a value, from the input or filled |
 
@@ -254,7 +254,7 @@ If one of these failed, the command would panic before it saved anything.
 
 ### Only tested
 
-- Reading the files, by the right separator, and the rules, and applying the changes to a file's text.
+- Reading the files and the rules, choosing a separator, and applying the changes to a file's text.
 - What `spaces`, `case` and `zeros` ignore, how a quoted value is read, and which spelling a fill
   gets. That a contradiction shows a cell's own spelling, and what spellings.csv lists.
 - Finding the records that meet a rule, and so that every rule holds at the end, except where a
@@ -290,8 +290,8 @@ Most of that is tested on generated files and rules, against plain models:
 
 Everything is held in memory. A million sales, 20,000 stores and four rules took about 14 seconds
 and 1 GB. A million sales that all disagree with one store took about 7 seconds. A list of stores
-whose code, name and phone decide each other, with 1% of its cells wrong, took about 2 seconds for
-20,000 rows, and 90 seconds for 400,000.
+whose code, name and phone decide each other, with 1% of its cells wrong, took about a second for
+20,000 rows, and 30 seconds for 400,000.
 
 Groups add little. A million sales that took about 3.5 seconds and 0.7 GB took up to a second more
 with their stores and regions in groups. With their million ids in one too, they took about 5

@@ -251,7 +251,7 @@ test "with the listed blanks kept blank and apart, just the same cells are fille
   })
 }
 
-// Today 379 of these worlds have a contradiction. One is too large, and 190 are exact.
+// Today 457 of these worlds have a contradiction. One is too large, and 247 are exact.
 test "for half of the worlds with a contradiction, the model says exactly which cells are in one" {
   var skipped_count = 0, exact_count = 0
   for seed in 0..20 {
@@ -265,5 +265,5 @@ test "for half of the worlds with a contradiction, the model says exactly which 
     })
   }
 
-  expect skipped_count <= 3 and exact_count >= 180
+  expect skipped_count <= 3 and exact_count >= 235
 }

@@ -49,6 +49,7 @@ pub type Chase {
   waiting: List<(Size, Want)> = [],
   // The columns whose values may have been asked of a needed record by now.
   asking: Set<Column> = Set(),
+  // The columns in which a condition may take two blanks as equal.
   compared: Set<Column>,
   // Each cell that was in dispute, and so asked for nothing, with the placeholder's cell for it.
   left_out: List<Link> = [],

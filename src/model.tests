@@ -170,20 +170,20 @@ test "the generated worlds give the checks plenty to look at" {
   }
 
   // In these, a dispute leaves a rule without the record that it needs.
-  expect lacking_count >= 150
+  expect lacking_count >= 175
 
-  expect outcomes.size >= 750 and outcomes.all(is_small)
-  expect outcomes.count(each => not each.reasons.is_empty()) >= 440
-  expect outcomes.count(each => not each.placeholders.is_empty()) >= 230
-  expect outcomes.count(each => each.reasons.any(row => row[5].contains("provisional"))) >= 12
+  expect outcomes.size >= 930 and outcomes.all(is_small)
+  expect outcomes.count(each => not each.reasons.is_empty()) >= 590
+  expect outcomes.count(each => not each.placeholders.is_empty()) >= 335
+  expect outcomes.count(each => each.reasons.any(row => row[5].contains("provisional"))) >= 75
 
   disputed = outcomes.filter(each => not each.contradictions.is_empty())
-  expect disputed.size >= 360 and outcomes.size - disputed.size >= 350
-  expect disputed.count(each => not each.reasons.is_empty()) >= 240
-  expect disputed.count(each => not each.placeholders.is_empty()) >= 100
-  expect disputed.count(each => each.unknowns.any(row => row[4] != "")) >= 270
+  expect disputed.size >= 435 and outcomes.size - disputed.size >= 480
+  expect disputed.count(each => not each.reasons.is_empty()) >= 295
+  expect disputed.count(each => not each.placeholders.is_empty()) >= 120
+  expect disputed.count(each => each.unknowns.any(row => row[4] != "")) >= 320
   expect disputed.count(each => each.contradictions.any(row => row[5].contains("provisional")))
-    >= 135
+    >= 155
 }
 
 test "there's a contradiction just when the model has one, and otherwise the same fills" (
