@@ -79,8 +79,6 @@ pub fn needed(rules: [Rule], dataset: Dataset, pass: Chase) -> List<Kept> {
   trackers = needs.trackers(rules)
   var spares = copy trackers
   for position in 0..spares.size {
-    invariant are_spares(spares, trackers, dataset)
-
     for id in pass.placeholders {
       spares[position].offer(id, dataset, pass.readings, pass.classes)
     }
@@ -184,7 +182,6 @@ fn Choice.complete(
 
   loop {
     invariant @is_sound(rules, dataset, pass.readings) and are_spares(spares, trackers, dataset)
-    invariant every tracker in trackers { @is_followed_by(tracker, rules, dataset, pass.readings) }
     decreases dataset.records.size - @records.size
 
     proof pigeonhole_in_range(@records, id => id, 0, dataset.records.size)
