@@ -72,8 +72,8 @@ None.
   provisional record", and in contradictions.csv its row is empty.
 - If filling a blank would lead to a contradiction about that same blank, it stays blank, and the
   contradiction is reported, though the repaired files don't show it. Other blanks that such a fill
-  would put in dispute may stay blank too, and are reported in the same way. The same goes for linked
-  blanks whose being equal would lead to a contradiction about them.
+  would put in dispute may stay blank too, and are reported in the same way. The same goes for
+  linked blanks whose being equal would lead to a contradiction about them.
 - A contradiction that only a disputed fill led to is normally dropped with that fill. Rarely it's
   still reported, when its blank's value depends on another blank that the same fill put in dispute.
 - A cell counts as having asked a needed record if it would have, had the placeholders that are
