@@ -72,10 +72,7 @@ numbered as in a spreadsheet, so the header is row 1.
 
 A separator fits a file if the whole file reads with it, without a mistake, as two or more columns.
 If just one fits, it's used. If none does, the file is one column or is refused. If several do, the
-choice is a guess, and may be wrong: `code,hours (open;close)` with the row `S1,9;17` is split at
-its semicolons. The guess goes by the first 20 rows, and if the file can't be read that way, it's
-the first that fits of comma, semicolon, tab and bar. To get round that, put a column's name in
-quotes, as in `"code",hours (open;close)`. Then only the separator beside the quote fits.
+choice is a guess (see "Limits").
 
 | In the output folder | It has |
 |-|-|
@@ -128,17 +125,11 @@ written. That includes a blank, and holds though the contradiction leaves the ru
 unmet. A record whose need is met by one in the input isn't drawn in.
 
 The order of the rules doesn't change which cells of your files are filled, with what, or which are
-listed. Nor does splitting a rule by the values of a column that has no blanks. There's one limit. A
-record with a disputed cell asks for nothing in that column, so several placeholders may do for it.
-It then asks the first that was made, which is a guess. Placeholders are made in the order of the
-rows that need them, but on rare occasions the way that the rules are written can change the guess.
+listed. Nor does splitting a rule by the values of a column that has no blanks. The one exception
+is the guess among placeholders (see "Limits").
 
 Rules that could create placeholders for ever are refused. "Everyone's boss is on the staff" is one,
 since the placeholder for a boss has an unknown boss. `where person.boss is known` mends it.
-
-Repairing the output again may add a placeholder for each blank key. A sale whose store is blank
-gets a store whose code is blank, and the next run can't see that they're the same unknown.
-`where sale.store is known` avoids that.
 
 ## Spellings
 
@@ -286,6 +277,53 @@ Most of that is tested on generated files and rules, against plain models:
 | tables.tests | Exactly which separator a file is read by, when its cells are full of them. |
 | repaired_files.tests | Files with awkward texts and layouts read back as they should, with marks too. |
 
+## Limits
+
+### Repairing the output again
+
+- A second run can't see that a placeholder's blank was in dispute, and may fill it. The
+  contradiction is still reported.
+- `?1` is an ordinary value to the next run, which may fill other blanks with it. Leave out
+  `--show-unknowns` if you'll repair the output again.
+- A second run may add a placeholder for each blank key. A sale whose store is blank gets a store
+  whose code is blank, and the next run can't see that they're the same unknown.
+  `where sale.store is known` avoids that.
+
+### Placeholders
+
+- With a contradiction, the order of the rows, or of the columns after `with`, can change the guess
+  among placeholders, and so a fill. The guess arises because a record with a disputed cell asks for
+  nothing in that column, so several placeholders may do for it. It then asks the first that was
+  made. Placeholders are made in the order of the rows that need them, but on rare occasions the way
+  that the rules are written changes that.
+- Disputed keys don't tie placeholders together, so one store may get several. Building a list of
+  stores from 100,000 sales at 5,000 stores, with 1% of the cells wrong, gave 26,005 placeholders
+  and took 111 seconds.
+- The test for rules that could create placeholders for ever looks at the rules alone. So it also
+  refuses some that would stop on your files.
+
+### Files and folders
+
+- `--replace` deletes all that's in the output folder, including your own files in repaired/. The
+  folder is only checked before the repair starts, so a file that you save there during the run is
+  deleted too.
+- The output folder may not keep its permissions. One of mode 2770 came back as 750.
+- If several separators fit a file, the guess may be wrong: `code,hours (open;close)` with the row
+  `S1,9;17` is split at its semicolons. The guess goes by the first 20 rows, and if the file can't
+  be read that way, it's the first that fits of comma, semicolon, tab and bar. To get round that,
+  put a column's name in quotes, as in `"code",hours (open;close)`. Then only the separator beside
+  the quote fits.
+
+### Slow rules
+
+These can take time that grows with the square of the rows, and the first can take memory to match:
+
+- A `!=` between records, if the rule has several, has three or more records, or needs a record with
+  values from both of its own. 8,000 sales at two stores took 3 to 23 seconds, and up to 4 GB.
+- A rule with three or more records that isn't a lookup, if its columns have few values.
+- Long chains of fills that lead to contradictions, since each new length starts the repair again.
+  Carrying a price forward through 100,000 days, with 2% of them given, took 13 seconds.
+
 ## Size
 
 Everything is held in memory. A million sales, 20,000 stores and four rules took about 14 seconds
@@ -304,11 +342,3 @@ channel, whose condition the contradictions leave unmet, they took about 50 seco
 A lookup, in which each record of one file leads to one record of each other file, is quick in any
 order of the `for` or the files. Finding the tax rates of 200,000 sales, by their stores' regions
 and their products' categories, took about 3 seconds, with 100 rates or with 250,000.
-
-These can take time that grows with the square of the rows, and the first can take memory to match:
-
-- A `!=` between records, if the rule has several, has three or more records, or needs a record with
-  values from both of its own. 8,000 sales at two stores took 3 to 23 seconds, and up to 4 GB.
-- A rule with three or more records that isn't such a lookup, if its columns have few values.
-- Long chains of fills that lead to contradictions, since each new length starts the repair again.
-  Carrying a price forward through 100,000 days, with 2% of them given, took 13 seconds.
