@@ -1,11 +1,11 @@
-import ./samples { has_store, has_store_in_region, same_region, sample }
+import ./samples { has_store, has_store_in_region, same_region, sample, show }
 
 fn chased(files: [Str], rules_text: Str) -> Text {
   given = sample(files, rules_text)
   var dataset = Dataset(given.tables)
   chase = run(given.rules, edit dataset)
   expect chase.retracted.is_empty()
-  given.show(dataset, chase.readings, chase.placeholders.keys())
+  show(given.values, dataset, chase.readings, chase.placeholders.keys())
 }
 
 test "values flow both ways, and blanks that must be equal are linked" {

@@ -1,4 +1,5 @@
-import ./samples { Sample, sample }
+import ./report { Inputs }
+import ./samples { sample }
 
 const every_form = `
   # A comment.
@@ -9,7 +10,7 @@ const every_form = `
   rule "a store" for s in sales then some t in "all stores" with t."Store Code" = s.store and t.region = "North"
   `
 
-fn parsed(text: Str) -> Sample {
+fn parsed(text: Str) -> Inputs {
   sample(["sales: store,région", "all stores: Store Code,region"], text)
 }
 

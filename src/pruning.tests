@@ -1,11 +1,11 @@
 import ./repair
-import ./samples { has_store, has_store_in_region, sample }
+import ./samples { has_store, has_store_in_region, sample, show }
 
 fn pruned(files: [Str], rules_text: Str) -> Text {
   given = sample(files, rules_text)
   result = repair.run(given.rules, given.tables)
   kept = needed(given.rules, result.dataset, result.pass)
-  given.show(result.dataset, result.pass.readings, kept.map(each => each.record))
+  show(given.values, result.dataset, result.pass.readings, kept.map(each => each.record))
 }
 
 const one_store_per_region =

@@ -1,10 +1,11 @@
-import ./samples { has_store_in_region, one_region_per_code, same_region, sample }
+import ./samples { has_store_in_region, one_region_per_code, same_region, sample, show }
 
 // Returns the records, and then each contradiction's values in brackets.
 fn repaired(files: [Str], rules_text: Str) -> Text {
   given = sample(files, rules_text)
   result = run(given.rules, given.tables)
-  var text = given.show(result.dataset, result.pass.readings, result.pass.placeholders.keys())
+  var text =
+    show(given.values, result.dataset, result.pass.readings, result.pass.placeholders.keys())
   for found in result.contradictions {
     texts =
       found.parties.filter_map(party => party.value).map(value => "{given.values.text(value)}")

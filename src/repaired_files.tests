@@ -1,13 +1,10 @@
 // The proofs stop at the changes that are handed to the csv library. This reads back the files that
 // it makes of them, for awkward texts in each layout.
 import csv
-import ./parser
-import ./report { Inputs, Report }
-import ./spellings
-import ./tables { Table }
-import ./values { Values }
+import ./report { Report }
+import ./samples
 
-table Sample   | text: Str {
+table Content  | text: Str {
   empty        | ""
   spaces       | "  "
   plain        | "a"
@@ -27,20 +24,20 @@ table Separator | text: Str {
   bar           | "|"
 }
 
-data Line { key: Sample, x: Sample, y: Sample, has_quotes: Bool, has_gap: Bool }
-data Layout { separator: Separator, is_crlf: Bool, has_mark: Bool, has_last_break: Bool }
+data Line { key: Content, x: Content, y: Content, has_quotes: Bool, has_gap: Bool }
+data Layout { separator: Separator, is_crlf: Bool, has_bom: Bool, has_last_break: Bool }
 
 type Lines = List<Line> where it.size <= 6
 
 fn written(layout: Layout, lines: [Line]) -> Text {
   line_break = if layout.is_crlf { "\r\n" } else { "\n" }
-  var text = if layout.has_mark { "\u{feff}" } else { "" }
+  var text = if layout.has_bom { "\u{feff}" } else { "" }
   text.add(["key", "x", "y"].join(layout.separator.text))
   for line in lines {
-    cells = [line.key, line.x, line.y].map(sample => {
-      is_bare = sample is :empty | :spaces | :plain | :padded | :formula | :accented
-      if is_bare and not line.has_quotes { return "{sample.text}" }
-      "\"{sample.text.replace("\"", "\"\"")}\""
+    cells = [line.key, line.x, line.y].map(content => {
+      is_bare = content is :empty | :spaces | :plain | :padded | :formula | :accented
+      if is_bare and not line.has_quotes { return "{content.text}" }
+      "\"{content.text.replace("\"", "\"\"")}\""
     })
 
     text.add(line_break + cells.join(layout.separator.text))
@@ -58,12 +55,8 @@ const rules_text = `
 
 // Returns the file's separator, and the text of each file that's saved.
 fn repair_of(text: Str, mark_name: Str? = none) -> (csv.Separator, Map<Text, Text>) {
-  var values = Values()
-  input = tables.parse("t.csv", text, edit values, mark_name)
-  var inputs: List<Table> = [input], all = parser.parse(rules_text, [input], edit values).rules
-  spelled = spellings.unify([], edit inputs, edit all, values)
-  report = Report(Inputs { values, tables: inputs, rules: all, spellings: spelled })
-  (input.separator, Map.of(report.files(false), file => (file.name, file.text)))
+  inputs = samples.load([("t", "{text}")], rules_text, mark_name)
+  (inputs.tables[0].separator, Map.of(Report(inputs).files(false), file => (file.name, file.text)))
 }
 
 test "a repaired file reads back with its values, fills and placeholders, on the rows reported" (

@@ -2,7 +2,7 @@ import ./samples {
   has_store, has_store_in_region, one_region_per_code, refund_in_region, same_region, sample,
 }
 
-fn report_on(files: [Str], rules_text: Str) -> Report { sample(files, rules_text).report() }
+fn report_on(files: [Str], rules_text: Str) -> Report { Report(sample(files, rules_text)) }
 
 fn Report.lines(self, name: Str, show_unknowns: Bool = false) -> List<Text> {
   all = @files(show_unknowns)
@@ -794,7 +794,7 @@ test "the names go in order, and skip just the values of the files and the rules
   }
 
   blanks = " / ,v,{rest}".repeat(free.size + 1)
-  report = sample(["t: {header}{blanks}{rows}"], group + rule_texts, "how").report()
+  report = Report(sample(["t: {header}{blanks}{rows}"], group + rule_texts, "how"))
   expected = free + ["?7"]
   expect report.lines("unknowns.csv")[1..].map(line => "{line.split(',').get(3) else ""}")
     == expected

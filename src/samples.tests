@@ -2,36 +2,37 @@
 import ./classes { Reading }
 import ./dataset { Dataset, RecordId }
 import ./parser
-import ./report { Inputs, Report }
-import ./rules { Rule }
-import ./spellings { Spellings }
+import ./report { Inputs }
+import ./spellings
 import ./tables { Table }
 import ./values { Values }
 
-pub data Sample { values: Values, tables: List<Table>, rules: List<Rule>, spellings: Spellings }
-
-// Each file is written on one line, as in "stores: code,region / S1,North".
-pub fn sample(files: [Str], rules_text: Str, mark_name: Str? = none) -> Sample {
+// Each file is given as its table's name and its text.
+pub fn load(files: [(Str, Text)], rules_text: Str, mark_name: Str? = none) -> Inputs {
   var values = Values(), inputs = List<Table>()
-  for file in files {
-    (name, some(rows)) = file.cut_text(": ") else panic("a file starts with its name")
-    text = rows.replace(" / ", "\n") + "\n"
+  for (name, text) in files {
     inputs.push(tables.parse("{name}.csv", text, edit values, mark_name) catch e { panic("{e}") })
   }
 
   var parsed = parser.parse(rules_text, inputs, edit values)
   spelled = spellings.unify(parsed.groups, edit inputs, edit parsed.rules, values)
-  Sample { values, tables: inputs, rules: parsed.rules, spellings: spelled }
+  Inputs { values, tables: inputs, rules: parsed.rules, spellings: spelled }
 }
 
-pub fn Sample.report(self) -> Report {
-  Report(Inputs { values: @values, tables: @tables, rules: @rules, spellings: @spellings })
+// Each file is written on one line, as in "stores: code,region / S1,North".
+pub fn sample(files: [Str], rules_text: Str, mark_name: Str? = none) -> Inputs {
+  texts = files.map(file => {
+    (name, some(rows)) = file.cut_text(": ") else panic("a file starts with its name")
+    (name, rows.replace(" / ", "\n") + "\n")
+  })
+
+  load(texts, rules_text, mark_name)
 }
 
 // Writes the input's records and then the placeholders, as in "S1,North / S2,?1 + S9,?2". Blanks
 // are numbered as they appear, after a ! if they're disputed.
-pub fn Sample.show(
-  self,
+pub fn show(
+  values: Values,
   dataset: Dataset,
   readings: [Reading],
   placeholders: [RecordId] = [],
@@ -43,7 +44,7 @@ pub fn Sample.show(
     }
 
     cells = dataset.records[id].row(readings).map(reading => {
-      if reading.at_face_value() is :known(value) { return "{@values.text(value)}" }
+      if reading.at_face_value() is :known(value) { return "{values.text(value)}" }
       names.add(reading)
       number = (names.position(reading) else panic("it was just added")) + 1
       if reading is :disputed(_) { "!{number}" } else { "?{number}" }

@@ -2,6 +2,7 @@
 // sales under the rules of a shop. It works store by store, and links nothing.
 import csv
 import random
+import ./report { Report }
 import ./samples { one_region_per_code, refund_in_region, sample }
 
 table Region | text: Str {
@@ -134,7 +135,7 @@ fn repaired(
     ],
     rule_texts.join(""),
   )
-  report = given.report()
+  report = Report(given)
   Map.of(report.files(false), file => (file.name, copy csv.rows(file.text, ',')[1..]))
 }
 

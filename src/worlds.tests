@@ -2,6 +2,7 @@
 // are two tables of three columns, and only a few values, so that rules often match and clash.
 import csv
 import random
+import ./report { Report }
 import ./samples { sample }
 import ./termination
 
@@ -344,7 +345,7 @@ pub fn World.repaired(
   given = sample([files[0], files[1]], @rules_text(), mark_name)
   if termination.find_runaway(given.rules, [3, 3]) is not none { return none }
 
-  report = given.report()
+  report = Report(given)
   saved = Map.of(
     report.files(show_unknowns: true),
     file => (file.name, copy csv.rows(file.text, ',')[1..]),
