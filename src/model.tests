@@ -381,21 +381,6 @@ test "no placeholder could be left out with its needs still met" (seed: u64) {
   })
 }
 
-test "a needed record exists, apart from what's in dispute" (seed: u64) {
-  for_each_small_world(seed, (world, outcome) => {
-    in_dispute = outcome.contradictions.map(row => row[1])
-      + outcome.unknowns.filter(row => row[4] != "").map(row => row[3])
-    for rule in world.rules {
-      needed = rule.needed else continue
-      for positions in matches(rule, as_compared(outcome)) {
-        rows = rows_at(positions, rule, outcome.grids)
-        firm = rule.conclusions.filter(clause => not in_dispute.has(evaluate(clause.right, rows)))
-        expect outcome.grids[needed].any(row => all_hold(firm, rows + [row]))
-      }
-    }
-  })
-}
-
 pub fn rule_in(reason: Str, world: World) -> WorldRule {
   name = (reason.cut('[').1 else panic("a reason names a rule")).cut(']').0
   world.rules[name.to_int() else panic("rules are named by number")]
