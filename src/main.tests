@@ -1,6 +1,6 @@
 // These tests run the real main on a simulated machine.
 import server/scenarios { CommandResult, check_concurrent, read_file, run_command, write_file }
-import ./samples { has_store, same_region }
+import ./samples { has_store, same_region, summary }
 
 const stores = "code,region\nS1,North\nS2,\n"
 const sales = "store,region\nS1,\nS2,South\nS9,West\n"
@@ -22,8 +22,7 @@ fn refusal(message: Str) -> CommandResult {
 test "a run saves the repaired files, and sums up" with scenarios {
   with_tool(() => {
     expect run_command(command) == CommandResult {
-      stdout: "4 cells filled\n1 placeholder created\n0 blanks left, standing for 0 unknowns\n"
-        + "0 contradictions\n",
+      stdout: summary("4 cells", "1 placeholder", "0 blanks left, standing for 0 unknowns"),
     }
 
     expect read_file("out/repaired/stores.csv") == "code,region\nS1,North\nS2,South\nS9,West\n"
@@ -139,10 +138,6 @@ const region_and_store = `
   rule "has store" for s in sales where s.store is known then some t in stores with t.code = s.store
 
   `
-
-fn summary(filled: Str, created: Str, left: Str, contradictions: Str = "0 contradictions") -> Text {
-  "{filled} filled\n{created} created\n{left}\n{contradictions}\n"
-}
 
 test "a record meets a need in any spelling of a number" with scenarios {
   with_tool(() => {
@@ -279,7 +274,8 @@ test "placeholders and filled rows are marked, and a named unknown isn't a fill"
         "1 placeholder",
         "5 blanks left, standing for 3 unknowns",
         "1 contradiction",
-      ) + "  1. \"East\" (region of stores row 4) against \"West\" (region of sales row 4)\n",
+        [`1. "East" (region of stores row 4) against "West" (region of sales row 4)`],
+      ),
     }
 
     expect read_file("out/repaired/stores.csv")
@@ -410,7 +406,8 @@ test "a sale whose region is in a contradiction gets no manager by it" with scen
         "0 placeholders",
         "6 blanks left, standing for 4 unknowns",
         "1 contradiction",
-      ) + "  1. \"North\" (region of sales row 2) against \"South\" (region of sales row 3)\n",
+        [`1. "North" (region of sales row 2) against "South" (region of sales row 3)`],
+      ),
     }
 
     expect read_file("out/repaired/sales.csv") == rows
@@ -437,7 +434,8 @@ test "nor if the contradiction comes later, though other unknowns still match" w
         "0 placeholders",
         "8 blanks left, standing for 5 unknowns",
         "1 contradiction",
-      ) + "  1. \"North\" (region of zones row 2) against \"South\" (region of zones row 3)\n",
+        [`1. "North" (region of zones row 2) against "South" (region of zones row 3)`],
+      ),
     }
 
     expect read_file("out/repaired/sales.csv")

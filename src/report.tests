@@ -1,5 +1,6 @@
 import ./samples {
   has_store, has_store_in_region, one_region_per_code, refund_in_region, same_region, sample,
+  summary, summary_of,
 }
 
 fn report_on(files: [Str], rules_text: Str) -> Report { Report(sample(files, rules_text)) }
@@ -101,13 +102,14 @@ fn Report.parties(self) -> List<Text> {
 
 test "every sale that disagrees with its store is in the contradiction" {
   report = refunded(" / S1,East", " / 1,S1,West / 2,S1,West / 3,S1,West")
-  expect report.summary() == [
-    "0 cells filled",
-    "0 placeholders created",
-    "0 blanks left, standing for 0 unknowns",
-    "1 contradiction",
-    `  1. "East" (region of stores row 2) against "West" (region of sales row 2 and 2 more)`,
-  ]
+  expect summary_of(report)
+    == summary(
+      "0 cells",
+      "0 placeholders",
+      "0 blanks left, standing for 0 unknowns",
+      "1 contradiction",
+      [`1. "East" (region of stores row 2) against "West" (region of sales row 2 and 2 more)`],
+    )
 
   tie = "same as region of a provisional stores record by [every sale has a store in its region]"
   expect report.lines("contradictions.csv").filter(line => line.contains(",sales,"))
@@ -115,24 +117,26 @@ test "every sale that disagrees with its store is in the contradiction" {
 }
 
 test "the rarest value is judged by all the sales, when their store is a placeholder" {
-  expect refunded("", " / 1,S1,West / 2,S1,West / 3,S1,West / 4,S1,East").summary() == [
-    "1 cell filled",
-    "1 placeholder created",
-    "1 blank left, standing for 1 unknown",
-    "1 contradiction",
-    `  1. "East" (region of sales row 5) against "West" (region of sales row 2 and 2 more)`,
-  ]
+  expect summary_of(refunded("", " / 1,S1,West / 2,S1,West / 3,S1,West / 4,S1,East"))
+    == summary(
+      "1 cell",
+      "1 placeholder",
+      "1 blank left, standing for 1 unknown",
+      "1 contradiction",
+      [`1. "East" (region of sales row 5) against "West" (region of sales row 2 and 2 more)`],
+    )
 }
 
 test "a sale isn't filled with a value that its store contradicts" {
   report = refunded(" / S1,East", " / 1,S1,", " / 1,West")
-  expect report.summary() == [
-    "0 cells filled",
-    "0 placeholders created",
-    "1 blank left, standing for 1 unknown",
-    "1 contradiction",
-    `  1. "East" (region of stores row 2) against "West" (region of refunds row 2)`,
-  ]
+  expect summary_of(report)
+    == summary(
+      "0 cells",
+      "0 placeholders",
+      "1 blank left, standing for 1 unknown",
+      "1 contradiction",
+      [`1. "East" (region of stores row 2) against "West" (region of refunds row 2)`],
+    )
 
   expect report.lines("unknowns.csv")[1..] == ["sales,2,region,?1,1"]
   expect report.lines("reasons.csv")[1..].is_empty()
@@ -140,35 +144,33 @@ test "a sale isn't filled with a value that its store contradicts" {
 
 test "a refund isn't filled from a sale that its store contradicts, but is at another store" {
   report = refunded(" / S1,East", " / 1,S1,West / 2,S1,West / 3,S2,West", " / 2, / 3,")
-  expect report.summary() == [
-    "3 cells filled",
-    "1 placeholder created",
-    "1 blank left, standing for 1 unknown",
-    "1 contradiction",
-    `  1. "East" (region of stores row 2) against "West" (region of sales row 2 and 1 more)`,
-  ]
+  expect summary_of(report)
+    == summary(
+      "3 cells",
+      "1 placeholder",
+      "1 blank left, standing for 1 unknown",
+      "1 contradiction",
+      [`1. "East" (region of stores row 2) against "West" (region of sales row 2 and 1 more)`],
+    )
 
   expect report.lines("repaired/refunds.csv")[1..] == ["2,", "3,West"]
   expect report.lines("repaired/stores.csv")[1..] == ["S1,East", "S2,West"]
 }
 
 test "a sale that a store on file meets stays out of the contradiction" {
-  expect refunded(" / S1,East", " / 1,S1,West / 2,S1,East", " / 2,").summary() == [
-    "1 cell filled",
-    "0 placeholders created",
-    "0 blanks left, standing for 0 unknowns",
-    "1 contradiction",
-    `  1. "East" (region of stores row 2) against "West" (region of sales row 2)`,
-  ]
+  expect summary_of(refunded(" / S1,East", " / 1,S1,West / 2,S1,East", " / 2,"))
+    == summary(
+      "1 cell",
+      "0 placeholders",
+      "0 blanks left, standing for 0 unknowns",
+      "1 contradiction",
+      [`1. "East" (region of stores row 2) against "West" (region of sales row 2)`],
+    )
 }
 
 test "sales that agree share a placeholder, which fills the one that's blank" {
-  expect refunded("", " / 1,S1,West / 2,S1,West / 3,S1,").summary() == [
-    "3 cells filled",
-    "1 placeholder created",
-    "0 blanks left, standing for 0 unknowns",
-    "0 contradictions",
-  ]
+  expect summary_of(refunded("", " / 1,S1,West / 2,S1,West / 3,S1,"))
+    == summary("3 cells", "1 placeholder", "0 blanks left, standing for 0 unknowns")
 }
 
 test "a placeholder whose value would contradict itself takes in all the sales that ask for it" {
@@ -433,13 +435,14 @@ const both_sales: List<Text> = [
 test "both wrong sales are reported, whichever of their rules is written first" {
   report = channeled(["S1,West,,till", "S1,West,,web"], till_and_web())
   expect report.parties() == both_sales
-  expect report.summary() == [
-    "0 cells filled",
-    "0 placeholders created",
-    "4 blanks left, standing for 1 unknown",
-    "1 contradiction",
-    `  1. "East" (region of stores row 2) against "West" (region of sales row 2 and 1 more)`,
-  ]
+  expect summary_of(report)
+    == summary(
+      "0 cells",
+      "0 placeholders",
+      "4 blanks left, standing for 1 unknown",
+      "1 contradiction",
+      [`1. "East" (region of stores row 2) against "West" (region of sales row 2 and 1 more)`],
+    )
 }
 
 test "a sale that a store on file meets stays out, though its rule is written first" {
@@ -449,36 +452,34 @@ test "a sale that a store on file meets stays out, though its rule is written fi
     stores: " / S1,East / S2,South",
   )
   expect report.lines("repaired/refunds.csv")[1..] == ["1,", "2,", "3,East", "4,South"]
-  expect report.summary() == [
-    "3 cells filled",
-    "0 placeholders created",
-    "5 blanks left, standing for 1 unknown",
-    "1 contradiction",
-    `  1. "East" (region of stores row 2) against "West" (region of sales row 2 and 1 more)`,
-  ]
+  expect summary_of(report)
+    == summary(
+      "3 cells",
+      "0 placeholders",
+      "5 blanks left, standing for 1 unknown",
+      "1 contradiction",
+      [`1. "East" (region of stores row 2) against "West" (region of sales row 2 and 1 more)`],
+    )
 }
 
 test "a blank that asks by another rule is listed too" {
   report = channeled(["S1,West,,till", "S1,,,web"], till_and_web())
   expect report.parties().has("1,,sales,3,region")
-  expect report.summary() == [
-    "0 cells filled",
-    "0 placeholders created",
-    "5 blanks left, standing for 1 unknown",
-    "1 contradiction",
-    `  1. "East" (region of stores row 2) against "West" (region of sales row 2)`,
-  ]
+  expect summary_of(report)
+    == summary(
+      "0 cells",
+      "0 placeholders",
+      "5 blanks left, standing for 1 unknown",
+      "1 contradiction",
+      [`1. "East" (region of stores row 2) against "West" (region of sales row 2)`],
+    )
 }
 
 test "that blank is filled when nothing is in contradiction" {
   report = channeled(["S1,East,,till", "S1,,,web"], till_and_web())
   expect report.lines("repaired/sales.csv")[1..] == ["1,S1,East,East,till", "2,S1,East,East,web"]
-  expect report.summary() == [
-    "5 cells filled",
-    "0 placeholders created",
-    "0 blanks left, standing for 0 unknowns",
-    "0 contradictions",
-  ]
+  expect summary_of(report)
+    == summary("5 cells", "0 placeholders", "0 blanks left, standing for 0 unknowns")
 }
 
 // The till's sale goes on asking once the zones are taken back, and so keeps the contradiction up.
@@ -559,12 +560,13 @@ const one_store_per_key = `
 // Row 3 should have the code S1.
 const miscoded = "stores: code,name,phone / S1,,P1 / S2,Harbour,P1 / S2,,P2 / ,Market,P2"
 
-const miscoded_contradictions: List<Text> = [
-  "3 contradictions",
-  `  1. "S1" (code of stores row 2) against "S2" (code of stores row 3 and 1 more)`,
-  `  2. "Harbour" (name of stores row 3) against "Market" (name of stores row 5)`,
-  `  3. "P1" (phone of stores row 3) against "P2" (phone of stores row 4)`,
-]
+fn miscoded_summary(filled: Str, left: Str) -> Text {
+  summary(filled, "0 placeholders", left, "3 contradictions", [
+    `1. "S1" (code of stores row 2) against "S2" (code of stores row 3 and 1 more)`,
+    `2. "Harbour" (name of stores row 3) against "Market" (name of stores row 5)`,
+    `3. "P1" (phone of stores row 3) against "P2" (phone of stores row 4)`,
+  ])
+}
 
 test "a blank that a contradiction lists stays blank, and has its number among the unknowns" {
   report = report_on(["{miscoded} / ,,P2"], one_store_per_key)
@@ -578,13 +580,12 @@ test "a blank that a contradiction lists stays blank, and has its number among t
     "stores,6,name,?2,2",
   ]
 
-  expect report.summary()[..3]
-    == ["0 cells filled", "0 placeholders created", "5 blanks left, standing for 3 unknowns"]
+  expect summary_of(report) == miscoded_summary("0 cells", "5 blanks left, standing for 3 unknowns")
 }
 
 test "contradictions that share a cell are one" {
   report = report_on(["{miscoded} / ,,P2"], one_store_per_key)
-  expect report.summary()[3..] == miscoded_contradictions
+  expect summary_of(report) == miscoded_summary("0 cells", "5 blanks left, standing for 3 unknowns")
   expect report.parties() == [
     "1,,stores,5,code",
     "1,,stores,6,code",
@@ -601,18 +602,14 @@ test "contradictions that share a cell are one" {
 }
 
 test "a wrong code makes the same contradictions when no blank could take a name" {
-  summary = report_on([miscoded], one_store_per_key).summary()
-  expect summary[3..] == miscoded_contradictions
-  expect summary[..3]
-    == ["0 cells filled", "0 placeholders created", "3 blanks left, standing for 3 unknowns"]
+  report = report_on([miscoded], one_store_per_key)
+  expect summary_of(report) == miscoded_summary("0 cells", "3 blanks left, standing for 3 unknowns")
 }
 
 test "a store that a wrong code doesn't reach is still filled" {
   report = report_on(["{miscoded} / ,,P2 / S3,Station,P3 / ,,P3"], one_store_per_key)
   expect report.lines("repaired/stores.csv")[5..] == [",,P2", "S3,Station,P3", "S3,Station,P3"]
-  expect report.summary()[3..] == miscoded_contradictions
-  expect report.summary()[..3]
-    == ["2 cells filled", "0 placeholders created", "5 blanks left, standing for 3 unknowns"]
+  expect summary_of(report) == miscoded_summary("2 cells", "5 blanks left, standing for 3 unknowns")
 }
 
 test "a listed value meets its own record's conditions, and a listed blank doesn't" {
@@ -621,19 +618,13 @@ test "a listed value meets its own record's conditions, and a listed blank doesn
   markets = `rule "markets" for a in stores where a.name = "Market" then a.kind = "open air"`
   report = report_on([stores], one_store_per_key + markets)
   expect report.lines("repaired/stores.csv")[4..] == [",Market,P2,open air", ",,P2,"]
-  expect report.summary()[3..] == miscoded_contradictions
-  expect report.summary()[..3]
-    == ["1 cell filled", "0 placeholders created", "6 blanks left, standing for 4 unknowns"]
+  expect summary_of(report) == miscoded_summary("1 cell", "6 blanks left, standing for 4 unknowns")
 }
 
 test "once the code is mended, every blank is filled" {
   mended = miscoded.replace("S2,Harbour", "S1,Harbour")
-  expect report_on(["{mended} / ,,P2"], one_store_per_key).summary() == [
-    "5 cells filled",
-    "0 placeholders created",
-    "0 blanks left, standing for 0 unknowns",
-    "0 contradictions",
-  ]
+  expect summary_of(report_on(["{mended} / ,,P2"], one_store_per_key))
+    == summary("5 cells", "0 placeholders", "0 blanks left, standing for 0 unknowns")
 }
 
 // The tests below are about how a group's values are spelled.
@@ -682,13 +673,16 @@ test "a contradiction counts a value's spellings together, and shows each cell i
     ],
     "compare stores.region, sales.region ignoring case\n" + same_region,
   )
-  expect report.summary() == [
-    "1 cell filled",
-    "0 placeholders created",
-    "1 blank left, standing for 1 unknown",
-    "1 contradiction",
-    `  1. "west" (region of sales row 2 and 1 more) against "East" (region of stores row 2 and 2 more)`,
-  ]
+  expect summary_of(report)
+    == summary(
+      "1 cell",
+      "0 placeholders",
+      "1 blank left, standing for 1 unknown",
+      "1 contradiction",
+      [
+        `1. "west" (region of sales row 2 and 1 more) against "East" (region of stores row 2 and 2 more)`,
+      ],
+    )
   expect report.lines("contradictions.csv")[1..].map(line => "{line.cut_text(",region").0}") == [
     "1,west,sales,2", "1,WEST,sales,5", "1,East,stores,2", "1,EAST,sales,3", "1,EAST,sales,4",
     "1,,sales,6",

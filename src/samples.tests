@@ -2,7 +2,7 @@
 import ./classes { Reading }
 import ./dataset { Dataset, RecordId }
 import ./parser
-import ./report { Inputs }
+import ./report { Inputs, Report }
 import ./spellings
 import ./tables { Table }
 import ./values { Values }
@@ -55,6 +55,20 @@ pub fn show(
 
   text
 }
+
+// Returns the summary that a run should print. `details` are the lines under its last count.
+pub fn summary(
+  filled: Str,
+  created: Str,
+  left: Str,
+  contradictions: Str = "0 contradictions",
+  details: [Str] = [],
+) -> Text {
+  "{filled} filled\n{created} created\n{left}\n{contradictions}\n"
+    + details.map(line => "  {line}\n").join("")
+}
+
+pub fn summary_of(report: Report) -> Text { report.summary().map(line => "{line}\n").join("") }
 
 pub const same_region = `
   rule "same store means same region"
