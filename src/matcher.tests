@@ -1,6 +1,6 @@
 import graph
 import random
-import ./samples { sample }
+import ./samples { lines, report_on, sample }
 import ./values { Value }
 
 // Adds a row of the first table, whose cells follow those of the earlier records.
@@ -126,6 +126,19 @@ test "they do so whichever cells are contested, and however few values differ" (
   }
 
   expect components(found, ids.size) == components(every_pair, ids.size)
+}
+
+// Seven rows from the same source each have other cells in dispute by the time that they're
+// matched.
+test "a rule with one != reaches every record, whichever of its cells are in dispute" {
+  rows = ["x,,", ",x,", ",,x", "x,x,", "x,,x", ",x,x", "x,x,x"].map(wrong => " / A,j,k,{wrong},,")
+  report = report_on(["t: from,j,k,from2,j2,k2,gate,v{rows.join("")} / B,j,k,,,,,found"], `
+    rule "check" for r in t then r.from = r.from2 and r.j = r.j2 and r.k = r.k2 and r.gate = "open"
+    rule "pair" for a in t, b in t
+      where a.j = b.j and a.k = b.k and a.from != b.from and a.gate is known and b.gate is known
+      then a.v = b.v
+    `)
+  expect lines(report, "repaired/t.csv")[1..].all(line => line.ends_with(",found"))
 }
 
 const table_size = 160

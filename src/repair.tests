@@ -1,4 +1,9 @@
-import ./samples { has_store_in_region, one_region_per_code, same_region, sample, show }
+// Checks which cells end in a contradiction, and that a disputed value leaves no consequences.
+// askers.tests has the cells that are drawn in by asking a needed record for a value.
+import ./samples {
+  has_store_in_region, lines, one_region_per_code, parties, report_on, same_region, sample, show,
+  summary, summary_of,
+}
 
 // Returns the records, and then each contradiction's values in brackets.
 fn repaired(files: [Str], rules_text: Str) -> Text {
@@ -104,6 +109,86 @@ test "repeating the sales doesn't make the repair try more placeholders" (says_w
   })
 
   expect tried[0] == tried[1]
+}
+
+// The tests below are about a wrong key, whose contradictions only show while a blank is filled.
+
+const one_store_per_key = `
+  rule "same code" for a in stores, b in stores where a.code = b.code
+    then a.name = b.name and a.phone = b.phone
+  rule "same phone" for a in stores, b in stores where a.phone = b.phone then a.code = b.code
+  rule "same name" for a in stores, b in stores where a.name = b.name then a.code = b.code
+
+  `
+
+// Row 3 should have the code S1.
+const miscoded = "stores: code,name,phone / S1,,P1 / S2,Harbour,P1 / S2,,P2 / ,Market,P2"
+
+fn miscoded_summary(filled: Str, left: Str) -> Text {
+  summary(filled, "0 placeholders", left, "3 contradictions", [
+    `1. "S1" (code of stores row 2) against "S2" (code of stores row 3 and 1 more)`,
+    `2. "Harbour" (name of stores row 3) against "Market" (name of stores row 5)`,
+    `3. "P1" (phone of stores row 3) against "P2" (phone of stores row 4)`,
+  ])
+}
+
+test "a blank that a contradiction lists stays blank, and has its number among the unknowns" {
+  report = report_on(["{miscoded} / ,,P2"], one_store_per_key)
+  expect lines(report, "repaired/stores.csv")[5] == ",,P2"
+  expect lines(report, "reasons.csv")[1..].is_empty()
+  expect lines(report, "unknowns.csv")[1..] == [
+    "stores,2,name,?1,",
+    "stores,4,name,?2,2",
+    "stores,5,code,?3,1",
+    "stores,6,code,?3,1",
+    "stores,6,name,?2,2",
+  ]
+
+  expect summary_of(report) == miscoded_summary("0 cells", "5 blanks left, standing for 3 unknowns")
+}
+
+test "contradictions that share a cell are one" {
+  report = report_on(["{miscoded} / ,,P2"], one_store_per_key)
+  expect summary_of(report) == miscoded_summary("0 cells", "5 blanks left, standing for 3 unknowns")
+  expect parties(report) == [
+    "1,,stores,5,code",
+    "1,,stores,6,code",
+    "1,S1,stores,2,code",
+    "1,S2,stores,3,code",
+    "1,S2,stores,4,code",
+    "2,,stores,4,name",
+    "2,,stores,6,name",
+    "2,Harbour,stores,3,name",
+    "2,Market,stores,5,name",
+    "3,P1,stores,3,phone",
+    "3,P2,stores,4,phone",
+  ]
+}
+
+test "a wrong code makes the same contradictions when no blank could take a name" {
+  report = report_on([miscoded], one_store_per_key)
+  expect summary_of(report) == miscoded_summary("0 cells", "3 blanks left, standing for 3 unknowns")
+}
+
+test "a store that a wrong code doesn't reach is still filled" {
+  report = report_on(["{miscoded} / ,,P2 / S3,Station,P3 / ,,P3"], one_store_per_key)
+  expect lines(report, "repaired/stores.csv")[5..] == [",,P2", "S3,Station,P3", "S3,Station,P3"]
+  expect summary_of(report) == miscoded_summary("2 cells", "5 blanks left, standing for 3 unknowns")
+}
+
+test "a listed value meets its own record's conditions, and a listed blank doesn't" {
+  stores = "stores: code,name,phone,kind / S1,,P1,shop / S2,Harbour,P1,shop / S2,,P2,shop"
+    + " / ,Market,P2, / ,,P2,"
+  markets = `rule "markets" for a in stores where a.name = "Market" then a.kind = "open air"`
+  report = report_on([stores], one_store_per_key + markets)
+  expect lines(report, "repaired/stores.csv")[4..] == [",Market,P2,open air", ",,P2,"]
+  expect summary_of(report) == miscoded_summary("1 cell", "6 blanks left, standing for 4 unknowns")
+}
+
+test "once the code is mended, every blank is filled" {
+  mended = miscoded.replace("S2,Harbour", "S1,Harbour")
+  expect summary_of(report_on(["{mended} / ,,P2"], one_store_per_key))
+    == summary("5 cells", "0 placeholders", "0 blanks left, standing for 0 unknowns")
 }
 
 // The tests below are about linked blanks that a condition compares. In a table of k, x, y, a and

@@ -1,4 +1,5 @@
 // Builds the inputs of the other modules' tests from text, and turns their results back into text.
+import csv
 import ./classes { Reading }
 import ./dataset { Dataset, RecordId }
 import ./parser
@@ -54,6 +55,21 @@ pub fn show(
   }
 
   text
+}
+
+pub fn report_on(files: [Str], rules_text: Str) -> Report { Report(sample(files, rules_text)) }
+
+// Returns the lines of one of the files that the report saves.
+pub fn lines(report: Report, name: Str, show_unknowns: Bool = false) -> List<Text> {
+  all = report.files(show_unknowns)
+  file = all.first_where(each => each.name == name) else panic("no file is named {name}")
+  file.text.lines().map(line => "{line}")
+}
+
+// Returns the lines of contradictions.csv that have a row, without their reasons.
+pub fn parties(report: Report) -> List<Text> {
+  rows = csv.rows(lines(report, "contradictions.csv")[1..].join("\n"), ',')
+  rows.filter(row => row[3] != "").map(row => row[..5].join(",")).sorted()
 }
 
 // Returns the summary that a run should print. `details` are the lines under its last count.
