@@ -1,12 +1,14 @@
-// These tests run the real main on a simulated machine.
+// Runs the real main on a simulated machine, to check its options, its refusals, its exit codes and
+// its output folder. Other modules' tests borrow `with_tool` to try their own subjects that way.
 import server/scenarios { CommandResult, check_concurrent, read_file, run_command, write_file }
 import ./samples { has_store, same_region, summary }
 
 const stores = "code,region\nS1,North\nS2,\n"
 const sales = "store,region\nS1,\nS2,South\nS9,West\n"
-const command = "shop.rules stores.csv sales.csv --out out"
+pub const command = "shop.rules stores.csv sales.csv --out out"
 
-fn with_tool(scene: fn()) {
+// The machine starts with the three files that `command` names.
+pub fn with_tool(scene: fn()) {
   scenarios.run(
     main,
     autostart: false,
@@ -15,7 +17,7 @@ fn with_tool(scene: fn()) {
   )
 }
 
-fn refusal(message: Str) -> CommandResult {
+pub fn refusal(message: Str) -> CommandResult {
   CommandResult { exit_code: 2, stderr: "gapfill: {message}\n" }
 }
 
@@ -104,6 +106,20 @@ test "only an earlier run's output is replaced, and only on request" with scenar
   })
 }
 
+test "earlier output is replaced whether or not it has spellings.csv" with scenarios {
+  with_tool(() => {
+    for group in ["", "compare sales.store, stores.code", "compare sales.store, stores.code", ""] {
+      write_file("shop.rules", same_region + group)
+      expect run_command("{command} --replace").exit_code == 0
+      expect (read_file("out/spellings.csv") is none) == group.is_empty()
+    }
+
+    write_file("mine/spellings.csv", "mine")
+    expect run_command("shop.rules stores.csv sales.csv --out mine --replace")
+      == refusal("mine holds something other than an earlier run's output")
+  })
+}
+
 test "an output folder whose parent is missing is refused" with scenarios {
   with_tool(() => {
     expect run_command("shop.rules stores.csv sales.csv --out results/fixed")
@@ -129,259 +145,6 @@ test "two runs at once act as if one ran after the other" with scenarios {
 
 test "whatever fails, the output is whole or missing" with scenarios {
   with_tool(() => scenarios.check_all_or_nothing("{command} --replace"))
-}
-
-// The tests below are about groups of columns.
-
-const region_and_store = `
-  rule "region" for s in sales, t in stores where s.store = t.code then s.region = t.region
-  rule "has store" for s in sales where s.store is known then some t in stores with t.code = s.store
-
-  `
-
-test "a record meets a need in any spelling of a number" with scenarios {
-  with_tool(() => {
-    write_file("shop.rules", "compare stores.code, sales.store ignoring zeros\n" + region_and_store)
-    write_file("exact.rules", region_and_store)
-    write_file(
-      "stores.csv",
-      "code,region\n7,North\n8,South\n1000,East\n123456789012345678901234567890,East\n",
-    )
-    write_file(
-      "sales.csv",
-      "id,store,region\n1,7.0,\n2,008,\n3,9.0,\n4,9,West\n5,123456789012345678901234567891,\n6,1e3,\n",
-    )
-    expect run_command(command) == CommandResult {
-      stdout: summary("7 cells", "3 placeholders", "4 blanks left, standing for 2 unknowns"),
-    }
-
-    expect read_file("out/repaired/sales.csv")
-      == "id,store,region\n1,7.0,North\n2,008,South\n"
-        + "3,9.0,West\n4,9,West\n5,123456789012345678901234567891,\n6,1e3,\n"
-    expect run_command("exact.rules stores.csv sales.csv --out out --replace") == CommandResult {
-      stdout: summary("7 cells", "6 placeholders", "10 blanks left, standing for 5 unknowns"),
-    }
-  })
-}
-
-test "a fill is spelled by its list, its column, its group or a rule" with scenarios {
-  with_tool(() => {
-    write_file(
-      "shop.rules",
-      region_and_store + `
-        rule "web" for s in sales where s.store = "WEB" then s.region = "online"
-        rule "app" for s in sales where s.store = "APP" then s.region = "Online"
-        compare stores.region, sales.region
-          ignoring case and spaces
-          same "East", "E", "Est"
-        `,
-    )
-    write_file("stores.csv", "code,region\nS1,Est\nS2,North East\nS3,\n")
-    rows = "id,store,region\n1,S1,EAST \n2,S1,e\n3,S1,<East>\n4,S2,north  east\n5,S2,north east\n"
-      + "6,S2,north east\n7,S2,<north east>\n8,S3,Côte\n9,S3,côte\n10,S3,<CÔTE>\n11,S3,CÔTE\n"
-      + "12,WEB,<Online>\n13,APP,<Online>\n"
-
-    // The fills are in angle brackets.
-    write_file("sales.csv", rows.lines().map(line => "{line.cut('<').0}\n").join(""))
-    expect run_command(command) == CommandResult {
-      stdout: summary("10 cells", "2 placeholders", "0 blanks left, standing for 0 unknowns"),
-    }
-
-    expect read_file("out/repaired/sales.csv") == rows.replace("<", "").replace(">", "")
-    expect read_file("out/repaired/stores.csv")
-      == "code,region\nS1,Est\nS2,North East\nS3,CÔTE\nWEB,Online\nAPP,Online\n"
-  })
-}
-
-test "conditions go by a group's values, and what's blank is decided first" with scenarios {
-  with_tool(() => {
-    write_file(
-      "shop.rules",
-      `
-        compare sales.channel ignoring spaces and case same "web", "online"
-        rule "free" for same in sales where same.channel = "Web" then same.fee = "0"
-        rule "paid" for compare in sales where compare.channel != "ONLINE" then compare.fee = "5"
-        rule "gift" for s in sales where s.tier = "gold" then s.gift = "yes"
-        `,
-    )
-    header = "id,channel,fee,tier,gift\n"
-    write_file(
-      "sales.csv",
-      "{header}1, WEB,,gold,\n2,Online,,Gold,\n3,till,,none,no\n4,na,,none,no\n5,NA,,none,no\n",
-    )
-    expect run_command("shop.rules sales.csv --out out --blank NA") == CommandResult {
-      stdout: summary("5 cells", "0 placeholders", "3 blanks left, standing for 3 unknowns"),
-    }
-
-    expect read_file("out/repaired/sales.csv")
-      == "{header}1, WEB,0,gold,yes\n2,Online,0,Gold,\n"
-        + "3,till,5,none,no\n4,na,5,none,no\n5,NA,,none,no\n"
-  })
-}
-
-test "a mistake about a group is refused, and nothing is written" with scenarios {
-  with_tool(() => {
-    group = "compare stores.region, sales.region ignoring case\n"
-    write_file("refunds.csv", "store,region\nS1,\n")
-    write_file(
-      "shop.rules",
-      group
-        + `rule "refund" for r in refunds`
-        + "\n"
-        + "then some s in sales with s.store = r.store and s.region = r.region",
-    )
-    expect run_command("{command} refunds.csv") == refusal(
-      "shop.rules:3:60: sales.region and refunds.region can only be compared or equated if one "
-        + "'compare' names them both"
-    )
-
-    write_file("shop.rules", "{group}  same \"North\", \"N\"\n  same \"None\", \"n\"\n")
-    expect run_command(command)
-      == refusal(`shop.rules:3:16: this value is already in the list of "North"`)
-
-    write_file("shop.rules", group + `same "None", "NA"`)
-    expect run_command("{command} --blank NA")
-      == refusal("shop.rules:2:14: this text is a blank, not a value")
-    expect read_file("out/repaired/stores.csv") is none
-  })
-}
-
-test "earlier output is replaced whether or not it has spellings.csv" with scenarios {
-  with_tool(() => {
-    for group in ["", "compare sales.store, stores.code", "compare sales.store, stores.code", ""] {
-      write_file("shop.rules", same_region + group)
-      expect run_command("{command} --replace").exit_code == 0
-      expect (read_file("out/spellings.csv") is none) == group.is_empty()
-    }
-
-    write_file("mine/spellings.csv", "mine")
-    expect run_command("shop.rules stores.csv sales.csv --out mine --replace")
-      == refusal("mine holds something other than an earlier run's output")
-  })
-}
-
-// The tests below are about --mark.
-
-test "placeholders and filled rows are marked, and a named unknown isn't a fill" with scenarios {
-  with_tool(() => {
-    write_file("shop.rules", region_and_store)
-    write_file("stores.csv", "code,name,region\nS1,Harbour,North\nS2,Market,\nS3,Station,East\n")
-    write_file("sales.csv", "id,store,region\n1,S1,\n2,S2,South\n3,S3,West\n4,S3,\n5,S9,\n6,S9,\n")
-    expect run_command("{command} --mark origin --show-unknowns") == CommandResult {
-      exit_code: 1,
-      stdout: summary(
-        "3 cells",
-        "1 placeholder",
-        "5 blanks left, standing for 3 unknowns",
-        "1 contradiction",
-        [`1. "East" (region of stores row 4) against "West" (region of sales row 4)`],
-      ),
-    }
-
-    expect read_file("out/repaired/stores.csv")
-      == "code,name,region,origin\nS1,Harbour,North,\n"
-        + "S2,Market,South,filled\nS3,Station,East,\nS9,?1,?2,placeholder\n"
-    expect read_file("out/repaired/sales.csv")
-      == "id,store,region,origin\n1,S1,North,filled\n"
-        + "2,S2,South,\n3,S3,West,\n4,S3,?3,\n5,S9,?2,\n6,S9,?2,\n"
-  })
-}
-
-test "every file gets the column, in its own layout, unless it has it already" with scenarios {
-  with_tool(() => {
-    write_file("shop.rules", region_and_store)
-    write_file("stores.csv", "code;region\r\nS1;North\r\nS2;")
-    header = "id,\"made, how\",store,region\n"
-    write_file("sales.csv", "{header}1,,S1,\n2,,S2,South\n3,,S7,West\n4,,,\n")
-    write_file("regions.csv", "region\nNorth\nSouth\n")
-    expect run_command("{command} regions.csv --mark 'made, how' --show-unknowns")
-      == CommandResult {
-        stdout: summary("4 cells", "1 placeholder", "2 blanks left, standing for 2 unknowns"),
-      }
-
-    expect read_file("out/repaired/stores.csv")
-      == "code;region;made, how\r\nS1;North;\r\nS2;South;filled\r\nS7;West;placeholder"
-    expect read_file("out/repaired/sales.csv")
-      == "{header}1,filled,S1,North\n2,,S2,South\n3,,S7,West\n4,,?1,?2\n"
-    expect read_file("out/repaired/regions.csv") == "region,\"made, how\"\nNorth,\nSouth,\n"
-  })
-}
-
-test "a rule can only name the column in a run without --mark" with scenarios {
-  with_tool(() => {
-    write_file(
-      "shop.rules",
-      "# Sales in the East are made at the till.\n"
-        + `rule "till" for s in sales where s.region = "East" then s.origin = "till"`,
-    )
-    write_file("sales.csv", "id,origin,region\n1,,\n2,,East\n")
-    expect run_command("shop.rules sales.csv --out out --mark origin") == refusal(
-      "shop.rules:2:59: origin is the column for --mark, so no rule or group can name it"
-    )
-    expect run_command("shop.rules sales.csv --out out") == CommandResult {
-      stdout: summary("1 cell", "0 placeholders", "2 blanks left, standing for 2 unknowns"),
-    }
-  })
-}
-
-test "only a column with exactly that name is used for marks" with scenarios {
-  with_tool(() => {
-    write_file(
-      "shop.rules",
-      `
-        compare stores.code, sales.store ignoring zeros
-        rule "has store" for s in sales then some t in stores with t.code = s.store
-        rule "till" for s in sales where s.store = "7" then s.Origin = "till"
-        `,
-    )
-    write_file("stores.csv", "code\n7\n")
-    write_file("sales.csv", "id,store,Origin\n1,7.0,\n2,9,\n")
-    expect run_command("{command} --mark origin") == CommandResult {
-      stdout: summary("2 cells", "1 placeholder", "1 blank left, standing for 1 unknown"),
-    }
-
-    expect read_file("out/repaired/stores.csv") == "code,origin\n7,\n9,placeholder\n"
-    expect read_file("out/repaired/sales.csv")
-      == "id,store,Origin,origin\n1,7.0,till,filled\n2,9,,\n"
-  })
-}
-
-test "a name that's empty or all spaces is refused" with scenarios {
-  with_tool(() => {
-    for name in ["", " ", "\t\u{a0}"] {
-      expect run_command("{command} --mark '{name}'")
-        == refusal("--mark: can't be empty or all spaces (see --help)")
-    }
-
-    expect read_file("out/repaired/stores.csv") is none
-  })
-}
-
-test "next week's repair keeps what the column has, and marks only its blanks" with scenarios {
-  with_tool(() => {
-    write_file("stores.csv", "code,region,how\nS1,North,filled\nS8,,placeholder\n")
-    write_file("sales.csv", "how,store,region\nmine,S1,\nNA,S1,\n ,S1,\nNA,S8,East\n,S9,West\n")
-    expect run_command("{command} --mark how --blank NA --show-unknowns") == CommandResult {
-      stdout: summary("6 cells", "1 placeholder", "0 blanks left, standing for 0 unknowns"),
-    }
-
-    expect read_file("out/repaired/stores.csv")
-      == "code,region,how\nS1,North,filled\nS8,East,placeholder\nS9,West,placeholder\n"
-    expect read_file("out/repaired/sales.csv")
-      == "how,store,region\nmine,S1,North\n"
-        + "filled,S1,North\nfilled,S1,North\nNA,S8,East\n,S9,West\n"
-  })
-}
-
-test "a file with no other column has the one for marks" with scenarios {
-  with_tool(() => {
-    write_file("shop.rules", `rule "r" for t in stores, s in sales then s.store = "S1"`)
-    for (before, after) in [("", "how\n"), ("\n", "\nhow\n"), ("how\n\"\"\nx", "how\n\"\"\nx")] {
-      write_file("stores.csv", before)
-      _ = run_command("{command} --mark how --replace --show-unknowns")
-      expect read_file("out/repaired/stores.csv") == after
-    }
-  })
 }
 
 // The tests below are about a contradiction's blanks in a condition.

@@ -121,3 +121,9 @@ pub const refund_in_region = `
     then refund.region = sale.region
 
   `
+
+pub const region_and_store = `
+  rule "region" for s in sales, t in stores where s.store = t.code then s.region = t.region
+  rule "has store" for s in sales where s.store is known then some t in stores with t.code = s.store
+
+  `
