@@ -1,5 +1,7 @@
+import server/scenarios { CommandResult, read_file, run_command, write_file }
+import ./main { command, with_tool }
 import ./repair
-import ./samples { has_store, has_store_in_region, sample, show }
+import ./samples { has_store, has_store_in_region, sample, show, summary }
 
 fn pruned(files: [Str], rules_text: Str) -> Text {
   given = sample(files, rules_text)
@@ -42,6 +44,54 @@ test "a sale whose region isn't disputed gets a placeholder that has it" {
     ["stores: code,region", "sales: store,region,zone / S1,East, / S1,North, / S2,East,"],
     has_store_in_region + one_store_per_region + zone,
   ) == "S1,East,!1 / S1,North,!1 / S2,East,?2 + S1,!1 + !3,East"
+}
+
+test "a store that's only known by its phone isn't written beside the one that has it"
+    with scenarios {
+  with_tool(() => {
+    write_file(
+      "shop.rules",
+      `
+        rule "call" for c in calls then some s in stores with s.phone = c.phone
+        rule "sale" for sale in sales then some s in stores with s.code = sale.store
+        rule "book" for s in stores, b in book where s.code = b.code then s.phone = b.phone
+        `,
+    )
+    write_file("stores.csv", "code,phone\n")
+    write_file("sales.csv", "id,store\n1,S9\n")
+    write_file("calls.csv", "id,phone\n1,555\n")
+    write_file("book.csv", "code,phone\nS9,555\n")
+    expect run_command("{command} calls.csv book.csv") == CommandResult {
+      stdout: summary("2 cells", "1 placeholder", "0 blanks left, standing for 0 unknowns"),
+    }
+
+    expect read_file("out/repaired/stores.csv") == "code,phone\nS9,555\n"
+  })
+}
+
+test "a store that a depot needs isn't written for its sales as well" with scenarios {
+  with_tool(() => {
+    write_file(
+      "shop.rules",
+      `
+        rule "sale" for sale in sales then some s in stores with s.code = sale.store
+        rule "depot" for d in depots then some s in stores with s.code = d.store and s.kind = "depot"
+        rule "load" for l in loads then some d in depots with d.store = l.store
+        `,
+    )
+    write_file("stores.csv", "code,kind\n")
+    write_file("sales.csv", "id,store\n1,S9\n2,S8\n")
+    write_file("loads.csv", "id,store\n1,S9\n")
+    write_file("depots.csv", "store,size\n")
+    expect run_command("{command} loads.csv depots.csv") == CommandResult {
+      stdout: summary("4 cells", "3 placeholders", "2 blanks left, standing for 2 unknowns"),
+    }
+
+    expect read_file("out/repaired/stores.csv") == "code,kind\nS8,\nS9,depot\n"
+    expect read_file("out/placeholders.csv")
+      == "table,row,rule,needed_by\nstores,2,sale,sales row 3\ndepots,2,load,loads row 2\n"
+        + "stores,3,depot,depots row 2\n"
+  })
 }
 
 // The tests below are about a store for the call, which the sale's store makes needless.

@@ -1,5 +1,7 @@
 // Checks which cells end in a contradiction, and that a disputed value leaves no consequences.
 // askers.tests has the cells that are drawn in by asking a needed record for a value.
+import server/scenarios { CommandResult, read_file, run_command, write_file }
+import ./main { with_tool }
 import ./samples {
   has_store_in_region, lines, one_region_per_code, parties, report_on, same_region, sample, show,
   summary, summary_of,
@@ -262,4 +264,61 @@ test "so do those that only their being equal links or fills" {
     == "1,?1,?2,v,North,!3,?4,?5 / 1,?1,?2,v,South,!6,?7,?8 [off on] [off on]"
   expect repaired(["{header} / 1,,Ann,v,North,,, / 1,,,,South,,,"], rules_text)
     == "1,?1,Ann,v,North,!2,?3,?4 / 1,?1,Ann,v,South,!5,?6,?7 [off on] [off on]"
+}
+
+const region_and_manager = `
+  rule "store" for a in sales, b in sales where a.store = b.store then a.region = b.region
+  rule "till" for a in sales, b in sales where a.till = b.till then a.region = b.region
+  rule "manager" for a in sales, b in sales where a.region = b.region then a.manager = b.manager
+
+  `
+
+test "a sale whose region is in a contradiction gets no manager by it" with scenarios {
+  with_tool(() => {
+    rows =
+      "store,till,region,manager\nS1,T1,North,\nS2,T2,South,Bob\nS1,T1,,Ann\nS2,T2,,\nS1,T2,,\n"
+    write_file("shop.rules", region_and_manager)
+    write_file("sales.csv", rows)
+    expect run_command("shop.rules sales.csv --out out") == CommandResult {
+      exit_code: 1,
+      stdout: summary(
+        "0 cells",
+        "0 placeholders",
+        "6 blanks left, standing for 4 unknowns",
+        "1 contradiction",
+        [`1. "North" (region of sales row 2) against "South" (region of sales row 3)`],
+      ),
+    }
+
+    expect read_file("out/repaired/sales.csv") == rows
+  })
+}
+
+test "nor if the contradiction comes later, though other unknowns still match" with scenarios {
+  with_tool(() => {
+    write_file(
+      "shop.rules",
+      region_and_manager + `
+        rule "zone" for s in sales, t in stores where s.store = t.code then s.zone = t.zone
+        rule "region" for s in sales, z in zones where s.zone = z.code then s.region = z.region
+        `,
+    )
+    header = "store,till,zone,region,manager\n"
+    write_file("sales.csv", "{header}S1,T1,,,Ann\nS2,T2,,,Bob\nS1,T2,,,\nS3,T3,,,Cy\nS3,T4,,,\n")
+    write_file("stores.csv", "code,zone\nS1,Z1\nS2,Z2\n")
+    write_file("zones.csv", "code,region\nZ1,North\nZ2,South\n")
+    expect run_command("shop.rules sales.csv stores.csv zones.csv --out out") == CommandResult {
+      exit_code: 1,
+      stdout: summary(
+        "4 cells",
+        "0 placeholders",
+        "8 blanks left, standing for 5 unknowns",
+        "1 contradiction",
+        [`1. "North" (region of zones row 2) against "South" (region of zones row 3)`],
+      ),
+    }
+
+    expect read_file("out/repaired/sales.csv")
+      == "{header}S1,T1,Z1,,Ann\nS2,T2,Z2,,Bob\nS1,T2,Z1,,\nS3,T3,,,Cy\nS3,T4,,,Cy\n"
+  })
 }

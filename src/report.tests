@@ -1,4 +1,6 @@
-import ./samples { has_store, has_store_in_region, lines, report_on, same_region, sample }
+import server/scenarios { CommandResult, read_file, run_command, write_file }
+import ./main { command, with_tool }
+import ./samples { has_store, has_store_in_region, lines, report_on, same_region, sample, summary }
 
 fn shops() -> Report {
   report_on(
@@ -118,4 +120,38 @@ test "the names go in order, and skip just the values of the files and the rules
   expect lines(report, "repaired/t.csv", show_unknowns: true)[1..1 + expected.size]
       .map(line => "{line.cut(',').0}")
     == expected
+}
+
+test "an unknown's name skips those that the files have as values" with scenarios {
+  with_tool(() => {
+    write_file("shop.rules", same_region)
+    write_file("stores.csv", "code,region\nS1,?1\nS2,\nS4,\n")
+    write_file("sales.csv", "id,store,region\n1,S1,\n2,S2,\n3,S3,?3\n")
+    for flags in ["", "--show-unknowns --replace"] {
+      expect run_command("{command} {flags}") == CommandResult {
+        stdout: summary("1 cell", "0 placeholders", "3 blanks left, standing for 2 unknowns"),
+      }
+
+      expect read_file("out/unknowns.csv")
+        == "table,row,column,unknown,contradiction\n"
+          + "stores,3,region,?2,\nstores,4,region,?4,\nsales,3,region,?2,\n"
+    }
+
+    expect read_file("out/repaired/stores.csv") == "code,region\nS1,?1\nS2,?2\nS4,?4\n"
+    expect read_file("out/repaired/sales.csv") == "id,store,region\n1,S1,?1\n2,S2,?2\n3,S3,?3\n"
+
+    // The names are ordinary values to the next run.
+    write_file(
+      "check.rules",
+      `
+        rule "stores" for t in stores, w in wanted where t.code = w.id then t.region = w.region
+        rule "sales" for s in sales, w in wanted where s.id = w.id then s.region = w.region
+        `,
+    )
+    write_file("wanted.csv", "id,region\nS1,?1\nS2,?2\nS4,?4\n1,?1\n2,?2\n3,?3\n")
+    repaired = "out/repaired/stores.csv out/repaired/sales.csv"
+    expect run_command("check.rules {repaired} wanted.csv --out checked") == CommandResult {
+      stdout: summary("0 cells", "0 placeholders", "0 blanks left, standing for 0 unknowns"),
+    }
+  })
 }

@@ -1,4 +1,7 @@
 import random
+import server/scenarios { CommandResult, read_file, run_command, write_file }
+import ./main { command, refusal, with_tool }
+import ./samples { summary }
 
 // A column named `mark` is the one for marks.
 fn table_of(text: Str) -> Table {
@@ -177,4 +180,38 @@ test "quoting a column's name settles which of two separators is meant" {
   expect table_of("code,hours (open;close){rows}").columns == ["code,hours (open", "close)"]
   expect table_of(each("\"code\",hours (open;close)", "code,\"hours (open;close)\"") + rows).columns
     == ["code", "hours (open;close)"]
+}
+
+const hours = "code;hours\nS1;\"Mon-Fri, 9-5\nSat, 9-1\nSun, closed\"\n"
+
+test "a file is read by the one separator that fits it, or as before if several do" with scenarios {
+  with_tool(() => {
+    write_file(
+      "shop.rules",
+      `
+        rule "tags" for sale in sales, s in stores where sale.store = s.code
+          then sale.tags = s."tags (a|b|c)"
+        rule "hours" for sale in sales, o in opening where sale.store = o.code
+          then sale.hours = o.hours
+        `,
+    )
+    write_file("stores.csv", "code,\"tags (a|b|c)\"\nS1,x|y\nS2,x|y|z\n")
+    write_file("opening.csv", hours)
+    write_file("sales.csv", "store;tags;hours;price, EUR\nS1;;;1,50\nS2;;;2,75\n")
+    expect run_command("{command} opening.csv") == CommandResult {
+      stdout: summary("3 cells", "0 placeholders", "1 blank left, standing for 1 unknown"),
+    }
+
+    expect read_file("out/repaired/sales.csv")
+      == "store;tags;hours;price, EUR\nS1;x|y;\"Mon-Fri, 9-5\nSat, 9-1\nSun, closed\";1,50\n"
+        + "S2;x|y|z;;2,75\n"
+  })
+}
+
+test "a file that no separator fits is refused" with scenarios {
+  with_tool(() => {
+    write_file("opening.csv", hours + "S2;closed;Sun\n")
+    expect run_command("{command} opening.csv")
+      == refusal("opening.csv:2: an unquoted cell contains a quote")
+  })
 }
