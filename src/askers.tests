@@ -366,7 +366,7 @@ test "a sale that a store on file meets stays out, though its rule is written fi
     )
 }
 
-test "a blank that asks by another rule is listed too" {
+test "a blank region is listed, though the contradicted sale asks by another rule" {
   report = channeled(["S1,West,,till", "S1,,,web"], till_and_web())
   expect parties(report).has("1,,sales,3,region")
   expect summary_of(report)
@@ -379,7 +379,7 @@ test "a blank that asks by another rule is listed too" {
     )
 }
 
-test "that blank is filled when nothing is in contradiction" {
+test "a blank region that asks by its own rule is filled when nothing is in contradiction" {
   report = channeled(["S1,East,,till", "S1,,,web"], till_and_web())
   expect lines(report, "repaired/sales.csv")[1..] == ["1,S1,East,East,till", "2,S1,East,East,web"]
   expect summary_of(report)
@@ -412,7 +412,7 @@ test "a sale is listed though it asks later than the one that's contradicted fir
 }
 
 // The head office lets the web's sale ask, but first it puts the staff's region in dispute.
-test "so is one whose later step comes after an unrelated contradiction" {
+test "a sale is listed though it only asks after an unrelated contradiction has shown" {
   report = report_on(
     [
       "stores: code,region / S1,East",

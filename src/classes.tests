@@ -11,7 +11,7 @@ fn value_of(kind: Kind) -> Value? {
   }
 }
 
-test "agrees with relabeling a plain list" (
+test "linking cells agrees with relabeling a plain list" (
   kinds: [Kind; cell_count],
   links: List<(SmallCell, SmallCell)>,
 ) {

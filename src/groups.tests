@@ -34,7 +34,7 @@ test "a number goes by its exact value, however long" {
   expect not are_one([:zeros], "0.{long}1", "0.{long}2")
 }
 
-test "anything else is only text" {
+test "a text that isn't a plain decimal number keeps its zeros" {
   expect not are_one([:zeros], "7", each("+7", "7.", "7.0.0", "7,0", "7e0", " 7", "٧"))
   for (a, b) in [("1e3", "1000"), ("S07", "S7"), (".5", "0.5"), ("--07", "--7"), ("-", "0")] {
     expect not are_one([:zeros], a, b)

@@ -134,7 +134,7 @@ test "a name that's empty or all spaces is refused" with scenarios {
   })
 }
 
-test "next week's repair keeps what the column has, and marks only its blanks" with scenarios {
+test "a run keeps what the column for marks already has, and marks only its blanks" with scenarios {
   with_tool(() => {
     write_file("stores.csv", "code,region,how\nS1,North,filled\nS8,,placeholder\n")
     write_file("sales.csv", "how,store,region\nmine,S1,\nNA,S1,\n ,S1,\nNA,S8,East\n,S9,West\n")

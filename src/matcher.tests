@@ -58,12 +58,12 @@ test "a group that matches itself doesn't make every pair" {
 
 const others = "a in t, b in t where a.x = b.x and a.y != b.y"
 
-test "nor do records that only have to differ" {
+test "records that only have to differ don't make every pair" {
   expect matches(others, List.filled_by(1000, y => (0, y))).size < 12_000
 }
 
 // A rule that needs a record tells its records apart by the fields that it asks for.
-test "nor do they when one of them asks for a record, and yet each that could ask does" (
+test "a != rule that needs a record makes few pairs, yet each record that could ask does" (
   seed: u64,
 ) {
   var rng = random.new(seed), found = List<List<RecordId>>()
@@ -102,7 +102,9 @@ test "the pairs with a hub connect all that every pair would" (seed: u64) {
 }
 
 // A cell that's in a contradiction meets the same conditions, but puts its record in another group.
-test "they do so whichever cells are contested, and however few values differ" (seed: u64) {
+test "hubs connect all that every pair would, with contested cells and few different values" (
+  seed: u64,
+) {
   given = sample(
     ["t: w,x,y,z"],
     `rule "r" for a in t, b in t where a.w = b.w and a.x = b.x and a.y = b.y and a.z != b.z `
@@ -198,6 +200,6 @@ test "every match is found once, and in the same order however it's searched for
 }
 
 // Today a sweep finishes for 13 of these.
-test "that holds when a sweep finds them" {
+test "a sweep finishes for many of the drawn lookups, and finds the same matches" {
   expect List.filled_by(20, seed => u64(seed)).count(check_search) >= 10
 }

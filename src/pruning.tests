@@ -20,7 +20,7 @@ test "placeholders that are still needed are kept" {
     == "S9 + S9,?1 + ?1"
 }
 
-test "one that turns out to be a record on file goes, and so do those that were made for it" {
+test "a placeholder that turns out to be a record on file goes, with those that were made for it" {
   files: List<Str> = [
     "stores: code,region,manager / S1,West,Ann",
     "sales: store,region / ,West",
@@ -30,7 +30,7 @@ test "one that turns out to be a record on file goes, and so do those that were 
     == "S1,West,Ann / S1,West / Ann"
 }
 
-test "one that differs from a record on file only where it's disputed goes" {
+test "a placeholder goes if it differs from a record on file only where it's disputed" {
   expect pruned(
     ["stores: code,region / S1,West", "sales: store,region / S9,West"],
     has_store_in_region + one_store_per_region,
@@ -111,27 +111,27 @@ fn called(more_rules: Str) -> Text {
 
 const has_staff = `rule "staff" for s in stores then some p in staff with p.store = s.code `
 
-test "those that were made for it go with it, even if they need it in their turn" {
+test "placeholders that were made for a needless store go with it, even if they need it in turn" {
   has_a_store = `rule "back" for p in staff then some s in stores with s.code = p.store`
   expect called(has_staff + each("", has_a_store)) == "S9,555 + S9,555,?1 + S9,?2"
 }
 
-test "it goes though it meets a need of its own" {
+test "a needless store goes, though it meets a need of its own" {
   expect called(`rule "own" for s in stores then some t in stores with t.code = s.code`)
     == "S9,555 + S9,555,?1"
 }
 
-test "one that was made for it stays if another record needs that too" {
+test "a placeholder that was made for a needless store stays if another record needs it" {
   expect called(`rule "boss" for s in stores then some p in staff with p.id = s.phone`)
     == "S9,555 + S9,555,?1 + ?2,555"
 }
 
-test "of two that end up the same, one stays" {
+test "of two placeholders that end up the same, one stays" {
   by_phone = `rule "code" for s in stores, c in sales where s.phone = c.phone then s.code = c.store`
   expect called(by_phone) == "S9,555 + S9,555,?1"
 }
 
-test "it goes though a contradiction has left blank what its rule states" {
+test "a needless store goes, though a contradiction has left blank what its rule states" {
   rules_text = `
     rule "depot" for c in sales then some s in stores with s.code = c.store and s.kind = "depot"
     rule "shop" for s in stores then s.kind = "shop"
@@ -143,7 +143,7 @@ test "it goes though a contradiction has left blank what its rule states" {
 }
 
 // The first has nothing left but blanks, so the one that it needed does for its rule as well.
-test "one that was made for a wholly disputed placeholder may be written in its place" {
+test "a wholly disputed placeholder may give way to one that was made for it" {
   rules_text = `
     rule "1" for r in t then some s in u with s.a = "p" and s.b = r.a and s.c = r.c
     rule "2" for r in u then some s in u with s.c = "p"
@@ -152,7 +152,7 @@ test "one that was made for a wholly disputed placeholder may be written in its 
   expect pruned(["t: a,c / r,p", "u: a,b,c"], rules_text) == "r,p + ?1,?2,p"
 }
 
-test "one that has what its rule states doesn't give way to one in which that's disputed" {
+test "a placeholder with what its rule states doesn't give way to one in which that's disputed" {
   rules_text = `
     rule "1" for r in t then some s in t with s.b = r.b and s.c = "q" and s.a = r.c
     rule "2" for r in t, s in t where r.c = "p" and s.a != r.c then r.c = s.c

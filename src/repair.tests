@@ -37,7 +37,7 @@ test "a value that's disputed later leaves no consequences" {
     == "North,North,open,North,cold"
 }
 
-test "nor does it leave a contradiction of its making" {
+test "a value that's disputed later leaves no contradiction of its making" {
   rules_text = late_dispute + `rule "warm" for r in t then r.y = "warm"`
   expect repaired(["t: a,b,gate,x,y / North,South,,,"], rules_text)
     == "North,South,open,!1,warm [North South]"
@@ -51,7 +51,7 @@ test "a blank whose value would contradict itself stays blank, and is reported" 
   expect repaired(["t: a,b,x / North,South,"], rules_text) == "North,South,!1 [North South]"
 }
 
-test "a blank whose value would link it to two such blanks makes their contradictions one" {
+test "a blank whose value would link two self-contradicting blanks makes their contradictions one" {
   rules_text = `
     rule "1" for r in t then r.x = r.a and r.y = r.b and r.z = "North" and r.gate = "open"
     rule "2" for r in t where r.x = "North" then r.x = "South"
@@ -64,7 +64,7 @@ test "a blank whose value would link it to two such blanks makes their contradic
 }
 
 // y's dispute is of x's making. That only shows once z's contradiction has taken x in.
-test "a blank that such a contradiction takes in leaves no contradiction of its making" {
+test "a blank that's drawn into a self-contradiction leaves no contradiction of its making" {
   rules_text = `
     rule "1" for r in t then r.x = "North" and r.y = r.a
     rule "2" for r in t where r.x is known then r.y = "West"
@@ -90,7 +90,7 @@ test "a dispute in each new placeholder doesn't make them go on for ever" {
 }
 
 // If each placeholder's a were a new unknown, the next would be made for it.
-test "nor does a cell that a dispute leaves out of each new placeholder" {
+test "a cell that a dispute leaves out of each new placeholder doesn't make them go on for ever" {
   rules_text = `
     rule "1" for r in t then some s in t with s.a = r.b and s.b = r.a
     rule "2" for r in t then r.b = "X" and r.b = "Y"
@@ -167,7 +167,7 @@ test "contradictions that share a cell are one" {
   ]
 }
 
-test "a wrong code makes the same contradictions when no blank could take a name" {
+test "a wrong code makes three contradictions, even when no blank could take a name" {
   report = report_on([miscoded], one_store_per_key)
   expect summary_of(report) == miscoded_summary("0 cells", "3 blanks left, standing for 3 unknowns")
 }
@@ -187,7 +187,7 @@ test "a listed value meets its own record's conditions, and a listed blank doesn
   expect summary_of(report) == miscoded_summary("1 cell", "6 blanks left, standing for 4 unknowns")
 }
 
-test "once the code is mended, every blank is filled" {
+test "every blank of the stores is filled when no code is wrong" {
   mended = miscoded.replace("S2,Harbour", "S1,Harbour")
   expect summary_of(report_on(["{mended} / ,,P2"], one_store_per_key))
     == summary("5 cells", "0 placeholders", "0 blanks left, standing for 0 unknowns")
@@ -229,7 +229,7 @@ test "a contradiction that rests on its own blanks being equal is reported, and 
 }
 
 // y is filled from b at once, and disputed a round before x is.
-test "nor does their being equal leave another contradiction" {
+test "blanks whose being equal puts them in dispute leave no other contradiction by it" {
   rules_text = linked_by_k + `
     rule "y" for r in t then r.y = r.b
     rule "gate" for r in t, s in t where r.x = s.x and r.a != s.a then r.gate = "open"
@@ -251,7 +251,7 @@ test "blanks match again once their dispute has cleared up" {
 }
 
 // While x is held, y's blanks are neither linked nor filled, so their hold seems to do nothing.
-test "so do those that only their being equal links or fills" {
+test "a dispute that clears up gives back the links and fills that rested on its equal blanks" {
   rules_text = linked_by_k + `
     rule "z" for r in t then r.z = "on"
     rule "gate" for r in t where r.z is known then r.gate = "open"
@@ -294,7 +294,8 @@ test "a sale whose region is in a contradiction gets no manager by it" with scen
   })
 }
 
-test "nor if the contradiction comes later, though other unknowns still match" with scenarios {
+test "a region that's disputed late brings no manager, though other unknowns still match"
+    with scenarios {
   with_tool(() => {
     write_file(
       "shop.rules",

@@ -49,7 +49,9 @@ fn splits(world: World) -> List<List<WorldRule>> {
   all
 }
 
-test "nor does splitting a rule by the values of a column" (seed: u64) {
+test "splitting a rule by the values of a column doesn't change what's filled or listed" (
+  seed: u64,
+) {
   for_each_small_world(seed, (world, outcome) => {
     for rules in splits(world) { expect fates_by(rules, world) == fates(world, outcome) }
   })

@@ -27,7 +27,7 @@ test "a spelling's cells count together, whichever column has them" {
     == "e,e / e, / e, / ,e"
 }
 
-test "a tie goes to the first in code point order" {
+test "a tie between spellings goes to the first in code point order" {
   expect retyped([each("a: x / east / East", "a: x / East / east")], "compare a.x ignoring case")
     == "East / East"
 }
@@ -243,7 +243,7 @@ test "a stated value is shown as it's quoted for that very cell" {
   expect report.summary()[4] == `  1. "p" (x of t row 2) against "east" (rule [r])`
 }
 
-test "so is one that's asked of a needed record" {
+test "a value that a rule asks of a needed record is shown as it's quoted for that cell" {
   report = report_on(
     ["stores: code,name,region / S1,East,west", "sales: store / S1"],
     one_region_per_code + `

@@ -10,15 +10,15 @@ fn left_out(count: Size, all: [(List<RecordId>, List<RecordId>)]) -> List<Record
   find(List.filled_by(count, id => id), calls, edit providers).keys()
 }
 
-test "where either of two could go, only one does" {
+test "where either of two placeholders could go, only one does" {
   expect left_out(3, [([], [0, 2]), ([], [1, 2]), ([], [0, 1]), ([], [2])]) == [0]
 }
 
-test "one that's needed by a placeholder that stays, stays" {
+test "a placeholder stays if one that stays needs it" {
   expect left_out(3, [([], [0]), ([0], [1]), ([1], [2])]).is_empty()
   expect left_out(3, [([], [2]), ([2], [1]), ([1], [0])]).is_empty()
 }
 
-test "those that only need each other go together" {
+test "placeholders that only need each other go together" {
   expect left_out(3, [([], [0, 2]), ([0], [1]), ([1], [0]), ([], [2])]) == [0, 1]
 }

@@ -85,7 +85,7 @@ table Piece  | text: Str {
 
 type Name = List<Piece> where 1 <= it.size <= 6
 
-test "next week's run finds the column for marks, whatever its name" (pieces: Name) {
+test "a second run finds the column for marks, whatever its name" (pieces: Name) {
   name = pieces.map(piece => piece.text).join("")
   for text in [
     "", "a", "a1\n", "a\nb;c;d\n", "a,b\n", "a;b\n", "a;b,c\n1;2,3\n", "a\tb\n1|2\t3\n",
@@ -184,7 +184,8 @@ test "quoting a column's name settles which of two separators is meant" {
 
 const hours = "code;hours\nS1;\"Mon-Fri, 9-5\nSat, 9-1\nSun, closed\"\n"
 
-test "a file is read by the one separator that fits it, or as before if several do" with scenarios {
+test "a file is read by the one separator that fits it, or by the guess if several do"
+    with scenarios {
   with_tool(() => {
     write_file(
       "shop.rules",

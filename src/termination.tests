@@ -59,7 +59,7 @@ fn self_needing_rules() -> List<WorldRule> {
 }
 
 // The equations fill, link and dispute the unknowns of each new placeholder, to keep it going.
-test "every two such rules that are let through end, with few placeholders" {
+test "every two small rules that are let through end, with few placeholders" {
   set_time_limit(120s)
   equations: List<Clause> = each(
     [],
