@@ -1,6 +1,8 @@
 import graph
 import random
-import ./samples { lines, report_on, sample }
+import server/scenarios { CommandResult, read_file, run_command, write_file }
+import ./main { with_tool }
+import ./samples { lines, report_on, sample, summary }
 import ./values { Value }
 
 // Adds a row of the first table, whose cells follow those of the earlier records.
@@ -141,6 +143,39 @@ test "a rule with one != reaches every record, whichever of its cells are in dis
       then a.v = b.v
     `)
   expect lines(report, "repaired/t.csv")[1..].all(line => line.ends_with(",found"))
+}
+
+test "a lookup across four files fills both the sales and the rate that's missing" with scenarios {
+  with_tool(() => {
+    write_file(
+      "tax.rules",
+      `
+        rule "tax" for store in stores, product in products, tax in taxes, sale in sales
+          where sale.store = store.code and sale.product = product.code
+            and tax.region = store.region and tax.category = product.category
+          then sale.rate = tax.rate
+        `,
+    )
+    write_file("products.tsv", "code\tcategory\nP1\tfood\nP2\ttools\n")
+    write_file("sales.csv", "id,store,product,rate\n1,S1,P1,\n2,S2,P2,\n3,S2,P1,7\n4,S9,P1,\n")
+    write_file(
+      "stores.csv",
+      "\"code\",region,hours (open;break;back;close)\nS1,North,9;12;13;17\nS2,South,8;12;14;18\n",
+    )
+    write_file(
+      "taxes.csv",
+      "region|category|rate\nNorth|food|5\nNorth|tools|19\nSouth|food|\nSouth|tools|20\n",
+    )
+    expect run_command("tax.rules products.tsv sales.csv stores.csv taxes.csv --out out")
+      == CommandResult {
+        stdout: summary("3 cells", "0 placeholders", "1 blank left, standing for 1 unknown"),
+      }
+
+    expect read_file("out/repaired/sales.csv")
+      == "id,store,product,rate\n1,S1,P1,5\n2,S2,P2,20\n3,S2,P1,7\n4,S9,P1,\n"
+    expect read_file("out/repaired/taxes.csv")
+      == "region|category|rate\nNorth|food|5\nNorth|tools|19\nSouth|food|7\nSouth|tools|20\n"
+  })
 }
 
 const table_size = 160

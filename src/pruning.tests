@@ -69,6 +69,30 @@ test "a store that's only known by its phone isn't written beside the one that h
   })
 }
 
+test "a needless store isn't written for the sake of its own staff" with scenarios {
+  with_tool(() => {
+    write_file(
+      "shop.rules",
+      `
+        rule "call" for c in sales then some s in stores with s.phone = c.phone
+        rule "sale" for c in sales then some s in stores with s.code = c.store
+        rule "book" for s in stores, c in sales where s.code = c.store then s.phone = c.phone
+        rule "staff" for s in stores then some p in staff with p.store = s.code
+        rule "home" for p in staff then some s in stores with s.code = p.store
+        `,
+    )
+    write_file("sales.csv", "store,phone\nS9,555\n")
+    write_file("stores.csv", "code,phone\n")
+    write_file("staff.csv", "store\n")
+    expect run_command("shop.rules sales.csv stores.csv staff.csv --out out") == CommandResult {
+      stdout: summary("3 cells", "2 placeholders", "0 blanks left, standing for 0 unknowns"),
+    }
+
+    expect read_file("out/repaired/stores.csv") == "code,phone\nS9,555\n"
+    expect read_file("out/repaired/staff.csv") == "store\nS9\n"
+  })
+}
+
 test "a store that a depot needs isn't written for its sales as well" with scenarios {
   with_tool(() => {
     write_file(

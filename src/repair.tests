@@ -51,6 +51,26 @@ test "a blank whose value would contradict itself stays blank, and is reported" 
   expect repaired(["t: a,b,x / North,South,"], rules_text) == "North,South,!1 [North South]"
 }
 
+test "a rule still fills the other rows, beside one whose fill would contradict itself" {
+  report = report_on(
+    ["sales: id,said,moved,region / 1,North,South, / 2,East,South, / 3,North,,"],
+    `
+      rule "said" for s in sales then s.region = s.said
+      rule "moved" for s in sales where s.region = "North" then s.region = s.moved
+      `,
+  )
+  expect lines(report, "repaired/sales.csv")[1..]
+    == ["1,North,South,", "2,East,South,East", "3,North,North,North"]
+  expect summary_of(report)
+    == summary(
+      "3 cells",
+      "0 placeholders",
+      "1 blank left, standing for 1 unknown",
+      "1 contradiction",
+      [`1. "North" (said of sales row 2) against "South" (moved of sales row 2)`],
+    )
+}
+
 test "a blank whose value would link two self-contradicting blanks makes their contradictions one" {
   rules_text = `
     rule "1" for r in t then r.x = r.a and r.y = r.b and r.z = "North" and r.gate = "open"
@@ -226,6 +246,27 @@ test "a contradiction that rests on its own blanks being equal is reported, and 
   own = `rule "own" for r in t, s in t where r.x = s.x and r.a != s.a then r.x = r.a`
   expect repaired(["t: k,x,y,a / 1,,Ann,North / 1,,,South"], linked_by_k + own)
     == "1,!1,Ann,North / 1,!1,?2,South [North South]"
+}
+
+test "equal blanks still fill where they agree, beside two whose being equal is contradicted" {
+  sales = "sales: id,store,region,manager,said / 1,S1,,Ann,North / 2,S1,,,South / 3,S2,,Bob,East"
+    + " / 4,S2,,,East"
+  report = report_on([sales], `
+    rule "store" for a in sales, b in sales where a.store = b.store then a.region = b.region
+    rule "manager" for a in sales, b in sales where a.region = b.region then a.manager = b.manager
+    rule "said" for a in sales, b in sales where a.region = b.region and a.id != b.id
+      then a.region = a.said
+    `)
+  expect lines(report, "repaired/sales.csv")[1..]
+    == ["1,S1,,Ann,North", "2,S1,,,South", "3,S2,East,Bob,East", "4,S2,East,Bob,East"]
+  expect summary_of(report)
+    == summary(
+      "3 cells",
+      "0 placeholders",
+      "3 blanks left, standing for 2 unknowns",
+      "1 contradiction",
+      [`1. "North" (said of sales row 2) against "South" (said of sales row 3)`],
+    )
 }
 
 // y is filled from b at once, and disputed a round before x is.

@@ -71,6 +71,41 @@ test "the summary stops at ten contradictions" {
   expect lines(report, "contradictions.csv").size == 23
 }
 
+test "the summary numbers the first ten contradictions as they come in the input" with scenarios {
+  with_tool(() => {
+    var rows = "store,region\nS1,West\nS1,West\nS1,East\n" + "S1,North\n".repeat(3)
+    var details: List<Text> = [
+      `1. "East" (region of sales row 4) against "North" (region of sales row 5 and 2 more) and 1 `
+        + "other value",
+    ]
+
+    for store in 2..=11 { rows.add("S{store},East\nS{store},East\nS{store},West\n") }
+    for store in 2..=10 {
+      details.push(
+        "{store}. \"West\" (region of sales row {3 * store + 4}) against \"East\" (region of sales "
+          + "row {3 * store + 2} and 1 more)"
+      )
+    }
+
+    details.push("The rest are in contradictions.csv.")
+    write_file("sales.csv", rows)
+    write_file(
+      "shop.rules",
+      `rule "store" for a in sales, b in sales where a.store = b.store then a.region = b.region`,
+    )
+    expect run_command("shop.rules sales.csv --out out") == CommandResult {
+      exit_code: 1,
+      stdout: summary(
+        "0 cells",
+        "0 placeholders",
+        "0 blanks left, standing for 0 unknowns",
+        "11 contradictions",
+        details.map(line => line[..]),
+      ),
+    }
+  })
+}
+
 // The tests below are about the names of unknowns.
 
 // Where a text such as ?1 can stand. Only the first five make it a value.

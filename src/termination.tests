@@ -1,5 +1,7 @@
+import server/scenarios { CommandResult, read_file, run_command, write_file }
+import ./main { refusal, with_tool }
 import ./model { breeds_for_ever }
-import ./samples { sample }
+import ./samples { sample, summary }
 import ./worlds { Clause, Operand, World, WorldRule }
 
 fn runaway_in(text: Str) -> Runaway? {
@@ -26,6 +28,36 @@ test "two rules may need each other's records, unless a new unknown goes round" 
   back = `rule "b" for e in staff then some t in teams with t.lead =`
   expect runaway_in("{leads} {back} e.id") is none
   expect runaway_in("{leads} {back} e.boss") is not none
+}
+
+test "a runaway that's mended with 'is known' follows the bosses to the top" with scenarios {
+  with_tool(() => {
+    chart = `rule "chart" for e in staff, c in chart where e.name = c.name then e.boss = c.boss`
+    for (name, condition) in [("any", ""), ("known", "where e.boss is known")] {
+      write_file(
+        "{name}.rules",
+        "{chart}\nrule \"boss\" for e in staff {condition} then some b in staff with b.name = e.boss",
+      )
+    }
+
+    write_file("staff.csv", "name,boss\nAnn,Bob\n")
+    write_file("chart.csv", "name,boss\nBob,Cy\nCy,Di\n")
+    rest = "staff.csv chart.csv --out out"
+    expect run_command("any.rules {rest}") == refusal(
+      "any.rules:2: this rule could create placeholders for ever, since one for a blank in "
+        + "staff.boss can lead to a new blank there. Use 'is known' to leave those blanks out"
+    )
+
+    expect run_command("known.rules {rest}") == CommandResult {
+      stdout: summary("5 cells", "3 placeholders", "1 blank left, standing for 1 unknown"),
+    }
+
+    staff = "name,boss\nAnn,Bob\nBob,Cy\nCy,Di\nDi,\n"
+    expect read_file("out/repaired/staff.csv") == staff
+    expect run_command("known.rules {rest}")
+      == refusal("out holds an earlier run's output, which --replace replaces")
+    expect read_file("out/repaired/staff.csv") == staff
+  })
 }
 
 // Returns every rule that needs a record of its own table, and only looks at two of its columns.
