@@ -1,13 +1,6 @@
 // Runs passes of the chase until one leaves no trace of a disputed value.
-//
-// A blank may be filled, lead to other fills, and only then turn out to be disputed. Keeping those
-// consequences would be choosing the value that came first. So the blank is held, which keeps it
-// unfilled, and the chase starts again. That may also clear up disputes that were themselves among
-// the consequences, so holds that a whole pass finds no clash for are released. If one keeps coming
-// back, the links that disputed it are reinstated, so every dispute is a clash in the last pass.
-// They're also reinstated if a dispute stands, but its holds keep some cell from asking again.
-//
-// The same goes for linked blanks that a condition may have taken as equal before their dispute.
+part holds
+
 import ./chase { Asker, Chase, Hindsight }
 import ./classes { Cell }
 import ./dataset { Dataset, Link, Purpose }
@@ -81,30 +74,6 @@ pub fn Repair.contradiction_of(self, cell: Cell) -> Size? {
 
   try @disputes.position(@pass.classes.leaders[cell])
 }
-
-// What put a class in dispute in one pass. If it had no clash of its own, it was disputed because
-// of its held cells, and `earlier` has the positions of all their grounds. Taking just one would
-// let the order of the rows choose. With those grounds' links, its own always make a clash.
-type Ground { links: List<Link> = [], earlier: Set<Size> = Set() }
-
-// `held` has each held cell's position in `grounds`.
-type Holds {
-  held: Map<Cell, Size> = Map(),
-  grounds: List<Ground> = [],
-  // The positions whose links every pass makes again.
-  reinstated: Set<Size> = Set(),
-  // The cells that asked a placeholder in each ground, until it's reinstated for their sake.
-  askers: Map<Size, List<Asker>> = Map(),
-  // The requests that the held cells go on making.
-  contradicted: Set<Request> = Set(),
-  // The cells that have been held, and those whose grounds have been reinstated.
-  ever_held: Set<Cell> = Set(),
-  ever_reinstated: Set<Cell> = Set(),
-  // The placeholders that `hear_out` has made wait.
-  ever_deferred: Set<Purpose> = Set(),
-}
-  claim every cell, _ in @held { @ever_held.has(cell) }
-  claim every cell in @ever_reinstated { @ever_held.has(cell) }
 
 pub fn run(rules: [Rule], tables: [Table]) -> Repair {
   // The result comes from a pass in which no value had to be taken back.
@@ -192,150 +161,6 @@ pub fn run(rules: [Rule], tables: [Table]) -> Repair {
 
     holds.reinstate(idle)
   }
-}
-
-fn Holds.finding_count(self) -> Int { @ever_held.size + @ever_reinstated.size }
-
-spec fn Holds.are_among(self, cell_count: Int) -> Bool {
-  every cell in @ever_held { cell < cell_count }
-}
-
-proof fn Holds.are_no_more_than(self, cell_count: Size) {
-  require @are_among(cell_count)
-
-  about Holds.are_among
-  claim @held.size <= cell_count
-    and @ever_held.size <= cell_count
-    and @ever_reinstated.size <= cell_count
-
-  pigeonhole_in_range(@held.keys(), cell => cell, 0, cell_count)
-  pigeonhole_in_range(@ever_held.keys(), cell => cell, 0, cell_count)
-}
-
-fn Holds.release(edit self, cells: [Cell]) {
-  for cell in cells { @held.swap_remove(cell) }
-}
-
-// The links that disputed these cells are made again, and each becomes a clash like any other. It
-// isn't proved that they always do, so that's checked here.
-fn Holds.reinstate(edit self, cells: [Cell]) {
-  claim @ever_reinstated.size == old @ever_reinstated.size + cells.size
-
-  for cell in cells {
-    @reinstated.add(@held[cell])
-    if not @ever_reinstated.add(cell) { panic("a cell has a clash once its ground is reinstated") }
-  }
-}
-
-// Reinstates the grounds that are still in dispute, in some part, but without one of their askers.
-// Returns whether there were any.
-fn Holds.reinstate_overlooked(edit self, pass: Chase, dataset: Dataset) -> Bool {
-  claim if result { @askers.size < old @askers.size }
-
-  count_before = @askers.size
-  for position in @askers.keys() {
-    stands =
-      @grounds[position].links.any(link => pass.is_in_dispute(link.a) or pass.is_in_dispute(link.b))
-    if stands and @askers[position].any(asker => pass.overlooks(asker, dataset)) {
-      @reinstated.add(position)
-      @askers.swap_remove(position)
-    }
-  }
-
-  @askers.size < count_before
-}
-
-fn Holds.hindsight(self) -> Hindsight {
-  claim every cell: Cell { result.held.has(cell) == @held.has(cell) }
-
-  // This visits each ground at most once. `graph.reachable` would too, but isn't proved to end.
-  var positions = copy @reinstated
-  for done in 0..@grounds.size {
-    if done == positions.size { break }
-    positions.add_all(@grounds[positions.key_at(done)].earlier)
-  }
-
-  Hindsight {
-    held: Set.of(@held.keys()),
-    contradicted: @contradicted,
-    reinstated: positions.keys().flat_map(position => @grounds[position].links),
-  }
-}
-
-// A pass that stops at a placeholder's dispute hasn't heard from the cells that would ask later,
-// and its holds may keep them from ever asking. So this tries the pass again with that placeholder
-// made last, and so on for the next that stops it. Only the grounds and their askers are kept.
-fn Holds.hear_out(edit self, pass: Chase, rules: [Rule], edit dataset: Dataset) {
-  claim dataset.tables == old dataset.tables and dataset.given.size >= old dataset.given.size
-
-  culprits = pass.culprits(dataset)
-  if culprits.size == pass.placeholders.size or @ever_deferred.has_all(culprits) { return }
-
-  var hindsight = @hindsight(), held = copy @held
-  hindsight.deferred = culprits
-  loop {
-    decreases (Size.largest() - hindsight.deferred.size, Size.largest() - hindsight.held.size)
-
-    trial = chase.run(rules, edit dataset, hindsight, is_first: false)
-    positions = @add_grounds(trial, held, dataset)
-    count_before = hindsight.deferred.size
-    hindsight.deferred.add_all(trial.culprits(dataset))
-    if hindsight.deferred.size > count_before { continue }
-    if trial.deferred.is_empty() { break }
-
-    // Some other dispute stopped it first, so that one is held for the remaining trials.
-    held_count = hindsight.held.size
-    hindsight.held.extend(trial.retracted)
-    if hindsight.held.size == held_count { break }
-    for cell in trial.retracted { held[cell] = positions[trial.classes.leaders[cell]] }
-  }
-
-  @ever_deferred.add_all(hindsight.deferred)
-}
-
-fn Holds.hold_retracted(edit self, pass: Chase, dataset: Dataset) {
-  proved require not pass.retracted.is_empty() and not @held.has(pass.retracted[0])
-  claim @held.size > old @held.size and @ever_held.size >= old @ever_held.size
-  claim every cell in @ever_held { (old @ever_held).has(cell) or pass.retracted.has(cell) }
-
-  positions = @add_grounds(pass, @held, dataset)
-  @ever_held.extend(pass.retracted)
-  for cell in pass.retracted { @held[cell] = positions[pass.classes.leaders[cell]] }
-  @contradicted.add_all(pass.contradicted)
-}
-
-// Adds a ground for each class that has a retracted cell, and returns their positions by leader.
-fn Holds.add_grounds(
-  edit self,
-  pass: Chase,
-  held: Map<Cell, Size>,
-  dataset: Dataset,
-) -> Map<Cell, Size> {
-  leaders = pass.classes.leaders
-  var positions = Map<Cell, Size>()
-  for leader in Set.of(pass.retracted.map(cell => leaders[cell])) {
-    positions[leader] = @grounds.size
-    @grounds.push(Ground {})
-  }
-
-  for link in pass.links {
-    position = positions.get(leaders[link.a]) else continue
-
-    // A later pass may not make the same copy, so the link goes to the original.
-    @grounds[position].links.push(Link { ..link, b: dataset.original(link.b) })
-  }
-
-  for asker in pass.askers {
-    position = positions.get(leaders[asker.cell]) else continue
-    @askers.get_or_insert(position, []).push(asker)
-  }
-
-  for cell, earlier in held {
-    position = positions.get(leaders[cell]) else continue
-    if not pass.classes.has_clash(cell) { @grounds[position].earlier.add(earlier) }
-  }
-
-  positions
 }
 
 // The contradictions are the clashing classes of the same pass that fills the blanks. That's why no
