@@ -2,18 +2,25 @@
 //
 // A blank may be filled, lead to other fills, and only then turn out to be disputed. Keeping those
 // consequences would be choosing the value that came first. So the blank is held, which keeps it
-// unfilled, and the chase starts again. That may also clear up disputes that were themselves among
-// the consequences, so holds that a whole pass finds no clash for are released. If one keeps coming
-// back, the links that disputed it are reinstated, so every dispute is a clash in the last pass.
-// They're also reinstated if a dispute stands, but its holds keep some cell from asking again.
+// unfilled, and the chase starts again. The same goes for linked blanks that a condition may have
+// taken as equal before their dispute.
 //
-// The same goes for linked blanks that a condition may have taken as equal before their dispute.
+// Holding one cell may clear up disputes that were among its consequences, so a hold can also be
+// released. And it may hide its own dispute, whose links are then reinstated: every later pass
+// makes them, whether or not a rule still does. `Holds.revise` has the steps in order.
 part of repair
 
 // What put a class in dispute in one pass. If it had no clash of its own, it was disputed because
 // of its held cells, and `earlier` has the positions of all their grounds. Taking just one would
 // let the order of the rows choose. With those grounds' links, its own always make a clash.
 type Ground { links: List<Link> = [], earlier: Set<Size> = Set() }
+
+// The ways in which a whole pass can fail to bear out a hold.
+type DoubtKind =
+  | idle   // The cell's class has a value but no clash, so only a hold keeps it in dispute.
+  | apart  // The blank has no value, and only its hold keeps a condition from matching it.
+
+type Doubt { kind: DoubtKind, cells: List<Cell> }
 
 // `held` has each held cell's position in `grounds`.
 type Holds {
@@ -28,13 +35,105 @@ type Holds {
   // The cells that have been held, and those whose grounds have been reinstated.
   ever_held: Set<Cell> = Set(),
   ever_reinstated: Set<Cell> = Set(),
+  // The kinds of hold that have been released since either of those sets last grew.
+  released: Set<DoubtKind> = Set(),
   // The placeholders that `hear_out` has made wait.
   ever_deferred: Set<Purpose> = Set(),
 }
   claim every cell, _ in @held { @ever_held.has(cell) }
   claim every cell in @ever_reinstated { @ever_held.has(cell) }
 
-fn Holds.finding_count(self) -> Int { @ever_held.size + @ever_reinstated.size }
+// Revises the holds by what a pass found, and returns whether that calls for another pass. Only the
+// first step that applies is taken, since it may change what the later ones would see.
+fn Holds.revise(edit self, pass: Chase, rules: [Rule], edit dataset: Dataset) -> Bool {
+  proved require every cell: Cell { pass.held.has(cell) == @held.has(cell) }
+  proved require every cell in pass.retracted { cell < dataset.given.size }
+  proved require @are_among(dataset.given.size)
+  claim @are_among(dataset.given.size)
+  claim dataset.tables == old dataset.tables and dataset.given.size >= old dataset.given.size
+  claim if result { @have_moved_on_from(old self) }
+
+  // The last pass took nothing back, and has a clash wherever a held cell is in dispute.
+  claim result or (pass.retracted.is_empty() and identical(dataset, old dataset))
+  claim result
+    or every cell in pass.held { not pass.is_in_dispute(cell) or pass.classes.clashes(cell) }
+
+  // 1. Hold the cells that were disputed too late. The pass stopped there, so it can't show that
+  // anything else is out of dispute.
+  if not pass.retracted.is_empty() {
+    @hear_out(pass, rules, edit dataset)
+    @hold_retracted(pass, dataset)
+    return true
+  }
+
+  // 2. Stop held cells from giving their values to placeholders that are no longer in dispute.
+  if @contradicted.has_any(pass.cleared) {
+    @contradicted = @contradicted.difference(pass.cleared)
+    return true
+  }
+
+  // 3. Deal with the holds that the pass doesn't bear out, so that every dispute ends as a clash.
+  if @next_doubt(pass, dataset) is some(doubt) {
+    @release_or_reinstate(doubt, pass)
+    return true
+  }
+
+  // 4. The disputes that are left stand, so bring back any cell that their holds kept from asking.
+  @reinstate_overlooked(pass, dataset)
+}
+
+// Idle holds come first. Blanks that are apart are only released once nothing is idle, so that
+// neither kind is reinstated for a dispute of the other's making. But if they've been released and
+// have come back, they don't wait again.
+fn Holds.next_doubt(self, pass: Chase, dataset: Dataset) -> Doubt? {
+  claim if result is some(doubt) { not doubt.cells.is_empty() }
+  claim if result is none {
+    every cell, _ in @held { not pass.is_in_dispute(cell) or pass.classes.clashes(cell) }
+  }
+
+  idle = @held.keys().filter(cell => pass.is_in_dispute(cell) and not pass.classes.has_clash(cell))
+  apart = pass.kept_apart(dataset)
+  if not apart.is_empty() and (idle.is_empty() or @released.has(:apart)) {
+    return Doubt { kind: :apart, cells: apart }
+  }
+
+  if idle.is_empty() { none } else { Doubt { kind: :idle, cells: idle } }
+}
+
+// A hold that's in doubt is released, since its dispute may have cleared up. But a blank whose
+// value or whose being equal leads to its own dispute is held again as soon as it's released. So if
+// no new cell has been held or reinstated since the last release, the dispute is reinstated
+// instead.
+fn Holds.release_or_reinstate(edit self, doubt: Doubt, pass: Chase) {
+  proved require not doubt.cells.is_empty()
+  claim @have_moved_on_from(old self)
+
+  if @released.has(doubt.kind) {
+    @reinstate(doubt.cells)
+    return
+  }
+
+  @released.add(doubt.kind)
+  match doubt.kind {
+    :idle => @release(doubt.cells)
+    // The other holds that have no value go too, since they may only be waiting for these links.
+    :apart => @release(@held.keys().filter(cell => not pass.is_in_dispute(cell)))
+  }
+}
+
+// Each revision improves one of these counts, and leaves those before it as they were.
+spec fn Holds.have_moved_on_from(self, earlier: Holds) -> Bool {
+  (@finding_count(), @released.size, @held.size, -@contradicted.size, -@askers.size)
+    > (
+      earlier.finding_count(),
+      earlier.released.size,
+      earlier.held.size,
+      -earlier.contradicted.size,
+      -earlier.askers.size,
+    )
+}
+
+spec fn Holds.finding_count(self) -> Int { @ever_held.size + @ever_reinstated.size }
 
 spec fn Holds.are_among(self, cell_count: Int) -> Bool {
   every cell in @ever_held { cell < cell_count }
@@ -65,6 +164,8 @@ fn Holds.reinstate(edit self, cells: [Cell]) {
     @reinstated.add(@held[cell])
     if not @ever_reinstated.add(cell) { panic("a cell has a clash once its ground is reinstated") }
   }
+
+  @released.clear()
 }
 
 // Reinstates the grounds that are still in dispute, in some part, but without one of their askers.
@@ -136,10 +237,13 @@ fn Holds.hear_out(edit self, pass: Chase, rules: [Rule], edit dataset: Dataset) 
 fn Holds.hold_retracted(edit self, pass: Chase, dataset: Dataset) {
   proved require not pass.retracted.is_empty() and not @held.has(pass.retracted[0])
   claim @held.size > old @held.size and @ever_held.size >= old @ever_held.size
+  claim @ever_held.size > old @ever_held.size or @released.size == old @released.size
   claim every cell in @ever_held { (old @ever_held).has(cell) or pass.retracted.has(cell) }
 
   positions = @add_grounds(pass, @held, dataset)
+  count_before = @ever_held.size
   @ever_held.extend(pass.retracted)
+  if @ever_held.size > count_before { @released.clear() }
   for cell in pass.retracted { @held[cell] = positions[pass.classes.leaders[cell]] }
   @contradicted.add_all(pass.contradicted)
 }

@@ -84,19 +84,17 @@ pub fn run(rules: [Rule], tables: [Table]) -> Repair {
   claim terminates
 
   var dataset = Dataset(tables), holds = Holds {}, is_first = true
-  var count_at_release = 0, count_at_reunion = 0
   loop {
     spec cell_count = dataset.given.size
 
-    invariant holds.are_among(cell_count) and count_at_release <= holds.finding_count()
-    invariant count_at_reunion <= holds.finding_count()
+    invariant holds.are_among(cell_count)
     invariant not is_first or holds.ever_held.is_empty()
+
     decreases (
       Int(is_first),
       Size.largest() - cell_count,
-      2 * cell_count - count_at_release,
-      2 * cell_count - count_at_reunion,
-      cell_count - holds.ever_reinstated.size,
+      2 * cell_count - holds.finding_count(),
+      Size.largest() - holds.released.size,
       cell_count - holds.held.size,
       holds.contradicted.size,
       holds.askers.size,
@@ -105,61 +103,14 @@ pub fn run(rules: [Rule], tables: [Table]) -> Repair {
     pass = chase.run(rules, edit dataset, holds.hindsight(), is_first)
     is_first = false
 
-    // What such a pass found out, and how it numbered the cells, may depend on the rules' order.
     if pass.takes_turns and pass.has_dispute() {
+      // Only the first pass takes turns. What it found out, and how it numbered the cells, may
+      // depend on the rules' order, so none of that is kept.
       dataset = Dataset(tables)
-      continue
-    }
-
-    if not pass.retracted.is_empty() {
-      holds.hear_out(pass, rules, edit dataset)
-      holds.hold_retracted(pass, dataset)
-      continue
-    }
-
-    // A held cell may have given its value to a placeholder that's no longer in dispute.
-    if holds.contradicted.has_any(pass.cleared) {
-      holds.contradicted = holds.contradicted.difference(pass.cleared)
-      continue
-    }
-
-    // A blank whose value leads to its own dispute has no clash while it's held, and is held again
-    // as soon as it's released. So holds are only released if a new cell has been held, or a new
-    // ground reinstated, since the last time.
-    idle = holds.held.keys()
-      .filter(cell => pass.is_in_dispute(cell) and not pass.classes.has_clash(cell))
-
-    // The same goes for blanks whose being equal leads to their own dispute, and which have no
-    // value while they're held. They're only released once nothing is idle, so that neither kind is
-    // reinstated for a dispute of the other's making. The other holds that have no value go with
-    // them, since those may only be waiting for their links.
-    apart = pass.kept_apart(dataset)
-    if not apart.is_empty() and holds.finding_count() == count_at_reunion {
-      holds.reinstate(apart)
-      continue
-    }
-
-    if not apart.is_empty() and idle.is_empty() {
-      count_at_reunion = holds.finding_count()
-      holds.release(holds.held.keys().filter(cell => not pass.is_in_dispute(cell)))
-      continue
-    }
-
-    if idle.is_empty() {
-      if holds.reinstate_overlooked(pass, dataset) { continue }
-      prove every cell in pass.held { holds.held.keys().has(cell) }
-      prove every cell in pass.held { not pass.is_in_dispute(cell) or pass.classes.clashes(cell) }
+    } else if not holds.revise(pass, rules, edit dataset) {
       proof pass.disputes_are_clashes(dataset)
       return finish(dataset, pass)
     }
-
-    if holds.finding_count() > count_at_release {
-      count_at_release = holds.finding_count()
-      holds.release(idle)
-      continue
-    }
-
-    holds.reinstate(idle)
   }
 }
 
