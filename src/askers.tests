@@ -156,7 +156,7 @@ test "a contradiction reaches the sales through a placeholder that asked in its 
   ]
 }
 
-// Ann's two rows are one group to the matcher, which first meets them at S2.
+// Ann's two rows are one bucket to the matcher, which first meets them at S2.
 test "in a rule about two records, all who ask the disputed store are drawn in, and no others" {
   report = report_on(
     [

@@ -343,7 +343,7 @@ fn Chase.meet_needs(edit self, edit trackers: [Tracker], edit dataset: Dataset) 
 
       created = @create(trackers[position].need, want, purpose, edit dataset)
       for edit tracker in trackers {
-        if tracker.shape == purpose.shape { tracker.mark_made(want.demand, created) }
+        if tracker.shape == purpose.shape { tracker.note_made(want.demand, created) }
       }
 
       created

@@ -242,7 +242,7 @@ fn Ends.contradiction(self, start: Cell, chase: Chase, dataset: Dataset) -> Cont
     }
   }
 
-  // A copy isn't listed, since its original is. But it marks a placeholder that was asked for a
+  // A copy isn't listed, since its original is. But it points to a placeholder that was asked for a
   // value, and stepping toward that shows each cell that asked with the rule that it asked by.
   if steps.first_where(step => dataset.is_copy(step.cell)) is some(first_copy) {
     toward = Map.of(@steps_toward(first_copy.cell, chase), step => (step.cell, step))

@@ -1,19 +1,19 @@
-// Finds the combinations of groups that meet a rule's conditions.
+// Finds the combinations of buckets that meet a rule's conditions.
 //
-// A new group is joined with those that came before it, by always taking the lookup with the fewest
-// answers next. That can still be slow: a tax rate leads to every sale in its region, though few
-// are in its category. Starting from each sale would be quick, but nothing says so in advance. So
-// for each step that's wasted, a step is spent on sweeps, each of which starts from every group of
-// one variable. If one of them finishes, it has all the combinations that are still to come.
+// A new bucket is joined with those that came before it, by always taking the lookup with the
+// fewest answers next. That can still be slow: a tax rate leads to every sale in its region, though
+// few are in its category. Starting from each sale would be quick, but nothing says so in advance.
+// So for each step that's wasted, a step is spent on sweeps, each of which starts from every bucket
+// of one variable. If one of them finishes, it has all the combinations that are still to come.
 part of matcher
 
-// A group's position for each variable.
+// A bucket's position for each variable.
 type Combination = List<Size>
 
-// Chooses a group for `variable`, by looking up earlier variables' `keys` in one of its indexes.
+// Chooses a bucket for `variable`, by looking up earlier variables' `keys` in one of its indexes.
 type Step { variable: Size, index: Size, keys: List<Field> }
 
-// Each variable only goes through the groups below its limit.
+// Each variable only goes through the buckets below its limit.
 type Search {
   limits: List<Size>,
   is_chosen: List<Bool>,
@@ -26,51 +26,51 @@ fn Search.new(take limits: List<Size>) -> Search {
   Search { is_chosen: List.filled(limits.size, false), chosen: List.filled(limits.size, 0), limits }
 }
 
-// `done` counts the groups of its variable that it has started from.
+// `done` counts the buckets of its variable that it has started from.
 type Sweep { variable: Size, search: Search, done: Size = 0 }
 
-// How the groups that are waiting get their combinations. `swept` has those of a sweep that has
-// finished, by the serial of their latest group.
+// How the buckets that are waiting get their combinations. `swept` has those of a sweep that has
+// finished, by the serial of their latest bucket.
 type Race {
   waste: Int = 0,
   sweeps: List<Sweep>? = none,
   swept: Map<Size, List<Combination>>? = none,
 }
 
-// Returns the combinations of a variable's next group with the groups before it.
+// Returns the combinations of a variable's next bucket with the buckets before it.
 fn Matcher.join_next(edit self, variable: Size) -> List<Combination> {
-  group = @variables[variable].joined_count
+  bucket = @variables[variable].joined_count
   @variables[variable].joined_count += 1
   var found = if edit @race.swept is some(swept) {
-    swept.swap_remove(@variables[variable].groups.value_at(group).serial) else []
+    swept.swap_remove(@variables[variable].buckets.value_at(bucket).serial) else []
   } else {
     var search = Search(@variables.map(candidates => candidates.joined_count))
     if search.limits.has(0) { return [] }
-    @descend(variable, group, @variables.size - 1, edit search)
+    @descend(variable, bucket, @variables.size - 1, edit search)
     @sweep(search.step_count - search.found.size * @variables.size)
     search.found
   }
 
   // Their order decides which reason is given, so it mustn't depend on how they were found.
   if found.size > 1 {
-    found.sort_by(groups => @precedence[variable].map(at => groups[at]))
+    found.sort_by(buckets => @precedence[variable].map(at => buckets[at]))
   }
 
   found
 }
 
 // Adds to the waste, and spends as many steps on the sweeps. None could finish in fewer steps than
-// it has groups, so they don't begin until the waste is more than that.
+// it has buckets, so they don't begin until the waste is more than that.
 fn Matcher.sweep(edit self, waste: Int) {
   @race.waste += waste
-  if @variables.size < 3 or @race.waste <= @group_count { return }
+  if @variables.size < 3 or @race.waste <= @bucket_count { return }
   var sweeps = replace(edit @race.sweeps, none) else {
-    limits: List<Size> = @variables.map(candidates => candidates.groups.size)
+    limits: List<Size> = @variables.map(candidates => candidates.buckets.size)
     List.filled_by(limits.size, variable => Sweep { variable, search: Search(limits) })
   }
 
-  for _ in 0..@group_count {
-    if @race.waste <= @group_count { break }
+  for _ in 0..@bucket_count {
+    if @race.waste <= @bucket_count { break }
     at = sweeps.find_min_by(each => each.search.step_count) else break
     edit sweep = sweeps[at]
     count_before = sweep.search.step_count
@@ -78,13 +78,14 @@ fn Matcher.sweep(edit self, waste: Int) {
     @race.waste -= sweep.search.step_count - count_before
     sweep.done += 1
     if sweep.done == sweep.search.limits[sweep.variable] {
-      @race.swept = sweep.search.found.group_by(groups => @latest_serial(groups))
+      @race.swept = sweep.search.found.group_by(buckets => @latest_serial(buckets))
       return
     }
 
-    // If each group led to one of each other variable, it would take a step for each variable. This
-    // leaves room for what records read earlier, and gives up on a sweep that's nothing like that.
-    if sweep.search.step_count > @group_count + sweep.done * @variables.size.pow(2) {
+    // If each bucket led to one of each other variable, it would take a step for each variable.
+    // This leaves room for what records read earlier, and gives up on a sweep that's nothing like
+    // that.
+    if sweep.search.step_count > @bucket_count + sweep.done * @variables.size.pow(2) {
       _ = sweeps.remove(at)
     }
   }
@@ -92,17 +93,17 @@ fn Matcher.sweep(edit self, waste: Int) {
   @race.sweeps = sweeps
 }
 
-fn Matcher.latest_serial(self, groups: [Size]) -> Size {
-  serials = List.filled_by(groups.size, at => @variables[at].groups.value_at(groups[at]).serial)
+fn Matcher.latest_serial(self, buckets: [Size]) -> Size {
+  serials = List.filled_by(buckets.size, at => @variables[at].buckets.value_at(buckets[at]).serial)
   serials.max() else panic("a rule has a record")
 }
 
-// Chooses a group for a variable, and finds each way to choose for the `left` that remain.
-fn Matcher.descend(edit self, variable: Size, group: Size, left: Size, edit search: Search) {
+// Chooses a bucket for a variable, and finds each way to choose for the `left` that remain.
+fn Matcher.descend(edit self, variable: Size, bucket: Size, left: Size, edit search: Search) {
   decreases left
 
   search.step_count += 1
-  search.chosen[variable] = group
+  search.chosen[variable] = bucket
   search.is_chosen[variable] = true
   if left == 0 {
     if @joins.all(join => holds(join, field => @reading(search.chosen, field))) {
@@ -116,7 +117,8 @@ fn Matcher.descend(edit self, variable: Size, group: Size, left: Size, edit sear
   search.is_chosen[variable] = false
 }
 
-// Returns the variable with the fewest groups that could go with the chosen ones, and those groups.
+// Returns the variable with the fewest buckets that could go with the chosen ones, and those
+// buckets.
 fn Matcher.narrowest(edit self, search: Search) -> (Size, List<Size>) {
   fork = @forks.position(search.is_chosen) else @add_fork(search.is_chosen)
   steps = @forks.value_at(fork)
@@ -137,9 +139,9 @@ fn Matcher.partners(self, step: Step, search: Search) -> [Size] {
   candidates = @variables[step.variable]
   is_spoke = candidates.differing_column is not none
     and not @variables[1 - step.variable].hubs[key].has(search.chosen[1 - step.variable])
-  by_key = if is_spoke { candidates.hubs } else { candidates.indexes[step.index].groups }
-  groups = by_key.get(key) else return []
-  groups[..groups.partition_point(group => group < search.limits[step.variable])]
+  by_key = if is_spoke { candidates.hubs } else { candidates.indexes[step.index].buckets }
+  buckets = by_key.get(key) else return []
+  buckets[..buckets.partition_point(bucket => bucket < search.limits[step.variable])]
 }
 
 // Works out the steps that can follow these variables, and returns their position. A variable that

@@ -1,9 +1,9 @@
 // Finds the records that meet a rule's conditions, as records arrive or change.
 //
-// Records that read the same in every column that the rule compares form a group, and only groups
-// are joined. So a thousand sales at one store make about two thousand matches with each other and
-// not a million: one for each combination of groups, and one for each further member of a group.
-// Equality is transitive, so those link the same cells as all the matches would.
+// Records that read the same in every column that the rule compares share a bucket, and only
+// buckets are joined. So a thousand sales at one store make about two thousand matches with each
+// other and not a million: one for each combination of buckets, and one for each further member of
+// a bucket. Equality is transitive, so those link the same cells as all the matches would.
 //
 // A record that changes is just added again. What it read before can stay, because a condition
 // that was true stays true, or else the chase starts again.
@@ -14,9 +14,9 @@ import ./dataset { Record, RecordId }
 import ./rules { Condition, Field, Rule, Term }
 
 // A rule about two records with one `!=` between them, as in `a.store = b.store and a.id != b.id`,
-// may put each record in its own group. But any id differs from one of two different ids, and the
+// may put each record in its own bucket. But any id differs from one of two different ids, and the
 // pairs with those connect all that every pair would. So a store's hubs, on each side, are the
-// first groups of its first two ids, and a pair is skipped unless one of its groups is a hub.
+// first buckets of its first two ids, and a pair is skipped unless one of its buckets is a hub.
 const hub_count = 2
 
 // What a record's cells read. `held` has the cells that an earlier pass found to be in dispute.
@@ -35,27 +35,27 @@ fn View.compared(self, column: Size) -> Reading {
   if is_apart { :disputed(cell) } else { reading }
 }
 
-// `serial` counts the groups of all the variables that came before it. `witness` is a match that
+// `serial` counts the buckets of all the variables that came before it. `witness` is a match that
 // `first` is in. Until there is one, the `others` wait for it.
-type Group {
+type Bucket {
   serial: Size,
   first: RecordId,
   others: List<RecordId> = [],
   witness: List<RecordId>? = none,
 }
 
-// Finds the positions of groups by what they read in some columns.
-type Index { columns: List<Size>, groups: Map<List<Reading>, List<Size>> = Map() }
+// Finds the positions of buckets by what they read in some columns.
+type Index { columns: List<Size>, buckets: Map<List<Reading>, List<Size>> = Map() }
 
-// The records that one variable can stand for, grouped by what they read in `columns`.
+// The records that one variable can stand for, in buckets by what they read in `columns`.
 type Candidates {
   table: Size,
   filters: List<Condition> = [],
   columns: List<Size> = [],
   // Those of the columns that are compared with another record's.
   compared: Set<Size> = Set(),
-  groups: Map<List<Reading>, Group> = Map(),
-  // How many of the groups have had their matches reported.
+  buckets: Map<List<Reading>, Bucket> = Map(),
+  // How many of the buckets have had their matches reported.
   joined_count: Size = 0,
   indexes: List<Index> = [],
   // If the rule uses hubs, this is the column in its `!=`. The hubs are keyed as in the one index.
@@ -63,22 +63,22 @@ type Candidates {
   hubs: Map<List<Reading>, List<Size>> = Map(),
 }
 
-// A record that has been put in a group, and whose matches haven't been reported yet.
-type Arrival { record: RecordId, variable: Size, group: Size }
+// A record that has been put in a bucket, and whose matches haven't been reported yet.
+type Arrival { record: RecordId, variable: Size, bucket: Size }
 
 pub type Matcher {
   variables: List<Candidates>,
   joins: List<Condition> = [],
-  group_count: Size = 0,
+  bucket_count: Size = 0,
   arrivals: Deque<Arrival> = Deque(),
-  // For each variable, the variables that a new group's matches are sorted by.
+  // For each variable, the variables that a new bucket's matches are sorted by.
   precedence: List<List<Size>> = [],
   // The steps that can come next, by which variables have been chosen.
   forks: Map<List<Bool>, List<Step>> = Map(),
   race: Race = Race {},
 }
 
-// Records are also kept in separate groups if they differ in one of the fields in `told_apart`.
+// Records are also kept in separate buckets if they differ in one of the fields in `told_apart`.
 pub fn Matcher.new(rule: Rule, told_apart: [Field] = []) -> Matcher {
   var matcher = Matcher { variables: rule.tables.map(table => Candidates { table }) }
   for condition in rule.conditions {
@@ -96,7 +96,7 @@ pub fn Matcher.new(rule: Rule, told_apart: [Field] = []) -> Matcher {
     matcher.variables[field.variable].filters.push(:known(field))
   }
 
-  // Hubs give each group a match, which is enough unless pairs of groups have to be told apart.
+  // Hubs give each bucket a match, which is enough unless pairs of buckets have to be told apart.
   is_one_sided = told_apart.all(field => field.variable == told_apart[0].variable)
   if rule.tables.size == 2 and differences is [difference] and is_one_sided {
     for field in difference.fields() {
@@ -119,32 +119,38 @@ pub fn Matcher.new(rule: Rule, told_apart: [Field] = []) -> Matcher {
 fn Candidates.index_on(edit self, columns: [Size]) -> Size {
   if @indexes.find_where(index => index.columns == columns) is some(existing) { return existing }
   @indexes.push(Index { columns })
-  for group in 0..@groups.size { @enter(@indexes.size - 1, group) }
+  for bucket in 0..@buckets.size { @enter(@indexes.size - 1, bucket) }
   @indexes.size - 1
 }
 
-fn Candidates.enter(edit self, index: Size, group: Size) {
-  key = @indexes[index].columns.map(column => @reading(group, column))
-  @indexes[index].groups.get_or_insert(key, []).push(group)
+fn Candidates.enter(edit self, index: Size, bucket: Size) {
+  key = @indexes[index].columns.map(column => @reading(bucket, column))
+  @indexes[index].buckets.get_or_insert(key, []).push(bucket)
 }
 
-fn Candidates.reading(self, group: Size, column: Size) -> Reading {
-  @groups.key_at(group)[@columns.find(column) else panic("joined columns are watched")]
+fn Candidates.reading(self, bucket: Size, column: Size) -> Reading {
+  @buckets.key_at(bucket)[@columns.find(column) else panic("joined columns are watched")]
     .at_face_value()
 }
 
-fn Candidates.key(self, view: View, marks: [Reading]) -> List<Reading> {
+fn Candidates.key(self, view: View, extra_key: [Reading]) -> List<Reading> {
   @columns.map(column => if @compared.has(column) {
     view.compared(column)
   } else {
     view.row[column]
-  }) + marks
+  }) + extra_key
 }
 
-// Adds a record that's new or has changed. Records with different `marks` are kept in separate
-// groups. Add all that have changed before asking for their matches, since that can be much
-// quicker.
-pub fn Matcher.add(edit self, record: RecordId, table: Size, view: View, marks: [Reading] = []) {
+// Adds a record that's new or has changed. Records with a different `extra_key` are kept in
+// separate buckets. Add all that have changed before asking for their matches, since that can be
+// much quicker.
+pub fn Matcher.add(
+  edit self,
+  record: RecordId,
+  table: Size,
+  view: View,
+  extra_key: [Reading] = [],
+) {
   for variable in 0..@variables.size {
     edit candidates = @variables[variable]
     if candidates.table != table { continue }
@@ -154,15 +160,15 @@ pub fn Matcher.add(edit self, record: RecordId, table: Size, view: View, marks: 
       continue
     }
 
-    key = candidates.key(view, marks)
-    group = candidates.groups.position(key) else {
-      added = candidates.add_group(key, Group { serial: @group_count, first: record })
-      @group_count += 1
+    key = candidates.key(view, extra_key)
+    bucket = candidates.buckets.position(key) else {
+      added = candidates.add_bucket(key, Bucket { serial: @bucket_count, first: record })
+      @bucket_count += 1
       @race = Race {}
       added
     }
 
-    @arrivals.push_back(Arrival { record, variable, group })
+    @arrivals.push_back(Arrival { record, variable, bucket })
   }
 }
 
@@ -171,12 +177,12 @@ pub fn Matcher.waiting_count(self) -> Size { @arrivals.size }
 
 // Returns the matches that the next of the added records reveals, with those before it.
 pub fn Matcher.next_matches(edit self) -> List<List<RecordId>> {
-  Arrival { record, variable, group } = @arrivals.pop_front() else panic("a record is waiting")
+  Arrival { record, variable, bucket } = @arrivals.pop_front() else panic("a record is waiting")
   var found = List<List<RecordId>>()
-  if group == @variables[variable].joined_count {
-    for groups in @join_next(variable) { @report(groups, edit found) }
+  if bucket == @variables[variable].joined_count {
+    for buckets in @join_next(variable) { @report(buckets, edit found) }
   } else {
-    edit known = @variables[variable].groups.value_at(group)
+    edit known = @variables[variable].buckets.value_at(bucket)
     known.others.push(record)
     if known.witness is some(witness) { found.push(with_record(witness, variable, record)) }
   }
@@ -184,36 +190,36 @@ pub fn Matcher.next_matches(edit self) -> List<List<RecordId>> {
   found
 }
 
-// Returns the position of the group that a record was added to with this view and these marks.
-pub fn Matcher.group_of(self, variable: Size, view: View, marks: [Reading]) -> Size {
+// Returns the position of the bucket that a record was added to with this view and extra key.
+pub fn Matcher.bucket_of(self, variable: Size, view: View, extra_key: [Reading]) -> Size {
   candidates = @variables[variable]
-  candidates.groups.position(candidates.key(view, marks)) else panic("the record was added")
+  candidates.buckets.position(candidates.key(view, extra_key)) else panic("the record was added")
 }
 
-// Returns the match with each member of a group in turn, which may not have been reported.
+// Returns the match with each member of a bucket in turn, which may not have been reported.
 pub fn Matcher.with_each_member(
   self,
   records: [RecordId],
   variable: Size,
   position: Size,
 ) -> List<List<RecordId>> {
-  group = @variables[variable].groups.value_at(position)
-  ([group.first] + group.others).map(member => with_record(records, variable, member))
+  bucket = @variables[variable].buckets.value_at(position)
+  ([bucket.first] + bucket.others).map(member => with_record(records, variable, member))
 }
 
-fn Candidates.add_group(edit self, take key: List<Reading>, take group: Group) -> Size {
-  position = @groups.size
-  @groups.put(key, group)
+fn Candidates.add_bucket(edit self, take key: List<Reading>, take bucket: Bucket) -> Size {
+  position = @buckets.size
+  @buckets.put(key, bucket)
   for index in 0..@indexes.size { @enter(index, position) }
   if @differing_column is some(column) { @offer_as_hub(position, column) }
   position
 }
 
-fn Candidates.offer_as_hub(edit self, group: Size, column: Size) {
-  key = @indexes[0].columns.map(each => @reading(group, each))
+fn Candidates.offer_as_hub(edit self, bucket: Size, column: Size) {
+  key = @indexes[0].columns.map(each => @reading(bucket, each))
   hubs = @hubs.get(key) else []
-  if hubs.size < hub_count and hubs.all(hub => @reading(hub, column) != @reading(group, column)) {
-    @hubs.get_or_insert(key, []).push(group)
+  if hubs.size < hub_count and hubs.all(hub => @reading(hub, column) != @reading(bucket, column)) {
+    @hubs.get_or_insert(key, []).push(bucket)
   }
 }
 
@@ -221,16 +227,16 @@ fn Matcher.reading(self, chosen: [Size], field: Field) -> Reading {
   @variables[field.variable].reading(chosen[field.variable], field.column)
 }
 
-// Reports the match of these groups, and one for each of their members that was waiting for it.
-fn Matcher.report(edit self, groups: [Size], edit found: List<List<RecordId>>) {
+// Reports the match of these buckets, and one for each of their members that was waiting for it.
+fn Matcher.report(edit self, buckets: [Size], edit found: List<List<RecordId>>) {
   records =
-    List<RecordId>.filled_by(groups.size, at => @variables[at].groups.value_at(groups[at]).first)
+    List<RecordId>.filled_by(buckets.size, at => @variables[at].buckets.value_at(buckets[at]).first)
   found.push(records)
-  for variable, position in groups {
-    edit group = @variables[variable].groups.value_at(position)
-    if group.witness is not none { continue }
-    group.witness = records
-    for member in group.others { found.push(with_record(records, variable, member)) }
+  for variable, position in buckets {
+    edit bucket = @variables[variable].buckets.value_at(position)
+    if bucket.witness is not none { continue }
+    bucket.witness = records
+    for member in bucket.others { found.push(with_record(records, variable, member)) }
   }
 }
 

@@ -49,12 +49,12 @@ test "a join is found whichever of its records comes last" {
   expect matches(path, [(2, 3), (3, 4), (1, 2)]) == [[2, 0, 1]]
 }
 
-test "every member of a group is matched, whether it came before its partner or after" {
+test "every member of a bucket is matched, whether it came before its partner or after" {
   expect matches("a in t, b in t where a.y = b.x", [(1, 5), (2, 5), (5, 9), (3, 5)])
     == [[0, 2], [1, 2], [3, 2]]
 }
 
-test "a group that matches itself doesn't make every pair" {
+test "a bucket that matches itself doesn't make every pair" {
   expect matches("a in t, b in t where a.x = b.x", List.filled_by(1000, y => (0, y))).size == 1999
 }
 
@@ -103,7 +103,8 @@ test "the pairs with a hub connect all that every pair would" (seed: u64) {
   expect components(matches(others, rows), rows.size) == components(every_pair, rows.size)
 }
 
-// A cell that's in a contradiction meets the same conditions, but puts its record in another group.
+// A cell that's in a contradiction meets the same conditions, but puts its record in another
+// bucket.
 test "hubs connect all that every pair would, with contested cells and few different values" (
   seed: u64,
 ) {

@@ -12,9 +12,9 @@ pub data Want { cause: Match, demand: Demand }
 // it, held or not, so a request means the same in every pass and by every rule.
 pub data Request { shape: Size, pin: Size, values: List<Value?> }
 
-// The records in one of the matcher's groups asked a placeholder's cell for what's in their
+// The records in one of the matcher's buckets asked a placeholder's cell for what's in their
 // `field`. There's no request if that's an unknown.
-type Ask { field: Field, group: Size, target: Cell, request: Request? }
+type Ask { field: Field, bucket: Size, target: Cell, request: Request? }
 
 pub type Tracker {
   pub readonly need: Need,
@@ -167,7 +167,7 @@ pub fn Tracker.catch_up(
 
     record = dataset.records[id]
     @note_held_values(record, readings, classes)
-    @matcher.add(id, record.table, View(record, readings, held), @marks(record, readings))
+    @matcher.add(id, record.table, View(record, readings, held), @unheld_readings(record, readings))
   }
 
   var wants = List<Want>()
@@ -197,8 +197,8 @@ fn Tracker.note_held_values(edit self, record: Record, readings: [Reading], clas
 
 // A held cell may still ask, and one that was in a clash from the first doesn't. They can read the
 // same, so if a record has a held cell, this returns what its asking cells would read without
-// holds.
-fn Tracker.marks(self, record: Record, readings: [Reading]) -> List<Reading> {
+// holds. The matcher then keeps the two records in separate buckets.
+fn Tracker.unheld_readings(self, record: Record, readings: [Reading]) -> List<Reading> {
   if @held_values.is_empty() { return [] }
   cells = @asking
     .filter(source => source.table == record.table)
@@ -290,14 +290,14 @@ pub fn Tracker.offer(
   row = record.row(readings)
   offer = @need.pins.map(pin => some(row[pin.column].at_face_value()))
   prove is_offer(offer, @need, record, readings)
-  @mark_met(offer, id)
+  @note_met(offer, id)
 
   if id < dataset.input_count { return }
   own = List<Reading?>.filled_by(@need.pins.size, at => {
     @promised(id, at, dataset, classes) else undisputed(row[@need.pins[at].column])
   })
 
-  if @provider(own) is none { @mark_met(own, id) }
+  if @provider(own) is none { @note_met(own, id) }
 }
 
 // Returns the value that a placeholder answers for in a pinned column, even if a dispute leaves it
@@ -312,12 +312,12 @@ fn Tracker.promised(self, id: RecordId, at: Size, dataset: Dataset, classes: Cla
   if classes.leaders[carrier] == classes.leaders[cell] { :known(value) } else { none }
 }
 
-pub fn Tracker.mark_made(edit self, demand: Demand, placeholder: RecordId) {
+pub fn Tracker.note_made(edit self, demand: Demand, placeholder: RecordId) {
   @made[placeholder] = demand
-  @mark_met(demand, placeholder)
+  @note_met(demand, placeholder)
 }
 
-fn Tracker.mark_met(edit self, demand: Demand, provider: RecordId) {
+fn Tracker.note_met(edit self, demand: Demand, provider: RecordId) {
   claim @supply.has(demand) and @keeps_offers_of(old self)
   claim every _, id in @supply.providers { id == provider or (old @supply).names(id) }
 
@@ -407,10 +407,10 @@ pub fn Tracker.note_asks(
     record = dataset.records[want.cause.records[field.variable]]
     ask = Ask {
       field,
-      group: @matcher.group_of(
+      bucket: @matcher.bucket_of(
         field.variable,
         View(record, readings, held),
-        @marks(record, readings),
+        @unheld_readings(record, readings),
       ),
       target: dataset.records[placeholder].first_cell + pin.column,
       request: if wanted is :known(_) { @request(at, want.cause, dataset, classes) } else { none },
@@ -433,9 +433,9 @@ fn Tracker.ties(self, dataset: Dataset, is_at_issue: fn(Cell) -> Bool) -> List<L
   for ask, first in @asks {
     if not is_at_issue(ask.target) { continue }
 
-    // Once a whole group is linked to one cell, any of its members brings the rest to the next.
-    matches = if seen.add((ask.field, ask.group)) {
-      @matcher.with_each_member(first.records, ask.field.variable, ask.group)
+    // Once a whole bucket is linked to one cell, any of its members brings the rest to the next.
+    matches = if seen.add((ask.field, ask.bucket)) {
+      @matcher.with_each_member(first.records, ask.field.variable, ask.bucket)
     } else {
       [first.records]
     }
