@@ -26,6 +26,11 @@ fn Search.new(take limits: List<Size>) -> Search {
   Search { is_chosen: List.filled(limits.size, false), chosen: List.filled(limits.size, 0), limits }
 }
 
+// A step chooses one bucket, so each combination that's found takes at most a step for each
+// variable. Any more went into dead ends. This is negative if combinations share their first steps,
+// which makes up for other searches' waste.
+fn Search.wasted_steps(self) -> Int { @step_count - @found.size * @chosen.size }
+
 // `done` counts the buckets of its variable that it has started from.
 type Sweep { variable: Size, search: Search, done: Size = 0 }
 
@@ -47,7 +52,7 @@ fn Matcher.join_next(edit self, variable: Size) -> List<Combination> {
     var search = Search(@variables.map(candidates => candidates.joined_count))
     if search.limits.has(0) { return [] }
     @descend(variable, bucket, @variables.size - 1, edit search)
-    @sweep(search.step_count - search.found.size * @variables.size)
+    @sweep(search.wasted_steps())
     search.found
   }
 
@@ -137,11 +142,20 @@ fn Matcher.partners(self, step: Step, search: Search) -> [Size] {
 
   key = step.keys.map(field => @reading(search.chosen, field))
   candidates = @variables[step.variable]
-  is_spoke = candidates.differing_column is not none
-    and not @variables[1 - step.variable].hubs[key].has(search.chosen[1 - step.variable])
-  by_key = if is_spoke { candidates.hubs } else { candidates.indexes[step.index].buckets }
-  buckets = by_key.get(key) else return []
+
+  // With hubs there are two variables, and a bucket that isn't a hub only goes with those that are.
+  index = if candidates.hubs is some(hubs) and not @is_hub(1 - step.variable, key, search) {
+    hubs.index
+  } else {
+    candidates.indexes[step.index]
+  }
+
+  buckets = index.buckets.get(key) else return []
   buckets[..buckets.partition_point(bucket => bucket < search.limits[step.variable])]
+}
+
+fn Matcher.is_hub(self, variable: Size, key: [Reading], search: Search) -> Bool {
+  @variables[variable].hubs is some(hubs) and hubs.index.buckets[key].has(search.chosen[variable])
 }
 
 // Works out the steps that can follow these variables, and returns their position. A variable that

@@ -47,6 +47,10 @@ type Bucket {
 // Finds the positions of buckets by what they read in some columns.
 type Index { columns: List<Size>, buckets: Map<List<Reading>, List<Size>> = Map() }
 
+// One variable's hubs, for a rule that uses them. `index` is by the columns that have to equal the
+// other record's, and has just the hubs. `differing_column` is the one in the rule's `!=`.
+type Hubs { index: Index, differing_column: Size }
+
 // The records that one variable can stand for, in buckets by what they read in `columns`.
 type Candidates {
   table: Size,
@@ -58,9 +62,7 @@ type Candidates {
   // How many of the buckets have had their matches reported.
   joined_count: Size = 0,
   indexes: List<Index> = [],
-  // If the rule uses hubs, this is the column in its `!=`. The hubs are keyed as in the one index.
-  differing_column: Size? = none,
-  hubs: Map<List<Reading>, List<Size>> = Map(),
+  hubs: Hubs? = none,
 }
 
 // A record that has been put in a bucket, and whose matches haven't been reported yet.
@@ -100,8 +102,11 @@ pub fn Matcher.new(rule: Rule, told_apart: [Field] = []) -> Matcher {
   is_one_sided = told_apart.all(field => field.variable == told_apart[0].variable)
   if rule.tables.size == 2 and differences is [difference] and is_one_sided {
     for field in difference.fields() {
-      matcher.variables[field.variable].differing_column = field.column
-      _ = matcher.add_fork([field.variable == 0, field.variable == 1])
+      columns = equalities(matcher.joins, field.variable, [1 - field.variable]).map(pair => pair.0)
+      matcher.variables[field.variable].hubs = Hubs {
+        index: Index { columns },
+        differing_column: field.column,
+      }
     }
   }
 
@@ -211,16 +216,19 @@ fn Candidates.add_bucket(edit self, take key: List<Reading>, take bucket: Bucket
   position = @buckets.size
   @buckets.put(key, bucket)
   for index in 0..@indexes.size { @enter(index, position) }
-  if @differing_column is some(column) { @offer_as_hub(position, column) }
+  @offer_as_hub(position)
   position
 }
 
-fn Candidates.offer_as_hub(edit self, bucket: Size, column: Size) {
-  key = @indexes[0].columns.map(each => @reading(bucket, each))
-  hubs = @hubs.get(key) else []
-  if hubs.size < hub_count and hubs.all(hub => @reading(hub, column) != @reading(bucket, column)) {
-    @hubs.get_or_insert(key, []).push(bucket)
-  }
+fn Candidates.offer_as_hub(edit self, bucket: Size) {
+  hubs = @hubs else return
+  key = hubs.index.columns.map(column => @reading(bucket, column))
+  others = hubs.index.buckets.get(key) else []
+  is_wanted = others.size < hub_count and others.all(hub => {
+    @reading(hub, hubs.differing_column) != @reading(bucket, hubs.differing_column)
+  })
+
+  if is_wanted and edit @hubs is some(own) { own.index.buckets.get_or_insert(key, []).push(bucket) }
 }
 
 fn Matcher.reading(self, chosen: [Size], field: Field) -> Reading {
