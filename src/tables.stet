@@ -1,9 +1,8 @@
 // Reads a CSV file as a table, and writes it back with its repairs.
 import csv
 import ./marks { MarkColumn }
+import ./separators
 import ./values { Value, Values }
-
-const separators: List<csv.Separator> = [',', ';', '\t', '|']
 
 // `number` is the one that a spreadsheet shows beside the row. A cell is none if it's blank.
 pub data Row { number: Size, cells: List<Value?> }
@@ -27,7 +26,7 @@ pub fn name_of(file_name: Str) -> Str {
 }
 
 pub fn parse(file_name: Str, text: Str, edit values: Values, mark_name: Str? = none) -> Table {
-  separator = separator_of(text, mark_name)
+  separator = separators.choose(text, mark_name)
   var reader = csv.named_reader(text, separator), rows = List<Row>()
   var last_row_number = reader.row_number
   var mark_column = mark_name.map(name => MarkColumn(name, reader.names)), mark_texts = Set<Text>()
@@ -66,45 +65,6 @@ fn trailing_empty_lines(text: Str) -> Size {
   last = text.bytes.find_last_where(byte => byte != '\r' and byte != '\n') else return 0
   line_breaks = text.bytes[last..].count(byte => byte == '\n')
   if line_breaks == 0 { 0 } else { line_breaks - 1 }
-}
-
-// A separator fits if it reads the whole file as two or more columns. The guess decides if none
-// does, and if several do and the guess reads the file.
-fn separator_of(text: Str, mark_name: Str? = none) -> csv.Separator {
-  guess = guess_at(text, mark_name)
-  others = separators.filter(other => {
-    other != guess and header_of(text, other).size > 1 and is_readable(text, other)
-  })
-
-  first = others.first() else return guess
-  has_several = others.size > 1 or header_of(text, guess).size > 1
-  if has_several and is_readable(text, guess) { guess } else { first }
-}
-
-fn is_readable(text: Str, separator: csv.Separator) -> Bool {
-  var reader = csv.named_reader(text, separator) catch _ { return false }
-  while reader.next() catch _ { return false } {}
-  true
-}
-
-// A guess that doesn't split the header came from the values of a file with one column.
-fn guess_at(text: Str, mark_name: Str?) -> csv.Separator {
-  guess = csv.guess_separator(text)
-  var header = csv.reader(text, guess)
-  has_header = header.next() catch _ {
-    // The guess may have come from inside the quoted name of the column for marks. Otherwise
-    // `parse` reports the mistake.
-    name = mark_name else return guess
-    return separators.first_where(other => header_of(text, other).has(name)) else guess
-  }
-
-  if has_header and header.row.size > 1 { guess } else { ',' }
-}
-
-// Returns no names if the header can't be read with this separator.
-fn header_of(text: Str, separator: csv.Separator) -> List<Text> {
-  reader = csv.named_reader(text, separator) catch _ { return [] }
-  reader.names
 }
 
 // Returns the edits that put text in the table's blanks. `texts` has an entry for each cell of
@@ -169,7 +129,7 @@ pub fn Table.with_marks(self, take repaired: Text, changes: [csv.Change]) -> Tex
 fn Table.with_column(self, take text: Text, column: MarkColumn) -> Text {
   if not column.is_new { return text }
   bare = @with_heading(text, column.name)
-  if header_of(bare, separator_of(bare)) == @columns + [column.name] { return bare }
+  if separators.header_of(bare, separators.choose(bare)) == @columns + [column.name] { return bare }
   @with_heading(text, "\"{column.name.replace("\"", "\"\"")}\"")
 }
 
