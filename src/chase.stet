@@ -1,9 +1,9 @@
 // One pass of the repair: applies the rules until nothing changes. Database theory calls this the
 // chase.
 import ./classes { Cell, Classes, Reading }
-import ./dataset { Dataset, Link, Match, Place, Purpose, RecordId }
+import ./dataset { Dataset, Link, Match, Place, PlaceholderKey, RecordId }
 import ./matcher { Matcher, View }
-import ./needs { Request, Tracker, Want }
+import ./needs { NeededCell, Tracker, Shortfall }
 import ./rules { Column, Equation, Need, Rule, asking_columns, compared_columns }
 import ./values { Value }
 
@@ -12,10 +12,10 @@ pub data Hindsight {
   // These cells, and those that get linked to them, count as disputed once they have a value.
   // From the start, a blank among these equals no other cell in a condition.
   held: Set<Cell> = Set(),
-  // The requests that a held cell still makes.
-  contradicted: Set<Request> = Set(),
+  // The needed cells that a held cell still asks for its value.
+  contradicted: Set<NeededCell> = Set(),
   // These placeholders aren't made until the rules have nothing else to do.
-  deferred: Set<Purpose> = Set(),
+  deferred: Set<PlaceholderKey> = Set(),
   // Links to make whether or not a rule still does.
   reinstated: List<Link> = [],
 }
@@ -36,17 +36,17 @@ pub type Chase {
   pub readonly retracted: List<Cell> = [],
   // If the pass stopped early, these asked for a value that was in dispute by then.
   pub readonly askers: List<Asker> = [],
-  // The requests that ended in a clash, and those that were in dispute without one.
-  pub readonly contradicted: Set<Request> = Set(),
-  pub readonly cleared: Set<Request> = Set(),
+  // The needed cells that ended in a clash, and those that were in dispute without one.
+  pub readonly contradicted: Set<NeededCell> = Set(),
+  pub readonly cleared: Set<NeededCell> = Set(),
   pub readonly held: Set<Cell>,
   // The rules that need records go one at a time, and not all against the same readings. That makes
   // fewer placeholders, but in a dispute the rule that's first would have the only say.
   pub readonly takes_turns: Bool = false,
   // This is emptied once the rules have nothing else to do.
-  pub readonly deferred: Set<Purpose>,
-  // The wants that wait for a deferred placeholder, each with its tracker's position.
-  waiting: List<(Size, Want)> = [],
+  pub readonly deferred: Set<PlaceholderKey>,
+  // The shortfalls that wait for a deferred placeholder, each with its tracker's position.
+  waiting: List<(Size, Shortfall)> = [],
   // The columns whose values may have been asked of a needed record by now.
   asking: Set<Column> = Set(),
   // The columns in which a condition may take two blanks as equal.
@@ -134,12 +134,12 @@ pub fn Chase.kept_apart(self, dataset: Dataset) -> List<Cell> {
 }
 
 // Returns the placeholders that had a value taken back. It leaves out any that's asked for an
-// unknown, since a want that goes by an unknown's leader can't be kept waiting.
-pub fn Chase.culprits(self, dataset: Dataset) -> Set<Purpose> {
+// unknown, since a shortfall that goes by an unknown's leader can't be kept waiting.
+pub fn Chase.culprits(self, dataset: Dataset) -> Set<PlaceholderKey> {
   Set.of(@retracted.filter_map(cell => {
     :slot(id, _) = dataset.places[cell] else return none
-    :placeholder(purpose) = dataset.records[id].origin else return none
-    if purpose.asked.any(column => column is some(:unknown(_))) { none } else { purpose }
+    :placeholder(key) = dataset.records[id].origin else return none
+    if key.asked.any(column => column is some(:unknown(_))) { none } else { key }
   }))
 }
 
@@ -229,7 +229,7 @@ pub fn run(
       continue
     }
 
-    // These links come last, so that a cell has made all its requests before it's in a clash.
+    // These links come last, so that a cell has done all its asking before it's in a clash.
     link_count = chase.links.size
     for link in hindsight.reinstated { chase.link(link.a, link.b, link.cause) }
     chase.tie_in_askers(trackers, dataset)
@@ -322,48 +322,48 @@ fn Chase.meet_needs(edit self, edit trackers: [Tracker], edit dataset: Dataset) 
   claim @classes.given == dataset.given
   claim @links.size >= old @links.size and @placeholders.size >= old @placeholders.size
 
-  var wants = List<(Size, Want)>()
-  if @deferred.is_empty() { swap(edit wants, edit @waiting) }
+  var shortfalls = List<(Size, Shortfall)>()
+  if @deferred.is_empty() { swap(edit shortfalls, edit @waiting) }
   for position, edit tracker in trackers {
     found = tracker.catch_up(@news, dataset, @readings, @classes, @held)
-    for want in take found { wants.push((position, want)) }
+    for shortfall in take found { shortfalls.push((position, shortfall)) }
   }
 
   if not @takes_turns {
-    wants.sort_by(((position, want)) => trackers[position].rank(want, dataset))
+    shortfalls.sort_by(((position, shortfall)) => trackers[position].rank(shortfall, dataset))
   }
 
-  for (position, want) in wants {
-    placeholder = trackers[position].provider(want.demand) else {
-      purpose = trackers[position].purpose(want, dataset)
-      if @deferred.has(purpose) {
-        @waiting.push((position, want))
+  for (position, shortfall) in shortfalls {
+    placeholder = trackers[position].provider(shortfall.demand) else {
+      key = trackers[position].placeholder_key(shortfall, dataset)
+      if @deferred.has(key) {
+        @waiting.push((position, shortfall))
         continue
       }
 
-      created = @create(trackers[position].need, want, purpose, edit dataset)
+      created = @create(trackers[position].need, shortfall, key, edit dataset)
       for edit tracker in trackers {
-        if tracker.shape == purpose.shape { tracker.note_made(want.demand, created) }
+        if tracker.shape == key.shape { tracker.note_made(shortfall.demand, created) }
       }
 
       created
     }
 
-    // A record of the input may have come to meet a want while it waited.
+    // A record of the input may have come to meet a shortfall while it waited.
     if placeholder < dataset.input_count { continue }
-    @ask(placeholder, edit trackers[position], want, edit dataset)
+    @ask(placeholder, edit trackers[position], shortfall, edit dataset)
   }
 
   @end_round(dataset)
 }
 
-// Whichever rule made the placeholder, a dispute over it has to name the cells that this want asks
+// Whichever rule made the placeholder, a dispute over it has to name the cells that this match asks
 // by, and the values that its own rule states.
 fn Chase.ask(
   edit self,
   placeholder: RecordId,
   edit tracker: Tracker,
-  want: Want,
+  shortfall: Shortfall,
   edit dataset: Dataset,
 ) {
   proved require @classes.given == dataset.given
@@ -372,10 +372,10 @@ fn Chase.ask(
   for pin in tracker.need.pins {
     :value(value) = pin.term else continue
     cell = dataset.records[placeholder].first_cell + pin.column
-    @carry(value, :stated(tracker.rule), cell, want.cause, edit dataset)
+    @carry(value, :stated(tracker.rule), cell, shortfall.cause, edit dataset)
   }
 
-  tracker.note_asks(want, placeholder, dataset, @readings, @classes, @held)
+  tracker.note_asks(shortfall, placeholder, dataset, @readings, @classes, @held)
 }
 
 // Links each placeholder's cell that has a clash to every cell that asked for its value.
@@ -384,8 +384,8 @@ fn Chase.tie_in_askers(edit self, trackers: [Tracker], dataset: Dataset) {
   claim @links.size >= old @links.size
 
   @cleared.clear()
-  for (request, has_clash) in trackers.flat_map(tracker => tracker.outcomes(@classes)) {
-    if has_clash { @contradicted.add(request) } else { @cleared.add(request) }
+  for (needed_cell, has_clash) in trackers.flat_map(tracker => tracker.outcomes(@classes)) {
+    if has_clash { @contradicted.add(needed_cell) } else { @cleared.add(needed_cell) }
   }
 
   ties = needs.ties(trackers, dataset, cell => @classes.has_clash(cell))
@@ -432,16 +432,16 @@ fn Chase.complete_disputes(edit self, trackers: [Tracker], dataset: Dataset) {
 fn Chase.create(
   edit self,
   need: Need,
-  want: Want,
-  purpose: Purpose,
+  shortfall: Shortfall,
+  key: PlaceholderKey,
   edit dataset: Dataset,
 ) -> RecordId {
   proved require @classes.given == dataset.given
   claim @classes.given == dataset.given
   claim @links.size >= old @links.size and @placeholders.size >= old @placeholders.size
 
-  cause = want.cause
-  id = dataset.placeholder(need.table, purpose)
+  cause = shortfall.cause
+  id = dataset.placeholder(need.table, key)
   @admit_new_cells(dataset)
   @placeholders.add(id)
   @news.push(id)
@@ -452,9 +452,9 @@ fn Chase.create(
 
     // A value is copied and not linked, because many records may have asked for it, and a dispute
     // over the first of them is no concern of the others.
-    if want.demand[at] is some(:known(value)) {
+    if shortfall.demand[at] is some(:known(value)) {
       @carry(value, :copied(source), cell, cause, edit dataset)
-    } else if want.demand[at] is none and not may_breed(purpose, dataset) {
+    } else if shortfall.demand[at] is none and not may_breed(key, dataset) {
       @left_out.push(Link { a: source, b: cell, cause })
     } else {
       @link(source, cell, cause)
@@ -465,9 +465,9 @@ fn Chase.create(
 }
 
 // A cell that's left out is a new unknown, which `termination` doesn't count on. That's safe where
-// there can only be so many such purposes, but not where a placeholder's unknown leads to the next.
-fn may_breed(purpose: Purpose, dataset: Dataset) -> Bool {
-  purpose.asked.any(column => {
+// there can only be so many such keys, but not where a placeholder's unknown leads to the next.
+fn may_breed(key: PlaceholderKey, dataset: Dataset) -> Bool {
+  key.asked.any(column => {
     some(:unknown(cell)) = column else return false
     dataset.places[cell] is :slot(id, _) and id >= dataset.input_count
   })

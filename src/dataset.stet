@@ -15,9 +15,9 @@ pub data Link { a: Cell, b: Cell, cause: Match }
 
 // What a placeholder is made for, whichever rule or record asks first. `shape` stands for its table
 // and pinned columns. An unknown goes by the cell that asks for it, since leaders don't last.
-pub data Purpose { shape: Size, asked: List<Reading?> }
+pub data PlaceholderKey { shape: Size, asked: List<Reading?> }
 
-pub type Origin = input(row_number: Size) | placeholder(Purpose)
+pub type Origin = input(row_number: Size) | placeholder(PlaceholderKey)
 pub data Record { table: Size, first_cell: Cell, width: Size, origin: Origin }
 
 // Most cells are in a record. The others carry a value to one cell: a value that a rule states, or
@@ -34,7 +34,7 @@ pub type Dataset {
   pub readonly places: List<Place> = [],
   pub readonly given: List<Value?> = [],
   widths: List<Size>,
-  placeholders: Map<Purpose, RecordId> = Map(),
+  placeholders: Map<PlaceholderKey, RecordId> = Map(),
   carriers: Map<(Place, Value, Cell), Cell> = Map(),
   pub readonly tables: ProofOnly<List<Table>> = proof_only([]),
 }
@@ -110,12 +110,12 @@ fn Dataset.add_record(edit self, table: Size, take origin: Origin, cells: [Value
 }
 
 // Returns the all-blank record that stands in for a needed one.
-pub fn Dataset.placeholder(edit self, table: Size, purpose: Purpose) -> RecordId {
+pub fn Dataset.placeholder(edit self, table: Size, key: PlaceholderKey) -> RecordId {
   claim (old @given).is_prefix_of(@given)
 
-  if @placeholders.get(purpose) is some(existing) { return existing }
-  record = @add_record(table, :placeholder(purpose), List<Value?>.filled(@widths[table], none))
-  @placeholders[purpose] = record
+  if @placeholders.get(key) is some(existing) { return existing }
+  record = @add_record(table, :placeholder(key), List<Value?>.filled(@widths[table], none))
+  @placeholders[key] = record
   record
 }
 

@@ -6,9 +6,9 @@ test "cells are numbered in order, and a placeholder or a carrier keeps its numb
   expect dataset.input_count == 3 and dataset.given[1] is none
   expect dataset.cell(cause, Field { variable: 0, column: 0 }) == 3
 
-  purpose = Purpose { shape: 0, asked: [none] }
+  key = PlaceholderKey { shape: 0, asked: [none] }
   for _ in 0..2 {
-    expect dataset.placeholder(0, purpose) == 3 and dataset.places[5] == :slot(3, 1)
+    expect dataset.placeholder(0, key) == 3 and dataset.places[5] == :slot(3, 1)
     expect dataset.carrier(:stated(0), Value(0), 1) == 6
     expect dataset.carrier(:stated(0), Value(0), 4) == 7
   }

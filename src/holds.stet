@@ -30,15 +30,15 @@ type Holds {
   reinstated: Set<Size> = Set(),
   // The cells that asked a placeholder in each ground, until it's reinstated for their sake.
   askers: Map<Size, List<Asker>> = Map(),
-  // The requests that the held cells go on making.
-  contradicted: Set<Request> = Set(),
+  // The needed cells that the held cells go on asking.
+  contradicted: Set<NeededCell> = Set(),
   // The cells that have been held, and those whose grounds have been reinstated.
   ever_held: Set<Cell> = Set(),
   ever_reinstated: Set<Cell> = Set(),
   // The kinds of hold that have been released since either of those sets last grew.
   released: Set<DoubtKind> = Set(),
   // The placeholders that `hear_out` has made wait.
-  ever_deferred: Set<Purpose> = Set(),
+  ever_deferred: Set<PlaceholderKey> = Set(),
 }
   claim every cell, _ in @held { @ever_held.has(cell) }
   claim every cell in @ever_reinstated { @ever_held.has(cell) }

@@ -1,20 +1,43 @@
-// Keeps track of the records that a rule says must exist, and of which of them do.
+// Finds the records that a rule says must exist, and that the input doesn't have.
+//
+// These are the terms for a needed record, here and in the modules around this one. The examples
+// are for `some t in stores with t.code = s.store and t.region = s.region`, and a sale at S9 in the
+// West.
+//
+//   Need            The rule's conclusion: a table, and a pin for each column that it gives.
+//   Demand          What one match needs to find in those columns: S9 and West.
+//   Shortfall       A match whose demand no record of the input meets, with that demand.
+//
+// Readings don't last from one pass to the next, so two more terms name things that have to:
+//
+//   PlaceholderKey  Which placeholder is made for a demand: the store for S9 and West.
+//   NeededCell      One of its pinned cells, by values alone: the region of that store.
+//
+// A cell asks for its value when it's the source of a pin, as the sale's region is:
+//
+//   AskingBucket    The sales that read alike, and so all asked one placeholder's cell.
+//   Asker           One cell that asked, with the placeholder's cell.
+//
+// Pruning looks at all the rules together, once the last pass is over:
+//
+//   RuleDemand      A demand, with the rule that makes it.
+//   Dependency      A RuleDemand, with the placeholders in a match that makes it.
 import ./classes { Cell, Classes, Reading }
-import ./dataset { Dataset, Link, Match, Purpose, Record, RecordId }
+import ./dataset { Dataset, Link, Match, PlaceholderKey, Record, RecordId }
 import ./matcher { Matcher, View, term_reading }
 import ./rules { Column, Field, Need, Rule, Term, asking_columns }
 import ./supply { Demand, Supply, meets }
 import ./values { Value }
 
-pub data Want { cause: Match, demand: Demand }
+pub data Shortfall { cause: Match, demand: Demand }
 
-// One pinned column of a record that a rule needs. The record goes by the values that are asked of
-// it, held or not, so a request means the same in every pass and by every rule.
-pub data Request { shape: Size, pin: Size, values: List<Value?> }
+// One pinned cell of a record that a rule needs. The record goes by the values that are asked of
+// it, held or not, so this means the same in every pass and by every rule.
+pub data NeededCell { shape: Size, pin: Size, values: List<Value?> }
 
 // The records in one of the matcher's buckets asked a placeholder's cell for what's in their
-// `field`. There's no request if that's an unknown.
-type Ask { field: Field, bucket: Size, target: Cell, request: Request? }
+// `field`. There's no `needed_cell` if that's an unknown.
+type AskingBucket { field: Field, bucket: Size, target: Cell, needed_cell: NeededCell? }
 
 pub type Tracker {
   pub readonly need: Need,
@@ -22,7 +45,7 @@ pub type Tracker {
   // Rules that pin the same columns have the same number here, and share their placeholders.
   pub readonly shape: Size,
   matcher: Matcher,
-  pub readonly contradicted: Set<Request>,
+  pub readonly contradicted: Set<NeededCell>,
   pub readonly supply: Supply = Supply(),
   // What each placeholder of this shape was made for, if this tracker saw it made.
   made: Map<RecordId, Demand> = Map(),
@@ -30,7 +53,7 @@ pub type Tracker {
   // The value that each asking cell had while it was held, but had no clash yet.
   held_values: Map<Cell, Value> = Map(),
   // Each has the first match that made it.
-  asks: Map<Ask, Match> = Map(),
+  asks: Map<AskingBucket, Match> = Map(),
   pub readonly seen_count: Size = 0,
 }
 
@@ -57,7 +80,7 @@ spec fn is_offer(offer: Demand, need: Need, record: Record, readings: [Reading])
 }
 
 // The demand is for just what the match's records read, wherever that isn't in dispute.
-pub spec fn Want.is_plain(self, need: Need, dataset: Dataset, readings: [Reading]) -> Bool {
+pub spec fn Shortfall.is_plain(self, need: Need, dataset: Dataset, readings: [Reading]) -> Bool {
   @demand.size == need.pins.size
     and every at, pin in need.pins { @demand[at] == asked(pin.term, @cause, dataset, readings) }
 }
@@ -93,21 +116,21 @@ pub spec fn has_all_asked(
 pub proof fn Tracker.finds_every_record(
   self,
   id: RecordId,
-  want: Want,
+  shortfall: Shortfall,
   dataset: Dataset,
   readings: [Reading],
 ) {
-  require @knows(id, dataset, readings) and want.is_plain(@need, dataset, readings)
-  require @has_nothing_for(want.demand)
-  claim not has_all_asked(id, @need, want.cause, dataset, readings)
+  require @knows(id, dataset, readings) and shortfall.is_plain(@need, dataset, readings)
+  require @has_nothing_for(shortfall.demand)
+  claim not has_all_asked(id, @need, shortfall.cause, dataset, readings)
 }
 
 // Returns a tracker for each rule that needs records. Those that say more about a record come
 // first, since one placeholder may then do for a vaguer rule too.
 //
-// A cell that's held still makes the requests in `contradicted`. Otherwise holding it would hide
+// A cell that's held still asks the needed cells in `contradicted`. Otherwise holding it would hide
 // the very contradiction that it's held for.
-pub fn trackers(rules: [Rule], contradicted: Set<Request> = Set()) -> List<Tracker> {
+pub fn trackers(rules: [Rule], contradicted: Set<NeededCell> = Set()) -> List<Tracker> {
   claim every tracker in result { tracker.supply.providers.is_empty() }
   claim every tracker in result {
     tracker.is_for(rules)
@@ -145,11 +168,12 @@ pub fn Tracker.catch_up(
   readings: [Reading],
   classes: Classes,
   held: Set<Cell>,
-) -> List<Want> {
+) -> List<Shortfall> {
   claim @keeps_offers_of(old self) and @seen_count == news.size
   claim every at in old @seen_count..news.size { @knows(news[at], dataset, readings) }
-  claim every want in result {
-    want.cause.rule == @rule and (@contradicted.size > 0 or want.is_plain(@need, dataset, readings))
+  claim every shortfall in result {
+    shortfall.cause.rule == @rule
+      and (@contradicted.size > 0 or shortfall.is_plain(@need, dataset, readings))
   }
 
   fresh = news[@seen_count..]
@@ -170,7 +194,7 @@ pub fn Tracker.catch_up(
     @matcher.add(id, record.table, View(record, readings, held), @unheld_readings(record, readings))
   }
 
-  var wants = List<Want>()
+  var shortfalls = List<Shortfall>()
   for _ in 0..@matcher.waiting_count() {
     invariant @keeps_offers_of(offered)
 
@@ -179,12 +203,12 @@ pub fn Tracker.catch_up(
       cause = Match { rule: @rule, records }
       demand = @demand(cause, dataset, readings, classes)
       if @provider(demand) is some(provider) and provider < dataset.input_count { continue }
-      wants.push(Want { cause, demand })
+      shortfalls.push(Shortfall { cause, demand })
     }
   }
 
-  wants.sort_by_int(want => want.demand.count(column => column is none))
-  wants
+  shortfalls.sort_by_int(shortfall => shortfall.demand.count(column => column is none))
+  shortfalls
 }
 
 fn Tracker.note_held_values(edit self, record: Record, readings: [Reading], classes: Classes) {
@@ -211,11 +235,12 @@ fn Tracker.unheld_readings(self, record: Record, readings: [Reading]) -> List<Re
   })
 }
 
-// Orders wants without regard to their rules: those that say more first, and then as in the files.
-pub fn Tracker.rank(self, want: Want, dataset: Dataset) -> List<Int> {
-  var rank: List<Int> = [-want.demand.size, want.demand.count(column => column is none)]
+// Orders shortfalls without regard to their rules: those that say more first, and then as in the
+// files.
+pub fn Tracker.rank(self, shortfall: Shortfall, dataset: Dataset) -> List<Int> {
+  var rank: List<Int> = [-shortfall.demand.size, shortfall.demand.count(column => column is none)]
   for pin in @need.pins {
-    rank.push(if pin.term is :field(field) { dataset.cell(want.cause, field) } else { -1 })
+    rank.push(if pin.term is :field(field) { dataset.cell(shortfall.cause, field) } else { -1 })
   }
 
   rank.push(@need.table)
@@ -223,15 +248,15 @@ pub fn Tracker.rank(self, want: Want, dataset: Dataset) -> List<Int> {
   rank
 }
 
-pub fn Tracker.purpose(self, want: Want, dataset: Dataset) -> Purpose {
-  var purpose = Purpose { shape: @shape, asked: want.demand }
-  for at, edit column in purpose.asked {
+pub fn Tracker.placeholder_key(self, shortfall: Shortfall, dataset: Dataset) -> PlaceholderKey {
+  var key = PlaceholderKey { shape: @shape, asked: shortfall.demand }
+  for at, edit column in key.asked {
     if column is some(:unknown(_)) and @need.pins[at].term is :field(field) {
-      column = :unknown(dataset.cell(want.cause, field))
+      column = :unknown(dataset.cell(shortfall.cause, field))
     }
   }
 
-  purpose
+  key
 }
 
 fn Tracker.demand(
@@ -251,14 +276,22 @@ fn Tracker.demand(
 
   for pin, edit column in demand {
     if column is not none { continue }
-    request = @request(pin, cause, dataset, classes)
-    if request.values[pin] is some(value) and @contradicted.has(request) { column = :known(value) }
+    needed_cell = @needed_cell(pin, cause, dataset, classes)
+    if needed_cell.values[pin] is some(value) and @contradicted.has(needed_cell) {
+      column = :known(value)
+    }
   }
 
   demand
 }
 
-fn Tracker.request(self, pin: Size, cause: Match, dataset: Dataset, classes: Classes) -> Request {
+fn Tracker.needed_cell(
+  self,
+  pin: Size,
+  cause: Match,
+  dataset: Dataset,
+  classes: Classes,
+) -> NeededCell {
   values = @need.pins.map(each => match each.term {
     :field(field) => {
       cell = dataset.cell(cause, field)
@@ -267,7 +300,7 @@ fn Tracker.request(self, pin: Size, cause: Match, dataset: Dataset, classes: Cla
     :value(value) => some(value)
   })
 
-  Request { shape: @shape, pin, values }
+  NeededCell { shape: @shape, pin, values }
 }
 
 fn undisputed(reading: Reading) -> Reading? {
@@ -394,7 +427,7 @@ pub spec fn Tracker.has_nothing_for(self, demand: Demand) -> Bool {
 // held from the start of the next pass.
 pub fn Tracker.note_asks(
   edit self,
-  want: Want,
+  shortfall: Shortfall,
   placeholder: RecordId,
   dataset: Dataset,
   readings: [Reading],
@@ -403,9 +436,9 @@ pub fn Tracker.note_asks(
 ) {
   for at, pin in @need.pins {
     :field(field) = pin.term else continue
-    wanted = want.demand[at] else continue
-    record = dataset.records[want.cause.records[field.variable]]
-    ask = Ask {
+    wanted = shortfall.demand[at] else continue
+    record = dataset.records[shortfall.cause.records[field.variable]]
+    ask = AskingBucket {
       field,
       bucket: @matcher.bucket_of(
         field.variable,
@@ -413,10 +446,14 @@ pub fn Tracker.note_asks(
         @unheld_readings(record, readings),
       ),
       target: dataset.records[placeholder].first_cell + pin.column,
-      request: if wanted is :known(_) { @request(at, want.cause, dataset, classes) } else { none },
+      needed_cell: if wanted is :known(_) {
+        @needed_cell(at, shortfall.cause, dataset, classes)
+      } else {
+        none
+      },
     }
 
-    if not @asks.has(ask) { @asks[ask] = want.cause }
+    if not @asks.has(ask) { @asks[ask] = shortfall.cause }
   }
 }
 
@@ -449,7 +486,7 @@ fn Tracker.ties(self, dataset: Dataset, is_at_issue: fn(Cell) -> Bool) -> List<L
   links
 }
 
-// Returns the requests that were noted, each with whether it has ended in a clash.
-pub fn Tracker.outcomes(self, classes: Classes) -> List<(Request, Bool)> {
-  @asks.filter_map((ask, _) => (try ask.request, classes.has_clash(ask.target)))
+// Returns the needed cells that were asked, each with whether it has ended in a clash.
+pub fn Tracker.outcomes(self, classes: Classes) -> List<(NeededCell, Bool)> {
+  @asks.filter_map((ask, _) => (try ask.needed_cell, classes.has_clash(ask.target)))
 }

@@ -9,7 +9,7 @@ import ./classes { Reading }
 import ./dataset { Dataset, Match, RecordId }
 import ./needs { Tracker, has_all_asked }
 import ./rules { Rule }
-import ./surplus { Call, Duty, Providers }
+import ./surplus { Dependency, RuleDemand, Providers }
 
 // `cause` is the match that no earlier record met.
 pub data Kept { record: RecordId, cause: Match }
@@ -33,8 +33,8 @@ type Choice {
   records: List<RecordId>,
   kept: List<Kept> = [],
   // Every need that has been seen and that the input doesn't meet.
-  calls: Set<Call> = Set(),
-  // The records that stayed for each duty, the last time that any were left out.
+  dependencies: Set<Dependency> = Set(),
+  // The records that stayed for each demand, the last time that any were left out.
   providers: Providers = Map(),
 }
 
@@ -89,19 +89,23 @@ pub fn needed(rules: [Rule], dataset: Dataset, pass: Chase) -> List<Kept> {
   loop {
     invariant choice.is_sound(rules, dataset, pass.readings)
       and are_spares(spares, trackers, dataset)
-    decreases (Size.largest() - choice.calls.size, choice.kept.size)
+    decreases (Size.largest() - choice.dependencies.size, choice.kept.size)
 
     choice.providers = choice.find_providers(edit spares, proof_only(trackers), dataset, pass)
-    needless =
-      surplus.find(choice.records[dataset.input_count..], choice.calls, edit choice.providers)
+    needless = surplus.find(
+      choice.records[dataset.input_count..],
+      choice.dependencies,
+      edit choice.providers,
+    )
     if needless.is_empty() { break }
 
     // The matcher lets one match stand for many. So a need may have seemed to lapse, and then comes
-    // back as a new call. With neither a new call nor fewer placeholders, there's no more to gain.
-    (call_count, kept_count) = (choice.calls.size, choice.kept.size)
+    // back as a new dependency. With neither a new one nor fewer placeholders, there's no more to
+    // gain.
+    (dependency_count, kept_count) = (choice.dependencies.size, choice.kept.size)
     choice.leave_out(needless, proof_only(rules), dataset, pass)
     choice.complete(trackers, edit spares, proof_only(rules), dataset, pass)
-    if choice.calls.size == call_count and choice.kept.size >= kept_count { break }
+    if choice.dependencies.size == dependency_count and choice.kept.size >= kept_count { break }
   }
 
   prove every at, each in choice.kept {
@@ -121,26 +125,25 @@ fn Choice.find_providers(
 ) -> Providers {
   claim if are_spares(old spares, trackers, dataset) { are_spares(spares, trackers, dataset) }
 
-  var providers = Map<Duty, Set<RecordId>>()
-  by_rule = Set.of(@calls.map(call => call.duty)).keys().group_by(duty => duty.rule)
+  var providers = Map<RuleDemand, Set<RecordId>>()
+  by_rule = Set.of(@dependencies.map(each => each.on)).keys().group_by(each => each.rule)
   for edit spare in spares {
-    duties = by_rule.get(spare.rule) else continue
-    demands = duties.map(duty => duty.demand)
-    found = spare.providers_among(@records, demands, dataset, pass.readings)
-    for at, ids in take found { providers[duties[at]] = ids }
+    own = by_rule.get(spare.rule) else continue
+    found = spare.providers_among(@records, own.map(each => each.demand), dataset, pass.readings)
+    for at, ids in take found { providers[own[at]] = ids }
   }
 
   providers
 }
 
-// Returns a record that stayed for the duty, in place of any that were left out.
-fn Choice.stand_in(self, duty: Duty, table: Size, dataset: Dataset) -> RecordId? {
+// Returns a record that stayed for the demand, in place of any that were left out.
+fn Choice.stand_in(self, wanted: RuleDemand, table: Size, dataset: Dataset) -> RecordId? {
   claim if result is some(id) { dataset.records.get(id)?.table == table }
 
-  ids = try @providers.get(duty)
+  ids = try @providers.get(wanted)
   if ids.is_empty() { return none }
   id = ids.key_at(0)
-  if dataset.records[id].table != table { panic("a provider is in its duty's table") }
+  if dataset.records[id].table != table { panic("a provider is in its need's table") }
   id
 }
 
@@ -178,7 +181,7 @@ fn Choice.complete(
   }
 
   claim @is_sound(rules, dataset, pass.readings) and are_spares(spares, old trackers, dataset)
-  claim @calls.size >= old @calls.size
+  claim @dependencies.size >= old @dependencies.size
 
   loop {
     invariant @is_sound(rules, dataset, pass.readings) and are_spares(spares, trackers, dataset)
@@ -209,36 +212,39 @@ fn Choice.meet_needs(
   claim spare.keeps_to_its_table(dataset)
   claim @is_sound(rules, dataset, pass.readings) and (old @records).is_prefix_of(@records)
   claim @is_followed_by(tracker, rules, dataset, pass.readings)
-  claim @calls.size >= old @calls.size
+  claim @dependencies.size >= old @dependencies.size
 
-  wants = tracker.catch_up(@records, dataset, pass.readings, pass.classes, pass.held)
-  for want in wants {
+  shortfalls = tracker.catch_up(@records, dataset, pass.readings, pass.classes, pass.held)
+  for shortfall in shortfalls {
     invariant @is_sound(rules, dataset, pass.readings) and (old @records).is_prefix_of(@records)
     invariant spare.keeps_to_its_table(dataset)
     invariant every id in @records { tracker.knows(id, dataset, pass.readings) }
 
-    duty = Duty { rule: tracker.rule, demand: want.demand }
-    @calls.add(Call { duty, by: want.cause.records.filter(id => id >= dataset.input_count) })
+    wanted = RuleDemand { rule: tracker.rule, demand: shortfall.demand }
+    @dependencies.add(Dependency {
+      on: wanted,
+      by: shortfall.cause.records.filter(id => id >= dataset.input_count),
+    })
 
     spec before = tracker
-    if tracker.provider(want.demand) is not none { continue }
+    if tracker.provider(shortfall.demand) is not none { continue }
 
     // Every record so far has been offered, so one that met the demand would have been found.
     prove every id in @records {
-      not has_all_asked(id, tracker.need, want.cause, dataset, pass.readings)
+      not has_all_asked(id, tracker.need, shortfall.cause, dataset, pass.readings)
     } by {
-      before.finds_every_record(id, want, dataset, pass.readings)
+      before.finds_every_record(id, shortfall, dataset, pass.readings)
     }
 
-    id = @stand_in(duty, tracker.need.table, dataset)
-      else spare.provider(want.demand)
+    id = @stand_in(wanted, tracker.need.table, dataset)
+      else spare.provider(shortfall.demand)
       else panic("the chase met every need")
     if tracker.has_the_like_of(id, dataset, pass.readings) { continue }
     prove not @records.has(id)
     prove every known in @records { tracker.knows(known, dataset, pass.readings) }
     tracker.offer(id, dataset, pass.readings, pass.classes)
     prove every known in @records { tracker.knows(known, dataset, pass.readings) }
-    @kept.push(Kept { record: id, cause: want.cause })
+    @kept.push(Kept { record: id, cause: shortfall.cause })
     @records.push(id)
   }
 }

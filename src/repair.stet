@@ -3,9 +3,9 @@ part holds
 
 import ./chase { Asker, Chase, Hindsight }
 import ./classes { Cell }
-import ./dataset { Dataset, Link, Purpose }
+import ./dataset { Dataset, Link, PlaceholderKey }
 import ./evidence { Contradiction, Evidence, Reason }
-import ./needs { Request }
+import ./needs { NeededCell }
 import ./rules { Rule }
 import ./tables { Table }
 

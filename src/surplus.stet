@@ -3,46 +3,46 @@
 import ./dataset { RecordId }
 import ./supply { Demand }
 
-// A record that a rule needs.
-pub data Duty { rule: Size, demand: Demand }
+// A demand, with the rule that makes it.
+pub data RuleDemand { rule: Size, demand: Demand }
 
 // `by` has the placeholders in a match that needs the record. It lapses if one of them is left out.
-pub data Call { duty: Duty, by: List<RecordId> }
+pub data Dependency { on: RuleDemand, by: List<RecordId> }
 
-// Each duty's providers are all the records that would do for it.
-pub type Providers = Map<Duty, Set<RecordId>>
+// Each demand's providers are all the records that would do for it.
+pub type Providers = Map<RuleDemand, Set<RecordId>>
 
-// Duties go by their positions in `providers`.
+// Demands go by their positions in `providers`.
 type Cover {
   providers: Providers,
-  callers: List<List<List<RecordId>>>,
-  duties: Map<RecordId, List<Size>> = Map(),
+  dependents: List<List<List<RecordId>>>,
+  demands: Map<RecordId, List<Size>> = Map(),
   // The placeholders that have been found to stay, and those that haven't been left out.
   firm: Set<RecordId> = Set(),
   left: Set<RecordId>,
 }
 
-// Returns the placeholders to leave out, and removes them from the providers. Each call that hasn't
-// lapsed still has one. Where either of two could go, the later stays.
+// Returns the placeholders to leave out, and removes them from the providers. Each dependency that
+// hasn't lapsed still has one. Where either of two could go, the later stays.
 pub fn find(
   placeholders: [RecordId],
-  calls: Set<Call>,
+  dependencies: Set<Dependency>,
   edit providers: Providers,
 ) -> Set<RecordId> {
   var cover = Cover {
-    callers: List.filled(providers.size, []),
+    dependents: List.filled(providers.size, []),
     providers: replace(edit providers, Map()),
     left: Set.of(placeholders),
   }
 
-  for call in calls {
-    position = cover.providers.position(call.duty) else panic("each call's duty is given")
-    cover.callers[position].push(call.by)
+  for dependency in dependencies {
+    position = cover.providers.position(dependency.on) else panic("each demand is given")
+    cover.dependents[position].push(dependency.by)
   }
 
   for position in 0..cover.providers.size {
     for id in cover.providers.value_at(position) {
-      cover.duties.get_or_insert(id, []).push(position)
+      cover.demands.get_or_insert(id, []).push(position)
     }
   }
 
@@ -62,10 +62,10 @@ fn Cover.going_with(self, first: RecordId) -> Set<RecordId>? {
   var going = Set.of([first]), losses = Map<Size, Int>()
   for done in 0..@left.size {
     if done == going.size { break }
-    for duty in @duties.get(going.key_at(done)) else [] {
-      losses.increment(duty)
-      if losses[duty] < @providers.value_at(duty).size { continue }
-      for by in @callers[duty] {
+    for position in @demands.get(going.key_at(done)) else [] {
+      losses.increment(position)
+      if losses[position] < @providers.value_at(position).size { continue }
+      for by in @dependents[position] {
         if by.any(id => going.has(id) or not @left.has(id)) { continue }
         going.add(try by.last_where(id => not @firm.has(id)))
       }
@@ -78,6 +78,6 @@ fn Cover.going_with(self, first: RecordId) -> Set<RecordId>? {
 fn Cover.leave_out(edit self, going: Set<RecordId>) {
   for id in going {
     @left.swap_remove(id)
-    for duty in @duties.get(id) else [] { @providers.value_at(duty).swap_remove(id) }
+    for position in @demands.get(id) else [] { @providers.value_at(position).swap_remove(id) }
   }
 }

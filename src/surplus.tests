@@ -1,13 +1,13 @@
 // Each need is given as the placeholders in its match, and those that would do for it.
 fn left_out(count: Size, all: [(List<RecordId>, List<RecordId>)]) -> List<RecordId> {
-  var calls = Set<Call>(), providers = Map<Duty, Set<RecordId>>()
+  var dependencies = Set<Dependency>(), providers = Map<RuleDemand, Set<RecordId>>()
   for rule, (by, ids) in all {
-    duty = Duty { rule, demand: [] }
-    calls.add(Call { duty, by })
-    providers[duty] = Set.of(ids)
+    on = RuleDemand { rule, demand: [] }
+    dependencies.add(Dependency { on, by })
+    providers[on] = Set.of(ids)
   }
 
-  find(List.filled_by(count, id => id), calls, edit providers).keys()
+  find(List.filled_by(count, id => id), dependencies, edit providers).keys()
 }
 
 test "where either of two placeholders could go, only one does" {
