@@ -5,6 +5,7 @@ import ./dataset { Dataset, Link, Match, Place, PlaceholderKey, RecordId }
 import ./matcher { Matcher, View }
 import ./needs { NeededCell, Tracker, Shortfall }
 import ./rules { Column, Equation, Need, Rule, asking_columns, compared_columns }
+import ./snapshot { Snapshot }
 import ./values { Value }
 
 // What earlier passes have found out.
@@ -100,6 +101,10 @@ pub spec fn Chase.is_current(self, dataset: Dataset) -> Bool {
 }
 
 type EquatingRule { rule: Size, matcher: Matcher, equations: List<Equation> }
+
+pub fn Chase.snapshot(self, dataset: Dataset) -> Snapshot {
+  Snapshot { dataset, readings: @readings, classes: @classes, held: @held }
+}
 
 pub fn Chase.is_in_dispute(self, cell: Cell) -> Bool {
   @readings.get(cell) is some(:disputed(_) | :contested(_))
@@ -325,7 +330,7 @@ fn Chase.meet_needs(edit self, edit trackers: [Tracker], edit dataset: Dataset) 
   var shortfalls = List<(Size, Shortfall)>()
   if @deferred.is_empty() { swap(edit shortfalls, edit @waiting) }
   for position, edit tracker in trackers {
-    found = tracker.catch_up(@news, dataset, @readings, @classes, @held)
+    found = tracker.catch_up(@news, @snapshot(dataset))
     for shortfall in take found { shortfalls.push((position, shortfall)) }
   }
 
@@ -375,7 +380,7 @@ fn Chase.ask(
     @carry(value, :stated(tracker.rule), cell, shortfall.cause, edit dataset)
   }
 
-  tracker.note_asks(shortfall, placeholder, dataset, @readings, @classes, @held)
+  tracker.note_asks(shortfall, placeholder, @snapshot(dataset))
 }
 
 // Links each placeholder's cell that has a clash to every cell that asked for its value.

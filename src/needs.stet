@@ -24,8 +24,9 @@
 //   Dependency      A RuleDemand, with the placeholders in a match that makes it.
 import ./classes { Cell, Classes, Reading }
 import ./dataset { Dataset, Link, Match, PlaceholderKey, Record, RecordId }
-import ./matcher { Matcher, View, term_reading }
+import ./matcher { Matcher, term_reading }
 import ./rules { Column, Field, Need, Rule, Term, asking_columns }
+import ./snapshot { Snapshot }
 import ./supply { Demand, Supply, meets }
 import ./values { Value }
 
@@ -66,10 +67,10 @@ pub spec fn Tracker.keeps_to_its_table(self, dataset: Dataset) -> Bool {
 }
 
 // The record has been offered as it now reads, unless it's in another table.
-pub spec fn Tracker.knows(self, id: RecordId, dataset: Dataset, readings: [Reading]) -> Bool {
-  record = dataset.records.get(id) else return false
+pub spec fn Tracker.knows(self, id: RecordId, snapshot: Snapshot) -> Bool {
+  record = snapshot.dataset.records.get(id) else return false
   record.table != @need.table
-    or any offer, _ in @supply.providers { is_offer(offer, @need, record, readings) }
+    or any offer, _ in @supply.providers { is_offer(offer, @need, record, snapshot.readings) }
 }
 
 spec fn is_offer(offer: Demand, need: Need, record: Record, readings: [Reading]) -> Bool {
@@ -80,9 +81,10 @@ spec fn is_offer(offer: Demand, need: Need, record: Record, readings: [Reading])
 }
 
 // The demand is for just what the match's records read, wherever that isn't in dispute.
-pub spec fn Shortfall.is_plain(self, need: Need, dataset: Dataset, readings: [Reading]) -> Bool {
-  @demand.size == need.pins.size
-    and every at, pin in need.pins { @demand[at] == asked(pin.term, @cause, dataset, readings) }
+pub spec fn Shortfall.is_plain(self, need: Need, snapshot: Snapshot) -> Bool {
+  @demand.size == need.pins.size and every at, pin in need.pins {
+    @demand[at] == asked(pin.term, @cause, snapshot.dataset, snapshot.readings)
+  }
 }
 
 pub spec fn asked(term: Term, cause: Match, dataset: Dataset, readings: [Reading]) -> Reading? {
@@ -117,12 +119,11 @@ pub proof fn Tracker.finds_every_record(
   self,
   id: RecordId,
   shortfall: Shortfall,
-  dataset: Dataset,
-  readings: [Reading],
+  snapshot: Snapshot,
 ) {
-  require @knows(id, dataset, readings) and shortfall.is_plain(@need, dataset, readings)
+  require @knows(id, snapshot) and shortfall.is_plain(@need, snapshot)
   require @has_nothing_for(shortfall.demand)
-  claim not has_all_asked(id, @need, shortfall.cause, dataset, readings)
+  claim not has_all_asked(id, @need, shortfall.cause, snapshot.dataset, snapshot.readings)
 }
 
 // Returns a tracker for each rule that needs records. Those that say more about a record come
@@ -161,37 +162,30 @@ pub fn trackers(rules: [Rule], contradicted: Set<NeededCell> = Set()) -> List<Tr
 // Takes in the records that were added to `news` since the last call, and returns the matches that
 // no input record meets, again with those that say more first. Ask for each one's provider before
 // acting on it, as a placeholder may meet it.
-pub fn Tracker.catch_up(
-  edit self,
-  news: [RecordId],
-  dataset: Dataset,
-  readings: [Reading],
-  classes: Classes,
-  held: Set<Cell>,
-) -> List<Shortfall> {
+pub fn Tracker.catch_up(edit self, news: [RecordId], snapshot: Snapshot) -> List<Shortfall> {
   claim @keeps_offers_of(old self) and @seen_count == news.size
-  claim every at in old @seen_count..news.size { @knows(news[at], dataset, readings) }
+  claim every at in old @seen_count..news.size { @knows(news[at], snapshot) }
   claim every shortfall in result {
     shortfall.cause.rule == @rule
-      and (@contradicted.size > 0 or shortfall.is_plain(@need, dataset, readings))
+      and (@contradicted.size > 0 or shortfall.is_plain(@need, snapshot))
   }
 
   fresh = news[@seen_count..]
   @seen_count = news.size
   for at, id in fresh {
     invariant @keeps_offers_of(old self)
-    invariant every done in 0..at { @knows(fresh[done], dataset, readings) }
+    invariant every done in 0..at { @knows(fresh[done], snapshot) }
 
-    @offer(id, dataset, readings, classes)
+    @offer(id, snapshot)
   }
 
   spec offered = self
   for id in fresh {
     invariant @keeps_offers_of(offered)
 
-    record = dataset.records[id]
-    @note_held_values(record, readings, classes)
-    @matcher.add(id, record.table, View(record, readings, held), @unheld_readings(record, readings))
+    record = snapshot.record(id)
+    @note_held_values(record, snapshot)
+    @matcher.add(id, record.table, snapshot.view(record), @unheld_readings(record, snapshot))
   }
 
   var shortfalls = List<Shortfall>()
@@ -201,8 +195,8 @@ pub fn Tracker.catch_up(
     found = @matcher.next_matches()
     for records in take found {
       cause = Match { rule: @rule, records }
-      demand = @demand(cause, dataset, readings, classes)
-      if @provider(demand) is some(provider) and provider < dataset.input_count { continue }
+      demand = @demand(cause, snapshot)
+      if @provider(demand) is some(provider) and snapshot.is_input(provider) { continue }
       shortfalls.push(Shortfall { cause, demand })
     }
   }
@@ -211,18 +205,18 @@ pub fn Tracker.catch_up(
   shortfalls
 }
 
-fn Tracker.note_held_values(edit self, record: Record, readings: [Reading], classes: Classes) {
+fn Tracker.note_held_values(edit self, record: Record, snapshot: Snapshot) {
   for source in @asking {
     cell = record.first_cell + source.column
-    if source.table != record.table or undisputed(readings[cell]) is not none { continue }
-    if classes.sole_value(cell) is some(value) { @held_values[cell] = value }
+    if source.table != record.table or undisputed(snapshot.readings[cell]) is not none { continue }
+    if snapshot.classes.sole_value(cell) is some(value) { @held_values[cell] = value }
   }
 }
 
 // A held cell may still ask, and one that was in a clash from the first doesn't. They can read the
 // same, so if a record has a held cell, this returns what its asking cells would read without
 // holds. The matcher then keeps the two records in separate buckets.
-fn Tracker.unheld_readings(self, record: Record, readings: [Reading]) -> List<Reading> {
+fn Tracker.unheld_readings(self, record: Record, snapshot: Snapshot) -> List<Reading> {
   if @held_values.is_empty() { return [] }
   cells = @asking
     .filter(source => source.table == record.table)
@@ -231,7 +225,7 @@ fn Tracker.unheld_readings(self, record: Record, readings: [Reading]) -> List<Re
   cells.map(cell => if @held_values.get(cell) is some(value) {
     :known(value)
   } else {
-    readings[cell]
+    snapshot.readings[cell]
   })
 }
 
@@ -259,24 +253,21 @@ pub fn Tracker.placeholder_key(self, shortfall: Shortfall, dataset: Dataset) -> 
   key
 }
 
-fn Tracker.demand(
-  self,
-  cause: Match,
-  dataset: Dataset,
-  readings: [Reading],
-  classes: Classes,
-) -> Demand {
+fn Tracker.demand(self, cause: Match, snapshot: Snapshot) -> Demand {
   claim result.size == @need.pins.size
-  claim @contradicted.size > 0
-    or every at, pin in @need.pins { result[at] == asked(pin.term, cause, dataset, readings) }
+  claim @contradicted.size > 0 or every at, pin in @need.pins {
+    result[at] == asked(pin.term, cause, snapshot.dataset, snapshot.readings)
+  }
 
   var demand = @need.pins.map(
-    pin => undisputed(term_reading(pin.term, field => readings[dataset.cell(cause, field)]))
+    pin => undisputed(
+      term_reading(pin.term, field => snapshot.readings[snapshot.dataset.cell(cause, field)])
+    )
   )
 
   for pin, edit column in demand {
     if column is not none { continue }
-    needed_cell = @needed_cell(pin, cause, dataset, classes)
+    needed_cell = @needed_cell(pin, cause, snapshot)
     if needed_cell.values[pin] is some(value) and @contradicted.has(needed_cell) {
       column = :known(value)
     }
@@ -285,17 +276,11 @@ fn Tracker.demand(
   demand
 }
 
-fn Tracker.needed_cell(
-  self,
-  pin: Size,
-  cause: Match,
-  dataset: Dataset,
-  classes: Classes,
-) -> NeededCell {
+fn Tracker.needed_cell(self, pin: Size, cause: Match, snapshot: Snapshot) -> NeededCell {
   values = @need.pins.map(each => match each.term {
     :field(field) => {
-      cell = dataset.cell(cause, field)
-      classes.sole_value(cell) else @held_values.get(cell)
+      cell = snapshot.dataset.cell(cause, field)
+      snapshot.classes.sole_value(cell) else @held_values.get(cell)
     }
     :value(value) => some(value)
   })
@@ -308,26 +293,20 @@ fn undisputed(reading: Reading) -> Reading? {
 }
 
 // Notes the demands that a record meets.
-pub fn Tracker.offer(
-  edit self,
-  id: RecordId,
-  dataset: Dataset,
-  readings: [Reading],
-  classes: Classes,
-) {
-  claim @keeps_offers_of(old self) and @knows(id, dataset, readings)
-  claim if (old self).keeps_to_its_table(dataset) { @keeps_to_its_table(dataset) }
+pub fn Tracker.offer(edit self, id: RecordId, snapshot: Snapshot) {
+  claim @keeps_offers_of(old self) and @knows(id, snapshot)
+  claim if (old self).keeps_to_its_table(snapshot.dataset) { @keeps_to_its_table(snapshot.dataset) }
 
-  record = dataset.records[id]
+  record = snapshot.record(id)
   if record.table != @need.table { return }
-  row = record.row(readings)
+  row = record.row(snapshot.readings)
   offer = @need.pins.map(pin => some(row[pin.column].at_face_value()))
-  prove is_offer(offer, @need, record, readings)
+  prove is_offer(offer, @need, record, snapshot.readings)
   @note_met(offer, id)
 
-  if id < dataset.input_count { return }
+  if snapshot.is_input(id) { return }
   own = List<Reading?>.filled_by(@need.pins.size, at => {
-    @promised(id, at, dataset, classes) else undisputed(row[@need.pins[at].column])
+    @promised(id, at, snapshot) else undisputed(row[@need.pins[at].column])
   })
 
   if @provider(own) is none { @note_met(own, id) }
@@ -336,13 +315,14 @@ pub fn Tracker.offer(
 // Returns the value that a placeholder answers for in a pinned column, even if a dispute leaves it
 // blank, since another would only end the same way. That's only for those whom the dispute names:
 // the cells that ask during a pass, and a rule that has stated the value there.
-fn Tracker.promised(self, id: RecordId, at: Size, dataset: Dataset, classes: Classes) -> Reading? {
+fn Tracker.promised(self, id: RecordId, at: Size, snapshot: Snapshot) -> Reading? {
   if @made.get(id) is some(demand) and demand[at] is some(:known(value)) { return :known(value) }
 
   :value(value) = @need.pins[at].term else return none
-  cell = dataset.records[id].first_cell + @need.pins[at].column
-  carrier = try dataset.find_carrier(:stated(@rule), value, cell)
-  if classes.leaders[carrier] == classes.leaders[cell] { :known(value) } else { none }
+  cell = snapshot.record(id).first_cell + @need.pins[at].column
+  carrier = try snapshot.dataset.find_carrier(:stated(@rule), value, cell)
+  leaders = snapshot.classes.leaders
+  if leaders[carrier] == leaders[cell] { :known(value) } else { none }
 }
 
 pub fn Tracker.note_made(edit self, demand: Demand, placeholder: RecordId) {
@@ -369,19 +349,12 @@ pub fn Tracker.provider(edit self, demand: Demand) -> RecordId? {
 
 // Returns whether a record adds nothing to those that were offered. A dispute may have left blank
 // the very columns that set a placeholder apart from another record.
-pub fn Tracker.has_the_like_of(
-  edit self,
-  id: RecordId,
-  dataset: Dataset,
-  readings: [Reading],
-) -> Bool {
-  require id < dataset.records.size
+pub fn Tracker.has_the_like_of(edit self, id: RecordId, snapshot: Snapshot) -> Bool {
+  require id < snapshot.dataset.records.size
   claim @keeps_offers_of(old self)
-  claim if dataset.records[id].table == @need.table and (old self).knows(id, dataset, readings) {
-    result
-  }
+  claim if snapshot.record(id).table == @need.table and (old self).knows(id, snapshot) { result }
 
-  row = dataset.records[id].row(readings)
+  row = snapshot.row(id)
   remaining = @need.pins.map(pin => undisputed(row[pin.column]))
 
   @provider(remaining) is not none
@@ -393,21 +366,20 @@ pub fn Tracker.providers_among(
   edit self,
   ids: [RecordId],
   demands: [Demand],
-  dataset: Dataset,
-  readings: [Reading],
+  snapshot: Snapshot,
 ) -> List<Set<RecordId>> {
-  claim if (old self).keeps_to_its_table(dataset) { @keeps_to_its_table(dataset) }
+  claim if (old self).keeps_to_its_table(snapshot.dataset) { @keeps_to_its_table(snapshot.dataset) }
 
   var firm = List<Demand>()
   for demand in demands {
-    row = dataset.records[@provider(demand) else panic("the chase met every need")].row(readings)
+    row = snapshot.row(@provider(demand) else panic("the chase met every need"))
     firm.push(List<Reading?>.filled_by(demand.size, at => {
       if row[@need.pins[at].column] is :disputed(_) { none } else { demand[at] }
     }))
   }
 
-  offers = ids.filter(id => dataset.records[id].table == @need.table).map(id => {
-    row = dataset.records[id].row(readings)
+  offers = ids.filter(id => snapshot.record(id).table == @need.table).map(id => {
+    row = snapshot.row(id)
     (id, @need.pins.map(pin => some(row[pin.column].at_face_value())))
   })
 
@@ -429,25 +401,22 @@ pub fn Tracker.note_asks(
   edit self,
   shortfall: Shortfall,
   placeholder: RecordId,
-  dataset: Dataset,
-  readings: [Reading],
-  classes: Classes,
-  held: Set<Cell>,
+  snapshot: Snapshot,
 ) {
   for at, pin in @need.pins {
     :field(field) = pin.term else continue
     wanted = shortfall.demand[at] else continue
-    record = dataset.records[shortfall.cause.records[field.variable]]
+    record = snapshot.record(shortfall.cause.records[field.variable])
     ask = AskingBucket {
       field,
       bucket: @matcher.bucket_of(
         field.variable,
-        View(record, readings, held),
-        @unheld_readings(record, readings),
+        snapshot.view(record),
+        @unheld_readings(record, snapshot),
       ),
-      target: dataset.records[placeholder].first_cell + pin.column,
+      target: snapshot.record(placeholder).first_cell + pin.column,
       needed_cell: if wanted is :known(_) {
-        @needed_cell(at, shortfall.cause, dataset, classes)
+        @needed_cell(at, shortfall.cause, snapshot)
       } else {
         none
       },

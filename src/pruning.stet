@@ -9,6 +9,7 @@ import ./classes { Reading }
 import ./dataset { Dataset, Match, RecordId }
 import ./needs { Tracker, has_all_asked }
 import ./rules { Rule }
+import ./snapshot { Snapshot }
 import ./surplus { Dependency, RuleDemand, Providers }
 
 // `cause` is the match that no earlier record met.
@@ -38,8 +39,9 @@ type Choice {
   providers: Providers = Map(),
 }
 
-spec fn Choice.is_sound(self, rules: [Rule], dataset: Dataset, readings: [Reading]) -> Bool {
-  are_needed(@kept, rules, dataset, readings)
+spec fn Choice.is_sound(self, rules: [Rule], snapshot: Snapshot) -> Bool {
+  dataset = snapshot.dataset
+  are_needed(@kept, rules, dataset, snapshot.readings)
     and @records.all_distinct(id => id)
     and (every id in @records { id < dataset.records.size })
     and @records.size == dataset.input_count + @kept.size
@@ -47,17 +49,11 @@ spec fn Choice.is_sound(self, rules: [Rule], dataset: Dataset, readings: [Readin
     and every at, each in @kept { @records[dataset.input_count + at] == each.record }
 }
 
-spec fn Choice.is_followed_by(
-  self,
-  tracker: Tracker,
-  rules: [Rule],
-  dataset: Dataset,
-  readings: [Reading],
-) -> Bool {
+spec fn Choice.is_followed_by(self, tracker: Tracker, rules: [Rule], snapshot: Snapshot) -> Bool {
   tracker.is_for(rules)
     and tracker.contradicted.size == 0
     and tracker.seen_count <= @records.size
-    and every at in 0..tracker.seen_count { tracker.knows(@records[at], dataset, readings) }
+    and every at in 0..tracker.seen_count { tracker.knows(@records[at], snapshot) }
 }
 
 spec fn are_spares(spares: [Tracker], trackers: [Tracker], dataset: Dataset) -> Bool {
@@ -76,22 +72,20 @@ pub fn needed(rules: [Rule], dataset: Dataset, pass: Chase) -> List<Kept> {
 
   if pass.placeholders.is_empty() { return [] }
 
+  snapshot = pass.snapshot(dataset)
   trackers = needs.trackers(rules)
   var spares = copy trackers
   for position in 0..spares.size {
-    for id in pass.placeholders {
-      spares[position].offer(id, dataset, pass.readings, pass.classes)
-    }
+    for id in pass.placeholders { spares[position].offer(id, snapshot) }
   }
 
   var choice = Choice { records: List.filled_by(dataset.input_count, id => id) }
-  choice.complete(trackers, edit spares, proof_only(rules), dataset, pass)
+  choice.complete(trackers, edit spares, proof_only(rules), snapshot)
   loop {
-    invariant choice.is_sound(rules, dataset, pass.readings)
-      and are_spares(spares, trackers, dataset)
+    invariant choice.is_sound(rules, snapshot) and are_spares(spares, trackers, dataset)
     decreases (Size.largest() - choice.dependencies.size, choice.kept.size)
 
-    choice.providers = choice.find_providers(edit spares, proof_only(trackers), dataset, pass)
+    choice.providers = choice.find_providers(edit spares, proof_only(trackers), snapshot)
     needless = surplus.find(
       choice.records[dataset.input_count..],
       choice.dependencies,
@@ -103,8 +97,8 @@ pub fn needed(rules: [Rule], dataset: Dataset, pass: Chase) -> List<Kept> {
     // back as a new dependency. With neither a new one nor fewer placeholders, there's no more to
     // gain.
     (dependency_count, kept_count) = (choice.dependencies.size, choice.kept.size)
-    choice.leave_out(needless, proof_only(rules), dataset, pass)
-    choice.complete(trackers, edit spares, proof_only(rules), dataset, pass)
+    choice.leave_out(needless, proof_only(rules), snapshot)
+    choice.complete(trackers, edit spares, proof_only(rules), snapshot)
     if choice.dependencies.size == dependency_count and choice.kept.size >= kept_count { break }
   }
 
@@ -120,16 +114,17 @@ fn Choice.find_providers(
   self,
   edit spares: List<Tracker>,
   trackers: ProofOnly<List<Tracker>>,
-  dataset: Dataset,
-  pass: Chase,
+  snapshot: Snapshot,
 ) -> Providers {
-  claim if are_spares(old spares, trackers, dataset) { are_spares(spares, trackers, dataset) }
+  claim if are_spares(old spares, trackers, snapshot.dataset) {
+    are_spares(spares, trackers, snapshot.dataset)
+  }
 
   var providers = Map<RuleDemand, Set<RecordId>>()
   by_rule = Set.of(@dependencies.map(each => each.on)).keys().group_by(each => each.rule)
   for edit spare in spares {
     own = by_rule.get(spare.rule) else continue
-    found = spare.providers_among(@records, own.map(each => each.demand), dataset, pass.readings)
+    found = spare.providers_among(@records, own.map(each => each.demand), snapshot)
     for at, ids in take found { providers[own[at]] = ids }
   }
 
@@ -152,18 +147,17 @@ fn Choice.leave_out(
   edit self,
   take gone: Set<RecordId>,
   rules: ProofOnly<List<Rule>>,
-  dataset: Dataset,
-  pass: Chase,
+  snapshot: Snapshot,
 ) {
-  proved require @is_sound(rules, dataset, pass.readings)
-  claim @is_sound(rules, dataset, pass.readings)
+  proved require @is_sound(rules, snapshot)
+  claim @is_sound(rules, snapshot)
 
   for each in @kept {
     if each.cause.records.any(id => gone.has(id)) { gone.add(each.record) }
   }
 
   @kept.retain(each => not gone.has(each.record))
-  @records = @records[..dataset.input_count] + @kept.map(each => each.record)
+  @records = @records[..snapshot.dataset.input_count] + @kept.map(each => each.record)
 }
 
 // Keeps more of the spare placeholders, until every need is met.
@@ -172,25 +166,22 @@ fn Choice.complete(
   take trackers: List<Tracker>,
   edit spares: List<Tracker>,
   rules: ProofOnly<List<Rule>>,
-  dataset: Dataset,
-  pass: Chase,
+  snapshot: Snapshot,
 ) {
-  proved require @is_sound(rules, dataset, pass.readings) and are_spares(spares, trackers, dataset)
-  proved require every tracker in trackers {
-    @is_followed_by(tracker, rules, dataset, pass.readings)
-  }
+  proved require @is_sound(rules, snapshot) and are_spares(spares, trackers, snapshot.dataset)
+  proved require every tracker in trackers { @is_followed_by(tracker, rules, snapshot) }
 
-  claim @is_sound(rules, dataset, pass.readings) and are_spares(spares, old trackers, dataset)
+  claim @is_sound(rules, snapshot) and are_spares(spares, old trackers, snapshot.dataset)
   claim @dependencies.size >= old @dependencies.size
 
   loop {
-    invariant @is_sound(rules, dataset, pass.readings) and are_spares(spares, trackers, dataset)
-    decreases dataset.records.size - @records.size
+    invariant @is_sound(rules, snapshot) and are_spares(spares, trackers, snapshot.dataset)
+    decreases snapshot.dataset.records.size - @records.size
 
-    proof pigeonhole_in_range(@records, id => id, 0, dataset.records.size)
+    proof pigeonhole_in_range(@records, id => id, 0, snapshot.dataset.records.size)
     count_before = @kept.size
     for position in 0..trackers.size {
-      @meet_needs(edit trackers[position], edit spares[position], rules, dataset, pass)
+      @meet_needs(edit trackers[position], edit spares[position], rules, snapshot)
     }
 
     if @kept.size == count_before { return }
@@ -203,27 +194,27 @@ fn Choice.meet_needs(
   edit tracker: Tracker,
   edit spare: Tracker,
   rules: ProofOnly<List<Rule>>,
-  dataset: Dataset,
-  pass: Chase,
+  snapshot: Snapshot,
 ) {
-  proved require @is_sound(rules, dataset, pass.readings)
-  proved require @is_followed_by(tracker, rules, dataset, pass.readings)
-  proved require spare.need.table == tracker.need.table and spare.keeps_to_its_table(dataset)
-  claim spare.keeps_to_its_table(dataset)
-  claim @is_sound(rules, dataset, pass.readings) and (old @records).is_prefix_of(@records)
-  claim @is_followed_by(tracker, rules, dataset, pass.readings)
+  proved require @is_sound(rules, snapshot)
+  proved require @is_followed_by(tracker, rules, snapshot)
+  proved require spare.need.table == tracker.need.table
+    and spare.keeps_to_its_table(snapshot.dataset)
+  claim spare.keeps_to_its_table(snapshot.dataset)
+  claim @is_sound(rules, snapshot) and (old @records).is_prefix_of(@records)
+  claim @is_followed_by(tracker, rules, snapshot)
   claim @dependencies.size >= old @dependencies.size
 
-  shortfalls = tracker.catch_up(@records, dataset, pass.readings, pass.classes, pass.held)
+  shortfalls = tracker.catch_up(@records, snapshot)
   for shortfall in shortfalls {
-    invariant @is_sound(rules, dataset, pass.readings) and (old @records).is_prefix_of(@records)
-    invariant spare.keeps_to_its_table(dataset)
-    invariant every id in @records { tracker.knows(id, dataset, pass.readings) }
+    invariant @is_sound(rules, snapshot) and (old @records).is_prefix_of(@records)
+    invariant spare.keeps_to_its_table(snapshot.dataset)
+    invariant every id in @records { tracker.knows(id, snapshot) }
 
     wanted = RuleDemand { rule: tracker.rule, demand: shortfall.demand }
     @dependencies.add(Dependency {
       on: wanted,
-      by: shortfall.cause.records.filter(id => id >= dataset.input_count),
+      by: shortfall.cause.records.filter(id => not snapshot.is_input(id)),
     })
 
     spec before = tracker
@@ -231,19 +222,19 @@ fn Choice.meet_needs(
 
     // Every record so far has been offered, so one that met the demand would have been found.
     prove every id in @records {
-      not has_all_asked(id, tracker.need, shortfall.cause, dataset, pass.readings)
+      not has_all_asked(id, tracker.need, shortfall.cause, snapshot.dataset, snapshot.readings)
     } by {
-      before.finds_every_record(id, shortfall, dataset, pass.readings)
+      before.finds_every_record(id, shortfall, snapshot)
     }
 
-    id = @stand_in(wanted, tracker.need.table, dataset)
+    id = @stand_in(wanted, tracker.need.table, snapshot.dataset)
       else spare.provider(shortfall.demand)
       else panic("the chase met every need")
-    if tracker.has_the_like_of(id, dataset, pass.readings) { continue }
+    if tracker.has_the_like_of(id, snapshot) { continue }
     prove not @records.has(id)
-    prove every known in @records { tracker.knows(known, dataset, pass.readings) }
-    tracker.offer(id, dataset, pass.readings, pass.classes)
-    prove every known in @records { tracker.knows(known, dataset, pass.readings) }
+    prove every known in @records { tracker.knows(known, snapshot) }
+    tracker.offer(id, snapshot)
+    prove every known in @records { tracker.knows(known, snapshot) }
     @kept.push(Kept { record: id, cause: shortfall.cause })
     @records.push(id)
   }
