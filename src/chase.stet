@@ -339,7 +339,7 @@ fn Chase.meet_needs(edit self, edit trackers: [Tracker], edit dataset: Dataset) 
   }
 
   for (position, shortfall) in shortfalls {
-    placeholder = trackers[position].provider(shortfall.demand) else {
+    placeholder = trackers[position].supply.provider(shortfall.demand) else {
       key = trackers[position].placeholder_key(shortfall, dataset)
       if @deferred.has(key) {
         @waiting.push((position, shortfall))
@@ -348,7 +348,7 @@ fn Chase.meet_needs(edit self, edit trackers: [Tracker], edit dataset: Dataset) 
 
       created = @create(trackers[position].need, shortfall, key, edit dataset)
       for edit tracker in trackers {
-        if tracker.shape == key.shape { tracker.note_made(shortfall.demand, created) }
+        if tracker.shape == key.shape { tracker.supply.note_made(shortfall.demand, created) }
       }
 
       created

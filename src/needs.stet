@@ -27,7 +27,7 @@ import ./dataset { Dataset, Link, Match, PlaceholderKey, Record, RecordId }
 import ./matcher { Matcher, term_reading }
 import ./rules { Column, Field, Need, Rule, Term, asking_columns }
 import ./snapshot { Snapshot }
-import ./supply { Demand, Supply, meets }
+import ./supply { Demand, Supply, undisputed }
 import ./values { Value }
 
 pub data Shortfall { cause: Match, demand: Demand }
@@ -47,9 +47,7 @@ pub type Tracker {
   pub readonly shape: Size,
   matcher: Matcher,
   pub readonly contradicted: Set<NeededCell>,
-  pub readonly supply: Supply = Supply(),
-  // What each placeholder of this shape was made for, if this tracker saw it made.
-  made: Map<RecordId, Demand> = Map(),
+  pub supply: Supply,
   asking: Set<Column>,
   // The value that each asking cell had while it was held, but had no clash yet.
   held_values: Map<Cell, Value> = Map(),
@@ -59,25 +57,7 @@ pub type Tracker {
 }
 
 pub spec fn Tracker.is_for(self, rules: [Rule]) -> Bool {
-  @rule < rules.size and rules[@rule].conclusion == :exists(@need)
-}
-
-pub spec fn Tracker.keeps_to_its_table(self, dataset: Dataset) -> Bool {
-  every _, id in @supply.providers { dataset.records.get(id)?.table == @need.table }
-}
-
-// The record has been offered as it now reads, unless it's in another table.
-pub spec fn Tracker.knows(self, id: RecordId, snapshot: Snapshot) -> Bool {
-  record = snapshot.dataset.records.get(id) else return false
-  record.table != @need.table
-    or any offer, _ in @supply.providers { is_offer(offer, @need, record, snapshot.readings) }
-}
-
-spec fn is_offer(offer: Demand, need: Need, record: Record, readings: [Reading]) -> Bool {
-  offer.size == need.pins.size and every at, pin in need.pins {
-    readings.get(record.first_cell + pin.column) is some(reading)
-      and offer[at] == reading.at_face_value()
-  }
+  @rule < rules.size and rules[@rule].conclusion == :exists(@need) and @supply.need == @need
 }
 
 // The demand is for just what the match's records read, wherever that isn't in dispute.
@@ -121,8 +101,9 @@ pub proof fn Tracker.finds_every_record(
   shortfall: Shortfall,
   snapshot: Snapshot,
 ) {
-  require @knows(id, snapshot) and shortfall.is_plain(@need, snapshot)
-  require @has_nothing_for(shortfall.demand)
+  require @supply.need == @need
+  require @supply.knows(id, snapshot) and shortfall.is_plain(@need, snapshot)
+  require @supply.has_nothing_for(shortfall.demand)
   claim not has_all_asked(id, @need, shortfall.cause, snapshot.dataset, snapshot.readings)
 }
 
@@ -149,6 +130,7 @@ pub fn trackers(rules: [Rule], contradicted: Set<NeededCell> = Set()) -> List<Tr
       need,
       rule: position,
       shape,
+      supply: Supply(position, need),
       matcher,
       contradicted,
       asking: asking_columns([rule]),
@@ -163,8 +145,8 @@ pub fn trackers(rules: [Rule], contradicted: Set<NeededCell> = Set()) -> List<Tr
 // no input record meets, again with those that say more first. Ask for each one's provider before
 // acting on it, as a placeholder may meet it.
 pub fn Tracker.catch_up(edit self, news: [RecordId], snapshot: Snapshot) -> List<Shortfall> {
-  claim @keeps_offers_of(old self) and @seen_count == news.size
-  claim every at in old @seen_count..news.size { @knows(news[at], snapshot) }
+  claim @supply.keeps_offers_of(old @supply) and @seen_count == news.size
+  claim every at in old @seen_count..news.size { @supply.knows(news[at], snapshot) }
   claim every shortfall in result {
     shortfall.cause.rule == @rule
       and (@contradicted.size > 0 or shortfall.is_plain(@need, snapshot))
@@ -173,15 +155,15 @@ pub fn Tracker.catch_up(edit self, news: [RecordId], snapshot: Snapshot) -> List
   fresh = news[@seen_count..]
   @seen_count = news.size
   for at, id in fresh {
-    invariant @keeps_offers_of(old self)
-    invariant every done in 0..at { @knows(fresh[done], snapshot) }
+    invariant @supply.keeps_offers_of(old @supply)
+    invariant every done in 0..at { @supply.knows(fresh[done], snapshot) }
 
-    @offer(id, snapshot)
+    @supply.offer(id, snapshot)
   }
 
-  spec offered = self
+  spec offered = @supply
   for id in fresh {
-    invariant @keeps_offers_of(offered)
+    invariant @supply.keeps_offers_of(offered)
 
     record = snapshot.record(id)
     @note_held_values(record, snapshot)
@@ -190,13 +172,13 @@ pub fn Tracker.catch_up(edit self, news: [RecordId], snapshot: Snapshot) -> List
 
   var shortfalls = List<Shortfall>()
   for _ in 0..@matcher.waiting_count() {
-    invariant @keeps_offers_of(offered)
+    invariant @supply.keeps_offers_of(offered)
 
     found = @matcher.next_matches()
     for records in take found {
       cause = Match { rule: @rule, records }
       demand = @demand(cause, snapshot)
-      if @provider(demand) is some(provider) and snapshot.is_input(provider) { continue }
+      if @supply.provider(demand) is some(provider) and snapshot.is_input(provider) { continue }
       shortfalls.push(Shortfall { cause, demand })
     }
   }
@@ -286,112 +268,6 @@ fn Tracker.needed_cell(self, pin: Size, cause: Match, snapshot: Snapshot) -> Nee
   })
 
   NeededCell { shape: @shape, pin, values }
-}
-
-fn undisputed(reading: Reading) -> Reading? {
-  if reading is :known(_) | :unknown(_) { reading } else { none }
-}
-
-// Notes the demands that a record meets.
-pub fn Tracker.offer(edit self, id: RecordId, snapshot: Snapshot) {
-  claim @keeps_offers_of(old self) and @knows(id, snapshot)
-  claim if (old self).keeps_to_its_table(snapshot.dataset) { @keeps_to_its_table(snapshot.dataset) }
-
-  record = snapshot.record(id)
-  if record.table != @need.table { return }
-  row = record.row(snapshot.readings)
-  offer = @need.pins.map(pin => some(row[pin.column].at_face_value()))
-  prove is_offer(offer, @need, record, snapshot.readings)
-  @note_met(offer, id)
-
-  if snapshot.is_input(id) { return }
-  own = List<Reading?>.filled_by(@need.pins.size, at => {
-    @promised(id, at, snapshot) else undisputed(row[@need.pins[at].column])
-  })
-
-  if @provider(own) is none { @note_met(own, id) }
-}
-
-// Returns the value that a placeholder answers for in a pinned column, even if a dispute leaves it
-// blank, since another would only end the same way. That's only for those whom the dispute names:
-// the cells that ask during a pass, and a rule that has stated the value there.
-fn Tracker.promised(self, id: RecordId, at: Size, snapshot: Snapshot) -> Reading? {
-  if @made.get(id) is some(demand) and demand[at] is some(:known(value)) { return :known(value) }
-
-  :value(value) = @need.pins[at].term else return none
-  cell = snapshot.record(id).first_cell + @need.pins[at].column
-  carrier = try snapshot.dataset.find_carrier(:stated(@rule), value, cell)
-  leaders = snapshot.classes.leaders
-  if leaders[carrier] == leaders[cell] { :known(value) } else { none }
-}
-
-pub fn Tracker.note_made(edit self, demand: Demand, placeholder: RecordId) {
-  @made[placeholder] = demand
-  @note_met(demand, placeholder)
-}
-
-fn Tracker.note_met(edit self, demand: Demand, provider: RecordId) {
-  claim @supply.has(demand) and @keeps_offers_of(old self)
-  claim every _, id in @supply.providers { id == provider or (old @supply).names(id) }
-
-  @supply.add(demand, provider)
-}
-
-// Returns a record that meets the demand.
-pub fn Tracker.provider(edit self, demand: Demand) -> RecordId? {
-  claim @keeps_offers_of(old self)
-  claim every _, id in @supply.providers { (old @supply).names(id) }
-  claim if result is some(id) { (old @supply).names(id) }
-  claim if result is none { (old self).has_nothing_for(demand) }
-
-  @supply.provider(demand)
-}
-
-// Returns whether a record adds nothing to those that were offered. A dispute may have left blank
-// the very columns that set a placeholder apart from another record.
-pub fn Tracker.has_the_like_of(edit self, id: RecordId, snapshot: Snapshot) -> Bool {
-  require id < snapshot.dataset.records.size
-  claim @keeps_offers_of(old self)
-  claim if snapshot.record(id).table == @need.table and (old self).knows(id, snapshot) { result }
-
-  row = snapshot.row(id)
-  remaining = @need.pins.map(pin => undisputed(row[pin.column]))
-
-  @provider(remaining) is not none
-}
-
-// Returns, for each demand, all those of the records that would do for it. If a dispute has left a
-// column blank in the record that was offered for it, anything will do there.
-pub fn Tracker.providers_among(
-  edit self,
-  ids: [RecordId],
-  demands: [Demand],
-  snapshot: Snapshot,
-) -> List<Set<RecordId>> {
-  claim if (old self).keeps_to_its_table(snapshot.dataset) { @keeps_to_its_table(snapshot.dataset) }
-
-  var firm = List<Demand>()
-  for demand in demands {
-    row = snapshot.row(@provider(demand) else panic("the chase met every need"))
-    firm.push(List<Reading?>.filled_by(demand.size, at => {
-      if row[@need.pins[at].column] is :disputed(_) { none } else { demand[at] }
-    }))
-  }
-
-  offers = ids.filter(id => snapshot.record(id).table == @need.table).map(id => {
-    row = snapshot.row(id)
-    (id, @need.pins.map(pin => some(row[pin.column].at_face_value())))
-  })
-
-  supply.meeting(firm, offers)
-}
-
-pub spec fn Tracker.keeps_offers_of(self, earlier: Tracker) -> Bool {
-  every demand, _ in earlier.supply.providers { @supply.has(demand) }
-}
-
-pub spec fn Tracker.has_nothing_for(self, demand: Demand) -> Bool {
-  @supply.has_nothing_for(demand)
 }
 
 // Notes what a match asked of the placeholder that answers for it. Call it in the same round as the

@@ -10,6 +10,7 @@ import ./dataset { Dataset, Match, RecordId }
 import ./needs { Tracker, has_all_asked }
 import ./rules { Rule }
 import ./snapshot { Snapshot }
+import ./supply { Demand, Supply, undisputed }
 import ./surplus { Dependency, RuleDemand, Providers }
 
 // `cause` is the match that no earlier record met.
@@ -53,10 +54,12 @@ spec fn Choice.is_followed_by(self, tracker: Tracker, rules: [Rule], snapshot: S
   tracker.is_for(rules)
     and tracker.contradicted.size == 0
     and tracker.seen_count <= @records.size
-    and every at in 0..tracker.seen_count { tracker.knows(@records[at], snapshot) }
+    and every at in 0..tracker.seen_count { tracker.supply.knows(@records[at], snapshot) }
 }
 
-spec fn are_spares(spares: [Tracker], trackers: [Tracker], dataset: Dataset) -> Bool {
+// Beside each tracker, whose supply has the records chosen so far, is a spare supply with all of
+// the pass's placeholders.
+spec fn are_spares(spares: [Supply], trackers: [Tracker], dataset: Dataset) -> Bool {
   spares.size == trackers.size and every at, spare in spares {
     spare.need.table == trackers[at].need.table and spare.keeps_to_its_table(dataset)
   }
@@ -74,7 +77,7 @@ pub fn needed(rules: [Rule], dataset: Dataset, pass: Chase) -> List<Kept> {
 
   snapshot = pass.snapshot(dataset)
   trackers = needs.trackers(rules)
-  var spares = copy trackers
+  var spares = trackers.map(tracker => Supply(tracker.rule, tracker.need))
   for position in 0..spares.size {
     for id in pass.placeholders { spares[position].offer(id, snapshot) }
   }
@@ -112,7 +115,7 @@ pub fn needed(rules: [Rule], dataset: Dataset, pass: Chase) -> List<Kept> {
 
 fn Choice.find_providers(
   self,
-  edit spares: List<Tracker>,
+  edit spares: List<Supply>,
   trackers: ProofOnly<List<Tracker>>,
   snapshot: Snapshot,
 ) -> Providers {
@@ -124,11 +127,39 @@ fn Choice.find_providers(
   by_rule = Set.of(@dependencies.map(each => each.on)).keys().group_by(each => each.rule)
   for edit spare in spares {
     own = by_rule.get(spare.rule) else continue
-    found = spare.providers_among(@records, own.map(each => each.demand), snapshot)
+    found = providers_among(edit spare, @records, own.map(each => each.demand), snapshot)
     for at, ids in take found { providers[own[at]] = ids }
   }
 
   providers
+}
+
+// Returns, for each demand, all those of the records that would do for it. If a dispute has left a
+// column blank in the spare placeholder for it, anything will do there.
+fn providers_among(
+  edit spare: Supply,
+  ids: [RecordId],
+  demands: [Demand],
+  snapshot: Snapshot,
+) -> List<Set<RecordId>> {
+  claim if (old spare).keeps_to_its_table(snapshot.dataset) {
+    spare.keeps_to_its_table(snapshot.dataset)
+  }
+
+  var firm = List<Demand>()
+  for demand in demands {
+    row = snapshot.row(spare.provider(demand) else panic("the chase met every need"))
+    firm.push(List<Reading?>.filled_by(demand.size, at => {
+      if row[spare.need.pins[at].column] is :disputed(_) { none } else { demand[at] }
+    }))
+  }
+
+  offers = ids.filter(id => snapshot.record(id).table == spare.need.table).map(id => {
+    row = snapshot.row(id)
+    (id, spare.need.pins.map(pin => some(row[pin.column].at_face_value())))
+  })
+
+  supply.meeting(firm, offers)
 }
 
 // Returns a record that stayed for the demand, in place of any that were left out.
@@ -164,7 +195,7 @@ fn Choice.leave_out(
 fn Choice.complete(
   edit self,
   take trackers: List<Tracker>,
-  edit spares: List<Tracker>,
+  edit spares: List<Supply>,
   rules: ProofOnly<List<Rule>>,
   snapshot: Snapshot,
 ) {
@@ -192,7 +223,7 @@ fn Choice.complete(
 fn Choice.meet_needs(
   edit self,
   edit tracker: Tracker,
-  edit spare: Tracker,
+  edit spare: Supply,
   rules: ProofOnly<List<Rule>>,
   snapshot: Snapshot,
 ) {
@@ -209,7 +240,7 @@ fn Choice.meet_needs(
   for shortfall in shortfalls {
     invariant @is_sound(rules, snapshot) and (old @records).is_prefix_of(@records)
     invariant spare.keeps_to_its_table(snapshot.dataset)
-    invariant every id in @records { tracker.knows(id, snapshot) }
+    invariant every id in @records { tracker.supply.knows(id, snapshot) }
 
     wanted = RuleDemand { rule: tracker.rule, demand: shortfall.demand }
     @dependencies.add(Dependency {
@@ -218,7 +249,7 @@ fn Choice.meet_needs(
     })
 
     spec before = tracker
-    if tracker.provider(shortfall.demand) is not none { continue }
+    if tracker.supply.provider(shortfall.demand) is not none { continue }
 
     // Every record so far has been offered, so one that met the demand would have been found.
     prove every id in @records {
@@ -230,12 +261,26 @@ fn Choice.meet_needs(
     id = @stand_in(wanted, tracker.need.table, snapshot.dataset)
       else spare.provider(shortfall.demand)
       else panic("the chase met every need")
-    if tracker.has_the_like_of(id, snapshot) { continue }
+    if has_the_like_of(edit tracker.supply, id, snapshot) { continue }
     prove not @records.has(id)
-    prove every known in @records { tracker.knows(known, snapshot) }
-    tracker.offer(id, snapshot)
-    prove every known in @records { tracker.knows(known, snapshot) }
+    prove every known in @records { tracker.supply.knows(known, snapshot) }
+    tracker.supply.offer(id, snapshot)
+    prove every known in @records { tracker.supply.knows(known, snapshot) }
     @kept.push(Kept { record: id, cause: shortfall.cause })
     @records.push(id)
   }
+}
+
+// Returns whether a record adds nothing to those that were chosen. A dispute may have left blank
+// the very columns that set a placeholder apart from another record.
+fn has_the_like_of(edit chosen: Supply, id: RecordId, snapshot: Snapshot) -> Bool {
+  require id < snapshot.dataset.records.size
+  claim chosen.keeps_offers_of(old chosen)
+  claim if snapshot.record(id).table == chosen.need.table and (old chosen).knows(id, snapshot) {
+    result
+  }
+
+  row = snapshot.row(id)
+  remaining = chosen.need.pins.map(pin => undisputed(row[pin.column]))
+  chosen.provider(remaining) is not none
 }

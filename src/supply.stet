@@ -1,16 +1,31 @@
-// Finds a record that meets a demand, without looking at each record.
+// The records that are on offer for one rule's need. It finds one that meets a demand, without
+// looking at each.
 import ./classes { Reading }
-import ./dataset { RecordId }
+import ./dataset { Dataset, Record, RecordId }
+import ./rules { Need }
+import ./snapshot { Snapshot }
 
 // What a record has to read in each of the rule's pinned columns. A column is none, and anything
 // will do there, if its source is in dispute: asking for either value would be choosing it.
 pub type Demand = List<Reading?>
 
+// Returns what a cell puts in a demand.
+pub fn undisputed(reading: Reading) -> Reading? {
+  if reading is :known(_) | :unknown(_) { reading } else { none }
+}
+
 // Which columns a demand asks about.
 type Mask = List<Bool>
 
-// The demands that are met, each with the first record that met it.
-pub type Supply { pub readonly providers: Map<Demand, RecordId> = Map(), masks: Set<Mask> = Set() }
+pub type Supply {
+  pub readonly rule: Size,
+  pub readonly need: Need,
+  // The demands that are met, each with the first record that met it.
+  pub readonly providers: Map<Demand, RecordId> = Map(),
+  masks: Set<Mask> = Set(),
+  // What each placeholder was made for, if `note_made` was told.
+  made: Map<RecordId, Demand> = Map(),
+}
   // It's complete for every mask that has been asked about.
   claim every mask in @masks {
     every offer, _ in @providers { has_masked(@providers, offer, mask) }
@@ -43,9 +58,69 @@ pub spec fn Supply.has_nothing_for(self, demand: Demand) -> Bool {
   every offer, _ in @providers { not meets(offer, demand) }
 }
 
-pub fn Supply.new() -> Supply { Supply {} }
+pub spec fn Supply.keeps_offers_of(self, earlier: Supply) -> Bool {
+  every demand, _ in earlier.providers { @has(demand) }
+}
 
-pub fn Supply.add(edit self, offer: Demand, provider: RecordId) {
+pub spec fn Supply.keeps_to_its_table(self, dataset: Dataset) -> Bool {
+  every _, id in @providers { dataset.records.get(id)?.table == @need.table }
+}
+
+// The record has been offered as it now reads, unless it's in another table.
+pub spec fn Supply.knows(self, id: RecordId, snapshot: Snapshot) -> Bool {
+  record = snapshot.dataset.records.get(id) else return false
+  record.table != @need.table
+    or any offer, _ in @providers { is_offer(offer, @need, record, snapshot.readings) }
+}
+
+spec fn is_offer(offer: Demand, need: Need, record: Record, readings: [Reading]) -> Bool {
+  offer.size == need.pins.size and every at, pin in need.pins {
+    readings.get(record.first_cell + pin.column) is some(reading)
+      and offer[at] == reading.at_face_value()
+  }
+}
+
+pub fn Supply.new(rule: Size, take need: Need) -> Supply { Supply { rule, need } }
+
+// Notes the demands that a record meets.
+pub fn Supply.offer(edit self, id: RecordId, snapshot: Snapshot) {
+  claim @keeps_offers_of(old self) and @knows(id, snapshot)
+  claim if (old self).keeps_to_its_table(snapshot.dataset) { @keeps_to_its_table(snapshot.dataset) }
+
+  record = snapshot.record(id)
+  if record.table != @need.table { return }
+  row = record.row(snapshot.readings)
+  offer = @need.pins.map(pin => some(row[pin.column].at_face_value()))
+  prove is_offer(offer, @need, record, snapshot.readings)
+  @add(offer, id)
+
+  if snapshot.is_input(id) { return }
+  own = List<Reading?>.filled_by(@need.pins.size, at => {
+    @promised(id, at, snapshot) else undisputed(row[@need.pins[at].column])
+  })
+
+  if @provider(own) is none { @add(own, id) }
+}
+
+// Returns the value that a placeholder answers for in a pinned column, even if a dispute leaves it
+// blank, since another would only end the same way. That's only for those whom the dispute names:
+// the cells that ask during a pass, and a rule that has stated the value there.
+fn Supply.promised(self, id: RecordId, at: Size, snapshot: Snapshot) -> Reading? {
+  if @made.get(id) is some(demand) and demand[at] is some(:known(value)) { return :known(value) }
+
+  :value(value) = @need.pins[at].term else return none
+  cell = snapshot.record(id).first_cell + @need.pins[at].column
+  carrier = try snapshot.dataset.find_carrier(:stated(@rule), value, cell)
+  leaders = snapshot.classes.leaders
+  if leaders[carrier] == leaders[cell] { :known(value) } else { none }
+}
+
+pub fn Supply.note_made(edit self, demand: Demand, placeholder: RecordId) {
+  @made[placeholder] = demand
+  @add(demand, placeholder)
+}
+
+fn Supply.add(edit self, offer: Demand, provider: RecordId) {
   claim @has(offer) and every demand, _ in old @providers { @has(demand) }
   claim every _, id in @providers { id == provider or (old self).names(id) }
 
