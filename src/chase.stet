@@ -1,5 +1,6 @@
 // One pass of the repair: applies the rules until nothing changes. Database theory calls this the
 // chase.
+import ./askers { AskLog, Asker }
 import ./classes { Cell, Classes, Reading }
 import ./dataset { Dataset, Link, Match, Place, PlaceholderKey, RecordId }
 import ./matcher { Matcher, View }
@@ -20,9 +21,6 @@ pub data Hindsight {
   // Links to make whether or not a rule still does.
   reinstated: List<Link> = [],
 }
-
-// `cell` asked for what's in `target`, which is in a placeholder.
-pub data Asker { cell: Cell, target: Cell }
 
 pub type Chase {
   pub readonly classes: Classes = Classes(),
@@ -205,7 +203,7 @@ pub fn run(
   // Everything is settled before each turn makes its placeholders, since an existing record may
   // meet a rule once its blanks are filled.
   chase.asking = asking_columns(rules)
-  var trackers = needs.trackers(rules, hindsight.contradicted)
+  var trackers = needs.trackers(rules, hindsight.contradicted), log = AskLog(rules.size)
   chase.takes_turns = is_first and trackers.size > 1 and not chase.has_dispute()
   turn_size = if chase.takes_turns { 1 } else { max(trackers.size, 1) }
   loop {
@@ -219,12 +217,12 @@ pub fn run(
     count_before = chase.placeholders.size
     for first in 0..trackers.size by turn_size {
       if not chase.retracted.is_empty() { break }
-      chase.meet_needs(edit trackers[first..first + turn_size], edit dataset)
+      chase.meet_needs(edit trackers[first..first + turn_size], edit log, edit dataset)
       chase.settle(edit equating, edit dataset)
     }
 
     if not chase.retracted.is_empty() {
-      chase.complete_disputes(trackers, dataset)
+      chase.complete_disputes(trackers, log, dataset)
       return chase
     }
 
@@ -237,7 +235,7 @@ pub fn run(
     // These links come last, so that a cell has done all its asking before it's in a clash.
     link_count = chase.links.size
     for link in hindsight.reinstated { chase.link(link.a, link.b, link.cause) }
-    chase.tie_in_askers(trackers, dataset)
+    chase.tie_in_askers(trackers, log, dataset)
     if chase.links.size == link_count { chase.tie_in_left_out(dataset) }
     if chase.links.size == link_count { return chase }
     chase.settle(edit equating, edit dataset)
@@ -322,7 +320,7 @@ fn Chase.link(edit self, a: Cell, b: Cell, cause: Match) {
   if @classes.link(a, b, edit @touched) { @links.push(Link { a, b, cause }) }
 }
 
-fn Chase.meet_needs(edit self, edit trackers: [Tracker], edit dataset: Dataset) {
+fn Chase.meet_needs(edit self, edit trackers: [Tracker], edit log: AskLog, edit dataset: Dataset) {
   proved require @classes.given == dataset.given
   claim @classes.given == dataset.given
   claim @links.size >= old @links.size and @placeholders.size >= old @placeholders.size
@@ -356,7 +354,7 @@ fn Chase.meet_needs(edit self, edit trackers: [Tracker], edit dataset: Dataset) 
 
     // A record of the input may have come to meet a shortfall while it waited.
     if placeholder < dataset.input_count { continue }
-    @ask(placeholder, edit trackers[position], shortfall, edit dataset)
+    @ask(placeholder, trackers[position], shortfall, edit log, edit dataset)
   }
 
   @end_round(dataset)
@@ -367,8 +365,9 @@ fn Chase.meet_needs(edit self, edit trackers: [Tracker], edit dataset: Dataset) 
 fn Chase.ask(
   edit self,
   placeholder: RecordId,
-  edit tracker: Tracker,
+  tracker: Tracker,
   shortfall: Shortfall,
+  edit log: AskLog,
   edit dataset: Dataset,
 ) {
   proved require @classes.given == dataset.given
@@ -380,20 +379,20 @@ fn Chase.ask(
     @carry(value, :stated(tracker.rule), cell, shortfall.cause, edit dataset)
   }
 
-  tracker.note_asks(shortfall, placeholder, @snapshot(dataset))
+  log.note(tracker, shortfall, placeholder, @snapshot(dataset))
 }
 
 // Links each placeholder's cell that has a clash to every cell that asked for its value.
-fn Chase.tie_in_askers(edit self, trackers: [Tracker], dataset: Dataset) {
+fn Chase.tie_in_askers(edit self, trackers: [Tracker], log: AskLog, dataset: Dataset) {
   claim @classes.given == old @classes.given and @touched.is_empty()
   claim @links.size >= old @links.size
 
   @cleared.clear()
-  for (needed_cell, has_clash) in trackers.flat_map(tracker => tracker.outcomes(@classes)) {
+  for (needed_cell, has_clash) in log.outcomes(@classes) {
     if has_clash { @contradicted.add(needed_cell) } else { @cleared.add(needed_cell) }
   }
 
-  ties = needs.ties(trackers, dataset, cell => @classes.has_clash(cell))
+  ties = log.ties(trackers, dataset, cell => @classes.has_clash(cell))
   for tie in ties { @link(tie.a, tie.b, tie.cause) }
   @end_round(dataset)
 }
@@ -418,14 +417,14 @@ fn Chase.tie_in_left_out(edit self, dataset: Dataset) {
 
 // Completes the disputes of a pass that stops early, by linking each placeholder's cell that's in
 // one to every cell that asked for its value. Those may be placeholders' cells in their turn.
-fn Chase.complete_disputes(edit self, trackers: [Tracker], dataset: Dataset) {
+fn Chase.complete_disputes(edit self, trackers: [Tracker], log: AskLog, dataset: Dataset) {
   claim @classes.given == old @classes.given
 
   loop {
     decreases Size.largest() - @links.size
 
     link_count = @links.size
-    ties = needs.ties(trackers, dataset, cell => @classes.reading(cell) is :disputed(_))
+    ties = log.ties(trackers, dataset, cell => @classes.reading(cell) is :disputed(_))
     for tie in ties { @link(tie.a, tie.b, tie.cause) }
     if @links.size == link_count {
       @askers = ties.map(tie => Asker { cell: tie.a, target: tie.b })

@@ -22,10 +22,10 @@
 //
 //   RuleDemand      A demand, with the rule that makes it.
 //   Dependency      A RuleDemand, with the placeholders in a match that makes it.
-import ./classes { Cell, Classes, Reading }
-import ./dataset { Dataset, Link, Match, PlaceholderKey, Record, RecordId }
+import ./classes { Cell, Reading }
+import ./dataset { Dataset, Match, PlaceholderKey, Record, RecordId }
 import ./matcher { Matcher, term_reading }
-import ./rules { Column, Field, Need, Rule, Term, asking_columns }
+import ./rules { Column, Need, Rule, Term, asking_columns }
 import ./snapshot { Snapshot }
 import ./supply { Demand, Supply, undisputed }
 import ./values { Value }
@@ -36,23 +36,17 @@ pub data Shortfall { cause: Match, demand: Demand }
 // it, held or not, so this means the same in every pass and by every rule.
 pub data NeededCell { shape: Size, pin: Size, values: List<Value?> }
 
-// The records in one of the matcher's buckets asked a placeholder's cell for what's in their
-// `field`. There's no `needed_cell` if that's an unknown.
-type AskingBucket { field: Field, bucket: Size, target: Cell, needed_cell: NeededCell? }
-
 pub type Tracker {
   pub readonly need: Need,
   pub readonly rule: Size,
   // Rules that pin the same columns have the same number here, and share their placeholders.
   pub readonly shape: Size,
-  matcher: Matcher,
+  pub readonly matcher: Matcher,
   pub readonly contradicted: Set<NeededCell>,
   pub supply: Supply,
   asking: Set<Column>,
   // The value that each asking cell had while it was held, but had no clash yet.
   held_values: Map<Cell, Value> = Map(),
-  // Each has the first match that made it.
-  asks: Map<AskingBucket, Match> = Map(),
   pub readonly seen_count: Size = 0,
 }
 
@@ -258,7 +252,7 @@ fn Tracker.demand(self, cause: Match, snapshot: Snapshot) -> Demand {
   demand
 }
 
-fn Tracker.needed_cell(self, pin: Size, cause: Match, snapshot: Snapshot) -> NeededCell {
+pub fn Tracker.needed_cell(self, pin: Size, cause: Match, snapshot: Snapshot) -> NeededCell {
   values = @need.pins.map(each => match each.term {
     :field(field) => {
       cell = snapshot.dataset.cell(cause, field)
@@ -270,68 +264,9 @@ fn Tracker.needed_cell(self, pin: Size, cause: Match, snapshot: Snapshot) -> Nee
   NeededCell { shape: @shape, pin, values }
 }
 
-// Notes what a match asked of the placeholder that answers for it. Call it in the same round as the
-// `catch_up` that returned the match. A cell that's disputed only later is retracted, and so is
-// held from the start of the next pass.
-pub fn Tracker.note_asks(
-  edit self,
-  shortfall: Shortfall,
-  placeholder: RecordId,
-  snapshot: Snapshot,
-) {
-  for at, pin in @need.pins {
-    :field(field) = pin.term else continue
-    wanted = shortfall.demand[at] else continue
-    record = snapshot.record(shortfall.cause.records[field.variable])
-    ask = AskingBucket {
-      field,
-      bucket: @matcher.bucket_of(
-        field.variable,
-        snapshot.view(record),
-        @unheld_readings(record, snapshot),
-      ),
-      target: snapshot.record(placeholder).first_cell + pin.column,
-      needed_cell: if wanted is :known(_) {
-        @needed_cell(at, shortfall.cause, snapshot)
-      } else {
-        none
-      },
-    }
-
-    if not @asks.has(ask) { @asks[ask] = shortfall.cause }
-  }
-}
-
-// Returns a link to each placeholder's cell that's at issue, from every cell that asked for its
-// value, in the order of the cells that asked.
-pub fn ties(all: [Tracker], dataset: Dataset, is_at_issue: fn(Cell) -> Bool) -> List<Link> {
-  var links = all.flat_map(tracker => tracker.ties(dataset, is_at_issue))
-  links.sort_by_int(link => link.a)
-  links
-}
-
-fn Tracker.ties(self, dataset: Dataset, is_at_issue: fn(Cell) -> Bool) -> List<Link> {
-  var links = List<Link>(), seen = Set<(Field, Size)>()
-  for ask, first in @asks {
-    if not is_at_issue(ask.target) { continue }
-
-    // Once a whole bucket is linked to one cell, any of its members brings the rest to the next.
-    matches = if seen.add((ask.field, ask.bucket)) {
-      @matcher.with_each_member(first.records, ask.field.variable, ask.bucket)
-    } else {
-      [first.records]
-    }
-
-    for records in take matches {
-      cause = Match { rule: @rule, records }
-      links.push(Link { a: dataset.cell(cause, ask.field), b: ask.target, cause })
-    }
-  }
-
-  links
-}
-
-// Returns the needed cells that were asked, each with whether it has ended in a clash.
-pub fn Tracker.outcomes(self, classes: Classes) -> List<(NeededCell, Bool)> {
-  @asks.filter_map((ask, _) => (try ask.needed_cell, classes.has_clash(ask.target)))
+// Returns the position of the matcher's bucket that has a record, as it read at the last
+// `catch_up`.
+pub fn Tracker.bucket_of(self, variable: Size, id: RecordId, snapshot: Snapshot) -> Size {
+  record = snapshot.record(id)
+  @matcher.bucket_of(variable, snapshot.view(record), @unheld_readings(record, snapshot))
 }

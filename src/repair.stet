@@ -1,7 +1,8 @@
 // Runs passes of the chase until one leaves no trace of a disputed value.
 part holds
 
-import ./chase { Asker, Chase, Hindsight }
+import ./askers { Asker }
+import ./chase { Chase, Hindsight }
 import ./classes { Cell }
 import ./dataset { Dataset, Link, PlaceholderKey }
 import ./evidence { Contradiction, Evidence, Reason }
