@@ -4,7 +4,7 @@ import ./askers { AskLog, Asker }
 import ./classes { Cell, Classes, Reading }
 import ./dataset { Dataset, Link, Match, Place, PlaceholderKey, RecordId }
 import ./matcher { Matcher, View }
-import ./needs { NeededCell, Tracker, Shortfall }
+import ./needs { NeededCell, Shortfall, Tracker }
 import ./rules { Column, Equation, Need, Rule, asking_columns, compared_columns }
 import ./snapshot { Snapshot }
 import ./values { Value }

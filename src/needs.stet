@@ -36,6 +36,7 @@ pub data Shortfall { cause: Match, demand: Demand }
 // it, held or not, so this means the same in every pass and by every rule.
 pub data NeededCell { shape: Size, pin: Size, values: List<Value?> }
 
+// Follows the records as they arrive and change, and finds one rule's shortfalls.
 pub type Tracker {
   pub readonly need: Need,
   pub readonly rule: Size,
@@ -43,6 +44,7 @@ pub type Tracker {
   pub readonly shape: Size,
   pub readonly matcher: Matcher,
   pub readonly contradicted: Set<NeededCell>,
+  // The records that have been seen, and any that the caller has added.
   pub supply: Supply,
   asking: Set<Column>,
   // The value that each asking cell had while it was held, but had no clash yet.

@@ -46,6 +46,25 @@ test "a sale whose region isn't disputed gets a placeholder that has it" {
   ) == "S1,East,!1 / S1,North,!1 / S2,East,?2 + S1,!1 + !3,East"
 }
 
+// The first has nothing left but blanks, so the one that it needed does for its rule as well.
+test "a wholly disputed placeholder may give way to one that was made for it" {
+  rules_text = `
+    rule "1" for r in t then some s in u with s.a = "p" and s.b = r.a and s.c = r.c
+    rule "2" for r in u then some s in u with s.c = "p"
+    rule "3" for r in u, s in u where r.c = r.a and s.c = "p" then r.b = s.a and r.c = r.b
+    `
+  expect pruned(["t: a,c / r,p", "u: a,b,c"], rules_text) == "r,p + ?1,?2,p"
+}
+
+test "a placeholder with what its rule states doesn't give way to one in which that's disputed" {
+  rules_text = `
+    rule "1" for r in t then some s in t with s.b = r.b and s.c = "q" and s.a = r.c
+    rule "2" for r in t, s in t where r.c = "p" and s.a != r.c then r.c = s.c
+    `
+  expect pruned(["t: a,b,c / r,, / ,,p"], rules_text)
+    == "r,?1,!2 / ?3,?4,p + !2,?1,q + !2,?4,q + q,?1,!2 + q,?4,!2"
+}
+
 test "a store that's only known by its phone isn't written beside the one that has it"
     with scenarios {
   with_tool(() => {
@@ -164,23 +183,4 @@ test "a needless store goes, though a contradiction has left blank what its rule
     `
   expect pruned(["stores: code,phone,kind", "sales: store / S9", "staff: store"], rules_text)
     == "S9 + S9 + S9,555,shop"
-}
-
-// The first has nothing left but blanks, so the one that it needed does for its rule as well.
-test "a wholly disputed placeholder may give way to one that was made for it" {
-  rules_text = `
-    rule "1" for r in t then some s in u with s.a = "p" and s.b = r.a and s.c = r.c
-    rule "2" for r in u then some s in u with s.c = "p"
-    rule "3" for r in u, s in u where r.c = r.a and s.c = "p" then r.b = s.a and r.c = r.b
-    `
-  expect pruned(["t: a,c / r,p", "u: a,b,c"], rules_text) == "r,p + ?1,?2,p"
-}
-
-test "a placeholder with what its rule states doesn't give way to one in which that's disputed" {
-  rules_text = `
-    rule "1" for r in t then some s in t with s.b = r.b and s.c = "q" and s.a = r.c
-    rule "2" for r in t, s in t where r.c = "p" and s.a != r.c then r.c = s.c
-    `
-  expect pruned(["t: a,b,c / r,, / ,,p"], rules_text)
-    == "r,?1,!2 / ?3,?4,p + !2,?1,q + !2,?4,q + q,?1,!2 + q,?4,!2"
 }
