@@ -54,7 +54,8 @@ None.
 - A contradiction that only a disputed fill led to is normally dropped with that fill. Rarely it's
   still reported, when its blank's value depends on another blank that the same fill put in dispute.
 - A cell that's already in a contradiction asks no needed record for its value. So a sale that
-  disagrees with its own refund is reported for that, and isn't drawn into its store's contradiction.
+  disagrees with its own refund is reported for that, and isn't drawn into its store's
+  contradiction.
 - A cell counts as having asked a needed record if it would have, had the placeholders that are
   contradicted been made last. So a sale that only reaches its store by way of a depot is listed
   too.

@@ -1,14 +1,17 @@
 # gapfill
 
-Repairs CSV files by rules. Each blank is a named unknown. The rules link the unknowns that must be
-equal, fill them, and create placeholders for records that must exist, until nothing changes. You
-get the repaired files, a reason for every filled cell and a list of contradictions.
+gapfill fills the blanks in CSV files that describe the same things, such as a list of stores and a
+list of their sales. You write down rules that your data should obey, such as "the same store code
+means the same region" and "every sale has a store". gapfill applies them until nothing changes. It
+fills each blank that the rules decide, and adds a placeholder row where a record has to exist.
 
-Build it with `stet build`, which writes tmp/main.
+It writes repaired copies of your files, a reason for every filled cell and a list of
+contradictions. It never overwrites one of your values. Where the rules make two different values
+equal, it reports both and chooses neither.
 
 ## An example
 
-example/ has two files about the same stores:
+The folder example/ has two files about the same stores:
 
     stores.csv              sales.csv
     code,name,region        id,store,region
@@ -19,7 +22,7 @@ example/ has two files about the same stores:
                             5,S9,
                             6,S9,
 
-and two rules:
+It also has two rules, in stores.rules:
 
     rule "same store means same region"
       for sale in sales, store in stores
@@ -31,8 +34,9 @@ and two rules:
       where sale.store is known
       then some store in stores with store.code = sale.store
 
-Run it:
+Build gapfill, which writes the program to tmp/main, and run it from the top of the project:
 
+    $ stet build
     $ tmp/main example/stores.rules example/stores.csv example/sales.csv --out fixed --show-unknowns
     3 cells filled
     1 placeholder created
@@ -40,7 +44,8 @@ Run it:
     1 contradiction
       1. "East" (region of stores row 4) against "West" (region of sales row 4)
 
-fixed/repaired/ now has:
+The folder fixed/repaired/ now has these files. `--show-unknowns` wrote each blank that's left as a
+name, such as `?1`.
 
     stores.csv              sales.csv
     code,name,region        id,store,region
@@ -51,28 +56,24 @@ fixed/repaired/ now has:
                             5,S9,?2
                             6,S9,?2
 
-S9 got a placeholder. Nobody knows its region, but it's the same unknown in all three places. The
-files disagree about S3, so both values stay, and sale 4 gets neither.
+Sale 1 got its region from its store, and store S2 got its region from a sale. S9 got a placeholder.
+Nobody knows its region, but it's the same unknown in all three places. The files disagree about S3,
+so both values stay, sale 4 gets neither, and the exit code is 1. To run the example again, add
+`--replace`.
 
 ## The command
 
     gapfill RULES CSV... --out FOLDER [--replace] [--blank TEXT]... [--show-unknowns] [--mark NAME]
 
 - `--out` names a new or empty folder, whose parent has to exist. It can't be `.` or a link, though
-  it can be inside a linked folder. That's checked before the repair starts.
+  it can be inside a linked folder, and it can't hold an input.
 - `--replace` replaces an earlier run's output folder, with all that's in it.
 - `--blank NA` treats cells that say NA as blanks. Cells that are empty or all spaces always are.
-- `--show-unknowns` writes the blanks that are left as their names. Otherwise they stay as they were.
-  The names are `?1`, `?2` and so on, but skip any that's the exact text of a value in your files or
-  rules. unknowns.csv has the same names, with or without this option.
-- `--mark origin` says in a column named origin which rows were made or filled (see "Marks" below).
+- `--show-unknowns` writes the blanks that are left as names. Otherwise they stay as they were.
+- `--mark origin` says in a column named origin which rows were made or filled (see "Marks").
 
-Files are UTF-8, with a header row, and are separated by commas, semicolons, tabs or bars. Rows are
-numbered as in a spreadsheet, so the header is row 1.
-
-A separator fits a file if the whole file reads with it, without a mistake, as two or more columns.
-If just one fits, it's used. If none does, the file is one column or is refused. If several do, the
-choice is a guess (see "Limits").
+Your files have to be UTF-8, with a header row, and separated by commas, semicolons, tabs or bars.
+The reports number their rows as a spreadsheet does, so the header is row 1.
 
 | In the output folder | It has |
 |-|-|
@@ -88,6 +89,8 @@ arguments, files, rules or output folder were refused, and 3 if the output could
 
 ## The rules
 
+A file of rules has any number of these:
+
     rule "NAME"
       for RECORD in TABLE, ...
       where CONDITION and ...
@@ -97,7 +100,7 @@ A table is named after its file, without the extension. `for` tries every combin
 and two of them may be the same one. `where` is optional. Line breaks don't matter, and `#` starts a
 comment. Values go in double quotes, as do names that aren't one word: `sale."Store Code" = "S1"`.
 Double a quote to include one. Values are compared as exact text, so `7` isn't `7.0`, unless their
-columns are in a group (see "Spellings" below).
+columns are in a group (see "Spellings").
 
 | A condition | Holds when |
 |-|-|
@@ -109,24 +112,6 @@ columns are in a group (see "Spellings" below).
 |-|-|
 | `a.x = b.y and a.z = "v"` | These are equal. Blanks are linked or filled, and two different values are a contradiction. |
 | `some n in TABLE with n.x = a.x and n.y = "v"` | Such a record exists. If none does, a placeholder is created, with new unknowns in its other columns. |
-
-A placeholder isn't written if the other records that are written, before or after it, meet every
-need that it does. Where either of two could go, one stays. That changes no fill in your own rows.
-
-A contradiction takes in every cell that a rule links to one of its cells, so contradictions that
-share a cell are one. Its values fill no blank, though each still counts for its own record's
-conditions. Its blanks stay blank and share one unknown in the output. But in a condition each of
-them equals no other cell, however late the contradiction comes to light. A contradiction that rests
-on its own blanks being equal is still reported.
-
-If a value that a rule asks of a needed record ends in a contradiction, every cell that asked that
-record for it is in the contradiction, whichever rule it asked by, and whether or not the record is
-written. That includes a blank, and holds though the contradiction leaves the rule's condition
-unmet. A record whose need is met by one in the input isn't drawn in.
-
-The order of the rules doesn't change which cells of your files are filled, with what, or which are
-listed. Nor does splitting a rule by the values of a column that has no blanks. The one exception
-is the guess among placeholders (see "Limits").
 
 Rules that could create placeholders for ever are refused. "Everyone's boss is on the staff" is one,
 since the placeholder for a boss has an unknown boss. `where person.boss is known` mends it.
@@ -151,27 +136,13 @@ A group has one or more columns, an optional `ignoring`, and then any number of 
 | `same` | These two or more texts are one value. The group's `ignoring` applies to them too. |
 
 The repair goes as if you'd retyped each of the group's values in one spelling, but your own cells
-stay as they are. A quoted value is read as the column that it's set against is. What's blank is
-decided first, so with `--blank NA`, `na` is still a value. A contradiction counts a value's
-spellings together, and shows each cell or quoted value in its own.
-
-A filled cell, in a placeholder too, gets the first of these that exists. Ties go to the first in
-code point order.
-
-1. The first text of its value's `same` list.
-2. The spelling that its own column has most often in the input.
-3. The one that the group's columns have most often.
-4. The value as a rule quotes it for that group.
-
-The rules are refused if one compares or equates a group's column with a column outside that group,
-if a column is named twice among the groups, if two lists of a group share a value, or if a list has
-a blank.
+stay as they are.
 
 ## Marks
 
 With `--mark NAME`, every repaired file has a column called NAME. It says `placeholder` for each
 placeholder that the run creates, and `filled` for each of your rows in which it fills a cell.
-Showing a blank as `?1` isn't a fill. With `--mark origin`, the example's stores are:
+Showing a blank as `?1` isn't a fill. If you add `--mark origin` to the example, its stores are:
 
     code,name,region,origin
     S1,Harbour,North,
@@ -179,15 +150,10 @@ Showing a blank as `?1` isn't a fill. With `--mark origin`, the example's stores
     S3,Station,East,
     S9,?1,?2,placeholder
 
-The column goes last, after the file's separator, or a comma in a file of one column. If a file
-already has a column with exactly that name, that one is used, wherever it stands. A value in it is
-never overwritten, so an earlier run's `placeholder` stays, even if this run fills a cell of its row.
-
-The repair goes as if the column weren't there. A rule or a group that names it is refused. Its
-empty cells aren't unknowns, and marks aren't fills, so neither is in the summary or the reports,
-and `--show-unknowns` skips it. NAME can't be empty or all spaces.
-
 ## What's proved, and what's tested
+
+The compiler proves some of gapfill's promises for every input. A few more are checked on each run,
+and the rest are only tested. `stet prove` runs the proofs, and `stet test --scripts` the tests.
 
 ### Proved
 
@@ -245,6 +211,8 @@ If one of these failed, the command would panic before it saved anything.
 
 ### Only tested
 
+These jobs and promises are tested, and not proved:
+
 - Reading the files and the rules, choosing a separator, and applying the changes to a file's text.
 - What `spaces`, `case` and `zeros` ignore, how a quoted value is read, and which spelling a fill
   gets. That a contradiction shows a cell's own spelling, and what spellings.csv lists.
@@ -274,7 +242,7 @@ Most of that is tested on generated files and rules, against plain models:
 | markings.tests | With `--mark`, and with or without earlier marks in any column, the output is the same apart from that column. Exactly what each row has there. |
 | trails.tests | Each reason, followed from cell to cell, reaches its source by what the rules conclude, and no fill rests on itself. |
 | termination.tests | Every pair of small rules that need records of their own table is refused or ends. |
-| tables.tests | Exactly which separator a file is read by, when its cells are full of them. |
+| separators.tests | Exactly which separator a file is read by, when its cells are full of them. |
 | repaired_files.tests | Files with awkward texts and layouts read back as they should, with marks too. |
 
 ## Limits
@@ -314,31 +282,107 @@ Most of that is tested on generated files and rules, against plain models:
   put a column's name in quotes, as in `"code",hours (open;close)`. Then only the separator beside
   the quote fits.
 
-### Slow rules
+### Time and memory
 
-These can take time that grows with the square of the rows, and the first can take memory to match:
+Everything is held in memory. These kinds of rule can take time that grows with the square of the
+rows, and the first can take memory to match:
 
-- A `!=` between records, if the rule has several, has three or more records, or needs a record with
-  values from both of its own. 8,000 sales at two stores took 3 to 23 seconds, and up to 4 GB.
-- A rule with three or more records that isn't a lookup, if its columns have few values.
-- Long chains of fills that lead to contradictions, since each new length starts the repair again.
-  Carrying a price forward through 100,000 days, with 2% of them given, took 13 seconds.
+- A `!=` between records is slow if the rule has several, has three or more records, or needs a
+  record with values from both of its own. A rule with two of them took 4 seconds for 8,000 sales at
+  two stores.
+- A rule with three or more records is slow if it isn't a lookup and its columns have few values.
+- Long chains of fills that lead to contradictions are slow, since each new length starts the repair
+  again. Carrying a price forward through 100,000 days, with 2% of them given, took 15 seconds.
 
-## Size
+## Speed
 
-Everything is held in memory. A million sales, 20,000 stores and four rules took about 14 seconds
-and 1 GB. A million sales that all disagree with one store took about 7 seconds. A list of stores
-whose code, name and phone decide each other, with 1% of its cells wrong, took about a second for
-20,000 rows, and 30 seconds for 400,000.
+These runs were timed on a machine with four cores, of which gapfill uses one.
 
-Groups add little. A million sales that took about 3.5 seconds and 0.7 GB took up to a second more
-with their stores and regions in groups. With their million ids in one too, they took about 5
-seconds and 1 GB. `--mark` added about 0.3 seconds and 35 MB to a million sales.
+| The job | Time | Memory |
+|-|-|-|
+| The example's two rules, on a million sales at 20,000 stores, with 30% of the regions blank | 2.5 s | 0.75 GB |
+| The same, with the stores and regions in groups, or with `--mark` | under 3 s | 0.8 GB |
+| A million sales that each need a store in their region, where about a thousand disagree with theirs | 16 s | 1.5 GB |
+| A list of 20,000 rows whose code, name and phone decide each other, with 1% of its cells wrong | 0.7 s | 0.05 GB |
+| The tax rates of 200,000 sales, looked up by store and product among 100 or 250,000 rates | 2 to 3 s | 0.65 GB |
 
-A contradiction through a needed record makes the repair start again several times. A million sales,
-of which a thousand disagree with their stores, took about 30 seconds and 2 GB. With a rule for each
-channel, whose condition the contradictions leave unmet, they took about 50 seconds.
+A contradiction through a needed record makes the repair start again several times, which is why the
+third job is slower. A lookup, in which each record of one file leads to one record of each other
+file, is quick in any order of the `for` or the files.
 
-A lookup, in which each record of one file leads to one record of each other file, is quick in any
-order of the `for` or the files. Finding the tax rates of 200,000 sales, by their stores' regions
-and their products' categories, took about 3 seconds, with 100 rates or with 250,000.
+## Fine points
+
+NOTES.md has the rules that must always hold, and some smaller points than these.
+
+### Contradictions
+
+A contradiction takes in every cell that a rule links to one of its cells, so contradictions that
+share a cell are one. Its values fill no blank, though each still counts for its own record's
+conditions. Its blanks stay blank and share one unknown in the output. But in a condition each of
+them equals no other cell, however late the contradiction comes to light. A contradiction that rests
+on its own blanks being equal is still reported.
+
+If a value that a rule asks of a needed record ends in a contradiction, every cell that asked that
+record for it is in the contradiction, whichever rule it asked by, and whether or not the record is
+written. That includes a blank, and holds though the contradiction leaves the rule's condition
+unmet. A record whose need is met by one in the input isn't drawn in.
+
+The order of the rules doesn't change which cells of your files are filled, with what, or which are
+listed. Nor does splitting a rule by the values of a column that has no blanks. The one exception
+is the guess among placeholders (see "Limits").
+
+### Placeholders and unknowns
+
+A placeholder isn't written if the other records that are written, before or after it, meet every
+need that it does. Where either of two could go, one stays. That changes no fill in your own rows.
+
+A blank needs its record too. A sale whose store is blank gets a store whose code is the same
+unknown, unless the rule says `where sale.store is known`.
+
+The unknowns are named `?1`, `?2` and so on, but the names skip any that's the exact text of a value
+in your files or rules. unknowns.csv has the same names, with or without `--show-unknowns`.
+
+### Separators
+
+A separator fits a file if the whole file reads with it, without a mistake, as two or more columns.
+If just one fits, it's used. If none does, the file is one column or is refused. If several do, the
+choice is a guess (see "Limits").
+
+### Groups
+
+A quoted value is read as the column that it's set against is. What's blank is decided first, so
+with `--blank NA`, `na` is still a value. A contradiction counts a value's spellings together, and
+shows each cell or quoted value in its own.
+
+A filled cell, in a placeholder too, gets the first of these spellings that exists. Ties go to the
+first in code point order.
+
+1. The first text of its value's `same` list.
+2. The spelling that its own column has most often in the input.
+3. The one that the group's columns have most often.
+4. The value as a rule quotes it for that group.
+
+The rules are refused if one compares or equates a group's column with a column outside that group,
+if a column is named twice among the groups, if two lists of a group share a value, or if a list has
+a blank.
+
+### The column for marks
+
+The column goes last, after the file's separator, or a comma in a file of one column. If a file
+already has a column with exactly that name, that one is used, wherever it stands. A value in it is
+never overwritten, so an earlier run's `placeholder` stays, even if this run fills a cell of that
+row.
+
+The repair goes as if the column weren't there. A rule or a group that names it is refused. Its
+empty cells aren't unknowns, and marks aren't fills, so neither is in the summary or the reports,
+and `--show-unknowns` skips it. NAME can't be empty or all spaces.
+
+## Finding your way in the code
+
+main.stet reads the files and the rules, and hands them to report.stet, which runs the repair and
+writes the output's text. repair.stet runs passes of chase.stet until holds.stet finds nothing to
+revise, and pruning.stet then chooses the placeholders to write. The terms for a needed record are
+explained at the top of needs.stet.
+
+Tests are filed by subject in src/. The scripts in test/ run the built program, and test/large/ has
+one for each large input.
