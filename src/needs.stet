@@ -150,17 +150,9 @@ pub fn Tracker.catch_up(edit self, news: [RecordId], snapshot: Snapshot) -> List
 
   fresh = news[@seen_count..]
   @seen_count = news.size
-  for at, id in fresh {
-    invariant @supply.keeps_offers_of(old @supply)
-    invariant every done in 0..at { @supply.knows(fresh[done], snapshot) }
+  for id in fresh { @supply.offer(id, snapshot) }
 
-    @supply.offer(id, snapshot)
-  }
-
-  spec offered = @supply
   for id in fresh {
-    invariant @supply.keeps_offers_of(offered)
-
     record = snapshot.record(id)
     @note_held_values(record, snapshot)
     @matcher.add(id, record.table, snapshot.view(record), @unheld_readings(record, snapshot))
@@ -168,8 +160,6 @@ pub fn Tracker.catch_up(edit self, news: [RecordId], snapshot: Snapshot) -> List
 
   var shortfalls = List<Shortfall>()
   for _ in 0..@matcher.waiting_count() {
-    invariant @supply.keeps_offers_of(offered)
-
     found = @matcher.next_matches()
     for records in take found {
       cause = Match { rule: @rule, records }

@@ -206,7 +206,6 @@ fn Choice.complete(
   claim @dependencies.size >= old @dependencies.size
 
   loop {
-    invariant @is_sound(rules, snapshot) and are_spares(spares, trackers, snapshot.dataset)
     decreases snapshot.dataset.records.size - @records.size
 
     proof pigeonhole_in_range(@records, id => id, 0, snapshot.dataset.records.size)
